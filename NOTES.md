@@ -1,0 +1,18 @@
+# Notes
+
+## Open questions about the spec
+- **When does reclaiming beat keeping?** The spec gives no measure. Here, dead nodes are left alone
+  until a quarter of the pool is in use. From then on they're swept if at least half of the stored
+  nodes are dead, or if there's no free node left.
+- **Is the unfinished result of a call that didn't fit dead?** Here it is, so it's swept before the
+  pool is reported full. A retry has to work it out again.
+
+## Rules that must always hold
+1. Two live diagrams for the same family have the same handle, and different families never do.
+2. A union, an intersection or a count is exact, however large it is.
+3. Collection never changes a live diagram or its count, even partway through an operation.
+4. A remembered result never names a recycled node.
+5. The pool is reported full only after all dead nodes have been reclaimed, and only if the answer
+   can't fit beside the live diagrams. It never stores more nodes than its capacity.
+6. Until a dead node is swept, a remembered result can revive it without working it out again.
+7. A handle that has been released never stands for some other family.
