@@ -1,0 +1,87 @@
+// Stores each distinct node once, so that equal families have equal ids.
+
+import hint
+
+// A node's position in its table. The first two are the terminals, which are always there.
+pub type NodeId = u32
+
+// The family with no sets.
+pub const empty: NodeId = 0
+
+// The family whose only set is the empty set.
+pub const unit: NodeId = 1
+
+pub const terminal_count = 2
+
+// The terminals have this item, so that they come after every other node.
+pub const no_item: u32 = 0xffff_ffff
+
+// The sets of `low`, together with the sets of `high` with `item` added to each. Every item in
+// those two is greater than `item`, and `high` isn't empty.
+pub data Node { item: u32, low: NodeId, high: NodeId }
+
+pub type NodeTable {
+  pub readonly nodes: List<Node>,
+
+  // A hash table with linear probing, which is at most half full. Its size is a power of two. A
+  // slot is 0 if it's unused. Otherwise its low bits are an id, and the bits that no id needs are a
+  // tag from the node's hash, so that a search seldom has to load a node that doesn't match.
+  slots: List<u32>,
+
+  // How many nodes are stored, not counting the terminals.
+  pub readonly size: Size,
+}
+
+pub fn NodeTable.new() -> NodeTable {
+  terminal = Node { item: no_item, low: empty, high: empty }
+  NodeTable { nodes: [terminal, terminal], slots: List.filled(16, u32(0)), size: 0 }
+}
+
+pub inline fn NodeTable.find(self, node: Node) -> NodeId? {
+  code = hash(node)
+  id_mask = @id_mask()
+  tag = u32.wrap(code) & ~id_mask
+  var at = @first_slot(code)
+  while @slots[at] != 0 {
+    id = @slots[at] ^ tag
+    if id <= id_mask and @nodes[id] == node { return id }
+    at = (at + 1) & (@slots.size - 1)
+  }
+
+  none
+}
+
+// Stores a node that `find` didn't find.
+pub inline fn NodeTable.add(edit self, node: Node) -> NodeId {
+  if @nodes.size * 2 == @slots.size { @double_slots() }
+  id = NodeId(@nodes.size)
+  @nodes.push(node)
+  @index(id)
+  @size += 1
+  id
+}
+
+fn NodeTable.double_slots(edit self) {
+  hint.no_inline()
+  @slots.fill(0)
+  @slots.grow_by(@slots.size, 0)
+  for id in terminal_count..@nodes.size { @index(NodeId(id)) }
+}
+
+inline fn NodeTable.index(edit self, id: NodeId) {
+  code = hash(@nodes[id])
+  var at = @first_slot(code)
+  while @slots[at] != 0 { at = (at + 1) & (@slots.size - 1) }
+  @slots[at] = (u32.wrap(code) & ~@id_mask()) | id
+}
+
+fn NodeTable.id_mask(self) -> u32 { u32(@slots.size / 2 - 1) }
+
+// The position and the tag come from different bits of the hash.
+fn NodeTable.first_slot(self, code: u64) -> Int { Int(code >> 31) & (@slots.size - 1) }
+
+fn hash(node: Node) -> u64 {
+  key = ((u64(node.low) << 32) | u64(node.high)) +% u64(node.item) *% 0xd6e8_feb8_6659_fd93
+  multiplier: u64 = 0x9e37_79b9_7f4a_7c15
+  key.mul_high(multiplier) ^ (key *% multiplier)
+}
