@@ -1,0 +1,13 @@
+// Finds room for new nodes.
+
+part of zdd
+
+// Returns the one node for this family, and adds it if it isn't stored.
+inline fn Pool.make(edit self, item: u32, low: NodeId, high: NodeId) -> NodeId fails Full {
+  if high == nodes.empty { return low }
+
+  node = Node { item, low, high }
+  if @stored.find(node) is some(id) { return id }
+  if @stored.size == @capacity { fail Full { capacity: @capacity } }
+  @stored.add(node)
+}

@@ -1,0 +1,73 @@
+import sim
+import tasks
+
+test "a set's items may be in any order, and may repeat" {
+  var pool = Pool.new(10)
+  family = pool.single_set([7, 2, 7, 4])
+  expect pool.single_set([2, 4, 7]) == family and pool.single_set([2, 4]) != family
+  expect pool.has(family, [4, 7, 2, 2])
+  expect not pool.has(family, [2, 4]) and not pool.has(family, [2, 4, 7, 8])
+  expect pool.single_set([]) == unit and pool.has(unit, []) and not pool.has(empty, [])
+}
+
+test "the smallest and largest items can be used" {
+  var pool = Pool.new(2)
+  family = pool.single_set([0, 4_294_967_294])
+  expect pool.has(family, [0, 4_294_967_294]) and not pool.has(family, [0])
+}
+
+test "a branch has the sets with its item and those without" {
+  var pool = Pool.new(10)
+  five = pool.single_set([5])
+  family = pool.branch(1, unit, five)
+  expect pool.has(family, []) and pool.has(family, [1, 5])
+  expect not pool.has(family, [1]) and not pool.has(family, [5])
+  expect pool.branch(1, five, empty) == five
+  expect pool.branch(1, empty, five) == pool.single_set([1, 5])
+}
+
+test "a diagram is live until its last hold is released" {
+  var pool = Pool.new(10)
+  family = pool.single_set([3])
+  expect pool.retain(family) == family
+  pool.release(family)
+  expect pool.is_live(family)
+  pool.release(family)
+  expect not pool.is_live(family)
+
+  again = pool.single_set([3])
+  expect pool.is_live(again) and not pool.is_live(family)
+}
+
+test "the terminals need no room, and can't be released" {
+  var pool = Pool.new(0)
+  pool.release(empty)
+  pool.release(unit)
+  expect pool.is_live(empty) and pool.is_live(unit)
+  expect pool.single_set([1]) fails Full { capacity: 0 }
+}
+
+test "a full pool says how large it is" {
+  expect "{Full { capacity: 9 }}" == "the pool is full: it needs a capacity of more than 9 nodes"
+}
+
+type Misuse = read_released | release_twice | retain_released | branch_out_of_order
+
+fn commit(misuse: Misuse) {
+  var pool = Pool.new(10)
+  kept = pool.single_set([3])
+  released = pool.single_set([4])
+  pool.release(released)
+  match misuse {
+    :read_released => _ = pool.has(released, [4])
+    :release_twice => pool.release(released)
+    :retain_released => _ = pool.retain(released)
+    :branch_out_of_order => _ = pool.branch(3, unit, kept)
+  }
+}
+
+test "a misuse panics, and doesn't give a wrong answer" {
+  sim.allow_panics(1)
+  misuse = each(Misuse.all)
+  expect tasks.isolated(() => commit(misuse)) fails tasks.StopReport { reason: :panic, .. }
+}
