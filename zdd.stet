@@ -5,6 +5,8 @@
 
 pub module
 
+import big
+import ./core/counting
 import ./core/holds { Holds }
 import ./core/nodes { Node, NodeId, NodeTable, no_item }
 
@@ -60,6 +62,11 @@ pub fn Pool.branch(edit self, item: Item, absent: Diagram, present: Diagram) -> 
 
   root = @make(u32(item), low, high)
   @held.add(root)
+}
+
+// Returns how many sets the family has, exactly.
+pub fn Pool.count(self, diagram: Diagram) -> big.Nat {
+  counting.count(@stored, @held.node_of(diagram))
 }
 
 // Says whether the family has the set of these items. They may be in any order, and may repeat.

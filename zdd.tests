@@ -1,3 +1,4 @@
+import big
 import sim
 import tasks
 
@@ -70,4 +71,37 @@ test "a misuse panics, and doesn't give a wrong answer" {
   sim.allow_panics(1)
   misuse = each(Misuse.all)
   expect tasks.isolated(() => commit(misuse)) fails tasks.StopReport { reason: :panic, .. }
+}
+
+// Returns every set of the items from `first` up to, but not including, `end`.
+fn all_subsets(edit pool: Pool, first: Item, end: Item) -> Diagram {
+  var family = unit
+  for item in reverse first..end {
+    larger = pool.branch(item, family, family)
+    pool.release(family)
+    family = larger
+  }
+
+  family
+}
+
+test "the terminals have no sets and one set" {
+  pool = Pool.new(0)
+  expect pool.count(empty).is_zero() and pool.count(unit).to_u64() == 1
+}
+
+test "n items have 2^n subsets, on both sides of each digit's limit" {
+  n = each(1, 63, 64, 65, 127, 128, 129, 1000)
+  var pool = Pool.new(n)
+  family = all_subsets(edit pool, 0, n)
+  expect pool.count(family) == big.Nat.from_u64(1).shl(n)
+}
+
+test "the sets with no two neighboring items are counted by the Fibonacci numbers" {
+  var pool = Pool.new(300), family = unit, shorter = unit
+  for item in reverse 0..298 {
+    (family, shorter) = (pool.branch(item, family, shorter), family)
+  }
+
+  expect "{pool.count(family)}" == "222232244629420445529739893461909967206666939096499764990979600"
 }
