@@ -1,6 +1,7 @@
 // Stores each distinct node once, so that equal families have equal ids.
 
 import hint
+import ./hashing { mix }
 
 // A node's position in its table. The first two are the terminals, which are always there.
 pub type NodeId = u32
@@ -81,7 +82,5 @@ fn NodeTable.id_mask(self) -> u32 { u32(@slots.size / 2 - 1) }
 fn NodeTable.first_slot(self, code: u64) -> Int { Int(code >> 31) & (@slots.size - 1) }
 
 fn hash(node: Node) -> u64 {
-  key = ((u64(node.low) << 32) | u64(node.high)) +% u64(node.item) *% 0xd6e8_feb8_6659_fd93
-  multiplier: u64 = 0x9e37_79b9_7f4a_7c15
-  key.mul_high(multiplier) ^ (key *% multiplier)
+  mix(((u64(node.low) << 32) | u64(node.high)) +% u64(node.item) *% 0xd6e8_feb8_6659_fd93)
 }

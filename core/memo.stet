@@ -1,0 +1,68 @@
+// Remembers the results of unions and intersections. A result doesn't keep its nodes alive, and a
+// newer one may take its slot.
+
+import hint
+import ./hashing { mix }
+import ./nodes { NodeId }
+
+pub type Operation = union | intersection
+
+// Both operations are commutative, so the order of the operands is free to say which one is meant.
+// A union has the smaller id first, and an intersection has the larger.
+pub data Question { first: NodeId, second: NodeId }
+
+// The operands have to differ.
+pub fn Question.new(operation: Operation, a: NodeId, b: NodeId) -> Question {
+  match operation {
+    :union => Question { first: min(a, b), second: max(a, b) }
+    :intersection => Question { first: max(a, b), second: min(a, b) }
+  }
+}
+
+// A result is never given for the wrong operation, or for other operands.
+pub proof fn questions_differ(one: Operation, other: Operation, ids: [NodeId; 4]) {
+  require ids[0] != ids[1], ids[2] != ids[3]
+  claim (Question(one, ids[0], ids[1]) == Question(other, ids[2], ids[3]))
+    == (one == other
+      and ((ids[0] == ids[2] and ids[1] == ids[3]) or (ids[0] == ids[3] and ids[1] == ids[2])))
+}
+
+pub data Entry { question: Question, answer: NodeId }
+
+// No question has equal operands, so this matches none.
+pub const unused = Entry {
+  question: Question { first: nodes.empty, second: nodes.empty },
+  answer: nodes.empty,
+}
+
+// Each question has one slot that it can be in. The number of slots is a power of two.
+pub type Memo { pub readonly entries: List<Entry> }
+
+pub fn Memo.new(size: Size) -> Memo {
+  require size.is_power_of_two()
+
+  Memo { entries: List.filled(size, unused) }
+}
+
+pub inline fn Memo.recall(self, question: Question) -> NodeId? {
+  entry = @entries[@slot_of(question)]
+  if entry.question == question { entry.answer } else { none }
+}
+
+pub inline fn Memo.remember(edit self, question: Question, answer: NodeId) {
+  @entries[@slot_of(question)] = Entry { question, answer }
+}
+
+// Growing loses no result, but shrinking may.
+pub fn Memo.resize(edit self, size: Size) {
+  hint.no_inline()
+  before = replace(edit self, Memo.new(size))
+  for entry in before.entries {
+    if entry != unused { @remember(entry.question, entry.answer) }
+  }
+}
+
+fn Memo.slot_of(self, question: Question) -> Int {
+  code = mix((u64(question.first) << 32) | u64(question.second))
+  Int(code >> 31) & (@entries.size - 1)
+}
