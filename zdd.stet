@@ -8,9 +8,10 @@ pub module
 import big
 import ./core/counting
 import ./core/holds { Holds }
+import ./core/memo { Memo, Operation, Question }
 import ./core/nodes { Node, NodeId, NodeTable, no_item }
 
-part collector
+part collector, combine
 
 // A member of a set. A diagram asks about its smallest item first.
 pub type Item = Int where 0 <= it < no_item
@@ -37,12 +38,26 @@ pub Full is Shown {
   }
 }
 
-pub type Pool { pub readonly capacity: Capacity, stored: NodeTable, held: Holds }
+// What a pool has done since it was made. An operation has a result for each pair of nodes that it
+// meets, which it either works out or remembers.
+pub data Work { nodes_made: Int = 0, results_computed: Int = 0, results_reused: Int = 0 }
+
+pub type Pool {
+  pub readonly capacity: Capacity,
+  pub readonly work: Work = Work {},
+  stored: NodeTable = NodeTable.new(),
+  held: Holds = Holds.new(),
+  memo: Memo = Memo.new(min_memo_size),
+
+  // The parts of the running call's result that don't have a parent yet.
+  unfinished: List<NodeId> = [],
+
+  // This is the stack of `combine`. It's only kept here so that its memory is reused.
+  splits: List<Split> = [],
+}
 
 // Makes a pool that never stores more than `capacity` nodes. It takes memory only as it fills.
-pub fn Pool.new(capacity: Capacity) -> Pool {
-  Pool { capacity, stored: NodeTable.new(), held: Holds.new() }
-}
+pub fn Pool.new(capacity: Capacity) -> Pool { Pool { capacity } }
 
 // Returns the family whose only set has these items. They may be in any order, and may repeat.
 pub fn Pool.single_set(edit self, items: [Item]) -> Diagram fails Full {
@@ -61,6 +76,18 @@ pub fn Pool.branch(edit self, item: Item, absent: Diagram, present: Diagram) -> 
   }
 
   root = @make(u32(item), low, high)
+  @held.add(root)
+}
+
+// Returns the sets that are in either family.
+pub fn Pool.union(edit self, a: Diagram, b: Diagram) -> Diagram fails Full {
+  root = @combine(:union, @held.node_of(a), @held.node_of(b))
+  @held.add(root)
+}
+
+// Returns the sets that are in both families.
+pub fn Pool.intersection(edit self, a: Diagram, b: Diagram) -> Diagram fails Full {
+  root = @combine(:intersection, @held.node_of(a), @held.node_of(b))
   @held.add(root)
 }
 

@@ -105,3 +105,49 @@ test "the sets with no two neighboring items are counted by the Fibonacci number
 
   expect "{pool.count(family)}" == "222232244629420445529739893461909967206666939096499764990979600"
 }
+
+// Returns the family of these sets, and holds nothing else.
+fn family_of(edit pool: Pool, sets: [List<Item>]) -> Diagram {
+  var family = empty
+  for items in sets {
+    one = pool.single_set(items)
+    larger = pool.union(family, one)
+    pool.release(one)
+    pool.release(family)
+    family = larger
+  }
+
+  family
+}
+
+test "a union has the sets of either family, and an intersection those of both" {
+  var pool = Pool.new(100)
+  a = family_of(edit pool, [[], [1], [1, 2], [3]])
+  b = family_of(edit pool, [[2], [1, 2], [3], [1, 3]])
+  either = pool.union(a, b)
+  expect either == family_of(edit pool, [[1, 3], [3], [2], [1, 2], [1], []])
+  expect pool.count(either).to_u64() == 6
+  expect pool.intersection(a, b) == family_of(edit pool, [[3], [1, 2]])
+  expect pool.intersection(a, unit) == unit and pool.intersection(b, unit) == empty
+  expect pool.union(a, empty) == a and pool.intersection(empty, a) == empty
+}
+
+test "huge families are combined without visiting their sets" {
+  var pool = Pool.new(1000)
+  a = all_subsets(edit pool, 0, 200)
+  b = all_subsets(edit pool, 100, 300)
+  expect pool.intersection(a, b) == all_subsets(edit pool, 100, 200)
+
+  either = pool.union(a, b)
+  one = big.Nat.from_u64(1)
+  expect pool.count(either).add(one.shl(100)) == one.shl(201)
+}
+
+test "a diagram can be deeper than the call stack" {
+  depth = 100_000
+  var pool = Pool.new(4 * depth)
+  a = pool.single_set(List.filled_by(depth, n => Item(n)))
+  b = pool.single_set(List.filled_by(depth + 1, n => Item(n)))
+  either = pool.union(a, b)
+  expect pool.count(either).to_u64() == 2 and pool.intersection(either, b) == b
+}
