@@ -1,4 +1,8 @@
 // Finds room for new nodes.
+//
+// Nodes have no reference counts. A node is live if it can be reached from a held diagram or from
+// the running call's unfinished result, and that's only worked out when space runs low. Until then
+// a dead node stays in the table and in the memo, so reviving a whole diagram costs one lookup.
 
 part of zdd
 
@@ -10,12 +14,42 @@ inline fn Pool.make(edit self, item: u32, low: NodeId, high: NodeId) -> NodeId f
 
   node = Node { item, low, high }
   if @stored.find(node) is some(id) { return id }
-  if @stored.size == @capacity {
-    @unfinished.clear()
-    fail Full { capacity: @capacity }
-  }
-
+  if @stored.size == @capacity { @make_room(node) }
   if @stored.size > @memo.entries.size { @memo.resize(@memo.entries.size * 2) }
   @work.nodes_made += 1
   @stored.add(node)
+}
+
+// Makes room to add `node`. An operation's operands are held by its caller, so they're safe.
+fn Pool.make_room(edit self, node: Node) fails Full {
+  hint.no_inline()
+  @sweep(@live_nodes([node.low, node.high]))
+  if @stored.size == @capacity { @give_up() }
+}
+
+// Abandoning the unfinished result leaves its nodes dead, so they're swept before the report.
+fn Pool.give_up(edit self) fails Full {
+  @unfinished.clear()
+  @collect()
+  fail Full { capacity: @capacity }
+}
+
+fn Pool.live_nodes(self, also_needed: [NodeId] = []) -> BitSet {
+  var roots = @held.roots()
+  roots.extend(@unfinished)
+  roots.extend(also_needed)
+  @stored.reachable(roots)
+}
+
+fn Pool.census_of(self, live: BitSet) -> Census {
+  live_count = live.count() - nodes.terminal_count
+  Census { live: live_count, dead: @stored.size - live_count }
+}
+
+fn Pool.sweep(edit self, live: BitSet) {
+  if @census_of(live).dead == 0 { return }
+
+  @memo.purge(live)
+  @stored.sweep(live)
+  @work.sweeps += 1
 }

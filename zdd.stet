@@ -6,6 +6,8 @@
 pub module
 
 import big
+import bitset { BitSet }
+import hint
 import ./core/counting
 import ./core/holds { Holds }
 import ./core/memo { Memo, Operation, Question }
@@ -29,7 +31,7 @@ pub const empty: Diagram = holds.empty
 // The family whose only set is the empty set. It's live in every pool, and needn't be released.
 pub const unit: Diagram = holds.unit
 
-// The result didn't fit beside the live diagrams, which are unharmed.
+// The result didn't fit beside the live diagrams, which are unharmed. No dead node is left.
 pub data Full { capacity: Capacity }
 
 pub Full is Shown {
@@ -40,7 +42,15 @@ pub Full is Shown {
 
 // What a pool has done since it was made. An operation has a result for each pair of nodes that it
 // meets, which it either works out or remembers.
-pub data Work { nodes_made: Int = 0, results_computed: Int = 0, results_reused: Int = 0 }
+pub data Work {
+  nodes_made: Int = 0,
+  results_computed: Int = 0,
+  results_reused: Int = 0,
+  sweeps: Int = 0,
+}
+
+// The nodes that a pool stores. Live ones are part of a live diagram, and dead ones aren't.
+pub data Census { live: Int, dead: Int }
 
 pub type Pool {
   pub readonly capacity: Capacity,
@@ -49,7 +59,7 @@ pub type Pool {
   held: Holds = Holds.new(),
   memo: Memo = Memo.new(min_memo_size),
 
-  // The parts of the running call's result that don't have a parent yet.
+  // The parts of the running call's result that don't have a parent yet. A sweep keeps them.
   unfinished: List<NodeId> = [],
 
   // This is the stack of `combine`. It's only kept here so that its memory is reused.
@@ -112,10 +122,17 @@ pub fn Pool.has(self, diagram: Diagram, items: [Item]) -> Bool {
 // Takes one more hold on a live diagram, for a second owner, and returns the same handle.
 pub fn Pool.retain(edit self, diagram: Diagram) -> Diagram { @held.add(@held.node_of(diagram)) }
 
-// Gives back one hold. After the last one, the handle is never live again.
+// Gives back one hold. After the last one, the handle is never live again, but its nodes linger,
+// and a later call can revive them.
 pub fn Pool.release(edit self, diagram: Diagram) { @held.remove(diagram) }
 
 pub fn Pool.is_live(self, diagram: Diagram) -> Bool { @held.has(diagram) }
+
+// Counts the live and dead nodes. It has to visit all the live ones.
+pub fn Pool.census(self) -> Census { @census_of(@live_nodes()) }
+
+// Sweeps the dead nodes now. A pool does that by itself when it needs to.
+pub fn Pool.collect(edit self) { @sweep(@live_nodes()) }
 
 fn distinct_in_order(items: [Item]) -> List<Item> {
   var ordered = items.sorted()

@@ -151,3 +151,82 @@ test "a diagram can be deeper than the call stack" {
   either = pool.union(a, b)
   expect pool.count(either).to_u64() == 2 and pool.intersection(either, b) == b
 }
+
+test "a remembered result revives a dead diagram, until it's swept" {
+  var pool = Pool.new(1000)
+  a = all_subsets(edit pool, 0, 20)
+  b = all_subsets(edit pool, 10, 30)
+  either = pool.union(a, b)
+  count = pool.count(either)
+  with_union = pool.census()
+  pool.release(either)
+  expect with_union.dead == 0 and pool.census() == Census { live: 40, dead: with_union.live - 40 }
+
+  before = pool.work
+  revived = pool.union(b, a)
+  expect pool.work == Work { ..before, results_reused: before.results_reused + 1 }
+  expect pool.census() == with_union and pool.count(revived) == count
+
+  pool.release(revived)
+  pool.collect()
+  expect pool.census() == Census { live: 40, dead: 0 }
+  remade = pool.union(a, b)
+  expect pool.work.nodes_made == before.nodes_made + with_union.live - 40
+  expect pool.count(remade) == count
+}
+
+test "a sweep keeps the results that name only live nodes" {
+  var pool = Pool.new(1000)
+  a = all_subsets(edit pool, 0, 20)
+  b = all_subsets(edit pool, 10, 30)
+  either = pool.union(a, b)
+  pool.release(pool.single_set([99]))
+  pool.collect()
+  before = pool.work
+  expect before.sweeps == 1 and pool.union(a, b) == either
+  expect pool.work.results_computed == before.results_computed
+}
+
+test "a recycled node doesn't inherit a result or a handle" {
+  var pool = Pool.new(3)
+  one = pool.single_set([1])
+  two = pool.single_set([2])
+  expect pool.intersection(one, two) == empty
+  pool.release(two)
+  pool.collect()
+
+  // This takes the place of `two`.
+  one_or_none = pool.branch(1, unit, unit)
+  expect pool.intersection(one, one_or_none) == one and not pool.is_live(two)
+}
+
+// The union of these two families needs 10 nodes beside their 40, one for each item that only
+// the first has.
+test "a sweep at any point in an operation leaves its answer exact" {
+  free = each(0..10)
+  var pool = Pool.new(50)
+  a = all_subsets(edit pool, 0, 20)
+  b = all_subsets(edit pool, 10, 30)
+  pool.release(all_subsets(edit pool, 100, 110 - free))
+  expect pool.census() == Census { live: 40, dead: 10 - free }
+
+  either = pool.union(a, b)
+  expect pool.work.sweeps == 1 and pool.census() == Census { live: 50, dead: 0 }
+  expect pool.count(either).to_u64() == (1 << 21) - (1 << 10)
+}
+
+test "a full pool has no dead nodes, and works again once there's room" {
+  var pool = Pool.new(50)
+  a = all_subsets(edit pool, 0, 20)
+  b = all_subsets(edit pool, 10, 30)
+  in_the_way = pool.single_set([99])
+  pool.release(all_subsets(edit pool, 100, 105))
+
+  expect pool.union(a, b) fails Full { capacity: 50 }
+  expect pool.census() == Census { live: 41, dead: 0 }
+  expect pool.count(a).to_u64() == 1 << 20 and pool.count(b).to_u64() == 1 << 20
+
+  pool.release(in_the_way)
+  either = pool.union(a, b)
+  expect pool.count(either).to_u64() == (1 << 21) - (1 << 10)
+}

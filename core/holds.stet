@@ -40,6 +40,8 @@ pub fn Holds.has(self, diagram: Diagram) -> Bool {
   diagram.node < terminal_count or @by_node.get(diagram.node)?.serial == diagram.serial
 }
 
+pub fn Holds.roots(self) -> List<NodeId> { @by_node.keys() }
+
 // This is the only way to get from a handle to a node.
 pub fn Holds.node_of(self, diagram: Diagram) -> NodeId {
   if not @has(diagram) { panic("this diagram was released, or is from another pool") }

@@ -1,6 +1,7 @@
 // Remembers the results of unions and intersections. A result doesn't keep its nodes alive, and a
 // newer one may take its slot.
 
+import bitset { BitSet }
 import hint
 import ./hashing { mix }
 import ./nodes { NodeId }
@@ -51,6 +52,26 @@ pub inline fn Memo.recall(self, question: Question) -> NodeId? {
 
 pub inline fn Memo.remember(edit self, question: Question, answer: NodeId) {
   @entries[@slot_of(question)] = Entry { question, answer }
+}
+
+// Forgets each result that names a node which is about to be recycled.
+pub fn Memo.purge(edit self, live: BitSet) {
+  claim @entries.size == old @entries.size
+  claim every entry in @entries { entry == unused or names_only(entry, live) }
+  claim every at, entry in old @entries {
+    @entries[at] == if names_only(entry, live) { entry } else { unused }
+  }
+
+  for edit entry in @entries {
+    question = entry.question
+    if not (live.has(question.first) and live.has(question.second) and live.has(entry.answer)) {
+      entry = unused
+    }
+  }
+}
+
+spec fn names_only(entry: Entry, live: BitSet) -> Bool {
+  every id in [entry.question.first, entry.question.second, entry.answer] { live.has(id) }
 }
 
 // Growing loses no result, but shrinking may.

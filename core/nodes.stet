@@ -1,5 +1,6 @@
 // Stores each distinct node once, so that equal families have equal ids.
 
+import bitset { BitSet }
 import hint
 import ./hashing { mix }
 
@@ -29,13 +30,21 @@ pub type NodeTable {
   // tag from the node's hash, so that a search seldom has to load a node that doesn't match.
   slots: List<u32>,
 
+  // The first of the swept nodes, which are linked by `low`. The list ends at `empty`.
+  first_vacant: NodeId,
+
   // How many nodes are stored, not counting the terminals.
   pub readonly size: Size,
 }
 
 pub fn NodeTable.new() -> NodeTable {
   terminal = Node { item: no_item, low: empty, high: empty }
-  NodeTable { nodes: [terminal, terminal], slots: List.filled(16, u32(0)), size: 0 }
+  NodeTable {
+    nodes: [terminal, terminal],
+    slots: List.filled(16, u32(0)),
+    first_vacant: empty,
+    size: 0,
+  }
 }
 
 pub inline fn NodeTable.find(self, node: Node) -> NodeId? {
@@ -54,14 +63,52 @@ pub inline fn NodeTable.find(self, node: Node) -> NodeId? {
 
 // Stores a node that `find` didn't find.
 pub inline fn NodeTable.add(edit self, node: Node) -> NodeId {
-  if @nodes.size * 2 == @slots.size { @double_slots() }
-  id = NodeId(@nodes.size)
-  @nodes.push(node)
+  var id = @first_vacant
+  if id != empty {
+    @first_vacant = @nodes[id].low
+    @nodes[id] = node
+  } else {
+    if @nodes.size * 2 == @slots.size { @double_slots() }
+    id = NodeId(@nodes.size)
+    @nodes.push(node)
+  }
+
   @index(id)
   @size += 1
   id
 }
 
+// Returns the ids of the terminals, the roots and every node under them.
+pub fn NodeTable.reachable(self, take roots: List<NodeId>) -> BitSet {
+  var reached = BitSet.of([empty, unit]), waiting = roots
+  while waiting.pop() is some(start) {
+    var id = start
+    while reached.add(id) {
+      waiting.push(@nodes[id].high)
+      id = @nodes[id].low
+    }
+  }
+
+  reached
+}
+
+// Recycles every node but those in `live`, which has to come from `reachable`. No node moves.
+pub fn NodeTable.sweep(edit self, live: BitSet) {
+  @slots.fill(0)
+  @first_vacant = empty
+  @size = 0
+  for id in reverse terminal_count..@nodes.size {
+    if live.has(id) {
+      @index(NodeId(id))
+      @size += 1
+    } else {
+      @nodes[id] = Node { item: no_item, low: @first_vacant, high: empty }
+      @first_vacant = NodeId(id)
+    }
+  }
+}
+
+// This is only called when no node is vacant.
 fn NodeTable.double_slots(edit self) {
   hint.no_inline()
   @slots.fill(0)

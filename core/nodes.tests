@@ -17,3 +17,19 @@ test "nodes keep their ids as the table grows" {
     expect stored.find(Node { ..node, item: 7 }) is none
   }
 }
+
+test "a sweep keeps what the roots reach, and the rest is reused" {
+  var stored = NodeTable.new()
+  low = stored.add(Node { item: 5, low: empty, high: unit })
+  stray_node = Node { item: 4, low, high: unit }
+  stray = stored.add(stray_node)
+  high = stored.add(Node { item: 6, low: empty, high: unit })
+  root_node = Node { item: 1, low, high }
+  root = stored.add(root_node)
+
+  live = stored.reachable([root])
+  expect live == BitSet.of([empty, unit, low, high, root])
+  stored.sweep(live)
+  expect stored.size == 3 and stored.find(root_node) == root and stored.find(stray_node) is none
+  expect stored.add(Node { item: 0, low: root, high: root }) == stray
+}
