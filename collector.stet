@@ -14,7 +14,7 @@ inline fn Pool.make(edit self, item: u32, low: NodeId, high: NodeId) -> NodeId f
 
   node = Node { item, low, high }
   if @stored.find(node) is some(id) { return id }
-  if @stored.size == @capacity { @make_room(node) }
+  if @stored.size == @limit { @make_room(node) }
   if @stored.size > @memo.entries.size { @memo.resize(@memo.entries.size * 2) }
   @work.nodes_made += 1
   @stored.add(node)
@@ -23,8 +23,13 @@ inline fn Pool.make(edit self, item: u32, low: NodeId, high: NodeId) -> NodeId f
 // Makes room to add `node`. An operation's operands are held by its caller, so they're safe.
 fn Pool.make_room(edit self, node: Node) fails Full {
   hint.no_inline()
-  @sweep(@live_nodes([node.low, node.high]))
-  if @stored.size == @capacity { @give_up() }
+  live = @live_nodes([node.low, node.high])
+  census = @census_of(live)
+  match policy.decide(census.live, census.dead, @capacity) {
+    :sweep => @sweep(live)
+    :raise_limit(limit) => @limit = limit
+    :full => @give_up()
+  }
 }
 
 // Abandoning the unfinished result leaves its nodes dead, so they're swept before the report.

@@ -12,6 +12,7 @@ import ./core/counting
 import ./core/holds { Holds }
 import ./core/memo { Memo, Operation, Question }
 import ./core/nodes { Node, NodeId, NodeTable, no_item }
+import ./core/policy
 
 part collector, combine
 
@@ -55,6 +56,10 @@ pub data Census { live: Int, dead: Int }
 pub type Pool {
   pub readonly capacity: Capacity,
   pub readonly work: Work = Work {},
+
+  // When this many nodes are stored, adding one more takes a sweep or a higher limit.
+  limit: Size,
+
   stored: NodeTable = NodeTable.new(),
   held: Holds = Holds.new(),
   memo: Memo = Memo.new(min_memo_size),
@@ -67,7 +72,12 @@ pub type Pool {
 }
 
 // Makes a pool that never stores more than `capacity` nodes. It takes memory only as it fills.
-pub fn Pool.new(capacity: Capacity) -> Pool { Pool { capacity } }
+//
+// Dead nodes are left alone until `sweep_from` nodes are stored, which by default is a quarter of
+// the capacity. Pass 0 to keep the pool smallest, or the capacity to recompute least.
+pub fn Pool.new(capacity: Capacity, sweep_from: Size? = none) -> Pool {
+  Pool { capacity, limit: min(sweep_from else (capacity / 4), capacity) }
+}
 
 // Returns the family whose only set has these items. They may be in any order, and may repeat.
 pub fn Pool.single_set(edit self, items: [Item]) -> Diagram fails Full {

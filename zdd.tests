@@ -204,7 +204,7 @@ test "a recycled node doesn't inherit a result or a handle" {
 // the first has.
 test "a sweep at any point in an operation leaves its answer exact" {
   free = each(0..10)
-  var pool = Pool.new(50)
+  var pool = Pool.new(50, sweep_from: 50)
   a = all_subsets(edit pool, 0, 20)
   b = all_subsets(edit pool, 10, 30)
   pool.release(all_subsets(edit pool, 100, 110 - free))
@@ -229,4 +229,28 @@ test "a full pool has no dead nodes, and works again once there's room" {
   pool.release(in_the_way)
   either = pool.union(a, b)
   expect pool.count(either).to_u64() == (1 << 21) - (1 << 10)
+}
+
+test "dead nodes are left alone until a quarter of the pool is in use" {
+  var pool = Pool.new(400)
+  for item in 0..100 { pool.release(pool.single_set([item])) }
+  expect pool.work.sweeps == 0 and pool.census() == Census { live: 0, dead: 100 }
+  _ = pool.single_set([100])
+  expect pool.work.sweeps == 1 and pool.census() == Census { live: 1, dead: 0 }
+}
+
+test "a few dead nodes aren't worth a sweep while the pool can grow" {
+  var pool = Pool.new(400)
+  pool.release(all_subsets(edit pool, 1000, 1049))
+  _ = all_subsets(edit pool, 0, 351)
+  expect pool.work.sweeps == 0 and pool.census() == Census { live: 351, dead: 49 }
+  _ = pool.single_set([999])
+  expect pool.work.sweeps == 1 and pool.census() == Census { live: 352, dead: 0 }
+}
+
+test "a stream of garbage neither fills the pool nor keeps it sweeping" {
+  var pool = Pool.new(1_000_000, sweep_from: 0)
+  _ = all_subsets(edit pool, 0, 100)
+  for item in 1000..11_000 { pool.release(pool.single_set([item])) }
+  expect pool.stored.nodes.size <= 400 and pool.work.sweeps <= 10_000 / 100
 }
