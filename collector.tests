@@ -1,0 +1,192 @@
+// Compares small, crowded pools with a plain model, and inspects their insides after every step.
+
+import random
+
+// The model has six items. A set is a number with a bit for each item, and a family is a number
+// with a bit for each of the 64 sets.
+type ModelItem = Int where 0 <= it < 6
+type ModelSet = Int where 0 <= it < 64
+type Family = u64
+
+const sets_with: List<Family> = List.filled_by(6, item => family_of_sets_with(item))
+
+fn family_of_sets_with(item: Int) -> Family {
+  var family: Family = 0
+  for set in 0..64 {
+    if ((set >> item) & 1) == 1 { family |= u64(1) << set }
+  }
+
+  family
+}
+
+fn items_of(set: ModelSet) -> List<Item> {
+  List.filled_by(6, item => Item(item)).filter(item => ((set >> item) & 1) == 1)
+}
+
+fn first_item(family: Family) -> Size? { sets_with.find_where(sets => (family & sets) != 0) }
+
+fn joined(item: Int, absent: Family, present: Family) -> Family {
+  absent | (present << (1 << item))
+}
+
+// Diagrams need one node for each distinct family that comes from splitting on first items.
+fn nodes_needed(families: [Family]) -> Int {
+  var found = Set<Family>(), waiting = copy families
+  while waiting.pop() is some(family) {
+    item = first_item(family) else continue
+    if found.has(family) { continue }
+    found.add(family)
+    waiting.extend([family & ~sets_with[item], (family & sets_with[item]) >> (1 << item)])
+  }
+
+  found.size
+}
+
+// A u8 picks one of the diagrams that are held.
+type Step =
+  | single_set(ModelSet)
+  | branch(ModelItem, u8, u8)
+  | union(u8, u8)
+  | intersection(u8, u8)
+  | retain(u8)
+  | release(u8)
+  | collect
+
+data Held { diagram: Diagram, family: Family }
+
+type Trial {
+  pool: Pool,
+  held: List<Held> = [Held { diagram: empty, family: 0 }, Held { diagram: unit, family: 1 }],
+  released: List<Diagram> = [],
+  refusals: Int = 0,
+}
+
+fn Trial.pick(self, n: u8) -> Held { @held[Int(n) % @held.size] }
+
+fn Trial.run(edit self, step: Step) {
+  match step {
+    :single_set(set) => @build(u64(1) << set, (edit pool) => pool.single_set(items_of(set)))
+    :branch(item, i, j) => {
+      (a, b) = (@pick(i), @pick(j))
+      if first_item(a.family | b.family) is some(first) and first <= item { return }
+      @build(
+        joined(item, a.family, b.family),
+        (edit pool) => pool.branch(item, a.diagram, b.diagram),
+      )
+    }
+    :union(i, j) => {
+      (a, b) = (@pick(i), @pick(j))
+      @build(a.family | b.family, (edit pool) => pool.union(a.diagram, b.diagram))
+    }
+    :intersection(i, j) => {
+      (a, b) = (@pick(i), @pick(j))
+      @build(a.family & b.family, (edit pool) => pool.intersection(a.diagram, b.diagram))
+    }
+    :retain(i) => {
+      a = @pick(i)
+      @build(a.family, (edit pool) => pool.retain(a.diagram))
+    }
+    :release(i) => @release(Int(i) % @held.size)
+    :collect => {
+      @pool.collect()
+      expect @pool.census().dead == 0
+    }
+  }
+
+  @check_diagrams()
+  @check_insides()
+}
+
+// A call has to succeed exactly when its result fits beside the live diagrams.
+fn Trial.build(edit self, family: Family, call: fn(edit Pool) -> Diagram fails Full) {
+  fits = nodes_needed(@held.map(held => held.family) + [family]) <= @pool.capacity
+  diagram = call(edit @pool) catch _ {
+    expect not fits and @pool.census().dead == 0
+    @refusals += 1
+    return
+  }
+
+  expect fits
+  for set in 0..64 {
+    expect @pool.has(diagram, items_of(set)) == (((family >> set) & 1) == 1)
+  }
+
+  @held.push(Held { diagram, family })
+}
+
+fn Trial.release(edit self, at: Int) {
+  if at < 2 { return }
+
+  gone = @held.remove(at)
+  @pool.release(gone.diagram)
+  if not @held.any(held => held.family == gone.family) { @released.push(gone.diagram) }
+}
+
+fn Trial.check_diagrams(self) {
+  for one in @held {
+    expect @pool.count(one.diagram).to_u64() == u64(one.family.count_ones())
+    expect @held.all(other => (other.diagram == one.diagram) == (other.family == one.family))
+  }
+
+  expect not @released.any(diagram => @pool.is_live(diagram))
+  census = @pool.census()
+  expect census.live == nodes_needed(@held.map(held => held.family))
+  expect census.live + census.dead <= @pool.capacity
+}
+
+fn Trial.check_insides(self) {
+  expect @pool.stored.nodes.size <= @pool.capacity + 2 and @pool.unfinished.is_empty()
+  for held in @held {
+    expect @family_at(@pool.held.node_of(held.diagram)) == held.family
+  }
+
+  for entry in @pool.memo.entries {
+    if entry == memo.unused { continue }
+    Question { first, second } = entry.question
+    (a, b) = (@family_at(first), @family_at(second))
+    expect @family_at(entry.answer) == if first < second { a | b } else { a & b }
+  }
+}
+
+// Reads a family from the table, and expects that none of its nodes has been recycled.
+fn Trial.family_at(self, id: NodeId) -> Family {
+  if id < 2 { return u64(id) }
+
+  node = @pool.stored.nodes[id]
+  expect @pool.stored.find(node) == id
+  joined(node.item, @family_at(node.low), @family_at(node.high))
+}
+
+type SmallCapacity = Int where 0 <= it <= 24
+
+test "a pool agrees with the model" (
+  capacity: SmallCapacity,
+  sweep_from: SmallCapacity?,
+  steps: List<Step>,
+) {
+  var trial = Trial { pool: Pool.new(capacity, sweep_from) }
+  for step in steps { trial.run(step) }
+}
+
+fn random_step(edit rng: random.Rng, held_count: Int) -> Step {
+  (i, j) = (u8(rng.below(256)), u8(rng.below(256)))
+  if rng.below(16) + 10 < held_count { return :release(i) }
+
+  match rng.below(40) {
+    0..=9 => :single_set(rng.below(64))
+    10..=12 => :branch(rng.below(6), i, j)
+    13..=30 => :union(i, j)
+    31..=37 => :intersection(i, j)
+    38 => :retain(i)
+    else => :collect
+  }
+}
+
+// Generated lists are too short to build large families, or to recycle a node many times.
+test "a pool agrees with the model through a long, crowded run" {
+  seed = each(0..12)
+  var rng = random.new(u64(seed))
+  var trial = Trial { pool: Pool.new(12 + seed, sweep_from: each(0, 100)) }
+  for _ in 0..600 { trial.run(random_step(edit rng, trial.held.size)) }
+  expect trial.refusals > 0 and trial.pool.work.sweeps > 20 and trial.pool.work.results_reused > 0
+}
