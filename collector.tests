@@ -190,3 +190,43 @@ test "a pool agrees with the model through a long, crowded run" {
   for _ in 0..600 { trial.run(random_step(edit rng, trial.held.size)) }
   expect trial.refusals > 0 and trial.pool.work.sweeps > 20 and trial.pool.work.results_reused > 0
 }
+
+// Builds any family, and holds nothing else.
+fn diagram_of(edit pool: Pool, family: Family) -> Diagram {
+  item = first_item(family) else return if family == 0 { empty } else { unit }
+  absent = diagram_of(edit pool, family & ~sets_with[item])
+  present = diagram_of(edit pool, (family & sets_with[item]) >> (1 << item))
+  diagram = pool.branch(item, absent, present)
+  pool.release(absent)
+  pool.release(present)
+  diagram
+}
+
+// Adds dead nodes, which no operation on the model's items can revive, until `free` are unused.
+fn crowd(edit pool: Pool, free: Int) {
+  pool.collect()
+  for n in 0..pool.capacity - pool.census().live - free { pool.release(pool.single_set([100 + n])) }
+}
+
+fn dense_family(edit rng: random.Rng) -> Family {
+  (u64(rng.below(1 << 32)) << 32) | u64(rng.below(1 << 32))
+}
+
+// In dense families, a finished half often waits for the other half to get its nodes.
+test "a sweep may interrupt an operation at any of its new nodes, in a pool that just fits" {
+  var rng = random.new(u64(each(0..20)))
+  (a, b) = (dense_family(edit rng), dense_family(edit rng))
+  (step, answer) = each((Step.union(2, 3), a | b), (Step.intersection(2, 3), a & b))
+  capacity = nodes_needed([a, b, answer])
+  for free in 0..capacity - nodes_needed([a, b]) {
+    var trial = Trial { pool: Pool.new(capacity, sweep_from: capacity) }
+    for family in [a, b] {
+      trial.build(family, (edit pool) => diagram_of(edit pool, family))
+    }
+
+    crowd(edit trial.pool, free)
+    sweeps = trial.pool.work.sweeps
+    trial.run(step)
+    expect trial.refusals == 0 and trial.pool.work.sweeps == sweeps + 1
+  }
+}
