@@ -20,6 +20,15 @@ inline fn Pool.make(edit self, item: u32, low: NodeId, high: NodeId) -> NodeId f
   @stored.add(node)
 }
 
+// Protects one part of an unfinished result from sweeps while another part is built.
+fn Pool.keeping(edit self, kept: NodeId, build: fn(edit Pool) -> NodeId fails Full) -> NodeId
+    fails Full {
+  @unfinished.push(kept)
+  built = build(edit self)
+  _ = @unfinished.pop()
+  built
+}
+
 // Makes room to add `node`. An operation's operands are held by its caller, so they're safe.
 fn Pool.make_room(edit self, node: Node) fails Full {
   hint.no_inline()

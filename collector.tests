@@ -8,12 +8,12 @@ type ModelItem = Int where 0 <= it < 6
 type ModelSet = Int where 0 <= it < 64
 type Family = u64
 
-const sets_with: List<Family> = List.filled_by(6, item => family_of_sets_with(item))
+const sets_with: List<Family> = List.filled_by(6, item => exactly_one_of(1 << item))
 
-fn family_of_sets_with(item: Int) -> Family {
+fn exactly_one_of(choices: ModelSet) -> Family {
   var family: Family = 0
   for set in 0..64 {
-    if ((set >> item) & 1) == 1 { family |= u64(1) << set }
+    if u8(set & choices).count_ones() == 1 { family |= u64(1) << set }
   }
 
   family
@@ -45,6 +45,7 @@ fn nodes_needed(families: [Family]) -> Int {
 // A u8 picks one of the diagrams that are held.
 type Step =
   | single_set(ModelSet)
+  | exactly_one(ModelSet)
   | branch(ModelItem, u8, u8)
   | union(u8, u8)
   | intersection(u8, u8)
@@ -66,6 +67,8 @@ fn Trial.pick(self, n: u8) -> Held { @held[Int(n) % @held.size] }
 fn Trial.run(edit self, step: Step) {
   match step {
     :single_set(set) => @build(u64(1) << set, (edit pool) => pool.single_set(items_of(set)))
+    :exactly_one(choices) =>
+      @build(exactly_one_of(choices), (edit pool) => pool.exactly_one(items_of(choices), 6))
     :branch(item, i, j) => {
       (a, b) = (@pick(i), @pick(j))
       if first_item(a.family | b.family) is some(first) and first <= item { return }
@@ -173,7 +176,8 @@ fn random_step(edit rng: random.Rng, held_count: Int) -> Step {
   if rng.below(16) + 10 < held_count { return :release(i) }
 
   match rng.below(40) {
-    0..=9 => :single_set(rng.below(64))
+    0..=6 => :single_set(rng.below(64))
+    7..=9 => :exactly_one(rng.below(64))
     10..=12 => :branch(rng.below(6), i, j)
     13..=30 => :union(i, j)
     31..=37 => :intersection(i, j)
@@ -228,5 +232,16 @@ test "a sweep may interrupt an operation at any of its new nodes, in a pool that
     sweeps = trial.pool.work.sweeps
     trial.run(step)
     expect trial.refusals == 0 and trial.pool.work.sweeps == sweeps + 1
+  }
+}
+
+test "a sweep may interrupt exactly_one at any of its nodes, in a pool that just fits" {
+  choices = each(1..64)
+  capacity = nodes_needed([exactly_one_of(choices)])
+  for free in 0..capacity {
+    var trial = Trial { pool: Pool.new(capacity, sweep_from: capacity) }
+    crowd(edit trial.pool, free)
+    trial.run(:exactly_one(choices))
+    expect trial.refusals == 0 and trial.pool.work.sweeps == 1
   }
 }

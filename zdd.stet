@@ -19,6 +19,8 @@ part collector, combine
 // A member of a set. A diagram asks about its smallest item first.
 pub type Item = Int where 0 <= it < no_item
 
+pub type ItemCount = Int where 0 <= it <= no_item
+
 // A number of nodes, which is limited by their 32-bit ids.
 pub type Capacity = Int where 0 <= it <= (1 << 32) - nodes.terminal_count
 
@@ -84,6 +86,32 @@ pub fn Pool.single_set(edit self, items: [Item]) -> Diagram fails Full {
   var root = nodes.unit
   for item in reverse distinct_in_order(items) { root = @make(u32(item), nodes.empty, root) }
   @held.add(root)
+}
+
+// Returns the sets of the items below `item_count` that have exactly one of `choices`. Those have
+// to be below it too, and may be in any order or repeat. Intersect such families to get exact
+// covers.
+pub fn Pool.exactly_one(edit self, choices: [Item], item_count: ItemCount) -> Diagram fails Full {
+  require choices.all(item => item < item_count)
+
+  var remaining = distinct_in_order(choices)
+  first_choice = remaining.first() else return empty
+
+  // Of the sets of the items so far, these are the ones with one choice and the ones with none.
+  var with_one = nodes.empty, with_none = nodes.unit
+  for item in reverse 0..item_count {
+    if remaining.last() == item {
+      _ = remaining.pop()
+      with_one = @make(u32(item), with_one, with_none)
+    } else if item > first_choice {
+      with_one = @keeping(with_none, (edit pool) => pool.make(u32(item), with_one, with_one))
+      with_none = @keeping(with_one, (edit pool) => pool.make(u32(item), with_none, with_none))
+    } else {
+      with_one = @make(u32(item), with_one, with_one)
+    }
+  }
+
+  @held.add(with_one)
 }
 
 // Returns the sets of `absent`, together with the sets of `present` with `item` added to each.

@@ -52,7 +52,7 @@ test "a full pool says how large it is" {
   expect "{Full { capacity: 9 }}" == "the pool is full: it needs a capacity of more than 9 nodes"
 }
 
-type Misuse = read_released | release_twice | retain_released | branch_out_of_order
+type Misuse = read_released | release_twice | retain_released | branch_out_of_order | stray_choice
 
 fn commit(misuse: Misuse) {
   var pool = Pool.new(10)
@@ -63,6 +63,7 @@ fn commit(misuse: Misuse) {
     :read_released => _ = pool.has(released, [4])
     :release_twice => pool.release(released)
     :retain_released => _ = pool.retain(released)
+    :stray_choice => _ = pool.exactly_one([3], 3)
     :branch_out_of_order => _ = pool.branch(3, unit, kept)
   }
 }
@@ -130,6 +131,12 @@ test "a union has the sets of either family, and an intersection those of both" 
   expect pool.intersection(a, b) == family_of(edit pool, [[3], [1, 2]])
   expect pool.intersection(a, unit) == unit and pool.intersection(b, unit) == empty
   expect pool.union(a, empty) == a and pool.intersection(empty, a) == empty
+}
+
+test "exactly_one leaves the other items free" {
+  var pool = Pool.new(100)
+  expect pool.exactly_one([2, 0, 2], 3) == family_of(edit pool, [[0], [2], [0, 1], [1, 2]])
+  expect pool.exactly_one([], 3) == empty
 }
 
 test "huge families are combined without visiting their sets" {
