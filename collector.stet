@@ -6,8 +6,6 @@
 
 part of zdd
 
-const min_memo_size = 64
-
 // Returns the one node for this family, and adds it if it isn't stored.
 inline fn Pool.make(edit self, item: u32, low: NodeId, high: NodeId) -> NodeId fails Full {
   if high == nodes.empty { return low }
@@ -15,7 +13,7 @@ inline fn Pool.make(edit self, item: u32, low: NodeId, high: NodeId) -> NodeId f
   node = Node { item, low, high }
   if @stored.find(node) is some(id) { return id }
   if @stored.size == @limit { @make_room(node) }
-  if @stored.size > @memo.entries.size { @memo.resize(@memo.entries.size * 2) }
+  @memo.expect_results(@stored.size)
   @work.nodes_made += 1
   @stored.add(node)
 }
@@ -64,6 +62,7 @@ fn Pool.sweep(edit self, live: BitSet) {
   if @census_of(live).dead == 0 { return }
 
   @memo.purge(live)
+  @memo.shrink_toward(@stored.nodes.size)
   @stored.sweep(live)
   @work.sweeps += 1
 }

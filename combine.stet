@@ -15,11 +15,16 @@ data Split {
 
 inline fn Pool.combine(edit self, operation: Operation, a: NodeId, b: NodeId) -> NodeId fails Full {
   @splits.clear()
+  computed_before = @work.results_computed
   var answer = @descend(operation, a, b)
   while @splits.last() is some(split) {
     if split.has_low {
       low = @unfinished.pop() else panic("the first half's answer was pushed")
       answer = @make(split.item, low, answer)
+
+      // An operation can have far more results than the pool has nodes. If they kept pushing each
+      // other out of the memo, it would take exponential time.
+      @memo.expect_results(@work.results_computed - computed_before)
       @memo.remember(split.question, answer)
       _ = @splits.pop()
     } else {

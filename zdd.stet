@@ -64,7 +64,7 @@ pub type Pool {
 
   stored: NodeTable = NodeTable.new(),
   held: Holds = Holds.new(),
-  memo: Memo = Memo.new(min_memo_size),
+  memo: Memo,
 
   // The parts of the running call's result that don't have a parent yet. A sweep keeps them.
   unfinished: List<NodeId> = [],
@@ -77,8 +77,15 @@ pub type Pool {
 //
 // Dead nodes are left alone until `sweep_from` nodes are stored, which by default is a quarter of
 // the capacity. Pass 0 to keep the pool smallest, or the capacity to recompute least.
-pub fn Pool.new(capacity: Capacity, sweep_from: Size? = none) -> Pool {
-  Pool { capacity, limit: min(sweep_from else (capacity / 4), capacity) }
+//
+// The table of remembered results grows as it's needed, up to `max_results` of 12 bytes each. By
+// default that's the capacity or 2^24, whichever is more. Too few can make an operation very slow.
+pub fn Pool.new(capacity: Capacity, sweep_from: Size? = none, max_results: Size? = none) -> Pool {
+  Pool {
+    capacity,
+    limit: min(sweep_from else (capacity / 4), capacity),
+    memo: Memo.new(max_results else max(capacity, 1 << 24)),
+  }
 }
 
 // Returns the family whose only set has these items. They may be in any order, and may repeat.

@@ -36,13 +36,14 @@ pub const unused = Entry {
   answer: nodes.empty,
 }
 
+const min_size = 64
+const results_per_slot = 1
+
 // Each question has one slot that it can be in. The number of slots is a power of two.
-pub type Memo { pub readonly entries: List<Entry> }
+pub type Memo { pub readonly entries: List<Entry>, max_size: Size }
 
-pub fn Memo.new(size: Size) -> Memo {
-  require size.is_power_of_two()
-
-  Memo { entries: List.filled(size, unused) }
+pub fn Memo.new(max_size: Size) -> Memo {
+  Memo { entries: List.filled(min_size, unused), max_size }
 }
 
 pub inline fn Memo.recall(self, question: Question) -> NodeId? {
@@ -74,11 +75,23 @@ spec fn names_only(entry: Entry, live: BitSet) -> Bool {
   every id in [entry.question.first, entry.question.second, entry.answer] { live.has(id) }
 }
 
-// Growing loses no result, but shrinking may.
-pub fn Memo.resize(edit self, size: Size) {
+// Grows a step if it's too small for this many results, and has room to. That loses none.
+pub inline fn Memo.expect_results(edit self, count: Int) {
+  size = @entries.size
+  if count > size * results_per_slot and size * 2 <= @max_size { @resize(size * 2) }
+}
+
+// Shrinks a step if it's far too large for this many results, which may lose some. Otherwise one
+// hard operation would slow every later purge.
+pub fn Memo.shrink_toward(edit self, count: Int) {
+  size = @entries.size
+  if size > max(4 * count, min_size) { @resize(size / 2) }
+}
+
+fn Memo.resize(edit self, size: Size) {
   hint.no_inline()
-  before = replace(edit self, Memo.new(size))
-  for entry in before.entries {
+  before = replace(edit @entries, List.filled(size, unused))
+  for entry in before {
     if entry != unused { @remember(entry.question, entry.answer) }
   }
 }
