@@ -20,7 +20,7 @@ inline fn Pool.combine(edit self, operation: Operation, a: NodeId, b: NodeId) ->
   while @splits.last() is some(split) {
     if split.has_low {
       low = @unfinished.pop() else panic("the first half's answer was pushed")
-      answer = @make(split.item, low, answer)
+      answer = @join(split, low, answer)
 
       // An operation can have far more results than the pool has nodes. If they kept pushing each
       // other out of the memo, it would take exponential time.
@@ -57,6 +57,16 @@ inline fn Pool.descend(edit self, operation: Operation, a: NodeId, b: NodeId) ->
     @splits.push(Split { question, item, highs: (left_high, right_high), has_low: false })
     (left, right) = (left_low, right_low)
   }
+}
+
+// Joins the answers to a question's halves. That often gives one of its operands, whose node is
+// quicker to compare with than the table is to search.
+inline fn Pool.join(edit self, split: Split, low: NodeId, high: NodeId) -> NodeId fails Full {
+  node = Node { item: split.item, low, high }
+  Question { first, second } = split.question
+  if @stored.nodes[first] == node { return first }
+  if @stored.nodes[second] == node { return second }
+  @make(split.item, low, high)
 }
 
 fn obvious_answer(operation: Operation, a: NodeId, b: NodeId) -> NodeId? {

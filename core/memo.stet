@@ -37,7 +37,6 @@ pub const unused = Entry {
 }
 
 const min_size = 64
-const results_per_slot = 1
 
 // Each question has one slot that it can be in. The number of slots is a power of two.
 pub type Memo { pub readonly entries: List<Entry>, max_size: Size }
@@ -78,7 +77,7 @@ spec fn names_only(entry: Entry, live: BitSet) -> Bool {
 // Grows a step if it's too small for this many results, and has room to. That loses none.
 pub inline fn Memo.expect_results(edit self, count: Int) {
   size = @entries.size
-  if count > size * results_per_slot and size * 2 <= @max_size { @resize(size * 2) }
+  if count > size and size * 2 <= @max_size { @resize(size * 2) }
 }
 
 // Shrinks a step if it's far too large for this many results, which may lose some. Otherwise one

@@ -22,6 +22,8 @@ pub const no_item: u32 = 0xffff_ffff
 // those two is greater than `item`, and `high` isn't empty.
 pub data Node { item: u32, low: NodeId, high: NodeId }
 
+const prefetch_distance = 32
+
 pub type NodeTable {
   pub readonly nodes: List<Node>,
 
@@ -68,7 +70,8 @@ pub inline fn NodeTable.add(edit self, node: Node) -> NodeId {
     @first_vacant = @nodes[id].low
     @nodes[id] = node
   } else {
-    if @nodes.size * 2 == @slots.size { @double_slots() }
+    // No node is vacant, so all of them are stored.
+    if @nodes.size * 2 == @slots.size { @rebuild_slots(@slots.size * 2, _ => true) }
     id = NodeId(@nodes.size)
     @nodes.push(node)
   }
@@ -94,26 +97,32 @@ pub fn NodeTable.reachable(self, take roots: List<NodeId>) -> BitSet {
 
 // Recycles every node but those in `live`, which has to come from `reachable`. No node moves.
 pub fn NodeTable.sweep(edit self, live: BitSet) {
-  @slots.fill(0)
   @first_vacant = empty
   @size = 0
   for id in reverse terminal_count..@nodes.size {
     if live.has(id) {
-      @index(NodeId(id))
       @size += 1
     } else {
       @nodes[id] = Node { item: no_item, low: @first_vacant, high: empty }
       @first_vacant = NodeId(id)
     }
   }
+
+  @rebuild_slots(@slots.size, id => live.has(id))
 }
 
-// This is only called when no node is vacant.
-fn NodeTable.double_slots(edit self) {
+fn NodeTable.rebuild_slots(edit self, size: Size, is_stored: fn(Int) -> Bool) {
   hint.no_inline()
-  @slots.fill(0)
-  @slots.grow_by(@slots.size, 0)
-  for id in terminal_count..@nodes.size { @index(NodeId(id)) }
+  @slots.clear()
+  @slots.grow_to(size, 0)
+  for id in terminal_count..@nodes.size {
+    // Slots are far apart in memory, so each is loaded well before it's needed.
+    if @nodes.get(id + prefetch_distance) is some(later) and is_stored(id + prefetch_distance) {
+      @slots.prefetch(@first_slot(hash(later)))
+    }
+
+    if is_stored(id) { @index(NodeId(id)) }
+  }
 }
 
 inline fn NodeTable.index(edit self, id: NodeId) {
