@@ -26,3 +26,35 @@ test "an operation with far more results than nodes doesn't keep recomputing the
   expect pool.intersection(a, b) == empty
   expect pool.work.results_computed <= 8 * (60 * 53 * 59)
 }
+
+test "a low max_results doesn't stall an operation whose results fit the pool" {
+  max_results = each(0, 64, 300)
+  var pool = Pool.new(2000, max_results: max_results)
+  a = balanced_sets(edit pool, 2, 3, 60)
+  b = balanced_sets(edit pool, 2, 5, 60)
+  expect pool.intersection(a, b) == balanced_sets(edit pool, 2, 15, 60)
+  expect pool.memo.entries.size <= pool.capacity
+}
+
+test "the memo keeps to its limit when an operation would like more" {
+  var pool = Pool.new(1000, max_results: 3000)
+  a = balanced_sets(edit pool, 2, 7, 60)
+  b = balanced_sets(edit pool, 2, 9, 61)
+  expect pool.intersection(a, b) == empty
+  expect pool.work.results_computed > 3000 and pool.memo.entries.size == 2048
+}
+
+test "sweeps give back the memory that one hard operation needed" {
+  var pool = Pool.new(7000)
+  a = balanced_sets(edit pool, 2, 53, 60)
+  b = balanced_sets(edit pool, 2, 59, 61)
+  _ = pool.intersection(a, b)
+  expect pool.memo.entries.size > 4 * 7000
+
+  for item in 100..110 {
+    pool.release(pool.single_set([item]))
+    pool.collect()
+  }
+
+  expect pool.memo.entries.size <= 4 * 7000
+}

@@ -78,13 +78,14 @@ pub type Pool {
 // Dead nodes are left alone until `sweep_from` nodes are stored, which by default is a quarter of
 // the capacity. Pass 0 to keep the pool smallest, or the capacity to recompute least.
 //
-// The table of remembered results grows as it's needed, up to `max_results` of 12 bytes each. By
-// default that's the capacity or 2^24, whichever is more. Too few can make an operation very slow.
-pub fn Pool.new(capacity: Capacity, sweep_from: Size? = none, max_results: Size? = none) -> Pool {
+// The table of remembered results grows as it's needed, up to `max_results` of 12 bytes each. It
+// may always grow as large as the capacity, since with less even a simple operation can take
+// exponential time.
+pub fn Pool.new(capacity: Capacity, sweep_from: Size? = none, max_results: Size = 1 << 24) -> Pool {
   Pool {
     capacity,
     limit: min(sweep_from else (capacity / 4), capacity),
-    memo: Memo.new(max_results else max(capacity, 1 << 24)),
+    memo: Memo.new(max(max_results, capacity)),
   }
 }
 
