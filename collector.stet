@@ -29,7 +29,6 @@ fn Pool.keeping(edit self, kept: NodeId, build: fn(edit Pool) -> NodeId fails Fu
 
 // Makes room to add `node`. An operation's operands are held by its caller, so they're safe.
 fn Pool.make_room(edit self, node: Node) fails Full {
-  hint.no_inline()
   live = @live_nodes([node.low, node.high])
   census = @census_of(live)
   match policy.decide(census.live, census.dead, @capacity) {

@@ -7,7 +7,6 @@ pub module
 
 import big
 import bitset { BitSet }
-import hint
 import ./core/counting
 import ./core/holds { Holds }
 import ./core/memo { Memo, Operation, Question }

@@ -2,7 +2,6 @@
 // newer one may take its slot.
 
 import bitset { BitSet }
-import hint
 import ./hashing { mix }
 import ./nodes { NodeId }
 
@@ -88,7 +87,6 @@ pub fn Memo.shrink_toward(edit self, count: Int) {
 }
 
 fn Memo.resize(edit self, size: Size) {
-  hint.no_inline()
   before = replace(edit @entries, List.filled(size, unused))
   for entry in before {
     if entry != unused { @remember(entry.question, entry.answer) }

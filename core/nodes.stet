@@ -1,7 +1,6 @@
 // Stores each distinct node once, so that equal families have equal ids.
 
 import bitset { BitSet }
-import hint
 import ./hashing { mix }
 
 // A node's position in its table. The first two are the terminals, which are always there.
@@ -112,7 +111,6 @@ pub fn NodeTable.sweep(edit self, live: BitSet) {
 }
 
 fn NodeTable.rebuild_slots(edit self, size: Size, is_stored: fn(Int) -> Bool) {
-  hint.no_inline()
   @slots.clear()
   @slots.grow_to(size, 0)
   for id in terminal_count..@nodes.size {
