@@ -16,3 +16,10 @@
    can't fit beside the live diagrams. It never stores more nodes than its capacity.
 6. Until a dead node is swept, a remembered result can revive it without working it out again.
 7. A handle that has been released never stands for some other family.
+
+## Other rules
+- A family that's revived after its last release gets a new handle. The old one stays dead.
+- `zdd.empty` and `zdd.unit` take no room and are always live. Releasing them does nothing.
+- Items run from 0 to 2^32 - 2, and the capacity does too, since both are stored in 32 bits.
+- A list of items may be in any order, and repeats count once.
+- A result can be forgotten without a sweep, when a newer one takes its slot or the table shrinks.
