@@ -1,7 +1,8 @@
 // Times an editor's batch of counts. Each job has its own pool, with the default options.
 //
-// With no arguments it runs the whole batch, and otherwise the jobs that are named. The counts go
-// to standard output, and the times to standard error.
+// With no arguments it runs the batch, and otherwise the jobs that are named. Those that aren't in
+// the batch are there to show that other work doesn't pay for its speed. The counts go to standard
+// output, and the times to standard error.
 
 import random
 import zdd { Capacity, Diagram, Item, Pool }
@@ -40,10 +41,16 @@ fn Board.new(rows: Int, columns: Int, shapes: [Shape]) -> Board {
   board
 }
 
-type Direction = from_first | from_last
+type Order = from_first | from_last | shuffled
 
-fn tilings(edit pool: Pool, board: Board, direction: Direction) -> Diagram {
-  covers = if direction is :from_last { board.covers.reversed() } else { copy board.covers }
+fn tilings(edit pool: Pool, board: Board, order: Order) -> Diagram {
+  var covers = board.covers, rng = random.new(1)
+  match order {
+    :from_first => {}
+    :from_last => covers.reverse()
+    :shuffled => rng.shuffle(edit covers)
+  }
+
   var so_far = pool.exactly_one(covers[0], board.place_count)
   for places in covers[1..] {
     covered = pool.exactly_one(places, board.place_count)
@@ -56,11 +63,11 @@ fn tilings(edit pool: Pool, board: Board, direction: Direction) -> Diagram {
   so_far
 }
 
-// Returns the union of random sets, which each have `size` different items below `item_count`.
-fn listed_sets(edit pool: Pool, count: Int, size: Int, item_count: Int) -> Diagram {
-  var rng = random.new(1), items = List.filled_by(item_count, n => Item(n)), so_far = zdd.empty
+// Returns the union of random sets, which each have `size` different ones of the items.
+fn listed_sets(edit pool: Pool, count: Int, size: Int, take items: List<Item>) -> Diagram {
+  var rng = random.new(u64(count)), so_far = zdd.empty
   for _ in 0..count {
-    for at in 0..size { items.swap(at, at + rng.below(item_count - at)) }
+    for at in 0..size { items.swap(at, at + rng.below(items.size - at)) }
     one = pool.single_set(items[..size])
     larger = pool.union(so_far, one)
     pool.release(so_far)
@@ -71,12 +78,79 @@ fn listed_sets(edit pool: Pool, count: Int, size: Int, item_count: Int) -> Diagr
   so_far
 }
 
-table Job   | capacity: Capacity {
-  dominoes  | 3_000_000
-  trominoes | 5_000_000
-  strip     | 1_000_000
-  forward   | 1_000_000
-  listed    | 6_000_000
+fn spaced_items(count: Int, gap: Int) -> List<Item> { List.filled_by(count, n => Item(n * gap)) }
+
+// Returns the sets of the items below 100 whose random weights add up to a multiple of `modulus`.
+fn balanced_sets(edit pool: Pool, modulus: Int) -> Diagram {
+  var by_remainder = List.filled(modulus, zdd.empty), rng = random.new(u64(modulus))
+  by_remainder[0] = zdd.unit
+  for item in reverse 0..100 {
+    below = by_remainder.take()
+    weight = rng.below(modulus)
+    for sum in 0..modulus {
+      by_remainder.push(pool.branch(item, below[sum], below[(sum + weight) % modulus]))
+    }
+
+    for diagram in below { pool.release(diagram) }
+  }
+
+  for diagram in by_remainder[1..] { pool.release(diagram) }
+  by_remainder[0]
+}
+
+// Combines wide diagrams that have nothing to do with tilings.
+fn tangled_sets(edit pool: Pool) -> Diagram {
+  var so_far = balanced_sets(edit pool, 101)
+  for modulus in 102..112 {
+    other = balanced_sets(edit pool, modulus)
+    third = balanced_sets(edit pool, 4)
+    either = pool.union(so_far, other)
+    narrowed = pool.intersection(either, third)
+    for diagram in [so_far, third, either, narrowed] { pool.release(diagram) }
+    so_far = other
+  }
+
+  so_far
+}
+
+// Narrows a family that isn't an exact cover, so that many of its parts come out the same.
+fn narrowed_sets(edit pool: Pool) -> Diagram {
+  listed = listed_sets(edit pool, 50_000, 8, spaced_items(30, 1))
+  var rng = random.new(1), items = spaced_items(30, 1)
+  for _ in 0..200 {
+    rng.shuffle(edit items)
+    constraint = pool.exactly_one(items[..4], 30)
+    pool.release(pool.intersection(listed, constraint))
+    pool.release(constraint)
+  }
+
+  listed
+}
+
+// Counts the tilings of a tiny board many times, each in a new pool.
+fn tiny_boards(edit pool: Pool) -> Diagram {
+  board = Board(2, 3, dominoes)
+  for _ in 0..100_000 {
+    pool = Pool.new(pool.capacity)
+    all = tilings(edit pool, board, :from_last)
+    if pool.count(all).to_u64() != 3 { panic("a 2 by 3 board has 3 tilings") }
+  }
+
+  tilings(edit pool, board, :from_last)
+}
+
+table Job   | capacity: Capacity | is_in_batch: Bool {
+  dominoes  | 3_000_000          | true
+  trominoes | 5_000_000          | true
+  strip     | 1_000_000          | true
+  forward   | 1_000_000          | true
+  listed    | 6_000_000          | true
+  tiny      | 100                | false
+  shuffled  | 20_000_000         | false
+  crowded   | 450_000            | false
+  sparse    | 3_000_000          | false
+  tangled   | 10_000_000         | false
+  narrowed  | 1_000_000          | false
 }
 
 fn Job.build(self, edit pool: Pool) -> Diagram {
@@ -85,7 +159,13 @@ fn Job.build(self, edit pool: Pool) -> Diagram {
     :trominoes => tilings(edit pool, Board(15, 15, l_trominoes), :from_last)
     :strip => tilings(edit pool, Board(800, 8, dominoes), :from_last)
     :forward => tilings(edit pool, Board(14, 14, dominoes), :from_first)
-    :listed => listed_sets(edit pool, 200_000, 18, 200)
+    :listed => listed_sets(edit pool, 200_000, 18, spaced_items(200, 1))
+    :tiny => tiny_boards(edit pool)
+    :shuffled => tilings(edit pool, Board(12, 12, dominoes), :shuffled)
+    :crowded => tilings(edit pool, Board(14, 14, dominoes), :from_last)
+    :sparse => listed_sets(edit pool, 20_000, 18, spaced_items(4000, 1_000_000))
+    :tangled => tangled_sets(edit pool)
+    :narrowed => narrowed_sets(edit pool)
   }
 }
 
@@ -106,7 +186,7 @@ fn main() -> u8 {
     return 2
   }
 
-  chosen: [Job] = if names.is_empty() { Job.all } else { jobs }
+  chosen = if names.is_empty() { Job.all.filter(job => job.is_in_batch) } else { jobs }
   for job in chosen { job.run() }
   0
 }
