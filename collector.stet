@@ -61,7 +61,7 @@ fn Pool.sweep(edit self, live: BitSet) {
   if @census_of(live).dead == 0 { return }
 
   @memo.purge(live)
-  @memo.shrink_toward(@stored.nodes.size)
+  @memo.shrink_toward(@stored.nodes.end())
   @stored.sweep(live)
   @work.sweeps += 1
 }

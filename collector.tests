@@ -138,7 +138,7 @@ fn Trial.check_diagrams(self) {
 }
 
 fn Trial.check_insides(self) {
-  expect @pool.stored.nodes.size <= @pool.capacity + 2 and @pool.unfinished.is_empty()
+  expect @pool.stored.nodes.end() <= @pool.capacity + 2 and @pool.unfinished.is_empty()
   for held in @held {
     expect @family_at(@pool.held.node_of(held.diagram)) == held.family
   }
@@ -155,7 +155,7 @@ fn Trial.check_insides(self) {
 fn Trial.family_at(self, id: NodeId) -> Family {
   if id < 2 { return u64(id) }
 
-  node = @pool.stored.nodes[id]
+  node = @pool.stored.nodes.at(id)
   expect @pool.stored.find(node) == id
   joined(node.item, @family_at(node.low), @family_at(node.high))
 }

@@ -51,7 +51,7 @@ inline fn Pool.descend(edit self, operation: Operation, a: NodeId, b: NodeId) ->
     }
 
     @work.results_computed += 1
-    item = min(@stored.nodes[left].item, @stored.nodes[right].item)
+    item = min(@stored.nodes.at(left).item, @stored.nodes.at(right).item)
     (left_low, left_high) = @halves(left, item)
     (right_low, right_high) = @halves(right, item)
     @splits.push(Split { question, item, highs: (left_high, right_high), has_low: false })
@@ -64,8 +64,8 @@ inline fn Pool.descend(edit self, operation: Operation, a: NodeId, b: NodeId) ->
 inline fn Pool.join(edit self, split: Split, low: NodeId, high: NodeId) -> NodeId fails Full {
   node = Node { item: split.item, low, high }
   Question { first, second } = split.question
-  if @stored.nodes[first] == node { return first }
-  if @stored.nodes[second] == node { return second }
+  if @stored.nodes.at(first) == node { return first }
+  if @stored.nodes.at(second) == node { return second }
   @make(split.item, low, high)
 }
 
@@ -82,6 +82,6 @@ fn obvious_answer(operation: Operation, a: NodeId, b: NodeId) -> NodeId? {
 // Returns the sets that lack `item`, and what's left of those that have it. The family has no
 // smaller item.
 fn Pool.halves(self, id: NodeId, item: u32) -> (NodeId, NodeId) {
-  node = @stored.nodes[id]
+  node = @stored.nodes.at(id)
   if node.item == item { (node.low, node.high) } else { (id, nodes.empty) }
 }

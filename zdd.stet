@@ -10,8 +10,9 @@ import bitset { BitSet }
 import ./core/counting
 import ./core/holds { Holds }
 import ./core/memo { Memo, Operation, Question }
-import ./core/nodes { Node, NodeId, NodeTable, no_item }
+import ./core/nodes { Node, NodeId, no_item }
 import ./core/policy
+import ./core/table { NodeTable }
 
 part collector, combine
 
@@ -126,7 +127,7 @@ pub fn Pool.exactly_one(edit self, choices: [Item], item_count: ItemCount) -> Di
 pub fn Pool.branch(edit self, item: Item, absent: Diagram, present: Diagram) -> Diagram fails Full {
   low = @held.node_of(absent)
   high = @held.node_of(present)
-  if item >= min(@stored.nodes[low].item, @stored.nodes[high].item) {
+  if item >= min(@stored.nodes.at(low).item, @stored.nodes.at(high).item) {
     panic("a branch's item has to be less than every item below it")
   }
 
@@ -155,12 +156,12 @@ pub fn Pool.count(self, diagram: Diagram) -> big.Nat {
 pub fn Pool.has(self, diagram: Diagram, items: [Item]) -> Bool {
   var at = @held.node_of(diagram)
   for item in distinct_in_order(items) {
-    while @stored.nodes[at].item < item { at = @stored.nodes[at].low }
-    if @stored.nodes[at].item != item { return false }
-    at = @stored.nodes[at].high
+    while @stored.nodes.at(at).item < item { at = @stored.nodes.at(at).low }
+    if @stored.nodes.at(at).item != item { return false }
+    at = @stored.nodes.at(at).high
   }
 
-  while at >= nodes.terminal_count { at = @stored.nodes[at].low }
+  while at >= nodes.terminal_count { at = @stored.nodes.at(at).low }
   at == nodes.unit
 }
 

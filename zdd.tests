@@ -259,5 +259,5 @@ test "a stream of garbage neither fills the pool nor keeps it sweeping" {
   var pool = Pool.new(1_000_000, sweep_from: 0)
   _ = all_subsets(edit pool, 0, 100)
   for item in 1000..11_000 { pool.release(pool.single_set([item])) }
-  expect pool.stored.nodes.size <= 400 and pool.work.sweeps <= 10_000 / 100
+  expect pool.stored.nodes.end() <= 400 and pool.work.sweeps <= 10_000 / 100
 }

@@ -1,7 +1,8 @@
 // Counts the sets in a family exactly.
 
 import big
-import ./nodes { NodeId, NodeTable }
+import ./nodes { NodeId }
+import ./table { NodeTable }
 
 // A node's count is the sum of the counts at these two earlier positions in a list of Sums.
 data Sum { low: u32, high: u32 }
@@ -41,7 +42,7 @@ fn children_first(stored: NodeTable, root: NodeId) -> List<Sum> {
   var positions = Map<NodeId, u32>.of_pairs([(nodes.empty, nodes.empty), (nodes.unit, nodes.unit)])
   var path: List<NodeId> = [root]
   while path.last() is some(id) {
-    node = stored.nodes[id]
+    node = stored.nodes.at(id)
     low = positions.get(node.low) else {
       path.push(node.low)
       continue

@@ -1,9 +1,6 @@
-// Stores each distinct node once, so that equal families have equal ids.
+// Nodes, and a list that packs most of them into 8 bytes.
 
-import bitset { BitSet }
-import ./hashing { mix }
-
-// A node's position in its table. The first two are the terminals, which are always there.
+// A node's position in its list. The first two are the terminals, which are always there.
 pub type NodeId = u32
 
 // The family with no sets.
@@ -21,120 +18,59 @@ pub const no_item: u32 = 0xffff_ffff
 // those two is greater than `item`, and `high` isn't empty.
 pub data Node { item: u32, low: NodeId, high: NodeId }
 
-const prefetch_distance = 32
+const terminal = Node { item: no_item, low: empty, high: empty }
 
-pub type NodeTable {
-  pub readonly nodes: List<Node>,
+const id_bits = 24
+const id_mask = (1 << id_bits) - 1
 
-  // A hash table with linear probing, which is at most half full. Its size is a power of two. A
-  // slot is 0 if it's unused. Otherwise its low bits are an id, and the bits that no id needs are a
-  // tag from the node's hash, so that a search seldom has to load a node that doesn't match.
-  slots: List<u32>,
-
-  // The first of the swept nodes, which are linked by `low`. The list ends at `empty`.
-  first_vacant: NodeId,
-
-  // How many nodes are stored, not counting the terminals.
-  pub readonly size: Size,
+// Packs the low 24 bits of each child and the low 16 of the item. The item is stored plus one, so
+// that the terminals' has no upper bits.
+inline fn lower_bits(node: Node) -> u64 {
+  u64(node.low & id_mask)
+    | (u64(node.high & id_mask) << id_bits)
+    | (u64(node.item +% 1) <<% (2 * id_bits))
 }
 
-pub fn NodeTable.new() -> NodeTable {
-  terminal = Node { item: no_item, low: empty, high: empty }
-  NodeTable {
-    nodes: [terminal, terminal],
-    slots: List.filled(16, u32(0)),
-    first_vacant: empty,
-    size: 0,
+inline fn upper_bits(node: Node) -> u32 {
+  (node.low >> id_bits) | ((node.high >> id_bits) << 8) | ((node.item +% 1) & 0xffff_0000)
+}
+
+inline fn unpacked(lower: u64, upper: u32) -> Node {
+  Node {
+    item: (u32(lower >> (2 * id_bits)) | (upper & 0xffff_0000)) -% 1,
+    low: u32(lower & id_mask) | (upper <<% id_bits),
+    high: u32((lower >> id_bits) & id_mask) | ((upper >> 8) <<% id_bits),
   }
 }
 
-pub inline fn NodeTable.find(self, node: Node) -> NodeId? {
-  code = hash(node)
-  id_mask = @id_mask()
-  tag = u32.wrap(code) & ~id_mask
-  var at = @first_slot(code)
-  while @slots[at] != 0 {
-    id = @slots[at] ^ tag
-    if id <= id_mask and @nodes[id] == node { return id }
-    at = (at + 1) & (@slots.size - 1)
+// `upper` stays empty until some node has upper bits. From then on it's as long as `lower`.
+pub type NodeList { lower: List<u64>, upper: List<u32> }
+
+pub fn NodeList.new() -> NodeList {
+  NodeList { lower: List.filled(terminal_count, lower_bits(terminal)), upper: [] }
+}
+
+// The id that the next node will get.
+pub inline fn NodeList.end(self) -> Size { @lower.size }
+
+pub inline fn NodeList.at(self, id: Int) -> Node {
+  lower = @lower[id]
+  if @upper.is_empty() { unpacked(lower, 0) } else { unpacked(lower, @upper[id]) }
+}
+
+pub inline fn NodeList.push(edit self, node: Node) {
+  if upper_bits(node) != 0 or not @upper.is_empty() {
+    @upper.grow_to(@lower.size, 0)
+    @upper.push(upper_bits(node))
   }
 
-  none
+  @lower.push(lower_bits(node))
 }
 
-// Stores a node that `find` didn't find.
-pub inline fn NodeTable.add(edit self, node: Node) -> NodeId {
-  var id = @first_vacant
-  if id != empty {
-    @first_vacant = @nodes[id].low
-    @nodes[id] = node
-  } else {
-    // No node is vacant, so all of them are stored.
-    if @nodes.size * 2 == @slots.size { @rebuild_slots(@slots.size * 2, _ => true) }
-    id = NodeId(@nodes.size)
-    @nodes.push(node)
+pub inline fn NodeList.set(edit self, id: Int, node: Node) {
+  @lower[id] = lower_bits(node)
+  if upper_bits(node) != 0 or not @upper.is_empty() {
+    @upper.grow_to(@lower.size, 0)
+    @upper[id] = upper_bits(node)
   }
-
-  @index(id)
-  @size += 1
-  id
-}
-
-// Returns the ids of the terminals, the roots and every node under them.
-pub fn NodeTable.reachable(self, take roots: List<NodeId>) -> BitSet {
-  var reached = BitSet.of([empty, unit]), waiting = roots
-  while waiting.pop() is some(start) {
-    var id = start
-    while reached.add(id) {
-      waiting.push(@nodes[id].high)
-      id = @nodes[id].low
-    }
-  }
-
-  reached
-}
-
-// Recycles every node but those in `live`, which has to come from `reachable`. No node moves.
-pub fn NodeTable.sweep(edit self, live: BitSet) {
-  @first_vacant = empty
-  @size = 0
-  for id in reverse terminal_count..@nodes.size {
-    if live.has(id) {
-      @size += 1
-    } else {
-      @nodes[id] = Node { item: no_item, low: @first_vacant, high: empty }
-      @first_vacant = NodeId(id)
-    }
-  }
-
-  @rebuild_slots(@slots.size, id => live.has(id))
-}
-
-fn NodeTable.rebuild_slots(edit self, size: Size, is_stored: fn(Int) -> Bool) {
-  @slots.clear()
-  @slots.grow_to(size, 0)
-  for id in terminal_count..@nodes.size {
-    // Slots are far apart in memory, so each is loaded well before it's needed.
-    if @nodes.get(id + prefetch_distance) is some(later) and is_stored(id + prefetch_distance) {
-      @slots.prefetch(@first_slot(hash(later)))
-    }
-
-    if is_stored(id) { @index(NodeId(id)) }
-  }
-}
-
-inline fn NodeTable.index(edit self, id: NodeId) {
-  code = hash(@nodes[id])
-  var at = @first_slot(code)
-  while @slots[at] != 0 { at = (at + 1) & (@slots.size - 1) }
-  @slots[at] = (u32.wrap(code) & ~@id_mask()) | id
-}
-
-fn NodeTable.id_mask(self) -> u32 { u32(@slots.size / 2 - 1) }
-
-// The position and the tag come from different bits of the hash.
-fn NodeTable.first_slot(self, code: u64) -> Int { Int(code >> 31) & (@slots.size - 1) }
-
-fn hash(node: Node) -> u64 {
-  mix(((u64(node.low) << 32) | u64(node.high)) +% u64(node.item) *% 0xd6e8_feb8_6659_fd93)
 }

@@ -1,0 +1,35 @@
+test "a node is found once it has been added, and not before" (wanted: List<Node>) {
+  var stored = NodeTable.new(), model = Map<Node, NodeId>()
+  for node in wanted + wanted {
+    expect stored.find(node) == model.get(node)
+    if not model.has(node) { model[node] = stored.add(node) }
+  }
+
+  expect stored.size == model.size
+}
+
+test "nodes keep their ids as the table grows" {
+  var stored = NodeTable.new()
+  wanted = List.filled_by(5000, n => Node { item: u32(n % 7), low: u32(n / 7), high: unit })
+  ids = wanted.map(node => stored.add(node))
+  for at, node in wanted {
+    expect stored.find(node) == ids[at] and stored.nodes.at(ids[at]) == node
+    expect stored.find(Node { ..node, item: 7 }) is none
+  }
+}
+
+test "a sweep keeps what the roots reach, and the rest is reused" {
+  var stored = NodeTable.new()
+  low = stored.add(Node { item: 5, low: empty, high: unit })
+  stray_node = Node { item: 4, low, high: unit }
+  stray = stored.add(stray_node)
+  high = stored.add(Node { item: 6, low: empty, high: unit })
+  root_node = Node { item: 1, low, high }
+  root = stored.add(root_node)
+
+  live = stored.reachable([root])
+  expect live == BitSet.of([empty, unit, low, high, root])
+  stored.sweep(live)
+  expect stored.size == 3 and stored.find(root_node) == root and stored.find(stray_node) is none
+  expect stored.add(Node { item: 0, low: root, high: root }) == stray
+}
