@@ -10,26 +10,40 @@ part of zdd
 inline fn Pool.make(edit self, item: u32, low: NodeId, high: NodeId) -> NodeId fails Full {
   if high == nodes.empty { return low }
 
-  node = Node { item, low, high }
+  var node = Node { item, low, high }
   if @stored.find(node) is some(id) { return id }
-  if @stored.size == @limit { @make_room(node) }
-  @memo.expect_results(@stored.size)
+  if @stored.size() == @limit { node = @make_room_for(node) }
+  @memo.expect_results(@stored.size())
   @work.nodes_made += 1
   @stored.add(node)
 }
 
-// Protects one part of an unfinished result from sweeps while another part is built.
-fn Pool.keeping(edit self, kept: NodeId, build: fn(edit Pool) -> NodeId fails Full) -> NodeId
-    fails Full {
+// Returns the ids of `kept`, which is safe from sweeps meanwhile, and of the node.
+fn Pool.make_beside(
+  edit self,
+  kept: NodeId,
+  item: Item,
+  low: NodeId,
+  high: NodeId,
+) -> (NodeId, NodeId) fails Full {
   @unfinished.push(kept)
-  built = build(edit self)
-  _ = @unfinished.pop()
-  built
+  made = @make(u32(item), low, high)
+  (@take_unfinished(), made)
 }
 
-// Makes room to add `node`. An operation's operands are held by its caller, so they're safe.
-fn Pool.make_room(edit self, node: Node) fails Full {
-  live = @live_nodes([node.low, node.high])
+// Returns the node with the ids that its children have afterward.
+fn Pool.make_room_for(edit self, node: Node) -> Node fails Full {
+  @unfinished.extend([node.low, node.high])
+  @make_room()
+  high = @take_unfinished()
+  Node { item: node.item, low: @take_unfinished(), high }
+}
+
+fn Pool.take_unfinished(edit self) -> NodeId { @unfinished.pop() else panic("a part was pushed") }
+
+// Makes room for one more node. An operation's operands are held by its caller, so they're safe.
+fn Pool.make_room(edit self) fails Full {
+  live = @live_nodes()
   census = @census_of(live)
   match policy.decide(census.live, census.dead, @capacity) {
     :sweep => @sweep(live)
@@ -41,27 +55,30 @@ fn Pool.make_room(edit self, node: Node) fails Full {
 // Abandoning the unfinished result leaves its nodes dead, so they're swept before the report.
 fn Pool.give_up(edit self) fails Full {
   @unfinished.clear()
+  @splits.clear()
   @collect()
   fail Full { capacity: @capacity }
 }
 
-fn Pool.live_nodes(self, also_needed: [NodeId] = []) -> BitSet {
-  var roots = @held.roots()
-  roots.extend(@unfinished)
-  roots.extend(also_needed)
-  @stored.reachable(roots)
+fn Pool.live_nodes(edit self) -> Reached {
+  Reached(@stored.nodes, @held.roots() + @unfinished, edit @marks)
 }
 
-fn Pool.census_of(self, live: BitSet) -> Census {
-  live_count = live.count() - nodes.terminal_count
-  Census { live: live_count, dead: @stored.size - live_count }
+fn Pool.census_of(self, live: Reached) -> Census {
+  live_count = live.size - nodes.terminal_count
+  Census { live: live_count, dead: @stored.size() - live_count }
 }
 
-fn Pool.sweep(edit self, live: BitSet) {
+// Moves the live nodes together, so any id that isn't renumbered here is stale afterward.
+fn Pool.sweep(edit self, live: Reached) {
   if @census_of(live).dead == 0 { return }
 
   @memo.purge(live)
+  @memo.renumber(live)
   @memo.shrink_toward(@stored.nodes.end())
   @stored.sweep(live)
+  @held.renumber(live)
+  for edit id in @unfinished { id = live.rank(id) }
+  for edit split in @splits { split = split.renumbered(live) }
   @work.sweeps += 1
 }

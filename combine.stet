@@ -13,20 +13,29 @@ data Split {
   has_low: Bool,
 }
 
+fn Split.renumbered(self, live: Reached) -> Split {
+  Split {
+    ..self,
+    question: @question.renumbered(live),
+    highs: (live.rank(@highs.0), live.rank(@highs.1)),
+  }
+}
+
 inline fn Pool.combine(edit self, operation: Operation, a: NodeId, b: NodeId) -> NodeId fails Full {
-  @splits.clear()
   computed_before = @work.results_computed
   var answer = @descend(operation, a, b)
   while @splits.last() is some(split) {
     if split.has_low {
-      low = @unfinished.pop() else panic("the first half's answer was pushed")
+      low = @take_unfinished()
       answer = @join(split, low, answer)
 
       // An operation can have far more results than the pool has nodes. If they kept pushing each
       // other out of the memo, it would take exponential time.
       @memo.expect_results(@work.results_computed - computed_before)
-      @memo.remember(split.question, answer)
-      _ = @splits.pop()
+
+      // A sweep may have renumbered the split since it was read.
+      joined = @splits.pop() else panic("the split is still on the stack")
+      @memo.remember(joined.question, answer)
     } else {
       @unfinished.push(answer)
       @splits[@splits.size - 1].has_low = true

@@ -6,12 +6,12 @@
 pub module
 
 import big
-import bitset { BitSet }
 import ./core/counting
 import ./core/holds { Holds }
 import ./core/memo { Memo, Operation, Question }
 import ./core/nodes { Node, NodeId, no_item }
 import ./core/policy
+import ./core/reach { Marks, Reached }
 import ./core/table { NodeTable }
 
 part collector, combine
@@ -69,8 +69,11 @@ pub type Pool {
   // The parts of the running call's result that don't have a parent yet. A sweep keeps them.
   unfinished: List<NodeId> = [],
 
-  // This is the stack of `combine`. It's only kept here so that its memory is reused.
+  // This is the stack of `combine`. It's kept here so that a sweep can renumber it.
   splits: List<Split> = [],
+
+  // This is scratch space.
+  marks: Marks = [],
 }
 
 // Makes a pool that never stores more than `capacity` nodes. It takes memory only as it fills.
@@ -110,10 +113,10 @@ pub fn Pool.exactly_one(edit self, choices: [Item], item_count: ItemCount) -> Di
   for item in reverse 0..item_count {
     if remaining.last() == item {
       _ = remaining.pop()
-      with_one = @make(u32(item), with_one, with_none)
+      (with_none, with_one) = @make_beside(with_none, item, with_one, with_none)
     } else if item > first_choice {
-      with_one = @keeping(with_none, (edit pool) => pool.make(u32(item), with_one, with_one))
-      with_none = @keeping(with_one, (edit pool) => pool.make(u32(item), with_none, with_none))
+      (with_none, with_one) = @make_beside(with_none, item, with_one, with_one)
+      (with_one, with_none) = @make_beside(with_one, item, with_none, with_none)
     } else {
       with_one = @make(u32(item), with_one, with_one)
     }
@@ -175,7 +178,10 @@ pub fn Pool.release(edit self, diagram: Diagram) { @held.remove(diagram) }
 pub fn Pool.is_live(self, diagram: Diagram) -> Bool { @held.has(diagram) }
 
 // Counts the live and dead nodes. It has to visit all the live ones.
-pub fn Pool.census(self) -> Census { @census_of(@live_nodes()) }
+pub fn Pool.census(self) -> Census {
+  var marks: Marks = []
+  @census_of(Reached(@stored.nodes, @held.roots(), edit marks))
+}
 
 // Sweeps the dead nodes now. A pool does that by itself when it needs to.
 pub fn Pool.collect(edit self) { @sweep(@live_nodes()) }

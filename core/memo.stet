@@ -4,6 +4,7 @@
 import bitset { BitSet }
 import ./hashing { mix }
 import ./nodes { NodeId }
+import ./reach { Reached }
 
 pub type Operation = union | intersection
 
@@ -17,6 +18,11 @@ pub fn Question.new(operation: Operation, a: NodeId, b: NodeId) -> Question {
     :union => Question { first: min(a, b), second: max(a, b) }
     :intersection => Question { first: max(a, b), second: min(a, b) }
   }
+}
+
+// A sweep keeps the nodes in order, so the operation stays the same.
+pub inline fn Question.renumbered(self, live: Reached) -> Question {
+  Question { first: live.rank(@first), second: live.rank(@second) }
 }
 
 // A result is never given for the wrong operation, or for other operands.
@@ -37,16 +43,33 @@ pub const unused = Entry {
 
 const min_size = 64
 
-// Each question has one slot that it can be in. The number of slots is a power of two.
-pub type Memo { pub readonly entries: List<Entry>, max_size: Size }
+// How many slots a result that has to move may try.
+const max_probes = 16
+
+// A new result always takes its question's own slot. The number of slots is a power of two.
+pub type Memo {
+  pub readonly entries: List<Entry>,
+
+  // A sweep changes the questions' slots. So that the results don't push each other out, one that
+  // finds a slot taken goes on to the next, and adds the slot that it passed to this set.
+  passed: BitSet = BitSet.new(),
+
+  max_size: Size,
+}
 
 pub fn Memo.new(max_size: Size) -> Memo {
   Memo { entries: List.filled(min_size, unused), max_size }
 }
 
 pub inline fn Memo.recall(self, question: Question) -> NodeId? {
-  entry = @entries[@slot_of(question)]
-  if entry.question == question { entry.answer } else { none }
+  var at = @slot_of(question)
+  for _ in 0..max_probes {
+    if @entries[at].question == question { return @entries[at].answer }
+    if not @passed.has(at) { break }
+    at = @slot_after(at)
+  }
+
+  none
 }
 
 pub inline fn Memo.remember(edit self, question: Question, answer: NodeId) {
@@ -54,10 +77,10 @@ pub inline fn Memo.remember(edit self, question: Question, answer: NodeId) {
 }
 
 // Forgets each result that names a node which is about to be recycled.
-pub fn Memo.purge(edit self, live: BitSet) {
-  claim @entries.size == old @entries.size
-  claim every entry in @entries { entry == unused or names_only(entry, live) }
-  claim every at, entry in old @entries {
+pub fn Memo.purge(edit self, live: Reached) {
+  tested claim @entries.size == old @entries.size
+  tested claim every entry in @entries { entry == unused or names_only(entry, live) }
+  tested claim every at, entry in old @entries {
     @entries[at] == if names_only(entry, live) { entry } else { unused }
   }
 
@@ -69,8 +92,22 @@ pub fn Memo.purge(edit self, live: BitSet) {
   }
 }
 
-spec fn names_only(entry: Entry, live: BitSet) -> Bool {
+spec fn names_only(entry: Entry, live: Reached) -> Bool {
   every id in [entry.question.first, entry.question.second, entry.answer] { live.has(id) }
+}
+
+// Follows the nodes to where a sweep has moved them. It has to come after `purge`.
+pub simd fn Memo.renumber(edit self, live: Reached) {
+  var moving = List<Entry>()
+  for edit entry in @entries {
+    if entry == unused { continue }
+
+    question = entry.question.renumbered(live)
+    moving.push(Entry { question, answer: live.rank(entry.answer) })
+    entry = unused
+  }
+
+  @settle(moving)
 }
 
 // Grows a step if it's too small for this many results, and has room to. That loses none.
@@ -88,10 +125,27 @@ pub fn Memo.shrink_toward(edit self, count: Int) {
 
 fn Memo.resize(edit self, size: Size) {
   before = replace(edit @entries, List.filled(size, unused))
-  for entry in before {
-    if entry != unused { @remember(entry.question, entry.answer) }
+  @settle(before)
+}
+
+// Puts results into a table that's empty.
+fn Memo.settle(edit self, moving: [Entry]) {
+  @passed.clear()
+  for entry in moving {
+    if entry == unused { continue }
+
+    var at = @slot_of(entry.question)
+    for _ in 1..max_probes {
+      if @entries[at] == unused { break }
+      @passed.add(at)
+      at = @slot_after(at)
+    }
+
+    @entries[at] = entry
   }
 }
+
+fn Memo.slot_after(self, at: Int) -> Int { (at + 1) & (@entries.size - 1) }
 
 fn Memo.slot_of(self, question: Question) -> Int {
   code = mix((u64(question.first) << 32) | u64(question.second))

@@ -29,3 +29,24 @@ test "it stays between its smallest and largest sizes" {
   for _ in 0..20 { memo.shrink_toward(0) }
   expect memo.entries.size == 64
 }
+
+test "a sweep keeps the results that name only live nodes, though their slots change" {
+  var list = nodes.NodeList.new(), memo = Memo.new(64), marks = List<u8>()
+  for item in 0..200 { list.push(nodes.Node { item: u32(item), low: 0, high: 1 }) }
+  operation = each(Operation.all)
+  for id in 2..100 {
+    memo.remember(Question(operation, u32(id), 200), u32(id + 100))
+  }
+
+  known = memo.entries.filter(entry => entry != unused)
+
+  live = Reached(list, List.filled_by(201, id => u32(id)).filter(id => id % 10 != 5), edit marks)
+  memo.purge(live)
+  memo.renumber(live)
+  kept = known.filter(entry => live.has(entry.answer))
+  expect kept.size > 32 and memo.entries.count(entry => entry != unused) == kept.size
+  expect not memo.passed.is_empty()
+  for entry in kept {
+    expect memo.recall(entry.question.renumbered(live)) == live.rank(entry.answer)
+  }
+}

@@ -1,6 +1,6 @@
 // Nodes, and a list that packs most of them into 8 bytes.
 
-// A node's position in its list. The first two are the terminals, which are always there.
+// A node's position in its list, which is after its children's. The first two are the terminals.
 pub type NodeId = u32
 
 // The family with no sets.
@@ -67,10 +67,15 @@ pub inline fn NodeList.push(edit self, node: Node) {
   @lower.push(lower_bits(node))
 }
 
+// Replaces a node with a copy of a stored one, whose children may have smaller ids.
 pub inline fn NodeList.set(edit self, id: Int, node: Node) {
   @lower[id] = lower_bits(node)
-  if upper_bits(node) != 0 or not @upper.is_empty() {
-    @upper.grow_to(@lower.size, 0)
-    @upper[id] = upper_bits(node)
-  }
+  if not @upper.is_empty() { @upper[id] = upper_bits(node) }
+}
+
+pub fn NodeList.truncate(edit self, end: Size) {
+  require end >= terminal_count
+
+  @lower.truncate(end)
+  @upper.truncate(end)
 }

@@ -1,8 +1,8 @@
 // Stores each distinct node once, so that equal families have equal ids.
 
-import bitset { BitSet }
 import ./hashing { mix }
-import ./nodes { Node, NodeId, NodeList, empty, no_item, terminal_count, unit }
+import ./nodes { Node, NodeId, NodeList, terminal_count }
+import ./reach { Reached }
 
 const prefetch_distance = 32
 
@@ -13,17 +13,14 @@ pub type NodeTable {
   // slot is 0 if it's unused. Otherwise its low bits are an id, and the bits that no id needs are a
   // tag from the node's hash, so that a search seldom has to load a node that doesn't match.
   slots: List<u32>,
-
-  // The first of the swept nodes, which are linked by `low`. The list ends at `empty`.
-  first_vacant: NodeId,
-
-  // How many nodes are stored, not counting the terminals.
-  pub readonly size: Size,
 }
 
 pub fn NodeTable.new() -> NodeTable {
-  NodeTable { nodes: NodeList.new(), slots: List.filled(16, u32(0)), first_vacant: empty, size: 0 }
+  NodeTable { nodes: NodeList.new(), slots: List.filled(16, u32(0)) }
 }
+
+// How many nodes are stored, not counting the terminals.
+pub inline fn NodeTable.size(self) -> Int { @nodes.end() - terminal_count }
 
 pub inline fn NodeTable.find(self, node: Node) -> NodeId? {
   code = hash(node)
@@ -41,63 +38,33 @@ pub inline fn NodeTable.find(self, node: Node) -> NodeId? {
 
 // Stores a node that `find` didn't find.
 pub inline fn NodeTable.add(edit self, node: Node) -> NodeId {
-  var id = @first_vacant
-  if id != empty {
-    @first_vacant = @nodes.at(id).low
-    @nodes.set(id, node)
-  } else {
-    // No node is vacant, so all of them are stored.
-    if @nodes.end() * 2 == @slots.size { @rebuild_slots(@slots.size * 2, _ => true) }
-    id = NodeId(@nodes.end())
-    @nodes.push(node)
-  }
-
+  if @nodes.end() * 2 == @slots.size { @rebuild_slots(@slots.size * 2) }
+  id = NodeId(@nodes.end())
+  @nodes.push(node)
   @index(id)
-  @size += 1
   id
 }
 
-// Returns the ids of the terminals, the roots and every node under them.
-pub fn NodeTable.reachable(self, take roots: List<NodeId>) -> BitSet {
-  var reached = BitSet.of([empty, unit]), waiting = roots
-  while waiting.pop() is some(start) {
-    var id = start
-    while reached.add(id) {
-      waiting.push(@nodes.at(id).high)
-      id = @nodes.at(id).low
-    }
-  }
+// Drops every node but those in `live`, and closes the gaps. The nodes keep their order.
+pub simd fn NodeTable.sweep(edit self, live: Reached) {
+  var end = live.first_gap()
+  live.each_from(end, id => {
+    @nodes.set(end, live.renumbered(@nodes.at(id)))
+    end += 1
+  })
 
-  reached
+  @nodes.truncate(end)
+  @rebuild_slots(@slots.size)
 }
 
-// Recycles every node but those in `live`, which has to come from `reachable`. No node moves.
-pub fn NodeTable.sweep(edit self, live: BitSet) {
-  @first_vacant = empty
-  @size = 0
-  for id in reverse terminal_count..@nodes.end() {
-    if live.has(id) {
-      @size += 1
-    } else {
-      @nodes.set(id, Node { item: no_item, low: @first_vacant, high: empty })
-      @first_vacant = NodeId(id)
-    }
-  }
-
-  @rebuild_slots(@slots.size, id => live.has(id))
-}
-
-fn NodeTable.rebuild_slots(edit self, size: Size, is_stored: fn(Int) -> Bool) {
+fn NodeTable.rebuild_slots(edit self, size: Size) {
   @slots.clear()
   @slots.grow_to(size, 0)
   for id in terminal_count..@nodes.end() {
     // Slots are far apart in memory, so each is loaded well before it's needed.
     later = id + prefetch_distance
-    if later < @nodes.end() and is_stored(later) {
-      @slots.prefetch(@first_slot(hash(@nodes.at(later))))
-    }
-
-    if is_stored(id) { @index(NodeId(id)) }
+    if later < @nodes.end() { @slots.prefetch(@first_slot(hash(@nodes.at(later)))) }
+    @index(NodeId(id))
   }
 }
 

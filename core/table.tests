@@ -1,3 +1,5 @@
+import ./nodes { empty, unit }
+
 test "a node is found once it has been added, and not before" (wanted: List<Node>) {
   var stored = NodeTable.new(), model = Map<Node, NodeId>()
   for node in wanted + wanted {
@@ -5,7 +7,7 @@ test "a node is found once it has been added, and not before" (wanted: List<Node
     if not model.has(node) { model[node] = stored.add(node) }
   }
 
-  expect stored.size == model.size
+  expect stored.size() == model.size
 }
 
 test "nodes keep their ids as the table grows" {
@@ -18,7 +20,7 @@ test "nodes keep their ids as the table grows" {
   }
 }
 
-test "a sweep keeps what the roots reach, and the rest is reused" {
+test "a sweep keeps what the roots reach, and moves it into the gaps" {
   var stored = NodeTable.new()
   low = stored.add(Node { item: 5, low: empty, high: unit })
   stray_node = Node { item: 4, low, high: unit }
@@ -27,9 +29,10 @@ test "a sweep keeps what the roots reach, and the rest is reused" {
   root_node = Node { item: 1, low, high }
   root = stored.add(root_node)
 
-  live = stored.reachable([root])
-  expect live == BitSet.of([empty, unit, low, high, root])
-  stored.sweep(live)
-  expect stored.size == 3 and stored.find(root_node) == root and stored.find(stray_node) is none
-  expect stored.add(Node { item: 0, low: root, high: root }) == stray
+  var marks = List<u8>()
+  stored.sweep(Reached(stored.nodes, [root], edit marks))
+  expect stored.size() == 3 and stored.find(stray_node) is none
+  expect stored.find(Node { item: 6, low: empty, high: unit }) == stray
+  expect stored.find(Node { ..root_node, high: stray }) == high
+  expect stored.add(Node { item: 0, low: high, high }) == root
 }

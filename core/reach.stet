@@ -1,0 +1,93 @@
+// Finds the nodes under some roots. A node always comes after its children, so that takes one pass
+// down the list, and no stack.
+
+import masks
+import ./nodes { Node, NodeId, NodeList, terminal_count }
+
+// The ids are taken in groups, which each have one word of bits.
+pub const group_size = 64
+
+// A byte for each node, in whole groups. They're all 0 between uses.
+pub type Marks = List<u8>
+
+pub fn cover_ids(edit marks: Marks, end: Size) { marks.grow_to(end.round_up(group_size), 0) }
+
+// Returns a bit for each id in the group that's marked.
+pub inline fn marked_in(marks: [u8], group: Int) -> u64 {
+  bytes = marks.chunk(group, group_size)
+  masks.bitmask_x64(lane => bytes[lane] != 0)
+}
+
+// The terminals, some roots, and every node under them.
+pub type Reached {
+  pub readonly groups: List<u64>,
+
+  // For each group, how many ids were reached before it.
+  ranks: List<u32>,
+
+  pub readonly size: Size,
+}
+
+pub simd fn Reached.new(list: NodeList, roots: [NodeId], edit marks: Marks) -> Reached {
+  end = Int(roots.max() else 0) + 1
+  cover_ids(edit marks, end)
+  marks[..terminal_count].fill(1)
+  for root in roots { marks[root] = 1 }
+
+  var groups = List.filled(end.ceil_div(group_size), u64(0))
+  for group in reverse 0..groups.size {
+    if marked_in(marks, group) == 0 { continue }
+
+    first = group * group_size
+    for id in reverse first..first + group_size {
+      if marks[id] == 0 { continue }
+      node = list.at(id)
+      marks[node.low] = 1
+      marks[node.high] = 1
+    }
+
+    groups[group] = marked_in(marks, group)
+    marks.chunk(group, group_size).fill(0)
+  }
+
+  var ranks = List.filled(groups.size, u32(0)), size = 0
+  for group, bits in groups {
+    ranks[group] = u32(size)
+    size += bits.count_ones()
+  }
+
+  Reached { groups, ranks, size }
+}
+
+pub inline fn Reached.has(self, id: NodeId) -> Bool {
+  bits = @groups.get(id / group_size) else return false
+  ((bits >> (id % group_size)) & 1) == 1
+}
+
+// Returns a reached node's position among the reached nodes, which is its id after a sweep.
+pub inline fn Reached.rank(self, id: NodeId) -> NodeId {
+  earlier = @groups[id / group_size] & ((u64(1) << (id % group_size)) - 1)
+  @ranks[id / group_size] + u32(earlier.count_ones())
+}
+
+pub inline fn Reached.renumbered(self, node: Node) -> Node {
+  Node { item: node.item, low: @rank(node.low), high: @rank(node.high) }
+}
+
+// Returns the first id that wasn't reached. A sweep leaves the nodes before it where they are.
+pub fn Reached.first_gap(self) -> Size {
+  group = @groups.find_where(bits => bits != u64.max_value()) else return @size
+  group * group_size + (~@groups[group]).trailing_zeros()
+}
+
+// Visits the reached ids from `start` on, in order.
+pub inline fn Reached.each_from(self, start: Size, visit: fn(NodeId)) {
+  for group in start / group_size..@groups.size {
+    var bits = @groups[group]
+    if group == start / group_size { bits &= u64.max_value() <<% (start % group_size) }
+    while bits != 0 {
+      visit(NodeId(group * group_size + bits.trailing_zeros()))
+      bits = masks.clear_first_set_bit(bits)
+    }
+  }
+}

@@ -1,0 +1,31 @@
+// Each node's children are this far before it, or are terminals.
+fn list_of(distances: [(u8, u8)]) -> NodeList {
+  var list = NodeList.new()
+  for (to_low, to_high) in distances.repeat(10) {
+    (low, high) = (max(list.end() - 1 - to_low, 0), max(list.end() - 1 - to_high, 1))
+    list.push(Node { item: 0, low: u32(low), high: u32(high) })
+  }
+
+  list
+}
+
+test "it reaches what a search from the roots does" (distances: List<(u8, u8)>, picks: List<u16>) {
+  list = list_of(distances)
+  roots = picks.map(pick => NodeId(Int(pick) % list.end()))
+  var found = Set.of([nodes.empty, nodes.unit]), waiting = copy roots
+  while waiting.pop() is some(id) {
+    if not found.has(id) { waiting.extend([list.at(id).low, list.at(id).high]) }
+    found.add(id)
+  }
+
+  var marks: Marks = [], visited = List<NodeId>()
+  reached = Reached(list, roots, edit marks)
+  expect marks.all(mark => mark == 0) and reached.size == found.size
+  for id in 0..list.end() { expect reached.has(NodeId(id)) == found.has(NodeId(id)) }
+
+  in_order = found.keys().sorted()
+  for rank, id in in_order { expect reached.rank(id) == rank }
+  expect reached.first_gap() == in_order.count(id => reached.rank(id) == id)
+  reached.each_from(reached.first_gap(), id => visited.push(id))
+  expect visited == in_order[reached.first_gap()..]
+}
