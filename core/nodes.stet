@@ -18,6 +18,9 @@ pub const no_item: u32 = 0xffff_ffff
 // those two is greater than `item`, and `high` isn't empty.
 pub data Node { item: u32, low: NodeId, high: NodeId }
 
+// The id just after both of the node's children.
+pub inline fn Node.earliest_id(self) -> Int { Int(max(@low, @high)) + 1 }
+
 const terminal = Node { item: no_item, low: empty, high: empty }
 
 const id_bits = 24

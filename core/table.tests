@@ -1,18 +1,22 @@
 import ./nodes { empty, unit }
 
-test "a node is found once it has been added, and not before" (wanted: List<Node>) {
+test "a node is found once it has been added, and not before" (picks: List<(u8, u8, u8)>) {
   var stored = NodeTable.new(), model = Map<Node, NodeId>()
-  for node in wanted + wanted {
+  for (item, to_low, to_high) in picks.repeat(3) {
+    last = stored.nodes.end() - 1
+    (low, high) = (last - Int(to_low) % (last + 1), last - Int(to_high) % last)
+    node = Node { item: item % 2, low: u32(low), high: u32(high) }
     expect stored.find(node) == model.get(node)
     if not model.has(node) { model[node] = stored.add(node) }
   }
 
+  for node, id in model { expect stored.find(node) == id }
   expect stored.size() == model.size
 }
 
 test "nodes keep their ids as the table grows" {
   var stored = NodeTable.new()
-  wanted = List.filled_by(5000, n => Node { item: u32(n % 7), low: u32(n / 7), high: unit })
+  wanted = List.filled_by(70_000, n => Node { item: u32(n % 7), low: u32(n / 7), high: unit })
   ids = wanted.map(node => stored.add(node))
   for at, node in wanted {
     expect stored.find(node) == ids[at] and stored.nodes.at(ids[at]) == node
@@ -35,4 +39,13 @@ test "a sweep keeps what the roots reach, and moves it into the gaps" {
   expect stored.find(Node { item: 6, low: empty, high: unit }) == stray
   expect stored.find(Node { ..root_node, high: stray }) == high
   expect stored.add(Node { item: 0, low: high, high }) == root
+}
+
+test "a chain of nodes takes no room in the index" {
+  var stored = NodeTable.new(), top = unit
+  for item in reverse 0..100 {
+    top = stored.add(Node { item: u32(item), low: empty, high: top })
+  }
+
+  expect stored.index.ids.is_empty() and stored.find(stored.nodes.at(top)) == top
 }
