@@ -152,7 +152,7 @@ pub fn Pool.intersection(edit self, a: Diagram, b: Diagram) -> Diagram fails Ful
 
 // Returns how many sets the family has, exactly.
 pub fn Pool.count(self, diagram: Diagram) -> big.Nat {
-  counting.count(@stored, @held.node_of(diagram))
+  counting.count(@stored.nodes, @held.node_of(diagram))
 }
 
 // Says whether the family has the set of these items. They may be in any order, and may repeat.

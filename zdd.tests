@@ -92,8 +92,16 @@ test "the terminals have no sets and one set" {
 }
 
 test "n items have 2^n subsets, on both sides of each digit's limit" {
-  n = each(1, 63, 64, 65, 127, 128, 129, 1000)
+  n = each(1, 31, 32, 33, 63, 64, 65, 127, 128, 129, 1000)
   var pool = Pool.new(n)
+  family = all_subsets(edit pool, 0, n)
+  expect pool.count(family) == big.Nat.from_u64(1).shl(n)
+}
+
+test "a small diagram is counted in a pool of many other nodes" {
+  var pool = Pool.new(100_000)
+  _ = pool.exactly_one([0], 50_000)
+  n = each(3, 130)
   family = all_subsets(edit pool, 0, n)
   expect pool.count(family) == big.Nat.from_u64(1).shl(n)
 }

@@ -82,12 +82,15 @@ pub fn Reached.first_gap(self) -> Size {
 
 // Visits the reached ids from `start` on, in order.
 pub inline fn Reached.each_from(self, start: Size, visit: fn(NodeId)) {
-  for group in start / group_size..@groups.size {
-    var bits = @groups[group]
-    if group == start / group_size { bits &= u64.max_value() <<% (start % group_size) }
-    while bits != 0 {
-      visit(NodeId(group * group_size + bits.trailing_zeros()))
-      bits = masks.clear_first_set_bit(bits)
-    }
+  for group in start / group_size..@groups.size { @each_in(group, start, visit) }
+}
+
+// Does the same for one group.
+pub inline fn Reached.each_in(self, group: Size, start: Size, visit: fn(NodeId)) {
+  var bits = @groups[group]
+  if group == start / group_size { bits &= u64.max_value() <<% (start % group_size) }
+  while bits != 0 {
+    visit(NodeId(group * group_size + bits.trailing_zeros()))
+    bits = masks.clear_first_set_bit(bits)
   }
 }
