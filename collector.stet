@@ -13,7 +13,6 @@ inline fn Pool.make(edit self, item: u32, low: NodeId, high: NodeId) -> NodeId f
   var node = Node { item, low, high }
   if @stored.find(node) is some(id) { return id }
   if @stored.size() == @limit { node = @make_room_for(node) }
-  @memo.expect_results(@stored.size())
   @work.nodes_made += 1
   @stored.add(node)
 }
@@ -55,6 +54,7 @@ fn Pool.make_room(edit self) fails Full {
 // Abandoning the unfinished result leaves its nodes dead, so they're swept before the report.
 fn Pool.give_up(edit self) fails Full {
   @unfinished.clear()
+  @stem.clear()
   @splits.clear()
   @collect()
   fail Full { capacity: @capacity }
@@ -79,6 +79,7 @@ fn Pool.sweep(edit self, live: Reached) {
   @stored.sweep(live)
   @held.renumber(live)
   for edit id in @unfinished { id = live.rank(id) }
+  for edit step in @stem { step.obvious = live.rank(step.obvious) }
   for edit split in @splits { split = split.renumbered(live) }
   @work.sweeps += 1
 }

@@ -3,6 +3,14 @@
 
 part of zdd
 
+// Beyond this many steps, a stem is likely enough to meet a remembered result to look for one.
+const max_stem_steps = 256
+
+// An operation's *stem* is the path from its first question, for as long as each split leaves at
+// most one half whose answer isn't obvious. No question on it can come up twice in the operation,
+// so those after the first aren't remembered.
+data StemStep { item: u32, obvious: NodeId, is_high_obvious: Bool }
+
 // A question that has been split on its first item. The half without that item is answered first.
 data Split {
   question: Question,
@@ -21,7 +29,52 @@ fn Split.renumbered(self, live: Reached) -> Split {
   }
 }
 
-inline fn Pool.combine(edit self, operation: Operation, a: NodeId, b: NodeId) -> NodeId fails Full {
+inline fn Pool.combine(edit self, operation: Operation, a: Diagram, b: Diagram) -> Diagram
+    fails Full {
+  (left, right) = (@held.node_of(a), @held.node_of(b))
+  if obvious_answer(operation, left, right) is some(answer) { return @held.add(answer) }
+  if @recall(Question(operation, left, right)) is some(answer) { return @held.add(answer) }
+
+  var answer = @descend_stem(operation, left, right)
+  while @stem.pop() is some(step) {
+    (low, high) = if step.is_high_obvious { (answer, step.obvious) } else { (step.obvious, answer) }
+    answer = @make(step.item, low, high)
+  }
+
+  // A sweep may have moved the operands.
+  @remember(Question(operation, @held.node_of(a), @held.node_of(b)), answer)
+  @held.add(answer)
+}
+
+// Pushes the steps of the stem, and returns the answer to the question at its end.
+inline fn Pool.descend_stem(edit self, operation: Operation, a: NodeId, b: NodeId) -> NodeId
+    fails Full {
+  var left = a, right = b
+  while @stem.size < max_stem_steps {
+    Halves { item, lows, highs } = @halves(left, right)
+    if obvious_answer(operation, highs.0, highs.1) is some(obvious) {
+      @stem.push(StemStep { item, obvious, is_high_obvious: true })
+      (left, right) = lows
+    } else if obvious_answer(operation, lows.0, lows.1) is some(obvious) {
+      @stem.push(StemStep { item, obvious, is_high_obvious: false })
+      (left, right) = highs
+    } else {
+      break
+    }
+
+    if obvious_answer(operation, left, right) is some(answer) {
+      @work.results_computed += @stem.size
+      return answer
+    }
+  }
+
+  @work.results_computed += @stem.size
+  @work_out(operation, left, right)
+}
+
+// Answers a question, and remembers each result on the way.
+inline fn Pool.work_out(edit self, operation: Operation, a: NodeId, b: NodeId) -> NodeId
+    fails Full {
   computed_before = @work.results_computed
   var answer = @descend(operation, a, b)
   while @splits.last() is some(split) {
@@ -35,7 +88,7 @@ inline fn Pool.combine(edit self, operation: Operation, a: NodeId, b: NodeId) ->
 
       // A sweep may have renumbered the split since it was read.
       joined = @splits.pop() else panic("the split is still on the stack")
-      @memo.remember(joined.question, answer)
+      @remember(joined.question, answer)
     } else {
       @unfinished.push(answer)
       @splits[@splits.size - 1].has_low = true
@@ -54,18 +107,25 @@ inline fn Pool.descend(edit self, operation: Operation, a: NodeId, b: NodeId) ->
     if obvious_answer(operation, left, right) is some(answer) { return answer }
 
     question = Question(operation, left, right)
-    if @memo.recall(question) is some(answer) {
-      @work.results_reused += 1
-      return answer
-    }
+    if @recall(question) is some(answer) { return answer }
 
     @work.results_computed += 1
-    item = min(@stored.nodes.at(left).item, @stored.nodes.at(right).item)
-    (left_low, left_high) = @halves(left, item)
-    (right_low, right_high) = @halves(right, item)
-    @splits.push(Split { question, item, highs: (left_high, right_high), has_low: false })
-    (left, right) = (left_low, right_low)
+    Halves { item, lows, highs } = @halves(left, right)
+    @splits.push(Split { question, item, highs, has_low: false })
+    (left, right) = lows
   }
+}
+
+inline fn Pool.recall(edit self, question: Question) -> NodeId? {
+  answer = try @memo.recall(question)
+  @work.results_reused += 1
+  answer
+}
+
+// The memo grows with the pool, but only if there are results to fill it.
+inline fn Pool.remember(edit self, question: Question, answer: NodeId) {
+  @memo.expect_results(min(@stored.size(), 2 * @memo.arrivals))
+  @memo.remember(question, answer)
 }
 
 // Joins the answers to a question's halves. That often gives one of its operands, whose node is
@@ -88,9 +148,17 @@ fn obvious_answer(operation: Operation, a: NodeId, b: NodeId) -> NodeId? {
   }
 }
 
-// Returns the sets that lack `item`, and what's left of those that have it. The family has no
-// smaller item.
-fn Pool.halves(self, id: NodeId, item: u32) -> (NodeId, NodeId) {
-  node = @stored.nodes.at(id)
-  if node.item == item { (node.low, node.high) } else { (id, nodes.empty) }
+// For each of two families, the sets that lack the first item of either, and what's left of those
+// that have it.
+data Halves { item: u32, lows: (NodeId, NodeId), highs: (NodeId, NodeId) }
+
+inline fn Pool.halves(self, a: NodeId, b: NodeId) -> Halves {
+  (left, right) = (@stored.nodes.at(a), @stored.nodes.at(b))
+  if left.item < right.item {
+    Halves { item: left.item, lows: (left.low, b), highs: (left.high, nodes.empty) }
+  } else if right.item < left.item {
+    Halves { item: right.item, lows: (a, right.low), highs: (nodes.empty, right.high) }
+  } else {
+    Halves { item: left.item, lows: (left.low, right.low), highs: (left.high, right.high) }
+  }
 }

@@ -58,3 +58,16 @@ test "sweeps give back the memory that one hard operation needed" {
 
   expect pool.memo.entries.size <= 4 * 7000
 }
+
+test "an operation on long chains reuses the work of the last one" {
+  var pool = Pool.new(100_000), a = pool.single_set([5000]), b = pool.single_set([5001])
+  for item in reverse 0..3000 {
+    a = pool.branch(item, empty, a)
+    b = pool.branch(item, empty, b)
+    _ = pool.union(a, b)
+  }
+
+  // Working each one out in full would take 1500 steps on average.
+  expect pool.work.results_computed <= 3000 * (max_stem_steps + 1)
+  expect pool.count(pool.union(a, b)).to_u64() == 2
+}

@@ -69,7 +69,8 @@ pub type Pool {
   // The parts of the running call's result that don't have a parent yet. A sweep keeps them.
   unfinished: List<NodeId> = [],
 
-  // This is the stack of `combine`. It's kept here so that a sweep can renumber it.
+  // These are the stacks of `combine`. They're kept here so that a sweep can renumber them.
+  stem: List<StemStep> = [],
   splits: List<Split> = [],
 
   // This is scratch space.
@@ -140,14 +141,12 @@ pub fn Pool.branch(edit self, item: Item, absent: Diagram, present: Diagram) -> 
 
 // Returns the sets that are in either family.
 pub fn Pool.union(edit self, a: Diagram, b: Diagram) -> Diagram fails Full {
-  root = @combine(:union, @held.node_of(a), @held.node_of(b))
-  @held.add(root)
+  @combine(:union, a, b)
 }
 
 // Returns the sets that are in both families.
 pub fn Pool.intersection(edit self, a: Diagram, b: Diagram) -> Diagram fails Full {
-  root = @combine(:intersection, @held.node_of(a), @held.node_of(b))
-  @held.add(root)
+  @combine(:intersection, a, b)
 }
 
 // Returns how many sets the family has, exactly.

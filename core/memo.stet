@@ -54,6 +54,9 @@ pub type Memo {
   // finds a slot taken goes on to the next, and adds the slot that it passed to this set.
   passed: BitSet = BitSet.new(),
 
+  // The results that the last sweep kept, and those that have been remembered since.
+  pub readonly arrivals: Int = 0,
+
   max_size: Size,
 }
 
@@ -74,6 +77,7 @@ pub inline fn Memo.recall(self, question: Question) -> NodeId? {
 
 pub inline fn Memo.remember(edit self, question: Question, answer: NodeId) {
   @entries[@slot_of(question)] = Entry { question, answer }
+  @arrivals += 1
 }
 
 // Forgets each result that names a node which is about to be recycled.
@@ -108,6 +112,7 @@ pub simd fn Memo.renumber(edit self, live: Reached) {
   }
 
   @settle(moving)
+  @arrivals = moving.size
 }
 
 // Grows a step if it's too small for this many results, and has room to. That loses none.
