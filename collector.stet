@@ -17,19 +17,6 @@ inline fn Pool.make(edit self, item: u32, low: NodeId, high: NodeId) -> NodeId f
   @stored.add(node)
 }
 
-// Returns the ids of `kept`, which is safe from sweeps meanwhile, and of the node.
-fn Pool.make_beside(
-  edit self,
-  kept: NodeId,
-  item: Item,
-  low: NodeId,
-  high: NodeId,
-) -> (NodeId, NodeId) fails Full {
-  @unfinished.push(kept)
-  made = @make(u32(item), low, high)
-  (@take_unfinished(), made)
-}
-
 // Returns the node with the ids that its children have afterward.
 fn Pool.make_room_for(edit self, node: Node) -> Node fails Full {
   @unfinished.extend([node.low, node.high])
@@ -81,5 +68,6 @@ fn Pool.sweep(edit self, live: Reached) {
   for edit id in @unfinished { id = live.rank(id) }
   for edit step in @stem { step.obvious = live.rank(step.obvious) }
   for edit split in @splits { split = split.renumbered(live) }
+  @free_tail.top = if live.has(@free_tail.top) { live.rank(@free_tail.top) } else { nodes.unit }
   @work.sweeps += 1
 }

@@ -14,7 +14,7 @@ import ./core/policy
 import ./core/reach { Marks, Reached }
 import ./core/table { NodeTable }
 
-part collector, combine
+part collector, combine, covers
 
 // A member of a set. A diagram asks about its smallest item first.
 pub type Item = Int where 0 <= it < no_item
@@ -73,6 +73,9 @@ pub type Pool {
   stem: List<StemStep> = [],
   splits: List<Split> = [],
 
+  // The bottom of the last constraint. It's forgotten if it's swept.
+  free_tail: FreeTail = FreeTail {},
+
   // This is scratch space.
   marks: Marks = [],
 }
@@ -106,24 +109,10 @@ pub fn Pool.single_set(edit self, items: [Item]) -> Diagram fails Full {
 pub fn Pool.exactly_one(edit self, choices: [Item], item_count: ItemCount) -> Diagram fails Full {
   require choices.all(item => item < item_count)
 
-  var remaining = distinct_in_order(choices)
-  first_choice = remaining.first() else return empty
+  if choices.is_empty() { return empty }
 
-  // Of the sets of the items so far, these are the ones with one choice and the ones with none.
-  var with_one = nodes.empty, with_none = nodes.unit
-  for item in reverse 0..item_count {
-    if remaining.last() == item {
-      _ = remaining.pop()
-      (with_none, with_one) = @make_beside(with_none, item, with_one, with_none)
-    } else if item > first_choice {
-      (with_none, with_one) = @make_beside(with_none, item, with_one, with_one)
-      (with_one, with_none) = @make_beside(with_one, item, with_none, with_none)
-    } else {
-      with_one = @make(u32(item), with_one, with_one)
-    }
-  }
-
-  @held.add(with_one)
+  root = @make_constraint(distinct_in_order(choices), item_count)
+  @held.add(root)
 }
 
 // Returns the sets of `absent`, together with the sets of `present` with `item` added to each.

@@ -70,6 +70,31 @@ pub inline fn NodeList.push(edit self, node: Node) {
   @lower.push(lower_bits(node))
 }
 
+// In a free chain, each node has the item before the last one's, and that node as both children.
+// This is what that adds to the lower bits.
+const free_chain_step: u64 = (u64(1) | (u64(1) << id_bits)) -% (u64(1) << (2 * id_bits))
+
+// Pushes a free chain of `count` nodes on the last node.
+pub simd fn NodeList.push_free_chain(edit self, count: Size) {
+  require count <= @at(@end() - 1).item
+
+  last = u32(@end() - 1)
+  item = @at(last).item
+  if not @upper.is_empty() or @end() + count > id_mask {
+    for n in 0..u32(count) {
+      @push(Node { item: item - n - 1, low: last + n, high: last + n })
+    }
+
+    return
+  }
+
+  var lower = lower_bits(Node { item: item -% 1, low: last, high: last })
+  for _ in 0..count {
+    @lower.push(lower)
+    lower = lower +% free_chain_step
+  }
+}
+
 // Replaces a node with a copy of a stored one, whose children may have smaller ids.
 pub inline fn NodeList.set(edit self, id: Int, node: Node) {
   @lower[id] = lower_bits(node)

@@ -22,3 +22,14 @@ test "a node only takes more room if a part of it is too large" {
   list.push(node)
   expect list.at(2) == largest and list.at(3) == node
 }
+
+test "a free chain is the same whether or not the list has upper bits" {
+  item = each(u32(100), u32(65_534), u32(65_560))
+  var list = NodeList.new()
+  list.push(Node { item, low: empty, high: unit })
+  list.push_free_chain(100)
+  expect list.end() == 103
+  for n in 0..u32(100) {
+    expect list.at(3 + n) == Node { item: item - 1 - n, low: 2 + n, high: 2 + n }
+  }
+}

@@ -29,6 +29,12 @@ pub inline fn NodeTable.add(edit self, node: Node) -> NodeId {
   id
 }
 
+// Adds a free chain of the `count` items before the newest node's, and returns its top.
+pub fn NodeTable.add_free_chain(edit self, count: Size) -> NodeId {
+  @nodes.push_free_chain(count)
+  NodeId(@nodes.end() - 1)
+}
+
 // Drops every node but those in `live`, and closes the gaps. The nodes keep their order.
 pub simd fn NodeTable.sweep(edit self, live: Reached) {
   var end = live.first_gap()
