@@ -43,6 +43,7 @@ fn Pool.give_up(edit self) fails Full {
   @unfinished.clear()
   @stem.clear()
   @splits.clear()
+  @draft.clear()
   @collect()
   fail Full { capacity: @capacity }
 }
@@ -65,6 +66,7 @@ fn Pool.sweep(edit self, live: Reached) {
   @memo.shrink_toward(@stored.nodes.end())
   @stored.sweep(live)
   @held.renumber(live)
+  @draft.renumber(live)
   for edit id in @unfinished { id = live.rank(id) }
   for edit step in @stem { step.obvious = live.rank(step.obvious) }
   for edit split in @splits { split = split.renumbered(live) }

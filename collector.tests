@@ -245,3 +245,29 @@ test "a sweep may interrupt exactly_one at any of its nodes, in a pool that just
     expect trial.refusals == 0 and trial.pool.work.sweeps == 1
   }
 }
+
+// The family is either any at all, or an exact cover, whose result is stored another way.
+test "a sweep may interrupt an intersection with a constraint, in a pool that just fits" {
+  var rng = random.new(u64(each(0..20)))
+  (earlier, choices) = (1 + rng.below(63), 1 + rng.below(63))
+  is_cover = each(false, true)
+  family = if is_cover { exactly_one_of(earlier) } else { dense_family(edit rng) }
+  operands = [family, exactly_one_of(choices)]
+  capacity = nodes_needed(operands + [operands[0] & operands[1]])
+  for free in 0..capacity - nodes_needed(operands) {
+    var trial = Trial { pool: Pool.new(capacity, sweep_from: capacity) }
+
+    // This is swept, so that the operands move.
+    crowd(edit trial.pool, nodes_needed(operands) + free)
+    if is_cover {
+      trial.run(:exactly_one(earlier))
+    } else {
+      trial.build(family, (edit pool) => diagram_of(edit pool, family))
+    }
+
+    trial.run(:exactly_one(choices))
+    trial.run(:intersection(2, 3))
+    expect trial.refusals == 0 and trial.pool.work.sweeps == 1
+    expect trial.pool.work.results_reused == 0
+  }
+}

@@ -32,18 +32,34 @@ fn Split.renumbered(self, live: Reached) -> Split {
 inline fn Pool.combine(edit self, operation: Operation, a: Diagram, b: Diagram) -> Diagram
     fails Full {
   (left, right) = (@held.node_of(a), @held.node_of(b))
-  if obvious_answer(operation, left, right) is some(answer) { return @held.add(answer) }
-  if @recall(Question(operation, left, right)) is some(answer) { return @held.add(answer) }
+  facts = facts_of_result(operation, @held.facts_of(a), @held.facts_of(b))
+  known = obvious_answer(operation, left, right) else @recall(Question(operation, left, right))
+  if known is some(answer) { return @held.add(answer, facts) }
 
-  var answer = @descend_stem(operation, left, right)
+  narrowed = if operation is :intersection { @narrow_either(a, b) } else { none }
+  answer = narrowed else @follow_stem(operation, left, right)
+
+  // A sweep may have moved the operands.
+  @remember(Question(operation, @held.node_of(a), @held.node_of(b)), answer)
+  @held.add(answer, facts)
+}
+
+fn facts_of_result(operation: Operation, a: Facts, b: Facts) -> Facts {
+  match operation {
+    :union => Facts { item_end: max(a.item_end, b.item_end) }
+    :intersection => Facts { item_end: min(a.item_end, b.item_end) }
+  }
+}
+
+inline fn Pool.follow_stem(edit self, operation: Operation, a: NodeId, b: NodeId) -> NodeId
+    fails Full {
+  var answer = @descend_stem(operation, a, b)
   while @stem.pop() is some(step) {
     (low, high) = if step.is_high_obvious { (answer, step.obvious) } else { (step.obvious, answer) }
     answer = @make(step.item, low, high)
   }
 
-  // A sweep may have moved the operands.
-  @remember(Question(operation, @held.node_of(a), @held.node_of(b)), answer)
-  @held.add(answer)
+  answer
 }
 
 // Pushes the steps of the stem, and returns the answer to the question at its end.

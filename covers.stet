@@ -1,13 +1,15 @@
-// Builds the constraints of exact covers. Most of a constraint's nodes are in *free chains*, whose
-// items a set may have or not, so both of a node's children are the next one down.
+// Builds the constraints of exact covers, and intersects families with them. Most of a constraint's
+// nodes are in *free chains*, whose items a set may have or not, so both of a node's children are
+// the next one down.
 
 part of zdd
 
 // A free chain on `unit`, which is every set of the items from its top's until `end`.
 data FreeTail { top: NodeId = nodes.unit, end: ItemCount = 0 }
 
-// The choices have to be in order.
-fn Pool.make_constraint(edit self, choices: [Item], item_count: ItemCount) -> NodeId fails Full {
+fn Pool.make_constraint(edit self, constraint: Constraint) -> NodeId fails Full {
+  Constraint { choices, item_count } = constraint
+
   // Of the sets of the items from `end` on, these are the ones with one choice and with none.
   var end = choices[choices.size - 1] + 1
   var with_one = nodes.empty, with_none = @make_free_tail(end, item_count)
@@ -58,4 +60,39 @@ fn Pool.make_free_chain(edit self, first: Int, end: Int, below: NodeId) -> NodeI
   }
 
   top
+}
+
+// Returns the intersection, if one operand is a new constraint and the other can be narrowed by it.
+fn Pool.narrow_either(edit self, a: Diagram, b: Diagram) -> NodeId? fails Full {
+  if @held.take_constraint(b) is some(constraint) { return @narrow(a, constraint) }
+  @narrow(b, try @held.take_constraint(a))
+}
+
+fn Pool.narrow(edit self, family: Diagram, constraint: Constraint) -> NodeId? fails Full {
+  if @held.facts_of(family).item_end > constraint.item_count { return none }
+
+  root = @held.node_of(family)
+  if not @draft.narrow(@stored.nodes, root, constraint.choices, edit @marks) { return none }
+
+  @work.results_computed += @draft.result_count
+  answer = @make_drafted_nodes()
+  @draft.clear()
+  answer
+}
+
+// Makes the draft's nodes one at a time, and returns its root. Their ids are kept in `unfinished`.
+fn Pool.make_drafted_nodes(edit self) -> NodeId fails Full {
+  for at in nodes.terminal_count..@draft.nodes.end() {
+    node = @draft.nodes.at(at)
+    made = @make(node.item, @made_id(node.low), @made_id(node.high))
+    @unfinished.push(made)
+  }
+
+  root = @made_id(@draft.root)
+  @unfinished.clear()
+  root
+}
+
+fn Pool.made_id(self, drafted: NodeId) -> NodeId {
+  if drafted < @draft.first_id { drafted } else { @unfinished[drafted - @draft.first_id] }
 }

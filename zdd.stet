@@ -7,8 +7,9 @@ pub module
 
 import big
 import ./core/counting
-import ./core/holds { Holds }
+import ./core/holds { Constraint, Facts, Holds }
 import ./core/memo { Memo, Operation, Question }
+import ./core/narrowing { Draft }
 import ./core/nodes { Node, NodeId, no_item }
 import ./core/policy
 import ./core/reach { Marks, Reached }
@@ -73,6 +74,9 @@ pub type Pool {
   stem: List<StemStep> = [],
   splits: List<Split> = [],
 
+  // The result of the running call, if it's intersecting a family with a constraint.
+  draft: Draft = Draft.new(),
+
   // The bottom of the last constraint. It's forgotten if it's swept.
   free_tail: FreeTail = FreeTail {},
 
@@ -98,9 +102,10 @@ pub fn Pool.new(capacity: Capacity, sweep_from: Size? = none, max_results: Size 
 
 // Returns the family whose only set has these items. They may be in any order, and may repeat.
 pub fn Pool.single_set(edit self, items: [Item]) -> Diagram fails Full {
+  ordered = distinct_in_order(items)
   var root = nodes.unit
-  for item in reverse distinct_in_order(items) { root = @make(u32(item), nodes.empty, root) }
-  @held.add(root)
+  for item in reverse ordered { root = @make(u32(item), nodes.empty, root) }
+  @held.add(root, Facts { item_end: (ordered.last() else -1) + 1 })
 }
 
 // Returns the sets of the items below `item_count` that have exactly one of `choices`. Those have
@@ -111,8 +116,14 @@ pub fn Pool.exactly_one(edit self, choices: [Item], item_count: ItemCount) -> Di
 
   if choices.is_empty() { return empty }
 
-  root = @make_constraint(distinct_in_order(choices), item_count)
-  @held.add(root)
+  constraint = Constraint { choices: distinct_in_order(choices), item_count }
+  made_before = @work.nodes_made
+  root = @make_constraint(constraint)
+  diagram = @held.add(root, Facts { item_end: item_count })
+
+  // No remembered result names a new constraint, so its first intersection needn't look for any.
+  if @work.nodes_made > made_before { @held.set_constraint(diagram, constraint) }
+  diagram
 }
 
 // Returns the sets of `absent`, together with the sets of `present` with `item` added to each.
@@ -124,8 +135,9 @@ pub fn Pool.branch(edit self, item: Item, absent: Diagram, present: Diagram) -> 
     panic("a branch's item has to be less than every item below it")
   }
 
+  item_end = max(@held.facts_of(absent).item_end, @held.facts_of(present).item_end)
   root = @make(u32(item), low, high)
-  @held.add(root)
+  @held.add(root, Facts { item_end: max(item_end, item + 1) })
 }
 
 // Returns the sets that are in either family.
@@ -157,7 +169,9 @@ pub fn Pool.has(self, diagram: Diagram, items: [Item]) -> Bool {
 }
 
 // Takes one more hold on a live diagram, for a second owner, and returns the same handle.
-pub fn Pool.retain(edit self, diagram: Diagram) -> Diagram { @held.add(@held.node_of(diagram)) }
+pub fn Pool.retain(edit self, diagram: Diagram) -> Diagram {
+  @held.add(@held.node_of(diagram), @held.facts_of(diagram))
+}
 
 // Gives back one hold. After the last one, the handle is never live again, but its nodes linger,
 // and a later call can revive them.
@@ -174,8 +188,9 @@ pub fn Pool.census(self) -> Census {
 // Sweeps the dead nodes now. A pool does that by itself when it needs to.
 pub fn Pool.collect(edit self) { @sweep(@live_nodes()) }
 
-fn distinct_in_order(items: [Item]) -> List<Item> {
-  var ordered = items.sorted()
+fn distinct_in_order(items: [Item]) -> List<Int> {
+  var ordered = items.map(item => Int(item))
+  ordered.sort()
   ordered.dedup()
   ordered
 }

@@ -13,9 +13,26 @@ pub Diagram is Equal
 pub const empty = Diagram { slot: nodes.empty, serial: 0 }
 pub const unit = Diagram { slot: nodes.unit, serial: 0 }
 
-type Hold { node: NodeId, serial: Int, count: Int }
+// What's known about a family from the calls that returned it.
+pub data Facts {
+  // All its items are less than this.
+  item_end: Int,
+}
 
-const vacant = Hold { node: nodes.empty, serial: 0, count: 0 }
+// Combines two accounts of the same family.
+fn Facts.with_more(self, other: Facts) -> Facts {
+  Facts { item_end: min(@item_end, other.item_end) }
+}
+
+const terminal_facts = Facts { item_end: 0 }
+
+// The sets of the items below `item_count` that have exactly one of the choices, which are in
+// order.
+pub data Constraint { choices: List<Int>, item_count: Int }
+
+type Hold { node: NodeId, serial: Int, count: Int, facts: Facts, constraint: Constraint? = none }
+
+const vacant = Hold { node: nodes.empty, serial: 0, count: 0, facts: terminal_facts }
 
 pub type Holds {
   // The first of these is for the slot after the terminals'.
@@ -28,20 +45,21 @@ pub type Holds {
 
 pub fn Holds.new() -> Holds { Holds {} }
 
-pub fn Holds.add(edit self, node: NodeId) -> Diagram {
+pub fn Holds.add(edit self, node: NodeId, facts: Facts) -> Diagram {
   if node < terminal_count { return Diagram { slot: node, serial: 0 } }
 
-  slot = @slot_by_node.get(node) else @take_slot(node)
+  slot = @slot_by_node.get(node) else @take_slot(node, facts)
   edit hold = @slots[slot - terminal_count]
   hold.count += 1
+  hold.facts = hold.facts.with_more(facts)
   Diagram { slot, serial: hold.serial }
 }
 
-fn Holds.take_slot(edit self, node: NodeId) -> u32 {
+fn Holds.take_slot(edit self, node: NodeId, facts: Facts) -> u32 {
   slot = @vacant_slots.pop() else u32(@slots.size + terminal_count)
   @slots.grow_to(slot - terminal_count + 1, vacant)
   @last_serial += 1
-  @slots[slot - terminal_count] = Hold { node, serial: @last_serial, count: 0 }
+  @slots[slot - terminal_count] = Hold { node, serial: @last_serial, count: 0, facts }
   @slot_by_node[node] = slot
   slot
 }
@@ -71,6 +89,23 @@ pub fn Holds.node_of(self, diagram: Diagram) -> NodeId {
   if not @has(diagram) { panic("this diagram was released, or is from another pool") }
   if diagram.slot < terminal_count { return diagram.slot }
   @slots[diagram.slot - terminal_count].node
+}
+
+// The diagram has to be live.
+pub fn Holds.facts_of(self, diagram: Diagram) -> Facts {
+  if diagram.slot < terminal_count { return terminal_facts }
+  @slots[diagram.slot - terminal_count].facts
+}
+
+// Records that a live diagram, which isn't a terminal, is this constraint.
+pub fn Holds.set_constraint(edit self, diagram: Diagram, take constraint: Constraint) {
+  @slots[diagram.slot - terminal_count].constraint = constraint
+}
+
+// Returns a live diagram's constraint, but only once.
+pub fn Holds.take_constraint(edit self, diagram: Diagram) -> Constraint? {
+  if diagram.slot < terminal_count { return none }
+  @slots[diagram.slot - terminal_count].constraint.take()
 }
 
 // Follows the held nodes to where a sweep has moved them.

@@ -95,7 +95,16 @@ pub simd fn NodeList.push_free_chain(edit self, count: Size) {
   }
 }
 
-// Replaces a node with a copy of a stored one, whose children may have smaller ids.
+// Makes the list this long, and able to `set` nodes with the items of `other` and ids up to
+// `max_id`.
+pub fn NodeList.prepare(edit self, end: Size, other: NodeList, max_id: Int) {
+  @lower.grow_to(end, 0)
+  if not @upper.is_empty() or not other.upper.is_empty() or max_id > id_mask {
+    @upper.grow_to(@lower.size, 0)
+  }
+}
+
+// Replaces a node. It may only have upper bits if the list already does.
 pub inline fn NodeList.set(edit self, id: Int, node: Node) {
   @lower[id] = lower_bits(node)
   if not @upper.is_empty() { @upper[id] = upper_bits(node) }

@@ -1,0 +1,28 @@
+test "a constraint rules out the items beyond its own" {
+  var pool = Pool.new(100)
+  (within, beyond) = (pool.single_set([1, 2]), pool.single_set([1, 3]))
+  family = pool.union(within, beyond)
+  expect pool.intersection(family, pool.exactly_one([0, 1], 3)) == within
+  expect pool.intersection(pool.exactly_one([1], 4), family) == family
+  expect pool.intersection(unit, pool.exactly_one([2], 4)) == empty
+}
+
+test "a family whose nodes are far apart is narrowed too" {
+  var pool = Pool.new(1_000_000)
+  (one, two) = (pool.single_set([1]), pool.single_set([1, 2]))
+  _ = pool.exactly_one([0], each(100, 50_000))
+  family = pool.branch(0, one, two)
+  expect pool.intersection(family, pool.exactly_one([1, 2], 3)) == one
+  expect pool.marks.all(mark => mark == 0)
+}
+
+test "a remembered result revives a dead intersection with a constraint" {
+  var pool = Pool.new(1000)
+  (a, b) = (pool.exactly_one([1, 5, 9], 12), pool.exactly_one([2, 5, 7], 12))
+  pool.release(pool.intersection(a, b))
+  pool.release(b)
+  before = pool.work
+  revived = pool.intersection(a, pool.exactly_one([2, 5, 7], 12))
+  expect pool.work == Work { ..before, results_reused: before.results_reused + 1 }
+  expect pool.count(revived).to_u64() == 5 << 7
+}
