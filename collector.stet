@@ -20,21 +20,31 @@ inline fn Pool.make(edit self, item: u32, low: NodeId, high: NodeId) -> NodeId f
 // Returns the node with the ids that its children have afterward.
 fn Pool.make_room_for(edit self, node: Node) -> Node fails Full {
   @unfinished.extend([node.low, node.high])
-  @make_room()
+  @make_room(1)
   high = @take_unfinished()
   Node { item: node.item, low: @take_unfinished(), high }
 }
 
 fn Pool.take_unfinished(edit self) -> NodeId { @unfinished.pop() else panic("a part was pushed") }
 
-// Makes room for one more node. An operation's operands are held by its caller, so they're safe.
-fn Pool.make_room(edit self) fails Full {
+// Makes room for this many more nodes of the running call's result. It decides as it would if they
+// were added one at a time, so those that fit within the limit count as live.
+//
+// An operation's operands are held by its caller, so they're safe.
+fn Pool.make_room(edit self, count: Int) fails Full {
+  if @stored.size() + count <= @limit { return }
+
   live = @live_nodes()
-  census = @census_of(live)
-  match policy.decide(census.live, census.dead, @capacity) {
-    :sweep => @sweep(live)
-    :raise_limit(limit) => @limit = limit
-    :full => @give_up()
+  var dead = @census_of(live).dead
+  while @stored.size() + count > @limit {
+    match policy.decide(@limit - dead, dead, @capacity) {
+      :sweep => {
+        @sweep(live)
+        dead = 0
+      }
+      :raise_limit(limit) => @limit = limit
+      :full => @give_up()
+    }
   }
 }
 
@@ -49,7 +59,7 @@ fn Pool.give_up(edit self) fails Full {
 }
 
 fn Pool.live_nodes(edit self) -> Reached {
-  Reached(@stored.nodes, @held.roots() + @unfinished, edit @marks)
+  Reached(@stored.nodes, @held.roots() + @unfinished + @draft.revived, edit @marks)
 }
 
 fn Pool.census_of(self, live: Reached) -> Census {

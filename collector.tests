@@ -156,7 +156,8 @@ fn Trial.family_at(self, id: NodeId) -> Family {
   if id < 2 { return u64(id) }
 
   node = @pool.stored.nodes.at(id)
-  expect @pool.stored.find(node) == id
+  var stored = copy @pool.stored
+  expect stored.find(node) == id
   joined(node.item, @family_at(node.low), @family_at(node.high))
 }
 

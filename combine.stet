@@ -47,7 +47,10 @@ inline fn Pool.combine(edit self, operation: Operation, a: Diagram, b: Diagram) 
 fn facts_of_result(operation: Operation, a: Facts, b: Facts) -> Facts {
   match operation {
     :union => Facts { item_end: max(a.item_end, b.item_end) }
-    :intersection => Facts { item_end: min(a.item_end, b.item_end) }
+    :intersection => Facts {
+      item_end: min(a.item_end, b.item_end),
+      is_cover: a.is_cover and b.is_cover,
+    }
   }
 }
 

@@ -69,15 +69,27 @@ fn Pool.narrow_either(edit self, a: Diagram, b: Diagram) -> NodeId? fails Full {
 }
 
 fn Pool.narrow(edit self, family: Diagram, constraint: Constraint) -> NodeId? fails Full {
-  if @held.facts_of(family).item_end > constraint.item_count { return none }
+  facts = @held.facts_of(family)
+  if facts.item_end > constraint.item_count { return none }
 
   root = @held.node_of(family)
-  if not @draft.narrow(@stored.nodes, root, constraint.choices, edit @marks) { return none }
+  if not @draft.narrow(@stored, root, constraint.choices, edit @marks) { return none }
 
   @work.results_computed += @draft.result_count
-  answer = @make_drafted_nodes()
+
+  // A cover's nodes with one item share no set, so no two of them can give the same answer.
+  is_all_new = facts.is_cover and @stored.backlog_lacks(@draft.nodes, @draft.doubtful)
+  answer = if is_all_new { @add_drafted_nodes() } else { @make_drafted_nodes() }
   @draft.clear()
   answer
+}
+
+// Stores the draft's nodes all at once, and returns its root.
+fn Pool.add_drafted_nodes(edit self) -> NodeId fails Full {
+  @make_room(@draft.size())
+  @stored.add_all(@draft.nodes)
+  @work.nodes_made += @draft.size()
+  @draft.root
 }
 
 // Makes the draft's nodes one at a time, and returns its root. Their ids are kept in `unfinished`.

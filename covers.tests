@@ -26,3 +26,27 @@ test "a remembered result revives a dead intersection with a constraint" {
   expect pool.work == Work { ..before, results_reused: before.results_reused + 1 }
   expect pool.count(revived).to_u64() == 5 << 7
 }
+
+// Cell n is covered by the items n and n + 6, so the diagram is 64 nodes wide.
+fn pairs_cover(edit pool: Pool, cells: [Item]) -> Diagram {
+  var so_far = pool.exactly_one([12], 13)
+  for cell in cells {
+    covered = pool.exactly_one([cell, cell + 6], 13)
+    narrowed = pool.intersection(so_far, covered)
+    pool.release(so_far)
+    pool.release(covered)
+    so_far = narrowed
+  }
+
+  so_far
+}
+
+// The sweep takes the old constraints, so the second route's are new.
+test "a cover that's reached by another route has the same handle" {
+  var pool = Pool.new(10_000)
+  first = pairs_cover(edit pool, [0, 1, 2, 3, 4, 5])
+  pool.collect()
+  expect pairs_cover(edit pool, each([5, 4, 3, 2, 1, 0], [0, 1, 2, 3, 4, 5], [2, 5, 0, 4, 1, 3]))
+    == first
+  expect pool.count(first).to_u64() == 64 and pool.census().live == 127
+}

@@ -119,7 +119,7 @@ pub fn Pool.exactly_one(edit self, choices: [Item], item_count: ItemCount) -> Di
   constraint = Constraint { choices: distinct_in_order(choices), item_count }
   made_before = @work.nodes_made
   root = @make_constraint(constraint)
-  diagram = @held.add(root, Facts { item_end: item_count })
+  diagram = @held.add(root, Facts { item_end: item_count, is_cover: true })
 
   // No remembered result names a new constraint, so its first intersection needn't look for any.
   if @work.nodes_made > made_before { @held.set_constraint(diagram, constraint) }

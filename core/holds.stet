@@ -17,11 +17,15 @@ pub const unit = Diagram { slot: nodes.unit, serial: 0 }
 pub data Facts {
   // All its items are less than this.
   item_end: Int,
+
+  // It's an intersection of exactly-one constraints. In such a family, the end of a set decides
+  // which constraints its beginning has to meet. So two nodes with the same item share no set.
+  is_cover: Bool = false,
 }
 
 // Combines two accounts of the same family.
 fn Facts.with_more(self, other: Facts) -> Facts {
-  Facts { item_end: min(@item_end, other.item_end) }
+  Facts { item_end: min(@item_end, other.item_end), is_cover: @is_cover or other.is_cover }
 }
 
 const terminal_facts = Facts { item_end: 0 }

@@ -6,7 +6,8 @@
 
 import masks
 import ./nodes { Node, NodeId, NodeList, terminal_count }
-import ./reach { Marks, cover_ids, group_size, marked_in }
+import ./reach { Marks, Reached, cover_ids, group_size, marked_in }
+import ./table { NodeTable }
 
 // These are the bits of a node's mark.
 const wants_one: u8 = 1
@@ -22,10 +23,16 @@ pub type Draft {
   // After the terminals, these are in order, as if they were added to the end of the list.
   pub readonly nodes: NodeList = NodeList.new(),
 
-  // The id that the first one would get. A child with a smaller id is a node of the family.
+  // The id that the first one would get. A child with a smaller id is stored.
   pub readonly first_id: Size = terminal_count,
 
   pub readonly root: NodeId = nodes.empty,
+
+  // The stored nodes that it uses which aren't the family's, and may have been dead.
+  pub readonly revived: List<NodeId> = [],
+
+  // The positions of its nodes whose children are both stored. Only those could be in the backlog.
+  pub readonly doubtful: List<u32> = [],
 
   // How many pairs of a node and a state were answered.
   pub readonly result_count: Int = 0,
@@ -52,11 +59,12 @@ data Span { floor: Size, root: NodeId, node_count: Size }
 // Returns false if it's the wrong tool for this family.
 pub fn Draft.narrow(
   edit self,
-  list: NodeList,
+  stored: NodeTable,
   root: NodeId,
   choices: [Int],
   edit marks: Marks,
 ) -> Bool {
+  list = stored.nodes
   var flags = List.filled(choices[choices.size - 1] + 1, u8(0))
   for choice in choices { flags[choice] = 1 }
 
@@ -71,7 +79,7 @@ pub fn Draft.narrow(
   @first_id = list.end()
   @nodes.prepare(terminal_count + max_size + 1, list, list.end() + max_size)
   @answers.grow_to(root + 2 - span.floor, 0)
-  @answer_wanted(list, span, flags, edit marks)
+  @answer_wanted(stored, span, flags, edit marks)
   true
 }
 
@@ -119,7 +127,7 @@ simd fn mark_wanted(list: NodeList, root: NodeId, flags: ChoiceFlags, edit marks
 
 simd fn Draft.answer_wanted(
   edit self,
-  list: NodeList,
+  stored: NodeTable,
   span: Span,
   flags: ChoiceFlags,
   edit marks: [u8],
@@ -135,7 +143,7 @@ simd fn Draft.answer_wanted(
     while waiting != 0 {
       id = NodeId(group * group_size + waiting.trailing_zeros())
       waiting = masks.clear_first_set_bit(waiting)
-      node = list.at(id)
+      node = stored.nodes.at(id)
       is_choice = flags.get(node.item) else {
         @answers[id - below_floor] = id
         continue
@@ -149,12 +157,29 @@ simd fn Draft.answer_wanted(
 
         (low, high) = (u32.wrap(lows >> shift), u32.wrap(highs >> shift))
         is_same = (low == node.low) & (high == node.high)
-        answer = if high == nodes.empty { low } else if is_same { id } else { u32(end + id_offset) }
+        var is_new = (high != nodes.empty) & (not is_same)
+        var answer = if high == nodes.empty {
+          low
+        } else if is_same {
+          id
+        } else {
+          u32(end + id_offset)
+        }
+
+        if is_new & (max(low, high) < @first_id) {
+          if stored.find_indexed(Node { item: node.item, low, high }) is some(found) {
+            (answer, is_new) = (found, false)
+            @revived.push(found)
+          } else {
+            @doubtful.push(u32(end))
+          }
+        }
+
         answers |= u64(answer) << shift
 
         // The node is written anyway, and only kept if it's needed, which saves a branch.
         @nodes.set(end, Node { item: node.item, low, high })
-        end += Int((high != nodes.empty) & (not is_same))
+        end += Int(is_new)
         result_count += 1
       }
 
@@ -173,21 +198,26 @@ inline fn answers_of(answers: [Answers], below_floor: Int, id: NodeId) -> Answer
   answers[max(id - below_floor, 0)] | if id > below_floor { 0 } else { u64(id) }
 }
 
-// Follows the family's nodes to where a sweep has moved them. The draft's own ids stay the same.
-pub simd fn Draft.renumber(edit self, live: reach.Reached) {
+// Follows the stored nodes to where a sweep has moved them, and closes the gap after the list.
+pub simd fn Draft.renumber(edit self, live: Reached) {
+  shift = u32(max(@first_id - live.size, 0))
   for at in terminal_count..@nodes.end() {
     Node { item, low, high } = @nodes.at(at)
-    @nodes.set(at, Node { item, low: @renumbered(low, live), high: @renumbered(high, live) })
+    @nodes.set(at, Node { item, low: @moved(low, live, shift), high: @moved(high, live, shift) })
   }
 
-  @root = @renumbered(@root, live)
+  for edit id in @revived { id = live.rank(id) }
+  @root = @moved(@root, live, shift)
+  @first_id -= shift
 }
 
-inline fn Draft.renumbered(self, id: NodeId, live: reach.Reached) -> NodeId {
-  if id < @first_id { live.rank(id) } else { id }
+inline fn Draft.moved(self, id: NodeId, live: Reached, shift: u32) -> NodeId {
+  if id < @first_id { live.rank(id) } else { id - shift }
 }
 
 pub fn Draft.clear(edit self) {
   @nodes.truncate(terminal_count)
+  @revived.clear()
+  @doubtful.clear()
   @root = nodes.empty
 }

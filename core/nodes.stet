@@ -21,6 +21,9 @@ pub data Node { item: u32, low: NodeId, high: NodeId }
 // The id just after both of the node's children.
 pub inline fn Node.earliest_id(self) -> Int { Int(max(@low, @high)) + 1 }
 
+// The nodes from `start` until `end`, which all have this item.
+pub data Run { item: u32, start: Size, end: Size }
+
 const terminal = Node { item: no_item, low: empty, high: empty }
 
 const id_bits = 24
@@ -59,6 +62,37 @@ pub inline fn NodeList.end(self) -> Size { @lower.size }
 pub inline fn NodeList.at(self, id: Int) -> Node {
   lower = @lower[id]
   if @upper.is_empty() { unpacked(lower, 0) } else { unpacked(lower, @upper[id]) }
+}
+
+// Equal nodes have the same one, in any list.
+pub inline fn NodeList.fingerprint(self, id: Int) -> u64 { @lower[id] }
+
+// Divides the nodes after the terminals into the longest runs that it can.
+pub simd fn NodeList.runs(self) -> List<Run> {
+  var runs = List<Run>(), start = terminal_count
+  while start < @end() {
+    item = @at(start).item
+    var end = start + 1
+    if @upper.is_empty() {
+      end += @lower[end..].find_where(lower => unpacked(lower, 0).item != item) else (@end() - end)
+    } else {
+      while end < @end() and @at(end).item == item { end += 1 }
+    }
+
+    runs.push(Run { item, start, end })
+    start = end
+  }
+
+  runs
+}
+
+// Pushes the nodes of another list, apart from its terminals.
+pub fn NodeList.extend(edit self, other: NodeList) {
+  if @upper.is_empty() and other.upper.is_empty() {
+    @lower.extend(other.lower[terminal_count..])
+  } else {
+    for id in terminal_count..other.end() { @push(other.at(id)) }
+  }
 }
 
 pub inline fn NodeList.push(edit self, node: Node) {

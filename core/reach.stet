@@ -70,6 +70,11 @@ pub inline fn Reached.rank(self, id: NodeId) -> NodeId {
   @ranks[id / group_size] + u32(earlier.count_ones())
 }
 
+// Returns how many ids before this one were reached.
+pub fn Reached.size_before(self, id: Size) -> Size {
+  if id < @groups.size * group_size { @rank(NodeId(id)) } else { @size }
+}
+
 pub inline fn Reached.renumbered(self, node: Node) -> Node {
   Node { item: node.item, low: @rank(node.low), high: @rank(node.high) }
 }

@@ -1,24 +1,53 @@
 // Stores each distinct node once, so that equal families have equal ids.
 //
 // Most nodes are made just after one of their children, and a sweep keeps the two together. Such a
-// node is found by looking next to that child, so only the others are in the index.
+// node is found by looking next to that child. Each of the others is in the index or the backlog.
 
+import ./backlog { Backlog }
 import ./index { Index }
-import ./nodes { Node, NodeId, NodeList, terminal_count }
+import ./nodes { Node, NodeId, NodeList, Run, terminal_count }
 import ./reach { Reached }
+import ./sieve { Sieve }
 
-pub type NodeTable { pub readonly nodes: NodeList, index: Index }
+// A shorter run is cheaper to index than to keep track of.
+const min_waiting_run = 8
 
-pub fn NodeTable.new() -> NodeTable { NodeTable { nodes: NodeList.new(), index: Index.new() } }
+// To check a batch, this many waiting nodes may be read for each of its own.
+const max_reads_per_node = 32
+
+pub type NodeTable { pub readonly nodes: NodeList, index: Index, backlog: Backlog }
+
+pub fn NodeTable.new() -> NodeTable {
+  NodeTable { nodes: NodeList.new(), index: Index.new(), backlog: Backlog.new() }
+}
 
 // How many nodes are stored, not counting the terminals.
 pub inline fn NodeTable.size(self) -> Int { @nodes.end() - terminal_count }
 
-pub inline fn NodeTable.find(self, node: Node) -> NodeId? {
+pub inline fn NodeTable.find(edit self, node: Node) -> NodeId? {
+  earliest = node.earliest_id()
+  if earliest == @nodes.end() { return none }
+  if @nodes.at(earliest) == node { return NodeId(earliest) }
+  if not @backlog.is_empty() { @catch_up(node.item, earliest) }
+  @index.find(@nodes, node)
+}
+
+// Does the same, but may miss a node that's in the backlog.
+pub inline fn NodeTable.find_indexed(self, node: Node) -> NodeId? {
   earliest = node.earliest_id()
   if earliest == @nodes.end() { return none }
   if @nodes.at(earliest) == node { return NodeId(earliest) }
   @index.find(@nodes, node)
+}
+
+fn NodeTable.catch_up(edit self, item: u32, earliest: Int) {
+  while @backlog.take_run(item, earliest) is some(run) { @index_run(run) }
+}
+
+fn NodeTable.index_run(edit self, run: Run) {
+  for id in run.start..run.end {
+    if id != @nodes.at(id).earliest_id() { @index.add(@nodes, NodeId(id)) }
+  }
 }
 
 // Stores a node that `find` didn't find.
@@ -27,6 +56,58 @@ pub inline fn NodeTable.add(edit self, node: Node) -> NodeId {
   @nodes.push(node)
   if id != node.earliest_id() { @index.add(@nodes, id) }
   id
+}
+
+// Returns true only if none of the nodes at the positions `doubtful` in `batch` is in the backlog.
+// It may return false if that would take too long to find out.
+pub simd fn NodeTable.backlog_lacks(self, batch: NodeList, doubtful: [u32]) -> Bool {
+  if @backlog.is_empty() { return true }
+
+  var waiting = List<Run>(), reads_left = max_reads_per_node * batch.end(), next = 0
+  while next < doubtful.size {
+    item = batch.at(doubtful[next]).item
+    var earliest = @nodes.end()
+    while next < doubtful.size and batch.at(doubtful[next]).item == item {
+      earliest = min(earliest, batch.at(doubtful[next]).earliest_id())
+      next += 1
+    }
+
+    @backlog.each_waiting(item, earliest, run => {
+      waiting.push(run)
+      reads_left -= run.end - run.start
+    })
+
+    if reads_left < 0 { return false }
+  }
+
+  if waiting.is_empty() { return true }
+
+  // Each side is sifted by the other, which leaves very few nodes to compare.
+  var sieve = Sieve(doubtful.size), suspects = List<Int>()
+  for at in doubtful { sieve.add(batch.fingerprint(at)) }
+  for run in waiting {
+    for id in run.start..run.end {
+      if sieve.passes(@nodes.fingerprint(id)) { suspects.push(id) }
+    }
+  }
+
+  if suspects.is_empty() { return true }
+
+  sieve = Sieve(4 * suspects.size)
+  for id in suspects { sieve.add(@nodes.fingerprint(id)) }
+  suspect_nodes = Set.of(suspects.map(id => @nodes.at(id)))
+  not doubtful.any(at => sieve.passes(batch.fingerprint(at)) and suspect_nodes.has(batch.at(at)))
+}
+
+// Stores the nodes of a batch, which have to be new and all different. Their children's ids already
+// allow for where they'll go.
+pub fn NodeTable.add_all(edit self, batch: NodeList) {
+  offset = @size()
+  @nodes.extend(batch)
+  for run in batch.runs() {
+    moved = Run { item: run.item, start: run.start + offset, end: run.end + offset }
+    if run.end - run.start < min_waiting_run { @index_run(moved) } else { @backlog.add(moved) }
+  }
 }
 
 // Adds a free chain of the `count` items before the newest node's, and returns its top.
@@ -44,5 +125,6 @@ pub simd fn NodeTable.sweep(edit self, live: Reached) {
   })
 
   @nodes.truncate(end)
+  @backlog.renumber(live)
   @index.reset(@nodes, @index.ids.filter_map(id => if live.has(id) { live.rank(id) } else { none }))
 }

@@ -1,3 +1,4 @@
+import random
 import ./nodes { empty, unit }
 
 test "a node is found once it has been added, and not before" (picks: List<(u8, u8, u8)>) {
@@ -48,4 +49,64 @@ test "a chain of nodes takes no room in the index" {
   }
 
   expect stored.index.ids.is_empty() and stored.find(stored.nodes.at(top)) == top
+}
+
+// Adds nodes with this item, whose low children are `lows`, and returns them.
+fn NodeTable.add_run(edit self, item: u32, lows: [NodeId]) -> List<Node> {
+  run = lows.map(low => Node { item, low, high: unit })
+  @add_all(batch_of(run))
+  run
+}
+
+fn batch_of(wanted: [Node]) -> NodeList {
+  var batch = NodeList.new()
+  for node in wanted { batch.push(node) }
+  batch
+}
+
+fn ids(start: Int, end: Int) -> List<NodeId> { List.filled_by(end - start, n => u32(start + n)) }
+
+test "a batch's nodes are indexed only when one like them is looked for" {
+  var stored = NodeTable.new()
+  for item in 100..140 {
+    _ = stored.add(Node { item: u32(item), low: empty, high: unit })
+  }
+
+  indexed = stored.index.ids.size
+  older = stored.add_run(5, ids(2, 22))
+  other = stored.add_run(6, ids(2, 22))
+  newer = stored.add_run(5, ids(22, 42))
+  expect stored.index.ids.size == indexed and stored.find_indexed(older[3]) is none
+
+  expect stored.backlog_lacks(batch_of(other + [Node { item: 6, low: 30, high: unit }]), [22])
+  for node in older + other + newer { expect not stored.backlog_lacks(batch_of([node]), [2]) }
+
+  expect stored.find(older[3]) == 45 and stored.find(newer[3]) == 85
+  expect stored.index.ids.size == indexed + 40
+}
+
+test "a batch's nodes are found after any searches and sweeps" (seed: u64) {
+  var rng = random.new(seed), stored = NodeTable.new(), marks = List<u8>()
+  for item in 100..130 {
+    _ = stored.add(Node { item: u32(item), low: empty, high: unit })
+  }
+
+  for _ in 0..30 {
+    item = u32(rng.below(4))
+    known = ids(2, stored.nodes.end()).map(id => stored.nodes.at(id))
+    lows =
+      ids(2, 32).filter(low => rng.below(2) == 0 and not known.has(Node { item, low, high: 1 }))
+    _ = stored.add_run(item, lows)
+
+    end = stored.nodes.end()
+    if rng.below(4) == 0 { _ = stored.find(stored.nodes.at(end - 1)) }
+    if rng.below(2) == 0 {
+      first_dead = 32 + rng.below(end - 31)
+      roots = ids(2, end).filter(id => id < first_dead or rng.below(2) == 0)
+      stored.sweep(Reached(stored.nodes, roots, edit marks))
+    }
+
+    var searched = copy stored
+    for id in ids(2, stored.nodes.end()) { expect searched.find(stored.nodes.at(id)) == id }
+  }
 }

@@ -139,6 +139,9 @@ test "a pool agrees with the textbook version on tilings, in any order of cells"
   orders = each([Order.forward, :backward], [Order.backward, :backward], [Order.shuffled, :forward])
   var twins = Twins { pool: Pool.new(each(700, 3000, 1_000_000)), rng: random.new(7) }
   (place_count, covers) = domino_covers(rows, columns)
+
+  // One large item changes how all the nodes are stored.
+  expect twins.call(:single_set([each(9, 1 << 30)]))
   for order in orders {
     var cells = if order is :backward { covers.reversed() } else { copy covers }
     if order is :shuffled { twins.rng.shuffle(edit cells[..cells.size / 2]) }
