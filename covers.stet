@@ -72,8 +72,13 @@ fn Pool.narrow(edit self, family: Diagram, constraint: Constraint) -> NodeId? fa
   facts = @held.facts_of(family)
   if facts.item_end > constraint.item_count { return none }
 
+  // A free chain at the top, before the first choice, is simply put back on the result.
   root = @held.node_of(family)
-  if not @draft.narrow(@stored, root, constraint.choices, edit @marks) { return none }
+  first_item = Int(@stored.nodes.at(root).item)
+  chain_size = @stored.nodes.free_chain_size(root, max(constraint.choices[0] - first_item, 0))
+  if not @draft.narrow(@stored, root - u32(chain_size), constraint.choices, edit @marks) {
+    return none
+  }
 
   @work.results_computed += @draft.result_count
 
@@ -81,7 +86,7 @@ fn Pool.narrow(edit self, family: Diagram, constraint: Constraint) -> NodeId? fa
   is_all_new = facts.is_cover and @stored.backlog_lacks(@draft.nodes, @draft.doubtful)
   answer = if is_all_new { @add_drafted_nodes() } else { @make_drafted_nodes() }
   @draft.clear()
-  answer
+  @make_free_chain(first_item, first_item + chain_size, answer)
 }
 
 // Stores the draft's nodes all at once, and returns its root.

@@ -33,3 +33,17 @@ test "a free chain is the same whether or not the list has upper bits" {
     expect list.at(3 + n) == Node { item: item - 1 - n, low: 2 + n, high: 2 + n }
   }
 }
+
+test "a free chain is measured up to its end, or the most that's asked for" {
+  size = each(0, 1, 31, 32, 33, 100)
+  var list = NodeList.new()
+  list.push(Node { item: 900, low: unit, high: unit })
+  list.push_free_chain(40)
+  list.push(each(Node { item: 500, low: 42, high: 42 }, Node { item: 859, low: 41, high: 42 }))
+  list.push_free_chain(size)
+  top = u32(list.end() - 1)
+  whole = if list.at(43).item == 500 { size } else { max(size - 1, 0) }
+  for max_count in [0, 5, 32, 64, 1000] {
+    expect list.free_chain_size(top, max_count) == min(whole, max_count)
+  }
+}
