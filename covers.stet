@@ -76,7 +76,7 @@ fn Pool.narrow(edit self, family: Diagram, constraint: Constraint) -> NodeId? fa
   root = @held.node_of(family)
   first_item = Int(@stored.nodes.at(root).item)
   chain_size = @stored.nodes.free_chain_size(root, max(constraint.choices[0] - first_item, 0))
-  if not @draft.narrow(@stored, root - u32(chain_size), constraint.choices, edit @marks) {
+  if not @draft.narrow(@stored, root - u32(chain_size), Choices(constraint.choices), edit @marks) {
     return none
   }
 

@@ -14,6 +14,7 @@ import ./core/nodes { Node, NodeId, no_item }
 import ./core/policy
 import ./core/reach { Marks, Reached }
 import ./core/table { NodeTable }
+import ./core/wanted { Choices }
 
 part collector, combine, covers
 

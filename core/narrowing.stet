@@ -5,18 +5,10 @@
 // wanted in, and a pass back up works out its answers. Below the last choice they're obvious.
 
 import masks
-import ./nodes { Node, NodeId, NodeList, terminal_count }
-import ./reach { Marks, Reached, cover_ids, group_size, marked_in }
+import ./nodes { Node, NodeId, NodeList, each_lane, group_size, terminal_count }
+import ./reach { Marks, Reached, marked_in }
 import ./table { NodeTable }
-
-// These are the bits of a node's mark.
-const wants_one: u8 = 1
-const wants_none: u8 = 2
-
-// If the nodes are too far apart, the passes would spend their time on the gaps. So they may cover
-// this many groups of ids, and some more for each node that they find.
-const free_groups = 256
-const groups_per_node = 8
+import ./wanted { Choices, wants_none, wants_one }
 
 // The nodes of a result, which aren't stored yet, and might turn out to be duplicates.
 pub type Draft {
@@ -37,165 +29,229 @@ pub type Draft {
   // How many pairs of a node and a state were answered.
   pub readonly result_count: Int = 0,
 
-  // This is scratch space, with the answers for each id in a Span.
-  answers: List<Answers> = [],
+  // While it's being written, the list is longer than this.
+  end: Size = terminal_count,
+
+  answers: Answers = Answers {},
 }
 
 pub fn Draft.new() -> Draft { Draft {} }
 
 pub inline fn Draft.size(self) -> Int { @nodes.end() - terminal_count }
 
-// A node's sets that have no choice are in the low half, and those with one are in the high half.
-// Below the last choice, that's just the node's id.
-type Answers = u64
+// For the ids after `base`, the sets with one choice and those with none. They're stored so that 0
+// is right for a node below the last choice, which has no sets with one and keeps all with none.
+// Position 0 stands for all the earlier ids, and everything is 0 between uses.
+data Answers {
+  base: Size = 0,
+  with_one: List<NodeId> = [],
 
-// For each item up to the last choice, 1 if it's a choice and otherwise 0.
-type ChoiceFlags = List<u8>
+  // Each is stored as its exclusive or with the node's own id.
+  with_none: List<NodeId> = [],
+}
 
-// The ids from the root down to the lowest wanted node that isn't below the last choice.
-data Span { floor: Size, root: NodeId, node_count: Size }
+inline fn Answers.get(self, state: u8, id: NodeId) -> NodeId {
+  at = max(id - @base, 0)
+  if state == wants_one { @with_one[at] } else { @with_none[at] ^ id }
+}
 
-// Drafts the sets under `root` that have exactly one of the choices, which have to be in order.
-// Returns false if it's the wrong tool for this family.
+inline fn Answers.set(edit self, state: u8, id: NodeId, answer: NodeId) {
+  at = id - @base
+  if state == wants_one { @with_one[at] = answer } else { @with_none[at] = answer ^ id }
+}
+
+// Drafts the sets under `root` that have exactly one of the choices. Returns false if it's the
+// wrong tool for this family.
 pub fn Draft.narrow(
   edit self,
   stored: NodeTable,
   root: NodeId,
-  choices: [Int],
+  choices: Choices,
   edit marks: Marks,
 ) -> Bool {
   list = stored.nodes
-  var flags = List.filled(choices[choices.size - 1] + 1, u8(0))
-  for choice in choices { flags[choice] = 1 }
-
-  cover_ids(edit marks, root + 1)
-  span = mark_wanted(list, root, flags, edit marks) else return false
-  max_size = 2 * span.node_count
+  found = wanted.mark(list, root, stored.whole_from(root), choices, edit marks) else return false
+  max_size = 2 * found.node_count
   if list.end() + max_size >= u32.max_value() {
     marks.fill(0)
     return false
   }
 
   @first_id = list.end()
+  @result_count = 0
+  lowest_group = found.groups.last() else return true
+
+  @end = terminal_count
   @nodes.prepare(terminal_count + max_size + 1, list, list.end() + max_size)
-  @answers.grow_to(root + 2 - span.floor, 0)
-  @answer_wanted(stored, span, flags, edit marks)
+  @answers.base = max(lowest_group * group_size - 1, 0)
+  span = (root + 1).round_up(group_size) - @answers.base
+  @answers.with_one.grow_to(span, 0)
+  @answers.with_none.grow_to(span, 0)
+  @answer_groups(stored, found.groups, choices, edit marks)
   true
 }
 
-// Leaves marks only within the span that it returns.
-simd fn mark_wanted(list: NodeList, root: NodeId, flags: ChoiceFlags, edit marks: [u8]) -> Span? {
-  var span = Span { floor: root + 1, root, node_count: 0 }, lowest = root
-  var group = Int(root / group_size)
-  marks[root] = wants_one
-  while group >= lowest / group_size {
-    if root / group_size - group > free_groups + groups_per_node * span.node_count {
-      marks[lowest..root + 1].fill(0)
-      return none
-    }
-
-    first = group * group_size
-    var waiting = marked_in(marks, group)
-    while waiting != 0 {
-      lane = 63 - waiting.leading_zeros()
-      waiting ^= u64(1) << lane
-      id = NodeId(first + lane)
-      node = list.at(id)
-      is_choice = flags.get(node.item) else continue
-
-      // A terminal needs no mark, so the node stands in for it.
-      low = if node.low < terminal_count { id } else { node.low }
-      high = if node.high < terminal_count { id } else { node.high }
-      wanted = marks[id]
-      marks[low] |= wanted
-      marks[high] |= if node.high < terminal_count { 0 } else { (wanted << (is_choice & 1)) & 3 }
-      if max(node.low, node.high) >= first {
-        waiting = marked_in(marks, group) & ((u64(1) << lane) - 1)
-      }
-
-      lowest = min(lowest, min(low, high))
-      span.floor = id
-      span.node_count += 1
-    }
-
-    group -= 1
-  }
-
-  marks[lowest..span.floor].fill(0)
-  span
-}
-
-simd fn Draft.answer_wanted(
+simd fn Draft.answer_groups(
   edit self,
   stored: NodeTable,
-  span: Span,
-  flags: ChoiceFlags,
+  groups: [Size],
+  choices: Choices,
   edit marks: [u8],
 ) {
-  // Position 0 of the answers stands for every id below the floor.
-  below_floor = span.floor - 1
-  id_offset = @first_id - terminal_count
-  var end = terminal_count, result_count = 0
-  for group in span.floor / group_size..=span.root / group_size {
-    var waiting = marked_in(marks, group)
-    if waiting == 0 { continue }
-
-    while waiting != 0 {
-      id = NodeId(group * group_size + waiting.trailing_zeros())
-      waiting = masks.clear_first_set_bit(waiting)
-      node = stored.nodes.at(id)
-      is_choice = flags.get(node.item) else {
-        @answers[id - below_floor] = id
-        continue
-      }
-
-      lows = answers_of(@answers, below_floor, node.low)
-      highs = answers_of(@answers, below_floor, node.high) <<% (32 * (is_choice & 1))
-      var answers: Answers = 0
-      for (wanted, shift) in [(wants_none, 0), (wants_one, 32)] {
-        if (marks[id] & wanted) == 0 { continue }
-
-        (low, high) = (u32.wrap(lows >> shift), u32.wrap(highs >> shift))
-        is_same = (low == node.low) & (high == node.high)
-        var is_new = (high != nodes.empty) & (not is_same)
-        var answer = if high == nodes.empty {
-          low
-        } else if is_same {
-          id
-        } else {
-          u32(end + id_offset)
-        }
-
-        if is_new & (max(low, high) < @first_id) {
-          if stored.find_indexed(Node { item: node.item, low, high }) is some(found) {
-            (answer, is_new) = (found, false)
-            @revived.push(found)
-          } else {
-            @doubtful.push(u32(end))
-          }
-        }
-
-        answers |= u64(answer) << shift
-
-        // The node is written anyway, and only kept if it's needed, which saves a branch.
-        @nodes.set(end, Node { item: node.item, low, high })
-        end += Int(is_new)
-        result_count += 1
-      }
-
-      @answers[id - below_floor] = answers
-    }
-
+  var root: NodeId = 0
+  for group in reverse groups {
+    root = NodeId(group * group_size + marked_in(marks, group).bit_width() - 1)
+    @answer_group(stored, group, choices, marks)
     marks.chunk(group, group_size).fill(0)
   }
 
-  @nodes.truncate(end)
-  @root = u32(answers_of(@answers, below_floor, span.root) >> 32)
-  @result_count = result_count
+  @nodes.truncate(@end)
+  @root = @answers.get(wants_one, root)
+  for group in groups {
+    (start, end) =
+      (max(group * group_size - @answers.base, 0), (group + 1) * group_size - @answers.base)
+    @answers.with_one[start..end].fill(0)
+    @answers.with_none[start..end].fill(0)
+  }
 }
 
-inline fn answers_of(answers: [Answers], below_floor: Int, id: NodeId) -> Answers {
-  answers[max(id - below_floor, 0)] | if id > below_floor { 0 } else { u64(id) }
+// Takes the nodes with one item at a time, since those can't be each other's children.
+inline fn Draft.answer_group(
+  edit self,
+  stored: NodeTable,
+  group: Size,
+  choices: Choices,
+  marks: [u8],
+) {
+  bytes = marks.chunk(group, group_size)
+  with_one = masks.bitmask_x64(lane => (bytes[lane] & wants_one) != 0)
+  with_none = masks.bitmask_x64(lane => (bytes[lane] & wants_none) != 0)
+  @result_count += with_one.count_ones() + with_none.count_ones()
+
+  var waiting = with_one | with_none
+  while waiting != 0 {
+    item = stored.nodes.at(group * group_size + waiting.trailing_zeros()).item
+    others = waiting & ~stored.nodes.lanes_with_item(group, waiting, item)
+    lanes = waiting & (others -% 1) & ~others
+    waiting ^= lanes
+    is_choice = choices.has(item)
+    if (lanes & with_none) != 0 {
+      @answer_lanes(stored, Lanes { group, bits: lanes & with_none, item }, wants_none, is_choice)
+    }
+
+    if (lanes & with_one) != 0 {
+      @answer_lanes(stored, Lanes { group, bits: lanes & with_one, item }, wants_one, is_choice)
+    }
+  }
+}
+
+// Some nodes of a group, which all have this item.
+data Lanes { group: Size, bits: u64, item: u32 }
+
+// A new node is seldom stored already, so it first assumes that none is.
+inline fn Draft.answer_lanes(
+  edit self,
+  stored: NodeTable,
+  lanes: Lanes,
+  state: u8,
+  is_choice: Bool,
+) {
+  if stored.nodes.is_narrow() and @nodes.is_narrow() {
+    end = if is_choice {
+      @draft_quickly(stored, lanes, state, true)
+    } else {
+      @draft_quickly(stored, lanes, state, false)
+    }
+
+    if @accept(stored, end) { return }
+  }
+
+  @draft_carefully(stored, lanes, state, is_choice)
+}
+
+// Returns the node that the lane's answer needs, unless its high child is empty.
+inline fn Answers.node_for(self, node: Node, state: u8, is_choice: Bool) -> Node {
+  high = if not is_choice {
+    @get(state, node.high)
+  } else if state == wants_one {
+    @get(wants_none, node.high)
+  } else {
+    nodes.empty
+  }
+
+  Node { item: node.item, low: @get(state, node.low), high }
+}
+
+// Writes nodes after `end`, and returns their end.
+inline fn Draft.draft_quickly(
+  edit self,
+  stored: NodeTable,
+  lanes: Lanes,
+  state: u8,
+  is_choice: Bool,
+) -> Size {
+  id_offset = u32(@first_id - terminal_count)
+  var end = u32(@end)
+  each_lane(lanes.group, lanes.bits, id => {
+    before = Node { ..stored.nodes.at_width(id, true), item: lanes.item }
+    node = @answers.node_for(before, state, is_choice)
+    is_same = ((node.low ^ before.low) | (node.high ^ before.high)) == 0
+    kept = if is_same { id } else { end +% id_offset }
+    answer = if node.high == nodes.empty { node.low } else { kept }
+    @answers.set(state, id, answer)
+
+    // The node is written anyway, and only kept if it's needed, which saves a branch.
+    @nodes.set_width(end, node, true)
+    end = end +% u32(answer == end +% id_offset)
+  })
+
+  end
+}
+
+// Keeps the nodes up to `end`, unless one of them is found to be stored.
+inline fn Draft.accept(edit self, stored: NodeTable, end: Size) -> Bool {
+  doubtful_before = @doubtful.size
+  if @nodes.has_node_below(@end, end, @first_id) {
+    for at in @end..end {
+      node = @nodes.at_width(at, true)
+      if node.earliest_id() > @first_id { continue }
+      if stored.find_indexed(node) is not none {
+        @doubtful.truncate(doubtful_before)
+        return false
+      }
+
+      @doubtful.push(u32(at))
+    }
+  }
+
+  @end = end
+  true
+}
+
+fn Draft.draft_carefully(edit self, stored: NodeTable, lanes: Lanes, state: u8, is_choice: Bool) {
+  each_lane(lanes.group, lanes.bits, id => {
+    before = stored.nodes.at(id)
+    node = @answers.node_for(before, state, is_choice)
+    answer = if node == before { id } else { @make(stored, node) }
+    @answers.set(state, id, answer)
+  })
+}
+
+fn Draft.make(edit self, stored: NodeTable, node: Node) -> NodeId {
+  if node.high == nodes.empty { return node.low }
+
+  if node.earliest_id() <= @first_id {
+    if stored.find_indexed(node) is some(found) {
+      @revived.push(found)
+      return found
+    }
+
+    @doubtful.push(u32(@end))
+  }
+
+  @nodes.set(@end, node)
+  @end += 1
+  NodeId(@first_id + @end - 1 - terminal_count)
 }
 
 // Follows the stored nodes to where a sweep has moved them, and closes the gap after the list.

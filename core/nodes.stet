@@ -1,5 +1,7 @@
 // Nodes, and a list that packs most of them into 8 bytes.
 
+import masks
+
 // A node's position in its list, which is after its children's. The first two are the terminals.
 pub type NodeId = u32
 
@@ -23,6 +25,19 @@ pub inline fn Node.earliest_id(self) -> Int { Int(max(@low, @high)) + 1 }
 
 // The nodes from `start` until `end`, which all have this item.
 pub data Run { item: u32, start: Size, end: Size }
+
+// The ids are often taken in groups, with a bit of a u64 for each *lane* of the group.
+pub const group_size = 64
+
+// Visits the ids of a group's lanes, in order.
+pub inline fn each_lane(group: Size, lanes: u64, visit: fn(NodeId)) {
+  first = NodeId(group * group_size)
+  var rest = lanes
+  while rest != 0 {
+    visit(first | u32(rest.trailing_zeros()))
+    rest = masks.clear_first_set_bit(rest)
+  }
+}
 
 const terminal = Node { item: no_item, low: empty, high: empty }
 
@@ -59,9 +74,79 @@ pub fn NodeList.new() -> NodeList {
 // The id that the next node will get.
 pub inline fn NodeList.end(self) -> Size { @lower.size }
 
-pub inline fn NodeList.at(self, id: Int) -> Node {
+pub inline fn NodeList.is_narrow(self) -> Bool { @upper.is_empty() }
+
+pub inline fn NodeList.at(self, id: Int) -> Node { @at_width(id, @is_narrow()) }
+
+// A hot loop is compiled twice, so that it can pass a constant here. It may always pass false.
+pub inline fn NodeList.at_width(self, id: Int, is_narrow: Bool) -> Node {
   lower = @lower[id]
-  if @upper.is_empty() { unpacked(lower, 0) } else { unpacked(lower, @upper[id]) }
+  if is_narrow or @upper.is_empty() { unpacked(lower, 0) } else { unpacked(lower, @upper[id]) }
+}
+
+// Says if the group is complete and narrow, which lets it be handled with vectors.
+inline fn NodeList.is_plain(self, group: Size) -> Bool {
+  @is_narrow() and (group + 1) * group_size <= @end()
+}
+
+// Returns those of the lanes whose nodes have this item.
+pub inline fn NodeList.lanes_with_item(self, group: Size, lanes: u64, item: u32) -> u64 {
+  if @is_plain(group) {
+    words = @lower.chunk(group, group_size)
+    return lanes & masks.bitmask_x64(lane => (words[lane] >> (2 * id_bits)) == u64(item) + 1)
+  }
+
+  var found: u64 = 0
+  each_lane(group, lanes, id => {
+    if @at(id).item == item { found |= u64(1) << (id % group_size) }
+  })
+
+  found
+}
+
+// Returns true only if each child in the group is `empty`, or has an id from `floor` on.
+pub inline fn NodeList.has_children_from(self, group: Size, floor: Size) -> Bool {
+  if not @is_plain(group) or floor < terminal_count { return false }
+
+  // Subtracting 1 makes `empty` the largest id.
+  var lowest = u32.max_value()
+  for lower in @lower.chunk(group, group_size) {
+    node = unpacked(lower, 0)
+    lowest = min(lowest, min(node.low -% 1, node.high -% 1))
+  }
+
+  lowest >= floor - 1
+}
+
+// Says if a node from `start` until `end` has both its children below `floor`. It has to be narrow.
+pub inline fn NodeList.has_node_below(self, start: Size, end: Size, floor: Size) -> Bool {
+  var lowest = u32.max_value()
+  for lower in @lower[start..end] {
+    node = unpacked(lower, 0)
+    lowest = min(lowest, max(node.low, node.high))
+  }
+
+  lowest < floor
+}
+
+// Returns the first id from `start` on, from which all nodes until `end` have an earlier item.
+pub simd fn NodeList.start_of_items_before(self, item: u32, start: Size, end: Size) -> Size {
+  var at = end
+  while at > start {
+    if at % group_size == 0 and at - group_size >= start and @is_narrow() {
+      var latest: u32 = 0
+      for lower in @lower[at - group_size..at] { latest = max(latest, unpacked(lower, 0).item) }
+      if latest < item {
+        at -= group_size
+        continue
+      }
+    }
+
+    if @at(at - 1).item >= item { break }
+    at -= 1
+  }
+
+  at
 }
 
 // Equal nodes have the same one, in any list.
@@ -169,9 +254,11 @@ pub fn NodeList.prepare(edit self, end: Size, other: NodeList, max_id: Int) {
 }
 
 // Replaces a node. It may only have upper bits if the list already does.
-pub inline fn NodeList.set(edit self, id: Int, node: Node) {
+pub inline fn NodeList.set(edit self, id: Int, node: Node) { @set_width(id, node, @is_narrow()) }
+
+pub inline fn NodeList.set_width(edit self, id: Int, node: Node, is_narrow: Bool) {
   @lower[id] = lower_bits(node)
-  if not @upper.is_empty() { @upper[id] = upper_bits(node) }
+  if not is_narrow and not @upper.is_empty() { @upper[id] = upper_bits(node) }
 }
 
 pub fn NodeList.truncate(edit self, end: Size) {

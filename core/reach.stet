@@ -2,10 +2,7 @@
 // down the list, and no stack.
 
 import masks
-import ./nodes { Node, NodeId, NodeList, terminal_count }
-
-// The ids are taken in groups, which each have one word of bits.
-pub const group_size = 64
+import ./nodes { Node, NodeId, NodeList, each_lane, group_size, terminal_count }
 
 // A byte for each node, in whole groups. They're all 0 between uses.
 pub type Marks = List<u8>
@@ -94,8 +91,5 @@ pub inline fn Reached.each_from(self, start: Size, visit: fn(NodeId)) {
 pub inline fn Reached.each_in(self, group: Size, start: Size, visit: fn(NodeId)) {
   var bits = @groups[group]
   if group == start / group_size { bits &= u64.max_value() <<% (start % group_size) }
-  while bits != 0 {
-    visit(NodeId(group * group_size + bits.trailing_zeros()))
-    bits = masks.clear_first_set_bit(bits)
-  }
+  each_lane(group, bits, visit)
 }

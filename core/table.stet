@@ -15,7 +15,14 @@ const min_waiting_run = 8
 // To check a batch, this many waiting nodes may be read for each of its own.
 const max_reads_per_node = 32
 
-pub type NodeTable { pub readonly nodes: NodeList, index: Index, backlog: Backlog }
+pub type NodeTable {
+  pub readonly nodes: NodeList,
+  index: Index,
+  backlog: Backlog,
+
+  // The first and last ids of the latest batch, or two terminals if it's been swept.
+  batch: (NodeId, NodeId) = (nodes.empty, nodes.empty),
+}
 
 pub fn NodeTable.new() -> NodeTable {
   NodeTable { nodes: NodeList.new(), index: Index.new(), backlog: Backlog.new() }
@@ -100,14 +107,23 @@ pub simd fn NodeTable.backlog_lacks(self, batch: NodeList, doubtful: [u32]) -> B
 }
 
 // Stores the nodes of a batch, which have to be new and all different. Their children's ids already
-// allow for where they'll go.
+// allow for where they'll go, and they're all under the last one.
 pub fn NodeTable.add_all(edit self, batch: NodeList) {
   offset = @size()
   @nodes.extend(batch)
+  if @size() > offset {
+    @batch = (NodeId(offset + terminal_count), NodeId(@nodes.end() - 1))
+  }
+
   for run in batch.runs() {
     moved = Run { item: run.item, start: run.start + offset, end: run.end + offset }
     if run.end - run.start < min_waiting_run { @index_run(moved) } else { @backlog.add(moved) }
   }
+}
+
+// Returns an id from which all the nodes up to `root` are known to be under it.
+pub fn NodeTable.whole_from(self, root: NodeId) -> NodeId {
+  if root == @batch.1 { @batch.0 } else { root }
 }
 
 // Adds a free chain of the `count` items before the newest node's, and returns its top.
@@ -126,5 +142,6 @@ pub simd fn NodeTable.sweep(edit self, live: Reached) {
 
   @nodes.truncate(end)
   @backlog.renumber(live)
+  @batch = if live.has(@batch.1) { (live.rank(@batch.0), live.rank(@batch.1)) } else { (0, 0) }
   @index.reset(@nodes, @index.ids.filter_map(id => if live.has(id) { live.rank(id) } else { none }))
 }
