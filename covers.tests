@@ -10,7 +10,7 @@ test "a constraint rules out the items beyond its own" {
 test "a family whose nodes are far apart is narrowed too" {
   var pool = Pool.new(1_000_000)
   (one, two) = (pool.single_set([1]), pool.single_set([1, 2]))
-  _ = pool.exactly_one([0], each(100, 50_000))
+  _ = pool.exactly_one([0], each(100, 100_000))
   family = pool.branch(0, one, two)
   expect pool.intersection(family, pool.exactly_one([1, 2], 3)) == one
   expect pool.marks.all(mark => mark == 0)

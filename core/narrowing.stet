@@ -8,7 +8,7 @@ import masks
 import ./nodes { Node, NodeId, NodeList, each_lane, group_size, terminal_count }
 import ./reach { Marks, Reached, marked_in }
 import ./table { NodeTable }
-import ./wanted { Choices, wants_none, wants_one }
+import ./wanted { Choices, Wanted, wants_none, wants_one }
 
 // The nodes of a result, which aren't stored yet, and might turn out to be duplicates.
 pub type Draft {
@@ -82,37 +82,64 @@ pub fn Draft.narrow(
   lowest_group = found.groups.last() else return true
 
   @end = terminal_count
-  @nodes.prepare(terminal_count + max_size + 1, list, list.end() + max_size)
+  if not list.is_narrow() or list.end() + max_size > nodes.max_narrow_id { @nodes.widen() }
   @answers.base = max(lowest_group * group_size - 1, 0)
   span = (root + 1).round_up(group_size) - @answers.base
   @answers.with_one.grow_to(span, 0)
   @answers.with_none.grow_to(span, 0)
-  @answer_groups(stored, found.groups, choices, edit marks)
+  @answer_groups(stored, found, choices, edit marks)
   true
 }
 
 simd fn Draft.answer_groups(
   edit self,
   stored: NodeTable,
-  groups: [Size],
+  found: Wanted,
   choices: Choices,
   edit marks: [u8],
 ) {
-  var root: NodeId = 0
-  for group in reverse groups {
-    root = NodeId(group * group_size + marked_in(marks, group).bit_width() - 1)
-    @answer_group(stored, group, choices, marks)
+  // Each node from `copied_from` until `copied_end` has had one answer, which was a new node. So
+  // those answers are all the same distance from their nodes.
+  var root: NodeId = 0, copied_from = 0, copied_end = 0
+  for group in reverse found.groups {
+    first = group * group_size
+    root = NodeId(first + marked_in(marks, group).bit_width() - 1)
+    if @nodes.end() <= @end + 2 * group_size { @nodes.grow_by(3 * group_size) }
+    if first != copied_end { copied_from = first }
+
+    // Before the first choice, the nodes above those that were copied are simply copied too.
+    is_early = first >= found.early_from and marked_in(marks, group) == u64.max_value()
+    end_before = @end
+    if is_early and @nodes.is_narrow() and stored.nodes.has_children_from(group, copied_from) {
+      @copy_group(stored.nodes, group)
+    } else {
+      @answer_group(stored, group, choices, marks)
+    }
+
+    if is_early and @end == end_before + group_size { copied_end = first + group_size }
     marks.chunk(group, group_size).fill(0)
   }
 
   @nodes.truncate(@end)
   @root = @answers.get(wants_one, root)
-  for group in groups {
+  for group in found.groups {
     (start, end) =
       (max(group * group_size - @answers.base, 0), (group + 1) * group_size - @answers.base)
     @answers.with_one[start..end].fill(0)
-    @answers.with_none[start..end].fill(0)
+    if group * group_size < found.early_from { @answers.with_none[start..end].fill(0) }
   }
+}
+
+inline fn Draft.copy_group(edit self, list: NodeList, group: Size) {
+  first = group * group_size
+  first_answer = u32(@first_id + @end - terminal_count)
+  @nodes.set_block(@end, list.shifted(group, Int(first_answer) - first))
+  for lane, edit answer in @answers.with_one[first - @answers.base..][..group_size] {
+    answer = first_answer +% u32.wrap(lane)
+  }
+
+  @end += group_size
+  @result_count += group_size
 }
 
 // Takes the nodes with one item at a time, since those can't be each other's children.
@@ -257,9 +284,17 @@ fn Draft.make(edit self, stored: NodeTable, node: Node) -> NodeId {
 // Follows the stored nodes to where a sweep has moved them, and closes the gap after the list.
 pub simd fn Draft.renumber(edit self, live: Reached) {
   shift = u32(max(@first_id - live.size, 0))
-  for at in terminal_count..@nodes.end() {
-    Node { item, low, high } = @nodes.at(at)
-    @nodes.set(at, Node { item, low: @moved(low, live, shift), high: @moved(high, live, shift) })
+  for group in 0..@nodes.end().ceil_div(group_size) {
+    first = group * group_size
+    if group > 0 and @nodes.has_children_from(group, @first_id) {
+      @nodes.set_block(first, @nodes.shifted(group, -Int(shift)))
+      continue
+    }
+
+    for at in max(first, terminal_count)..min(first + group_size, @nodes.end()) {
+      Node { item, low, high } = @nodes.at(at)
+      @nodes.set(at, Node { item, low: @moved(low, live, shift), high: @moved(high, live, shift) })
+    }
   }
 
   for edit id in @revived { id = live.rank(id) }

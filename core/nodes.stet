@@ -44,6 +44,8 @@ const terminal = Node { item: no_item, low: empty, high: empty }
 const id_bits = 24
 const id_mask = (1 << id_bits) - 1
 
+pub const max_narrow_id = id_mask
+
 // Packs the low 24 bits of each child and the low 16 of the item. The item is stored plus one, so
 // that the terminals' has no upper bits.
 inline fn lower_bits(node: Node) -> u64 {
@@ -116,6 +118,29 @@ pub inline fn NodeList.has_children_from(self, group: Size, floor: Size) -> Bool
   }
 
   lowest >= floor - 1
+}
+
+// A group of narrow nodes, on its way from one place to another.
+pub type Block { words: [u64; group_size] }
+
+// Returns a group that has passed `has_children_from`, with `shift` added to each child but
+// `empty`. The children still have to fit.
+pub inline fn NodeList.shifted(self, group: Size, shift: Int) -> Block {
+  words = @lower.chunk(group, group_size)
+  for_high = u64.wrap(shift) <<% id_bits
+  for_both = for_high +% u64.wrap(shift)
+  var block = Block { words: [0; group_size] }
+  for lane in 0..group_size {
+    block.words[lane] = words[lane]
+      +% if (words[lane] & id_mask) == 0 { for_high } else { for_both }
+  }
+
+  block
+}
+
+// Replaces the nodes from `start` on. The list has to be narrow.
+pub inline fn NodeList.set_block(edit self, start: Size, block: Block) {
+  @lower[start..start + group_size].copy_from(block.words)
 }
 
 // Says if a node from `start` until `end` has both its children below `floor`. It has to be narrow.
@@ -244,13 +269,13 @@ pub simd fn NodeList.push_free_chain(edit self, count: Size) {
   }
 }
 
-// Makes the list this long, and able to `set` nodes with the items of `other` and ids up to
-// `max_id`.
-pub fn NodeList.prepare(edit self, end: Size, other: NodeList, max_id: Int) {
-  @lower.grow_to(end, 0)
-  if not @upper.is_empty() or not other.upper.is_empty() or max_id > id_mask {
-    @upper.grow_to(@lower.size, 0)
-  }
+// Gives the list upper bits, so that it can `set` any node.
+pub fn NodeList.widen(edit self) { @upper.grow_to(@lower.size, 0) }
+
+// Adds places for `set` to fill.
+pub fn NodeList.grow_by(edit self, count: Size) {
+  @lower.grow_by(count, 0)
+  if not @is_narrow() { @upper.grow_by(count, 0) }
 }
 
 // Replaces a node. It may only have upper bits if the list already does.

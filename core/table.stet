@@ -5,7 +5,7 @@
 
 import ./backlog { Backlog }
 import ./index { Index }
-import ./nodes { Node, NodeId, NodeList, Run, terminal_count }
+import ./nodes { Node, NodeId, NodeList, Run, group_size, terminal_count }
 import ./reach { Reached }
 import ./sieve { Sieve }
 
@@ -134,11 +134,25 @@ pub fn NodeTable.add_free_chain(edit self, count: Size) -> NodeId {
 
 // Drops every node but those in `live`, and closes the gaps. The nodes keep their order.
 pub simd fn NodeTable.sweep(edit self, live: Reached) {
-  var end = live.first_gap()
-  live.each_from(end, id => {
-    @nodes.set(end, live.renumbered(@nodes.at(id)))
-    end += 1
-  })
+  first_gap = live.first_gap()
+
+  // The nodes from `solid_from` on all move by the same distance, as there's no gap among them.
+  var end = first_gap, solid_from = first_gap
+  for group in first_gap / group_size..live.groups.size {
+    first = group * group_size
+    is_solid = live.groups[group] == u64.max_value()
+    if is_solid and @nodes.has_children_from(group, solid_from) {
+      @nodes.set_block(end, @nodes.shifted(group, end - first))
+      end += group_size
+      continue
+    }
+
+    if not is_solid { solid_from = first + group_size }
+    live.each_in(group, first_gap, id => {
+      @nodes.set(end, live.renumbered(@nodes.at(id)))
+      end += 1
+    })
+  }
 
   @nodes.truncate(end)
   @backlog.renumber(live)

@@ -31,6 +31,10 @@ pub data Wanted {
   groups: List<Size> = [],
 
   node_count: Int = 0,
+
+  // The nodes from here up to the root are all wanted, with one choice. Unless it's the root
+  // itself, their items are before the first choice.
+  early_from: Size = 0,
 }
 
 // Marks the nodes under `root`, or gives up and leaves no marks. The nodes from `whole_from` up to
@@ -48,6 +52,7 @@ pub simd fn mark(
   // Before the first choice there's only one state, so those nodes needn't be followed.
   cover_ids(edit marks, root + 1)
   early_from = min(list.start_of_items_before(choices.first, whole_from, root + 1), root)
+  wanted.early_from = early_from
   marks[early_from..root + 1].fill(wants_one)
 
   var lowest = u32(early_from), group = Int(root / group_size)

@@ -160,3 +160,13 @@ test "a pool agrees with the textbook version on listed sets, with small items a
     if twins.call(:single_set(twins.any_items(7, first, first + 36))) { twins.merge(true) }
   }
 }
+
+// These diagrams are wide enough for whole groups of nodes to be copied and moved at once.
+test "a pool agrees with the textbook version on a wide board, from the first cell on" {
+  set_time_limit(120s)
+  var twins = Twins { pool: Pool.new(each(2500, 5000, 1_000_000)), rng: random.new(7) }
+  (place_count, covers) = domino_covers(5, 8)
+  for at, places in covers {
+    if twins.call(:exactly_one(places, place_count)) and at > 0 { twins.merge(false) }
+  }
+}
