@@ -59,7 +59,7 @@ fn Pool.give_up(edit self) fails Full {
 }
 
 fn Pool.live_nodes(edit self) -> Reached {
-  Reached(@stored.nodes, @held.roots() + @unfinished + @draft.revived, edit @marks)
+  Reached(@stored.nodes, @held.roots() + @unfinished + @draft.revived, @settled, edit @marks)
 }
 
 fn Pool.census_of(self, live: Reached) -> Census {
@@ -75,6 +75,7 @@ fn Pool.sweep(edit self, live: Reached) {
   @memo.renumber(live)
   @memo.shrink_toward(@stored.nodes.end())
   @stored.sweep(live)
+  @settled.extend(@stored.nodes, live.first_gap(), edit @marks)
   @held.renumber(live)
   @draft.renumber(live)
   for edit id in @unfinished { id = live.rank(id) }

@@ -12,7 +12,7 @@ import ./core/memo { Memo, Operation, Question }
 import ./core/narrowing { Draft }
 import ./core/nodes { Node, NodeId, no_item }
 import ./core/policy
-import ./core/reach { Marks, Reached }
+import ./core/reach { Marks, Reached, Settled }
 import ./core/table { NodeTable }
 import ./core/wanted { Choices }
 
@@ -67,6 +67,7 @@ pub type Pool {
   stored: NodeTable = NodeTable.new(),
   held: Holds = Holds.new(),
   memo: Memo,
+  settled: Settled = Settled.new(),
 
   // The parts of the running call's result that don't have a parent yet. A sweep keeps them.
   unfinished: List<NodeId> = [],
@@ -183,7 +184,7 @@ pub fn Pool.is_live(self, diagram: Diagram) -> Bool { @held.has(diagram) }
 // Counts the live and dead nodes. It has to visit all the live ones.
 pub fn Pool.census(self) -> Census {
   var marks: Marks = []
-  @census_of(Reached(@stored.nodes, @held.roots(), edit marks))
+  @census_of(Reached(@stored.nodes, @held.roots(), @settled, edit marks))
 }
 
 // Sweeps the dead nodes now. A pool does that by itself when it needs to.

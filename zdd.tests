@@ -99,8 +99,8 @@ test "n items have 2^n subsets, on both sides of each digit's limit" {
 }
 
 test "a small diagram is counted in a pool of many other nodes" {
-  var pool = Pool.new(100_000)
-  _ = pool.exactly_one([0], 50_000)
+  var pool = Pool.new(400_000)
+  _ = pool.exactly_one([0], 300_000)
   n = each(3, 130)
   family = all_subsets(edit pool, 0, n)
   expect pool.count(family) == big.Nat.from_u64(1).shl(n)

@@ -2,10 +2,10 @@
 
 import big
 import ./nodes { NodeId, NodeList, terminal_count }
-import ./reach { Marks, Reached }
+import ./reach { Marks, Reached, Settled }
 
 // A pass down the list covers about this many ids in the time that a search takes for one node.
-const ids_per_searched_node = 256
+const ids_per_searched_node = 1024
 
 // A node's count is the sum of the counts at these two earlier positions in a list of Sums.
 data Sum { low: u32, high: u32 }
@@ -15,7 +15,7 @@ pub fn count(list: NodeList, root: NodeId) -> big.Nat {
   if search(list, root, root / ids_per_searched_node) is some(sums) { return last_total(sums) }
 
   var marks: Marks = []
-  reached = Reached(list, [root], edit marks)
+  reached = Reached(list, [root], Settled.new(), edit marks)
   marks = []
   if short_count(list, reached) is some(total) { return big.Nat.from_u64(total) }
   last_total(sums_of(list, reached))

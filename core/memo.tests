@@ -40,7 +40,12 @@ test "a sweep keeps the results that name only live nodes, though their slots ch
 
   known = memo.entries.filter(entry => entry != unused)
 
-  live = Reached(list, List.filled_by(201, id => u32(id)).filter(id => id % 10 != 5), edit marks)
+  live = Reached(
+    list,
+    List.filled_by(201, id => u32(id)).filter(id => id % 10 != 5),
+    reach.Settled.new(),
+    edit marks,
+  )
   memo.purge(live)
   memo.renumber(live)
   kept = known.filter(entry => live.has(entry.answer))

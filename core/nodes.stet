@@ -106,6 +106,26 @@ pub inline fn NodeList.lanes_with_item(self, group: Size, lanes: u64, item: u32)
   found
 }
 
+// Returns the lanes whose nodes are just after a child.
+pub inline fn NodeList.lanes_after_child(self, group: Size) -> u64 {
+  if not @is_plain(group) { return @lanes_after_child_singly(group) }
+
+  words = @lower.chunk(group, group_size)
+  before = u64.wrap(group * group_size - 1)
+  masks.bitmask_x64(
+    lane => max(words[lane] & id_mask, (words[lane] >> id_bits) & id_mask) == before +% u64(lane)
+  )
+}
+
+fn NodeList.lanes_after_child_singly(self, group: Size) -> u64 {
+  var lanes: u64 = 0
+  for id in group * group_size..min((group + 1) * group_size, @end()) {
+    lanes |= u64(@at(id).earliest_id() == id) << (id % group_size)
+  }
+
+  lanes
+}
+
 // Returns true only if each child in the group is `empty`, or has an id from `floor` on.
 pub inline fn NodeList.has_children_from(self, group: Size, floor: Size) -> Bool {
   if not @is_plain(group) or floor < terminal_count { return false }

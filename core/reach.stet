@@ -25,7 +25,79 @@ pub type Reached {
   pub readonly size: Size,
 }
 
-pub simd fn Reached.new(list: NodeList, roots: [NodeId], edit marks: Marks) -> Reached {
+// Some groups at the start of the list that have outlasted a sweep, and will probably outlast more.
+pub type Settled {
+  group_count: Size = 0,
+
+  // Their nodes that have no parent among them. If all of these are reached, so are the rest.
+  tops: List<NodeId> = [],
+}
+
+pub fn Settled.new() -> Settled { Settled {} }
+
+// Takes in the groups that a sweep has left as they were, which are those before `first_gap`.
+pub fn Settled.extend(edit self, list: NodeList, first_gap: Size, edit marks: Marks) {
+  if first_gap / group_size < @group_count { self = Settled {} }
+
+  (start, end) = (@group_count * group_size, first_gap.round_down(group_size))
+  if start == end { return }
+
+  for group in start / group_size..end / group_size {
+    mark_children(list, group, u64.max_value(), edit marks)
+  }
+
+  @tops.retain(id => marks[id] == 0)
+  for id in start..end {
+    if marks[id] == 0 { @tops.push(NodeId(id)) }
+  }
+
+  marks[..end].fill(0)
+  @group_count = end / group_size
+}
+
+inline fn mark_children(list: NodeList, group: Size, lanes: u64, edit marks: [u8]) {
+  each_lane(group, lanes, id => {
+    node = list.at(id)
+    marks[node.low] = 1
+    marks[node.high] = 1
+  })
+}
+
+// Marks the children of a group's marked nodes, until that marks no more of the group. It returns
+// the group's marks.
+inline fn close_group(list: NodeList, group: Size, edit marks: [u8]) -> u64 {
+  var done: u64 = 0, waiting = marked_in(marks, group)
+  if waiting == 0 { return 0 }
+
+  // Without these, a chain would take a round for each of its nodes.
+  links = if waiting == u64.max_value() { 0 } else { list.lanes_after_child(group) }
+  while waiting != 0 {
+    lanes = with_linked(waiting, links) & ~done
+    mark_children(list, group, lanes, edit marks)
+    done |= lanes
+    waiting = marked_in(marks, group) & ~done
+  }
+
+  done
+}
+
+// Adds each lane that's just below one of the lanes that's in `links`, and so on down.
+inline fn with_linked(lanes: u64, links: u64) -> u64 {
+  var found = lanes, long_links = links
+  for step in 0..6 {
+    found |= (found & long_links) >> (1 << step)
+    long_links &= long_links <<% (1 << step)
+  }
+
+  found
+}
+
+pub simd fn Reached.new(
+  list: NodeList,
+  roots: [NodeId],
+  settled: Settled,
+  edit marks: Marks,
+) -> Reached {
   end = Int(roots.max() else 0) + 1
   cover_ids(edit marks, end)
   marks[..terminal_count].fill(1)
@@ -33,18 +105,14 @@ pub simd fn Reached.new(list: NodeList, roots: [NodeId], edit marks: Marks) -> R
 
   var groups = List.filled(end.ceil_div(group_size), u64(0))
   for group in reverse 0..groups.size {
-    if marked_in(marks, group) == 0 { continue }
-
-    first = group * group_size
-    for id in reverse first..first + group_size {
-      if marks[id] == 0 { continue }
-      node = list.at(id)
-      marks[node.low] = 1
-      marks[node.high] = 1
+    if group + 1 == settled.group_count and settled.tops.all(id => marks[id] != 0) {
+      groups[..group + 1].fill(u64.max_value())
+      marks[..(group + 1) * group_size].fill(0)
+      break
     }
 
-    groups[group] = marked_in(marks, group)
-    marks.chunk(group, group_size).fill(0)
+    groups[group] = close_group(list, group, edit marks)
+    if groups[group] != 0 { marks.chunk(group, group_size).fill(0) }
   }
 
   var ranks = List.filled(groups.size, u32(0)), size = 0

@@ -19,7 +19,7 @@ test "it reaches what a search from the roots does" (distances: List<(u8, u8)>, 
   }
 
   var marks: Marks = [], visited = List<NodeId>()
-  reached = Reached(list, roots, edit marks)
+  reached = Reached(list, roots, Settled.new(), edit marks)
   expect marks.all(mark => mark == 0) and reached.size == found.size
   for id in 0..list.end() { expect reached.has(NodeId(id)) == found.has(NodeId(id)) }
 
@@ -28,4 +28,24 @@ test "it reaches what a search from the roots does" (distances: List<(u8, u8)>, 
   expect reached.first_gap() == in_order.count(id => reached.rank(id) == id)
   reached.each_from(reached.first_gap(), id => visited.push(id))
   expect visited == in_order[reached.first_gap()..]
+}
+
+test "settled groups don't change what's reached" (distances: List<(u8, u8)>, ends: List<u16>) {
+  list = list_of(distances)
+  var settled = Settled.new(), marks = List.filled(list.end().round_up(group_size), u8(0))
+  for end in ends.first_items(4) {
+    settled.extend(list, Int(end) % (list.end() + 1), edit marks)
+    last = NodeId(list.end() - 1)
+    for roots in [settled.tops + [last], settled.tops.filter(id => id % 7 > 0), [last]] {
+      expect Reached(list, roots, settled, edit marks)
+        == Reached(list, roots, Settled.new(), edit marks)
+      expect marks.all(mark => mark == 0)
+    }
+  }
+}
+
+test "links are followed down as far as they go" (lanes: u64, links: u64) {
+  var found = lanes
+  for _ in 0..64 { found |= (found & links) >> 1 }
+  expect with_linked(lanes, links) == found
 }

@@ -35,7 +35,7 @@ test "a sweep keeps what the roots reach, and moves it into the gaps" {
   root = stored.add(root_node)
 
   var marks = List<u8>()
-  stored.sweep(Reached(stored.nodes, [root], edit marks))
+  stored.sweep(Reached(stored.nodes, [root], reach.Settled.new(), edit marks))
   expect stored.size() == 3 and stored.find(stray_node) is none
   expect stored.find(Node { item: 6, low: empty, high: unit }) == stray
   expect stored.find(Node { ..root_node, high: stray }) == high
@@ -103,7 +103,7 @@ test "a batch's nodes are found after any searches and sweeps" (seed: u64) {
     if rng.below(2) == 0 {
       first_dead = 32 + rng.below(end - 31)
       roots = ids(2, end).filter(id => id < first_dead or rng.below(2) == 0)
-      stored.sweep(Reached(stored.nodes, roots, edit marks))
+      stored.sweep(Reached(stored.nodes, roots, reach.Settled.new(), edit marks))
     }
 
     var searched = copy stored
