@@ -10,11 +10,22 @@ part of zdd
 inline fn Pool.make(edit self, item: u32, low: NodeId, high: NodeId) -> NodeId fails Full {
   if high == nodes.empty { return low }
 
-  var node = Node { item, low, high }
-  if @stored.find(node) is some(id) { return id }
-  if @stored.size() == @limit { node = @make_room_for(node) }
+  node = Node { item, low, high }
+
+  // The newest node has no parents yet, so there's nothing to search for.
+  is_simple = node.earliest_id() == @stored.nodes.end() and @stored.size() < @limit
+  if not is_simple { return @find_or_add(node) }
+
   @work.nodes_made += 1
-  @stored.add(node)
+  @stored.add_on_newest(node)
+}
+
+fn Pool.find_or_add(edit self, node: Node) -> NodeId fails Full {
+  if @stored.find(node) is some(id) { return id }
+
+  added = if @stored.size() == @limit { @make_room_for(node) } else { node }
+  @work.nodes_made += 1
+  @stored.add(added)
 }
 
 // Returns the node with the ids that its children have afterward.

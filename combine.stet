@@ -70,6 +70,8 @@ inline fn Pool.descend_stem(edit self, operation: Operation, a: NodeId, b: NodeI
     fails Full {
   var left = a, right = b
   while @stem.size < max_stem_steps {
+    // A stem's nodes were mostly made together, so the next ones are just before these.
+    @stored.nodes.prefetch(Int(min(left, right)) - 8)
     Halves { item, lows, highs } = @halves(left, right)
     if obvious_answer(operation, highs.0, highs.1) is some(obvious) {
       @stem.push(StemStep { item, obvious, is_high_obvious: true })

@@ -11,7 +11,7 @@ fn Pool.make_constraint(edit self, constraint: Constraint) -> NodeId fails Full 
   Constraint { choices, item_count } = constraint
 
   // Of the sets of the items from `end` on, these are the ones with one choice and with none.
-  var end = choices[choices.size - 1] + 1
+  var end = Int(choices[choices.size - 1]) + 1
   var with_one = nodes.empty, with_none = @make_free_tail(end, item_count)
   for choice in reverse choices {
     @unfinished.push(with_none)
@@ -23,7 +23,7 @@ fn Pool.make_constraint(edit self, constraint: Constraint) -> NodeId fails Full 
     with_one = @take_unfinished()
 
     @unfinished.push(with_none)
-    with_one = @make(u32(choice), with_one, with_none)
+    with_one = @make(choice, with_one, with_none)
     with_none = @take_unfinished()
     end = choice
   }

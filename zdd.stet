@@ -6,6 +6,7 @@
 pub module
 
 import big
+import sorted/numbers
 import ./core/counting
 import ./core/holds { Constraint, Facts, Holds }
 import ./core/memo { Memo, Operation, Question }
@@ -106,8 +107,8 @@ pub fn Pool.new(capacity: Capacity, sweep_from: Size? = none, max_results: Size 
 pub fn Pool.single_set(edit self, items: [Item]) -> Diagram fails Full {
   ordered = distinct_in_order(items)
   var root = nodes.unit
-  for item in reverse ordered { root = @make(u32(item), nodes.empty, root) }
-  @held.add(root, Facts { item_end: (ordered.last() else -1) + 1 })
+  for item in reverse ordered { root = @make(item, nodes.empty, root) }
+  @held.add(root, Facts { item_end: ordered.last().map(item => Int(item) + 1) else 0 })
 }
 
 // Returns the sets of the items below `item_count` that have exactly one of `choices`. Those have
@@ -190,9 +191,9 @@ pub fn Pool.census(self) -> Census {
 // Sweeps the dead nodes now. A pool does that by itself when it needs to.
 pub fn Pool.collect(edit self) { @sweep(@live_nodes()) }
 
-fn distinct_in_order(items: [Item]) -> List<Int> {
-  var ordered = items.map(item => Int(item))
-  ordered.sort()
+fn distinct_in_order(items: [Item]) -> List<u32> {
+  var ordered = items.map(item => u32(item))
+  numbers.sort_u32s(edit ordered)
   ordered.dedup()
   ordered
 }

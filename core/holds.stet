@@ -32,7 +32,7 @@ const terminal_facts = Facts { item_end: 0 }
 
 // The sets of the items below `item_count` that have exactly one of the choices, which are in
 // order.
-pub data Constraint { choices: List<Int>, item_count: Int }
+pub data Constraint { choices: List<u32>, item_count: Int }
 
 type Hold { node: NodeId, serial: Int, count: Int, facts: Facts, constraint: Constraint? = none }
 

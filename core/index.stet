@@ -52,7 +52,8 @@ fn Index.rebuild(edit self, list: NodeList) {
   @slots.clear()
   @slots.grow_to(size, 0)
   for at in 0..@ids.size {
-    // Slots are far apart in memory, so each is loaded well before it's needed.
+    // The nodes and the slots are far apart in memory, so each is loaded well before it's needed.
+    if @ids.get(at + 2 * prefetch_distance) is some(later) { list.prefetch(later) }
     if @ids.get(at + prefetch_distance) is some(later) {
       @slots.prefetch(@first_slot(hash(list.at(later))))
     }

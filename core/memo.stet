@@ -57,6 +57,9 @@ pub type Memo {
   // The results that the last sweep kept, and those that have been remembered since.
   pub readonly arrivals: Int = 0,
 
+  // No question has a larger id, so one about a newer node needs no search.
+  newest_operand: NodeId = nodes.empty,
+
   max_size: Size,
 }
 
@@ -66,6 +69,12 @@ pub fn Memo.new(max_size: Size) -> Memo {
 
 pub inline fn Memo.recall(self, question: Question) -> NodeId? {
   var at = @slot_of(question)
+  if max(question.first, question.second) > @newest_operand {
+    // Its answer will be stored there.
+    @entries.prefetch(at)
+    return none
+  }
+
   for _ in 0..max_probes {
     if @entries[at].question == question { return @entries[at].answer }
     if not @passed.has(at) { break }
@@ -78,6 +87,7 @@ pub inline fn Memo.recall(self, question: Question) -> NodeId? {
 pub inline fn Memo.remember(edit self, question: Question, answer: NodeId) {
   @entries[@slot_of(question)] = Entry { question, answer }
   @arrivals += 1
+  @newest_operand = max(@newest_operand, max(question.first, question.second))
 }
 
 // Forgets each result that names a node which is about to be recycled.
@@ -113,6 +123,7 @@ pub simd fn Memo.renumber(edit self, live: Reached) {
 
   @settle(moving)
   @arrivals = moving.size
+  @newest_operand = NodeId(live.size_before(@newest_operand + 1) - 1)
 }
 
 // Grows a step if it's too small for this many results, and has room to. That loses none.

@@ -86,6 +86,13 @@ pub inline fn NodeList.at_width(self, id: Int, is_narrow: Bool) -> Node {
   if is_narrow or @upper.is_empty() { unpacked(lower, 0) } else { unpacked(lower, @upper[id]) }
 }
 
+pub inline fn NodeList.prefetch(self, id: Int) { @lower.prefetch(id) }
+
+// The processor doesn't foresee a pass that takes the groups downward, but their lanes upward.
+pub inline fn NodeList.prefetch_group(self, group: Int) {
+  for line in 0..group_size / 8 { @lower.prefetch(group * group_size + line * 8) }
+}
+
 // Says if the group is complete and narrow, which lets it be handled with vectors.
 inline fn NodeList.is_plain(self, group: Size) -> Bool {
   @is_narrow() and (group + 1) * group_size <= @end()

@@ -69,6 +69,8 @@ inline fn close_group(list: NodeList, group: Size, edit marks: [u8]) -> u64 {
   var done: u64 = 0, waiting = marked_in(marks, group)
   if waiting == 0 { return 0 }
 
+  list.prefetch_group(group - 6)
+
   // Without these, a chain would take a round for each of its nodes.
   links = if waiting == u64.max_value() { 0 } else { list.lanes_after_child(group) }
   while waiting != 0 {

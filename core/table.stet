@@ -65,6 +65,12 @@ pub inline fn NodeTable.add(edit self, node: Node) -> NodeId {
   id
 }
 
+// Stores a node that has the newest one as a child.
+pub inline fn NodeTable.add_on_newest(edit self, node: Node) -> NodeId {
+  @nodes.push(node)
+  NodeId(@nodes.end() - 1)
+}
+
 // Returns true only if none of the nodes at the positions `doubtful` in `batch` is in the backlog.
 // It may return false if that would take too long to find out.
 pub simd fn NodeTable.backlog_lacks(self, batch: NodeList, doubtful: [u32]) -> Bool {

@@ -16,11 +16,11 @@ const groups_per_node = 8
 pub type Choices { pub readonly first: u32, pub readonly last: u32, flags: List<Bool> }
 
 // The items have to be in order.
-pub fn Choices.new(items: [Int]) -> Choices {
+pub fn Choices.new(items: [u32]) -> Choices {
   last = items[items.size - 1]
   var flags = List.filled(last + 1 - items[0], false)
   for item in items { flags[item - items[0]] = true }
-  Choices { first: u32(items[0]), last: u32(last), flags }
+  Choices { first: items[0], last, flags }
 }
 
 pub inline fn Choices.has(self, item: u32) -> Bool { item >= @first and @flags[item - @first] }
@@ -58,6 +58,7 @@ pub simd fn mark(
   var lowest = u32(early_from), group = Int(root / group_size)
   while group >= lowest / group_size {
     if marked_in(marks, group) != 0 {
+      list.prefetch_group(group - 4)
       first = group * group_size
       is_done = early_from <= first
         and first + group_size <= root
