@@ -1,5 +1,6 @@
 // A hash table that finds a node's id from its contents, for the nodes that were added to it.
 
+import bitset { BitSet }
 import ./hashing { mix }
 import ./nodes { Node, NodeId, NodeList }
 
@@ -16,11 +17,20 @@ pub type Index {
   slots: List<u32>,
 
   id_mask: u32 = 0xffff,
+
+  // The earliest id that each node could have had. Most searches that will fail end here.
+  earliest_ids: BitSet = BitSet.new(),
+
+  // The last node to be added only gets its slot when the next one is, and meanwhile that's loaded.
+  unplaced: Node? = none,
 }
 
 pub fn Index.new() -> Index { Index { slots: List.filled(min_slots, u32(0)) } }
 
 pub inline fn Index.find(self, list: NodeList, node: Node) -> NodeId? {
+  if not @earliest_ids.has(node.earliest_id()) { return none }
+  if @unplaced == node { return @ids.last() }
+
   code = hash(node)
   tag = @tag(code)
   var at = @first_slot(code)
@@ -34,8 +44,14 @@ pub inline fn Index.find(self, list: NodeList, node: Node) -> NodeId? {
 }
 
 pub inline fn Index.add(edit self, list: NodeList, id: NodeId) {
+  if @unplaced is some(node) { @place(node, @ids[@ids.size - 1]) }
+
+  node = list.at(id)
+  @unplaced = node
+  @slots.prefetch(@first_slot(hash(node)))
+  @earliest_ids.add(node.earliest_id())
   @ids.push(id)
-  if @ids.size * 2 > @slots.size or id > @id_mask { @rebuild(list) } else { @place(list, id) }
+  if @ids.size * 2 > @slots.size or id > @id_mask { @rebuild(list) }
 }
 
 // Makes it an index of just these nodes.
@@ -49,6 +65,8 @@ fn Index.rebuild(edit self, list: NodeList) {
   while @ids.size * 2 > size { size *= 2 }
   while @id_mask < list.end() - 1 { @id_mask = (@id_mask << 1) | 1 }
 
+  @unplaced = none
+  @earliest_ids.clear()
   @slots.clear()
   @slots.grow_to(size, 0)
   for at in 0..@ids.size {
@@ -58,12 +76,14 @@ fn Index.rebuild(edit self, list: NodeList) {
       @slots.prefetch(@first_slot(hash(list.at(later))))
     }
 
-    @place(list, @ids[at])
+    node = list.at(@ids[at])
+    @earliest_ids.add(node.earliest_id())
+    @place(node, @ids[at])
   }
 }
 
-inline fn Index.place(edit self, list: NodeList, id: NodeId) {
-  code = hash(list.at(id))
+inline fn Index.place(edit self, node: Node, id: NodeId) {
+  code = hash(node)
   var at = @first_slot(code)
   while @slots[at] != 0 { at = @slot_after(at) }
   @slots[at] = @tag(code) | id
