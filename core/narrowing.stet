@@ -5,10 +5,13 @@
 // wanted in, and a pass back up works out its answers. Below the last choice they're obvious.
 
 import masks
-import ./nodes { Node, NodeId, NodeList, each_lane, group_size, terminal_count }
+import ./nodes { Node, NodeId, NodeList, Row, each_lane, group_size, terminal_count }
 import ./reach { Marks, Reached, marked_in }
 import ./table { NodeTable }
 import ./wanted { Choices, Wanted, wants_none, wants_one }
+
+// Fewer nodes than this are quicker to answer one at a time.
+const min_vector_lanes = 3
 
 // The nodes of a result, which aren't stored yet, and might turn out to be duplicates.
 pub type Draft {
@@ -58,6 +61,30 @@ inline fn Answers.get(self, state: u8, id: NodeId) -> NodeId {
 inline fn Answers.set(edit self, state: u8, id: NodeId, answer: NodeId) {
   at = id - @base
   if state == wants_one { @with_one[at] = answer } else { @with_none[at] = answer ^ id }
+}
+
+// Returns the answers for these lanes of a row of ids. The other lanes are junk.
+inline fn Answers.get_row(self, state: u8, ids: Row, lanes: u64) -> Row {
+  table: [NodeId] = if state == wants_one { @with_one } else { @with_none }
+  base = u32(@base)
+  var row: Row = [0; group_size]
+  for lane in 0..group_size { row[lane] = max(ids[lane], base) -% base }
+  each_lane(0, lanes, lane => { row[lane] = table[row[lane]] })
+  if state == wants_none {
+    for lane in 0..group_size { row[lane] ^= ids[lane] }
+  }
+
+  row
+}
+
+inline fn Answers.set_row(edit self, state: u8, lanes: Lanes, row: Row) {
+  first = lanes.group * group_size
+  edit table = if state == wants_one { @with_one } else { @with_none }
+  edit places = table[first - @base..][..group_size]
+  for lane in 0..group_size {
+    stored = if state == wants_one { row[lane] } else { row[lane] ^ (u32.wrap(first) | u32(lane)) }
+    places[lane] = if ((lanes.bits >> lane) & 1) == 1 { stored } else { places[lane] }
+  }
 }
 
 // Drafts the sets under `root` that have exactly one of the choices. Returns false if it's the
@@ -183,14 +210,11 @@ inline fn Draft.answer_lanes(
   state: u8,
   is_choice: Bool,
 ) {
-  if stored.nodes.is_narrow() and @nodes.is_narrow() {
-    end = if is_choice {
-      @draft_quickly(stored, lanes, state, true)
-    } else {
-      @draft_quickly(stored, lanes, state, false)
-    }
-
-    if @accept(stored, end) { return }
+  suits_vectors = lanes.bits.count_ones() >= min_vector_lanes
+    and stored.nodes.is_plain(lanes.group)
+    and @nodes.is_narrow()
+  if suits_vectors and @accept(stored, @draft_quickly(stored.nodes, lanes, state, is_choice)) {
+    return
   }
 
   @draft_carefully(stored, lanes, state, is_choice)
@@ -209,29 +233,41 @@ inline fn Answers.node_for(self, node: Node, state: u8, is_choice: Bool) -> Node
   Node { item: node.item, low: @get(state, node.low), high }
 }
 
-// Writes nodes after `end`, and returns their end.
+// Writes nodes after `end`, and returns their end. Only the lookups and the new nodes take a step
+// for each lane, and the rest is done for the whole group with vectors.
 inline fn Draft.draft_quickly(
   edit self,
-  stored: NodeTable,
+  list: NodeList,
   lanes: Lanes,
   state: u8,
   is_choice: Bool,
 ) -> Size {
+  first = NodeId(lanes.group * group_size)
+  (old_lows, old_highs) = list.children_in(lanes.group)
+  lows = @answers.get_row(state, old_lows, lanes.bits)
+  var highs: Row = [nodes.empty; group_size]
+  if not is_choice or state == wants_one {
+    highs = @answers.get_row(if is_choice { wants_none } else { state }, old_highs, lanes.bits)
+  }
+
+  var answers: Row = [0; group_size]
+  for lane in 0..group_size {
+    answers[lane] = if highs[lane] == nodes.empty { lows[lane] } else { first | u32(lane) }
+  }
+
+  has_high = masks.bitmask_x64(lane => highs[lane] != nodes.empty)
+  differs = masks.bitmask_x64(
+    lane => ((lows[lane] ^ old_lows[lane]) | (highs[lane] ^ old_highs[lane])) != 0
+  )
   id_offset = u32(@first_id - terminal_count)
   var end = u32(@end)
-  each_lane(lanes.group, lanes.bits, id => {
-    before = Node { ..stored.nodes.at_width(id, true), item: lanes.item }
-    node = @answers.node_for(before, state, is_choice)
-    is_same = ((node.low ^ before.low) | (node.high ^ before.high)) == 0
-    kept = if is_same { id } else { end +% id_offset }
-    answer = if node.high == nodes.empty { node.low } else { kept }
-    @answers.set(state, id, answer)
-
-    // The node is written anyway, and only kept if it's needed, which saves a branch.
-    @nodes.set_width(end, node, true)
-    end = end +% u32(answer == end +% id_offset)
+  each_lane(0, lanes.bits & has_high & differs, lane => {
+    @nodes.set_width(end, Node { item: lanes.item, low: lows[lane], high: highs[lane] }, true)
+    answers[lane] = end + id_offset
+    end += 1
   })
 
+  @answers.set_row(state, lanes, answers)
   end
 }
 

@@ -29,6 +29,9 @@ pub data Run { item: u32, start: Size, end: Size }
 // The ids are often taken in groups, with a bit of a u64 for each *lane* of the group.
 pub const group_size = 64
 
+// An id for each lane.
+pub type Row = [NodeId; group_size]
+
 // Visits the ids of a group's lanes, in order.
 pub inline fn each_lane(group: Size, lanes: u64, visit: fn(NodeId)) {
   first = NodeId(group * group_size)
@@ -94,8 +97,17 @@ pub inline fn NodeList.prefetch_group(self, group: Int) {
 }
 
 // Says if the group is complete and narrow, which lets it be handled with vectors.
-inline fn NodeList.is_plain(self, group: Size) -> Bool {
+pub inline fn NodeList.is_plain(self, group: Size) -> Bool {
   @is_narrow() and (group + 1) * group_size <= @end()
+}
+
+// Returns the low and the high children in a plain group.
+pub inline fn NodeList.children_in(self, group: Size) -> (Row, Row) {
+  words = @lower.chunk(group, group_size)
+  var lows: Row = [0; group_size], highs: Row = [0; group_size]
+  for lane in 0..group_size { lows[lane] = unpacked(words[lane], 0).low }
+  for lane in 0..group_size { highs[lane] = unpacked(words[lane], 0).high }
+  (lows, highs)
 }
 
 // Returns those of the lanes whose nodes have this item.
