@@ -5,13 +5,12 @@
 // wanted in, and a pass back up works out its answers. Below the last choice they're obvious.
 
 import masks
-import ./nodes { Node, NodeId, NodeList, Row, each_lane, group_size, terminal_count }
+import ./nodes {
+  Node, NodeId, NodeList, Row, each_lane, group_size, min_vector_lanes, terminal_count,
+}
 import ./reach { Marks, Reached, marked_in }
 import ./table { NodeTable }
 import ./wanted { Choices, Wanted, wants_none, wants_one }
-
-// Fewer nodes than this are quicker to answer one at a time.
-const min_vector_lanes = 3
 
 // The nodes of a result, which aren't stored yet, and might turn out to be duplicates.
 pub type Draft {

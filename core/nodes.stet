@@ -29,6 +29,9 @@ pub data Run { item: u32, start: Size, end: Size }
 // The ids are often taken in groups, with a bit of a u64 for each *lane* of the group.
 pub const group_size = 64
 
+// Fewer lanes than this are quicker to take one at a time.
+pub const min_vector_lanes = 3
+
 // An id for each lane.
 pub type Row = [NodeId; group_size]
 
@@ -70,7 +73,7 @@ inline fn unpacked(lower: u64, upper: u32) -> Node {
 }
 
 // `upper` stays empty until some node has upper bits. From then on it's as long as `lower`.
-pub type NodeList { lower: List<u64>, upper: List<u32> }
+pub type NodeList { pub readonly lower: List<u64>, upper: List<u32> }
 
 pub fn NodeList.new() -> NodeList {
   NodeList { lower: List.filled(terminal_count, lower_bits(terminal)), upper: [] }
@@ -212,9 +215,6 @@ pub simd fn NodeList.start_of_items_before(self, item: u32, start: Size, end: Si
 
   at
 }
-
-// Equal nodes have the same one, in any list.
-pub inline fn NodeList.fingerprint(self, id: Int) -> u64 { @lower[id] }
 
 // Divides the nodes after the terminals into the longest runs that it can.
 pub simd fn NodeList.runs(self) -> List<Run> {

@@ -97,19 +97,14 @@ pub simd fn NodeTable.backlog_lacks(self, batch: NodeList, doubtful: [u32]) -> B
 
   // Each side is sifted by the other, which leaves very few nodes to compare.
   var sieve = Sieve(doubtful.size), suspects = List<Int>()
-  for at in doubtful { sieve.add(batch.fingerprint(at)) }
-  for run in waiting {
-    for id in run.start..run.end {
-      if sieve.passes(@nodes.fingerprint(id)) { suspects.push(id) }
-    }
-  }
-
+  for at in doubtful { sieve.add(batch, at) }
+  for run in waiting { sieve.sift(@nodes, run, edit suspects) }
   if suspects.is_empty() { return true }
 
   sieve = Sieve(4 * suspects.size)
-  for id in suspects { sieve.add(@nodes.fingerprint(id)) }
+  for id in suspects { sieve.add(@nodes, id) }
   suspect_nodes = Set.of(suspects.map(id => @nodes.at(id)))
-  not doubtful.any(at => sieve.passes(batch.fingerprint(at)) and suspect_nodes.has(batch.at(at)))
+  not doubtful.any(at => sieve.passes(batch, at) and suspect_nodes.has(batch.at(at)))
 }
 
 // Stores the nodes of a batch, which have to be new and all different. Their children's ids already
