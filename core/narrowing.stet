@@ -168,7 +168,8 @@ inline fn Draft.copy_group(edit self, list: NodeList, group: Size) {
   @result_count += group_size
 }
 
-// Takes the nodes with one item at a time, since those can't be each other's children.
+// While it can, it takes all the nodes with one item together, since those can't be each other's
+// children.
 inline fn Draft.answer_group(
   edit self,
   stored: NodeTable,
@@ -182,41 +183,32 @@ inline fn Draft.answer_group(
   @result_count += with_one.count_ones() + with_none.count_ones()
 
   var waiting = with_one | with_none
-  while waiting != 0 {
+  while waiting != 0 and stored.nodes.is_plain(group) and @nodes.is_narrow() {
     item = stored.nodes.at(group * group_size + waiting.trailing_zeros()).item
-    others = waiting & ~stored.nodes.lanes_with_item(group, waiting, item)
-    lanes = waiting & (others -% 1) & ~others
-    waiting ^= lanes
-    is_choice = choices.has(item)
-    if (lanes & with_none) != 0 {
-      @answer_lanes(stored, Lanes { group, bits: lanes & with_none, item }, wants_none, is_choice)
-    }
+    others = waiting & ~stored.nodes.lanes_with_item(group, item)
+    same = waiting & (others -% 1) & ~others
+    if same.count_ones() < min_vector_lanes { break }
 
-    if (lanes & with_one) != 0 {
-      @answer_lanes(stored, Lanes { group, bits: lanes & with_one, item }, wants_one, is_choice)
-    }
+    waiting ^= same
+    is_choice = choices.has(item)
+    @answer_lanes(stored, Lanes { group, bits: same & with_none, item, is_choice }, wants_none)
+    @answer_lanes(stored, Lanes { group, bits: same & with_one, item, is_choice }, wants_one)
   }
+
+  each_lane(group, waiting, id => {
+    is_choice = choices.has(stored.nodes.at(id).item)
+    if (marks[id] & wants_none) != 0 { @answer(stored, id, wants_none, is_choice) }
+    if (marks[id] & wants_one) != 0 { @answer(stored, id, wants_one, is_choice) }
+  })
 }
 
-// Some nodes of a group, which all have this item.
-data Lanes { group: Size, bits: u64, item: u32 }
+// Some nodes of a plain group, which all have this item.
+data Lanes { group: Size, bits: u64, item: u32, is_choice: Bool }
 
 // A new node is seldom stored already, so it first assumes that none is.
-inline fn Draft.answer_lanes(
-  edit self,
-  stored: NodeTable,
-  lanes: Lanes,
-  state: u8,
-  is_choice: Bool,
-) {
-  suits_vectors = lanes.bits.count_ones() >= min_vector_lanes
-    and stored.nodes.is_plain(lanes.group)
-    and @nodes.is_narrow()
-  if suits_vectors and @accept(stored, @draft_quickly(stored.nodes, lanes, state, is_choice)) {
-    return
-  }
-
-  @draft_carefully(stored, lanes, state, is_choice)
+inline fn Draft.answer_lanes(edit self, stored: NodeTable, lanes: Lanes, state: u8) {
+  if lanes.bits == 0 or @accept(stored, @draft_quickly(stored.nodes, lanes, state)) { return }
+  each_lane(lanes.group, lanes.bits, id => @answer(stored, id, state, lanes.is_choice))
 }
 
 // Returns the node that the lane's answer needs, unless its high child is empty.
@@ -234,13 +226,8 @@ inline fn Answers.node_for(self, node: Node, state: u8, is_choice: Bool) -> Node
 
 // Writes nodes after `end`, and returns their end. Only the lookups and the new nodes take a step
 // for each lane, and the rest is done for the whole group with vectors.
-inline fn Draft.draft_quickly(
-  edit self,
-  list: NodeList,
-  lanes: Lanes,
-  state: u8,
-  is_choice: Bool,
-) -> Size {
+inline fn Draft.draft_quickly(edit self, list: NodeList, lanes: Lanes, state: u8) -> Size {
+  is_choice = lanes.is_choice
   first = NodeId(lanes.group * group_size)
   (old_lows, old_highs) = list.children_in(lanes.group)
   lows = @answers.get_row(state, old_lows, lanes.bits)
@@ -261,7 +248,7 @@ inline fn Draft.draft_quickly(
   id_offset = u32(@first_id - terminal_count)
   var end = u32(@end)
   each_lane(0, lanes.bits & has_high & differs, lane => {
-    @nodes.set_width(end, Node { item: lanes.item, low: lows[lane], high: highs[lane] }, true)
+    @nodes.narrow_set(end, Node { item: lanes.item, low: lows[lane], high: highs[lane] })
     answers[lane] = end + id_offset
     end += 1
   })
@@ -275,7 +262,7 @@ inline fn Draft.accept(edit self, stored: NodeTable, end: Size) -> Bool {
   doubtful_before = @doubtful.size
   if @nodes.has_node_below(@end, end, @first_id) {
     for at in @end..end {
-      node = @nodes.at_width(at, true)
+      node = @nodes.narrow_at(at)
       if node.earliest_id() > @first_id { continue }
       if stored.find_indexed(node) is not none {
         @doubtful.truncate(doubtful_before)
@@ -290,18 +277,21 @@ inline fn Draft.accept(edit self, stored: NodeTable, end: Size) -> Bool {
   true
 }
 
-fn Draft.draft_carefully(edit self, stored: NodeTable, lanes: Lanes, state: u8, is_choice: Bool) {
-  each_lane(lanes.group, lanes.bits, id => {
-    before = stored.nodes.at(id)
-    node = @answers.node_for(before, state, is_choice)
-    answer = if node == before { id } else { @make(stored, node) }
-    @answers.set(state, id, answer)
-  })
+inline fn Draft.answer(edit self, stored: NodeTable, id: NodeId, state: u8, is_choice: Bool) {
+  before = stored.nodes.at(id)
+  node = @answers.node_for(before, state, is_choice)
+  answer = if node.high == nodes.empty {
+    node.low
+  } else if node == before {
+    id
+  } else {
+    @make(stored, node)
+  }
+
+  @answers.set(state, id, answer)
 }
 
 fn Draft.make(edit self, stored: NodeTable, node: Node) -> NodeId {
-  if node.high == nodes.empty { return node.low }
-
   if node.earliest_id() <= @first_id {
     if stored.find_indexed(node) is some(found) {
       @revived.push(found)

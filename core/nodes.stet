@@ -84,13 +84,12 @@ pub inline fn NodeList.end(self) -> Size { @lower.size }
 
 pub inline fn NodeList.is_narrow(self) -> Bool { @upper.is_empty() }
 
-pub inline fn NodeList.at(self, id: Int) -> Node { @at_width(id, @is_narrow()) }
-
-// A hot loop is compiled twice, so that it can pass a constant here. It may always pass false.
-pub inline fn NodeList.at_width(self, id: Int, is_narrow: Bool) -> Node {
-  lower = @lower[id]
-  if is_narrow or @upper.is_empty() { unpacked(lower, 0) } else { unpacked(lower, @upper[id]) }
+pub inline fn NodeList.at(self, id: Int) -> Node {
+  if @is_narrow() { @narrow_at(id) } else { unpacked(@lower[id], @upper[id]) }
 }
+
+// This saves a test in a hot loop. The list has to be narrow.
+pub inline fn NodeList.narrow_at(self, id: Int) -> Node { unpacked(@lower[id], 0) }
 
 pub inline fn NodeList.prefetch(self, id: Int) { @lower.prefetch(id) }
 
@@ -113,19 +112,10 @@ pub inline fn NodeList.children_in(self, group: Size) -> (Row, Row) {
   (lows, highs)
 }
 
-// Returns those of the lanes whose nodes have this item.
-pub inline fn NodeList.lanes_with_item(self, group: Size, lanes: u64, item: u32) -> u64 {
-  if @is_plain(group) {
-    words = @lower.chunk(group, group_size)
-    return lanes & masks.bitmask_x64(lane => (words[lane] >> (2 * id_bits)) == u64(item) + 1)
-  }
-
-  var found: u64 = 0
-  each_lane(group, lanes, id => {
-    if @at(id).item == item { found |= u64(1) << (id % group_size) }
-  })
-
-  found
+// Returns the lanes of a plain group whose nodes have this item.
+pub inline fn NodeList.lanes_with_item(self, group: Size, item: u32) -> u64 {
+  words = @lower.chunk(group, group_size)
+  masks.bitmask_x64(lane => (words[lane] >> (2 * id_bits)) == u64(item) + 1)
 }
 
 // Returns the lanes whose nodes are just after a child.
@@ -318,12 +308,13 @@ pub fn NodeList.grow_by(edit self, count: Size) {
 }
 
 // Replaces a node. It may only have upper bits if the list already does.
-pub inline fn NodeList.set(edit self, id: Int, node: Node) { @set_width(id, node, @is_narrow()) }
-
-pub inline fn NodeList.set_width(edit self, id: Int, node: Node, is_narrow: Bool) {
-  @lower[id] = lower_bits(node)
-  if not is_narrow and not @upper.is_empty() { @upper[id] = upper_bits(node) }
+pub inline fn NodeList.set(edit self, id: Int, node: Node) {
+  @narrow_set(id, node)
+  if not @is_narrow() { @upper[id] = upper_bits(node) }
 }
+
+// This saves a test in a hot loop. The list has to be narrow.
+pub inline fn NodeList.narrow_set(edit self, id: Int, node: Node) { @lower[id] = lower_bits(node) }
 
 pub fn NodeList.truncate(edit self, end: Size) {
   require end >= terminal_count

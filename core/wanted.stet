@@ -1,6 +1,6 @@
 // The first pass of narrowing, which finds the states that each node of a family is wanted in.
 
-import ./nodes { NodeId, NodeList, each_lane, group_size }
+import ./nodes { Node, NodeId, NodeList, each_lane, group_size, min_vector_lanes }
 import ./reach { Marks, cover_ids, marked_in }
 
 // These are the bits of a node's mark. They say how many choices the rest of a set has to have.
@@ -80,31 +80,66 @@ pub simd fn mark(
   wanted
 }
 
-// Passes a group's marks on to their children, and returns the lowest id that it marked. It takes
-// the nodes with one item at a time, since those can't be each other's children.
+// Passes a group's marks on to their children, and returns the lowest id that it marked. While it
+// can, it takes all the nodes with one item together, since those can't be each other's children.
 inline fn mark_children(list: NodeList, group: Size, choices: Choices, edit marks: [u8]) -> NodeId {
   var lowest = u32.max_value(), done: u64 = 0
   loop {
     waiting = marked_in(marks, group) & ~done
     if waiting == 0 { return lowest }
 
-    item = list.at(group * group_size + waiting.bit_width() - 1).item
-    others = waiting & ~list.lanes_with_item(group, waiting, item)
-    lanes = waiting & (u64.max_value() <<% others.bit_width())
-    done |= lanes
-    found = if list.is_narrow() {
-      mark_lanes(list, true, group, lanes, choices.has(item), choices.last, edit marks)
-    } else {
-      mark_lanes(list, false, group, lanes, choices.has(item), choices.last, edit marks)
+    last = group * group_size + waiting.bit_width() - 1
+    item = list.at(last).item
+    var lanes: u64 = 0
+    if list.is_plain(group) {
+      others = waiting & ~list.lanes_with_item(group, item)
+      lanes = waiting & (u64.max_value() <<% others.bit_width())
     }
 
-    lowest = min(lowest, found)
+    if lanes.count_ones() < min_vector_lanes {
+      return min(lowest, mark_singly(list, group * group_size, last, choices, edit marks))
+    }
+
+    is_choice = choices.has(item)
+    lowest = min(lowest, mark_lanes(list, group, lanes, is_choice, choices.last, edit marks))
+    done |= lanes
   }
+}
+
+// A set that takes a choice has had its one.
+inline fn high_states(states: u8, is_choice: Bool) -> u8 {
+  if is_choice { (states & wants_one) * wants_none } else { states }
+}
+
+inline fn mark_singly(
+  list: NodeList,
+  first: Int,
+  last: Int,
+  choices: Choices,
+  edit marks: [u8],
+) -> NodeId {
+  var lowest = u32.max_value()
+  for id in reverse first..=last {
+    states = marks[id]
+    if states == 0 { continue }
+
+    Node { item, low, high } = list.at(id)
+    if list.at(low).item <= choices.last {
+      marks[low] |= states
+      lowest = min(lowest, low)
+    }
+
+    if list.at(high).item <= choices.last {
+      marks[high] |= high_states(states, choices.has(item))
+      lowest = min(lowest, high)
+    }
+  }
+
+  lowest
 }
 
 inline fn mark_lanes(
   list: NodeList,
-  is_narrow: Bool,
   group: Size,
   lanes: u64,
   is_choice: Bool,
@@ -113,15 +148,15 @@ inline fn mark_lanes(
 ) -> NodeId {
   var lowest = u32.max_value()
   each_lane(group, lanes, id => {
-    node = list.at_width(id, is_narrow)
+    node = list.narrow_at(id)
     states = marks[id]
-    high_states = if is_choice { (states & wants_one) * wants_none } else { states }
 
-    // A child that needs no mark is replaced by the node itself, which saves a branch.
-    low = if list.at_width(node.low, is_narrow).item <= last_choice { node.low } else { id }
-    high = if list.at_width(node.high, is_narrow).item <= last_choice { node.high } else { id }
+    // A child that needs no mark is replaced by the node itself, which saves a branch. So the
+    // node's own mark is put back afterward.
+    low = if list.narrow_at(node.low).item <= last_choice { node.low } else { id }
+    high = if list.narrow_at(node.high).item <= last_choice { node.high } else { id }
     marks[low] |= states
-    marks[high] |= high_states
+    marks[high] |= high_states(states, is_choice)
     marks[id] = states
     lowest = min(lowest, min(low, high))
   })
