@@ -7,70 +7,56 @@ import ./reach { Marks, Reached, Settled }
 // A pass down the list covers about this many ids in the time that a search takes for one node.
 const ids_per_searched_node = 1024
 
-// A node's count is the sum of the counts at these two earlier positions in a list of Sums.
-data Sum { low: u32, high: u32 }
-
 pub fn count(list: NodeList, root: NodeId) -> big.Nat {
   if root < terminal_count { return big.Nat.from_u64(u64(root == nodes.unit)) }
-  if search(list, root, root / ids_per_searched_node) is some(sums) { return last_total(sums) }
 
-  var marks: Marks = []
-  reached = Reached(list, [root], Settled.new(), edit marks)
-  marks = []
-  if short_count(list, reached) is some(total) { return big.Nat.from_u64(total) }
-  last_total(sums_of(list, reached))
+  var tally = search(list, root, root / ids_per_searched_node) else scan(list, root)
+  tally.finish()
 }
 
-// Returns the count of the last node if it fits in 32 bits, which takes the least memory.
-simd fn short_count(list: NodeList, reached: Reached) -> u32? {
-  var counts: List<u32> = [0, 1]
-  counts.reserve(reached.size)
-  for group in 0..reached.groups.size {
-    var all_bits: u64 = 0
-    reached.each_in(group, terminal_count, id => {
-      node = reached.renumbered(list.at(id))
-      total = u64(counts[node.low]) + counts[node.high]
-      all_bits |= total
-      counts.push(u32.wrap(total))
-    })
+// A count is the sum of the counts at these two earlier positions.
+data Sum { low: u32, high: u32 }
 
-    if all_bits >= 1 << 32 { return none }
+// Works out the lowest 64-bit digit of each count as it's added, and then one more digit in each
+// pass. So it needs the same memory for each count however large they are.
+type Tally {
+  // The terminals are first.
+  digits: List<u64> = [0, 1],
+
+  // These are only kept from the first count that has a second digit. Their positions start from 1
+  // there, and 0 stands for all the earlier counts.
+  sums: List<Sum> = [],
+  carries: List<Bool> = [],
+}
+
+inline fn Tally.add(edit self, low: u32, high: u32) {
+  (digit, carry) = add_digits(@digits[low], @digits[high], false)
+  if carry or not @sums.is_empty() {
+    last_short = u32(@digits.size - @sums.size - 1)
+    @sums.push(Sum { low: low.saturating_sub(last_short), high: high.saturating_sub(last_short) })
+    @carries.push(carry)
   }
 
-  counts.last()
+  @digits.push(digit)
 }
 
-simd fn sums_of(list: NodeList, reached: Reached) -> List<Sum> {
-  var sums = List.filled(terminal_count, Sum { low: 0, high: 0 })
-  sums.reserve(reached.size)
-  reached.each_from(terminal_count, id => {
-    node = reached.renumbered(list.at(id))
-    sums.push(Sum { low: node.low, high: node.high })
-  })
+// Returns the last count.
+fn Tally.finish(edit self) -> big.Nat {
+  var limbs: List<u64> = [@digits[@digits.size - 1]]
 
-  sums
-}
-
-// Works out one 64-bit digit of every node's count in each pass, starting with the lowest. So it
-// needs the same memory for each node however large the counts are.
-fn last_total(sums: [Sum]) -> big.Nat {
-  var digits = List<u64>(), carries = List.filled(sums.size, false), limbs = List<u64>()
-  digits.grow_to(sums.size, 0)
-  digits[nodes.unit] = 1
-
-  // The counts before this position have no more digits.
-  var start = terminal_count
-  loop {
-    for at in start..sums.size {
-      (digit, carry) = add_digits(digits[sums[at].low], digits[sums[at].high], carries[at])
-      digits[at] = digit
-      carries[at] = carry
+  // The counts before the first carry have no more digits.
+  while @carries.find(true) is some(start) {
+    @digits[..start + 1].fill(0)
+    for at in start..@sums.size {
+      (digit, carry) = add_digits(@digits[@sums[at].low], @digits[@sums[at].high], @carries[at])
+      @digits[at + 1] = digit
+      @carries[at] = carry
     }
 
-    limbs.push(digits[sums.size - 1])
-    start = carries.find(true) else return big.Nat.from_limbs(limbs)
-    digits[..start].fill(0)
+    limbs.push(@digits[@sums.size])
   }
+
+  big.Nat.from_limbs(limbs)
 }
 
 fn add_digits(a: u64, b: u64, carry: Bool) -> (u64, Bool) {
@@ -81,16 +67,33 @@ fn add_digits(a: u64, b: u64, carry: Bool) -> (u64, Bool) {
   (digit, (partial < a) | (digit < partial))
 }
 
-// Lists the nodes under `root`, each after its children, or gives up if there are too many. The
-// terminals are first, and it's last.
-fn search(list: NodeList, root: NodeId, max_nodes: Int) -> List<Sum>? {
+// Adds the nodes under `root` in the order of their ids. One that only adds an item to the sets of
+// the node before it has the same count, so it shares that one's position.
+simd fn scan(list: NodeList, root: NodeId) -> Tally {
+  var marks: Marks = []
+  reached = Reached(list, [root], Settled.new(), edit marks)
+  marks = []
+  counted = reached.without(group => list.lanes_that_only_add(group))
+
+  var tally = Tally {}
+  tally.digits.reserve(counted.size)
+  counted.each_from(terminal_count, id => {
+    node = list.at(id)
+    tally.add(counted.rank(node.low + 1) - 1, counted.rank(node.high + 1) - 1)
+  })
+
+  tally
+}
+
+// Adds the nodes under `root`, each after its children, or gives up if there are too many.
+fn search(list: NodeList, root: NodeId, max_nodes: Int) -> Tally? {
   if max_nodes == 0 { return none }
 
-  var sums = List.filled(terminal_count, Sum { low: 0, high: 0 })
+  var tally = Tally {}
   var positions = Map<NodeId, u32>.of_pairs([(nodes.empty, nodes.empty), (nodes.unit, nodes.unit)])
   var path: List<NodeId> = [root]
   while path.last() is some(id) {
-    if sums.size + path.size > max_nodes { return none }
+    if positions.size + path.size > max_nodes { return none }
 
     node = list.at(id)
     low = positions.get(node.low) else {
@@ -103,10 +106,10 @@ fn search(list: NodeList, root: NodeId, max_nodes: Int) -> List<Sum>? {
       continue
     }
 
-    positions[id] = u32(sums.size)
-    sums.push(Sum { low, high })
+    positions[id] = u32(tally.digits.size)
+    tally.add(low, high)
     _ = path.pop()
   }
 
-  sums
+  tally
 }

@@ -29,6 +29,8 @@ pub data Run { item: u32, start: Size, end: Size }
 // The ids are often taken in groups, with a bit of a u64 for each *lane* of the group.
 pub const group_size = 64
 
+const terminal_lanes: u64 = 0b11
+
 // Fewer lanes than this are quicker to take one at a time.
 pub const min_vector_lanes = 3
 
@@ -120,19 +122,25 @@ pub inline fn NodeList.lanes_with_item(self, group: Size, item: u32) -> u64 {
 
 // Returns the lanes whose nodes are just after a child.
 pub inline fn NodeList.lanes_after_child(self, group: Size) -> u64 {
-  if not @is_plain(group) { return @lanes_after_child_singly(group) }
-
-  words = @lower.chunk(group, group_size)
-  before = u64.wrap(group * group_size - 1)
-  masks.bitmask_x64(
-    lane => max(words[lane] & id_mask, (words[lane] >> id_bits) & id_mask) == before +% u64(lane)
-  )
+  @lanes_where(group, (id, node) => max(node.low, node.high) +% 1 == id)
 }
 
-fn NodeList.lanes_after_child_singly(self, group: Size) -> u64 {
+// Returns the lanes whose nodes only add their item to the sets of the node before them.
+pub inline fn NodeList.lanes_that_only_add(self, group: Size) -> u64 {
+  @lanes_where(group, (id, node) => (node.low == empty) & (node.high +% 1 == id))
+}
+
+inline fn NodeList.lanes_where(self, group: Size, test: fn(NodeId, Node) -> Bool) -> u64 {
+  first = NodeId(group * group_size)
+  if @is_plain(group) {
+    words = @lower.chunk(group, group_size)
+    lanes = masks.bitmask_x64(lane => test(first | u32(lane), unpacked(words[lane], 0)))
+    return if group == 0 { lanes & ~terminal_lanes } else { lanes }
+  }
+
   var lanes: u64 = 0
-  for id in group * group_size..min((group + 1) * group_size, @end()) {
-    lanes |= u64(@at(id).earliest_id() == id) << (id % group_size)
+  for id in max(Int(first), terminal_count)..min(Int(first) + group_size, @end()) {
+    lanes |= u64(test(NodeId(id), @at(id))) << (id % group_size)
   }
 
   lanes

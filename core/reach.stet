@@ -117,6 +117,20 @@ pub simd fn Reached.new(
     if groups[group] != 0 { marks.chunk(group, group_size).fill(0) }
   }
 
+  Reached.of_groups(groups)
+}
+
+// Leaves out the lanes that `dropped` gives for each group.
+pub inline fn Reached.without(take self, dropped: fn(Size) -> u64) -> Reached {
+  var groups = take @groups
+  for group, edit lanes in groups {
+    if lanes != 0 { lanes &= ~dropped(group) }
+  }
+
+  Reached.of_groups(groups)
+}
+
+inline fn Reached.of_groups(take groups: List<u64>) -> Reached {
   var ranks = List.filled(groups.size, u32(0)), size = 0
   for group, bits in groups {
     ranks[group] = u32(size)
@@ -131,13 +145,13 @@ pub inline fn Reached.has(self, id: NodeId) -> Bool {
   ((bits >> (id % group_size)) & 1) == 1
 }
 
-// Returns a reached node's position among the reached nodes, which is its id after a sweep.
+// Returns how many ids before this one were reached, which is a live node's id after a sweep.
 pub inline fn Reached.rank(self, id: NodeId) -> NodeId {
   earlier = @groups[id / group_size] & ((u64(1) << (id % group_size)) - 1)
   @ranks[id / group_size] + u32(earlier.count_ones())
 }
 
-// Returns how many ids before this one were reached.
+// Does the same for an id that may be beyond the last group.
 pub fn Reached.size_before(self, id: Size) -> Size {
   if id < @groups.size * group_size { @rank(NodeId(id)) } else { @size }
 }
