@@ -73,9 +73,12 @@ inline fn close_group(list: NodeList, group: Size, edit marks: [u8]) -> u64 {
 
   // Without these, a chain would take a round for each of its nodes.
   links = if waiting == u64.max_value() { 0 } else { list.lanes_after_child(group) }
+
+  // Following the links finds all the children of these.
+  only_linked = if links == 0 { 0 } else { list.lanes_that_only_add(group) & ~1 }
   while waiting != 0 {
     lanes = with_linked(waiting, links) & ~done
-    mark_children(list, group, lanes, edit marks)
+    mark_children(list, group, lanes & ~only_linked, edit marks)
     done |= lanes
     waiting = marked_in(marks, group) & ~done
   }
