@@ -14,6 +14,7 @@ fn Pool.make_constraint(edit self, constraint: Constraint) -> NodeId fails Full 
   var end = Int(choices[choices.size - 1]) + 1
   var with_one = nodes.empty, with_none = @make_free_tail(end, item_count)
   for choice in reverse choices {
+    // Each is kept safe from sweeps, and up to date, while the other is built on.
     @unfinished.push(with_none)
     with_one = @make_free_chain(choice + 1, end, with_one)
     with_none = @take_unfinished()

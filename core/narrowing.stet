@@ -5,6 +5,7 @@
 // wanted in, and a pass back up works out its answers. Below the last choice they're obvious.
 
 import masks
+import ./answers { Answers }
 import ./nodes {
   Node, NodeId, NodeList, Row, each_lane, group_size, min_vector_lanes, terminal_count,
 }
@@ -34,57 +35,12 @@ pub type Draft {
   // While it's being written, the list is longer than this.
   end: Size = terminal_count,
 
-  answers: Answers = Answers {},
+  answers: Answers = Answers.new(),
 }
 
 pub fn Draft.new() -> Draft { Draft {} }
 
 pub inline fn Draft.size(self) -> Int { @nodes.end() - terminal_count }
-
-// For the ids after `base`, the sets with one choice and those with none. They're stored so that 0
-// is right for a node below the last choice, which has no sets with one and keeps all with none.
-// Position 0 stands for all the earlier ids, and everything is 0 between uses.
-data Answers {
-  base: Size = 0,
-  with_one: List<NodeId> = [],
-
-  // Each is stored as its exclusive or with the node's own id.
-  with_none: List<NodeId> = [],
-}
-
-inline fn Answers.get(self, state: u8, id: NodeId) -> NodeId {
-  at = max(id - @base, 0)
-  if state == wants_one { @with_one[at] } else { @with_none[at] ^ id }
-}
-
-inline fn Answers.set(edit self, state: u8, id: NodeId, answer: NodeId) {
-  at = id - @base
-  if state == wants_one { @with_one[at] = answer } else { @with_none[at] = answer ^ id }
-}
-
-// Returns the answers for these lanes of a row of ids. The other lanes are junk.
-inline fn Answers.get_row(self, state: u8, ids: Row, lanes: u64) -> Row {
-  table: [NodeId] = if state == wants_one { @with_one } else { @with_none }
-  base = u32(@base)
-  var row: Row = [0; group_size]
-  for lane in 0..group_size { row[lane] = max(ids[lane], base) -% base }
-  each_lane(0, lanes, lane => { row[lane] = table[row[lane]] })
-  if state == wants_none {
-    for lane in 0..group_size { row[lane] ^= ids[lane] }
-  }
-
-  row
-}
-
-inline fn Answers.set_row(edit self, state: u8, lanes: Lanes, row: Row) {
-  first = lanes.group * group_size
-  edit table = if state == wants_one { @with_one } else { @with_none }
-  edit places = table[first - @base..][..group_size]
-  for lane in 0..group_size {
-    stored = if state == wants_one { row[lane] } else { row[lane] ^ (u32.wrap(first) | u32(lane)) }
-    places[lane] = if ((lanes.bits >> lane) & 1) == 1 { stored } else { places[lane] }
-  }
-}
 
 // Drafts the sets under `root` that have exactly one of the choices. Returns false if it's the
 // wrong tool for this family.
@@ -109,10 +65,7 @@ pub fn Draft.narrow(
 
   @end = terminal_count
   if not list.is_narrow() or list.end() + max_size > nodes.max_narrow_id { @nodes.widen() }
-  @answers.base = max(lowest_group * group_size - 1, 0)
-  span = (root + 1).round_up(group_size) - @answers.base
-  @answers.with_one.grow_to(span, 0)
-  @answers.with_none.grow_to(span, 0)
+  @answers.cover(lowest_group, root / group_size)
   @answer_groups(stored, found, choices, edit marks)
   true
 }
@@ -149,10 +102,8 @@ simd fn Draft.answer_groups(
   @nodes.truncate(@end)
   @root = @answers.get(wants_one, root)
   for group in found.groups {
-    (start, end) =
-      (max(group * group_size - @answers.base, 0), (group + 1) * group_size - @answers.base)
-    @answers.with_one[start..end].fill(0)
-    if group * group_size < found.early_from { @answers.with_none[start..end].fill(0) }
+    @answers.clear(wants_one, group)
+    if group * group_size < found.early_from { @answers.clear(wants_none, group) }
   }
 }
 
@@ -160,10 +111,7 @@ inline fn Draft.copy_group(edit self, list: NodeList, group: Size) {
   first = group * group_size
   first_answer = u32(@first_id + @end - terminal_count)
   @nodes.set_block(@end, list.shifted(group, Int(first_answer) - first))
-  for lane, edit answer in @answers.with_one[first - @answers.base..][..group_size] {
-    answer = first_answer +% u32.wrap(lane)
-  }
-
+  @answers.set_consecutive(group, first_answer)
   @end += group_size
   @result_count += group_size
 }
@@ -211,19 +159,6 @@ inline fn Draft.answer_lanes(edit self, stored: NodeTable, lanes: Lanes, state: 
   each_lane(lanes.group, lanes.bits, id => @answer(stored, id, state, lanes.is_choice))
 }
 
-// Returns the node that the lane's answer needs, unless its high child is empty.
-inline fn Answers.node_for(self, node: Node, state: u8, is_choice: Bool) -> Node {
-  high = if not is_choice {
-    @get(state, node.high)
-  } else if state == wants_one {
-    @get(wants_none, node.high)
-  } else {
-    nodes.empty
-  }
-
-  Node { item: node.item, low: @get(state, node.low), high }
-}
-
 // Writes nodes after `end`, and returns their end. Only the lookups and the new nodes take a step
 // for each lane, and the rest is done for the whole group with vectors.
 inline fn Draft.draft_quickly(edit self, list: NodeList, lanes: Lanes, state: u8) -> Size {
@@ -236,9 +171,9 @@ inline fn Draft.draft_quickly(edit self, list: NodeList, lanes: Lanes, state: u8
     highs = @answers.get_row(if is_choice { wants_none } else { state }, old_highs, lanes.bits)
   }
 
-  var answers: Row = [0; group_size]
+  var row: Row = [0; group_size]
   for lane in 0..group_size {
-    answers[lane] = if highs[lane] == nodes.empty { lows[lane] } else { first | u32(lane) }
+    row[lane] = if highs[lane] == nodes.empty { lows[lane] } else { first | u32(lane) }
   }
 
   has_high = masks.bitmask_x64(lane => highs[lane] != nodes.empty)
@@ -249,11 +184,11 @@ inline fn Draft.draft_quickly(edit self, list: NodeList, lanes: Lanes, state: u8
   var end = u32(@end)
   each_lane(0, lanes.bits & has_high & differs, lane => {
     @nodes.narrow_set(end, Node { item: lanes.item, low: lows[lane], high: highs[lane] })
-    answers[lane] = end + id_offset
+    row[lane] = end + id_offset
     end += 1
   })
 
-  @answers.set_row(state, lanes, answers)
+  @answers.set_row(state, lanes.group, lanes.bits, row)
   end
 }
 

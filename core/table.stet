@@ -2,6 +2,8 @@
 //
 // Most nodes are made just after one of their children, and a sweep keeps the two together. Such a
 // node is found by looking next to that child. Each of the others is in the index or the backlog.
+//
+// A *batch* is a list of nodes that are stored all at once, as one operation's result.
 
 import ./backlog { Backlog }
 import ./index { Index }
@@ -32,11 +34,8 @@ pub fn NodeTable.new() -> NodeTable {
 pub inline fn NodeTable.size(self) -> Int { @nodes.end() - terminal_count }
 
 pub inline fn NodeTable.find(edit self, node: Node) -> NodeId? {
-  earliest = node.earliest_id()
-  if earliest == @nodes.end() { return none }
-  if @nodes.at(earliest) == node { return NodeId(earliest) }
-  if not @backlog.is_empty() { @catch_up(node.item, earliest) }
-  @index.find(@nodes, node)
+  if not @backlog.is_empty() { @catch_up(node.item, node.earliest_id()) }
+  @find_indexed(node)
 }
 
 // Does the same, but may miss a node that's in the backlog.

@@ -110,3 +110,14 @@ test "a batch's nodes are found after any searches and sweeps" (seed: u64) {
     for id in ids(2, stored.nodes.end()) { expect searched.find(stored.nodes.at(id)) == id }
   }
 }
+
+test "a small batch isn't checked against a long backlog" {
+  var stored = NodeTable.new()
+  for item in 100..300 {
+    _ = stored.add(Node { item: u32(item), low: empty, high: unit })
+  }
+
+  _ = stored.add_run(5, ids(3, 202))
+  missing = Node { item: 5, low: 2, high: unit }
+  expect not stored.backlog_lacks(batch_of([missing]), [2]) and stored.find(missing) is none
+}

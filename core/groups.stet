@@ -1,0 +1,143 @@
+// Reads and moves nodes in groups of 64, in ways that the compiler can vectorize.
+
+part of nodes
+
+// A group has a *lane* for each of its ids, and a set of lanes is the bits of a u64.
+pub const group_size = 64
+
+const terminal_lanes: u64 = 0b11
+
+// Fewer lanes than this are quicker to take one at a time.
+pub const min_vector_lanes = 3
+
+// An id for each lane.
+pub type Row = [NodeId; group_size]
+
+// Visits the ids of a group's lanes, in order.
+pub inline fn each_lane(group: Size, lanes: u64, visit: fn(NodeId)) {
+  first = NodeId(group * group_size)
+  var rest = lanes
+  while rest != 0 {
+    visit(first | u32(rest.trailing_zeros()))
+    rest = masks.clear_first_set_bit(rest)
+  }
+}
+
+// The processor doesn't foresee a pass that takes the groups downward, but their lanes upward.
+pub inline fn NodeList.prefetch_group(self, group: Int) {
+  for line in 0..group_size / 8 { @lower.prefetch(group * group_size + line * 8) }
+}
+
+// Says if the group is complete and narrow, which lets it be handled with vectors.
+pub inline fn NodeList.is_plain(self, group: Size) -> Bool {
+  @is_narrow() and (group + 1) * group_size <= @end()
+}
+
+// Returns the low and the high children in a plain group.
+pub inline fn NodeList.children_in(self, group: Size) -> (Row, Row) {
+  words = @lower.chunk(group, group_size)
+  var lows: Row = [0; group_size], highs: Row = [0; group_size]
+  for lane in 0..group_size { lows[lane] = unpacked(words[lane], 0).low }
+  for lane in 0..group_size { highs[lane] = unpacked(words[lane], 0).high }
+  (lows, highs)
+}
+
+// Returns the lanes of a plain group whose nodes have this item.
+pub inline fn NodeList.lanes_with_item(self, group: Size, item: u32) -> u64 {
+  words = @lower.chunk(group, group_size)
+  masks.bitmask_x64(lane => (words[lane] >> (2 * id_bits)) == u64(item) + 1)
+}
+
+// Returns the lanes whose nodes are just after a child.
+pub inline fn NodeList.lanes_after_child(self, group: Size) -> u64 {
+  @lanes_where(group, (id, node) => max(node.low, node.high) + 1 == id)
+}
+
+// Returns the lanes whose nodes only add their item to the sets of the node before them.
+pub inline fn NodeList.lanes_that_only_add(self, group: Size) -> u64 {
+  @lanes_where(group, (id, node) => (node.low == empty) & (node.high + 1 == id))
+}
+
+inline fn NodeList.lanes_where(self, group: Size, test: fn(NodeId, Node) -> Bool) -> u64 {
+  first = NodeId(group * group_size)
+  if @is_plain(group) {
+    words = @lower.chunk(group, group_size)
+    lanes = masks.bitmask_x64(lane => test(first | u32(lane), unpacked(words[lane], 0)))
+    return if group == 0 { lanes & ~terminal_lanes } else { lanes }
+  }
+
+  var lanes: u64 = 0
+  for id in max(Int(first), terminal_count)..min(Int(first) + group_size, @end()) {
+    lanes |= u64(test(NodeId(id), @at(id))) << (id % group_size)
+  }
+
+  lanes
+}
+
+// Returns true only if each child in the group is `empty`, or has an id from `floor` on.
+pub inline fn NodeList.has_children_from(self, group: Size, floor: Size) -> Bool {
+  if not @is_plain(group) or floor < terminal_count { return false }
+
+  // Subtracting 1 makes `empty` the largest id.
+  var lowest = u32.max_value()
+  for lower in @lower.chunk(group, group_size) {
+    node = unpacked(lower, 0)
+    lowest = min(lowest, min(node.low -% 1, node.high -% 1))
+  }
+
+  lowest >= floor - 1
+}
+
+// A group of narrow nodes, on its way from one place to another.
+pub type Block { words: [u64; group_size] }
+
+// Returns a group that has passed `has_children_from`, with `shift` added to each child but
+// `empty`. The children still have to fit.
+pub inline fn NodeList.shifted(self, group: Size, shift: Int) -> Block {
+  words = @lower.chunk(group, group_size)
+  for_high = u64.wrap(shift) <<% id_bits
+  for_both = for_high +% u64.wrap(shift)
+  var block = Block { words: [0; group_size] }
+  for lane in 0..group_size {
+    block.words[lane] = words[lane]
+      +% if (words[lane] & id_mask) == 0 { for_high } else { for_both }
+  }
+
+  block
+}
+
+// Replaces the nodes from `start` on. The list has to be narrow.
+pub inline fn NodeList.set_block(edit self, start: Size, block: Block) {
+  @lower[start..start + group_size].copy_from(block.words)
+}
+
+// Says if a node from `start` until `end` has both its children below `floor`. It has to be narrow.
+pub inline fn NodeList.has_node_below(self, start: Size, end: Size, floor: Size) -> Bool {
+  var lowest = u32.max_value()
+  for lower in @lower[start..end] {
+    node = unpacked(lower, 0)
+    lowest = min(lowest, max(node.low, node.high))
+  }
+
+  lowest < floor
+}
+
+// Returns the first id from `start` on, from which all nodes until `end` have an earlier item.
+pub simd fn NodeList.start_of_items_before(self, item: u32, start: Size, end: Size) -> Size {
+  var at = end
+  while at > start {
+    if at % group_size == 0 and at - group_size >= start and @is_narrow() {
+      var latest: u32 = 0
+      for lower in @lower[at - group_size..at] { latest = max(latest, unpacked(lower, 0).item) }
+      if latest < item {
+        at -= group_size
+        continue
+      }
+    }
+
+    if @at(at - 1).item >= item { break }
+    at -= 1
+  }
+
+  at
+}
