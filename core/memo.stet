@@ -92,9 +92,9 @@ pub inline fn Memo.remember(edit self, question: Question, answer: NodeId) {
 
 // Forgets each result that names a node which is about to be recycled.
 pub fn Memo.purge(edit self, live: Reached) {
-  tested claim @entries.size == old @entries.size
-  tested claim every entry in @entries { entry == unused or names_only(entry, live) }
-  tested claim every at, entry in old @entries {
+  claim @entries.size == old @entries.size
+  claim every entry in @entries { entry == unused or names_only(entry, live) }
+  claim every at, entry in old @entries {
     @entries[at] == if names_only(entry, live) { entry } else { unused }
   }
 

@@ -55,6 +55,15 @@ inline fn unpacked(lower: u64, upper: u32) -> Node {
   }
 }
 
+// Packing loses nothing, and a node with small enough parts needs no upper bits.
+pub proof fn packing_is_exact(node: Node) {
+  claim unpacked(lower_bits(node), upper_bits(node)) == node by bits
+  claim (upper_bits(node) == 0)
+    == ((node.item < 65_535 or node.item == no_item)
+      and node.low < 1 << 24
+      and node.high < 1 << 24) by bits
+}
+
 // The list is *narrow* until some node has upper bits. From then on `upper` is as long as `lower`.
 pub type NodeList { pub readonly lower: List<u64>, upper: List<u32> }
 
