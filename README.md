@@ -61,8 +61,33 @@ live nodes is slow. Give it about twice what's live.
   of 12 bytes. The default is 2^24, and a value below the capacity is raised to it. An operation that
   meets far more pairs of nodes than that can take exponential time.
 
-Memory is taken as the pool fills, and a node needs 20 to 28 bytes. The table of results usually has
-one or two entries for each node. Holds, counts and an operation's stack need some more.
+Memory is taken as the pool fills. A node needs 9 bytes, or 13 once the pool has had an item above
+65,534 or 2^24 nodes at a time. One that has to be in the hash table needs 12 to 20 more, but in
+tilings and listed sets few do. The table of results usually has at most two entries for each node,
+unless one operation needs more. Holds, counts and an operation's scratch space need some more, in
+proportion to the nodes that are stored.
+
+## What's fast
+- **Exact covers.** Intersect each `exactly_one` family just after you make it. Its first
+  intersection is two passes over the other diagram, with no table of results. It's fastest if that
+  diagram was itself made only by intersecting such families.
+- **Adding a set.** A union with a `single_set` follows one path, and remembers only its own result.
+
+Other operations look up each pair of nodes in the table of results, and on large diagrams they
+mostly wait for memory.
+
+bench/main.stet times an editor's batch of counts, and some other jobs that you can name.
+
+    $ stet build bench/main.stet -o tmp/bench
+    $ tmp/bench
+
+| Job | Capacity | Time | Memory |
+|-|-:|-:|-:|
+| Dominoes on 16 by 16, from the last cell | 3,000,000 | 0.18 s | 53 MB |
+| L-trominoes on 15 by 15, from the last cell | 5,000,000 | 0.15 s | 65 MB |
+| Dominoes on 800 by 8, from the last cell | 1,000,000 | 0.08 s | 19 MB |
+| Dominoes on 14 by 14, from the first cell | 1,000,000 | 0.09 s | 24 MB |
+| The union of 200,000 sets of 18 items from 200 | 6,000,000 | 0.24 s | 75 MB |
 
 ## The demo
 demo/main.stet counts the domino tilings of a square board (OEIS A004003), given its side and the
@@ -75,9 +100,9 @@ pool's capacity.
 
 | Side | Capacity | Nodes made | Sweeps | Time | Memory |
 |-:|-:|-:|-:|-:|-:|
-| 14 | 500,000 | 2.2 million | 11 | 0.9 s | 35 MB |
-| 16 | 3,000,000 | 11 million | 8 | 6 s | 200 MB |
-| 18 | 20,000,000 | 54 million | 7 | 33 s | 1.1 GB |
+| 14 | 500,000 | 2.2 million | 11 | 0.03 s | 8 MB |
+| 16 | 3,000,000 | 11 million | 8 | 0.18 s | 52 MB |
+| 18 | 20,000,000 | 54 million | 7 | 1.3 s | 360 MB |
 
 ## What's proved, and what's tested
 These are proved:
@@ -88,11 +113,14 @@ These are proved:
   the rest.
 - Two results have the same key only if they're for the same operation on the same operands.
 - Adding two digits of a count loses no carry.
+- Unpacking a node's packed bits gives the same node.
 
-Finding the live nodes is only tested, and so are the node table, the handles, the operations, the
-rest of counting, and the code that acts on those decisions. The main tests compare small, crowded
-pools with a plain model. After each step they check every handle, count and remembered result, and
-that a call fails exactly when its result can't fit. Others force a sweep at each point in an
-operation, and compare tiling counts with the published ones.
+Finding the live nodes is only tested, and so are moving them and renumbering the results that a
+purge kept, the node table, the handles, the operations and their fast paths, the rest of counting,
+and the code that acts on those decisions. The main tests compare small, crowded pools with a plain
+model. After each step they check every handle, count and remembered result, and that a call fails
+exactly when its result can't fit. Others compare larger diagrams with a textbook version of the
+package, force a sweep at each point in an operation, and compare tiling counts with the published
+ones.
 
 Released handles, a branch's order, and the range of items are checked at run time.

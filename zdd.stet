@@ -47,7 +47,7 @@ pub Full is Shown {
 }
 
 // What a pool has done since it was made. An operation has a result for each pair of nodes that it
-// meets, which it either works out or remembers.
+// has to look at, which it either works out or remembers.
 pub data Work {
   nodes_made: Int = 0,
   results_computed: Int = 0,

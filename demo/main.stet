@@ -33,8 +33,8 @@ fn Board.add_place(edit self, cell: Int, neighbor: Int) {
 
 // If this fails, it leaves some diagrams held. That does no harm here, since the program ends.
 fn tilings(edit pool: Pool, board: Board) -> Diagram {
-  // Starting from the last cell leaves the bottom of the diagram alone at each step, so most of the
-  // results for that part are remembered.
+  // Starting from the last cell leaves the bottom of the diagram alone at each step, so only its
+  // top has to be made again.
   var so_far = pool.exactly_one(board.covers[board.covers.size - 1], board.place_count)
   for places in reverse board.covers[..board.covers.size - 1] {
     covered = pool.exactly_one(places, board.place_count)
