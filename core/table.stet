@@ -34,16 +34,19 @@ pub fn NodeTable.new() -> NodeTable {
 pub inline fn NodeTable.size(self) -> Int { @nodes.end() - terminal_count }
 
 pub inline fn NodeTable.find(edit self, node: Node) -> NodeId? {
+  // This has to come first, or each chain that's made again would index the runs with its items.
+  if @is_after_child(node) { return NodeId(node.earliest_id()) }
   if not @backlog.is_empty() { @catch_up(node.item, node.earliest_id()) }
-  @find_indexed(node)
+  @index.find(@nodes, node)
 }
 
 // Does the same, but may miss a node that's in the backlog.
 pub inline fn NodeTable.find_indexed(self, node: Node) -> NodeId? {
-  earliest = node.earliest_id()
-  if earliest == @nodes.end() { return none }
-  if @nodes.at(earliest) == node { return NodeId(earliest) }
-  @index.find(@nodes, node)
+  if @is_after_child(node) { NodeId(node.earliest_id()) } else { @index.find(@nodes, node) }
+}
+
+inline fn NodeTable.is_after_child(self, node: Node) -> Bool {
+  node.earliest_id() < @nodes.end() and @nodes.at(node.earliest_id()) == node
 }
 
 fn NodeTable.catch_up(edit self, item: u32, earliest: Int) {

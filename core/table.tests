@@ -121,3 +121,17 @@ test "a small batch isn't checked against a long backlog" {
   missing = Node { item: 5, low: 2, high: unit }
   expect not stored.backlog_lacks(batch_of([missing]), [2]) and stored.find(missing) is none
 }
+
+test "finding a node next to its child leaves the backlog alone" {
+  var stored = NodeTable.new()
+  below = stored.add(Node { item: 200, low: empty, high: unit })
+  chained = Node { item: 5, low: below, high: below }
+  id = stored.add(chained)
+  for item in 100..120 {
+    _ = stored.add(Node { item: u32(item), low: empty, high: unit })
+  }
+
+  _ = stored.add_run(5, ids(4, 24))
+  indexed = stored.index.ids.size
+  expect stored.find(chained) == id and stored.index.ids.size == indexed
+}
