@@ -22,8 +22,10 @@
 - `zdd.empty` and `zdd.unit` take no room and are always live. Releasing them does nothing.
 - Items run from 0 to 2^32 - 2, and the capacity does too, since both are stored in 32 bits.
 - A list of items may be in any order, and repeats count once.
-- A result can be forgotten though its nodes are live, when a newer one takes its slot, or when a
-  sweep or a change of the table's size leaves it with 16 taken slots in a row.
+- A call's own result is kept until a sweep takes one of its three diagrams. If the call made no
+  node, that's only so while fewer such results are kept than there are nodes (or than 64).
+- Any other result can be forgotten though its nodes are live, when a newer one takes its slot, or
+  when a sweep or a change of the table's size leaves it with 16 taken slots in a row.
 - Every union and intersection remembers its own result. It also remembers those of the smaller
   questions on its way, except where it can't meet one twice: in a new `exactly_one` family's first
   intersection, and before the operation first forks (for up to 256 steps).

@@ -85,6 +85,7 @@ fn Pool.sweep(edit self, live: Reached) {
   @memo.purge(live)
   @memo.renumber(live)
   @memo.shrink_toward(@stored.nodes.end())
+  @outcomes.sweep(live)
   @stored.sweep(live)
   @settled.extend(@stored.nodes, live.first_gap(), edit @marks)
   @held.renumber(live)

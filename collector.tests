@@ -143,7 +143,8 @@ fn Trial.check_insides(self) {
     expect @family_at(@pool.held.node_of(held.diagram)) == held.family
   }
 
-  for entry in @pool.memo.entries {
+  outcomes = @pool.outcomes.answers.map((question, answer) => memo.Entry { question, answer })
+  for entry in @pool.memo.entries + outcomes {
     if entry == memo.unused { continue }
     Question { first, second } = entry.question
     (a, b) = (@family_at(first), @family_at(second))

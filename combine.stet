@@ -6,6 +6,9 @@ part of zdd
 // Beyond this many steps, a stem is likely enough to meet a remembered result to look for one.
 const max_stem_steps = 256
 
+// Even a pool with few nodes keeps the results of this many calls.
+const min_outcomes = 64
+
 // An operation's *stem* is the path from its first question, for as long as each split leaves at
 // most one half whose answer isn't obvious. No question on it can come up twice in the operation,
 // so those after the first aren't remembered.
@@ -36,11 +39,20 @@ inline fn Pool.combine(edit self, operation: Operation, a: Diagram, b: Diagram) 
   known = obvious_answer(operation, left, right) else @recall(Question(operation, left, right))
   if known is some(answer) { return @held.add(answer, facts) }
 
+  made_before = @work.nodes_made
   narrowed = if operation is :intersection { @narrow_either(a, b) } else { none }
   answer = narrowed else @follow_stem(operation, left, right)
 
   // A sweep may have moved the operands.
-  @remember(Question(operation, @held.node_of(a), @held.node_of(b)), answer)
+  question = Question(operation, @held.node_of(a), @held.node_of(b))
+
+  // Calls that make no node could go on for ever, so only so many of those are kept for certain.
+  if @work.nodes_made > made_before or @outcomes.answers.size < max(@stored.size(), min_outcomes) {
+    @outcomes.remember(question, answer)
+  } else {
+    @remember(question, answer)
+  }
+
   @held.add(answer, facts)
 }
 
@@ -138,7 +150,7 @@ inline fn Pool.descend(edit self, operation: Operation, a: NodeId, b: NodeId) ->
 }
 
 inline fn Pool.recall(edit self, question: Question) -> NodeId? {
-  answer = try @memo.recall(question)
+  answer = try (@memo.recall(question) else @outcomes.recall(question))
   @work.results_reused += 1
   answer
 }

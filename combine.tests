@@ -71,3 +71,23 @@ test "an operation on long chains reuses the work of the last one" {
   expect pool.work.results_computed <= 3000 * (max_stem_steps + 1)
   expect pool.count(pool.union(a, b)).to_u64() == 2
 }
+
+test "calls that make no node don't fill the memory with their results" {
+  var pool = Pool.new(1_000_000)
+  sets = List.filled_by(100, item => pool.single_set([item]))
+  for a in sets {
+    for b in sets {
+      expect pool.intersection(a, b) == if a == b { a } else { empty }
+    }
+  }
+
+  expect pool.outcomes.answers.size == 100 and pool.memo.entries.size <= 200
+
+  // They don't keep out a result that could revive a node, and the latest is still remembered.
+  pool.release(pool.union(sets[0], sets[1]))
+  _ = pool.intersection(sets[50], sets[60])
+  before = pool.work
+  _ = pool.union(sets[0], sets[1])
+  _ = pool.intersection(sets[50], sets[60])
+  expect pool.outcomes.answers.size == 101 and pool.work.results_computed == before.results_computed
+}

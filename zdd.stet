@@ -12,6 +12,7 @@ import ./core/holds { Constraint, Facts, Holds }
 import ./core/memo { Memo, Operation, Question }
 import ./core/narrowing { Draft }
 import ./core/nodes { Node, NodeId, no_item }
+import ./core/outcomes { Outcomes }
 import ./core/policy
 import ./core/reach { Marks, Reached, Settled }
 import ./core/table { NodeTable }
@@ -68,6 +69,7 @@ pub type Pool {
   stored: NodeTable = NodeTable.new(),
   held: Holds = Holds.new(),
   memo: Memo,
+  outcomes: Outcomes = Outcomes.new(),
   settled: Settled = Settled.new(),
 
   // The parts of the running call's result that don't have a parent yet. A sweep keeps them.

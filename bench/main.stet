@@ -139,18 +139,32 @@ fn tiny_boards(edit pool: Pool) -> Diagram {
   tilings(edit pool, board, :from_last)
 }
 
-table Job   | capacity: Capacity | is_in_batch: Bool {
-  dominoes  | 3_000_000          | true
-  trominoes | 5_000_000          | true
-  strip     | 1_000_000          | true
-  forward   | 1_000_000          | true
-  listed    | 6_000_000          | true
-  tiny      | 100                | false
-  shuffled  | 20_000_000         | false
-  crowded   | 450_000            | false
-  sparse    | 3_000_000          | false
-  tangled   | 10_000_000         | false
-  narrowed  | 1_000_000          | false
+// Does the work, releases its result, and does it again. The pool never sweeps.
+fn repeated(edit pool: Pool, work: fn(edit Pool) -> Diagram fails zdd.Full) -> Diagram {
+  pool = Pool.new(pool.capacity, sweep_from: pool.capacity)
+  pool.release(work(edit pool))
+  before = pool.work
+  again = work(edit pool)
+  if pool.work.nodes_made > before.nodes_made { panic("the repeat made a node") }
+  Console.print("the repeat computed {pool.work.results_computed - before.results_computed}")
+  again
+}
+
+table Job        | capacity: Capacity | is_in_batch: Bool {
+  dominoes       | 3_000_000          | true
+  trominoes      | 5_000_000          | true
+  strip          | 1_000_000          | true
+  forward        | 1_000_000          | true
+  listed         | 6_000_000          | true
+  tiny           | 100                | false
+  shuffled       | 20_000_000         | false
+  crowded        | 450_000            | false
+  sparse         | 3_000_000          | false
+  tangled        | 10_000_000         | false
+  narrowed       | 1_000_000          | false
+  dominoes_twice | 50_000_000         | false
+  forward_twice  | 50_000_000         | false
+  listed_twice   | 50_000_000         | false
 }
 
 fn Job.build(self, edit pool: Pool) -> Diagram {
@@ -166,6 +180,12 @@ fn Job.build(self, edit pool: Pool) -> Diagram {
     :sparse => listed_sets(edit pool, 20_000, 18, spaced_items(4000, 1_000_000))
     :tangled => tangled_sets(edit pool)
     :narrowed => narrowed_sets(edit pool)
+    :dominoes_twice =>
+      repeated(edit pool, (edit same) => tilings(edit same, Board(14, 14, dominoes), :from_last))
+    :forward_twice =>
+      repeated(edit pool, (edit same) => tilings(edit same, Board(14, 14, dominoes), :from_first))
+    :listed_twice =>
+      repeated(edit pool, (edit same) => listed_sets(edit same, 20_000, 18, spaced_items(200, 1)))
   }
 }
 

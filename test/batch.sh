@@ -15,3 +15,10 @@ grep -qx "listed: 200000" "$work/out"
 # This also covers the strip's count, which has hundreds of digits. It's from the first version of
 # the package, which had none of the fast paths.
 test "$(cksum < "$work/out")" = "1200063335 896"
+
+# A job that's released and done again is revived whole.
+"$work/bench" dominoes_twice forward_twice listed_twice > "$work/out"
+test "$(grep -cx "the repeat computed 0" "$work/out")" = 3
+grep -qx "dominoes_twice: 112202208776036178000000" "$work/out"
+grep -qx "forward_twice: 112202208776036178000000" "$work/out"
+grep -qx "listed_twice: 20000" "$work/out"

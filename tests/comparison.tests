@@ -116,7 +116,7 @@ test "a pool agrees with the textbook version on generated calls" (seed: u64) {
 }
 
 // Returns the number of places for a domino, and those that cover each cell.
-fn domino_covers(rows: Int, columns: Int) -> (Int, List<List<Item>>) {
+pub fn domino_covers(rows: Int, columns: Int) -> (Int, List<List<Item>>) {
   var covers = List.filled(rows * columns, List<Item>()), place = 0
   for cell in 0..rows * columns {
     for neighbor in [cell + 1, cell + columns] {

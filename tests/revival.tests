@@ -1,0 +1,63 @@
+// Rule 6, for whole jobs. One lost result is enough to make a repeat slower than the first round.
+
+import random
+import zdd { Diagram, Item, Pool, Work }
+import ./comparison { domino_covers }
+
+type Job = from_first_cell | from_last_cell | listed_sets
+
+fn Job.run(self, edit pool: Pool) -> Diagram {
+  (place_count, covers) = domino_covers(6, 8)
+  cells = if self is :from_last_cell { covers.reversed() } else { covers }
+  var rng = random.new(1)
+  var so_far = if self is :listed_sets {
+    zdd.empty
+  } else {
+    pool.exactly_one(cells[0], place_count)
+  }
+
+  for step in 1..if self is :listed_sets { 1000 } else { cells.size } {
+    part = if self is :listed_sets {
+      pool.single_set(List.filled_by(8, _ => Item(rng.below(60))))
+    } else {
+      pool.exactly_one(cells[step], place_count)
+    }
+
+    next = if self is :listed_sets {
+      pool.union(so_far, part)
+    } else {
+      pool.intersection(so_far, part)
+    }
+
+    pool.release(so_far)
+    pool.release(part)
+    so_far = next
+  }
+
+  so_far
+}
+
+test "a job that's released and done again computes nothing, whatever was done in between" {
+  job = each(Job.all)
+  var pool = Pool.new(1_000_000, sweep_from: 1_000_000)
+  first = job.run(edit pool)
+  count = pool.count(first)
+  pool.release(first)
+  pool.release(each(Job.all).run(edit pool))
+
+  before = pool.work
+  expect pool.count(job.run(edit pool)) == count
+  expect pool.work == Work { ..before, results_reused: pool.work.results_reused }
+}
+
+test "a sweep loses no call's result whose diagrams are all live" {
+  var pool = Pool.new(100_000), unions = List<Diagram>()
+  pool.release(pool.single_set([7, 8, 9]))
+  sets = List.filled_by(1000, item => pool.single_set([item]))
+  for at in 1..sets.size { unions.push(pool.union(sets[at - 1], sets[at])) }
+  pool.collect()
+
+  before = pool.work
+  for at in 1..sets.size { expect pool.union(sets[at], sets[at - 1]) == unions[at - 1] }
+  expect before.sweeps == 1 and pool.work.results_computed == before.results_computed
+}
