@@ -34,9 +34,9 @@ pub fn NodeTable.new() -> NodeTable {
 pub inline fn NodeTable.size(self) -> Int { @nodes.end() - terminal_count }
 
 pub inline fn NodeTable.find(edit self, node: Node) -> NodeId? {
-  // This has to come first, or each chain that's made again would index the runs with its items.
-  if @is_after_child(node) { return NodeId(node.earliest_id()) }
-  if not @backlog.is_empty() { @catch_up(node.item, node.earliest_id()) }
+  // This has to come first, or each node that's made again would index the runs with its item.
+  if @find_indexed(node) is some(id) { return id }
+  if @backlog.is_empty() or not @catch_up(node.item, node.earliest_id()) { return none }
   @index.find(@nodes, node)
 }
 
@@ -49,8 +49,15 @@ inline fn NodeTable.is_after_child(self, node: Node) -> Bool {
   node.earliest_id() < @nodes.end() and @nodes.at(node.earliest_id()) == node
 }
 
-fn NodeTable.catch_up(edit self, item: u32, earliest: Int) {
-  while @backlog.take_run(item, earliest) is some(run) { @index_run(run) }
+// Indexes the runs with this item that reach the id `earliest`, and says if there were any.
+fn NodeTable.catch_up(edit self, item: u32, earliest: Int) -> Bool {
+  var found_any = false
+  while @backlog.take_run(item, earliest) is some(run) {
+    @index_run(run)
+    found_any = true
+  }
+
+  found_any
 }
 
 fn NodeTable.index_run(edit self, run: Run) {

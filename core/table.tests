@@ -122,7 +122,7 @@ test "a small batch isn't checked against a long backlog" {
   expect not stored.backlog_lacks(batch_of([missing]), [2]) and stored.find(missing) is none
 }
 
-test "finding a node next to its child leaves the backlog alone" {
+test "finding a node next to its child, or in the index, leaves the backlog alone" {
   var stored = NodeTable.new()
   below = stored.add(Node { item: 200, low: empty, high: unit })
   chained = Node { item: 5, low: below, high: below }
@@ -131,7 +131,10 @@ test "finding a node next to its child leaves the backlog alone" {
     _ = stored.add(Node { item: u32(item), low: empty, high: unit })
   }
 
+  apart = Node { item: 5, low: below, high: unit }
+  apart_id = stored.add(apart)
   _ = stored.add_run(5, ids(4, 24))
   indexed = stored.index.ids.size
-  expect stored.find(chained) == id and stored.index.ids.size == indexed
+  expect stored.find(chained) == id and stored.find(apart) == apart_id
+  expect stored.index.ids.size == indexed
 }
