@@ -138,9 +138,10 @@ fn Trial.check_diagrams(self) {
 }
 
 fn Trial.check_insides(self) {
-  expect @pool.stored.nodes.end() <= @pool.capacity + 2 and @pool.unfinished.is_empty()
+  @pool.check_nodes()
   for held in @held {
     expect @family_at(@pool.held.node_of(held.diagram)) == held.family
+    @pool.check_facts(held.diagram)
   }
 
   outcomes = @pool.outcomes.answers.map((question, answer) => memo.Entry { question, answer })
@@ -152,14 +153,69 @@ fn Trial.check_insides(self) {
   }
 }
 
-// Reads a family from the table, and expects that none of its nodes has been recycled.
+// Reads a family from the table.
 fn Trial.family_at(self, id: NodeId) -> Family {
   if id < 2 { return u64(id) }
 
   node = @pool.stored.nodes.at(id)
-  var stored = copy @pool.stored
-  expect stored.find(node) == id
   joined(node.item, @family_at(node.low), @family_at(node.high))
+}
+
+// Checks what rule 1 rests on, for the dead nodes too, since any of them can be revived.
+fn Pool.check_nodes(self) {
+  list = @stored.nodes
+  expect @stored.size() <= @limit <= @capacity and @marks.all(mark => mark == 0)
+  expect @unfinished.is_empty() and @stem.is_empty() and @splits.is_empty()
+  expect @draft.size() == 0 and @draft.revived.is_empty()
+
+  // Only one of two equal nodes could be found.
+  var stored = copy @stored
+  for id in nodes.terminal_count..list.end() {
+    node = list.at(id)
+    expect node.earliest_id() <= id and node.high != nodes.empty
+    expect node.item < min(list.at(node.low).item, list.at(node.high).item)
+    expect stored.find(node) == NodeId(id)
+  }
+}
+
+// Checks the facts that let an intersection skip its searches.
+fn Pool.check_facts(self, diagram: Diagram) {
+  list = @stored.nodes
+  facts = @held.facts_of(diagram)
+  var under = Set<NodeId>(), waiting: List<NodeId> = [@held.node_of(diagram)]
+  while waiting.pop() is some(id) {
+    if id < nodes.terminal_count or under.has(id) { continue }
+    under.add(id)
+    waiting.extend([list.at(id).low, list.at(id).high])
+    expect list.at(id).item < facts.item_end
+  }
+
+  if not facts.is_cover { return }
+
+  var apart = Set<(NodeId, NodeId)>()
+  for _, ids in under.keys().group_by(id => list.at(id).item) {
+    for at, id in ids {
+      expect ids[..at].all(other => not shares_a_set(list, id, other, edit apart))
+    }
+  }
+}
+
+// `apart` has the pairs that are already known to share none.
+fn shares_a_set(
+  list: nodes.NodeList,
+  a: NodeId,
+  b: NodeId,
+  edit apart: Set<(NodeId, NodeId)>,
+) -> Bool {
+  if a == nodes.empty or b == nodes.empty or apart.has((a, b)) { return false }
+  if a == b { return true }
+
+  apart.add((a, b))
+  (left, right) = (list.at(a), list.at(b))
+  if left.item < right.item { return shares_a_set(list, left.low, b, edit apart) }
+  if right.item < left.item { return shares_a_set(list, a, right.low, edit apart) }
+  shares_a_set(list, left.low, right.low, edit apart)
+    or shares_a_set(list, left.high, right.high, edit apart)
 }
 
 type SmallCapacity = Int where 0 <= it <= 24
@@ -272,4 +328,35 @@ test "a sweep may interrupt an intersection with a constraint, in a pool that ju
     expect trial.refusals == 0 and trial.pool.work.sweeps == 1
     expect trial.pool.work.results_reused == 0
   }
+}
+
+// A cover's new nodes are stored without being compared with each other, so a wrong `is_cover`
+// would store one twice. Some constraints here have fewer items, and some families aren't covers.
+test "narrowing keeps each node unique, and the facts about each family true" (seed: u64) {
+  set_time_limit(120s)
+  var rng = random.new(seed), pool = Pool.new(4000, sweep_from: 50 << rng.below(7))
+  item_count = 8 + rng.below(24)
+  var earlier: List<Diagram> = [pool.exactly_one([0], item_count)]
+  for _ in 0..12 {
+    end = item_count - if rng.below(6) == 0 { rng.below(4) } else { 0 }
+    choices = List.filled_by(1 + rng.below(4), _ => Item(rng.below(end)))
+    constraint = pool.exactly_one(choices, end) catch _ { break }
+    family = earlier[if rng.below(4) == 0 { rng.below(earlier.size) } else { earlier.size - 1 }]
+    next = match rng.below(10) {
+      0 => pool.union(family, constraint)
+      1 => pool.intersection(family, earlier[rng.below(earlier.size)])
+      else => pool.intersection(family, constraint)
+    } catch _ {
+      break
+    }
+
+    pool.check_nodes()
+    pool.check_facts(constraint)
+    pool.check_facts(next)
+    pool.release(constraint)
+    if next != empty { earlier.push(next) }
+    if earlier.size > 3 { pool.release(earlier.remove(0)) }
+  }
+
+  pool.check_nodes()
 }
