@@ -39,6 +39,7 @@ pub simd fn NodeList.free_chain_size(self, top: NodeId, max_count: Size) -> Size
 // Pushes a free chain of `count` nodes on the last node.
 pub simd fn NodeList.push_free_chain(edit self, count: Size) {
   require count <= @at(@end() - 1).item
+  claim @end() == old @end() + count
 
   last = u32(@end() - 1)
   item = @at(last).item

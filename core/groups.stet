@@ -23,6 +23,22 @@ pub inline fn each_lane(group: Size, lanes: u64, visit: fn(NodeId)) {
   }
 }
 
+// Removes the lowest lane, and returns its id. There has to be one. A loop over this can say in an
+// invariant which lanes are left, where a closure for `each_lane` can't.
+pub inline fn take_lane(group: Size, edit lanes: u64) -> NodeId {
+  proved require lanes != 0
+  claim has_bit(old lanes, result - group * group_size)
+  claim every lane in 0..group_size {
+    has_bit(lanes, lane) == (has_bit(old lanes, lane) and group * group_size + lane > result)
+  }
+
+  claim every lane in 0..result - group * group_size { not has_bit(old lanes, lane) }
+
+  lane = masks.first_set_bit(lanes)
+  lanes = masks.clear_first_set_bit(lanes)
+  NodeId(group * group_size) + u32(lane)
+}
+
 // The processor doesn't foresee a pass that takes the groups downward, but their lanes upward.
 pub inline fn NodeList.prefetch_group(self, group: Int) {
   for line in 0..group_size / 8 { @lower.prefetch(group * group_size + line * 8) }
@@ -50,11 +66,22 @@ pub inline fn NodeList.lanes_with_item(self, group: Size, item: u32) -> u64 {
 
 // Returns the lanes whose nodes are just after a child.
 pub inline fn NodeList.lanes_after_child(self, group: Size) -> u64 {
+  claim every lane in 0..group_size {
+    id = group * group_size + lane
+    has_bit(result, lane) == (terminal_count <= id < @end() and @all()[id].earliest_id() == id)
+  }
+
   @lanes_where(group, (id, node) => max(node.low, node.high) + 1 == id)
 }
 
 // Returns the lanes whose nodes only add their item to the sets of the node before them.
 pub inline fn NodeList.lanes_that_only_add(self, group: Size) -> u64 {
+  claim every lane in 0..group_size {
+    id = group * group_size + lane
+    has_bit(result, lane)
+      == (terminal_count <= id < @end() and @all()[id].low == empty and @all()[id].high + 1 == id)
+  }
+
   @lanes_where(group, (id, node) => (node.low == empty) & (node.high + 1 == id))
 }
 
@@ -68,6 +95,12 @@ inline fn NodeList.lanes_where(self, group: Size, test: fn(NodeId, Node) -> Bool
 
   var lanes: u64 = 0
   for id in max(Int(first), terminal_count)..min(Int(first) + group_size, @end()) {
+    invariant every lane in 0..group_size {
+      at = first + lane
+      has_bit(lanes, lane)
+        == (terminal_count <= at < min(id, @end()) and test(NodeId(at), @all()[at]))
+    }
+
     lanes |= u64(test(NodeId(id), @at(id))) << (id % group_size)
   }
 
@@ -76,6 +109,14 @@ inline fn NodeList.lanes_where(self, group: Size, test: fn(NodeId, Node) -> Bool
 
 // Returns true only if each child in the group is `empty`, or has an id from `floor` on.
 pub inline fn NodeList.has_children_from(self, group: Size, floor: Size) -> Bool {
+  claim if result { @is_plain(group) and floor >= terminal_count }
+  claim if result {
+    every id in group * group_size..(group + 1) * group_size {
+      Node { low, high, .. } = @all()[id]
+      (low == empty or low >= floor) and (high == empty or high >= floor)
+    }
+  }
+
   if not @is_plain(group) or floor < terminal_count { return false }
 
   // Subtracting 1 makes `empty` the largest id.
@@ -91,9 +132,48 @@ pub inline fn NodeList.has_children_from(self, group: Size, floor: Size) -> Bool
 // A group of narrow nodes, on its way from one place to another.
 pub type Block { words: [u64; group_size] }
 
+pub spec fn Block.node(self, lane: Int) -> Node {
+  opaque
+
+  require 0 <= lane < group_size
+
+  unpacked(@words[lane], 0)
+}
+
+spec fn shifted_word(word: u64, shift: Int) -> u64 {
+  require -id_mask <= shift <= 0
+
+  for_high = u64.wrap(shift) <<% id_bits
+  word +% if (word & id_mask) == 0 { for_high } else { for_high +% u64.wrap(shift) }
+}
+
+// Says if moving the node's children down by this much leaves them in the list.
+pub spec fn can_shift(node: Node, shift: Int) -> Bool {
+  -id_mask <= shift <= 0 and node.high + shift >= 0 and (node.low == empty or node.low + shift >= 0)
+}
+
+pub spec fn is_shifted(before: Node, shift: Int, after: Node) -> Bool {
+  after.item == before.item
+    and after.high == before.high + shift
+    and after.low == if before.low == empty { 0 } else { before.low + shift }
+}
+
+proof fn shifting_is_exact(word: u64, shift: Int) {
+  require can_shift(unpacked(word, 0), shift)
+  claim is_shifted(unpacked(word, 0), shift, unpacked(shifted_word(word, shift), 0)) by bits
+}
+
 // Returns a group that has passed `has_children_from`, with `shift` added to each child but
 // `empty`. The children still have to fit.
 pub inline fn NodeList.shifted(self, group: Size, shift: Int) -> Block {
+  claim (group + 1) * group_size <= @end()
+  claim every lane in 0..group_size {
+    node = @all()[group * group_size + lane]
+    if @is_narrow() and can_shift(node, shift) { is_shifted(node, shift, result.node(lane)) }
+  } by {
+    shifting_is_exact(@lower[group * group_size + lane], shift)
+  }
+
   words = @lower.chunk(group, group_size)
   for_high = u64.wrap(shift) <<% id_bits
   for_both = for_high +% u64.wrap(shift)
@@ -108,6 +188,14 @@ pub inline fn NodeList.shifted(self, group: Size, shift: Int) -> Block {
 
 // Replaces the nodes from `start` on. The list has to be narrow.
 pub inline fn NodeList.set_block(edit self, start: Size, block: Block) {
+  claim @end() == old @end() and @is_narrow() == old @is_narrow() and start + group_size <= @end()
+  claim every id in 0..@end() {
+    if @is_narrow() {
+      @all()[id]
+        == if start <= id < start + group_size { block.node(id - start) } else { (old @all())[id] }
+    }
+  }
+
   @lower[start..start + group_size].copy_from(block.words)
 }
 

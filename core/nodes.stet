@@ -66,8 +66,51 @@ pub proof fn packing_is_exact(node: Node) {
 
 // The list is *narrow* until some node has upper bits. From then on `upper` is as long as `lower`.
 pub type NodeList { pub readonly lower: List<u64>, upper: List<u32> }
+  claim @lower.size >= terminal_count
+  claim @upper.is_empty() or @upper.size == @lower.size
+
+// The nodes, unpacked.
+pub spec fn NodeList.all(self) -> [Node] {
+  opaque
+
+  claim result.size == @lower.size
+
+  range_list(0, @lower.size).map(id => unpacked(@lower[id], @upper.get(id) else 0))
+}
+
+// Says if the node needs no upper bits.
+pub spec fn is_small(node: Node) -> Bool {
+  (node.item < 65_535 or node.item == no_item) and node.low <= id_mask and node.high <= id_mask
+}
+
+// The list starts with the terminals. Each other node is after its children, has an item before
+// theirs, and adds it to some set.
+pub spec fn is_well_formed(list: [Node]) -> Bool {
+  terminal_count <= list.size <= 1 << 32
+    and list[empty] == terminal
+    and list[unit] == terminal
+    and every id in terminal_count..list.size { can_follow(list, id, list[id]) }
+}
+
+// Says if this node may come after the list's first `end`.
+pub spec fn can_follow(list: [Node], end: Int, node: Node) -> Bool {
+  node.low < end <= list.size
+    and empty < node.high < end
+    and node.item < list[node.low].item
+    and node.item < list[node.high].item
+}
+
+pub proof fn narrow_nodes_are_small(list: NodeList) {
+  claim if list.is_narrow() {
+    every node in list.all() { is_small(node) }
+  } by {
+    unfold list.all()
+  }
+}
 
 pub fn NodeList.new() -> NodeList {
+  claim result.all() == [terminal, terminal]
+
   NodeList { lower: List.filled(terminal_count, lower_bits(terminal)), upper: [] }
 }
 
@@ -77,11 +120,18 @@ pub inline fn NodeList.end(self) -> Size { @lower.size }
 pub inline fn NodeList.is_narrow(self) -> Bool { @upper.is_empty() }
 
 pub inline fn NodeList.at(self, id: Int) -> Node {
+  claim 0 <= id < @end() and result == @all()[id]
+
   if @is_narrow() { @narrow_at(id) } else { unpacked(@lower[id], @upper[id]) }
 }
 
 // This saves a test in a hot loop. The list has to be narrow.
-pub inline fn NodeList.narrow_at(self, id: Int) -> Node { unpacked(@lower[id], 0) }
+pub inline fn NodeList.narrow_at(self, id: Int) -> Node {
+  claim 0 <= id < @end()
+  claim if @is_narrow() { result == @all()[id] }
+
+  unpacked(@lower[id], 0)
+}
 
 pub inline fn NodeList.prefetch(self, id: Int) { @lower.prefetch(id) }
 
@@ -106,14 +156,24 @@ pub simd fn NodeList.runs(self) -> List<Run> {
 
 // Pushes the nodes of another list, apart from its terminals.
 pub fn NodeList.extend(edit self, other: NodeList) {
+  claim @all() == old @all() + other.all()[terminal_count..]
+
   if @is_narrow() and other.is_narrow() {
     @lower.extend(other.lower[terminal_count..])
   } else {
-    for id in terminal_count..other.end() { @push(other.at(id)) }
+    for id in terminal_count..other.end() {
+      invariant @all() == old @all() + other.all()[terminal_count..id]
+
+      @push(other.at(id))
+    }
   }
 }
 
 pub inline fn NodeList.push(edit self, node: Node) {
+  claim @all() == old @all() + [node]
+
+  proof packing_is_exact(node)
+
   if upper_bits(node) != 0 or not @is_narrow() {
     @upper.grow_to(@lower.size, 0)
     @upper.push(upper_bits(node))
@@ -127,12 +187,17 @@ pub fn NodeList.widen(edit self) { @upper.grow_to(@lower.size, 0) }
 
 // Adds places for `set` to fill.
 pub fn NodeList.grow_by(edit self, count: Size) {
-  @lower.grow_by(count, 0)
   if not @is_narrow() { @upper.grow_by(count, 0) }
+  @lower.grow_by(count, 0)
 }
 
 // Replaces a node. It may only have upper bits if the list already does.
 pub inline fn NodeList.set(edit self, id: Int, node: Node) {
+  claim @end() == old @end() and @is_narrow() == old @is_narrow() and 0 <= id < @end()
+  claim if is_small(node) or not @is_narrow() { @all() == (old @all()).with_item_at(id, node) }
+
+  proof packing_is_exact(node)
+
   @narrow_set(id, node)
   if not @is_narrow() { @upper[id] = upper_bits(node) }
 }
@@ -142,6 +207,7 @@ pub inline fn NodeList.narrow_set(edit self, id: Int, node: Node) { @lower[id] =
 
 pub fn NodeList.truncate(edit self, end: Size) {
   require end >= terminal_count
+  claim @all() == (old @all())[..min(end, old @end())]
 
   @lower.truncate(end)
   @upper.truncate(end)
