@@ -1,0 +1,183 @@
+// Ties families to their sets, and to the nodes that stand for them.
+
+part of families
+
+pub proof fn node_is_split(list: [Node], id: Int) {
+  require is_well_formed(list), 0 <= id < list.size
+  decreases id
+  claim family(list, id).is_reduced() and family(list, id).first_item() == list[id].item
+  claim if id >= terminal_count {
+    family(list, id)
+      == :split(list[id].item, family(list, list[id].low), family(list, list[id].high))
+  }
+
+  if id >= terminal_count {
+    node_is_split(list, list[id].low)
+    node_is_split(list, list[id].high)
+  }
+}
+
+pub proof fn later_nodes_change_nothing(after: [Node], before: [Node], id: Int) {
+  about extends(after, before), family(after, id)
+
+  require extends(after, before), id < before.size
+  decreases id
+
+  claim family(after, id) == family(before, id)
+
+  if id >= terminal_count {
+    later_nodes_change_nothing(after, before, min(before[id].low, id - 1))
+    later_nodes_change_nothing(after, before, min(before[id].high, id - 1))
+  }
+}
+
+// Distinct nodes stand for distinct families.
+pub proof fn families_differ(list: [Node], a: Int, b: Int) {
+  require is_well_formed(list), are_distinct(list), 0 <= a < list.size, 0 <= b < list.size
+  require family(list, a) == family(list, b)
+  decreases a
+  claim a == b
+
+  if a >= terminal_count and b >= terminal_count {
+    node_is_split(list, a)
+    node_is_split(list, b)
+    families_differ(list, list[a].low, list[b].low)
+    families_differ(list, list[a].high, list[b].high)
+    unfold are_distinct(list)
+  }
+}
+
+// A set that a family has is in order, and starts no earlier than the family's first item.
+pub proof fn sets_are_in_order(family: Family, set: [u32]) {
+  require family.is_reduced(), family.has(set)
+  claim every item in set { family.first_item() <= item < no_item }
+  claim every at in 1..set.size { set[at - 1] < set[at] }
+
+  if family is :split(item, low, high) {
+    if set.size > 0 and set[0] == item {
+      sets_are_in_order(high, set[1..])
+    } else {
+      sets_are_in_order(low, set)
+    }
+  }
+}
+
+// Any item that isn't after a family's first divides its sets in two.
+pub proof fn splits_on(family: Family, item: u32, set: [u32]) {
+  require family.is_reduced(), item <= family.first_item()
+  claim family.has(set)
+    == if set.size > 0 and set[0] == item {
+      family.having(item).has(set[1..])
+    } else {
+      family.lacking(item).has(set)
+    }
+
+  if family.has(set) { sets_are_in_order(family, set) }
+}
+
+pub proof fn joining_is_exact(item: u32, low: Family, high: Family, set: [u32]) {
+  require low.is_reduced(), item < low.first_item()
+  claim joined(item, low, high).has(set)
+    == if set.size > 0 and set[0] == item { high.has(set[1..]) } else { low.has(set) }
+
+  if low.has(set) { sets_are_in_order(low, set) }
+}
+
+pub proof fn combining_is_reduced(is_union: Bool, a: Family, b: Family) {
+  require a.is_reduced(), b.is_reduced()
+  decreases a.depth() + b.depth()
+  claim combined(is_union, a, b).is_reduced()
+  claim combined(is_union, a, b).first_item() >= min(a.first_item(), b.first_item())
+  claim combined(is_union, a, b) == combined(is_union, b, a)
+  claim if a == b { combined(is_union, a, b) == a }
+
+  unfold combined(is_union, a, b)
+  unfold combined(is_union, b, a)
+  item = min(a.first_item(), b.first_item())
+  if item != no_item {
+    combining_is_reduced(is_union, a.lacking(item), b.lacking(item))
+    combining_is_reduced(is_union, a.having(item), b.having(item))
+  }
+}
+
+// A union has the sets of either family, and an intersection those of both.
+pub proof fn combining_is_exact(is_union: Bool, a: Family, b: Family, set: [u32]) {
+  require a.is_reduced(), b.is_reduced()
+  decreases a.depth() + b.depth()
+  claim combined(is_union, a, b).has(set)
+    == if is_union { a.has(set) or b.has(set) } else { a.has(set) and b.has(set) }
+
+  unfold combined(is_union, a, b)
+  item = min(a.first_item(), b.first_item())
+  if item != no_item and a is not :empty and b is not :empty {
+    low = combined(is_union, a.lacking(item), b.lacking(item))
+    combining_is_reduced(is_union, a.lacking(item), b.lacking(item))
+    joining_is_exact(item, low, combined(is_union, a.having(item), b.having(item)), set)
+    splits_on(a, item, set)
+    splits_on(b, item, set)
+    if set.size > 0 and set[0] == item {
+      combining_is_exact(is_union, a.having(item), b.having(item), set[1..])
+    } else {
+      combining_is_exact(is_union, a.lacking(item), b.lacking(item), set)
+    }
+  }
+}
+
+// Returns a set that only one of two different families has.
+pub spec fn difference(a: Family, b: Family) -> [u32] {
+  opaque
+
+  decreases a.depth() + b.depth()
+
+  item = min(a.first_item(), b.first_item())
+  if item == no_item { return [] }
+  if a.lacking(item) != b.lacking(item) { return difference(a.lacking(item), b.lacking(item)) }
+  [item] + difference(a.having(item), b.having(item))
+}
+
+// So two families with the same sets are equal.
+pub proof fn sets_differ(a: Family, b: Family) {
+  require a.is_reduced(), b.is_reduced(), a != b
+  decreases a.depth() + b.depth()
+  claim a.has(difference(a, b)) != b.has(difference(a, b))
+
+  unfold difference(a, b)
+  item = min(a.first_item(), b.first_item())
+  set = difference(a, b)
+  if item != no_item {
+    splits_on(a, item, set)
+    splits_on(b, item, set)
+    if a.lacking(item) != b.lacking(item) {
+      sets_differ(a.lacking(item), b.lacking(item))
+      sets_are_in_order(
+        if a.lacking(item).has(set) { a.lacking(item) } else { b.lacking(item) },
+        set,
+      )
+    } else {
+      sets_differ(a.having(item), b.having(item))
+      prove set[1..] == difference(a.having(item), b.having(item))
+    }
+  }
+}
+
+// `sets` lists each of a family's sets once, and nothing else. So `count` is how many it has.
+pub proof fn counting_is_exact(family: Family, set: [u32]) {
+  require family.is_reduced()
+  claim family.sets().size == family.count()
+  claim family.sets().count(each => each == set) == Int(family.has(set))
+
+  if family is :split(item, low, high) {
+    counting_is_exact(low, set)
+    counting_is_exact(high, set[min(set.size, 1)..])
+    joining_is_exact(item, low, high, set)
+    if low.has(set) { sets_are_in_order(low, set) }
+    count_with_item(high.sets(), item, set)
+  }
+}
+
+proof fn count_with_item(sets: [[u32]], item: u32, set: [u32]) {
+  claim sets.map(each => [item] + each).count(each => each == set)
+    == if set.size > 0 and set[0] == item { sets.count(each => each == set[1..]) } else { 0 }
+
+  if sets.size > 0 { count_with_item(sets[..sets.size - 1], item, set) }
+}
