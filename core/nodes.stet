@@ -28,6 +28,8 @@ pub inline fn Node.earliest_id(self) -> Int { Int(max(@low, @high)) + 1 }
 // The nodes from `start` until `end`, which all have this item.
 pub data Run { item: u32, start: Size, end: Size }
 
+pub spec fn Run.has(self, item: u32, id: Int) -> Bool { @item == item and @start <= id < @end }
+
 const terminal = Node { item: no_item, low: empty, high: empty }
 
 const id_bits = 24
@@ -135,16 +137,38 @@ pub inline fn NodeList.narrow_at(self, id: Int) -> Node {
 
 pub inline fn NodeList.prefetch(self, id: Int) { @lower.prefetch(id) }
 
+// Says if these runs, one after another, are the nodes from the terminals until `end`.
+pub spec fn are_runs(list: [Node], runs: [Run], end: Int) -> Bool {
+  end == end_of_runs(runs, runs.size) and every at, run in runs {
+    run.start == end_of_runs(runs, at)
+      and terminal_count <= run.start < run.end <= list.size
+      and every id in run.start..run.end { list[id].item == run.item }
+  }
+}
+
+// Where the first few runs end.
+pub spec fn end_of_runs(runs: [Run], count: Int) -> Int {
+  if 0 < count <= runs.size { runs[count - 1].end } else { terminal_count }
+}
+
 // Divides the nodes after the terminals into the longest runs that it can.
 pub simd fn NodeList.runs(self) -> List<Run> {
+  claim are_runs(@all(), result, @end())
+
   var runs = List<Run>(), start = terminal_count
   while start < @end() {
+    invariant terminal_count <= start <= @end() and are_runs(@all(), runs, start)
+
     item = @at(start).item
     var end = start + 1
     if @is_narrow() {
       end += @lower[end..].find_where(lower => unpacked(lower, 0).item != item) else (@end() - end)
     } else {
-      while end < @end() and @at(end).item == item { end += 1 }
+      while end < @end() and @at(end).item == item {
+        invariant start < end <= @end() and every id in start..end { @all()[id].item == item }
+
+        end += 1
+      }
     }
 
     runs.push(Run { item, start, end })

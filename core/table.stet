@@ -52,7 +52,7 @@ inline fn NodeTable.is_after_child(self, node: Node) -> Bool {
 // Indexes the runs with this item that reach the id `earliest`, and says if there were any.
 fn NodeTable.catch_up(edit self, item: u32, earliest: Int) -> Bool {
   var found_any = false
-  while @backlog.take_run(item, earliest) is some(run) {
+  while @backlog.take_run(item, earliest, proof_only(@nodes.end())) is some(run) {
     @index_run(run)
     found_any = true
   }
@@ -94,11 +94,7 @@ pub simd fn NodeTable.backlog_lacks(self, batch: NodeList, doubtful: [u32]) -> B
       next += 1
     }
 
-    @backlog.each_waiting(item, earliest, run => {
-      waiting.push(run)
-      reads_left -= run.end - run.start
-    })
-
+    reads_left -= @backlog.list_waiting(item, earliest, edit waiting)
     if reads_left < 0 { return false }
   }
 
