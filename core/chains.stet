@@ -6,6 +6,18 @@ part of nodes
 // This is what that adds to the lower bits.
 const free_chain_step: u64 = (u64(1) | (u64(1) << id_bits)) -% (u64(1) << (2 * id_bits))
 
+// Says if the node is the next one up from `below`, whose id is given, in a free chain.
+pub spec fn is_free_on(node: Node, id: Int, below: Node) -> Bool {
+  node.item == below.item - 1 and node.low == id and node.high == id
+}
+
+proof fn step_goes_up(node: Node) {
+  require is_small(node), node.item > 0, node.low == node.high, node.low < id_mask
+  require node.item != no_item
+  claim lower_bits(node) +% free_chain_step
+    == lower_bits(Node { item: node.item - 1, low: node.low + 1, high: node.low + 1 }) by bits
+}
+
 // Counts how many nodes from `top` down, up to `max_count`, are a free chain with no gaps in its
 // ids. It doesn't count the chain's last node, whose item may be further from the one below.
 pub simd fn NodeList.free_chain_size(self, top: NodeId, max_count: Size) -> Size {
@@ -39,12 +51,17 @@ pub simd fn NodeList.free_chain_size(self, top: NodeId, max_count: Size) -> Size
 // Pushes a free chain of `count` nodes on the last node.
 pub simd fn NodeList.push_free_chain(edit self, count: Size) {
   require count <= @at(@end() - 1).item
-  claim @end() == old @end() + count
+  claim @end() == old @end() + count and (old @all()).is_prefix_of(@all())
+  claim every id in old @end()..@end() { is_free_on(@all()[id], id - 1, @all()[id - 1]) }
 
   last = u32(@end() - 1)
   item = @at(last).item
-  if not @is_narrow() or @end() + count > id_mask {
+  if not @is_narrow() or @end() + count > id_mask or item == no_item {
     for n in 0..u32(count) {
+      invariant @end() == old @end() + n and (old @all()).is_prefix_of(@all())
+      invariant @all()[@end() - 1].item == item - n
+      invariant every id in old @end()..@end() { is_free_on(@all()[id], id - 1, @all()[id - 1]) }
+
       @push(Node { item: item - n - 1, low: last + n, high: last + n })
     }
 
@@ -52,8 +69,21 @@ pub simd fn NodeList.push_free_chain(edit self, count: Size) {
   }
 
   var lower = lower_bits(Node { item: item -% 1, low: last, high: last })
-  for _ in 0..count {
+  proof narrow_nodes_are_small(self)
+  for n in 0..count {
+    invariant @end() == old @end() + n and (old @all()).is_prefix_of(@all()) and @is_narrow()
+    invariant @all()[@end() - 1].item == item - n
+    invariant n == count
+      or lower
+        == lower_bits(Node { item: u32(item - n - 1), low: u32(last + n), high: u32(last + n) })
+    invariant every id in old @end()..@end() { is_free_on(@all()[id], id - 1, @all()[id - 1]) }
+
+    spec node = Node { item: u32(item - n - 1), low: u32(last + n), high: u32(last + n) }
+    spec before = @all()
+    proof packing_is_exact(node)
+    proof if n + 1 < count { step_goes_up(node) }
     @lower.push(lower)
+    prove @all() == before + [node]
     lower = lower +% free_chain_step
   }
 }

@@ -102,6 +102,19 @@ pub spec fn can_follow(list: [Node], end: Int, node: Node) -> Bool {
     and node.item < list[node.high].item
 }
 
+// Equal nodes have the same lower bits, in any list.
+pub spec fn lower_of(node: Node) -> u64 {
+  opaque
+  lower_bits(node)
+}
+
+pub proof fn lower_bits_are_kept(list: NodeList, id: Int) {
+  require 0 <= id < list.end()
+  claim list.lower[id] == lower_of(list.all()[id])
+
+  prove lower_bits(unpacked(list.lower[id], list.upper.get(id) else 0)) == list.lower[id] by bits
+}
+
 pub proof fn narrow_nodes_are_small(list: NodeList) {
   claim if list.is_narrow() {
     every node in list.all() { is_small(node) }

@@ -19,7 +19,7 @@ spec fn is_marked(marks: [u8], id: Int) -> Bool { 0 <= id < marks.size and marks
 
 pub fn cover_ids(edit marks: Marks, end: Size) { marks.grow_to(end.round_up(group_size), 0) }
 
-spec fn has_child(node: Node, id: Int) -> Bool { node.low == id or node.high == id }
+pub spec fn has_child(node: Node, id: Int) -> Bool { node.low == id or node.high == id }
 
 // Says if this is a terminal, a root, or a child of a node that's under a root.
 pub spec fn is_under(list: [Node], roots: [NodeId], id: Int) -> Bool {
@@ -111,7 +111,7 @@ pub spec fn Settled.describes(self, list: [Node]) -> Bool {
   }
 }
 
-spec fn has_parent_before(list: [Node], id: Int, end: Int) -> Bool {
+pub spec fn has_parent_before(list: [Node], id: Int, end: Int) -> Bool {
   any parent in max(id + 1, 0)..min(end, list.size) { has_child(list[parent], id) }
 }
 

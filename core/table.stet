@@ -6,9 +6,12 @@
 // A *batch* is a list of nodes that are stored all at once, as one operation's result.
 
 import ./backlog { Backlog }
+import ./families { are_distinct, extends }
 import ./index { Index }
-import ./nodes { Node, NodeId, NodeList, Run, group_size, terminal_count }
-import ./reach { Reached }
+import ./nodes {
+  Node, NodeId, NodeList, Run, can_follow, group_size, is_well_formed, take_lane, terminal_count,
+}
+import ./reach { Reached, has_parent_before }
 import ./sieve { Sieve }
 
 // A shorter run is cheaper to index than to keep track of.
@@ -26,7 +29,50 @@ pub type NodeTable {
   batch: (NodeId, NodeId) = (nodes.empty, nodes.empty),
 }
 
+// No node is stored twice, and a search would find each one.
+pub spec fn NodeTable.is_sound(self) -> Bool {
+  opaque
+
+  claim if result { is_well_formed(@nodes.all()) and are_distinct(@nodes.all()) }
+
+  is_well_formed(@nodes.all())
+    and are_distinct(@nodes.all())
+    and @index.is_sound(@nodes.all())
+    and @backlog.is_sound(@nodes.end())
+    and is_whole(@nodes.all(), @batch.0, @batch.1)
+    and every id in terminal_count..@nodes.end() { @can_find(id) }
+}
+
+// The node is just after a child, or in the index, or in the backlog.
+spec fn NodeTable.can_find(self, id: Int) -> Bool {
+  0 <= id < min(@nodes.end(), 1 << 32)
+    and (@nodes.all()[id].earliest_id() == id
+      or @index.ids.has(u32(id))
+      or @backlog.is_waiting(@nodes.all()[id].item, id))
+}
+
+// Each node from `first` on has a parent that isn't after `last`, so they're all under that one.
+pub spec fn is_whole(list: [Node], first: Int, last: Int) -> Bool {
+  (first == last or terminal_count <= first < last)
+    and last < list.size
+    and every id in first..last { has_parent_before(list, id, last + 1) }
+}
+
+pub spec fn NodeTable.lacks(self, node: Node) -> Bool {
+  every id in terminal_count..@nodes.end() { @nodes.all()[id] != node }
+}
+
+// If the node is stored at all, it's in the backlog.
+pub spec fn NodeTable.only_waits(self, node: Node) -> Bool {
+  opaque
+  every id in terminal_count..@nodes.end() {
+    if @nodes.all()[id] == node { @backlog.is_waiting(node.item, id) }
+  }
+}
+
 pub fn NodeTable.new() -> NodeTable {
+  claim result.is_sound() and result.size() == 0
+
   NodeTable { nodes: NodeList.new(), index: Index.new(), backlog: Backlog.new() }
 }
 
@@ -34,6 +80,13 @@ pub fn NodeTable.new() -> NodeTable {
 pub inline fn NodeTable.size(self) -> Int { @nodes.end() - terminal_count }
 
 pub inline fn NodeTable.find(edit self, node: Node) -> NodeId? {
+  claim if (old self).is_sound() { @is_sound() }
+  claim if (old self).is_sound() {
+    if result is some(id) { id < @nodes.end() and @nodes.all()[id] == node } else { @lacks(node) }
+  }
+
+  proof unfold @is_sound()
+
   // This has to come first, or each node that's made again would index the runs with its item.
   if @find_indexed(node) is some(id) { return id }
   if @backlog.is_empty() or not @catch_up(node.item, node.earliest_id()) { return none }
@@ -42,6 +95,18 @@ pub inline fn NodeTable.find(edit self, node: Node) -> NodeId? {
 
 // Does the same, but may miss a node that's in the backlog.
 pub inline fn NodeTable.find_indexed(self, node: Node) -> NodeId? {
+  claim if @is_sound() {
+    if result is some(id) {
+      id < @nodes.end() and @nodes.all()[id] == node
+    } else {
+      @only_waits(node)
+    }
+  }
+
+  claim if result is none { not @is_after_child(node) }
+
+  proof unfold @is_sound()
+
   if @is_after_child(node) { NodeId(node.earliest_id()) } else { @index.find(@nodes, node) }
 }
 
@@ -51,8 +116,19 @@ inline fn NodeTable.is_after_child(self, node: Node) -> Bool {
 
 // Indexes the runs with this item that reach the id `earliest`, and says if there were any.
 fn NodeTable.catch_up(edit self, item: u32, earliest: Int) -> Bool {
+  spec is_ready = (old self).is_sound()
+  claim if is_ready { @is_sound() }
+  claim if is_ready {
+    every id: u32 { id < earliest or not @backlog.is_waiting(item, id) }
+  }
+
+  claim result or @index.ids == old @index.ids
+
   var found_any = false
   while @backlog.take_run(item, earliest, proof_only(@nodes.end())) is some(run) {
+    invariant if is_ready { @is_sound() }
+    invariant found_any or @index.ids == old @index.ids
+
     @index_run(run)
     found_any = true
   }
@@ -61,35 +137,97 @@ fn NodeTable.catch_up(edit self, item: u32, earliest: Int) -> Bool {
 }
 
 fn NodeTable.index_run(edit self, run: Run) {
+  spec is_ready = (old @index).is_sound((old @nodes).all()) and run.start >= terminal_count
+  claim if is_ready { @index.is_sound(@nodes.all()) }
+  claim every id in old @index.ids { @index.ids.has(id) }
+  claim every id in run.start..min(run.end, 1 << 32) {
+    id < @nodes.end() and (@nodes.all()[id].earliest_id() == id or @index.ids.has(u32(id)))
+  }
+
   for id in run.start..run.end {
+    invariant if is_ready { @index.is_sound(@nodes.all()) }
+    invariant every earlier in old @index.ids { @index.ids.has(earlier) }
+    invariant every done in run.start..min(id, 1 << 32) {
+      done < @nodes.end()
+        and (@nodes.all()[done].earliest_id() == done or @index.ids.has(u32(done)))
+    }
+
     if id != @nodes.at(id).earliest_id() { @index.add(@nodes, NodeId(id)) }
   }
 }
 
 // Stores a node that `find` didn't find.
 pub inline fn NodeTable.add(edit self, node: Node) -> NodeId {
+  spec is_ready = (old self).is_sound()
+    and (old self).lacks(node)
+    and can_follow(old @nodes.all(), old @nodes.end(), node)
+  claim result == old @nodes.end() and @nodes.all() == old @nodes.all() + [node]
+  claim if is_ready { @is_sound() }
+
   id = NodeId(@nodes.end())
   @nodes.push(node)
+  proof if is_ready { (old self).can_grow(@nodes.all()) }
   if id != node.earliest_id() { @index.add(@nodes, id) }
   id
 }
 
-// Stores a node that has the newest one as a child.
+// What stays true when nodes are pushed, even before the index or the backlog is told.
+proof fn NodeTable.can_grow(self, list: [Node]) {
+  require @is_sound(), extends(list, @nodes.all())
+  claim @index.is_sound(list) and @backlog.is_sound(@nodes.end()) and @backlog.is_sound(list.size)
+  claim is_whole(list, @batch.0, @batch.1)
+  claim every id in terminal_count..@nodes.end() { @can_find(id) }
+
+  unfold @is_sound()
+  @index.ignores_later_nodes(list, @nodes.all())
+  @backlog.ignores_later_nodes(@nodes.end(), list.size)
+}
+
+// Stores a node that has the newest one as a child. That has no parent yet, so this node is new.
 pub inline fn NodeTable.add_on_newest(edit self, node: Node) -> NodeId {
+  spec is_ready = (old self).is_sound()
+    and node.earliest_id() == old @nodes.end()
+    and can_follow(old @nodes.all(), old @nodes.end(), node)
+  claim result == old @nodes.end() and @nodes.all() == old @nodes.all() + [node]
+  claim if is_ready { @is_sound() }
+
   @nodes.push(node)
+  proof if is_ready { (old self).can_grow(@nodes.all()) }
   NodeId(@nodes.end() - 1)
 }
 
 // Returns true only if none of the nodes at the positions `doubtful` in `batch` is in the backlog.
 // It may return false if that would take too long to find out.
 pub simd fn NodeTable.backlog_lacks(self, batch: NodeList, doubtful: [u32]) -> Bool {
+  claim every at in doubtful {
+    if result and @is_sound() and at < batch.end() and @only_waits(batch.all()[at]) {
+      @lacks(batch.all()[at])
+    }
+  }
+
+  proof unfold @is_sound()
+  proof if @is_sound() { @backlog.ignores_later_nodes(@nodes.end(), 1 << 32) }
+
   if @backlog.is_empty() { return true }
 
   var waiting = List<Run>(), reads_left = max_reads_per_node * batch.end(), next = 0
   while next < doubtful.size {
+    invariant 0 <= next <= doubtful.size
+    invariant every at in doubtful[..next] {
+      at < batch.end() and (not @is_sound() or @is_among(waiting, batch.all()[at]))
+    }
+
+    spec first = next
     item = batch.at(doubtful[next]).item
     var earliest = @nodes.end()
     while next < doubtful.size and batch.at(doubtful[next]).item == item {
+      invariant first <= next <= doubtful.size and earliest >= 0
+      invariant every at in doubtful[first..next] {
+        at < batch.end()
+          and batch.all()[at].item == item
+          and earliest <= batch.all()[at].earliest_id()
+      }
+
       earliest = min(earliest, batch.at(doubtful[next]).earliest_id())
       next += 1
     }
@@ -102,26 +240,80 @@ pub simd fn NodeTable.backlog_lacks(self, batch: NodeList, doubtful: [u32]) -> B
 
   // Each side is sifted by the other, which leaves very few nodes to compare.
   var sieve = Sieve(doubtful.size), suspects = List<Int>()
-  for at in doubtful { sieve.add(batch, at) }
-  for run in waiting { sieve.sift(@nodes, run, edit suspects) }
+  for done, at in doubtful {
+    invariant every earlier in doubtful[..done] { sieve.lets_through(batch.all()[earlier]) }
+
+    sieve.add(batch, at)
+  }
+
+  for done, run in waiting {
+    invariant every earlier in waiting[..done] {
+      sieve.has_sifted(@nodes.all(), earlier.start, earlier.end, suspects)
+    }
+
+    sieve.sift(@nodes, run, edit suspects)
+  }
+
+  prove every at in doubtful {
+    every id in terminal_count..@nodes.end() {
+      if @is_sound() and @only_waits(batch.all()[at]) and @nodes.all()[id] == batch.all()[at] {
+        suspects.has(id)
+      }
+    }
+  }
+
   if suspects.is_empty() { return true }
 
   sieve = Sieve(4 * suspects.size)
-  for id in suspects { sieve.add(@nodes, id) }
+  for done, id in suspects {
+    invariant every earlier in suspects[..done] {
+      0 <= earlier < @nodes.end() and sieve.lets_through(@nodes.all()[earlier])
+    }
+
+    sieve.add(@nodes, id)
+  }
+
   suspect_nodes = Set.of(suspects.map(id => @nodes.at(id)))
   not doubtful.any(at => sieve.passes(batch, at) and suspect_nodes.has(batch.at(at)))
+}
+
+// If the node is in the backlog, it's in one of these runs.
+spec fn NodeTable.is_among(self, runs: [Run], node: Node) -> Bool {
+  every id in terminal_count..@nodes.end() {
+    if @nodes.all()[id] == node and @backlog.is_waiting(node.item, id) {
+      any run in runs { run.has(node.item, id) }
+    }
+  }
 }
 
 // Stores the nodes of a batch, which have to be new and all different. Their children's ids already
 // allow for where they'll go, and they're all under the last one.
 pub fn NodeTable.add_all(edit self, batch: NodeList) {
+  spec all = old @nodes.all() + batch.all()[terminal_count..]
+  spec is_ready = (old self).is_sound()
+    and is_well_formed(all)
+    and are_distinct(all)
+    and (batch.end() == terminal_count or is_whole(all, old @nodes.end(), all.size - 1))
+  claim @nodes.all() == all
+  claim if is_ready { @is_sound() }
+
   offset = @size()
   @nodes.extend(batch)
+  proof if is_ready { (old self).can_grow(all) }
   if @size() > offset {
     @batch = (NodeId(offset + terminal_count), NodeId(@nodes.end() - 1))
   }
 
-  for run in batch.runs() {
+  runs = batch.runs()
+  for done, run in runs {
+    spec end = nodes.end_of_runs(runs, done) + offset
+
+    invariant if is_ready { @index.is_sound(all) and @backlog.is_sound(end) }
+    invariant if is_ready {
+      every id in terminal_count..end { @can_find(id) }
+    }
+
+    proof if is_ready { @backlog.ignores_later_nodes(end, run.end + offset) }
     moved = Run { item: run.item, start: run.start + offset, end: run.end + offset }
     if run.end - run.start < min_waiting_run { @index_run(moved) } else { @backlog.add(moved) }
   }
@@ -129,12 +321,23 @@ pub fn NodeTable.add_all(edit self, batch: NodeList) {
 
 // Returns an id from which all the nodes up to `root` are known to be under it.
 pub fn NodeTable.whole_from(self, root: NodeId) -> NodeId {
+  claim if @is_sound() and root < @nodes.end() { is_whole(@nodes.all(), result, root) }
+
   if root == @batch.1 { @batch.0 } else { root }
 }
 
 // Adds a free chain of the `count` items before the newest node's, and returns its top.
 pub fn NodeTable.add_free_chain(edit self, count: Size) -> NodeId {
+  claim result == old @nodes.end() + count - 1 and @nodes.end() == result + 1
+  claim extends(@nodes.all(), old @nodes.all())
+  claim every id in old @nodes.end()..@nodes.end() {
+    nodes.is_free_on(@nodes.all()[id], id - 1, @nodes.all()[id - 1])
+  }
+
+  claim if (old self).is_sound() { @is_sound() }
+
   @nodes.push_free_chain(count)
+  proof if (old self).is_sound() { (old self).can_grow(@nodes.all()) }
   NodeId(@nodes.end() - 1)
 }
 
