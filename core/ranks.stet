@@ -63,6 +63,7 @@ pub proof fn Reached.keeps_order(self, a: Int, b: Int) {
 pub proof fn Reached.fits(self, id: Int) {
   about @new_id(id)
   claim @new_id(id) + Int(@is_live(id)) <= @size
+  claim if id >= @groups.size * group_size { @new_id(id) == @size }
 
   if id < @groups.size * group_size {
     counts_rise(@groups, id, @groups.size * group_size)
@@ -106,5 +107,59 @@ spec fn id_of_rank(groups: [u64], rank: Int, end: Int) -> Int {
     end - 1
   } else {
     id_of_rank(groups, rank, end - 1)
+  }
+}
+
+// A sweep leaves each live node standing for the same family.
+pub proof fn Reached.keeps_family(self, before: [Node], after: [Node], id: Int) {
+  require is_well_formed(before), @is_closed(before), @moves(before, after), @is_live(id)
+  decreases id
+  claim family(after, @new_id(id)) == family(before, id)
+
+  @moves_together(0, 1)
+  @moves_together(0, terminal_count)
+  if id >= terminal_count {
+    @keeps_family(before, after, before[id].low)
+    @keeps_family(before, after, before[id].high)
+    @keeps_order(terminal_count, id)
+    @keeps_order(before[id].low, id)
+    @keeps_order(before[id].high, id)
+    unfold family(after, @new_id(id))
+    unfold family(before, id)
+  }
+}
+
+pub proof fn Reached.keeps_form(self, before: [Node], after: [Node]) {
+  require is_well_formed(before), @is_closed(before), @moves(before, after)
+  claim is_well_formed(after) and after.size <= before.size
+  claim if are_distinct(before) { are_distinct(after) }
+
+  @moves_together(0, 1)
+  @moves_together(0, terminal_count)
+  prove @size <= before.size by { prove @old_id(@size - 1) < before.size }
+  prove every id in terminal_count..after.size { nodes.can_follow(after, id, after[id]) } by {
+    source = @old_id(id)
+    prove terminal_count <= source < before.size
+    prove @renumbers(before[source], after[id])
+    @keeps_order(before[source].low, source)
+    @keeps_order(before[source].high, source)
+    @keeps_order(1, before[source].high)
+  }
+
+  prove every b in terminal_count..after.size {
+    every a in terminal_count..b {
+      if are_distinct(before) { after[a] != after[b] }
+    }
+  } by {
+    prove terminal_count <= @old_id(a) < @old_id(b) < before.size
+    prove before[@old_id(a)] != before[@old_id(b)] by { unfold are_distinct(before) }
+    prove @renumbers(before[@old_id(a)], after[a]) and @renumbers(before[@old_id(b)], after[b])
+  }
+}
+
+pub proof fn Reached.has_lanes(self, group: Int) {
+  require 0 <= group < @groups.size
+  claim every id in group * group_size..(group + 1) * group_size {
+    @is_live(id) == has_bit(@groups[group], id - group * group_size)
   }
 }

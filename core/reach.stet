@@ -2,6 +2,7 @@
 // down the list, and no stack.
 
 import masks
+import ./families { are_distinct, family }
 import ./nodes {
   Node, NodeId, NodeList, each_lane, group_size, is_well_formed, take_lane, terminal_count,
 }
@@ -89,6 +90,26 @@ pub spec fn Reached.is_closed(self, list: [Node]) -> Bool {
       id < list.size and @is_live(list[id].low) and @is_live(list[id].high)
     }
   }
+}
+
+// `after` has just the live nodes of `before`, at their new ids, and with their children's.
+pub spec fn Reached.moves(self, before: [Node], after: [Node]) -> Bool {
+  after.size == @size and @has_moved(before, after, before.size)
+}
+
+// Says the same of the ids before `end`.
+pub spec fn Reached.has_moved(self, before: [Node], after: [Node], end: Int) -> Bool {
+  every id in 0..min(end, before.size) {
+    if @is_live(id) {
+      @new_id(id) < after.size and @renumbers(before[id], after[@new_id(id)])
+    }
+  }
+}
+
+pub spec fn Reached.renumbers(self, before: Node, after: Node) -> Bool {
+  after.item == before.item
+    and after.low == @new_id(before.low)
+    and after.high == @new_id(before.high)
 }
 
 // Some groups at the start of the list that have outlasted a sweep, and will probably outlast more.
@@ -524,11 +545,14 @@ pub fn Reached.size_before(self, id: Size) -> Size {
 }
 
 pub inline fn Reached.renumbered(self, node: Node) -> Node {
+  claim @renumbers(node, result)
+
   Node { item: node.item, low: @rank(node.low), high: @rank(node.high) }
 }
 
 // Returns the first id that wasn't reached. A sweep leaves the nodes before it where they are.
 pub fn Reached.first_gap(self) -> Size {
+  claim result <= @groups.size * group_size
   claim not @is_live(result) and every id in 0..result { @is_live(id) }
 
   group = @groups.find_where(bits => bits != u64.max_value()) else return @groups.size * group_size
@@ -537,12 +561,21 @@ pub fn Reached.first_gap(self) -> Size {
 
 // Visits the reached ids from `start` on, in order.
 pub inline fn Reached.each_from(self, start: Size, visit: fn(NodeId)) {
-  for group in start / group_size..@groups.size { @each_in(group, start, visit) }
+  for group in start / group_size..@groups.size {
+    each_lane(group, @lanes_from(group, start), visit)
+  }
 }
 
-// Does the same for one group.
-pub inline fn Reached.each_in(self, group: Size, start: Size, visit: fn(NodeId)) {
+// Returns the group's lanes that were reached, from the id `start` on. That can't be in a later
+// group.
+pub inline fn Reached.lanes_from(self, group: Size, start: Size) -> u64 {
+  claim every id in group * group_size..(group + 1) * group_size {
+    if start / group_size <= group {
+      has_bit(result, id - group * group_size) == (id >= start and @is_live(id))
+    }
+  }
+
   var bits = @groups[group]
   if group == start / group_size { bits &= u64.max_value() <<% (start % group_size) }
-  each_lane(group, bits, visit)
+  bits
 }

@@ -342,29 +342,164 @@ pub fn NodeTable.add_free_chain(edit self, count: Size) -> NodeId {
 }
 
 // Drops every node but those in `live`, and closes the gaps. The nodes keep their order.
-pub simd fn NodeTable.sweep(edit self, live: Reached) {
+pub fn NodeTable.sweep(edit self, live: Reached) {
+  spec before = old @nodes.all()
+  spec is_ready = (old self).is_sound() and live.is_closed(before)
+  claim @nodes.end() <= old @nodes.end()
+  claim if is_ready { @is_sound() and live.moves(before, @nodes.all()) }
+
+  proof if is_ready {
+    @can_grow(before)
+    @backlog.ignores_later_nodes(before.size, 1 << 32)
+  }
+
+  close_gaps(edit @nodes, live)
+  proof if is_ready {
+    live.keeps_form(before, @nodes.all())
+    live.moves_together(0, terminal_count)
+  }
+
+  proof if is_ready and live.is_live(@batch.1) {
+    stays_whole(live, before, @nodes.all(), @batch.0, @batch.1)
+  }
+
+  @backlog.renumber(live)
+  @batch = if live.has(@batch.1) { (live.rank(@batch.0), live.rank(@batch.1)) } else { (0, 0) }
+  @index.reset(@nodes, renumbered(@index.ids, live))
+
+  // A node that was just after a child still is, since no gap lay between them.
+  prove every id in terminal_count..@nodes.end() {
+    if is_ready { @can_find(id) }
+  } by {
+    source = live.old_id(id)
+    prove terminal_count <= source < before.size and (old self).can_find(source)
+    prove live.renumbers(before[source], @nodes.all()[id])
+    if before[source].earliest_id() == source { live.moves_together(source - 1, source) }
+  }
+}
+
+// Returns the new ids of those that are live.
+inline fn renumbered(ids: [NodeId], live: Reached) -> List<NodeId> {
+  claim every id in ids {
+    if live.is_live(id) {
+      any kept in result { kept == live.new_id(id) }
+    }
+  }
+
+  claim every kept in result {
+    any id in ids { kept == live.new_id(id) }
+  }
+
+  ids.filter_map(id => if live.has(id) { live.rank(id) } else { none })
+}
+
+simd fn close_gaps(edit list: NodeList, live: Reached) {
+  spec before = old list.all()
+  spec is_ready = is_well_formed(before) and live.is_closed(before)
+  claim list.end() <= before.size
+  claim if is_ready { live.moves(before, list.all()) }
+
   first_gap = live.first_gap()
+  prove every id in 0..first_gap + 1 { live.new_id(id) == id } by { live.moves_together(0, id) }
+  proof nodes.narrow_nodes_are_small(list)
 
   // The nodes from `solid_from` on all move by the same distance, as there's no gap among them.
   var end = first_gap, solid_from = first_gap
   for group in first_gap / group_size..live.groups.size {
+    spec done = max(group * group_size, first_gap)
+
+    invariant list.end() == before.size and list.is_narrow() == (old list).is_narrow()
+    invariant end == live.new_id(done) and every id in solid_from..done { live.is_live(id) }
+    invariant if is_ready { is_moving(live, before, list.all(), done) }
+
     first = group * group_size
     is_solid = live.groups[group] == u64.max_value()
-    if is_solid and @nodes.has_children_from(group, solid_from) {
-      @nodes.set_block(end, @nodes.shifted(group, end - first))
+    proof live.has_lanes(group)
+    if is_solid and list.has_children_from(group, solid_from) {
+      prove first_gap <= first
+      prove every id in min(solid_from, first)..first + group_size + 1 {
+        live.new_id(id) == id + end - first
+      } by {
+        live.moves_together(min(id, first), max(id, first))
+      }
+
+      block = list.shifted(group, end - first)
+      prove every id in first..first + group_size {
+        if is_ready { live.renumbers(before[id], block.node(id - first)) }
+      } by {
+        prove list.all()[id] == before[id] and nodes.is_small(before[id])
+        prove nodes.can_shift(before[id], end - first)
+      }
+
+      list.set_block(end, block)
       end += group_size
       continue
     }
 
     if not is_solid { solid_from = first + group_size }
-    live.each_in(group, first_gap, id => {
-      @nodes.set(end, live.renumbered(@nodes.at(id)))
+    var lanes = live.lanes_from(group, first_gap)
+    spec var next = max(first, first_gap)
+    while lanes != 0 {
+      invariant list.end() == before.size and list.is_narrow() == (old list).is_narrow()
+      invariant first <= next <= first + group_size and end == live.new_id(next)
+      invariant every id in first..first + group_size {
+        has_bit(lanes, id - first) == (id >= next and live.is_live(id))
+      }
+
+      invariant if is_ready { is_moving(live, before, list.all(), next) }
+
+      id = take_lane(group, edit lanes)
+      proof live.skips_gaps(next, id)
+      proof live.moves_together(id, id + 1)
+      list.set(end, live.renumbered(list.at(id)))
       end += 1
-    })
+      spec next = id + 1
+    }
+
+    proof live.skips_gaps(next, first + group_size)
   }
 
-  @nodes.truncate(end)
-  @backlog.renumber(live)
-  @batch = if live.has(@batch.1) { (live.rank(@batch.0), live.rank(@batch.1)) } else { (0, 0) }
-  @index.reset(@nodes, @index.ids.filter_map(id => if live.has(id) { live.rank(id) } else { none }))
+  proof live.fits(live.groups.size * group_size)
+  prove if is_ready { live.size <= before.size } by {
+    prove live.old_id(live.size - 1) < before.size
+  }
+
+  list.truncate(end)
+}
+
+// The live nodes before `done` have been moved, and none from there on has been written over.
+spec fn is_moving(live: Reached, before: [Node], list: [Node], done: Size) -> Bool {
+  list.size == before.size
+    and live.has_moved(before, list, done)
+    and every id in done..list.size { list[id] == before[id] }
+}
+
+pub proof fn whole_is_live(live: Reached, list: [Node], first: Int, last: Int, id: Int) {
+  require live.is_closed(list), is_whole(list, first, last), live.is_live(last), first <= id <= last
+  decreases last - id
+  claim live.is_live(id)
+
+  prove every parent in id + 1..last + 1 { live.is_live(parent) } by {
+    whole_is_live(live, list, first, last, parent)
+  }
+}
+
+proof fn stays_whole(live: Reached, before: [Node], after: [Node], first: Int, last: Int) {
+  require live.is_closed(before),
+    live.moves(before, after),
+    is_whole(before, first, last),
+    live.is_live(last)
+  claim is_whole(after, live.new_id(first), live.new_id(last))
+
+  live.moves_together(0, terminal_count)
+  prove every id in first..last + 1 { live.is_live(id) } by {
+    whole_is_live(live, before, first, last, id)
+  }
+
+  prove every id in live.new_id(first)..live.new_id(last) {
+    has_parent_before(after, id, live.new_id(last) + 1)
+  } by {
+    source = live.old_id(id)
+    prove first <= source < last and has_parent_before(before, source, last + 1)
+  }
 }
