@@ -2,8 +2,9 @@
 // newer one may take its slot.
 
 import bitset { BitSet }
+import ./families { combined, extends, family }
 import ./hashing { mix }
-import ./nodes { NodeId }
+import ./nodes { Node, NodeId, is_well_formed }
 import ./reach { Reached }
 
 pub type Operation = union | intersection
@@ -22,6 +23,8 @@ pub fn Question.new(operation: Operation, a: NodeId, b: NodeId) -> Question {
 
 // A sweep keeps the nodes in order, so the operation stays the same.
 pub inline fn Question.renumbered(self, live: Reached) -> Question {
+  claim result.first == live.new_id(@first) and result.second == live.new_id(@second)
+
   Question { first: live.rank(@first), second: live.rank(@second) }
 }
 
@@ -34,6 +37,47 @@ pub proof fn questions_differ(one: Operation, other: Operation, ids: [NodeId; 4]
 }
 
 pub data Entry { question: Question, answer: NodeId }
+
+// Its three nodes are stored, and the answer's family is the union or intersection of the others.
+pub spec fn Entry.is_right(self, list: [Node]) -> Bool {
+  opaque
+
+  claim if result {
+    max(max(@question.first, @question.second), @answer) < list.size
+  }
+
+  Question { first, second } = @question
+  max(max(first, second), @answer) < list.size
+    and family(list, @answer) == combined(first < second, family(list, first), family(list, second))
+}
+
+// Says if `after` is this result, with the ids that its nodes have after a sweep.
+pub spec fn Entry.becomes(self, live: Reached, after: Entry) -> Bool {
+  after.question.first == live.new_id(@question.first)
+    and after.question.second == live.new_id(@question.second)
+    and after.answer == live.new_id(@answer)
+}
+
+pub proof fn Entry.ignores_later_nodes(self, after: [Node], before: [Node]) {
+  require @is_right(before), extends(after, before)
+  claim @is_right(after)
+}
+
+// A result that outlasts a sweep is still right, so none of its ids stands for a recycled node.
+pub proof fn Entry.stays_right(self, live: Reached, before: [Node], after: [Node], moved: Entry) {
+  require is_well_formed(before), live.is_closed(before), live.moves(before, after)
+  require @is_right(before), names_only(self, live), @becomes(live, moved)
+  claim moved.is_right(after)
+
+  live.keeps_family(before, after, @question.first)
+  live.keeps_family(before, after, @question.second)
+  live.keeps_family(before, after, @answer)
+}
+
+pub proof fn unused_is_right(list: [Node]) {
+  require list.size > 0
+  claim unused.is_right(list)
+}
 
 // No question has equal operands, so this matches none.
 pub const unused = Entry {
@@ -64,10 +108,14 @@ pub type Memo {
 }
 
 pub fn Memo.new(max_size: Size) -> Memo {
+  claim every entry in result.entries { entry == unused }
+
   Memo { entries: List.filled(min_size, unused), max_size }
 }
 
 pub inline fn Memo.recall(self, question: Question) -> NodeId? {
+  claim if result is some(answer) { @entries.has(Entry { question, answer }) }
+
   var at = @slot_of(question)
   if max(question.first, question.second) > @newest_operand {
     // Its answer will be stored there.
@@ -85,6 +133,10 @@ pub inline fn Memo.recall(self, question: Question) -> NodeId? {
 }
 
 pub inline fn Memo.remember(edit self, question: Question, answer: NodeId) {
+  claim every entry in @entries {
+    entry == Entry { question, answer } or (old @entries).has(entry)
+  }
+
   @entries[@slot_of(question)] = Entry { question, answer }
   @arrivals += 1
   @newest_operand = max(@newest_operand, max(question.first, question.second))
@@ -106,14 +158,30 @@ pub fn Memo.purge(edit self, live: Reached) {
   }
 }
 
-spec fn names_only(entry: Entry, live: Reached) -> Bool {
-  every id in [entry.question.first, entry.question.second, entry.answer] { live.has(id) }
+pub spec fn names_only(entry: Entry, live: Reached) -> Bool {
+  live.is_live(entry.question.first)
+    and live.is_live(entry.question.second)
+    and live.is_live(entry.answer)
 }
 
 // Follows the nodes to where a sweep has moved them. It has to come after `purge`.
 pub simd fn Memo.renumber(edit self, live: Reached) {
+  claim every entry in @entries {
+    entry == unused
+      or any source in old @entries { source != unused and source.becomes(live, entry) }
+  }
+
   var moving = List<Entry>()
-  for edit entry in @entries {
+  for at, edit entry in @entries {
+    invariant @entries.size == old @entries.size
+    invariant every slot in 0..@entries.size {
+      @entries[slot] == if slot < at { unused } else { (old @entries)[slot] }
+    }
+
+    invariant every moved in moving {
+      any source in old @entries { source != unused and source.becomes(live, moved) }
+    }
+
     if entry == unused { continue }
 
     question = entry.question.renumbered(live)
@@ -128,6 +196,8 @@ pub simd fn Memo.renumber(edit self, live: Reached) {
 
 // Grows a step if it's too small for this many results, and has room to. That loses none.
 pub inline fn Memo.expect_results(edit self, count: Int) {
+  claim has_nothing_new(@entries, old @entries)
+
   size = @entries.size
   if count > size and size * 2 <= @max_size { @resize(size * 2) }
 }
@@ -135,19 +205,31 @@ pub inline fn Memo.expect_results(edit self, count: Int) {
 // Shrinks a step if it's far too large for this many results, which may lose some. Otherwise one
 // hard operation would slow every later purge.
 pub fn Memo.shrink_toward(edit self, count: Int) {
+  claim has_nothing_new(@entries, old @entries)
+
   size = @entries.size
   if size > max(4 * count, min_size) { @resize(size / 2) }
 }
 
 fn Memo.resize(edit self, size: Size) {
+  claim has_nothing_new(@entries, old @entries)
+
   before = replace(edit @entries, List.filled(size, unused))
   @settle(before)
 }
 
+pub spec fn has_nothing_new(after: [Entry], before: [Entry]) -> Bool {
+  every entry in after { entry == unused or before.has(entry) }
+}
+
 // Puts results into a table that's empty.
 fn Memo.settle(edit self, moving: [Entry]) {
+  claim every entry in @entries { moving.has(entry) or (old @entries).has(entry) }
+
   @passed.clear()
   for entry in moving {
+    invariant every placed in @entries { moving.has(placed) or (old @entries).has(placed) }
+
     if entry == unused { continue }
 
     var at = @slot_of(entry.question)
