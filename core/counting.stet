@@ -1,18 +1,25 @@
 // Counts the sets in a family exactly.
 
 import big
-import ./nodes { NodeId, NodeList, terminal_count }
+import ./families { family, node_is_split }
+import ./nodes { Node, NodeId, NodeList, group_size, is_well_formed, take_lane, terminal_count }
 import ./reach { Marks, Reached, Settled }
 
 // A pass down the list covers about this many ids in the time that a search takes for one node.
 const ids_per_searched_node = 1024
 
 pub fn count(list: NodeList, root: NodeId) -> big.Nat {
+  claim if is_well_formed(list.all()) and root < list.end() {
+    result.value() == count_at(list.all(), root)
+  }
+
   if root < terminal_count { return big.Nat.from_u64(u64(root == nodes.unit)) }
 
   var tally = search(list, root, root / ids_per_searched_node) else scan(list, root)
   tally.finish()
 }
+
+pub spec fn count_at(list: [Node], id: Int) -> Int { family(list, id).count() }
 
 // A count is the sum of the counts at these two earlier positions.
 data Sum { low: u32, high: u32 }
@@ -28,8 +35,84 @@ type Tally {
   sums: List<Sum> = [],
   carries: List<Bool> = [],
 }
+  claim @carries.size == @sums.size and @sums.size < @digits.size
+  claim every at, sum in @sums { sum.low <= at and sum.high <= at }
+
+// The count at this position.
+spec fn Tally.value(self, at: Int) -> Int {
+  opaque
+  (@digits.get(at) else 0) + (1 << 64) * rest(@sums, @carries, at - (@digits.size - @sums.size - 1))
+}
+
+// What's above the last digit that's been worked out, for a position among the sums.
+spec fn rest(sums: [Sum], carries: [Bool], at: Int) -> Int {
+  opaque
+
+  decreases at
+
+  if at <= 0 or at > min(sums.size, carries.size) { return 0 }
+
+  sum = sums[at - 1]
+  rest(sums, carries, min(sum.low, at - 1))
+    + rest(sums, carries, min(sum.high, at - 1))
+    + Int(carries[at - 1])
+}
+
+proof fn rest_ignores_later(
+  sums: [Sum],
+  carries: [Bool],
+  other_sums: [Sum],
+  other_carries: [Bool],
+  at: Int,
+) {
+  require at <= min(min(sums.size, carries.size), min(other_sums.size, other_carries.size))
+  require every i in 0..at { sums[i] == other_sums[i] and carries[i] == other_carries[i] }
+  decreases at
+  claim rest(sums, carries, at) == rest(other_sums, other_carries, at)
+
+  if at > 0 {
+    rest_ignores_later(sums, carries, other_sums, other_carries, min(sums[at - 1].low, at - 1))
+    rest_ignores_later(sums, carries, other_sums, other_carries, min(sums[at - 1].high, at - 1))
+  }
+}
+
+proof fn no_rest_before_a_carry(sums: [Sum], carries: [Bool], at: Int) {
+  require at <= carries.size, every i in 0..at { not carries[i] }
+  decreases at
+  claim rest(sums, carries, at) == 0
+
+  if 0 < at <= sums.size {
+    no_rest_before_a_carry(sums, carries, min(sums[at - 1].low, at - 1))
+    no_rest_before_a_carry(sums, carries, min(sums[at - 1].high, at - 1))
+  }
+}
+
+// The number that has these digits, the lowest first, and `top` above them.
+spec fn number(limbs: [u64], top: Int) -> Int {
+  if limbs.size == 0 { top } else { limbs[0] + (1 << 64) * number(limbs[1..], top) }
+}
+
+proof fn one_more_digit(limbs: [u64], digit: u64, top: Int) {
+  claim number(limbs + [digit], top) == number(limbs, digit + (1 << 64) * top)
+  claim number(limbs, 0) == big.limbs_value(limbs)
+
+  if limbs.size > 0 {
+    one_more_digit(limbs[1..], digit, top)
+    prove (limbs + [digit])[1..] == limbs[1..] + [digit]
+  }
+}
+
+fn Tally.new() -> Tally {
+  claim result.digits.size == terminal_count and result.value(0) == 0 and result.value(1) == 1
+
+  Tally {}
+}
 
 inline fn Tally.add(edit self, low: u32, high: u32) {
+  claim @digits.size == old @digits.size + 1
+  claim @value(old @digits.size) == (old self).value(low) + (old self).value(high)
+  claim every at in 0..old @digits.size { @value(at) == (old self).value(at) }
+
   (digit, carry) = add_digits(@digits[low], @digits[high], false)
   if carry or not @sums.is_empty() {
     last_short = u32(@digits.size - @sums.size - 1)
@@ -38,24 +121,62 @@ inline fn Tally.add(edit self, low: u32, high: u32) {
   }
 
   @digits.push(digit)
+  prove every at in -old @digits.size..old @sums.size + 1 {
+    rest(@sums, @carries, at) == rest(old @sums, old @carries, at)
+  } by {
+    rest_ignores_later(@sums, @carries, old @sums, old @carries, at)
+  }
+
+  proof unfold rest(@sums, @carries, @sums.size)
 }
 
 // Returns the last count.
 fn Tally.finish(edit self) -> big.Nat {
+  spec whole = (old self).value(old @digits.size - 1)
+  claim result.value() == whole
+
   var limbs: List<u64> = [@digits[@digits.size - 1]]
 
   // The counts before the first carry have no more digits.
   while @carries.find(true) is some(start) {
+    invariant @carries.size == @sums.size and @digits.size == old @digits.size
+    invariant whole == number(limbs, rest(@sums, @carries, @sums.size))
+
+    spec before = @carries
+    prove every at in 0..start + 1 { rest(@sums, before, at) == 0 } by {
+      no_rest_before_a_carry(@sums, before, at)
+    }
+
     @digits[..start + 1].fill(0)
     for at in start..@sums.size {
+      invariant @carries.size == @sums.size and @digits.size == old @digits.size
+      invariant every later in at..@sums.size { @carries[later] == before[later] }
+      invariant every done in 0..at + 1 {
+        rest(@sums, before, done) == @digits[done] + (1 << 64) * rest(@sums, @carries, done)
+      }
+
+      spec so_far = @carries
       (digit, carry) = add_digits(@digits[@sums[at].low], @digits[@sums[at].high], @carries[at])
       @digits[at + 1] = digit
       @carries[at] = carry
+      prove every done in 0..at + 1 {
+        rest(@sums, @carries, done) == rest(@sums, so_far, done)
+      } by {
+        rest_ignores_later(@sums, @carries, @sums, so_far, done)
+      }
+
+      proof {
+        unfold rest(@sums, before, at + 1)
+        unfold rest(@sums, @carries, at + 1)
+      }
     }
 
+    proof one_more_digit(limbs, @digits[@sums.size], rest(@sums, @carries, @sums.size))
     limbs.push(@digits[@sums.size])
   }
 
+  proof no_rest_before_a_carry(@sums, @carries, @sums.size)
+  proof one_more_digit(limbs, 0, 0)
   big.Nat.from_limbs(limbs)
 }
 
@@ -70,29 +191,130 @@ fn add_digits(a: u64, b: u64, carry: Bool) -> (u64, Bool) {
 // Adds the nodes under `root` in the order of their ids. One that only adds an item to the sets of
 // the node before it has the same count, so it shares that one's position.
 simd fn scan(list: NodeList, root: NodeId) -> Tally {
-  var marks: Marks = []
-  reached = Reached(list, [root], Settled.new(), edit marks)
-  marks = []
-  counted = reached.without(group => list.lanes_that_only_add(group))
+  spec all = list.all()
+  spec is_ready = is_well_formed(all) and terminal_count <= root < all.size
+  claim if is_ready { result.value(result.digits.size - 1) == count_at(all, root) }
 
-  var tally = Tally {}
+  var marks: Marks = []
+  under = Reached(list, [root], Settled.new(), edit marks)
+  marks = []
+  spec reached = under
+  counted = under.without(group => list.lanes_that_only_add(group))
+
+  prove if is_ready { shares_counts(all, reached, counted) }
+
+  var tally = Tally.new()
   tally.digits.reserve(counted.size)
-  counted.each_from(terminal_count, id => {
-    node = list.at(id)
-    tally.add(counted.rank(node.low + 1) - 1, counted.rank(node.high + 1) - 1)
-  })
+  proof if is_ready {
+    counted.moves_together(0, 1)
+    counted.moves_together(0, terminal_count)
+  }
+
+  for group in 0..counted.groups.size {
+    invariant if is_ready {
+      tally.has_counted(all, counted, max(group * group_size, terminal_count))
+    }
+
+    spec var next = max(group * group_size, terminal_count)
+    var lanes = counted.lanes_from(group, terminal_count)
+    while lanes != 0 {
+      invariant max(group * group_size, terminal_count) <= next <= (group + 1) * group_size
+      invariant every id in group * group_size..(group + 1) * group_size {
+        has_bit(lanes, id - group * group_size) == (id >= next and counted.is_live(id))
+      }
+
+      invariant if is_ready { tally.has_counted(all, counted, next) }
+
+      id = take_lane(group, edit lanes)
+      node = list.at(id)
+      proof if is_ready {
+        counted.skips_gaps(next, id)
+        counted.moves_together(id, id + 1)
+        node_is_split(all, id)
+        position_has_count(all, reached, counted, node.low)
+        position_has_count(all, reached, counted, node.high)
+      }
+
+      tally.add(counted.rank(node.low + 1) - 1, counted.rank(node.high + 1) - 1)
+      spec next = id + 1
+    }
+
+    proof counted.skips_gaps(next, (group + 1) * group_size)
+  }
+
+  proof if is_ready {
+    prove every id in root + 1..counted.groups.size * group_size { not counted.is_live(id) } by {
+      reach.none_is_above(all, [root], root, id)
+    }
+
+    counted.skips_gaps(root + 1, counted.groups.size * group_size)
+    position_has_count(all, reached, counted, root)
+  }
 
   tally
 }
 
+// The tally has the count of each counted node before `end`, in order.
+spec fn Tally.has_counted(self, list: [Node], counted: Reached, end: Int) -> Bool {
+  @digits.size == counted.new_id(end)
+    and every at in 0..@digits.size { @value(at) == count_at(list, counted.old_id(at)) }
+}
+
+// Each reached node is counted, unless it only adds an item to the sets of the node before it.
+spec fn shares_counts(list: [Node], reached: Reached, counted: Reached) -> Bool {
+  is_well_formed(list) and reached.is_closed(list) and every id in 0..list.size {
+    if reached.is_live(id) and not counted.is_live(id) {
+      id >= terminal_count and list[id].low == nodes.empty and list[id].high == id - 1
+    }
+  }
+}
+
+proof fn position_has_count(list: [Node], reached: Reached, counted: Reached, id: Int) {
+  require shares_counts(list, reached, counted), reached.is_live(id)
+  decreases id
+  claim counted.new_id(id + 1) > 0
+  claim count_at(list, counted.old_id(counted.new_id(id + 1) - 1)) == count_at(list, id)
+
+  if counted.is_live(id) {
+    counted.moves_together(id, id + 1)
+    prove counted.old_id(counted.new_id(id)) == id
+  } else {
+    counted.skips_gaps(id, id + 1)
+    node_is_split(list, id)
+    position_has_count(list, reached, counted, id - 1)
+  }
+}
+
 // Adds the nodes under `root`, each after its children, or gives up if there are too many.
 fn search(list: NodeList, root: NodeId, max_nodes: Int) -> Tally? {
+  spec all = list.all()
+  spec is_ready = is_well_formed(all) and terminal_count <= root < all.size
+  claim if is_ready and result is some(tally) {
+    tally.value(tally.digits.size - 1) == count_at(all, root)
+  }
+
   if max_nodes == 0 { return none }
 
-  var tally = Tally {}
+  var tally = Tally.new()
   var positions = Map<NodeId, u32>.of_pairs([(nodes.empty, nodes.empty), (nodes.unit, nodes.unit)])
   var path: List<NodeId> = [root]
   while path.last() is some(id) {
+    invariant path.size == 0 or path[0] == root
+    invariant positions.has(nodes.empty) and positions.has(nodes.unit)
+    invariant if is_ready {
+      every waiting in path { waiting >= terminal_count }
+    }
+
+    invariant if is_ready {
+      every known, at in positions {
+        at < tally.digits.size and tally.value(at) == count_at(all, known)
+      }
+    }
+
+    invariant if is_ready and path.size == 0 {
+      tally.value(tally.digits.size - 1) == count_at(all, root)
+    }
+
     if positions.size + path.size > max_nodes { return none }
 
     node = list.at(id)
@@ -106,6 +328,7 @@ fn search(list: NodeList, root: NodeId, max_nodes: Int) -> Tally? {
       continue
     }
 
+    proof if is_ready { node_is_split(all, id) }
     positions[id] = u32(tally.digits.size)
     tally.add(low, high)
     _ = path.pop()

@@ -3,9 +3,7 @@
 
 import masks
 import ./families { are_distinct, family }
-import ./nodes {
-  Node, NodeId, NodeList, each_lane, group_size, is_well_formed, take_lane, terminal_count,
-}
+import ./nodes { Node, NodeId, NodeList, group_size, is_well_formed, take_lane, terminal_count }
 
 part ranks
 
@@ -34,6 +32,17 @@ pub spec fn is_under(list: [Node], roots: [NodeId], id: Int) -> Bool {
       or any parent in id + 1..list.size {
         has_child(list[parent], id) and is_under(list, roots, parent)
       })
+}
+
+pub proof fn none_is_above(list: [Node], roots: [NodeId], highest: Int, id: Int) {
+  require highest >= 1, id > highest, every root in roots { root <= highest }
+  decreases list.size - id
+  claim not is_under(list, roots, id)
+
+  unfold is_under(list, roots, id)
+  prove every parent in id + 1..list.size { not is_under(list, roots, parent) } by {
+    none_is_above(list, roots, highest, parent)
+  }
 }
 
 proof fn children_are_under(list: [Node], roots: [NodeId], id: Int) {
@@ -489,6 +498,11 @@ proof fn closed_sets_have_all_under(live: Reached, list: [Node], roots: [NodeId]
 
 // Leaves out the lanes that `dropped` gives for each group.
 pub inline fn Reached.without(take self, dropped: fn(Size) -> u64) -> Reached {
+  claim result.groups.size == @groups.size
+  claim every id in 0..@groups.size * group_size {
+    result.is_live(id) == (@is_live(id) and not has_bit(dropped(id / group_size), id % group_size))
+  }
+
   var groups = take @groups
   for group, edit lanes in groups {
     if lanes != 0 { lanes &= ~dropped(group) }
@@ -557,13 +571,6 @@ pub fn Reached.first_gap(self) -> Size {
 
   group = @groups.find_where(bits => bits != u64.max_value()) else return @groups.size * group_size
   group * group_size + masks.first_set_bit(~@groups[group])
-}
-
-// Visits the reached ids from `start` on, in order.
-pub inline fn Reached.each_from(self, start: Size, visit: fn(NodeId)) {
-  for group in start / group_size..@groups.size {
-    each_lane(group, @lanes_from(group, start), visit)
-  }
 }
 
 // Returns the group's lanes that were reached, from the id `start` on. That can't be in a later

@@ -26,7 +26,10 @@ test "it reaches what a search from the roots does" (distances: List<(u8, u8)>, 
   in_order = found.keys().sorted()
   for rank, id in in_order { expect reached.rank(id) == rank }
   expect reached.first_gap() == in_order.count(id => reached.rank(id) == id)
-  reached.each_from(reached.first_gap(), id => visited.push(id))
+  for group in reached.first_gap() / group_size..reached.groups.size {
+    nodes.each_lane(group, reached.lanes_from(group, reached.first_gap()), id => visited.push(id))
+  }
+
   expect visited == in_order[reached.first_gap()..]
 }
 
