@@ -39,6 +39,33 @@ pub inline fn take_lane(group: Size, edit lanes: u64) -> NodeId {
   NodeId(group * group_size) + u32(lane)
 }
 
+pub inline fn highest_lane(lanes: u64) -> Int {
+  claim lanes == 0 or has_bit(lanes, result)
+  claim every lane in 0..group_size { lane <= result or not has_bit(lanes, lane) }
+
+  lanes.bit_width() - 1
+}
+
+// Returns the lanes that are above all of the others. Those can't include the top one.
+pub inline fn lanes_above(lanes: u64, others: u64) -> u64 {
+  claim every lane in 0..group_size {
+    if not has_bit(others, 63) {
+      has_bit(result, lane) == (has_bit(lanes, lane) and lane > highest_lane(others))
+    }
+  }
+
+  lanes & (u64.max_value() <<% others.bit_width())
+}
+
+// Returns the lanes that are below all of the others.
+pub inline fn lanes_below(lanes: u64, others: u64) -> u64 {
+  claim every lane in 0..group_size {
+    has_bit(result, lane) == (has_bit(lanes, lane) and lane < masks.first_set_bit(others))
+  }
+
+  lanes & (others -% 1) & ~others
+}
+
 // The processor doesn't foresee a pass that takes the groups downward, but their lanes upward.
 pub inline fn NodeList.prefetch_group(self, group: Int) {
   for line in 0..group_size / 8 { @lower.prefetch(group * group_size + line * 8) }
@@ -51,6 +78,12 @@ pub inline fn NodeList.is_plain(self, group: Size) -> Bool {
 
 // Returns the low and the high children in a plain group.
 pub inline fn NodeList.children_in(self, group: Size) -> (Row, Row) {
+  claim (group + 1) * group_size <= @end()
+  claim every lane in 0..group_size {
+    node = @all()[group * group_size + lane]
+    if @is_narrow() { result.0[lane] == node.low and result.1[lane] == node.high }
+  }
+
   words = @lower.chunk(group, group_size)
   var lows: Row = [0; group_size], highs: Row = [0; group_size]
   for lane in 0..group_size { lows[lane] = unpacked(words[lane], 0).low }
@@ -60,6 +93,13 @@ pub inline fn NodeList.children_in(self, group: Size) -> (Row, Row) {
 
 // Returns the lanes of a plain group whose nodes have this item.
 pub inline fn NodeList.lanes_with_item(self, group: Size, item: u32) -> u64 {
+  claim (group + 1) * group_size <= @end()
+  claim every lane in 0..group_size {
+    if @is_narrow() and item != no_item {
+      has_bit(result, lane) == (@all()[group * group_size + lane].item == item)
+    }
+  }
+
   words = @lower.chunk(group, group_size)
   masks.bitmask_x64(lane => (words[lane] >> (2 * id_bits)) == u64(item) + 1)
 }
@@ -201,6 +241,11 @@ pub inline fn NodeList.set_block(edit self, start: Size, block: Block) {
 
 // Says if a node from `start` until `end` has both its children below `floor`. It has to be narrow.
 pub inline fn NodeList.has_node_below(self, start: Size, end: Size, floor: Size) -> Bool {
+  claim end <= @end()
+  claim every id in start..end {
+    if @is_narrow() and not result { @all()[id].earliest_id() > floor }
+  }
+
   var lowest = u32.max_value()
   for lower in @lower[start..end] {
     node = unpacked(lower, 0)
@@ -212,8 +257,14 @@ pub inline fn NodeList.has_node_below(self, start: Size, end: Size, floor: Size)
 
 // Returns the first id from `start` on, from which all nodes until `end` have an earlier item.
 pub simd fn NodeList.start_of_items_before(self, item: u32, start: Size, end: Size) -> Size {
+  claim min(start, end) <= result <= end
+  claim every id in result..min(end, @end()) { @all()[id].item < item }
+
   var at = end
   while at > start {
+    invariant min(start, end) <= at <= end
+    invariant every id in at..min(end, @end()) { @all()[id].item < item }
+
     if at % group_size == 0 and at - group_size >= start and @is_narrow() {
       var latest: u32 = 0
       for lower in @lower[at - group_size..at] { latest = max(latest, unpacked(lower, 0).item) }

@@ -1,7 +1,14 @@
 // The first pass of narrowing, which finds the states that each node of a family is wanted in.
 
-import ./nodes { Node, NodeId, NodeList, each_lane, group_size, min_vector_lanes }
-import ./reach { Marks, cover_ids, marked_in }
+import ./families { Family, family, node_is_split }
+import ./nodes {
+  Node, NodeId, NodeList, group_size, highest_lane, is_well_formed, lanes_above, min_vector_lanes,
+  no_item, take_lane, terminal_count,
+}
+import ./reach { Marks, are_clear, cover_ids, marked_in }
+import ./table { is_whole }
+
+part goals
 
 // These are the bits of a node's mark. They say how many choices the rest of a set has to have.
 pub const wants_one: u8 = 1
@@ -13,17 +20,38 @@ const free_groups = 1024
 const groups_per_node = 8
 
 // The choices of a constraint, which has at least one.
-pub type Choices { pub readonly first: u32, pub readonly last: u32, flags: List<Bool> }
+pub type Choices {
+  pub readonly first: u32,
+  pub readonly last: u32,
+  flags: List<Bool>,
+  pub readonly items: ProofOnly<List<u32>>,
+}
+  claim @first <= @last and every item in @items { @first <= item <= @last }
+  claim @flags.size == @last + 1 - @first
+    and every at, flag in @flags { flag == @items.has(u32(@first + at)) }
 
 // The items have to be in order.
 pub fn Choices.new(items: [u32]) -> Choices {
+  claim result.items == items and result.last == items[items.size - 1]
+
   last = items[items.size - 1]
   var flags = List.filled(last + 1 - items[0], false)
-  for item in items { flags[item - items[0]] = true }
-  Choices { first: items[0], last, flags }
+  for done, item in items {
+    invariant flags.size == last + 1 - items[0]
+    invariant every earlier in items[..done] { items[0] <= earlier <= last }
+    invariant every at, flag in flags { flag == items[..done].has(u32(items[0] + at)) }
+
+    flags[item - items[0]] = true
+  }
+
+  Choices { first: items[0], last, flags, items: proof_only(items) }
 }
 
-pub inline fn Choices.has(self, item: u32) -> Bool { item >= @first and @flags[item - @first] }
+pub inline fn Choices.has(self, item: u32) -> Bool {
+  claim result == @items.has(item)
+
+  item >= @first and @flags[item - @first]
+}
 
 // The nodes that were marked, which are those under the root that aren't below the last choice.
 pub data Wanted {
@@ -37,6 +65,24 @@ pub data Wanted {
   early_from: Size = 0,
 }
 
+pub spec fn Wanted.describes(self, goal: Goal) -> Bool {
+  (every at, group in @groups {
+    every earlier in 0..at { @groups[earlier] > group }
+  })
+    and (if goal.states(goal.root) == 0 {
+      @groups.size == 0
+    } else {
+      @groups.first() == goal.root / group_size
+    })
+    and every id in 0..goal.list.size {
+      if goal.states(id) != 0 {
+        @groups.has(id / group_size)
+          and (id < @early_from or goal.states(id) == wants_one)
+          and (id < @early_from or @early_from == goal.root or not goal.is_choice(id))
+      }
+    }
+}
+
 // Marks the nodes under `root`, or gives up and leaves no marks. The nodes from `whole_from` up to
 // the root have to be all under it.
 pub simd fn mark(
@@ -46,17 +92,67 @@ pub simd fn mark(
   choices: Choices,
   edit marks: Marks,
 ) -> Wanted? {
+  spec goal = Goal { list: list.all(), root, choices }
+  spec is_ready = goal.is_valid() and are_clear(old marks) and is_whole(goal.list, whole_from, root)
+  claim if is_ready and result is none { are_clear(marks) }
+  claim if is_ready and result is some(found) {
+    found.describes(goal) and every id, mark in marks { mark == goal.states(id) }
+  }
+
   var wanted = Wanted {}
-  if list.at(root).item > choices.last { return wanted }
+  if list.at(root).item > choices.last {
+    prove every id in 0..max(marks.size, list.end()) {
+      if is_ready { goal.states(id) == 0 }
+    } by {
+      goal.starts_at_root(id)
+    }
+
+    return wanted
+  }
 
   // Before the first choice there's only one state, so those nodes needn't be followed.
   cover_ids(edit marks, root + 1)
   early_from = min(list.start_of_items_before(choices.first, whole_from, root + 1), root)
   wanted.early_from = early_from
   marks[early_from..root + 1].fill(wants_one)
+  prove every id in early_from..root + 1 {
+    if is_ready { goal.states(id) == wants_one }
+  } by {
+    goal.wants_one_early(whole_from, early_from, id)
+  }
 
   var lowest = u32(early_from), group = Int(root / group_size)
   while group >= lowest / group_size {
+    invariant marks.size > root
+      and wanted.early_from == early_from
+      and -1 <= group <= root / group_size
+      and lowest <= early_from
+    invariant if is_ready {
+      goal.allows(marks) and every id in 0..min(lowest, marks.size) { marks[id] == 0 }
+    }
+
+    invariant if is_ready {
+      every id in early_from..root + 1 { marks[id] == wants_one }
+    }
+
+    invariant every id in (group + 1) * group_size..marks.size {
+      if is_ready and marks[id] != 0 {
+        goal.has_passed(marks, id) and wanted.groups.has(id / group_size)
+      }
+    }
+
+    invariant every at, listed in wanted.groups {
+      listed > group and every earlier in 0..at { wanted.groups[earlier] > listed }
+    }
+
+    invariant if is_ready {
+      if group == root / group_size {
+        wanted.groups.size == 0
+      } else {
+        wanted.groups.first() == root / group_size
+      }
+    }
+
     if marked_in(marks, group) != 0 {
       list.prefetch_group(group - 4)
       first = group * group_size
@@ -64,7 +160,7 @@ pub simd fn mark(
         and first + group_size <= root
         and list.has_children_from(group, early_from)
       if not is_done {
-        lowest = min(lowest, mark_children(list, group, choices, edit marks))
+        lowest = min(lowest, mark_children(list, group, choices, edit marks, proof_only(goal)))
       }
 
       wanted.groups.push(group)
@@ -77,38 +173,119 @@ pub simd fn mark(
     group -= 1
   }
 
+  prove every id in 0..marks.size {
+    if is_ready { marks[id] == goal.states(id) }
+  } by {
+    goal.needs_all_marks(marks, id)
+  }
+
   wanted
 }
 
 // Passes a group's marks on to their children, and returns the lowest id that it marked. While it
 // can, it takes all the nodes with one item together, since those can't be each other's children.
-inline fn mark_children(list: NodeList, group: Size, choices: Choices, edit marks: [u8]) -> NodeId {
+inline fn mark_children(
+  list: NodeList,
+  group: Size,
+  choices: Choices,
+  edit marks: [u8],
+  goal: ProofOnly<Goal>,
+) -> NodeId {
+  spec first = group * group_size
+  spec is_ready = goal.is_for(list.all(), choices) and goal.allows(old marks)
+  claim first + group_size <= marks.size
+  claim if is_ready {
+    goal.allows(marks) and only_grow(marks, old marks, result, first + group_size)
+  }
+
+  claim if is_ready {
+    every id in first..first + group_size { goal.has_passed(marks, id) }
+  }
+
   var lowest = u32.max_value(), done: u64 = 0
   loop {
+    invariant if is_ready {
+      goal.allows(marks) and only_grow(marks, old marks, lowest, first + group_size)
+    }
+
+    // A node that's still waiting can't be the parent of one that's done, since its item is no
+    // earlier.
+    invariant every id in first..min(first + group_size, marks.size) {
+      if is_ready and has_bit(done, id - first) {
+        marks[id] != 0
+          and goal.has_passed(marks, id)
+          and every later in id + 1..min(first + group_size, marks.size) {
+            if marks[later] != 0 and not has_bit(done, later - first) {
+              goal.item(later) >= goal.item(id)
+            }
+          }
+      }
+    }
+
     waiting = marked_in(marks, group) & ~done
     if waiting == 0 { return lowest }
 
-    last = group * group_size + waiting.bit_width() - 1
+    last = group * group_size + highest_lane(waiting)
     item = list.at(last).item
     var lanes: u64 = 0
     if list.is_plain(group) {
       others = waiting & ~list.lanes_with_item(group, item)
-      lanes = waiting & (u64.max_value() <<% others.bit_width())
+      lanes = lanes_above(waiting, others)
     }
 
     if lanes.count_ones() < min_vector_lanes {
-      return min(lowest, mark_singly(list, group * group_size, last, choices, edit marks))
+      return min(lowest, mark_singly(list, group * group_size, last, choices, edit marks, goal))
+    }
+
+    prove every id in first..first + group_size {
+      has_bit(waiting, id - first) == (marks[id] != 0 and not has_bit(done, id - first))
+    }
+
+    prove list.is_narrow() and (not is_ready or item != no_item)
+    prove every id in first..first + group_size {
+      if is_ready and has_bit(lanes, id - first) {
+        has_bit(waiting, id - first)
+          and goal.item(id) == item
+          and every later in id..first + group_size {
+            has_bit(lanes, later - first) == has_bit(waiting, later - first)
+          }
+      }
     }
 
     is_choice = choices.has(item)
-    lowest = min(lowest, mark_lanes(list, group, lanes, is_choice, choices.last, edit marks))
+    lowest = min(lowest, mark_lanes(list, group, lanes, is_choice, choices.last, edit marks, goal))
+    prove every id in first..first + group_size {
+      has_bit(done | lanes, id - first) == (has_bit(done, id - first) or has_bit(lanes, id - first))
+    }
+
     done |= lanes
   }
 }
 
 // A set that takes a choice has had its one.
 inline fn high_states(states: u8, is_choice: Bool) -> u8 {
+  claim if states <= 3 {
+    result
+      == if not is_choice { states } else if includes(states, wants_one) { wants_none } else { 0 }
+  }
+
   if is_choice { (states & wants_one) * wants_none } else { states }
+}
+
+inline fn add_states(edit marks: [u8], id: NodeId, states: u8) {
+  claim id < marks.size and every other, mark in marks { other == id or mark == (old marks)[other] }
+  claim if max((old marks)[id], states) <= 3 {
+    marks[id]
+      == if includes((old marks)[id], states) {
+        (old marks)[id]
+      } else if (old marks)[id] == 0 {
+        states
+      } else {
+        3
+      }
+  }
+
+  marks[id] |= states
 }
 
 inline fn mark_singly(
@@ -117,20 +294,39 @@ inline fn mark_singly(
   last: Int,
   choices: Choices,
   edit marks: [u8],
+  goal: ProofOnly<Goal>,
 ) -> NodeId {
+  spec is_ready = goal.is_for(list.all(), choices) and goal.allows(old marks)
+  claim if is_ready {
+    goal.allows(marks) and only_grow(marks, old marks, result, last)
+  }
+
+  claim if is_ready {
+    every id in first..last + 1 { goal.has_passed(marks, id) }
+  }
+
   var lowest = u32.max_value()
-  for id in reverse first..=last {
+  for id in reverse first..last + 1 {
+    invariant if is_ready {
+      goal.allows(marks) and only_grow(marks, old marks, lowest, last)
+    }
+
+    invariant if is_ready {
+      every done in id..last + 1 { goal.has_passed(marks, done) }
+    }
+
     states = marks[id]
     if states == 0 { continue }
 
+    proof if is_ready { goal.passes_states(id, states) }
     Node { item, low, high } = list.at(id)
     if list.at(low).item <= choices.last {
-      marks[low] |= states
+      add_states(edit marks, low, states)
       lowest = min(lowest, low)
     }
 
     if list.at(high).item <= choices.last {
-      marks[high] |= high_states(states, choices.has(item))
+      add_states(edit marks, high, high_states(states, choices.has(item)))
       lowest = min(lowest, high)
     }
   }
@@ -145,21 +341,66 @@ inline fn mark_lanes(
   is_choice: Bool,
   last_choice: u32,
   edit marks: [u8],
+  goal: ProofOnly<Goal>,
 ) -> NodeId {
-  var lowest = u32.max_value()
-  each_lane(group, lanes, id => {
+  spec first = group * group_size
+  spec is_ready = goal.is_for(list.all(), goal.choices)
+    and goal.allows(old marks)
+    and list.is_narrow()
+    and last_choice == goal.choices.last
+    and every id in first..first + group_size {
+      if has_bit(lanes, id - first) {
+        id < marks.size
+          and (old marks)[id] != 0
+          and goal.is_choice(id) == is_choice
+          and goal.item(id) == goal.item(first + highest_lane(lanes))
+      }
+    }
+
+  claim if is_ready {
+    goal.allows(marks) and only_grow(marks, old marks, result, first + group_size)
+  }
+
+  claim every id in 0..marks.size {
+    if is_ready and marks[id] != (old marks)[id] { goal.is_child_of_lane(first, lanes, id) }
+  }
+
+  claim every id in first..first + group_size {
+    if is_ready and has_bit(lanes, id - first) { goal.has_passed(marks, id) }
+  }
+
+  var lowest = u32.max_value(), rest = lanes
+  while rest != 0 {
+    invariant if is_ready {
+      goal.allows(marks) and only_grow(marks, old marks, lowest, first + group_size)
+    }
+
+    invariant every id in 0..marks.size {
+      if is_ready and marks[id] != (old marks)[id] { goal.is_child_of_lane(first, lanes, id) }
+    }
+
+    invariant every id in first..first + group_size {
+      if has_bit(rest, id - first) {
+        has_bit(lanes, id - first)
+      } else if is_ready and has_bit(lanes, id - first) {
+        goal.has_passed(marks, id)
+      }
+    }
+
+    id = take_lane(group, edit rest)
     node = list.narrow_at(id)
     states = marks[id]
+    proof if is_ready { goal.passes_states(id, states) }
 
     // A child that needs no mark is replaced by the node itself, which saves a branch. So the
     // node's own mark is put back afterward.
     low = if list.narrow_at(node.low).item <= last_choice { node.low } else { id }
     high = if list.narrow_at(node.high).item <= last_choice { node.high } else { id }
-    marks[low] |= states
-    marks[high] |= high_states(states, is_choice)
+    add_states(edit marks, low, states)
+    add_states(edit marks, high, high_states(states, is_choice))
     marks[id] = states
     lowest = min(lowest, min(low, high))
-  })
+  }
 
   lowest
 }

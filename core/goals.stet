@@ -1,0 +1,173 @@
+// Says which states each node is wanted in, whatever order they're found in. It's all for proofs.
+
+part of wanted
+
+// To narrow the family under `root` by these choices.
+pub spec data Goal { list: [Node], root: Int, choices: Choices }
+
+pub spec fn Goal.is_valid(self) -> Bool {
+  is_well_formed(@list) and 0 <= @root < @list.size and @choices.last < no_item
+}
+
+spec fn Goal.is_for(self, list: [Node], choices: Choices) -> Bool {
+  @is_valid()
+    and @list == list
+    and @choices.items == choices.items
+    and @choices.last == choices.last
+}
+
+pub spec fn Goal.item(self, id: Int) -> u32 { @list.get(id)?.item else no_item }
+
+pub spec fn Goal.is_choice(self, id: Int) -> Bool { @choices.items.has(@item(id)) }
+
+// The state that's wanted of a node's high child, or 0 if none is.
+pub spec fn Goal.high_state(self, id: Int, state: u8) -> u8 {
+  if not @is_choice(id) { state } else if state == wants_one { wants_none } else { 0 }
+}
+
+pub spec fn Goal.wants(self, id: Int, state: u8) -> Bool {
+  opaque
+
+  decreases @root - id
+  claim if result {
+    terminal_count <= id <= @root < @list.size and @item(id) <= @choices.last
+  }
+
+  claim if result { state == wants_one or state == wants_none }
+
+  terminal_count <= id <= @root < @list.size
+    and @item(id) <= @choices.last
+    and (state == wants_one or state == wants_none)
+    and ((id == @root and state == wants_one) or any parent in id + 1..@root + 1 {
+      (@wants(parent, wants_one) and @leads(parent, wants_one, id, state))
+        or (@wants(parent, wants_none) and @leads(parent, wants_none, id, state))
+    })
+}
+
+// Says if a node's answer in one state is made from this child's answer in the other.
+pub spec fn Goal.leads(self, id: Int, state: u8, child: Int, child_state: u8) -> Bool {
+  @list.get(id) is some(node)
+    and ((node.low == child and child_state == state)
+      or (node.high == child and child_state == @high_state(id, state)))
+}
+
+// The mark that a node should get.
+pub spec fn Goal.states(self, id: Int) -> u8 {
+  if @wants(id, wants_one) {
+    if @wants(id, wants_none) { wants_one + wants_none } else { wants_one }
+  } else {
+    if @wants(id, wants_none) { wants_none } else { 0 }
+  }
+}
+
+spec fn includes(states: u8, others: u8) -> Bool {
+  others == 0 or others == states or (states == 3 and others < 3)
+}
+
+// No node has a mark that it shouldn't.
+spec fn Goal.allows(self, marks: [u8]) -> Bool {
+  every id, mark in marks { includes(@states(id), mark) }
+}
+
+// The node's children have the marks that its own calls for.
+spec fn Goal.has_passed(self, marks: [u8], id: Int) -> Bool {
+  mark = marks.get(id) else 0
+  node = @list.get(id) else return mark == 0
+  @is_marked(marks, node.low, mark)
+    and @is_marked(marks, node.high, high_states(mark, @is_choice(id)))
+}
+
+spec fn Goal.is_marked(self, marks: [u8], id: Int, states: u8) -> Bool {
+  @item(id) > @choices.last or includes(marks.get(id) else 0, states)
+}
+
+spec fn Goal.is_child_of_lane(self, first: Int, lanes: u64, id: Int) -> Bool {
+  any parent in first..first + group_size {
+    has_bit(lanes, parent - first) and id < parent and @item(id) > @item(parent)
+  }
+}
+
+// The marks from `start` until `end` may have gained states, and the others are as they were.
+spec fn only_grow(marks: [u8], before: [u8], start: Int, end: Int) -> Bool {
+  marks.size == before.size and every id, mark in marks {
+    if start <= id < end { includes(mark, before[id]) } else { mark == before[id] }
+  }
+}
+
+pub proof fn Goal.wants_children(self, id: Int, state: u8) {
+  require @is_valid(), @wants(id, state)
+  claim @item(@list[id].low) > @choices.last or @wants(@list[id].low, state)
+  claim @item(@list[id].high) > @choices.last
+    or @high_state(id, state) == 0
+    or @wants(@list[id].high, @high_state(id, state))
+
+  unfold @wants(@list[id].low, state)
+  unfold @wants(@list[id].high, @high_state(id, state))
+}
+
+proof fn Goal.passes_states(self, id: Int, mark: u8) {
+  require @is_valid(), mark != 0, includes(@states(id), mark)
+  claim terminal_count <= id < @list.size
+  claim @item(@list[id].low) > @choices.last or includes(@states(@list[id].low), mark)
+  claim @item(@list[id].high) > @choices.last
+    or includes(@states(@list[id].high), high_states(mark, @is_choice(id)))
+
+  if @wants(id, wants_one) { @wants_children(id, wants_one) }
+  if @wants(id, wants_none) { @wants_children(id, wants_none) }
+}
+
+// Each wanted node is a part of the root's family.
+pub proof fn Goal.starts_at_root(self, id: Int) {
+  require @is_valid()
+  decreases @root - id
+  claim if @states(id) != 0 {
+    @wants(@root, wants_one) and family(@list, @root).has_part(family(@list, id))
+  }
+
+  unfold @wants(id, wants_one)
+  unfold @wants(id, wants_none)
+  prove every parent in id + 1..@root + 1 {
+    if @states(parent) != 0 and (@list[parent].low == id or @list[parent].high == id) {
+      @wants(@root, wants_one) and family(@list, @root).has_part(family(@list, id))
+    }
+  } by {
+    @starts_at_root(parent)
+    node_is_split(@list, parent)
+    family(@list, @root).has_parts_of(family(@list, parent), family(@list, id))
+  }
+}
+
+proof fn Goal.wants_one_early(self, whole_from: Int, early_from: Int, id: Int) {
+  require @is_valid(), is_whole(@list, whole_from, @root), whole_from <= early_from <= id <= @root
+  require @item(@root) <= @choices.last
+  require early_from == @root
+    or every early in early_from..@root + 1 { @item(early) < @choices.first }
+  decreases @root - id
+  claim @states(id) == wants_one
+
+  prove every parent in id + 1..@root + 1 { @states(parent) == wants_one } by {
+    @wants_one_early(whole_from, early_from, parent)
+  }
+
+  unfold @wants(id, wants_one)
+  unfold @wants(id, wants_none)
+}
+
+// Once every mark has been passed on, no wanted state is missing.
+proof fn Goal.needs_all_marks(self, marks: [u8], id: Int) {
+  require @is_valid(),
+    @allows(marks),
+    @root < marks.size,
+    marks[@root] == wants_one,
+    0 <= id < marks.size
+  require every marked, mark in marks { mark == 0 or @has_passed(marks, marked) }
+  decreases marks.size - id
+  claim marks[id] == @states(id)
+
+  prove every parent in id + 1..@root + 1 { marks[parent] == @states(parent) } by {
+    @needs_all_marks(marks, parent)
+  }
+
+  unfold @wants(id, wants_one)
+  unfold @wants(id, wants_none)
+}
