@@ -181,15 +181,17 @@ pub spec fn Block.node(self, lane: Int) -> Node {
 }
 
 spec fn shifted_word(word: u64, shift: Int) -> u64 {
-  require -id_mask <= shift <= 0
+  require -id_mask <= shift <= id_mask
 
   for_high = u64.wrap(shift) <<% id_bits
   word +% if (word & id_mask) == 0 { for_high } else { for_high +% u64.wrap(shift) }
 }
 
-// Says if moving the node's children down by this much leaves them in the list.
+// Says if the node's children are still narrow ids once they've moved this far.
 pub spec fn can_shift(node: Node, shift: Int) -> Bool {
-  -id_mask <= shift <= 0 and node.high + shift >= 0 and (node.low == empty or node.low + shift >= 0)
+  -id_mask <= shift <= id_mask
+    and 0 <= node.high + shift <= id_mask
+    and (node.low == empty or 0 <= node.low + shift <= id_mask)
 }
 
 pub spec fn is_shifted(before: Node, shift: Int, after: Node) -> Bool {

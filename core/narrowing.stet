@@ -5,13 +5,17 @@
 // wanted in, and a pass back up works out its answers. Below the last choice they're obvious.
 
 import masks
-import ./answers { Answers }
+import ./answers { Answers, beyond_ids, blank }
+import ./families { Family, are_distinct, extends, family, node_is_split }
 import ./nodes {
-  Node, NodeId, NodeList, Row, each_lane, group_size, min_vector_lanes, terminal_count,
+  Node, NodeId, NodeList, Row, can_follow, group_size, highest_lane, is_well_formed, lanes_below,
+  min_vector_lanes, take_lane, terminal_count,
 }
-import ./reach { Marks, Reached, marked_in }
-import ./table { NodeTable }
-import ./wanted { Choices, Wanted, wants_none, wants_one }
+import ./reach { Marks, Reached, are_clear, has_parent_before, marked_in }
+import ./table { NodeTable, is_whole }
+import ./wanted { Choices, Goal, Wanted, wants_none, wants_one }
+
+part drafting, drafts
 
 // The nodes of a result, which aren't stored yet, and might turn out to be duplicates.
 pub type Draft {
@@ -36,9 +40,16 @@ pub type Draft {
   end: Size = terminal_count,
 
   answers: Answers = Answers.new(),
+
+  // The family that it was narrowed from, which has to stay live while the draft is in use.
+  pub readonly source: ProofOnly<Family> = proof_only(:empty),
 }
 
-pub fn Draft.new() -> Draft { Draft {} }
+pub fn Draft.new() -> Draft {
+  claim result.is_empty() and result.first_id == terminal_count
+
+  Draft {}
+}
 
 pub inline fn Draft.size(self) -> Int { @nodes.end() - terminal_count }
 
@@ -51,22 +62,33 @@ pub fn Draft.narrow(
   choices: Choices,
   edit marks: Marks,
 ) -> Bool {
+  spec all = stored.nodes.all()
+  spec goal = Goal { list: all, root, choices }
+  spec is_ready =
+    stored.is_sound() and goal.is_valid() and are_clear(old marks) and (old self).is_empty()
+  claim if is_ready { are_clear(marks) }
+  claim if not result { identical(self, old self) }
+  claim if is_ready and result { @is_result(stored, goal) and @has_clear_answers() }
+
   list = stored.nodes
   found = wanted.mark(list, root, stored.whole_from(root), choices, edit marks) else return false
-  max_size = 2 * found.node_count
-  if list.end() + max_size >= u32.max_value() {
+  if list.end() + 2 * found.node_count >= u32.max_value() {
     marks.fill(0)
     return false
   }
 
   @first_id = list.end()
   @result_count = 0
-  lowest_group = found.groups.last() else return true
+  @source = proof_only(family(all, root))
+  lowest_group = found.groups.last() else {
+    proof if is_ready { @needs_no_nodes(stored, goal) }
+    return true
+  }
 
   @end = terminal_count
-  if not list.is_narrow() or list.end() + max_size > nodes.max_narrow_id { @nodes.widen() }
   @answers.cover(lowest_group, root / group_size)
-  @answer_groups(stored, found, choices, edit marks)
+  proof @answers.blank_is_clear()
+  @answer_groups(stored, found, choices, edit marks, proof_only(goal))
   true
 }
 
@@ -76,44 +98,177 @@ simd fn Draft.answer_groups(
   found: Wanted,
   choices: Choices,
   edit marks: [u8],
+  goal: ProofOnly<Goal>,
 ) {
+  spec is_ready = (old self).has_answered(stored, Progress.at(goal, 0))
+    and found.describes(goal)
+    and found.groups.size > 0
+    and choices.items == goal.choices.items
+    and old @source == family(goal.list, goal.root)
+    and (every group in found.groups { (old @answers).has_place(group * group_size) })
+    and every id, mark in old marks { mark == goal.states(id) }
+  claim if is_ready {
+    @is_result(stored, goal) and @answers.is_clear() and are_clear(marks)
+  }
+
   // Each node from `copied_from` until `copied_end` has had one answer, which was a new node. So
   // those answers are all the same distance from their nodes.
   var root: NodeId = 0, copied_from = 0, copied_end = 0
-  for group in reverse found.groups {
+  spec var next = 0
+  for left, group in reverse found.groups {
+    invariant next
+      == if left == found.groups.size { 0 } else { (found.groups[left] + 1) * group_size }
+    invariant if is_ready { @has_answered(stored, Progress.at(goal, next)) }
+    invariant if is_ready {
+      every id, mark in marks {
+        mark == if id < next { 0 } else { goal.states(id) }
+      }
+    }
+
+    invariant if is_ready {
+      copied_end <= next and (copied_end < next or @has_copied(copied_from, next))
+    }
+
+    invariant if is_ready and left == 0 { root == goal.root }
+
     first = group * group_size
-    root = NodeId(first + marked_in(marks, group).bit_width() - 1)
+    root = NodeId(first + highest_lane(marked_in(marks, group)))
+    spec before = self
     if @nodes.end() <= @end + 2 * group_size { @nodes.grow_by(3 * group_size) }
     if first != copied_end { copied_from = first }
+    proof if is_ready {
+      prove next <= first and every id in next..first { goal.states(id) == 0 }
+      @skips(before, stored, goal, next, first)
+    }
 
     // Before the first choice, the nodes above those that were copied are simply copied too.
     is_early = first >= found.early_from and marked_in(marks, group) == u64.max_value()
-    end_before = @end
-    if is_early and @nodes.is_narrow() and stored.nodes.has_children_from(group, copied_from) {
-      @copy_group(stored.nodes, group)
+    first_answer = NodeId(@next_id())
+    prove if is_ready { @has_copied(copied_from, first) }
+    if is_early and @has_narrow_room() and stored.nodes.has_children_from(group, copied_from) {
+      @copy_group(stored, group, proof_only(goal), proof_only(copied_from))
+      copied_end = first + group_size
     } else {
-      @answer_group(stored, group, choices, marks)
+      @answer_group(stored, group, choices, marks, proof_only(goal))
+      if is_early
+          and @next_id() == first_answer + group_size
+          and @answers.are_consecutive(group, first_answer) {
+        copied_end = first + group_size
+      }
     }
 
-    if is_early and @end == end_before + group_size { copied_end = first + group_size }
     marks.chunk(group, group_size).fill(0)
+    spec next = first + group_size
   }
 
+  spec answered = self
   @nodes.truncate(@end)
   @root = @answers.get(wants_one, root)
-  for group in found.groups {
+  proof if is_ready {
+    @skips(answered, stored, goal, next, next)
+    @is_finished(stored, Progress.at(goal, next))
+  }
+
+  spec finished = self
+  @clear_answers(found, proof_only(goal))
+  proof if is_ready { @ignores_answers(finished, stored, goal) }
+}
+
+inline fn Draft.clear_answers(edit self, found: Wanted, goal: ProofOnly<Goal>) {
+  spec is_ready = found.describes(goal)
+    and are_only_wanted(old @answers, goal)
+    and every group in found.groups { (old @answers).has_place(group * group_size) }
+  claim if is_ready { @answers.is_clear() }
+
+  for done, group in found.groups {
+    invariant @answers.base == old @answers.base
+    invariant if is_ready { are_only_wanted(@answers, goal) }
+    invariant every id in 0..beyond_ids {
+      if is_ready and found.groups[..done].has(id / group_size) {
+        @answers.answer(wants_one, id) == 0 and @answers.answer(wants_none, id) == id
+      }
+    }
+
     @answers.clear(wants_one, group)
     if group * group_size < found.early_from { @answers.clear(wants_none, group) }
   }
+
+  proof @answers.blank_is_clear()
 }
 
-inline fn Draft.copy_group(edit self, list: NodeList, group: Size) {
+// The id of the next node to be drafted.
+inline fn Draft.next_id(self) -> Int { @first_id + @end - terminal_count }
+
+// Says if a whole group of nodes could be drafted with no upper bits.
+inline fn Draft.has_narrow_room(self) -> Bool {
+  @nodes.is_narrow() and @next_id() + group_size <= nodes.max_narrow_id
+}
+
+inline fn Draft.copy_group(
+  edit self,
+  stored: NodeTable,
+  group: Size,
+  goal: ProofOnly<Goal>,
+  copied_from: ProofOnly<Int>,
+) {
+  spec start = group * group_size
+  spec is_ready = (old self).has_answered(stored, Progress.at(goal, start))
+    and (old self).has_copied(copied_from, start)
+    and (old self).has_narrow_room()
+    and stored.nodes.is_plain(group)
+    and every id in start..start + group_size {
+      node = stored.nodes.all()[id]
+      goal.states(id) == wants_one
+        and not goal.is_choice(id)
+        and (node.low == nodes.empty or node.low >= copied_from)
+        and node.high >= copied_from
+    }
+
+  claim if is_ready {
+    @has_answered(stored, Progress.at(goal, start + group_size))
+      and @has_copied(copied_from, start + group_size)
+  }
+
   first = group * group_size
-  first_answer = u32(@first_id + @end - terminal_count)
-  @nodes.set_block(@end, list.shifted(group, Int(first_answer) - first))
+  first_answer = u32(@next_id())
+  proof if is_ready {
+    @has_basics(stored, Progress.at(goal, start))
+    nodes.narrow_nodes_are_small(stored.nodes)
+  }
+
+  block = stored.nodes.shifted(group, Int(first_answer) - first)
+  prove every id in start..start + group_size {
+    if is_ready {
+      nodes.is_shifted(goal.list[id], first_answer - first, block.node(id - start))
+    }
+  } by {
+    prove nodes.can_shift(goal.list[id], first_answer - first)
+  }
+
+  @nodes.set_block(@end, block)
   @answers.set_consecutive(group, first_answer)
   @end += group_size
   @result_count += group_size
+  proof if is_ready {
+    end = start + group_size
+    prove @has_copied(copied_from, end)
+    prove every id in start..end { @is_answered(goal, id, wants_one, @end) } by {
+      prove @nodes.all()[old @end + id - start] == block.node(id - start)
+    }
+
+    prove every at in old @end..@end {
+      @is_made(goal, at, wants_one, end) and @is_listed(stored, at) and @is_after_children(at)
+    } by {
+      id = start + at - old @end
+      prove @nodes.all()[at] == block.node(id - start)
+      prove goal.wants(id, wants_one)
+        and @answers.answer(wants_one, id) == @id_at(at)
+        and high_answer(@answers, goal, id, wants_one) != 0
+    }
+
+    (old self).advances(old self, stored, Progress.at(goal, start), wants_none, end)
+    @advances(old self, stored, Progress.at(goal, start).to(wants_none, end), wants_one, end)
+  }
 }
 
 // While it can, it takes all the nodes with one item together, since those can't be each other's
@@ -124,56 +279,218 @@ inline fn Draft.answer_group(
   group: Size,
   choices: Choices,
   marks: [u8],
+  goal: ProofOnly<Goal>,
 ) {
+  spec first = group * group_size
+  spec is_ready = (old self).has_answered(stored, Progress.at(goal, first))
+    and choices.items == goal.choices.items
+    and every id in first..min(first + group_size, marks.size) { marks[id] == goal.states(id) }
+  claim if is_ready {
+    @has_answered(stored, Progress.at(goal, first + group_size))
+      and start_alike(@answers, old @answers, first)
+  }
+
   bytes = marks.chunk(group, group_size)
   with_one = masks.bitmask_x64(lane => (bytes[lane] & wants_one) != 0)
   with_none = masks.bitmask_x64(lane => (bytes[lane] & wants_none) != 0)
   @result_count += with_one.count_ones() + with_none.count_ones()
+  proof if is_ready { @skips(old self, stored, goal, first, first) }
+  prove every id in first..first + group_size {
+    if is_ready {
+      has_bit(with_one, id - first) == goal.wants(id, wants_one)
+        and has_bit(with_none, id - first) == goal.wants(id, wants_none)
+    }
+  }
 
   var waiting = with_one | with_none
+  spec var next = first
   while waiting != 0 and stored.nodes.is_plain(group) and @nodes.is_narrow() {
-    item = stored.nodes.at(group * group_size + waiting.trailing_zeros()).item
+    invariant if is_ready { are_waiting(waiting, goal, first, next) }
+    invariant if is_ready {
+      @has_answered(stored, Progress.at(goal, next)) and start_alike(@answers, old @answers, first)
+    }
+
+    item = stored.nodes.at(group * group_size + masks.first_set_bit(waiting)).item
     others = waiting & ~stored.nodes.lanes_with_item(group, item)
-    same = waiting & (others -% 1) & ~others
+    same = lanes_below(waiting, others)
     if same.count_ones() < min_vector_lanes { break }
+
+    spec end = first + masks.first_set_bit(others)
+    spec progress = Progress.at(goal, next)
+    prove if is_ready { item != nodes.no_item and next <= end }
+    prove every id in first..first + group_size {
+      if is_ready {
+        has_bit(same, id - first) == (next <= id < end and goal.states(id) != 0)
+          and (not has_bit(same, id - first) or goal.item(id) == item)
+      }
+    }
 
     waiting ^= same
     is_choice = choices.has(item)
-    @answer_lanes(stored, Lanes { group, bits: same & with_none, item, is_choice }, wants_none)
-    @answer_lanes(stored, Lanes { group, bits: same & with_one, item, is_choice }, wants_one)
+    none_lanes = Lanes { group, bits: same & with_none, item, is_choice }
+    one_lanes = Lanes { group, bits: same & with_one, item, is_choice }
+    prove if is_ready {
+      none_lanes.are_next(progress, wants_none, end)
+        and one_lanes.are_next(progress.to(wants_none, end), wants_one, end)
+    }
+
+    @answer_lanes(stored, none_lanes, wants_none, proof_only(progress), proof_only(end))
+    @answer_lanes(
+      stored,
+      one_lanes,
+      wants_one,
+      proof_only(progress.to(wants_none, end)),
+      proof_only(end),
+    )
+    spec next = end
   }
 
-  each_lane(group, waiting, id => {
+  while waiting != 0 {
+    invariant if is_ready { are_waiting(waiting, goal, first, next) }
+    invariant if is_ready {
+      @has_answered(stored, Progress.at(goal, next)) and start_alike(@answers, old @answers, first)
+    }
+
+    id = take_lane(group, edit waiting)
     is_choice = choices.has(stored.nodes.at(id).item)
-    if (marks[id] & wants_none) != 0 { @answer(stored, id, wants_none, is_choice) }
-    if (marks[id] & wants_one) != 0 { @answer(stored, id, wants_one, is_choice) }
-  })
+    spec progress = Progress.at(goal, id)
+    proof if is_ready { @skips(self, stored, goal, next, id) }
+    if (marks[id] & wants_none) != 0 {
+      @answer(stored, id, wants_none, is_choice, proof_only(progress))
+    } else {
+      proof if is_ready { @advances(self, stored, progress, wants_none, id + 1) }
+    }
+
+    if (marks[id] & wants_one) != 0 {
+      @answer(stored, id, wants_one, is_choice, proof_only(progress.to(wants_none, id + 1)))
+    } else {
+      proof if is_ready {
+        @advances(self, stored, progress.to(wants_none, id + 1), wants_one, id + 1)
+      }
+    }
+
+    spec next = id + 1
+  }
+
+  proof if is_ready { @skips(self, stored, goal, next, first + group_size) }
 }
 
 // Some nodes of a plain group, which all have this item.
 data Lanes { group: Size, bits: u64, item: u32, is_choice: Bool }
 
 // A new node is seldom stored already, so it first assumes that none is.
-inline fn Draft.answer_lanes(edit self, stored: NodeTable, lanes: Lanes, state: u8) {
-  if lanes.bits == 0 or @accept(stored, @draft_quickly(stored.nodes, lanes, state)) { return }
-  each_lane(lanes.group, lanes.bits, id => @answer(stored, id, state, lanes.is_choice))
+inline fn Draft.answer_lanes(
+  edit self,
+  stored: NodeTable,
+  lanes: Lanes,
+  state: u8,
+  progress: ProofOnly<Progress>,
+  until: ProofOnly<Int>,
+) {
+  spec first = lanes.group * group_size
+  spec is_ready = (old self).has_answered(stored, progress)
+    and lanes.are_next(progress, state, until)
+    and stored.nodes.is_narrow()
+  claim if is_ready {
+    @has_answered(stored, progress.to(state, until)) and start_alike(@answers, old @answers, first)
+  }
+
+  proof if is_ready { @has_basics(stored, progress) }
+  if lanes.bits != 0 and @has_narrow_room() {
+    end = @draft_quickly(stored, lanes, state, progress, until)
+    if @accept(stored, end) {
+      proof if is_ready { @advances(old self, stored, progress, state, until) }
+      return
+    }
+
+    proof if is_ready {
+      @advances(old self, stored, progress, state, progress.end_of(state))
+    }
+  }
+
+  var rest = lanes.bits
+  spec var next = progress.end_of(state)
+  while rest != 0 {
+    invariant if is_ready {
+      Lanes { ..lanes, bits: rest }.are_next(progress.to(state, next), state, until)
+    }
+
+    invariant if is_ready {
+      @has_answered(stored, progress.to(state, next)) and start_alike(@answers, old @answers, first)
+    }
+
+    id = take_lane(lanes.group, edit rest)
+    proof if is_ready { @advances(self, stored, progress.to(state, next), state, id) }
+    @answer(stored, id, state, lanes.is_choice, proof_only(progress.to(state, id)))
+    spec next = id + 1
+  }
+
+  proof if is_ready {
+    @advances(self, stored, progress.to(state, next), state, until)
+  }
 }
 
 // Writes nodes after `end`, and returns their end. Only the lookups and the new nodes take a step
 // for each lane, and the rest is done for the whole group with vectors.
-inline fn Draft.draft_quickly(edit self, list: NodeList, lanes: Lanes, state: u8) -> Size {
+inline fn Draft.draft_quickly(
+  edit self,
+  stored: NodeTable,
+  lanes: Lanes,
+  state: u8,
+  progress: ProofOnly<Progress>,
+  until: ProofOnly<Int>,
+) -> Size {
+  spec goal = progress.goal
+  spec start = lanes.group * group_size
+  spec is_ready = (old self).has_answered(stored, progress)
+    and lanes.are_next(progress, state, until)
+    and stored.nodes.is_narrow()
+    and (old self).has_narrow_room()
+    and lanes.bits != 0
+  claim if is_ready {
+    @nodes.is_narrow() and @end <= result <= @nodes.end() and @id_at(result) <= 1 << 32
+  }
+
+  claim if is_ready { @keeps(old self, progress, state) }
+  claim every id in progress.end_of(state)..until {
+    if is_ready and goal.wants(id, state) { @is_answered(goal, id, state, result) }
+  }
+
+  claim every at in @end..result {
+    if is_ready { @is_made(goal, at, state, until) and @is_after_children(at) }
+  }
+
   is_choice = lanes.is_choice
   first = NodeId(lanes.group * group_size)
-  (old_lows, old_highs) = list.children_in(lanes.group)
+  (old_lows, old_highs) = stored.nodes.children_in(lanes.group)
   lows = @answers.get_row(state, old_lows, lanes.bits)
   var highs: Row = [nodes.empty; group_size]
   if not is_choice or state == wants_one {
     highs = @answers.get_row(if is_choice { wants_none } else { state }, old_highs, lanes.bits)
   }
 
+  proof if is_ready {
+    @has_basics(stored, progress)
+    nodes.narrow_nodes_are_small(stored.nodes)
+  }
+
+  prove every lane in 0..group_size {
+    if is_ready and has_bit(lanes.bits, lane) {
+      id = start + lane
+      goal.wants(id, state)
+        and goal.list[id] == Node { item: lanes.item, low: old_lows[lane], high: old_highs[lane] }
+        and lows[lane] == low_answer(@answers, goal, id, state)
+        and highs[lane] == high_answer(@answers, goal, id, state)
+        and max(lows[lane], highs[lane]) < @next_id()
+        and nodes.is_small(Node { item: lanes.item, low: lows[lane], high: highs[lane] })
+    }
+  } by {
+    @knows_children(stored, progress, start + lane, state)
+  }
+
   var row: Row = [0; group_size]
   for lane in 0..group_size {
-    row[lane] = if highs[lane] == nodes.empty { lows[lane] } else { first | u32(lane) }
+    row[lane] = if highs[lane] == nodes.empty { lows[lane] } else { first + u32(lane) }
   }
 
   has_high = masks.bitmask_x64(lane => highs[lane] != nodes.empty)
@@ -181,22 +498,87 @@ inline fn Draft.draft_quickly(edit self, list: NodeList, lanes: Lanes, state: u8
     lane => ((lows[lane] ^ old_lows[lane]) | (highs[lane] ^ old_highs[lane])) != 0
   )
   id_offset = u32(@first_id - terminal_count)
-  var end = u32(@end)
-  each_lane(0, lanes.bits & has_high & differs, lane => {
+  var end = u32(@end), rest = lanes.bits & has_high & differs
+  spec new = rest
+  prove every lane in 0..group_size {
+    has_bit(new, lane)
+      == (has_bit(lanes.bits, lane)
+        and highs[lane] != nodes.empty
+        and (lows[lane] != old_lows[lane] or highs[lane] != old_highs[lane]))
+  }
+
+  spec var next = 0
+  while rest != 0 {
+    invariant @end <= end <= @end + next and 0 <= next <= group_size
+    invariant every lane in 0..group_size {
+      has_bit(rest, lane) == (has_bit(new, lane) and lane >= next)
+    }
+
+    invariant if is_ready {
+      @nodes.is_narrow()
+        and end <= @nodes.end()
+        and every at in 0..@end { @nodes.all()[at] == (old @nodes).all()[at] }
+    }
+
+    invariant every lane in 0..group_size {
+      if has_bit(new, lane) and lane < next {
+        at = row[lane] - id_offset
+        @end <= at < end
+          and (not is_ready
+            or @nodes.all()[at] == Node { item: lanes.item, low: lows[lane], high: highs[lane] })
+      } else {
+        row[lane] == if highs[lane] == nodes.empty { lows[lane] } else { start + lane }
+      }
+    }
+
+    invariant every at in @end..end {
+      any lane in 0..next { has_bit(new, lane) and row[lane] == at + id_offset }
+    }
+
+    lane = take_lane(0, edit rest)
     @nodes.narrow_set(end, Node { item: lanes.item, low: lows[lane], high: highs[lane] })
     row[lane] = end + id_offset
     end += 1
-  })
+    spec next = lane + 1
+  }
 
   @answers.set_row(state, lanes.group, lanes.bits, row)
+  proof if is_ready {
+    prove @answers.has_place(start) by {
+      prove goal.wants(start + masks.first_set_bit(lanes.bits), state)
+    }
+
+    prove @keeps(old self, progress, state)
+    prove every lane in 0..group_size {
+      if has_bit(lanes.bits, lane) {
+        @answers.answer(state, start + lane) == row[lane]
+          and lows[lane] == low_answer(@answers, goal, start + lane, state)
+          and highs[lane] == high_answer(@answers, goal, start + lane, state)
+      }
+    } by {
+      prove can_follow(goal.list, start + lane, goal.list[start + lane])
+    }
+  }
+
   end
 }
 
 // Keeps the nodes up to `end`, unless one of them is found to be stored.
 inline fn Draft.accept(edit self, stored: NodeTable, end: Size) -> Bool {
+  spec is_ready = stored.is_sound() and (old @nodes).is_narrow()
+  claim (old @doubtful).is_prefix_of(@doubtful) and @end == if result { end } else { old @end }
+  claim every at in old @end..end {
+    if is_ready and result { @is_listed(stored, at) }
+  }
+
   doubtful_before = @doubtful.size
   if @nodes.has_node_below(@end, end, @first_id) {
     for at in @end..end {
+      invariant (old @doubtful).is_prefix_of(@doubtful)
+      invariant every done in @end..at {
+        if is_ready { @is_listed(stored, done) }
+      }
+
       node = @nodes.narrow_at(at)
       if node.earliest_id() > @first_id { continue }
       if stored.find_indexed(node) is not none {
@@ -212,7 +594,29 @@ inline fn Draft.accept(edit self, stored: NodeTable, end: Size) -> Bool {
   true
 }
 
-inline fn Draft.answer(edit self, stored: NodeTable, id: NodeId, state: u8, is_choice: Bool) {
+inline fn Draft.answer(
+  edit self,
+  stored: NodeTable,
+  id: NodeId,
+  state: u8,
+  is_choice: Bool,
+  progress: ProofOnly<Progress>,
+) {
+  spec goal = progress.goal
+  spec is_ready = (old self).has_answered(stored, progress)
+    and goal.wants(id, state)
+    and is_choice == goal.is_choice(id)
+    and progress.end_of(state) == id
+    and progress.can_go_to(state, id + 1)
+  claim if is_ready {
+    @has_answered(stored, progress.to(state, id + 1)) and start_alike(@answers, old @answers, id)
+  }
+
+  proof if is_ready {
+    @has_basics(stored, progress)
+    @knows_children(stored, progress, id, state)
+  }
+
   before = stored.nodes.at(id)
   node = @answers.node_for(before, state, is_choice)
   answer = if node.high == nodes.empty {
@@ -224,9 +628,39 @@ inline fn Draft.answer(edit self, stored: NodeTable, id: NodeId, state: u8, is_c
   }
 
   @answers.set(state, id, answer)
+  proof if is_ready {
+    prove node.low == low_answer(@answers, goal, id, state)
+      and node.high == high_answer(@answers, goal, id, state)
+    prove @is_answered(goal, id, state, @end)
+    @advances(old self, stored, progress, state, id + 1)
+  }
 }
 
 fn Draft.make(edit self, stored: NodeTable, node: Node) -> NodeId {
+  spec is_ready = stored.is_sound()
+    and old @first_id == stored.nodes.end()
+    and node.high != nodes.empty
+    and terminal_count <= old @end <= (old @nodes).end()
+  claim if is_ready {
+    @end <= @nodes.end() and every at in 0..old @end { @nodes.all()[at] == (old @nodes).all()[at] }
+  }
+
+  claim (old @doubtful).is_prefix_of(@doubtful)
+  claim if is_ready {
+    result >= terminal_count and @node(stored.nodes.all(), result) == node
+  }
+
+  claim if is_ready {
+    if result < @first_id {
+      @end == old @end and @revived == old @revived + [result]
+    } else {
+      @end == old @end + 1
+        and @revived == old @revived
+        and result == @id_at(old @end)
+        and @is_listed(stored, old @end)
+    }
+  }
+
   if node.earliest_id() <= @first_id {
     if stored.find_indexed(node) is some(found) {
       @revived.push(found)
@@ -236,22 +670,44 @@ fn Draft.make(edit self, stored: NodeTable, node: Node) -> NodeId {
     @doubtful.push(u32(@end))
   }
 
-  @nodes.set(@end, node)
+  @nodes.put(@end, node)
   @end += 1
-  NodeId(@first_id + @end - 1 - terminal_count)
+  NodeId(@next_id() - 1)
 }
 
 // Follows the stored nodes to where a sweep has moved them, and closes the gap after the list.
 pub simd fn Draft.renumber(edit self, live: Reached) {
+  spec before = old @nodes.all()
+  spec is_ready = every at in terminal_count..before.size { before[at].high != nodes.empty }
+  claim @size() == (old self).size() and @first_id == min(old @first_id, live.size)
+  claim if is_ready { (old self).becomes(live, self) }
+
   shift = u32(max(@first_id - live.size, 0))
+  proof nodes.narrow_nodes_are_small(@nodes)
   for group in 0..@nodes.end().ceil_div(group_size) {
+    invariant @nodes.end() == before.size and @nodes.is_narrow() == (old @nodes).is_narrow()
+    invariant if is_ready { (old self).has_moved(live, @nodes.all(), group * group_size) }
+
     first = group * group_size
     if group > 0 and @nodes.has_children_from(group, @first_id) {
-      @nodes.set_block(first, @nodes.shifted(group, -Int(shift)))
+      block = @nodes.shifted(group, -Int(shift))
+      prove every at in first..first + group_size {
+        if is_ready {
+          (old self).moves_node(live, before[at], block.node(at - first))
+        }
+      } by {
+        prove @nodes.all()[at] == before[at] and nodes.is_small(before[at])
+        prove nodes.can_shift(before[at], -shift)
+      }
+
+      @nodes.set_block(first, block)
       continue
     }
 
     for at in max(first, terminal_count)..min(first + group_size, @nodes.end()) {
+      invariant @nodes.end() == before.size and @nodes.is_narrow() == (old @nodes).is_narrow()
+      invariant if is_ready { (old self).has_moved(live, @nodes.all(), at) }
+
       Node { item, low, high } = @nodes.at(at)
       @nodes.set(at, Node { item, low: @moved(low, live, shift), high: @moved(high, live, shift) })
     }
@@ -267,8 +723,11 @@ inline fn Draft.moved(self, id: NodeId, live: Reached, shift: u32) -> NodeId {
 }
 
 pub fn Draft.clear(edit self) {
+  claim @is_empty() == (old self).has_clear_answers()
+
   @nodes.truncate(terminal_count)
   @revived.clear()
   @doubtful.clear()
   @root = nodes.empty
+  @source = proof_only(:empty)
 }

@@ -219,11 +219,10 @@ pub inline fn NodeList.push(edit self, node: Node) {
   @lower.push(lower_bits(node))
 }
 
-// Gives the list upper bits, so that it can `set` any node.
-pub fn NodeList.widen(edit self) { @upper.grow_to(@lower.size, 0) }
-
 // Adds places for `set` to fill.
 pub fn NodeList.grow_by(edit self, count: Size) {
+  claim (old @all()).is_prefix_of(@all())
+
   if not @is_narrow() { @upper.grow_by(count, 0) }
   @lower.grow_by(count, 0)
 }
@@ -235,12 +234,29 @@ pub inline fn NodeList.set(edit self, id: Int, node: Node) {
 
   proof packing_is_exact(node)
 
-  @narrow_set(id, node)
+  @lower[id] = lower_bits(node)
   if not @is_narrow() { @upper[id] = upper_bits(node) }
 }
 
+// Replaces a node with any other.
+pub inline fn NodeList.put(edit self, id: Int, node: Node) {
+  claim 0 <= id < @end() and @all() == (old @all()).with_item_at(id, node)
+
+  proof packing_is_exact(node)
+  if upper_bits(node) != 0 { @upper.grow_to(@lower.size, 0) }
+  prove @all() == old @all()
+  @set(id, node)
+}
+
 // This saves a test in a hot loop. The list has to be narrow.
-pub inline fn NodeList.narrow_set(edit self, id: Int, node: Node) { @lower[id] = lower_bits(node) }
+pub inline fn NodeList.narrow_set(edit self, id: Int, node: Node) {
+  claim @end() == old @end() and @upper == old @upper and 0 <= id < @end()
+  claim if is_small(node) and @is_narrow() { @all() == (old @all()).with_item_at(id, node) }
+
+  proof packing_is_exact(node)
+
+  @lower[id] = lower_bits(node)
+}
 
 pub fn NodeList.truncate(edit self, end: Size) {
   require end >= terminal_count
