@@ -116,6 +116,36 @@ pub proof fn constraints_are_exact(choices: [u32], first: Int, end: Int, wanted:
   }
 }
 
+pub proof fn chain_starts(first: Int, end: Int, below: Family) {
+  require 0 <= first, end <= below.first_item(), below is not :empty
+  decreases end - first
+  claim with_any(first, end, below).first_item()
+    == if first < end { first } else { below.first_item() }
+  claim if first >= end { with_any(first, end, below) == below }
+  claim with_any(first, end, below).has_part(below)
+  claim if first < end {
+    with_any(first, end, below)
+      == :split(u32(first), with_any(first + 1, end, below), with_any(first + 1, end, below))
+  }
+
+  if first < end { chain_starts(first + 1, end, below) }
+}
+
+// The nodes after `bottom`, up to `top`, are a free chain on it.
+pub proof fn nodes_are_chain(list: [Node], bottom: Int, top: Int) {
+  require is_well_formed(list), 0 <= bottom <= top < list.size
+  require every id in bottom + 1..top + 1 { nodes.is_free_on(list[id], id - 1, list[id - 1]) }
+  decreases top
+  claim list[top].item == list[bottom].item - (top - bottom)
+  claim family(list, top) == with_any(list[top].item, list[bottom].item, family(list, bottom))
+
+  unfold with_any(list[top].item, list[bottom].item, family(list, bottom))
+  if bottom < top {
+    nodes_are_chain(list, bottom, top - 1)
+    node_is_split(list, top)
+  }
+}
+
 pub proof fn chains_join(first: Int, middle: Int, end: Int, below: Family) {
   require 0 <= first <= middle <= end
   decreases middle - first
@@ -359,6 +389,28 @@ pub proof fn cover_parts_are_apart(cover: Family, a: Family, b: Family, set: [u3
     } else {
       shares_all(cover, b, a, set, other)
     }
+  }
+}
+
+pub spec fn Family.is_in_cover(self) -> Bool {
+  opaque
+  any cover: Family {
+    cover.is_reduced() and cover.is_cover() and cover.has_part(self)
+  }
+}
+
+pub proof fn inner_parts_are_apart(inner: Family, a: Family, b: Family, set: [u32]) {
+  require inner.is_in_cover(), inner.has_part(a), inner.has_part(b)
+  require a.first_item() == b.first_item(), a.has(set), b.has(set)
+  claim a == b
+
+  unfold inner.is_in_cover()
+  prove every cover: Family {
+    if cover.is_reduced() and cover.is_cover() and cover.has_part(inner) { a == b }
+  } by {
+    cover.has_parts_of(inner, a)
+    cover.has_parts_of(inner, b)
+    cover_parts_are_apart(cover, a, b, set)
   }
 }
 

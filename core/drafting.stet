@@ -449,7 +449,7 @@ proof fn Draft.nodes_differ(self, stored: NodeTable, progress: Progress, a: Int,
   spec goal = progress.goal
   spec all = @after(goal.list)
 
-  require @is_complete(stored, progress), is_well_formed(all), @source.is_cover()
+  require @is_complete(stored, progress), is_well_formed(all), @source.is_in_cover()
   require terminal_count <= a < b < @end
 
   claim @nodes.all()[a] != @nodes.all()[b]
@@ -478,7 +478,7 @@ proof fn Draft.nodes_differ(self, stored: NodeTable, progress: Progress, a: Int,
       choice_count(b_state),
       set,
     )
-    families.cover_parts_are_apart(@source, family(goal.list, a_id), family(goal.list, b_id), set)
+    families.inner_parts_are_apart(@source, family(goal.list, a_id), family(goal.list, b_id), set)
     families.families_differ(goal.list, a_id, b_id)
   }
 }
@@ -518,7 +518,7 @@ proof fn Draft.is_finished(self, stored: NodeTable, progress: Progress) {
   prove @size() == 0 or all.size - 1 == @root
   prove every b in terminal_count..@end {
     every a in terminal_count..b {
-      if @source.is_cover() { @nodes.all()[a] != @nodes.all()[b] }
+      if @source.is_in_cover() { @nodes.all()[a] != @nodes.all()[b] }
     }
   } by {
     @nodes_differ(stored, progress, a, b)

@@ -106,7 +106,7 @@ pub spec fn Draft.is_result(self, stored: NodeTable, goal: Goal) -> Bool {
     and @is_whole(goal.list)
     and every b in terminal_count..@nodes.end() {
       @is_listed(stored, b) and every a in terminal_count..b {
-        not @source.is_cover() or @nodes.all()[a] != @nodes.all()[b]
+        not @source.is_in_cover() or @nodes.all()[a] != @nodes.all()[b]
       }
     }
 }
@@ -115,7 +115,7 @@ pub proof fn Draft.is_all_new(self, stored: NodeTable, goal: Goal) {
   require stored.is_sound(),
     goal.list == stored.nodes.all(),
     @is_result(stored, goal),
-    @source.is_cover()
+    @source.is_in_cover()
   require every at in @doubtful {
     if at < @nodes.end() and stored.only_waits(@nodes.all()[at]) { stored.lacks(@nodes.all()[at]) }
   }

@@ -108,6 +108,15 @@ pub spec fn family(list: [Node], id: Int) -> Family {
   :split(node.item, family(list, min(node.low, id - 1)), family(list, min(node.high, id - 1)))
 }
 
+pub spec fn is_stored(list: [Node], wanted: Family) -> Bool {
+  any id in 0..list.size { family(list, id) == wanted }
+}
+
+// The family that has just this set.
+pub spec fn only(set: [u32]) -> Family {
+  if set.size == 0 { :unit } else { :split(set[0], :empty, only(set[1..])) }
+}
+
 // No node is stored twice.
 pub spec fn are_distinct(list: [Node]) -> Bool {
   opaque

@@ -181,3 +181,50 @@ proof fn count_with_item(sets: [[u32]], item: u32, set: [u32]) {
 
   if sets.size > 0 { count_with_item(sets[..sets.size - 1], item, set) }
 }
+
+pub proof fn only_has_one(set: [u32], other: [u32]) {
+  claim only(set).has(other) == (other == set)
+
+  if set.size > 0 and other.size > 0 { only_has_one(set[1..], other[1..]) }
+}
+
+// A node is stored exactly when its family is.
+pub proof fn node_is_stored(list: [Node], node: Node) {
+  require is_well_formed(list), are_distinct(list), can_follow(list, list.size, node)
+  claim is_stored(list, :split(node.item, family(list, node.low), family(list, node.high)))
+    == any id in terminal_count..list.size { list[id] == node }
+
+  wanted: Family = :split(node.item, family(list, node.low), family(list, node.high))
+  prove every id in terminal_count..list.size {
+    (family(list, id) == wanted) == (list[id] == node)
+  } by {
+    node_is_split(list, id)
+    if family(list, id) == wanted {
+      families_differ(list, list[id].low, node.low)
+      families_differ(list, list[id].high, node.high)
+    }
+  }
+}
+
+// Says if the family can be put back together from its two halves on this item.
+pub spec fn Family.is_divided_by(self, item: u32) -> Bool {
+  item < @lacking(item).first_item()
+    and item < @having(item).first_item()
+    and self == joined(item, @lacking(item), @having(item))
+}
+
+// Each half of a union or an intersection is that of its operands' halves.
+pub proof fn combining_divides(is_union: Bool, a: Family, b: Family) {
+  spec item = min(a.first_item(), b.first_item())
+
+  require a.is_reduced(), b.is_reduced(), a is not :empty, b is not :empty, item < no_item
+
+  claim combined(is_union, a, b).is_divided_by(item)
+  claim combined(is_union, a, b).lacking(item)
+    == combined(is_union, a.lacking(item), b.lacking(item))
+  claim combined(is_union, a, b).having(item) == combined(is_union, a.having(item), b.having(item))
+
+  unfold combined(is_union, a, b)
+  combining_is_reduced(is_union, a.lacking(item), b.lacking(item))
+  combining_is_reduced(is_union, a.having(item), b.having(item))
+}

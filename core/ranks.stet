@@ -163,3 +163,65 @@ pub proof fn Reached.has_lanes(self, group: Int) {
     @is_live(id) == has_bit(@groups[group], id - group * group_size)
   }
 }
+
+// Says if the family is a terminal's, or a part of one of these.
+pub spec fn is_part_of_any(piece: Family, wholes: [Family]) -> Bool {
+  piece is not :split(_, _, _) or any whole in wholes { whole.has_part(piece) }
+}
+
+// Each node under a root stands for a part of that root's family.
+pub proof fn under_is_part(list: [Node], roots: [NodeId], id: Int) {
+  require is_well_formed(list), is_under(list, roots, id), id >= terminal_count
+  decreases list.size - id
+  claim any root in roots { family(list, root).has_part(family(list, id)) }
+
+  unfold is_under(list, roots, id)
+  prove every parent in id + 1..list.size {
+    if has_child(list[parent], id) and is_under(list, roots, parent) {
+      any root in roots { family(list, root).has_part(family(list, id)) }
+    }
+  } by {
+    under_is_part(list, roots, parent)
+    families.node_is_split(list, parent)
+    prove every root in roots {
+      if family(list, root).has_part(family(list, parent)) {
+        family(list, root).has_part(family(list, id))
+      }
+    } by {
+      family(list, root).has_parts_of(family(list, parent), family(list, id))
+    }
+  }
+}
+
+// And the node for each part of a live node's family is live.
+pub proof fn Reached.has_parts(self, list: [Node], root: Int, id: Int) {
+  require is_well_formed(list),
+    are_distinct(list),
+    @is_closed(list),
+    @is_live(root),
+    0 <= id < list.size
+  require family(list, root).has_part(family(list, id))
+  decreases root
+  claim @is_live(id)
+
+  families.node_is_split(list, root)
+  if family(list, root) == family(list, id) {
+    families.families_differ(list, root, id)
+  } else if family(list, list[root].low).has_part(family(list, id)) {
+    @has_parts(list, list[root].low, id)
+  } else {
+    @has_parts(list, list[root].high, id)
+  }
+}
+
+// `size` is the number of live nodes.
+pub proof fn Reached.counts_live(self, list: [Node]) {
+  require @is_closed(list)
+  claim @size == @new_id(list.size) and @size >= terminal_count
+  claim every id in 0..list.size { @is_live(id) or @size < list.size } by {
+    @skips_gaps(id, id + 1)
+  }
+
+  @moves_together(0, terminal_count)
+  @skips_gaps(list.size, max(list.size, @groups.size * group_size))
+}

@@ -2,7 +2,7 @@
 // down the list, and no stack.
 
 import masks
-import ./families { are_distinct, family }
+import ./families { Family, are_distinct, family }
 import ./nodes { Node, NodeId, NodeList, group_size, is_well_formed, take_lane, terminal_count }
 
 part ranks
@@ -392,6 +392,7 @@ pub simd fn Reached.new(
     and are_clear(old marks)
     and settled.describes(all)
     and every root in roots { root < all.size }
+  claim result.is_live(nodes.empty) and result.is_live(nodes.unit)
   claim every root in roots { result.is_live(root) }
 
   // The live nodes include every child of a live node, and are just those that are under a root.
