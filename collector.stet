@@ -8,46 +8,164 @@ part of zdd
 
 // Returns the one node for this family, and adds it if it isn't stored.
 inline fn Pool.make(edit self, item: u32, low: NodeId, high: NodeId) -> NodeId fails Full {
+  spec before = old self
+  spec is_ready = before.is_sound()
+    and max(low, high) < before.list().size
+    and item < before.family_at(low).first_item()
+    and item < before.family_at(high).first_item()
+  claim if is_ready and fails { @has_given_up(before) }
+  claim if is_ready and succeeds {
+    @keeps(before)
+      and @is_node_for(result, joined(item, before.family_at(low), before.family_at(high)))
+  }
+
   if high == nodes.empty { return low }
 
   node = Node { item, low, high }
+  proof if is_ready {
+    node_is_split(@list(), low)
+    node_is_split(@list(), high)
+  }
 
   // The newest node has no parents yet, so there's nothing to search for.
   is_simple = node.earliest_id() == @stored.nodes.end() and @stored.size() < @limit
   if not is_simple { return @find_or_add(node) }
 
   @work.nodes_made += 1
-  @stored.add_on_newest(node)
+  id = @stored.add_on_newest(node)
+  proof if is_ready {
+    @has_grown(before)
+    node_is_split(@list(), id)
+  }
+
+  id
 }
 
+spec fn Pool.is_node_for(self, id: NodeId, wanted: Family) -> Bool {
+  id < @list().size and @family_at(id) == wanted
+}
+
+spec fn Pool.meaning(self, node: Node) -> Family {
+  :split(node.item, @family_at(node.low), @family_at(node.high))
+}
+
+spec fn Pool.can_store(self, node: Node) -> Bool { nodes.can_follow(@list(), @list().size, node) }
+
 fn Pool.find_or_add(edit self, node: Node) -> NodeId fails Full {
-  if @stored.find(node) is some(id) { return id }
+  spec before = old self
+  spec is_ready = before.is_sound() and before.can_store(node)
+  claim if is_ready and fails { @has_given_up(before) }
+  claim if is_ready and succeeds {
+    @keeps(before) and @is_node_for(result, before.meaning(node))
+  }
+
+  found = @stored.find(node)
+  proof if is_ready { @has_grown(before) }
+  if found is some(id) {
+    proof if is_ready { node_is_split(@list(), id) }
+    return id
+  }
 
   added = if @stored.size() == @limit { @make_room_for(node) } else { node }
+  spec roomy = self
   @work.nodes_made += 1
-  @stored.add(added)
+  id = @stored.add(added)
+  proof if is_ready {
+    @has_grown(roomy)
+    node_is_split(@list(), id)
+  }
+
+  id
 }
 
 // Returns the node with the ids that its children have afterward.
 fn Pool.make_room_for(edit self, node: Node) -> Node fails Full {
-  @unfinished.extend([node.low, node.high])
+  spec before = old self
+  spec is_ready = before.is_sound() and before.can_store(node) and before.stored.lacks(node)
+  claim if succeeds { @stored.size() < @limit }
+  claim if is_ready and fails { @has_given_up(before) }
+  claim if is_ready and succeeds {
+    @keeps(before)
+      and @can_store(result)
+      and @stored.lacks(result)
+      and @meaning(result) == before.meaning(node)
+  }
+
+  @set_aside(node.low)
+  @set_aside(node.high)
   @make_room(1)
   high = @take_unfinished()
-  Node { item: node.item, low: @take_unfinished(), high }
+  moved = Node { item: node.item, low: @take_unfinished(), high }
+  proof if is_ready {
+    prove @meaning(moved) == before.meaning(node)
+    node_is_split(before.list(), node.low)
+    node_is_split(before.list(), node.high)
+    node_is_split(@list(), moved.low)
+    node_is_split(@list(), moved.high)
+    families.node_is_stored(before.list(), node)
+    families.node_is_stored(@list(), moved)
+  }
+
+  moved
 }
 
-fn Pool.take_unfinished(edit self) -> NodeId { @unfinished.pop() else panic("a part was pushed") }
+// Keeps a part of the result safe from sweeps, and up to date, until it's taken back.
+inline fn Pool.set_aside(edit self, id: NodeId) {
+  claim if (old self).is_sound() and id < @list().size {
+    @keeps_stacks(old self)
+      and @unfinished_view() == (old self).unfinished_view() + [@family_at(id)]
+  }
+
+  @unfinished.push(id)
+}
+
+fn Pool.take_unfinished(edit self) -> NodeId {
+  claim if (old self).is_sound() {
+    @keeps_stacks(old self)
+      and result < @list().size
+      and (old self).unfinished_view() == @unfinished_view() + [@family_at(result)]
+  }
+
+  @unfinished.pop() else panic("a part was pushed")
+}
 
 // Makes room for this many more nodes of the running call's result. It decides as it would if they
 // were added one at a time, so those that fit within the limit count as live.
 //
 // An operation's operands are held by its caller, so they're safe.
 fn Pool.make_room(edit self, count: Int) fails Full {
+  spec before = old self
+  spec is_ready = before.is_sound()
+  claim if succeeds {
+    @stored.size() + count <= @limit and @draft.size() == before.draft.size()
+  }
+
+  // It fails exactly when the new nodes can't fit beside those that are needed, and no dead one is
+  // left.
+  claim if is_ready { fails == (before.needed_count() + count > @capacity) }
+  claim if is_ready and fails { @has_given_up(before) }
+  claim if is_ready and succeeds { @has_only_swept(before) }
+
   if @stored.size() + count <= @limit { return }
 
   live = @live_nodes()
   var dead = @census_of(live).dead
+  proof if is_ready {
+    live.counts_live(before.list())
+    before.counts_needed(live, before.list().size)
+  }
+
   while @stored.size() + count > @limit {
+    invariant dead == 0 or @keeps_roots(live)
+    invariant @draft.size() == before.draft.size()
+    invariant if is_ready {
+      @has_only_swept(before) and @stored.size() - dead == before.needed_count() and dead >= 0
+    }
+
+    invariant if is_ready and dead > 0 {
+      @is_marked_by(live) and live.size - nodes.terminal_count == before.needed_count()
+    }
+
     match policy.decide(@limit - dead, dead, @capacity) {
       :sweep => {
         @sweep(live)
@@ -59,18 +177,48 @@ fn Pool.make_room(edit self, count: Int) fails Full {
   }
 }
 
+spec fn Pool.has_only_swept(self, before: Pool) -> Bool {
+  @keeps(before)
+    and has_only_families_of(@list(), before.list())
+    and (@draft.is_batch(@list()) or not before.draft.is_batch(before.list()))
+}
+
 // Abandoning the unfinished result leaves its nodes dead, so they're swept before the report.
 fn Pool.give_up(edit self) fails Full {
+  claim fails
+  claim if (old self).is_sound() { @has_given_up(old self) }
+
   @unfinished.clear()
   @stem.clear()
   @splits.clear()
   @draft.clear()
+  proof if (old self).is_sound() { @draft.empty_is_sound(@list()) }
   @collect()
   fail Full { capacity: @capacity }
 }
 
 fn Pool.live_nodes(edit self) -> Reached {
-  Reached(@stored.nodes, @held.roots() + @unfinished + @draft.revived, @settled, edit @marks)
+  claim @keeps_roots(result)
+  claim if (old self).is_sound() {
+    are_clear(@marks) and @is_marked_by(result) and (old self).is_marked_by(result)
+  }
+
+  roots = @held.roots() + @unfinished + @draft.revived
+  proof if @is_sound() { @held.has_roots(@list()) }
+  live = Reached(@stored.nodes, roots, @settled, edit @marks)
+  prove every id in 0..@list().size {
+    if (old self).is_sound() { live.is_live(id) == @is_needed(id) }
+  } by {
+    @finds_needed(live, roots, id)
+  }
+
+  live
+}
+
+spec fn Pool.keeps_roots(self, live: Reached) -> Bool {
+  live.is_live(nodes.empty) and live.is_live(nodes.unit) and every node: NodeId {
+    if @held.is_root(node) { live.is_live(node) }
+  }
 }
 
 fn Pool.census_of(self, live: Reached) -> Census {
@@ -80,19 +228,106 @@ fn Pool.census_of(self, live: Reached) -> Census {
 
 // Moves the live nodes together, so any id that isn't renumbered here is stale afterward.
 fn Pool.sweep(edit self, live: Reached) {
+  spec before = old self
+  spec earlier = before.list()
+  spec is_ready = before.is_sound() and before.is_marked_by(live)
+  proved require before.keeps_roots(live)
+  claim @draft.size() == before.draft.size()
+  claim if is_ready { @has_only_swept(before) and @list().size == live.size }
+  claim if is_ready and before.is_valid() { @has_no_dead_nodes() }
+
+  proof if is_ready {
+    live.counts_live(earlier)
+    live.moves_together(0, 1)
+  }
+
   if @census_of(live).dead == 0 { return }
 
   @memo.purge(live)
+  spec purged = @memo.entries
   @memo.renumber(live)
+  spec renumbered = @memo.entries
   @memo.shrink_toward(@stored.nodes.end())
   @outcomes.sweep(live)
   @stored.sweep(live)
-  @settled.extend(@stored.nodes, live.first_gap(), edit @marks)
+  spec list = @list()
+  first_gap = live.first_gap()
+  proof if is_ready { settles(@settled, live, earlier, list, first_gap) }
+  @settled.extend(@stored.nodes, first_gap, edit @marks)
   @held.renumber(live)
+  proof if is_ready { @draft.has_no_empty_highs(earlier) }
   @draft.renumber(live)
   for edit id in @unfinished { id = live.rank(id) }
   for edit step in @stem { step.obvious = live.rank(step.obvious) }
   for edit split in @splits { split = split.renumbered(live) }
   @free_tail.top = if live.has(@free_tail.top) { live.rank(@free_tail.top) } else { nodes.unit }
   @work.sweeps += 1
+
+  proof if is_ready {
+    live.keeps_form(earlier, list)
+    before.held.stays_sound(live, earlier, list, @held)
+    prove every id in 0..earlier.size {
+      if live.is_live(id) {
+        live.new_id(id) < list.size and family(list, live.new_id(id)) == family(earlier, id)
+      }
+    } by {
+      live.keeps_family(earlier, list, id)
+    }
+
+    prove every id in 0..earlier.size {
+      if before.is_held(id) { live.is_live(id) and @is_held(live.new_id(id)) }
+    } by {
+      unfold before.is_needed(id)
+    }
+
+    prove every id in before.unfinished + before.draft.revived { live.is_live(id) } by {
+      unfold before.is_needed(id)
+    }
+
+    memo_stays_right(live, earlier, list, before.memo.entries, purged, renumbered)
+    prove are_right(@memo.entries, list) by {
+      unfold are_right(renumbered, list)
+      memo.unused_is_right(list)
+    }
+
+    outcomes_stay_right(live, earlier, list, before.outcomes, @outcomes)
+    prove every id in 0..earlier.size {
+      if before.draft.source.has_part(family(earlier, id)) { before.is_held(id) }
+    } by {
+      parts_are_held(before.held_families(), before.draft.source, family(earlier, id))
+    }
+
+    before.draft.stays_sound(live, earlier, list, @draft)
+    if before.draft.is_batch(earlier) { before.draft.stays_batch(live, earlier, list, @draft) }
+    prove @free_tail.is_right(list) by { unfold with_any(no_item, @free_tail.end, :unit) }
+    prove @draft.has_clear_answers() and is_part_of_any(@draft.source, @held_families())
+    prove @settled.describes(list) and are_clear(@marks)
+    prove every at, id in @unfinished { id < list.size } by {
+      prove live.is_live(before.unfinished[at])
+    }
+
+    prove every at, step in @stem { @is_held(step.obvious) } by {
+      prove before.is_held(before.stem[at].obvious)
+    }
+
+    prove every at, split in @splits { @holds_split(split) } by {
+      prove before.holds_split(before.splits[at])
+    }
+
+    prove @is_sound()
+    prove @unfinished_view() == before.unfinished_view()
+    prove @stem_view() == before.stem_view()
+    prove every at, split in before.splits { @splits[at].view(list) == split.view(earlier) } by {
+      prove live.is_live(split.question.first) and live.is_live(split.question.second)
+      prove live.is_live(split.highs.0) and live.is_live(split.highs.1)
+    }
+
+    prove @splits_view() == before.splits_view()
+    prove every id in 0..list.size {
+      is_stored(earlier, family(list, id)) and (@is_held(id) or not before.is_valid())
+    } by {
+      prove family(earlier, live.old_id(id)) == family(list, id)
+      unfold before.is_needed(live.old_id(id))
+    }
+  }
 }

@@ -6,12 +6,12 @@ import random
 // with a bit for each of the 64 sets.
 type ModelItem = Int where 0 <= it < 6
 type ModelSet = Int where 0 <= it < 64
-type Family = u64
+type ModelFamily = u64
 
-const sets_with: List<Family> = List.filled_by(6, item => exactly_one_of(1 << item))
+const sets_with: List<ModelFamily> = List.filled_by(6, item => exactly_one_of(1 << item))
 
-fn exactly_one_of(choices: ModelSet) -> Family {
-  var family: Family = 0
+fn exactly_one_of(choices: ModelSet) -> ModelFamily {
+  var family: ModelFamily = 0
   for set in 0..64 {
     if u8(set & choices).count_ones() == 1 { family |= u64(1) << set }
   }
@@ -23,15 +23,15 @@ fn items_of(set: ModelSet) -> List<Item> {
   List.filled_by(6, item => Item(item)).filter(item => ((set >> item) & 1) == 1)
 }
 
-fn first_item(family: Family) -> Size? { sets_with.find_where(sets => (family & sets) != 0) }
+fn first_item(family: ModelFamily) -> Size? { sets_with.find_where(sets => (family & sets) != 0) }
 
-fn joined(item: Int, absent: Family, present: Family) -> Family {
+fn branched(item: Int, absent: ModelFamily, present: ModelFamily) -> ModelFamily {
   absent | (present << (1 << item))
 }
 
 // Diagrams need one node for each distinct family that comes from splitting on first items.
-fn nodes_needed(families: [Family]) -> Int {
-  var found = Set<Family>(), waiting = copy families
+fn nodes_needed(families: [ModelFamily]) -> Int {
+  var found = Set<ModelFamily>(), waiting = copy families
   while waiting.pop() is some(family) {
     item = first_item(family) else continue
     if found.has(family) { continue }
@@ -53,7 +53,7 @@ type Step =
   | release(u8)
   | collect
 
-data Held { diagram: Diagram, family: Family }
+data Held { diagram: Diagram, family: ModelFamily }
 
 type Trial {
   pool: Pool,
@@ -73,7 +73,7 @@ fn Trial.run(edit self, step: Step) {
       (a, b) = (@pick(i), @pick(j))
       if first_item(a.family | b.family) is some(first) and first <= item { return }
       @build(
-        joined(item, a.family, b.family),
+        branched(item, a.family, b.family),
         (edit pool) => pool.branch(item, a.diagram, b.diagram),
       )
     }
@@ -101,7 +101,7 @@ fn Trial.run(edit self, step: Step) {
 }
 
 // A call has to succeed exactly when its result fits beside the live diagrams.
-fn Trial.build(edit self, family: Family, call: fn(edit Pool) -> Diagram fails Full) {
+fn Trial.build(edit self, family: ModelFamily, call: fn(edit Pool) -> Diagram fails Full) {
   fits = nodes_needed(@held.map(held => held.family) + [family]) <= @pool.capacity
   diagram = call(edit @pool) catch _ {
     expect not fits and @pool.census().dead == 0
@@ -154,11 +154,11 @@ fn Trial.check_insides(self) {
 }
 
 // Reads a family from the table.
-fn Trial.family_at(self, id: NodeId) -> Family {
+fn Trial.family_at(self, id: NodeId) -> ModelFamily {
   if id < 2 { return u64(id) }
 
   node = @pool.stored.nodes.at(id)
-  joined(node.item, @family_at(node.low), @family_at(node.high))
+  branched(node.item, @family_at(node.low), @family_at(node.high))
 }
 
 // Checks what rule 1 rests on, for the dead nodes too, since any of them can be revived.
@@ -181,7 +181,7 @@ fn Pool.check_nodes(self) {
 // Checks the facts that let an intersection skip its searches.
 fn Pool.check_facts(self, diagram: Diagram) {
   list = @stored.nodes
-  facts = @held.facts_of(diagram)
+  facts = @facts_of(diagram)
   var under = Set<NodeId>(), waiting: List<NodeId> = [@held.node_of(diagram)]
   while waiting.pop() is some(id) {
     if id < nodes.terminal_count or under.has(id) { continue }
@@ -254,7 +254,7 @@ test "a pool agrees with the model through a long, crowded run" {
 }
 
 // Builds any family, and holds nothing else.
-fn diagram_of(edit pool: Pool, family: Family) -> Diagram {
+fn diagram_of(edit pool: Pool, family: ModelFamily) -> Diagram {
   item = first_item(family) else return if family == 0 { empty } else { unit }
   absent = diagram_of(edit pool, family & ~sets_with[item])
   present = diagram_of(edit pool, (family & sets_with[item]) >> (1 << item))
@@ -270,7 +270,7 @@ fn crowd(edit pool: Pool, free: Int) {
   for n in 0..pool.capacity - pool.census().live - free { pool.release(pool.single_set([100 + n])) }
 }
 
-fn dense_family(edit rng: random.Rng) -> Family {
+fn dense_family(edit rng: random.Rng) -> ModelFamily {
   (u64(rng.below(1 << 32)) << 32) | u64(rng.below(1 << 32))
 }
 

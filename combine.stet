@@ -25,6 +25,11 @@ data Split {
 }
 
 fn Split.renumbered(self, live: Reached) -> Split {
+  claim result.item == @item and result.has_low == @has_low
+  claim result.question.first == live.new_id(@question.first)
+    and result.question.second == live.new_id(@question.second)
+  claim result.highs.0 == live.new_id(@highs.0) and result.highs.1 == live.new_id(@highs.1)
+
   Split {
     ..self,
     question: @question.renumbered(live),
@@ -35,9 +40,9 @@ fn Split.renumbered(self, live: Reached) -> Split {
 inline fn Pool.combine(edit self, operation: Operation, a: Diagram, b: Diagram) -> Diagram
     fails Full {
   (left, right) = (@held.node_of(a), @held.node_of(b))
-  facts = facts_of_result(operation, @held.facts_of(a), @held.facts_of(b))
+  facts = facts_of_result(operation, @facts_of(a), @facts_of(b))
   known = obvious_answer(operation, left, right) else @recall(Question(operation, left, right))
-  if known is some(answer) { return @held.add(answer, facts) }
+  if known is some(answer) { return @hold(answer, facts) }
 
   made_before = @work.nodes_made
   narrowed = if operation is :intersection { @narrow_either(a, b) } else { none }
@@ -53,7 +58,7 @@ inline fn Pool.combine(edit self, operation: Operation, a: Diagram, b: Diagram) 
     @remember(question, answer)
   }
 
-  @held.add(answer, facts)
+  @hold(answer, facts)
 }
 
 fn facts_of_result(operation: Operation, a: Facts, b: Facts) -> Facts {
@@ -123,7 +128,7 @@ inline fn Pool.work_out(edit self, operation: Operation, a: NodeId, b: NodeId) -
       joined = @splits.pop() else panic("the split is still on the stack")
       @remember(joined.question, answer)
     } else {
-      @unfinished.push(answer)
+      @set_aside(answer)
       @splits[@splits.size - 1].has_low = true
       answer = @descend(operation, split.highs.0, split.highs.1)
     }

@@ -14,16 +14,16 @@ fn Pool.make_constraint(edit self, constraint: Constraint) -> NodeId fails Full 
   var end = Int(choices[choices.size - 1]) + 1
   var with_one = nodes.empty, with_none = @make_free_tail(end, item_count)
   for choice in reverse choices {
-    // Each is kept safe from sweeps, and up to date, while the other is built on.
-    @unfinished.push(with_none)
+    // Each is set aside while the other is built on.
+    @set_aside(with_none)
     with_one = @make_free_chain(choice + 1, end, with_one)
     with_none = @take_unfinished()
 
-    @unfinished.push(with_one)
+    @set_aside(with_one)
     with_none = @make_free_chain(choice + 1, end, with_none)
     with_one = @take_unfinished()
 
-    @unfinished.push(with_none)
+    @set_aside(with_none)
     with_one = @make(choice, with_one, with_none)
     with_none = @take_unfinished()
     end = choice
@@ -65,12 +65,15 @@ fn Pool.make_free_chain(edit self, first: Int, end: Int, below: NodeId) -> NodeI
 
 // Returns the intersection, if one operand is a new constraint and the other can be narrowed by it.
 fn Pool.narrow_either(edit self, a: Diagram, b: Diagram) -> NodeId? fails Full {
-  if @held.take_constraint(b) is some(constraint) { return @narrow(a, constraint) }
-  @narrow(b, try @held.take_constraint(a))
+  if @held.take_constraint(b, proof_only(@list())) is some(constraint) {
+    return @narrow(a, constraint)
+  }
+
+  @narrow(b, try @held.take_constraint(a, proof_only(@list())))
 }
 
 fn Pool.narrow(edit self, family: Diagram, constraint: Constraint) -> NodeId? fails Full {
-  facts = @held.facts_of(family)
+  facts = @facts_of(family)
   if facts.item_end > constraint.item_count { return none }
 
   // A free chain at the top, before the first choice, is simply put back on the result.
@@ -103,7 +106,7 @@ fn Pool.make_drafted_nodes(edit self) -> NodeId fails Full {
   for at in nodes.terminal_count..@draft.nodes.end() {
     node = @draft.nodes.at(at)
     made = @make(node.item, @made_id(node.low), @made_id(node.high))
-    @unfinished.push(made)
+    @set_aside(made)
   }
 
   root = @made_id(@draft.root)

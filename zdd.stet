@@ -8,17 +8,20 @@ pub module
 import big
 import sorted/numbers
 import ./core/counting
-import ./core/holds { Constraint, Facts, Holds }
+import ./core/families {
+  Family, combined, extends, family, is_stored, joined, node_is_split, with_any, with_choices,
+}
+import ./core/holds { Constraint, Facts, Holds, Ledger }
 import ./core/memo { Memo, Operation, Question }
 import ./core/narrowing { Draft }
 import ./core/nodes { Node, NodeId, no_item }
 import ./core/outcomes { Outcomes }
 import ./core/policy
-import ./core/reach { Marks, Reached, Settled }
+import ./core/reach { Marks, Reached, Settled, are_clear, is_part_of_any }
 import ./core/table { NodeTable }
-import ./core/wanted { Choices }
+import ./core/wanted { Choices, Goal }
 
-part collector, combine, covers
+part collector, combine, covers, soundness
 
 // A member of a set. A diagram asks about its smallest item first.
 pub type Item = Int where 0 <= it < no_item
@@ -88,6 +91,8 @@ pub type Pool {
   // This is scratch space.
   marks: Marks = [],
 }
+  // It never stores more nodes than its capacity.
+  claim @stored.size() <= @limit <= @capacity
 
 // Makes a pool that never stores more than `capacity` nodes. It takes memory only as it fills.
 //
@@ -98,11 +103,20 @@ pub type Pool {
 // may always grow as large as the capacity, since with less even a simple operation can take
 // exponential time.
 pub fn Pool.new(capacity: Capacity, sweep_from: Size? = none, max_results: Size = 1 << 24) -> Pool {
-  Pool {
+  claim result.is_valid() and result.capacity == capacity
+
+  pool = Pool {
     capacity,
     limit: min(sweep_from else (capacity / 4), capacity),
     memo: Memo.new(max(max_results, capacity)),
   }
+
+  proof {
+    memo.unused_is_right(pool.list())
+    pool.draft.empty_is_sound(pool.list())
+  }
+
+  pool
 }
 
 // Returns the family whose only set has these items. They may be in any order, and may repeat.
@@ -110,7 +124,7 @@ pub fn Pool.single_set(edit self, items: [Item]) -> Diagram fails Full {
   ordered = distinct_in_order(items)
   var root = nodes.unit
   for item in reverse ordered { root = @make(item, nodes.empty, root) }
-  @held.add(root, Facts { item_end: ordered.last().map(item => Int(item) + 1) else 0 })
+  @hold(root, Facts { item_end: ordered.last().map(item => Int(item) + 1) else 0 })
 }
 
 // Returns the sets of the items below `item_count` that have exactly one of `choices`. Those have
@@ -124,10 +138,13 @@ pub fn Pool.exactly_one(edit self, choices: [Item], item_count: ItemCount) -> Di
   constraint = Constraint { choices: distinct_in_order(choices), item_count }
   made_before = @work.nodes_made
   root = @make_constraint(constraint)
-  diagram = @held.add(root, Facts { item_end: item_count, is_cover: true })
+  diagram = @hold(root, Facts { item_end: item_count, is_cover: true })
 
   // No remembered result names a new constraint, so its first intersection needn't look for any.
-  if @work.nodes_made > made_before { @held.set_constraint(diagram, constraint) }
+  if @work.nodes_made > made_before {
+    @held.set_constraint(diagram, constraint, proof_only(@list()))
+  }
+
   diagram
 }
 
@@ -140,9 +157,9 @@ pub fn Pool.branch(edit self, item: Item, absent: Diagram, present: Diagram) -> 
     panic("a branch's item has to be less than every item below it")
   }
 
-  item_end = max(@held.facts_of(absent).item_end, @held.facts_of(present).item_end)
+  item_end = max(@facts_of(absent).item_end, @facts_of(present).item_end)
   root = @make(u32(item), low, high)
-  @held.add(root, Facts { item_end: max(item_end, item + 1) })
+  @hold(root, Facts { item_end: max(item_end, item + 1) })
 }
 
 // Returns the sets that are in either family.
@@ -175,12 +192,12 @@ pub fn Pool.has(self, diagram: Diagram, items: [Item]) -> Bool {
 
 // Takes one more hold on a live diagram, for a second owner, and returns the same handle.
 pub fn Pool.retain(edit self, diagram: Diagram) -> Diagram {
-  @held.add(@held.node_of(diagram), @held.facts_of(diagram))
+  @hold(@held.node_of(diagram), @facts_of(diagram))
 }
 
 // Gives back one hold. After the last one, the handle is never live again, but its nodes linger,
 // and a later call can revive them.
-pub fn Pool.release(edit self, diagram: Diagram) { @held.remove(diagram) }
+pub fn Pool.release(edit self, diagram: Diagram) { @held.remove(diagram, proof_only(@list())) }
 
 pub fn Pool.is_live(self, diagram: Diagram) -> Bool { @held.has(diagram) }
 
@@ -191,7 +208,33 @@ pub fn Pool.census(self) -> Census {
 }
 
 // Sweeps the dead nodes now. A pool does that by itself when it needs to.
-pub fn Pool.collect(edit self) { @sweep(@live_nodes()) }
+pub fn Pool.collect(edit self) {
+  claim if (old self).is_valid() { @has_no_dead_nodes() and @keeps(old self) }
+
+  @sweep(@live_nodes())
+}
+
+inline fn Pool.hold(edit self, root: NodeId, facts: Facts) -> Diagram {
+  spec is_ready = (old self).is_valid()
+    and root < (old self).list().size
+    and facts.describe((old self).family_at(root))
+  claim if is_ready { @has_given(old self, result, (old self).family_at(root)) }
+
+  diagram = @held.add(root, facts, proof_only(@list()))
+  proof if is_ready {
+    @keeps_held_families(old self)
+    @finds_family(diagram)
+  }
+
+  diagram
+}
+
+inline fn Pool.facts_of(self, diagram: Diagram) -> Facts {
+  claim if @is_sound() { result.describe(@family_of(diagram)) }
+
+  proof if @is_sound() { @finds_family(diagram) }
+  @held.facts_of(diagram, proof_only(@list()))
+}
 
 fn distinct_in_order(items: [Item]) -> List<u32> {
   var ordered = items.map(item => u32(item))

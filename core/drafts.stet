@@ -325,3 +325,10 @@ pub proof fn Draft.stays_batch(self, live: Reached, before: [Node], after: [Node
     }
   }
 }
+
+pub proof fn Draft.has_no_empty_highs(self, list: [Node]) {
+  require @is_sound(list)
+  claim every at in terminal_count..@nodes.end() { @nodes.all()[at].high != nodes.empty } by {
+    prove can_follow(@after(list), @first_id + at - terminal_count, @nodes.all()[at])
+  }
+}

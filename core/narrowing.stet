@@ -679,6 +679,7 @@ fn Draft.make(edit self, stored: NodeTable, node: Node) -> NodeId {
 pub simd fn Draft.renumber(edit self, live: Reached) {
   spec before = old @nodes.all()
   spec is_ready = every at in terminal_count..before.size { before[at].high != nodes.empty }
+  claim @has_clear_answers() == (old self).has_clear_answers()
   claim @size() == (old self).size() and @first_id == min(old @first_id, live.size)
   claim if is_ready { (old self).becomes(live, self) }
 
