@@ -9,10 +9,7 @@ part of zdd
 // Returns the one node for this family, and adds it if it isn't stored.
 inline fn Pool.make(edit self, item: u32, low: NodeId, high: NodeId) -> NodeId fails Full {
   spec before = old self
-  spec is_ready = before.is_sound()
-    and max(low, high) < before.list().size
-    and item < before.family_at(low).first_item()
-    and item < before.family_at(high).first_item()
+  spec is_ready = before.can_join(item, low, high)
   claim if is_ready and fails { @has_given_up(before) }
   claim if is_ready and succeeds {
     @keeps(before)
@@ -39,6 +36,13 @@ inline fn Pool.make(edit self, item: u32, low: NodeId, high: NodeId) -> NodeId f
   }
 
   id
+}
+
+spec fn Pool.can_join(self, item: u32, low: NodeId, high: NodeId) -> Bool {
+  @is_sound()
+    and max(low, high) < @list().size
+    and item < @family_at(low).first_item()
+    and item < @family_at(high).first_item()
 }
 
 spec fn Pool.is_node_for(self, id: NodeId, wanted: Family) -> Bool {

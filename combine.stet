@@ -39,9 +39,32 @@ fn Split.renumbered(self, live: Reached) -> Split {
 
 inline fn Pool.combine(edit self, operation: Operation, a: Diagram, b: Diagram) -> Diagram
     fails Full {
+  spec before = old self
+  spec is_ready = before.is_valid()
+  spec wanted = result_of(operation, before.family_of(a), before.family_of(b))
+  claim if is_ready and fails { @has_given_up(before) }
+  claim if is_ready and succeeds { @has_given(before, result, wanted) }
+  claim if is_ready and before.remembers(operation, a, b) {
+    succeeds and @work.has_only_reused(before.work)
+  }
+
+  claim if is_ready and succeeds and @work.nodes_made > before.work.nodes_made {
+    @remembers(operation, a, b)
+  }
+
   (left, right) = (@held.node_of(a), @held.node_of(b))
-  facts = facts_of_result(operation, @facts_of(a), @facts_of(b))
-  known = obvious_answer(operation, left, right) else @recall(Question(operation, left, right))
+  facts = facts_of_result(
+    operation,
+    @facts_of(a),
+    @facts_of(b),
+    proof_only((@family_of(a), @family_of(b))),
+  )
+  proof if is_ready {
+    @finds_family(a)
+    @finds_family(b)
+  }
+
+  known = @obvious_answer(operation, left, right) else @recall(operation, left, right)
   if known is some(answer) { return @hold(answer, facts) }
 
   made_before = @work.nodes_made
@@ -50,10 +73,20 @@ inline fn Pool.combine(edit self, operation: Operation, a: Diagram, b: Diagram) 
 
   // A sweep may have moved the operands.
   question = Question(operation, @held.node_of(a), @held.node_of(b))
+  proof if is_ready {
+    @finds_family(a)
+    @finds_family(b)
+    prove @family_of(a) != @family_of(b) by {
+      if @family_of(a) == @family_of(b) { families.families_differ(before.list(), left, right) }
+    }
+
+    @answers_question(operation, @held.node(a), @held.node(b), answer)
+  }
 
   // Calls that make no node could go on for ever, so only so many of those are kept for certain.
   if @work.nodes_made > made_before or @outcomes.answers.size < max(@stored.size(), min_outcomes) {
     @outcomes.remember(question, answer)
+    prove if is_ready { are_all_right(@outcomes, @list()) }
   } else {
     @remember(question, answer)
   }
@@ -61,7 +94,32 @@ inline fn Pool.combine(edit self, operation: Operation, a: Diagram, b: Diagram) 
   @hold(answer, facts)
 }
 
-fn facts_of_result(operation: Operation, a: Facts, b: Facts) -> Facts {
+fn facts_of_result(
+  operation: Operation,
+  a: Facts,
+  b: Facts,
+  operands: ProofOnly<(Family, Family)>,
+) -> Facts {
+  spec is_ready = operands.0.is_reduced()
+    and operands.1.is_reduced()
+    and a.describe(operands.0)
+    and b.describe(operands.1)
+  claim if is_ready {
+    result.describe(result_of(operation, operands.0, operands.1))
+  }
+
+  proof if is_ready {
+    (first, second) = operands
+    end = max(a.item_end, b.item_end)
+    first.ends_before_later(a.item_end, end)
+    second.ends_before_later(b.item_end, end)
+    families.combining_keeps_ends(true, first, second, end)
+    families.combining_keeps_ends(false, first, second, a.item_end)
+    families.combining_keeps_ends(false, second, first, b.item_end)
+    families.combining_is_reduced(false, first, second)
+    if a.is_cover and b.is_cover { families.covers_intersect(first, second) }
+  }
+
   match operation {
     :union => Facts { item_end: max(a.item_end, b.item_end) }
     :intersection => Facts {
@@ -73,8 +131,26 @@ fn facts_of_result(operation: Operation, a: Facts, b: Facts) -> Facts {
 
 inline fn Pool.follow_stem(edit self, operation: Operation, a: NodeId, b: NodeId) -> NodeId
     fails Full {
+  spec before = old self
+  spec is_ready = before.is_valid() and before.can_split(a, b)
+  spec wanted = before.result_at(operation, a, b)
+  claim if is_ready and fails { @has_given_up(before) }
+  claim if is_ready and succeeds { @is_back(before) and @is_node_for(result, wanted) }
+
   var answer = @descend_stem(operation, a, b)
-  while @stem.pop() is some(step) {
+  while @stem.size > 0 {
+    invariant if is_ready {
+      @is_on_stem(before)
+        and answer < @list().size
+        and leads_up_to(@stem_view(), @family_at(answer), wanted)
+    }
+
+    spec steps = @stem_view()
+    step = @stem.pop() else panic("the stem isn't empty")
+    prove if is_ready {
+      @stem_view() == steps[..steps.size - 1] and step.view(@list()) == steps[steps.size - 1]
+    }
+
     (low, high) = if step.is_high_obvious { (answer, step.obvious) } else { (step.obvious, answer) }
     answer = @make(step.item, low, high)
   }
@@ -85,22 +161,44 @@ inline fn Pool.follow_stem(edit self, operation: Operation, a: NodeId, b: NodeId
 // Pushes the steps of the stem, and returns the answer to the question at its end.
 inline fn Pool.descend_stem(edit self, operation: Operation, a: NodeId, b: NodeId) -> NodeId
     fails Full {
+  spec before = old self
+  spec is_ready = before.is_valid() and before.can_split(a, b)
+  spec wanted = before.result_at(operation, a, b)
+  claim if is_ready and fails { @has_given_up(before) }
+  claim if is_ready and succeeds {
+    @is_on_stem(before)
+      and result < @list().size
+      and leads_up_to(@stem_view(), @family_at(result), wanted)
+  }
+
   var left = a, right = b
   while @stem.size < max_stem_steps {
+    invariant if is_ready {
+      @is_on_stem(before)
+        and @can_split(left, right)
+        and leads_up_to(@stem_view(), @result_at(operation, left, right), wanted)
+    }
+
     // A stem's nodes were mostly made together, so the next ones are just before these.
     @stored.nodes.prefetch(Int(min(left, right)) - 8)
-    Halves { item, lows, highs } = @halves(left, right)
-    if obvious_answer(operation, highs.0, highs.1) is some(obvious) {
+    spec steps = @stem_view()
+    Halves { item, lows, highs } = @halves(left, right, proof_only(operation))
+    if @obvious_answer(operation, highs.0, highs.1) is some(obvious) {
       @stem.push(StemStep { item, obvious, is_high_obvious: true })
       (left, right) = lows
-    } else if obvious_answer(operation, lows.0, lows.1) is some(obvious) {
+    } else if @obvious_answer(operation, lows.0, lows.1) is some(obvious) {
       @stem.push(StemStep { item, obvious, is_high_obvious: false })
       (left, right) = highs
     } else {
       break
     }
 
-    if obvious_answer(operation, left, right) is some(answer) {
+    prove if is_ready {
+      @stem_view()[..steps.size] == steps
+        and leads_up_to(@stem_view(), @result_at(operation, left, right), wanted)
+    }
+
+    if @obvious_answer(operation, left, right) is some(answer) {
       @work.results_computed += @stem.size
       return answer
     }
@@ -113,70 +211,203 @@ inline fn Pool.descend_stem(edit self, operation: Operation, a: NodeId, b: NodeI
 // Answers a question, and remembers each result on the way.
 inline fn Pool.work_out(edit self, operation: Operation, a: NodeId, b: NodeId) -> NodeId
     fails Full {
+  spec before = old self
+  spec is_ready = before.is_on_stem(before) and before.is_held(a) and before.is_held(b)
+  spec wanted = before.result_at(operation, a, b)
+  claim if is_ready and fails { @has_given_up(before) }
+  claim if is_ready and succeeds {
+    @is_on_stem(before) and @stem_view() == before.stem_view() and @is_node_for(result, wanted)
+  }
+
   computed_before = @work.results_computed
-  var answer = @descend(operation, a, b)
+  var answer = @descend(operation, a, b, proof_only(wanted))
   while @splits.last() is some(split) {
+    invariant if is_ready {
+      @is_working(before)
+        and answer < @list().size
+        and @awaits(operation, @family_at(answer), wanted)
+    }
+
+    spec views = @splits_view()
+    spec lows = @unfinished_view()
+    spec top = views[views.size - 1]
+    proof if is_ready {
+      unfold awaits(operation, views, lows, @family_at(answer), wanted)
+    }
+
     if split.has_low {
       low = @take_unfinished()
+      prove if is_ready {
+        @unfinished_view() == lows[..lows.size - 1] and @family_at(low) == lows[lows.size - 1]
+      }
+
       answer = @join(split, low, answer)
+      prove if is_ready { @is_node_for(answer, top.result(operation)) }
 
       // An operation can have far more results than the pool has nodes. If they kept pushing each
       // other out of the memo, it would take exponential time.
-      @memo.expect_results(@work.results_computed - computed_before)
+      @expect_results(@work.results_computed - computed_before)
 
       // A sweep may have renumbered the split since it was read.
-      joined = @splits.pop() else panic("the split is still on the stack")
-      @remember(joined.question, answer)
+      finished = @splits.pop() else panic("the split is still on the stack")
+      proof if is_ready {
+        prove finished.view(@list()) == top and @splits_view() == views[..views.size - 1]
+        prove memo.Entry { question: finished.question, answer }.is_right(@list())
+      }
+
+      @remember(finished.question, answer)
     } else {
       @set_aside(answer)
       @splits[@splits.size - 1].has_low = true
-      answer = @descend(operation, split.highs.0, split.highs.1)
+      proof if is_ready {
+        prove @splits_view()
+          == views.with_item_at(views.size - 1, SplitView { ..top, has_low: true })
+        prove @splits_view()[..views.size - 1] == views[..views.size - 1]
+          and @unfinished_view()[..lows.size] == lows
+        unfold awaits(
+          operation,
+          @splits_view(),
+          @unfinished_view(),
+          @result_at(operation, split.highs.0, split.highs.1),
+          wanted,
+        )
+      }
+
+      answer = @descend(operation, split.highs.0, split.highs.1, proof_only(wanted))
     }
   }
 
+  proof unfold awaits(operation, @splits_view(), @unfinished_view(), @family_at(answer), wanted)
   answer
 }
 
 // Splits a question, and then its first half, and so on until one has a known answer, which it
 // returns.
-inline fn Pool.descend(edit self, operation: Operation, a: NodeId, b: NodeId) -> NodeId {
+inline fn Pool.descend(
+  edit self,
+  operation: Operation,
+  a: NodeId,
+  b: NodeId,
+  wanted: ProofOnly<Family>,
+) -> NodeId {
+  spec before = old self
+  spec is_ready = before.is_working(before)
+    and before.is_held(a)
+    and before.is_held(b)
+    and before.awaits(operation, before.result_at(operation, a, b), wanted)
+  claim if is_ready {
+    @is_working(before) and result < @list().size and @awaits(operation, @family_at(result), wanted)
+  }
+
   var left = a, right = b
   loop {
-    if obvious_answer(operation, left, right) is some(answer) { return answer }
+    invariant if is_ready {
+      @is_working(before)
+        and @is_held(left)
+        and @is_held(right)
+        and @awaits(operation, @result_at(operation, left, right), wanted)
+    }
 
-    question = Question(operation, left, right)
-    if @recall(question) is some(answer) { return answer }
+    if @obvious_answer(operation, left, right) is some(answer) { return answer }
+    if @recall(operation, left, right) is some(answer) { return answer }
 
     @work.results_computed += 1
-    Halves { item, lows, highs } = @halves(left, right)
-    @splits.push(Split { question, item, highs, has_low: false })
+    spec views = @splits_view()
+    Halves { item, lows, highs } = @halves(left, right, proof_only(operation))
+    @splits.push(Split { question: Question(operation, left, right), item, highs, has_low: false })
+    proof if is_ready {
+      @can_swap(operation, left, right)
+      prove @splits_view()[..views.size] == views
+        and @splits_view()[views.size].result(operation) == @result_at(operation, left, right)
+      unfold awaits(
+        operation,
+        @splits_view(),
+        @unfinished_view(),
+        @result_at(operation, lows.0, lows.1),
+        wanted,
+      )
+    }
+
     (left, right) = lows
   }
 }
 
-inline fn Pool.recall(edit self, question: Question) -> NodeId? {
+// The operands have to differ.
+inline fn Pool.recall(edit self, operation: Operation, a: NodeId, b: NodeId) -> NodeId? {
+  claim @work.has_only_reused(old @work)
+  claim if @outcomes.answers.has(Question(operation, a, b)) { result is not none }
+  claim if @is_sound() and a != b and result is some(answer) {
+    @is_node_for(answer, @result_at(operation, a, b))
+  }
+
+  question = Question(operation, a, b)
   answer = try (@memo.recall(question) else @outcomes.recall(question))
   @work.results_reused += 1
+  proof if @is_sound() and a != b {
+    prove memo.Entry { question, answer }.is_right(@list()) by {
+      unfold are_right(@memo.entries, @list())
+      unfold are_all_right(@outcomes, @list())
+    }
+
+    @answers_question(operation, a, b, answer)
+  }
+
   answer
 }
 
 // The memo grows with the pool, but only if there are results to fill it.
 inline fn Pool.remember(edit self, question: Question, answer: NodeId) {
-  @memo.expect_results(min(@stored.size(), 2 * @memo.arrivals))
+  claim if (old self).is_sound() and memo.Entry { question, answer }.is_right(@list()) {
+    are_right(@memo.entries, @list())
+  }
+
+  @expect_results(min(@stored.size(), 2 * @memo.arrivals))
   @memo.remember(question, answer)
+}
+
+inline fn Pool.expect_results(edit self, count: Int) {
+  claim if (old self).is_sound() { are_right(@memo.entries, @list()) }
+
+  proof memo.unused_is_right(@list())
+  @memo.expect_results(count)
 }
 
 // Joins the answers to a question's halves. That often gives one of its operands, whose node is
 // quicker to compare with than the table is to search.
 inline fn Pool.join(edit self, split: Split, low: NodeId, high: NodeId) -> NodeId fails Full {
+  spec before = old self
+  spec is_ready = before.can_join(split.item, low, high)
+  claim if is_ready and fails { @has_given_up(before) }
+  claim if is_ready and succeeds {
+    @keeps(before)
+      and @is_node_for(result, joined(split.item, before.family_at(low), before.family_at(high)))
+  }
+
   node = Node { item: split.item, low, high }
   Question { first, second } = split.question
+  proof if is_ready and first < @list().size { node_is_split(@list(), first) }
+  proof if is_ready and second < @list().size { node_is_split(@list(), second) }
   if @stored.nodes.at(first) == node { return first }
   if @stored.nodes.at(second) == node { return second }
   @make(split.item, low, high)
 }
 
-fn obvious_answer(operation: Operation, a: NodeId, b: NodeId) -> NodeId? {
+inline fn Pool.obvious_answer(self, operation: Operation, a: NodeId, b: NodeId) -> NodeId? {
+  claim if result is some(answer) {
+    answer == a or answer == b
+  } else {
+    a != b and min(a, b) != nodes.empty
+  }
+
+  claim if @is_sound() and max(a, b) < @list().size and result is some(answer) {
+    @family_at(answer) == @result_at(operation, a, b)
+  }
+
+  proof if @is_sound() and max(a, b) < @list().size {
+    @can_swap(operation, a, b)
+    unfold combined(operation is :union, @family_at(a), @family_at(b))
+  }
+
   if a == b { return a }
   if min(a, b) != nodes.empty { return none }
 
@@ -190,7 +421,33 @@ fn obvious_answer(operation: Operation, a: NodeId, b: NodeId) -> NodeId? {
 // that have it.
 data Halves { item: u32, lows: (NodeId, NodeId), highs: (NodeId, NodeId) }
 
-inline fn Pool.halves(self, a: NodeId, b: NodeId) -> Halves {
+inline fn Pool.halves(self, a: NodeId, b: NodeId, operation: ProofOnly<Operation>) -> Halves {
+  spec is_ready = @is_sound() and @can_split(a, b)
+  spec whole = @result_at(operation, a, b)
+  claim if is_ready {
+    @is_held(result.lows.0)
+      and @is_held(result.lows.1)
+      and @is_held(result.highs.0)
+      and @is_held(result.highs.1)
+  }
+
+  claim if is_ready { whole.is_divided_by(result.item) }
+  claim if is_ready {
+    @result_at(operation, result.lows.0, result.lows.1) == whole.lacking(result.item)
+  }
+
+  claim if is_ready {
+    @result_at(operation, result.highs.0, result.highs.1) == whole.having(result.item)
+  }
+
+  proof if is_ready {
+    @holds_children(a)
+    @holds_children(b)
+    node_is_split(@list(), a)
+    node_is_split(@list(), b)
+    families.combining_divides(operation is :union, @family_at(a), @family_at(b))
+  }
+
   (left, right) = (@stored.nodes.at(a), @stored.nodes.at(b))
   if left.item < right.item {
     Halves { item: left.item, lows: (left.low, b), highs: (left.high, nodes.empty) }

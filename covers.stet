@@ -8,53 +8,175 @@ part of zdd
 data FreeTail { top: NodeId = nodes.unit, end: ItemCount = 0 }
 
 fn Pool.make_constraint(edit self, constraint: Constraint) -> NodeId fails Full {
+  spec before = old self
+  spec is_ready = before.is_sound() and constraint.is_valid()
+  claim if is_ready and fails { @has_given_up(before) }
+  claim if is_ready and succeeds {
+    @keeps(before)
+      and @is_node_for(result, with_choices(constraint.choices, 0, constraint.item_count, 1))
+  }
+
   Constraint { choices, item_count } = constraint
 
   // Of the sets of the items from `end` on, these are the ones with one choice and with none.
   var end = Int(choices[choices.size - 1]) + 1
   var with_one = nodes.empty, with_none = @make_free_tail(end, item_count)
-  for choice in reverse choices {
+  proof if is_ready {
+    passes_gap(constraint, end, item_count)
+    unfold with_choices(choices, item_count, item_count, 0)
+    unfold with_choices(choices, item_count, item_count, 1)
+  }
+
+  for left, choice in reverse choices {
+    invariant end == if left == choices.size { choices[left - 1] + 1 } else { choices[left] }
+    invariant if is_ready {
+      @keeps(before)
+        and @is_node_for(with_one, with_choices(choices, end, item_count, 1))
+        and @is_node_for(with_none, with_choices(choices, end, item_count, 0))
+    }
+
+    proof if is_ready {
+      passes_gap(constraint, choice + 1, end)
+      unfold with_choices(choices, choice, item_count, 1)
+      unfold with_choices(choices, choice, item_count, 0)
+      unfold with_choices(choices, choice + 1, item_count, -1)
+    }
+
     // Each is set aside while the other is built on.
     @set_aside(with_none)
     with_one = @make_free_chain(choice + 1, end, with_one)
     with_none = @take_unfinished()
+    prove if is_ready {
+      @keeps(before) and @is_node_for(with_none, with_choices(choices, end, item_count, 0))
+    }
 
     @set_aside(with_one)
     with_none = @make_free_chain(choice + 1, end, with_none)
     with_one = @take_unfinished()
+    prove if is_ready {
+      @keeps(before) and @is_node_for(with_one, with_choices(choices, choice + 1, item_count, 1))
+    }
 
     @set_aside(with_none)
     with_one = @make(choice, with_one, with_none)
     with_none = @take_unfinished()
+    prove if is_ready {
+      @keeps(before) and @is_node_for(with_none, with_choices(choices, choice + 1, item_count, 0))
+    }
+
     end = choice
   }
 
+  proof if is_ready { passes_gap(constraint, 0, end) }
   @make_free_chain(0, end, with_one)
+}
+
+// The items between two choices add a free chain, whether one choice is still wanted or none.
+proof fn passes_gap(constraint: Constraint, first: Int, end: Int) {
+  spec choices = constraint.choices
+  spec count = constraint.item_count
+
+  require constraint.is_valid(),
+    0 <= first <= end <= count,
+    every choice in choices { not first <= choice < end }
+
+  claim with_choices(choices, first, count, 0)
+    == with_any(first, end, with_choices(choices, end, count, 0))
+  claim with_choices(choices, first, count, 1)
+    == with_any(first, end, with_choices(choices, end, count, 1))
+  claim with_choices(choices, first, count, 0).first_item() >= first
+    and with_choices(choices, first, count, 1).first_item() >= first
+  claim with_choices(choices, end, count, 0).first_item() >= end
+    and with_choices(choices, end, count, 1).first_item() >= end
+
+  families.gaps_are_free(choices, first, end, count, 0)
+  families.gaps_are_free(choices, first, end, count, 1)
+  families.constraints_are_reduced(choices, first, count, 0)
+  families.constraints_are_reduced(choices, first, count, 1)
+  families.constraints_are_reduced(choices, end, count, 0)
+  families.constraints_are_reduced(choices, end, count, 1)
 }
 
 // Returns every set of the items from `first` until `end`. One constraint's tail is usually close
 // to the next one's, so it starts from the last tail if it can.
 fn Pool.make_free_tail(edit self, first: ItemCount, end: ItemCount) -> NodeId fails Full {
+  spec before = old self
+  spec is_ready = before.is_sound() and first <= end
+  claim if is_ready and fails { @has_given_up(before) }
+  claim if is_ready and succeeds {
+    @keeps(before) and @is_node_for(result, with_any(first, end, :unit))
+  }
+
   var top = if @free_tail.end == end { @free_tail.top } else { nodes.unit }
-  while @stored.nodes.at(top).item < first { top = @stored.nodes.at(top).low }
-  top = @make_free_chain(first, min(Int(@stored.nodes.at(top).item), end), top)
+  proof families.chain_starts(no_item, end, :unit)
+  while @stored.nodes.at(top).item < first {
+    invariant if is_ready { FreeTail { top, end }.is_right(@list()) }
+
+    proof if is_ready {
+      item = @list()[top].item
+      node_is_split(@list(), top)
+      node_is_split(@list(), @list()[top].low)
+      families.chain_starts(item, end, :unit)
+      families.chain_starts(item + 1, end, :unit)
+    }
+
+    top = @stored.nodes.at(top).low
+  }
+
+  middle = min(Int(@stored.nodes.at(top).item), end)
+  proof if is_ready {
+    node_is_split(@list(), top)
+    families.chain_starts(end, end, :unit)
+    families.chain_starts(first, end, :unit)
+    families.chains_join(first, middle, end, :unit)
+  }
+
+  top = @make_free_chain(first, middle, top)
+  proof if is_ready { node_is_split(@list(), top) }
   @free_tail = FreeTail { top, end }
   top
 }
 
 // Returns the sets of `below` with any of the items from `first` until `end` added.
 fn Pool.make_free_chain(edit self, first: Int, end: Int, below: NodeId) -> NodeId fails Full {
+  spec before = old self
+  spec bottom = before.family_at(below)
+  spec is_ready =
+    before.is_sound() and below < before.list().size and 0 <= first <= end <= bottom.first_item()
+  claim if is_ready and fails { @has_given_up(before) }
+  claim if is_ready and succeeds {
+    @keeps(before) and @is_node_for(result, with_any(first, end, bottom))
+  }
+
   if below == nodes.empty { return below }
 
   var top = below, item = end
+  proof if is_ready { families.chain_starts(end, end, bottom) }
   while item > first {
+    invariant if is_ready {
+      first <= item <= end and @keeps(before) and @is_node_for(top, with_any(item, end, bottom))
+    }
+
+    proof if is_ready {
+      families.chain_starts(item, end, bottom)
+      families.chain_starts(item - 1, end, bottom)
+    }
+
     item -= 1
     top = @make(u32(item), top, top)
 
     // The newest node has no parents, so the rest of the chain is new too.
     if top == @stored.nodes.end() - 1 {
+      spec shorter = self
       count = min(item - first, @limit - @stored.size())
       top = @stored.add_free_chain(count)
+      proof if is_ready {
+        @has_grown(shorter)
+        node_is_split(shorter.list(), top - count)
+        families.nodes_are_chain(@list(), top - count, top)
+        families.chains_join(item - count, item, end, bottom)
+      }
+
       @work.nodes_made += count
       item -= count
     }
@@ -65,6 +187,21 @@ fn Pool.make_free_chain(edit self, first: Int, end: Int, below: NodeId) -> NodeI
 
 // Returns the intersection, if one operand is a new constraint and the other can be narrowed by it.
 fn Pool.narrow_either(edit self, a: Diagram, b: Diagram) -> NodeId? fails Full {
+  spec before = old self
+  spec is_ready = before.is_valid()
+  spec wanted = combined(false, before.family_of(a), before.family_of(b))
+  claim if is_ready and fails { @has_given_up(before) }
+  claim if is_ready and succeeds {
+    @is_back(before)
+      and if result is some(id) { @is_node_for(id, wanted) } else { @list() == before.list() }
+  }
+
+  proof if is_ready {
+    @finds_family(a)
+    @finds_family(b)
+    families.combining_is_reduced(false, @family_of(a), @family_of(b))
+  }
+
   if @held.take_constraint(b, proof_only(@list())) is some(constraint) {
     return @narrow(a, constraint)
   }
@@ -72,48 +209,155 @@ fn Pool.narrow_either(edit self, a: Diagram, b: Diagram) -> NodeId? fails Full {
   @narrow(b, try @held.take_constraint(a, proof_only(@list())))
 }
 
-fn Pool.narrow(edit self, family: Diagram, constraint: Constraint) -> NodeId? fails Full {
-  facts = @facts_of(family)
+fn Pool.narrow(edit self, diagram: Diagram, constraint: Constraint) -> NodeId? fails Full {
+  spec before = old self
+  spec is_ready = before.is_valid() and constraint.is_valid()
+  spec whole = before.family_of(diagram)
+  spec wanted =
+    combined(false, whole, with_choices(constraint.choices, 0, constraint.item_count, 1))
+  claim if is_ready and fails { @has_given_up(before) }
+  claim if is_ready and succeeds {
+    @is_back(before)
+      and if result is some(id) { @is_node_for(id, wanted) } else { @list() == before.list() }
+  }
+
+  facts = @facts_of(diagram)
   if facts.item_end > constraint.item_count { return none }
 
   // A free chain at the top, before the first choice, is simply put back on the result.
-  root = @held.node_of(family)
+  root = @held.node_of(diagram)
   first_item = Int(@stored.nodes.at(root).item)
   chain_size = @stored.nodes.free_chain_size(root, max(constraint.choices[0] - first_item, 0))
-  if not @draft.narrow(@stored, root - u32(chain_size), Choices(constraint.choices), edit @marks) {
-    return none
+  below = root - u32(chain_size)
+  choices = Choices(constraint.choices)
+  spec goal = Goal { list: @list(), root: below, choices }
+  spec source = @family_at(below)
+  spec narrowed = source.narrowed(constraint.choices, 1)
+  proof if is_ready {
+    @finds_family(diagram)
+    families.nodes_are_chain(@list(), below, root)
+    node_is_split(@list(), below)
+    if source is not :empty {
+      families.chain_starts(first_item, first_item + chain_size, source)
+    }
+
+    parts_are_held(@held_families(), whole, source)
+    whole.ends_before_later(facts.item_end, constraint.item_count)
+    families.narrowing_intersects(whole, constraint.choices, constraint.item_count)
+    families.narrowing_is_reduced(source, constraint.choices, 1)
+    if chain_size > 0 {
+      families.narrowing_skips_chain(
+        constraint.choices,
+        first_item,
+        first_item + chain_size,
+        source,
+      )
+    } else {
+      unfold with_any(first_item, first_item, narrowed)
+    }
+
+    prove wanted == with_any(first_item, first_item + chain_size, narrowed)
+    prove source.is_in_cover() or not facts.is_cover
   }
+
+  if not @draft.narrow(@stored, below, choices, edit @marks) { return none }
 
   @work.results_computed += @draft.result_count
 
   // A cover's nodes with one item share no set, so no two of them can give the same answer.
   is_all_new = facts.is_cover and @stored.backlog_lacks(@draft.nodes, @draft.doubtful)
+  proof if is_ready {
+    @draft.lists_families(@list())
+    if is_all_new { @draft.is_all_new(@stored, goal) }
+    prove @is_drafted(before) and @drafted_root() == narrowed
+  }
+
   answer = if is_all_new { @add_drafted_nodes() } else { @make_drafted_nodes() }
   @draft.clear()
+  proof if is_ready {
+    @draft.empty_is_sound(@list())
+    prove @is_back(before)
+  }
+
   @make_free_chain(first_item, first_item + chain_size, answer)
 }
 
+// Only the draft is in use.
+spec fn Pool.is_drafted(self, before: Pool) -> Bool {
+  @keeps_handles(before) and @unfinished.size == 0 and @stem.size == 0 and @splits.size == 0
+}
+
+spec fn Pool.drafted_root(self) -> Family { @draft.families(@list())[@draft.size()] }
+
 // Stores the draft's nodes all at once, and returns its root.
 fn Pool.add_drafted_nodes(edit self) -> NodeId fails Full {
+  spec before = old self
+  spec is_ready = before.is_drafted(before) and before.draft.is_batch(before.list())
+  claim if is_ready and fails { @has_given_up(before) }
+  claim if is_ready and succeeds {
+    @is_drafted(before) and @is_node_for(result, before.drafted_root())
+  }
+
   @make_room(@draft.size())
+  spec roomy = self
+  prove if is_ready {
+    @draft.after(@list()) == @list() + @draft.nodes.all()[nodes.terminal_count..]
+  }
+
   @stored.add_all(@draft.nodes)
+  proof if is_ready {
+    @has_grown(roomy)
+    @draft.lists_families(roomy.list())
+  }
+
   @work.nodes_made += @draft.size()
   @draft.root
 }
 
 // Makes the draft's nodes one at a time, and returns its root. Their ids are kept in `unfinished`.
 fn Pool.make_drafted_nodes(edit self) -> NodeId fails Full {
+  spec before = old self
+  spec is_ready = before.is_drafted(before)
+  spec drafted = before.draft.families(before.list())
+  claim if is_ready and fails { @has_given_up(before) }
+  claim if is_ready and succeeds {
+    @is_drafted(before) and @is_node_for(result, before.drafted_root())
+  }
+
   for at in nodes.terminal_count..@draft.nodes.end() {
+    invariant if is_ready {
+      @keeps_stacks(before) and @unfinished_view() == drafted[..at - nodes.terminal_count]
+    }
+
     node = @draft.nodes.at(at)
+    proof if is_ready {
+      all = @draft.after(@list())
+      id = @draft.first_id + at - nodes.terminal_count
+      @draft.lists_families(@list())
+      prove all[id] == node and nodes.can_follow(all, id, node)
+      node_is_split(all, id)
+    }
+
     made = @make(node.item, @made_id(node.low), @made_id(node.high))
     @set_aside(made)
   }
 
+  proof if is_ready { @draft.lists_families(@list()) }
   root = @made_id(@draft.root)
   @unfinished.clear()
   root
 }
 
 fn Pool.made_id(self, drafted: NodeId) -> NodeId {
+  spec is_ready = @is_sound()
+    and @unfinished.size <= @draft.size()
+    and @unfinished_view() == @draft.families(@list())[..@unfinished.size]
+  claim if is_ready { @is_node_for(result, family(@draft.after(@list()), drafted)) }
+
+  proof if is_ready { @draft.lists_families(@list()) }
+  prove if is_ready and 0 <= drafted - @draft.first_id < @unfinished.size {
+    @unfinished_view()[drafted - @draft.first_id] == family(@draft.after(@list()), drafted)
+  }
+
   if drafted < @draft.first_id { drafted } else { @unfinished[drafted - @draft.first_id] }
 }

@@ -21,7 +21,7 @@ import ./core/reach { Marks, Reached, Settled, are_clear, is_part_of_any }
 import ./core/table { NodeTable }
 import ./core/wanted { Choices, Goal }
 
-part collector, combine, covers, soundness
+part collector, combine, covers, soundness, stacks
 
 // A member of a set. A diagram asks about its smallest item first.
 pub type Item = Int where 0 <= it < no_item

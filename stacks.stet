@@ -1,0 +1,113 @@
+// Says what the stacks of a union or an intersection stand for. It's all for proofs.
+
+part of zdd
+
+spec fn result_of(operation: Operation, a: Family, b: Family) -> Family {
+  combined(operation is :union, a, b)
+}
+
+spec fn Pool.result_at(self, operation: Operation, a: NodeId, b: NodeId) -> Family {
+  result_of(operation, @family_at(a), @family_at(b))
+}
+
+// The result of this call on two live diagrams is among those that are kept until a sweep.
+spec fn Pool.remembers(self, operation: Operation, a: Diagram, b: Diagram) -> Bool {
+  @outcomes.answers.has(Question(operation, @held.node(a), @held.node(b)))
+}
+
+spec fn Work.has_only_reused(self, before: Work) -> Bool {
+  self == Work { ..before, results_reused: @results_reused }
+}
+
+// They're parts of held diagrams, and their result isn't obvious.
+spec fn Pool.can_split(self, a: NodeId, b: NodeId) -> Bool {
+  @is_held(a) and @is_held(b) and a != b and min(a, b) != nodes.empty
+}
+
+// A call has its answer, and has left nothing on the stacks.
+spec fn Pool.is_back(self, before: Pool) -> Bool { @is_valid() and @keeps_handles(before) }
+
+// Only the stem is in use.
+spec fn Pool.is_on_stem(self, before: Pool) -> Bool {
+  @keeps_handles(before) and @draft.is_empty() and @unfinished.size == 0 and @splits.size == 0
+}
+
+// Only the splits and their first halves have changed.
+spec fn Pool.is_working(self, before: Pool) -> Bool {
+  @keeps_handles(before) and @draft.is_empty() and @stem_view() == before.stem_view()
+}
+
+// Says if going back up the stem from this answer gives the wanted one.
+spec fn leads_up_to(stem: [StepView], answer: Family, wanted: Family) -> Bool {
+  step = stem.last() else return answer == wanted
+  (low, high) = if step.is_high_obvious { (answer, step.obvious) } else { (step.obvious, answer) }
+  step.item < low.first_item()
+    and step.item < high.first_item()
+    and leads_up_to(stem[..stem.size - 1], joined(step.item, low, high), wanted)
+}
+
+spec fn SplitView.result(self, operation: Operation) -> Family {
+  result_of(operation, @operands.0, @operands.1)
+}
+
+// Says if this is the answer that the top split is waiting for, and so on down to the wanted one.
+// `lows` are the answers to the first halves.
+spec fn awaits(
+  operation: Operation,
+  splits: [SplitView],
+  lows: [Family],
+  answer: Family,
+  wanted: Family,
+) -> Bool {
+  opaque
+
+  decreases splits.size
+
+  split = splits.last() else return lows.size == 0 and answer == wanted
+  whole = split.result(operation)
+  below = splits[..splits.size - 1]
+  split.is_union == (operation is :union)
+    and whole.is_divided_by(split.item)
+    and result_of(operation, split.highs.0, split.highs.1) == whole.having(split.item)
+    and if split.has_low {
+      answer == whole.having(split.item)
+        and lows.size > 0
+        and lows[lows.size - 1] == whole.lacking(split.item)
+        and awaits(operation, below, lows[..lows.size - 1], whole, wanted)
+    } else {
+      answer == whole.lacking(split.item) and awaits(operation, below, lows, whole, wanted)
+    }
+}
+
+spec fn Pool.awaits(self, operation: Operation, answer: Family, wanted: Family) -> Bool {
+  awaits(operation, @splits_view(), @unfinished_view(), answer, wanted)
+}
+
+proof fn Pool.can_swap(self, operation: Operation, a: NodeId, b: NodeId) {
+  require @is_sound(), max(a, b) < @list().size
+  claim @result_at(operation, a, b) == @result_at(operation, b, a)
+  claim if a == b { @result_at(operation, a, b) == @family_at(a) }
+
+  node_is_split(@list(), a)
+  node_is_split(@list(), b)
+  families.combining_is_reduced(operation is :union, @family_at(a), @family_at(b))
+}
+
+proof fn Pool.answers_question(self, operation: Operation, a: NodeId, b: NodeId, answer: NodeId) {
+  require @is_sound(), max(a, b) < @list().size, a != b
+  claim memo.Entry { question: Question(operation, a, b), answer }.is_right(@list())
+    == @is_node_for(answer, @result_at(operation, a, b))
+
+  @can_swap(operation, a, b)
+}
+
+proof fn Pool.holds_children(self, id: NodeId) {
+  require @is_sound(), @is_held(id)
+  claim @is_held(@list()[id].low) and @is_held(@list()[id].high)
+
+  node_is_split(@list(), id)
+  if id >= nodes.terminal_count {
+    parts_are_held(@held_families(), @family_at(id), @family_at(@list()[id].low))
+    parts_are_held(@held_families(), @family_at(id), @family_at(@list()[id].high))
+  }
+}
