@@ -21,7 +21,7 @@ import ./core/reach { Marks, Reached, Settled, are_clear, is_part_of_any }
 import ./core/table { NodeTable }
 import ./core/wanted { Choices, Goal }
 
-part collector, combine, covers, soundness, stacks
+part collector, combine, covers, rules, soundness, stacks
 
 // A member of a set. A diagram asks about its smallest item first.
 pub type Item = Int where 0 <= it < no_item
@@ -93,6 +93,16 @@ pub type Pool {
 }
   // It never stores more nodes than its capacity.
   claim @stored.size() <= @limit <= @capacity
+  // No call changes the sets of a diagram that's still live, or brings a released handle back.
+  claim every pub method {
+    if (old self).is_valid() {
+      @is_valid() and @respects(old self) and @lets_linger(old self)
+    }
+  }
+  // A call that's refused leaves every handle as it was, and no dead node.
+  claim every pub method except [retain, release, collect] {
+    if (old self).is_valid() and fails { @has_same_holds(old self) and @has_no_dead_nodes() }
+  }
 
 // Makes a pool that never stores more than `capacity` nodes. It takes memory only as it fills.
 //
@@ -121,9 +131,32 @@ pub fn Pool.new(capacity: Capacity, sweep_from: Size? = none, max_results: Size 
 
 // Returns the family whose only set has these items. They may be in any order, and may repeat.
 pub fn Pool.single_set(edit self, items: [Item]) -> Diagram fails Full {
+  spec is_ready = (old self).is_valid()
+  claim if is_ready and succeeds { @has_one_more_hold(old self, result) }
+  claim every set: List<u32> {
+    if is_ready and succeeds { @has_set(result, set) == (set == distinct_in_order(items)) }
+  }
+
   ordered = distinct_in_order(items)
   var root = nodes.unit
-  for item in reverse ordered { root = @make(item, nodes.empty, root) }
+  for left, item in reverse ordered {
+    invariant if is_ready {
+      @is_back(old self) and @is_node_for(root, families.only(ordered[left..]))
+    }
+
+    invariant if is_ready and ordered.size > 0 {
+      @family_at(root).ends_before(ordered[ordered.size - 1] + 1)
+    }
+
+    prove ordered[left..][1..] == ordered[left + 1..]
+    root = @make(item, nodes.empty, root)
+  }
+
+  prove ordered[0..] == ordered
+  prove every set: List<u32> { families.only(ordered).has(set) == (set == ordered) } by {
+    families.only_has_one(ordered, set)
+  }
+
   @hold(root, Facts { item_end: ordered.last().map(item => Int(item) + 1) else 0 })
 }
 
@@ -132,13 +165,37 @@ pub fn Pool.single_set(edit self, items: [Item]) -> Diagram fails Full {
 // covers.
 pub fn Pool.exactly_one(edit self, choices: [Item], item_count: ItemCount) -> Diagram fails Full {
   require choices.all(item => item < item_count)
+  spec is_ready = (old self).is_valid()
+  claim if is_ready and succeeds { @has_one_more_hold(old self, result) }
+  claim every set: List<u32> {
+    if is_ready and succeeds {
+      @has_set(result, set)
+        == (families.is_within(set, 0, item_count)
+          and families.chosen(set, distinct_in_order(choices)) == 1)
+    }
+  }
 
   if choices.is_empty() { return empty }
 
   constraint = Constraint { choices: distinct_in_order(choices), item_count }
+  spec wanted = with_choices(constraint.choices, 0, item_count, 1)
+  proof {
+    families.constraints_are_reduced(constraint.choices, 0, item_count, 1)
+    families.constraints_are_covers(constraint.choices, item_count)
+  }
+
+  prove every set: List<u32> {
+    wanted.has(set)
+      == (families.is_within(set, 0, item_count) and families.chosen(set, constraint.choices) == 1)
+  } by {
+    families.constraints_are_exact(constraint.choices, 0, item_count, 1, set)
+  }
+
   made_before = @work.nodes_made
   root = @make_constraint(constraint)
   diagram = @hold(root, Facts { item_end: item_count, is_cover: true })
+
+  proof if is_ready { @finds_family(diagram) }
 
   // No remembered result names a new constraint, so its first intersection needn't look for any.
   if @work.nodes_made > made_before {
@@ -151,60 +208,173 @@ pub fn Pool.exactly_one(edit self, choices: [Item], item_count: ItemCount) -> Di
 // Returns the sets of `absent`, together with the sets of `present` with `item` added to each.
 // `item` has to be less than every item in those two. It takes at most one new node.
 pub fn Pool.branch(edit self, item: Item, absent: Diagram, present: Diagram) -> Diagram fails Full {
+  spec is_ready = (old self).is_valid()
+  claim if is_ready and succeeds { @has_one_more_hold(old self, result) }
+  claim every set: List<u32> {
+    if is_ready and succeeds {
+      @has_set(result, set)
+        == ((old self).has_set(absent, set)
+          or (set.size > 0 and set[0] == item and (old self).has_set(present, set[1..])))
+    }
+  }
+
   low = @held.node_of(absent)
   high = @held.node_of(present)
   if item >= min(@stored.nodes.at(low).item, @stored.nodes.at(high).item) {
     panic("a branch's item has to be less than every item below it")
   }
 
-  item_end = max(@facts_of(absent).item_end, @facts_of(present).item_end)
+  (low_end, high_end) = (@facts_of(absent).item_end, @facts_of(present).item_end)
+  item_end = max(max(low_end, high_end), item + 1)
+  proof if is_ready {
+    (lacking, having) = (@family_of(absent), @family_of(present))
+    @finds_family(absent)
+    @finds_family(present)
+    node_is_split(@list(), low)
+    node_is_split(@list(), high)
+    lacking.ends_before_later(low_end, item_end)
+    having.ends_before_later(high_end, item_end)
+    prove every set: List<u32> {
+      joined(u32(item), lacking, having).has(set)
+        == (lacking.has(set) or (set.size > 0 and set[0] == item and having.has(set[1..])))
+    } by {
+      families.joining_is_exact(u32(item), lacking, having, set)
+      if lacking.has(set) { families.sets_are_in_order(lacking, set) }
+    }
+  }
+
   root = @make(u32(item), low, high)
-  @hold(root, Facts { item_end: max(item_end, item + 1) })
+  @hold(root, Facts { item_end })
 }
 
 // Returns the sets that are in either family.
 pub fn Pool.union(edit self, a: Diagram, b: Diagram) -> Diagram fails Full {
+  spec is_ready = (old self).is_valid()
+  claim if is_ready and succeeds { @has_one_more_hold(old self, result) }
+  claim every set: List<u32> {
+    if is_ready and succeeds {
+      @has_set(result, set) == ((old self).has_set(a, set) or (old self).has_set(b, set))
+    }
+  }
+
+  proof if is_ready { @combines_exactly(:union, a, b) }
+
   @combine(:union, a, b)
 }
 
 // Returns the sets that are in both families.
 pub fn Pool.intersection(edit self, a: Diagram, b: Diagram) -> Diagram fails Full {
+  spec is_ready = (old self).is_valid()
+  claim if is_ready and succeeds { @has_one_more_hold(old self, result) }
+  claim every set: List<u32> {
+    if is_ready and succeeds {
+      @has_set(result, set) == ((old self).has_set(a, set) and (old self).has_set(b, set))
+    }
+  }
+
+  proof if is_ready { @combines_exactly(:intersection, a, b) }
+
   @combine(:intersection, a, b)
 }
 
 // Returns how many sets the family has, exactly.
 pub fn Pool.count(self, diagram: Diagram) -> big.Nat {
+  claim if @is_valid() { result.value() == @sets(diagram).size }
+
+  proof if @is_valid() {
+    @finds_family(diagram)
+    families.counting_is_exact(@family_of(diagram), [])
+  }
+
   counting.count(@stored.nodes, @held.node_of(diagram))
 }
 
 // Says whether the family has the set of these items. They may be in any order, and may repeat.
 pub fn Pool.has(self, diagram: Diagram, items: [Item]) -> Bool {
+  claim if @is_valid() { result == @has_set(diagram, distinct_in_order(items)) }
+
   var at = @held.node_of(diagram)
-  for item in distinct_in_order(items) {
-    while @stored.nodes.at(at).item < item { at = @stored.nodes.at(at).low }
+  set = distinct_in_order(items)
+  spec answer = @has_set(diagram, set)
+  proof if @is_valid() { @finds_family(diagram) }
+  prove set[0..] == set
+  for done, item in set {
+    invariant if @is_valid() {
+      at < @list().size and @family_at(at).has(set[done..]) == answer
+    }
+
+    while @stored.nodes.at(at).item < item {
+      invariant if @is_valid() {
+        at < @list().size and @family_at(at).has(set[done..]) == answer
+      }
+
+      proof if @is_valid() { node_is_split(@list(), at) }
+      at = @stored.nodes.at(at).low
+    }
+
+    proof if @is_valid() {
+      node_is_split(@list(), at)
+      if answer { families.sets_are_in_order(@family_at(at), set[done..]) }
+      prove set[done..][1..] == set[done + 1..]
+    }
+
     if @stored.nodes.at(at).item != item { return false }
     at = @stored.nodes.at(at).high
   }
 
-  while at >= nodes.terminal_count { at = @stored.nodes.at(at).low }
+  while at >= nodes.terminal_count {
+    invariant if @is_valid() {
+      at < @list().size and @family_at(at).has(set[set.size..]) == answer
+    }
+
+    proof if @is_valid() { node_is_split(@list(), at) }
+    at = @stored.nodes.at(at).low
+  }
+
   at == nodes.unit
 }
 
 // Takes one more hold on a live diagram, for a second owner, and returns the same handle.
 pub fn Pool.retain(edit self, diagram: Diagram) -> Diagram {
+  claim if (old self).is_valid() { result == diagram and @has_one_more_hold(old self, diagram) }
+
+  proof if @is_valid() { @finds_family(diagram) }
+
   @hold(@held.node_of(diagram), @facts_of(diagram))
 }
 
 // Gives back one hold. After the last one, the handle is never live again, but its nodes linger,
 // and a later call can revive them.
-pub fn Pool.release(edit self, diagram: Diagram) { @held.remove(diagram, proof_only(@list())) }
+pub fn Pool.release(edit self, diagram: Diagram) {
+  claim @has_one_less_hold(old self, diagram)
+  claim if (old self).holds_on(diagram) == 1 { @was_released(diagram) } else { @is_live(diagram) }
+
+  @held.remove(diagram, proof_only(@list()))
+  proof if (old self).is_valid() { @keeps_held_families(old self) }
+}
 
 pub fn Pool.is_live(self, diagram: Diagram) -> Bool { @held.has(diagram) }
 
 // Counts the live and dead nodes. It has to visit all the live ones.
 pub fn Pool.census(self) -> Census {
+  claim if @is_valid() {
+    result.live == @needed_count() and result.live + result.dead == @stored.size()
+  }
+
   var marks: Marks = []
-  @census_of(Reached(@stored.nodes, @held.roots(), @settled, edit marks))
+  roots = @held.roots()
+  proof if @is_valid() { @held.has_roots(@list()) }
+  live = Reached(@stored.nodes, roots, @settled, edit marks)
+  proof if @is_valid() {
+    prove every id in 0..@list().size { live.is_live(id) == @is_needed(id) } by {
+      @finds_needed(live, roots, id)
+    }
+
+    live.counts_live(@list())
+    @counts_needed(live, @list().size)
+  }
+
+  @census_of(live)
 }
 
 // Sweeps the dead nodes now. A pool does that by itself when it needs to.
@@ -219,6 +389,9 @@ inline fn Pool.hold(edit self, root: NodeId, facts: Facts) -> Diagram {
     and root < (old self).list().size
     and facts.describe((old self).family_at(root))
   claim if is_ready { @has_given(old self, result, (old self).family_at(root)) }
+  claim every other: Diagram {
+    if (old self).is_live(other) and (old @held).node(other) == root { other == result }
+  }
 
   diagram = @held.add(root, facts, proof_only(@list()))
   proof if is_ready {
@@ -237,6 +410,11 @@ inline fn Pool.facts_of(self, diagram: Diagram) -> Facts {
 }
 
 fn distinct_in_order(items: [Item]) -> List<u32> {
+  claim every item: Item { items.has(item) == result.has(u32(item)) }
+  claim every at, item in result {
+    item < no_item and every earlier in 0..at { result[earlier] < item }
+  }
+
   var ordered = items.map(item => u32(item))
   numbers.sort_u32s(edit ordered)
   ordered.dedup()

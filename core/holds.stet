@@ -225,6 +225,10 @@ pub fn Holds.add(edit self, node: NodeId, facts: Facts, list: ProofOnly<[Node]>)
   claim @ledger().is_live(result) and @node(result) == node
   claim @ledger().follows((old self).ledger(), result, 1)
   claim every other: Diagram {
+    if (old self).ledger().is_live(other) and (old self).node(other) == node { other == result }
+  }
+
+  claim every other: Diagram {
     if (old self).ledger().is_live(other) { @node(other) == (old self).node(other) }
   }
 

@@ -1,0 +1,84 @@
+// The words that the pool's public claims use, and the rules that span more than one call. It's all
+// for proofs. A set is the list of its items, in increasing order.
+
+part of zdd
+
+pub spec fn Pool.has_set(self, diagram: Diagram, set: [u32]) -> Bool {
+  @family_of(diagram).has(set)
+}
+
+pub spec fn Pool.sets(self, diagram: Diagram) -> [[u32]] { @family_of(diagram).sets() }
+
+// How many holds a handle has. The terminals need none.
+pub spec fn Pool.holds_on(self, diagram: Diagram) -> Int { @held.ledger().holds_on(diagram) }
+
+// The handle isn't live, and its serial number can't be given out again.
+pub spec fn Pool.was_released(self, diagram: Diagram) -> Bool { @held.ledger().is_retired(diagram) }
+
+pub spec fn Pool.has_same_holds(self, before: Pool) -> Bool {
+  @held.ledger() == before.held.ledger()
+}
+
+// The handle is live with one more hold than it had, and no other has changed.
+pub spec fn Pool.has_one_more_hold(self, before: Pool, diagram: Diagram) -> Bool {
+  @held.ledger().is_live(diagram) and @held.ledger().follows(before.held.ledger(), diagram, 1)
+}
+
+pub spec fn Pool.has_one_less_hold(self, before: Pool, diagram: Diagram) -> Bool {
+  @held.ledger().follows(before.held.ledger(), diagram, -1)
+}
+
+// Each diagram that's still live has the same family, and each released handle is still released.
+pub spec fn Pool.respects(self, before: Pool) -> Bool {
+  @keeps_families(before) and every diagram: Diagram {
+    if before.was_released(diagram) { @was_released(diagram) }
+  }
+}
+
+// Two live diagrams have the same handle, or else one has a set that the other lacks.
+pub proof fn handles_tell_families_apart(pool: Pool, a: Diagram, b: Diagram) {
+  spec set = families.difference(pool.family_of(a), pool.family_of(b))
+
+  require pool.is_valid(), pool.is_live(a), pool.is_live(b)
+
+  claim a == b or pool.has_set(a, set) != pool.has_set(b, set)
+
+  pool.finds_family(a)
+  pool.finds_family(b)
+  if pool.family_of(a) == pool.family_of(b) {
+    families.families_differ(pool.list(), pool.held.node(a), pool.held.node(b))
+    pool.held.handles_differ(a, b)
+  } else {
+    families.sets_differ(pool.family_of(a), pool.family_of(b))
+  }
+}
+
+// The list that `count` measures has each of the diagram's sets once, and nothing else.
+pub proof fn sets_are_listed_once(pool: Pool, diagram: Diagram, set: [u32]) {
+  require pool.is_valid()
+  claim pool.sets(diagram).count(listed => listed == set) == Int(pool.has_set(diagram, set))
+
+  pool.finds_family(diagram)
+  families.counting_is_exact(pool.family_of(diagram), set)
+}
+
+pub proof fn terminals_are_fixed(pool: Pool, set: [u32]) {
+  claim pool.is_live(empty) and not pool.has_set(empty, set)
+  claim pool.is_live(unit) and pool.has_set(unit, set) == (set.size == 0)
+}
+
+proof fn Pool.combines_exactly(self, operation: Operation, a: Diagram, b: Diagram) {
+  require @is_valid()
+  claim every set: List<u32> {
+    result_of(operation, @family_of(a), @family_of(b)).has(set)
+      == if operation is :union {
+        @has_set(a, set) or @has_set(b, set)
+      } else {
+        @has_set(a, set) and @has_set(b, set)
+      }
+  } by {
+    @finds_family(a)
+    @finds_family(b)
+    families.combining_is_exact(operation is :union, @family_of(a), @family_of(b), set)
+  }
+}
