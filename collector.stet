@@ -10,7 +10,11 @@ part of zdd
 inline fn Pool.make(edit self, item: u32, low: NodeId, high: NodeId) -> NodeId fails Full {
   spec before = old self
   spec is_ready = before.can_join(item, low, high)
-  claim if is_ready and fails { @has_given_up(before) }
+  claim if is_ready and fails {
+    @has_given_up(before)
+      and before.overflows_with(joined(item, before.family_at(low), before.family_at(high)))
+  }
+
   claim if is_ready and succeeds {
     @keeps(before)
       and @is_node_for(result, joined(item, before.family_at(low), before.family_at(high)))
@@ -58,7 +62,10 @@ spec fn Pool.can_store(self, node: Node) -> Bool { nodes.can_follow(@list(), @li
 fn Pool.find_or_add(edit self, node: Node) -> NodeId fails Full {
   spec before = old self
   spec is_ready = before.is_sound() and before.can_store(node)
-  claim if is_ready and fails { @has_given_up(before) }
+  claim if is_ready and fails {
+    @has_given_up(before) and before.overflows_with(before.meaning(node))
+  }
+
   claim if is_ready and succeeds {
     @keeps(before) and @is_node_for(result, before.meaning(node))
   }
@@ -87,7 +94,10 @@ fn Pool.make_room_for(edit self, node: Node) -> Node fails Full {
   spec before = old self
   spec is_ready = before.is_sound() and before.can_store(node) and before.stored.lacks(node)
   claim if succeeds { @stored.size() < @limit }
-  claim if is_ready and fails { @has_given_up(before) }
+  claim if is_ready and fails {
+    @has_given_up(before) and before.overflows_with(before.meaning(node))
+  }
+
   claim if is_ready and succeeds {
     @keeps(before)
       and @can_store(result)
@@ -97,6 +107,12 @@ fn Pool.make_room_for(edit self, node: Node) -> Node fails Full {
 
   @set_aside(node.low)
   @set_aside(node.high)
+  proof if is_ready {
+    families.node_is_stored(@list(), node)
+    @counts_pieces([@meaning(node)], @meaning(node))
+    @is_step_toward(before, @meaning(node), @meaning(node))
+  }
+
   @make_room(1)
   high = @take_unfinished()
   moved = Node { item: node.item, low: @take_unfinished(), high }
@@ -106,7 +122,6 @@ fn Pool.make_room_for(edit self, node: Node) -> Node fails Full {
     node_is_split(before.list(), node.high)
     node_is_split(@list(), moved.low)
     node_is_split(@list(), moved.high)
-    families.node_is_stored(before.list(), node)
     families.node_is_stored(@list(), moved)
   }
 

@@ -42,7 +42,7 @@ inline fn Pool.combine(edit self, operation: Operation, a: Diagram, b: Diagram) 
   spec before = old self
   spec is_ready = before.is_valid()
   spec wanted = result_of(operation, before.family_of(a), before.family_of(b))
-  claim if is_ready and fails { @has_given_up(before) }
+  claim if is_ready and fails { @has_given_up(before) and before.has_no_room_for(wanted) }
   claim if is_ready and succeeds { @has_given(before, result, wanted) }
   claim if is_ready and before.remembers(operation, a, b) {
     succeeds and @work.has_only_reused(before.work)
@@ -67,8 +67,10 @@ inline fn Pool.combine(edit self, operation: Operation, a: Diagram, b: Diagram) 
   known = @obvious_answer(operation, left, right) else @recall(operation, left, right)
   if known is some(answer) { return @hold(answer, facts) }
 
+  proof if is_ready { before.has_only_held(wanted) }
   made_before = @work.nodes_made
   narrowed = if operation is :intersection { @narrow_either(a, b) } else { none }
+  proof if is_ready { @is_step_toward(before, wanted, wanted) }
   answer = narrowed else @follow_stem(operation, left, right)
 
   // A sweep may have moved the operands.
@@ -134,7 +136,7 @@ inline fn Pool.follow_stem(edit self, operation: Operation, a: NodeId, b: NodeId
   spec before = old self
   spec is_ready = before.is_valid() and before.can_split(a, b)
   spec wanted = before.result_at(operation, a, b)
-  claim if is_ready and fails { @has_given_up(before) }
+  claim if is_ready and fails { @has_given_up(before) and before.overflows_with(wanted) }
   claim if is_ready and succeeds { @is_back(before) and @is_node_for(result, wanted) }
 
   var answer = @descend_stem(operation, a, b)
@@ -152,6 +154,12 @@ inline fn Pool.follow_stem(edit self, operation: Operation, a: NodeId, b: NodeId
     }
 
     (low, high) = if step.is_high_obvious { (answer, step.obvious) } else { (step.obvious, answer) }
+    spec above = joined(step.item, @family_at(low), @family_at(high))
+    proof if is_ready {
+      stem_is_in(@stem_view(), above, wanted)
+      @is_step_toward(before, above, wanted)
+    }
+
     answer = @make(step.item, low, high)
   }
 
@@ -164,7 +172,7 @@ inline fn Pool.descend_stem(edit self, operation: Operation, a: NodeId, b: NodeI
   spec before = old self
   spec is_ready = before.is_valid() and before.can_split(a, b)
   spec wanted = before.result_at(operation, a, b)
-  claim if is_ready and fails { @has_given_up(before) }
+  claim if is_ready and fails { @has_given_up(before) and before.overflows_with(wanted) }
   claim if is_ready and succeeds {
     @is_on_stem(before)
       and result < @list().size
@@ -205,6 +213,12 @@ inline fn Pool.descend_stem(edit self, operation: Operation, a: NodeId, b: NodeI
   }
 
   @work.results_computed += @stem.size
+  spec rest = @result_at(operation, left, right)
+  proof if is_ready {
+    stem_is_in(@stem_view(), rest, wanted)
+    @is_step_toward(before, rest, wanted)
+  }
+
   @work_out(operation, left, right)
 }
 
@@ -214,7 +228,7 @@ inline fn Pool.work_out(edit self, operation: Operation, a: NodeId, b: NodeId) -
   spec before = old self
   spec is_ready = before.is_on_stem(before) and before.is_held(a) and before.is_held(b)
   spec wanted = before.result_at(operation, a, b)
-  claim if is_ready and fails { @has_given_up(before) }
+  claim if is_ready and fails { @has_given_up(before) and before.overflows_with(wanted) }
   claim if is_ready and succeeds {
     @is_on_stem(before) and @stem_view() == before.stem_view() and @is_node_for(result, wanted)
   }
@@ -239,6 +253,17 @@ inline fn Pool.work_out(edit self, operation: Operation, a: NodeId, b: NodeId) -
       low = @take_unfinished()
       prove if is_ready {
         @unfinished_view() == lows[..lows.size - 1] and @family_at(low) == lows[lows.size - 1]
+      }
+
+      proof if is_ready {
+        splits_are_in(
+          operation,
+          views[..views.size - 1],
+          @unfinished_view(),
+          top.result(operation),
+          wanted,
+        )
+        @is_step_toward(before, top.result(operation), wanted)
       }
 
       answer = @join(split, low, answer)
@@ -377,7 +402,11 @@ inline fn Pool.expect_results(edit self, count: Int) {
 inline fn Pool.join(edit self, split: Split, low: NodeId, high: NodeId) -> NodeId fails Full {
   spec before = old self
   spec is_ready = before.can_join(split.item, low, high)
-  claim if is_ready and fails { @has_given_up(before) }
+  claim if is_ready and fails {
+    @has_given_up(before)
+      and before.overflows_with(joined(split.item, before.family_at(low), before.family_at(high)))
+  }
+
   claim if is_ready and succeeds {
     @keeps(before)
       and @is_node_for(result, joined(split.item, before.family_at(low), before.family_at(high)))

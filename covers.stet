@@ -10,22 +10,22 @@ data FreeTail { top: NodeId = nodes.unit, end: ItemCount = 0 }
 fn Pool.make_constraint(edit self, constraint: Constraint) -> NodeId fails Full {
   spec before = old self
   spec is_ready = before.is_sound() and constraint.is_valid()
-  claim if is_ready and fails { @has_given_up(before) }
-  claim if is_ready and succeeds {
-    @keeps(before)
-      and @is_node_for(result, with_choices(constraint.choices, 0, constraint.item_count, 1))
-  }
+  spec wanted = with_choices(constraint.choices, 0, constraint.item_count, 1)
+  claim if is_ready and fails { @has_given_up(before) and before.overflows_with(wanted) }
+  claim if is_ready and succeeds { @keeps(before) and @is_node_for(result, wanted) }
 
   Constraint { choices, item_count } = constraint
 
   // Of the sets of the items from `end` on, these are the ones with one choice and with none.
   var end = Int(choices[choices.size - 1]) + 1
-  var with_one = nodes.empty, with_none = @make_free_tail(end, item_count)
   proof if is_ready {
     passes_gap(constraint, end, item_count)
     unfold with_choices(choices, item_count, item_count, 0)
     unfold with_choices(choices, item_count, item_count, 1)
+    @is_step_toward(before, with_choices(choices, end, item_count, 0), wanted)
   }
+
+  var with_one = nodes.empty, with_none = @make_free_tail(end, item_count)
 
   for left, choice in reverse choices {
     invariant end == if left == choices.size { choices[left - 1] + 1 } else { choices[left] }
@@ -37,6 +37,7 @@ fn Pool.make_constraint(edit self, constraint: Constraint) -> NodeId fails Full 
 
     proof if is_ready {
       passes_gap(constraint, choice + 1, end)
+      families.constraints_have_parts(choices, choice, item_count)
       unfold with_choices(choices, choice, item_count, 1)
       unfold with_choices(choices, choice, item_count, 0)
       unfold with_choices(choices, choice + 1, item_count, -1)
@@ -44,6 +45,10 @@ fn Pool.make_constraint(edit self, constraint: Constraint) -> NodeId fails Full 
 
     // Each is set aside while the other is built on.
     @set_aside(with_none)
+    proof if is_ready {
+      @is_step_toward(before, with_choices(choices, choice + 1, item_count, 1), wanted)
+    }
+
     with_one = @make_free_chain(choice + 1, end, with_one)
     with_none = @take_unfinished()
     prove if is_ready {
@@ -51,6 +56,10 @@ fn Pool.make_constraint(edit self, constraint: Constraint) -> NodeId fails Full 
     }
 
     @set_aside(with_one)
+    proof if is_ready {
+      @is_step_toward(before, with_choices(choices, choice + 1, item_count, 0), wanted)
+    }
+
     with_none = @make_free_chain(choice + 1, end, with_none)
     with_one = @take_unfinished()
     prove if is_ready {
@@ -58,6 +67,10 @@ fn Pool.make_constraint(edit self, constraint: Constraint) -> NodeId fails Full 
     }
 
     @set_aside(with_none)
+    proof if is_ready {
+      @is_step_toward(before, with_choices(choices, choice, item_count, 1), wanted)
+    }
+
     with_one = @make(choice, with_one, with_none)
     with_none = @take_unfinished()
     prove if is_ready {
@@ -88,7 +101,14 @@ proof fn passes_gap(constraint: Constraint, first: Int, end: Int) {
     and with_choices(choices, first, count, 1).first_item() >= first
   claim with_choices(choices, end, count, 0).first_item() >= end
     and with_choices(choices, end, count, 1).first_item() >= end
+  claim every item in [first, end] {
+    is_in(with_choices(choices, item, count, 1), with_choices(choices, 0, count, 1))
+      and (item <= choices[0]
+        or is_in(with_choices(choices, item, count, 0), with_choices(choices, 0, count, 1)))
+  }
 
+  families.constraints_have_parts(choices, first, count)
+  families.constraints_have_parts(choices, end, count)
   families.gaps_are_free(choices, first, end, count, 0)
   families.gaps_are_free(choices, first, end, count, 1)
   families.constraints_are_reduced(choices, first, count, 0)
@@ -102,7 +122,10 @@ proof fn passes_gap(constraint: Constraint, first: Int, end: Int) {
 fn Pool.make_free_tail(edit self, first: ItemCount, end: ItemCount) -> NodeId fails Full {
   spec before = old self
   spec is_ready = before.is_sound() and first <= end
-  claim if is_ready and fails { @has_given_up(before) }
+  claim if is_ready and fails {
+    @has_given_up(before) and before.overflows_with(with_any(first, end, :unit))
+  }
+
   claim if is_ready and succeeds {
     @keeps(before) and @is_node_for(result, with_any(first, end, :unit))
   }
@@ -143,7 +166,10 @@ fn Pool.make_free_chain(edit self, first: Int, end: Int, below: NodeId) -> NodeI
   spec bottom = before.family_at(below)
   spec is_ready =
     before.is_sound() and below < before.list().size and 0 <= first <= end <= bottom.first_item()
-  claim if is_ready and fails { @has_given_up(before) }
+  claim if is_ready and fails {
+    @has_given_up(before) and before.overflows_with(with_any(first, end, bottom))
+  }
+
   claim if is_ready and succeeds {
     @keeps(before) and @is_node_for(result, with_any(first, end, bottom))
   }
@@ -160,6 +186,12 @@ fn Pool.make_free_chain(edit self, first: Int, end: Int, below: NodeId) -> NodeI
     proof if is_ready {
       families.chain_starts(item, end, bottom)
       families.chain_starts(item - 1, end, bottom)
+    }
+
+    proof if is_ready {
+      families.chains_join(first, item - 1, end, bottom)
+      families.chain_starts(first, item - 1, with_any(item - 1, end, bottom))
+      @is_step_toward(before, with_any(item - 1, end, bottom), with_any(first, end, bottom))
     }
 
     item -= 1
@@ -190,7 +222,7 @@ fn Pool.narrow_either(edit self, a: Diagram, b: Diagram) -> NodeId? fails Full {
   spec before = old self
   spec is_ready = before.is_valid()
   spec wanted = combined(false, before.family_of(a), before.family_of(b))
-  claim if is_ready and fails { @has_given_up(before) }
+  claim if is_ready and fails { @has_given_up(before) and before.overflows_with(wanted) }
   claim if is_ready and succeeds {
     @is_back(before)
       and if result is some(id) { @is_node_for(id, wanted) } else { @list() == before.list() }
@@ -215,7 +247,7 @@ fn Pool.narrow(edit self, diagram: Diagram, constraint: Constraint) -> NodeId? f
   spec whole = before.family_of(diagram)
   spec wanted =
     combined(false, whole, with_choices(constraint.choices, 0, constraint.item_count, 1))
-  claim if is_ready and fails { @has_given_up(before) }
+  claim if is_ready and fails { @has_given_up(before) and before.overflows_with(wanted) }
   claim if is_ready and succeeds {
     @is_back(before)
       and if result is some(id) { @is_node_for(id, wanted) } else { @list() == before.list() }
@@ -270,6 +302,11 @@ fn Pool.narrow(edit self, diagram: Diagram, constraint: Constraint) -> NodeId? f
     @draft.lists_families(@list())
     if is_all_new { @draft.is_all_new(@stored, goal) }
     prove @is_drafted(before) and @drafted_root() == narrowed
+    if narrowed is not :empty {
+      families.chain_starts(first_item, first_item + chain_size, narrowed)
+    }
+
+    @is_step_toward(before, :empty, wanted)
   }
 
   answer = if is_all_new { @add_drafted_nodes() } else { @make_drafted_nodes() }
@@ -277,6 +314,7 @@ fn Pool.narrow(edit self, diagram: Diagram, constraint: Constraint) -> NodeId? f
   proof if is_ready {
     @draft.empty_is_sound(@list())
     prove @is_back(before)
+    @is_step_toward(before, wanted, wanted)
   }
 
   @make_free_chain(first_item, first_item + chain_size, answer)
@@ -293,11 +331,12 @@ spec fn Pool.drafted_root(self) -> Family { @draft.families(@list())[@draft.size
 fn Pool.add_drafted_nodes(edit self) -> NodeId fails Full {
   spec before = old self
   spec is_ready = before.is_drafted(before) and before.draft.is_batch(before.list())
-  claim if is_ready and fails { @has_given_up(before) }
+  claim if is_ready and fails { @has_given_up(before) and before.overflows_with(:empty) }
   claim if is_ready and succeeds {
     @is_drafted(before) and @is_node_for(result, before.drafted_root())
   }
 
+  proof if is_ready { @counts_batch() }
   @make_room(@draft.size())
   spec roomy = self
   prove if is_ready {
@@ -319,7 +358,7 @@ fn Pool.make_drafted_nodes(edit self) -> NodeId fails Full {
   spec before = old self
   spec is_ready = before.is_drafted(before)
   spec drafted = before.draft.families(before.list())
-  claim if is_ready and fails { @has_given_up(before) }
+  claim if is_ready and fails { @has_given_up(before) and before.overflows_with(:empty) }
   claim if is_ready and succeeds {
     @is_drafted(before) and @is_node_for(result, before.drafted_root())
   }
@@ -336,6 +375,12 @@ fn Pool.make_drafted_nodes(edit self) -> NodeId fails Full {
       @draft.lists_families(@list())
       prove all[id] == node and nodes.can_follow(all, id, node)
       node_is_split(all, id)
+      @draft.adds_only_parts(@list())
+      prove every done, low in @unfinished_view() {
+        low == family(all, @draft.first_id + done) and @drafted_root().has_part(low)
+      }
+
+      @is_step_toward(before, family(all, id), :empty)
     }
 
     made = @make(node.item, @made_id(node.low), @made_id(node.high))

@@ -21,7 +21,7 @@ import ./core/reach { Marks, Reached, Settled, are_clear, is_part_of_any }
 import ./core/table { NodeTable }
 import ./core/wanted { Choices, Goal }
 
-part collector, combine, covers, rules, soundness, stacks
+part collector, combine, covers, room, rules, soundness, stacks
 
 // A member of a set. A diagram asks about its smallest item first.
 pub type Item = Int where 0 <= it < no_item
@@ -132,6 +132,8 @@ pub fn Pool.new(capacity: Capacity, sweep_from: Size? = none, max_results: Size 
 // Returns the family whose only set has these items. They may be in any order, and may repeat.
 pub fn Pool.single_set(edit self, items: [Item]) -> Diagram fails Full {
   spec is_ready = (old self).is_valid()
+  spec answer = families.only(distinct_in_order(items))
+  claim if is_ready and fails { (old self).has_no_room_for(answer) }
   claim if is_ready and succeeds { @has_one_more_hold(old self, result) }
   claim every set: List<u32> {
     if is_ready and succeeds { @has_set(result, set) == (set == distinct_in_order(items)) }
@@ -149,6 +151,12 @@ pub fn Pool.single_set(edit self, items: [Item]) -> Diagram fails Full {
     }
 
     prove ordered[left..][1..] == ordered[left + 1..]
+    proof if is_ready {
+      families.only_has_tails(ordered, left)
+      @is_step_toward(old self, families.only(ordered[left..]), answer)
+      (old self).has_only_held(answer)
+    }
+
     root = @make(item, nodes.empty, root)
   }
 
@@ -166,6 +174,8 @@ pub fn Pool.single_set(edit self, items: [Item]) -> Diagram fails Full {
 pub fn Pool.exactly_one(edit self, choices: [Item], item_count: ItemCount) -> Diagram fails Full {
   require choices.all(item => item < item_count)
   spec is_ready = (old self).is_valid()
+  spec answer = with_choices(distinct_in_order(choices), 0, item_count, 1)
+  claim if is_ready and fails { (old self).has_no_room_for(answer) }
   claim if is_ready and succeeds { @has_one_more_hold(old self, result) }
   claim every set: List<u32> {
     if is_ready and succeeds {
@@ -178,20 +188,20 @@ pub fn Pool.exactly_one(edit self, choices: [Item], item_count: ItemCount) -> Di
   if choices.is_empty() { return empty }
 
   constraint = Constraint { choices: distinct_in_order(choices), item_count }
-  spec wanted = with_choices(constraint.choices, 0, item_count, 1)
   proof {
     families.constraints_are_reduced(constraint.choices, 0, item_count, 1)
     families.constraints_are_covers(constraint.choices, item_count)
   }
 
   prove every set: List<u32> {
-    wanted.has(set)
+    answer.has(set)
       == (families.is_within(set, 0, item_count) and families.chosen(set, constraint.choices) == 1)
   } by {
     families.constraints_are_exact(constraint.choices, 0, item_count, 1, set)
   }
 
   made_before = @work.nodes_made
+  proof if is_ready { @has_only_held(answer) }
   root = @make_constraint(constraint)
   diagram = @hold(root, Facts { item_end: item_count, is_cover: true })
 
@@ -209,6 +219,8 @@ pub fn Pool.exactly_one(edit self, choices: [Item], item_count: ItemCount) -> Di
 // `item` has to be less than every item in those two. It takes at most one new node.
 pub fn Pool.branch(edit self, item: Item, absent: Diagram, present: Diagram) -> Diagram fails Full {
   spec is_ready = (old self).is_valid()
+  spec answer = joined(u32(item), (old self).family_of(absent), (old self).family_of(present))
+  claim if is_ready and fails { (old self).has_no_room_for(answer) }
   claim if is_ready and succeeds { @has_one_more_hold(old self, result) }
   claim every set: List<u32> {
     if is_ready and succeeds {
@@ -243,6 +255,7 @@ pub fn Pool.branch(edit self, item: Item, absent: Diagram, present: Diagram) -> 
     }
   }
 
+  proof if is_ready { @has_only_held(answer) }
   root = @make(u32(item), low, high)
   @hold(root, Facts { item_end })
 }
@@ -250,6 +263,8 @@ pub fn Pool.branch(edit self, item: Item, absent: Diagram, present: Diagram) -> 
 // Returns the sets that are in either family.
 pub fn Pool.union(edit self, a: Diagram, b: Diagram) -> Diagram fails Full {
   spec is_ready = (old self).is_valid()
+  spec answer = result_of(:union, (old self).family_of(a), (old self).family_of(b))
+  claim if is_ready and fails { (old self).has_no_room_for(answer) }
   claim if is_ready and succeeds { @has_one_more_hold(old self, result) }
   claim every set: List<u32> {
     if is_ready and succeeds {
@@ -265,6 +280,8 @@ pub fn Pool.union(edit self, a: Diagram, b: Diagram) -> Diagram fails Full {
 // Returns the sets that are in both families.
 pub fn Pool.intersection(edit self, a: Diagram, b: Diagram) -> Diagram fails Full {
   spec is_ready = (old self).is_valid()
+  spec answer = result_of(:intersection, (old self).family_of(a), (old self).family_of(b))
+  claim if is_ready and fails { (old self).has_no_room_for(answer) }
   claim if is_ready and succeeds { @has_one_more_hold(old self, result) }
   claim every set: List<u32> {
     if is_ready and succeeds {

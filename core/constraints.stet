@@ -434,3 +434,32 @@ proof fn shares_all(cover: Family, a: Family, b: Family, set: [u32], other: [u32
 
   prove cover.allows(crossing) by { unfold cover.is_cover() }
 }
+
+pub proof fn constraints_have_parts(choices: [u32], first: Int, end: Int) {
+  spec whole = with_choices(choices, 0, end, 1)
+
+  require 0 <= first <= end <= no_item
+  decreases first
+
+  claim whole.has_part(with_choices(choices, first, end, 1))
+  claim if any choice in choices { choice < first } {
+    whole.has_part(with_choices(choices, first, end, 0))
+      or with_choices(choices, first, end, 0) is :empty
+  }
+
+  if first > 0 {
+    constraints_have_parts(choices, first - 1, end)
+    (one, zero) =
+      (with_choices(choices, first - 1, end, 1), with_choices(choices, first - 1, end, 0))
+    unfold with_choices(choices, first - 1, end, 1)
+    unfold with_choices(choices, first - 1, end, 0)
+    whole.has_parts_of(one, with_choices(choices, first, end, 1))
+    if whole.has_part(zero) {
+      whole.has_parts_of(zero, with_choices(choices, first, end, 0))
+    }
+
+    if one.has_part(with_choices(choices, first, end, 0)) {
+      whole.has_parts_of(one, with_choices(choices, first, end, 0))
+    }
+  }
+}

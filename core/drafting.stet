@@ -75,6 +75,8 @@ spec fn start_alike(answers: Answers, before: Answers, end: Int) -> Bool {
 
 spec fn Draft.id_at(self, at: Int) -> Int { @first_id + at - terminal_count }
 
+spec fn Draft.at_id(self, id: Int) -> Int { id - @first_id + terminal_count }
+
 // The stored or drafted node with this id.
 spec fn Draft.node(self, list: [Node], id: Int) -> Node? {
   if id < @first_id { list.get(id) } else { @nodes.all().get(id - @first_id + terminal_count) }
@@ -95,7 +97,7 @@ spec fn Draft.is_answered(self, goal: Goal, id: Int, state: u8, end: Int) -> Boo
     and (answer >= @first_id or answer == id or any revived in @revived { revived == answer })
 }
 
-// The drafted node was made as the answer of a node before `end`.
+// The node was made or found as the answer of one before `end`. A stored one's position is below 2.
 spec fn Draft.is_made(self, goal: Goal, at: Int, state: u8, end: Int) -> Bool {
   any id in 0..end {
     goal.wants(id, state)
@@ -141,7 +143,11 @@ spec fn Draft.has_answered(self, stored: NodeTable, progress: Progress) -> Bool 
   goal = progress.goal
   @is_under_way(stored, progress)
     and are_only_wanted(@answers, goal)
-    and (every id in @revived { id < @first_id })
+    and (every id in @revived {
+      id < @first_id
+        and (@is_made(goal, @at_id(id), wants_one, progress.one_end)
+          or @is_made(goal, @at_id(id), wants_none, progress.none_end))
+    })
     and (every id in 0..progress.one_end {
       if goal.wants(id, wants_one) { @is_answered(goal, id, wants_one, @end) }
     })
@@ -193,7 +199,10 @@ proof fn Draft.advances(
     progress.can_go_to(state, end),
     @keeps(before, progress, state)
   require before.end <= @end <= @nodes.end(), @id_at(@end) <= 1 << 32
-  require every at in before.revived.size..@revived.size { @revived[at] < @first_id }
+  require every at in before.revived.size..@revived.size {
+    @revived[at] < @first_id and @is_made(goal, @at_id(@revived[at]), state, end)
+  }
+
   require every id in progress.end_of(state)..end {
     if goal.wants(id, state) { @is_answered(goal, id, state, @end) }
   }
@@ -483,6 +492,51 @@ proof fn Draft.nodes_differ(self, stored: NodeTable, progress: Progress, a: Int,
   }
 }
 
+// Whatever was made or found for an answer is a part of the root's.
+proof fn Draft.made_is_part(self, stored: NodeTable, progress: Progress, at: Int) {
+  spec goal = progress.goal
+
+  require @is_complete(stored, progress)
+  require @is_made(goal, at, wants_one, progress.one_end)
+    or @is_made(goal, at, wants_none, progress.none_end)
+
+  claim @source.narrowed(goal.choices.items, 1).has_part(family(@after(goal.list), @id_at(at)))
+
+  (id, state) = @origin(progress, at)
+  prove @is_answered(goal, id, state, @end) by { unfold @has_answered(stored, progress) }
+  goal.starts_at_root(id)
+  @answer_is_right(stored, progress, id, state)
+  wanted_is_part(goal, id, state)
+}
+
+spec fn target(goal: Goal, id: Int, state: u8) -> Family {
+  family(goal.list, id).narrowed(goal.choices.items, choice_count(state))
+}
+
+proof fn wanted_is_part(goal: Goal, id: Int, state: u8) {
+  spec whole = target(goal, goal.root, wants_one)
+
+  require goal.is_valid(), goal.wants(id, state), target(goal, id, state) is not :empty
+  decreases goal.root - id
+
+  claim whole.has_part(target(goal, id, state))
+
+  unfold goal.wants(id, state)
+  prove every parent in id + 1..goal.root + 1 {
+    every from: u8 {
+      if goal.wants(parent, from) and goal.leads(parent, from, id, state) {
+        whole.has_part(target(goal, id, state))
+      }
+    }
+  } by {
+    node_is_split(goal.list, parent)
+    unfold family(goal.list, parent).narrowed(goal.choices.items, choice_count(from))
+    prove target(goal, parent, from).has_part(target(goal, id, state))
+    wanted_is_part(goal, parent, from)
+    whole.has_parts_of(target(goal, parent, from), target(goal, id, state))
+  }
+}
+
 proof fn Draft.is_finished(self, stored: NodeTable, progress: Progress) {
   spec goal = progress.goal
 
@@ -504,6 +558,13 @@ proof fn Draft.is_finished(self, stored: NodeTable, progress: Progress) {
   }
 
   prove is_well_formed(all)
+  prove every id in 0..all.size {
+    if @adds(id) { family(all, @root).has_part(family(all, id)) }
+  } by {
+    unfold @has_answered(stored, progress)
+    @made_is_part(stored, progress, @at_id(id))
+  }
+
   prove @is_sound(goal.list)
   prove every at in terminal_count..@end { @is_listed(stored, at) } by {
     @node_is_right(stored, progress, at)

@@ -25,6 +25,11 @@ spec fn Draft.keeps_live(self, all: [Node], id: Int) -> Bool {
     or any revived in @revived { revived == id }
 }
 
+// The node is drafted or revived.
+pub spec fn Draft.adds(self, id: Int) -> Bool {
+  id >= @first_id or any revived in @revived { revived == id }
+}
+
 pub spec fn Draft.is_sound(self, list: [Node]) -> Bool {
   opaque
 
@@ -44,6 +49,9 @@ pub spec fn Draft.is_sound(self, list: [Node]) -> Bool {
     and @root < all.size
     and @keeps_live(all, @root)
     and (every id in @revived { id < @first_id })
+    and (every id in 0..all.size {
+      if @adds(id) { family(all, @root).has_part(family(all, id)) }
+    })
     and every id in @first_id..all.size {
       @keeps_live(all, all[id].low) and @keeps_live(all, all[id].high)
     }
@@ -129,6 +137,16 @@ pub proof fn Draft.is_all_new(self, stored: NodeTable, goal: Goal) {
   } by {
     unfold are_distinct(goal.list)
     if b >= @first_id { prove @is_listed(stored, b - @first_id + terminal_count) }
+  }
+}
+
+pub proof fn Draft.adds_only_parts(self, list: [Node]) {
+  spec all = @after(list)
+
+  require @is_sound(list)
+
+  claim every id in 0..all.size {
+    if @adds(id) { family(all, @root).has_part(family(all, id)) }
   }
 }
 
@@ -289,6 +307,15 @@ pub proof fn Draft.stays_sound(self, live: Reached, before: [Node], after: [Node
     prove can_follow(all, id + shift, all[id + shift])
       and @keeps_live(all, all[id + shift].low)
       and @keeps_live(all, all[id + shift].high)
+  }
+
+  prove every id in 0..moved_all.size {
+    if moved.adds(id) {
+      family(moved_all, moved.root).has_part(family(moved_all, id))
+    }
+  } by {
+    prove @keeps_live(all, id + shift) or id < moved.first_id
+    prove every revived in @revived { @adds(revived) and @keeps_live(all, revived) }
   }
 
   prove is_well_formed(moved_all)

@@ -228,3 +228,16 @@ pub proof fn combining_divides(is_union: Bool, a: Family, b: Family) {
   combining_is_reduced(is_union, a.lacking(item), b.lacking(item))
   combining_is_reduced(is_union, a.having(item), b.having(item))
 }
+
+pub proof fn only_has_tails(set: [u32], start: Int) {
+  require 0 <= start <= set.size
+  decreases start
+  claim only(set).has_part(only(set[start..]))
+
+  if start == 0 {
+    prove set[start..] == set
+  } else {
+    only_has_tails(set[1..], start - 1)
+    prove set[1..][start - 1..] == set[start..]
+  }
+}
