@@ -199,7 +199,7 @@ simd fn scan(list: NodeList, root: NodeId) -> Tally {
   under = Reached(list, [root], Settled.new(), edit marks)
   marks = []
   spec reached = under
-  counted = under.without(group => list.lanes_that_only_add(group))
+  counted = under.without_adders(list)
 
   prove if is_ready { shares_counts(all, reached, counted) }
 
@@ -263,9 +263,7 @@ spec fn Tally.has_counted(self, list: [Node], counted: Reached, end: Int) -> Boo
 // Each reached node is counted, unless it only adds an item to the sets of the node before it.
 spec fn shares_counts(list: [Node], reached: Reached, counted: Reached) -> Bool {
   is_well_formed(list) and reached.is_closed(list) and every id in 0..list.size {
-    if reached.is_live(id) and not counted.is_live(id) {
-      id >= terminal_count and list[id].low == nodes.empty and list[id].high == id - 1
-    }
+    if reached.is_live(id) and not counted.is_live(id) { nodes.only_adds(list, id) }
   }
 }
 

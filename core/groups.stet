@@ -13,18 +13,7 @@ pub const min_vector_lanes = 3
 // An id for each lane.
 pub type Row = [NodeId; group_size]
 
-// Visits the ids of a group's lanes, in order.
-pub inline fn each_lane(group: Size, lanes: u64, visit: fn(NodeId)) {
-  first = NodeId(group * group_size)
-  var rest = lanes
-  while rest != 0 {
-    visit(first | u32(rest.trailing_zeros()))
-    rest = masks.clear_first_set_bit(rest)
-  }
-}
-
-// Removes the lowest lane, and returns its id. There has to be one. A loop over this can say in an
-// invariant which lanes are left, where a closure for `each_lane` can't.
+// Removes the lowest of a group's lanes, and returns its id.
 pub inline fn take_lane(group: Size, edit lanes: u64) -> NodeId {
   proved require lanes != 0
   claim has_bit(old lanes, result - group * group_size)
@@ -117,12 +106,14 @@ pub inline fn NodeList.lanes_after_child(self, group: Size) -> u64 {
 // Returns the lanes whose nodes only add their item to the sets of the node before them.
 pub inline fn NodeList.lanes_that_only_add(self, group: Size) -> u64 {
   claim every lane in 0..group_size {
-    id = group * group_size + lane
-    has_bit(result, lane)
-      == (terminal_count <= id < @end() and @all()[id].low == empty and @all()[id].high + 1 == id)
+    has_bit(result, lane) == only_adds(@all(), group * group_size + lane)
   }
 
   @lanes_where(group, (id, node) => (node.low == empty) & (node.high + 1 == id))
+}
+
+pub spec fn only_adds(list: [Node], id: Int) -> Bool {
+  terminal_count <= id < list.size and list[id].low == empty and list[id].high + 1 == id
 }
 
 inline fn NodeList.lanes_where(self, group: Size, test: fn(NodeId, Node) -> Bool) -> u64 {

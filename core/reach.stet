@@ -3,7 +3,9 @@
 
 import masks
 import ./families { Family, are_distinct, family }
-import ./nodes { Node, NodeId, NodeList, group_size, is_well_formed, take_lane, terminal_count }
+import ./nodes {
+  Node, NodeId, NodeList, group_size, is_well_formed, only_adds, take_lane, terminal_count,
+}
 
 part ranks
 
@@ -497,16 +499,22 @@ proof fn closed_sets_have_all_under(live: Reached, list: [Node], roots: [NodeId]
   }
 }
 
-// Leaves out the lanes that `dropped` gives for each group.
-pub inline fn Reached.without(take self, dropped: fn(Size) -> u64) -> Reached {
+// Leaves out the nodes that only add their item to the sets of the node before them.
+pub inline fn Reached.without_adders(take self, list: NodeList) -> Reached {
   claim result.groups.size == @groups.size
   claim every id in 0..@groups.size * group_size {
-    result.is_live(id) == (@is_live(id) and not has_bit(dropped(id / group_size), id % group_size))
+    result.is_live(id) == (@is_live(id) and not only_adds(list.all(), id))
   }
 
   var groups = take @groups
   for group, edit lanes in groups {
-    if lanes != 0 { lanes &= ~dropped(group) }
+    invariant groups.size == old @groups.size
+    invariant every id in 0..groups.size * group_size {
+      has_id(groups, id)
+        == (has_id(old @groups, id) and (id >= group * group_size or not only_adds(list.all(), id)))
+    }
+
+    if lanes != 0 { lanes &= ~list.lanes_that_only_add(group) }
   }
 
   Reached.of_groups(groups)

@@ -27,7 +27,8 @@ test "it reaches what a search from the roots does" (distances: List<(u8, u8)>, 
   for rank, id in in_order { expect reached.rank(id) == rank }
   expect reached.first_gap() == in_order.count(id => reached.rank(id) == id)
   for group in reached.first_gap() / group_size..reached.groups.size {
-    nodes.each_lane(group, reached.lanes_from(group, reached.first_gap()), id => visited.push(id))
+    var lanes = reached.lanes_from(group, reached.first_gap())
+    while lanes != 0 { visited.push(take_lane(group, edit lanes)) }
   }
 
   expect visited == in_order[reached.first_gap()..]
