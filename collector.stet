@@ -72,10 +72,7 @@ fn Pool.find_or_add(edit self, node: Node) -> NodeId fails Full {
 
   found = @stored.find(node)
   proof if is_ready { @has_grown(before) }
-  if found is some(id) {
-    proof if is_ready { node_is_split(@list(), id) }
-    return id
-  }
+  if found is some(id) { return id }
 
   added = if @stored.size() == @limit { @make_room_for(node) } else { node }
   spec roomy = self
@@ -118,8 +115,6 @@ fn Pool.make_room_for(edit self, node: Node) -> Node fails Full {
   moved = Node { item: node.item, low: @take_unfinished(), high }
   proof if is_ready {
     prove @meaning(moved) == before.meaning(node)
-    node_is_split(before.list(), node.low)
-    node_is_split(before.list(), node.high)
     node_is_split(@list(), moved.low)
     node_is_split(@list(), moved.high)
     families.node_is_stored(@list(), moved)
@@ -336,17 +331,12 @@ fn Pool.sweep(edit self, live: Reached) {
     prove @is_sound()
     prove @unfinished_view() == before.unfinished_view()
     prove @stem_view() == before.stem_view()
-    prove every at, split in before.splits { @splits[at].view(list) == split.view(earlier) } by {
-      prove live.is_live(split.question.first) and live.is_live(split.question.second)
-      prove live.is_live(split.highs.0) and live.is_live(split.highs.1)
-    }
+    prove every at, split in before.splits { @splits[at].view(list) == split.view(earlier) }
 
-    prove @splits_view() == before.splits_view()
     prove every id in 0..list.size {
       is_stored(earlier, family(list, id)) and (@is_held(id) or not before.is_valid())
     } by {
       prove family(earlier, live.old_id(id)) == family(list, id)
-      unfold before.is_needed(live.old_id(id))
     }
   }
 }

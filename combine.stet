@@ -116,8 +116,6 @@ fn facts_of_result(
     first.ends_before_later(a.item_end, end)
     second.ends_before_later(b.item_end, end)
     families.combining_keeps_ends(true, first, second, end)
-    families.combining_keeps_ends(false, first, second, a.item_end)
-    families.combining_keeps_ends(false, second, first, b.item_end)
     families.combining_is_reduced(false, first, second)
     if a.is_cover and b.is_cover { families.covers_intersect(first, second) }
   }
@@ -344,13 +342,6 @@ inline fn Pool.descend(
       @can_swap(operation, left, right)
       prove @splits_view()[..views.size] == views
         and @splits_view()[views.size].result(operation) == @result_at(operation, left, right)
-      unfold awaits(
-        operation,
-        @splits_view(),
-        @unfinished_view(),
-        @result_at(operation, lows.0, lows.1),
-        wanted,
-      )
     }
 
     (left, right) = lows
@@ -368,14 +359,7 @@ inline fn Pool.recall(edit self, operation: Operation, a: NodeId, b: NodeId) -> 
   question = Question(operation, a, b)
   answer = try (@memo.recall(question) else @outcomes.recall(question))
   @work.results_reused += 1
-  proof if @is_sound() and a != b {
-    prove memo.Entry { question, answer }.is_right(@list()) by {
-      unfold are_right(@memo.entries, @list())
-      unfold are_all_right(@outcomes, @list())
-    }
-
-    @answers_question(operation, a, b, answer)
-  }
+  proof if @is_sound() and a != b { @answers_question(operation, a, b, answer) }
 
   answer
 }
@@ -393,7 +377,6 @@ inline fn Pool.remember(edit self, question: Question, answer: NodeId) {
 inline fn Pool.expect_results(edit self, count: Int) {
   claim if (old self).is_sound() { are_right(@memo.entries, @list()) }
 
-  proof memo.unused_is_right(@list())
   @memo.expect_results(count)
 }
 
@@ -414,7 +397,6 @@ inline fn Pool.join(edit self, split: Split, low: NodeId, high: NodeId) -> NodeI
 
   node = Node { item: split.item, low, high }
   Question { first, second } = split.question
-  proof if is_ready and first < @list().size { node_is_split(@list(), first) }
   proof if is_ready and second < @list().size { node_is_split(@list(), second) }
   if @stored.nodes.at(first) == node { return first }
   if @stored.nodes.at(second) == node { return second }
@@ -470,6 +452,7 @@ inline fn Pool.halves(self, a: NodeId, b: NodeId, operation: ProofOnly<Operation
   }
 
   proof if is_ready {
+    // A sweep keeps the halves, since they're parts of the operands.
     @holds_children(a)
     @holds_children(b)
     node_is_split(@list(), a)

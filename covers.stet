@@ -108,13 +108,6 @@ proof fn passes_gap(constraint: Constraint, first: Int, end: Int) {
   }
 
   families.constraints_have_parts(choices, first, count)
-  families.constraints_have_parts(choices, end, count)
-  families.gaps_are_free(choices, first, end, count, 0)
-  families.gaps_are_free(choices, first, end, count, 1)
-  families.constraints_are_reduced(choices, first, count, 0)
-  families.constraints_are_reduced(choices, first, count, 1)
-  families.constraints_are_reduced(choices, end, count, 0)
-  families.constraints_are_reduced(choices, end, count, 1)
 }
 
 // Returns every set of the items from `first` until `end`. One constraint's tail is usually close
@@ -138,21 +131,14 @@ fn Pool.make_free_tail(edit self, first: ItemCount, end: ItemCount) -> NodeId fa
     proof if is_ready {
       item = @list()[top].item
       node_is_split(@list(), top)
-      node_is_split(@list(), @list()[top].low)
       families.chain_starts(item, end, :unit)
-      families.chain_starts(item + 1, end, :unit)
     }
 
     top = @stored.nodes.at(top).low
   }
 
   middle = min(Int(@stored.nodes.at(top).item), end)
-  proof if is_ready {
-    node_is_split(@list(), top)
-    families.chain_starts(end, end, :unit)
-    families.chain_starts(first, end, :unit)
-    families.chains_join(first, middle, end, :unit)
-  }
+  proof if is_ready { families.chains_join(first, middle, end, :unit) }
 
   top = @make_free_chain(first, middle, top)
   proof if is_ready { node_is_split(@list(), top) }
@@ -398,11 +384,6 @@ fn Pool.made_id(self, drafted: NodeId) -> NodeId {
     and @unfinished.size <= @draft.size()
     and @unfinished_view() == @draft.families(@list())[..@unfinished.size]
   claim if is_ready { @is_node_for(result, family(@draft.after(@list()), drafted)) }
-
-  proof if is_ready { @draft.lists_families(@list()) }
-  prove if is_ready and 0 <= drafted - @draft.first_id < @unfinished.size {
-    @unfinished_view()[drafted - @draft.first_id] == family(@draft.after(@list()), drafted)
-  }
 
   if drafted < @draft.first_id { drafted } else { @unfinished[drafted - @draft.first_id] }
 }

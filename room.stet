@@ -70,7 +70,6 @@ proof fn Pool.is_step_toward(self, before: Pool, piece: Family, wanted: Family) 
   @draft.lists_families(@list())
   larger = before.wholes_with(wanted)
   prove larger[larger.size - 1] == wanted and larger[larger.size - 2] == before.drafted_root()
-  prove every whole in before.held_families() + before.unfinished_view() { larger.has(whole) }
   if @overflows_with(piece) { stay_too_large(@wholes_with(piece), larger, @capacity) }
 }
 
@@ -78,8 +77,6 @@ proof fn Pool.has_only_held(self, answer: Family) {
   require @is_valid()
   claim if @overflows_with(answer) { @has_no_room_for(answer) }
 
-  @draft.lists_families(@list())
-  prove (@held_families() + [answer])[@held_families().size] == answer
   if @overflows_with(answer) {
     stay_too_large(@wholes_with(answer), @held_families() + [answer], @capacity)
   }
@@ -122,13 +119,9 @@ proof fn Pool.counts_pieces(self, new: [Family], whole: Family) {
   @lists_needed(@list().size)
   @draft.lists_families(@list())
   @draft.adds_only_parts(@list())
-  prove wholes[wholes.size - 1] == whole and wholes[wholes.size - 2] == @drafted_root()
-  prove every listed in @held_families() + @unfinished_view() { wholes.has(listed) }
   prove every id in 0..@list().size {
     if @is_needed(id) { is_part_of_any(@family_at(id), wholes) }
   } by {
-    unfold @is_needed(id)
-    prove every at, root in @unfinished { @unfinished_view()[at] == @family_at(root) }
     prove every root in @draft.revived {
       if @family_at(root).has_part(@family_at(id)) { @drafted_root().has_part(@family_at(id)) }
     } by {
@@ -139,14 +132,6 @@ proof fn Pool.counts_pieces(self, new: [Family], whole: Family) {
   pieces = Pieces { list: @needed_before(@list().size) + new }
   prove each_need_a_node(pieces.list)
     and every piece in pieces.list { is_part_of_any(piece, wholes) }
-  if pieces.list.size > @capacity { shows_too_large(wholes, @capacity, pieces) }
-}
-
-proof fn shows_too_large(wholes: [Family], capacity: Int, pieces: Pieces) {
-  require pieces.list.size > capacity,
-    each_need_a_node(pieces.list),
-    every piece in pieces.list { is_part_of_any(piece, wholes) }
-  claim are_too_large(wholes, capacity)
 }
 
 proof fn Pool.counts_batch(self) {
@@ -155,11 +140,6 @@ proof fn Pool.counts_batch(self) {
 
   all = @draft.after(@list())
   new = @draft.families(@list())[..@draft.size()]
-  @draft.lists_families(@list())
-  @draft.adds_only_parts(@list())
-  prove every at, piece in new {
-    piece == family(all, @draft.first_id + at) and @drafted_root().has_part(piece)
-  }
 
   prove every b in 0..all.size {
     every a in 0..b { family(all, a) != family(all, b) }
@@ -198,7 +178,6 @@ proof fn splits_are_in(
   decreases splits.size
   claim is_in(answer, wanted) and every low in lows { is_in(low, wanted) }
 
-  unfold awaits(operation, splits, lows, answer, wanted)
   if splits.last() is some(split) {
     whole = split.result(operation)
     splits_are_in(
@@ -209,6 +188,5 @@ proof fn splits_are_in(
       wanted,
     )
     if wanted.has_part(whole) { wanted.has_parts_of(whole, whole.lacking(split.item)) }
-    if wanted.has_part(whole) and whole.has_part(answer) { wanted.has_parts_of(whole, answer) }
   }
 }

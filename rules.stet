@@ -47,7 +47,6 @@ pub proof fn handles_tell_families_apart(pool: Pool, a: Diagram, b: Diagram) {
   pool.finds_family(b)
   if pool.family_of(a) == pool.family_of(b) {
     families.families_differ(pool.list(), pool.held.node(a), pool.held.node(b))
-    pool.held.handles_differ(a, b)
   } else {
     families.sets_differ(pool.family_of(a), pool.family_of(b))
   }

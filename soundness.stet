@@ -205,15 +205,6 @@ proof fn Pool.keeps_held_families(self, before: Pool) {
   }
 
   claim @is_valid() and @keeps_families(before)
-
-  prove every diagram: Diagram {
-    if @held.ledger().is_live(diagram) and before.held.ledger().is_live(diagram) {
-      @family_of(diagram) == before.family_of(diagram)
-    }
-  } by {
-    @held.finds_family(@list(), diagram)
-    before.held.finds_family(@list(), diagram)
-  }
 }
 
 // Storing more nodes changes nothing else.
@@ -229,16 +220,10 @@ proof fn Pool.has_grown(self, before: Pool) {
   @held.ignores_later_nodes(list, earlier)
   @settled.ignores_later_nodes(earlier, list)
   @draft.ignores_later_nodes(list, earlier)
-  prove every entry in @memo.entries { entry.is_right(list) } by {
-    unfold are_right(@memo.entries, earlier)
-    entry.ignores_later_nodes(list, earlier)
-  }
+  prove every entry in @memo.entries { entry.is_right(list) }
 
   prove every question, answer in @outcomes.answers {
     memo.Entry { question, answer }.is_right(list)
-  } by {
-    unfold are_all_right(@outcomes, earlier)
-    memo.Entry { question, answer }.ignores_later_nodes(list, earlier)
   }
 }
 
@@ -277,16 +262,7 @@ proof fn Pool.counts_needed(self, live: Reached, end: Int) {
   claim live.new_id(end) - nodes.terminal_count
     == range_list(nodes.terminal_count, end).count(id => @is_needed(id))
 
-  if end == nodes.terminal_count {
-    live.moves_together(0, end)
-  } else {
-    @counts_needed(live, end - 1)
-    if live.is_live(end - 1) {
-      live.moves_together(end - 1, end)
-    } else {
-      live.skips_gaps(end - 1, end)
-    }
-  }
+  if end == nodes.terminal_count {} else { @counts_needed(live, end - 1) }
 }
 
 // Each node was there before, so a sweep adds no family.
@@ -314,12 +290,10 @@ proof fn settles(settled: Settled, live: Reached, before: [Node], after: [Node],
   require first_gap >= 0, every id in 0..first_gap { live.is_live(id) }
   claim first_gap <= after.size and (first_gap < settled.end() or settled.describes(after))
 
-  prove every id in 0..first_gap + 1 { live.new_id(id) == id } by { live.moves_together(0, id) }
+  prove every id in 0..first_gap + 1 { live.new_id(id) == id }
 
   if first_gap >= settled.end() {
-    prove every id in 0..first_gap { after[id] == before[id] } by {
-      prove live.is_live(id) and live.renumbers(before[id], after[id])
-    }
+    prove every id in 0..first_gap { after[id] == before[id] }
 
     settled.ignores_later_nodes(before, after)
   }
@@ -349,8 +323,6 @@ proof fn memo_stays_right(
 
   claim are_right(renumbered, after)
 
-  unfold are_right(entries, before)
-  memo.unused_is_right(after)
   prove every entry in renumbered {
     every source in purged {
       if source != memo.unused and source.becomes(live, entry) { entry.is_right(after) }
@@ -374,7 +346,6 @@ proof fn outcomes_stay_right(
   require outcomes.has_only_moved(kept.answers, known.answers, live)
   claim are_all_right(kept, after)
 
-  unfold are_all_right(known, before)
   prove every moved, moved_answer in kept.answers {
     every question, answer in known.answers {
       source = memo.Entry { question, answer }

@@ -105,7 +105,6 @@ proof fn Pool.holds_children(self, id: NodeId) {
   require @is_sound(), @is_held(id)
   claim @is_held(@list()[id].low) and @is_held(@list()[id].high)
 
-  node_is_split(@list(), id)
   if id >= nodes.terminal_count {
     parts_are_held(@held_families(), @family_at(id), @family_at(@list()[id].low))
     parts_are_held(@held_families(), @family_at(id), @family_at(@list()[id].high))

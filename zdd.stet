@@ -250,7 +250,6 @@ pub fn Pool.branch(edit self, item: Item, absent: Diagram, present: Diagram) -> 
       joined(u32(item), lacking, having).has(set)
         == (lacking.has(set) or (set.size > 0 and set[0] == item and having.has(set[1..])))
     } by {
-      families.joining_is_exact(u32(item), lacking, having, set)
       if lacking.has(set) { families.sets_are_in_order(lacking, set) }
     }
   }
@@ -314,7 +313,6 @@ pub fn Pool.has(self, diagram: Diagram, items: [Item]) -> Bool {
   set = distinct_in_order(items)
   spec answer = @has_set(diagram, set)
   proof if @is_valid() { @finds_family(diagram) }
-  prove set[0..] == set
   for done, item in set {
     invariant if @is_valid() {
       at < @list().size and @family_at(at).has(set[done..]) == answer
@@ -332,7 +330,6 @@ pub fn Pool.has(self, diagram: Diagram, items: [Item]) -> Bool {
     proof if @is_valid() {
       node_is_split(@list(), at)
       if answer { families.sets_are_in_order(@family_at(at), set[done..]) }
-      prove set[done..][1..] == set[done + 1..]
     }
 
     if @stored.nodes.at(at).item != item { return false }
@@ -354,8 +351,6 @@ pub fn Pool.has(self, diagram: Diagram, items: [Item]) -> Bool {
 // Takes one more hold on a live diagram, for a second owner, and returns the same handle.
 pub fn Pool.retain(edit self, diagram: Diagram) -> Diagram {
   claim if (old self).is_valid() { result == diagram and @has_one_more_hold(old self, diagram) }
-
-  proof if @is_valid() { @finds_family(diagram) }
 
   @hold(@held.node_of(diagram), @facts_of(diagram))
 }
@@ -411,10 +406,7 @@ inline fn Pool.hold(edit self, root: NodeId, facts: Facts) -> Diagram {
   }
 
   diagram = @held.add(root, facts, proof_only(@list()))
-  proof if is_ready {
-    @keeps_held_families(old self)
-    @finds_family(diagram)
-  }
+  proof if is_ready { @finds_family(diagram) }
 
   diagram
 }
@@ -422,7 +414,6 @@ inline fn Pool.hold(edit self, root: NodeId, facts: Facts) -> Diagram {
 inline fn Pool.facts_of(self, diagram: Diagram) -> Facts {
   claim if @is_sound() { result.describe(@family_of(diagram)) }
 
-  proof if @is_sound() { @finds_family(diagram) }
   @held.facts_of(diagram, proof_only(@list()))
 }
 

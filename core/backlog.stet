@@ -108,11 +108,9 @@ pub inline fn Backlog.list_waiting(self, item: u32, earliest: Size, edit runs: L
     }
   }
 
-  proof unfold @is_sound(1 << 32)
   var next = @latest.get(item), count = 0
   spec var done_from = @entries.size
   while next is some(at) and @entries[at].run.end > earliest {
-    invariant (old runs).is_prefix_of(runs)
     invariant if is_ready {
       0 <= done_from and leads_to_all(@entries, done_from, item, next)
     }
@@ -184,12 +182,10 @@ pub fn Backlog.renumber(edit self, live: Reached) {
     }
   }
 
-  proof unfold @is_sound(1 << 32)
-
   first_gap = live.first_gap()
   moving = @entries.split_off(@entries.partition_point(entry => entry.run.end <= first_gap))
   spec kept = @entries
-  prove every id in 0..first_gap + 1 { live.new_id(id) == id } by { live.moves_together(0, id) }
+  prove every id in 0..first_gap + 1 { live.new_id(id) == id }
   for left, entry in reverse moving {
     invariant every item: u32 {
       if is_ready {
@@ -220,17 +216,12 @@ pub fn Backlog.renumber(edit self, live: Reached) {
 
     (start, end) = (live.size_before(entry.run.start), live.size_before(entry.run.end))
     if start < end and not entry.is_indexed {
-      proof if is_ready {
-        @ignores_later_nodes(moved_end, start)
-        live.moves_together(0, terminal_count)
-      }
+      proof if is_ready { live.moves_together(0, terminal_count) }
 
       @add(Run { item: entry.run.item, start, end })
       spec moved_end = end
     }
   }
-
-  proof if is_ready { @ignores_later_nodes(moved_end, live.size) }
 }
 
 fn Backlog.unlink(edit self, entry: Entry) {

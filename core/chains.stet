@@ -34,8 +34,6 @@ pub simd fn NodeList.free_chain_size(self, top: NodeId, max_count: Size) -> Size
   count = min(max_count, top - terminal_count)
   var size = 0
   while size + 32 <= count {
-    invariant 0 <= size <= count and @steps_up(top - size, top)
-
     block = @lower[top - size - 32..top - size + 1]
     var differences: u64 = 0
     for at in 0..32 {
@@ -49,8 +47,6 @@ pub simd fn NodeList.free_chain_size(self, top: NodeId, max_count: Size) -> Size
   }
 
   while size < count and @lower[top - size - 1] +% free_chain_step == @lower[top - size] {
-    invariant 0 <= size <= count and @steps_up(top - size, top)
-
     size += 1
   }
 
@@ -112,8 +108,6 @@ pub simd fn NodeList.push_free_chain(edit self, count: Size) {
   if not @is_narrow() or @end() + count > id_mask or item == no_item {
     for n in 0..u32(count) {
       invariant @end() == old @end() + n and (old @all()).is_prefix_of(@all())
-      invariant @all()[@end() - 1].item == item - n
-      invariant every id in old @end()..@end() { is_free_on(@all()[id], id - 1, @all()[id - 1]) }
 
       @push(Node { item: item - n - 1, low: last + n, high: last + n })
     }
@@ -122,14 +116,12 @@ pub simd fn NodeList.push_free_chain(edit self, count: Size) {
   }
 
   var lower = lower_bits(Node { item: item -% 1, low: last, high: last })
-  proof narrow_nodes_are_small(self)
   for n in 0..count {
     invariant @end() == old @end() + n and (old @all()).is_prefix_of(@all()) and @is_narrow()
     invariant @all()[@end() - 1].item == item - n
     invariant n == count
       or lower
         == lower_bits(Node { item: u32(item - n - 1), low: u32(last + n), high: u32(last + n) })
-    invariant every id in old @end()..@end() { is_free_on(@all()[id], id - 1, @all()[id - 1]) }
 
     spec node = Node { item: u32(item - n - 1), low: u32(last + n), high: u32(last + n) }
     spec before = @all()

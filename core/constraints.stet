@@ -69,12 +69,10 @@ pub proof fn combining_keeps_ends(is_union: Bool, a: Family, b: Family, end: Int
   decreases a.depth() + b.depth()
   claim combined(is_union, a, b).ends_before(end)
 
-  unfold combined(is_union, a, b)
   item = min(a.first_item(), b.first_item())
   if item != no_item {
     combining_keeps_ends(is_union, a.lacking(item), b.lacking(item), end)
     combining_keeps_ends(is_union, a.having(item), b.having(item), end)
-    unfold combined(is_union, a.having(item), b.having(item))
   }
 }
 
@@ -84,7 +82,6 @@ pub proof fn constraints_are_reduced(choices: [u32], first: Int, end: Int, wante
   claim with_choices(choices, first, end, wanted).first_item() >= min(first, no_item)
   claim with_choices(choices, first, end, wanted).ends_before(end)
 
-  unfold with_choices(choices, first, end, wanted)
   if first < end {
     constraints_are_reduced(choices, first + 1, end, wanted)
     constraints_are_reduced(choices, first + 1, end, wanted - 1)
@@ -97,17 +94,9 @@ pub proof fn constraints_are_exact(choices: [u32], first: Int, end: Int, wanted:
   claim with_choices(choices, first, end, wanted).has(set)
     == (is_within(set, first, end) and chosen(set, choices) == wanted)
 
-  unfold with_choices(choices, first, end, wanted)
   if first < end and wanted >= 0 {
     item = u32(first)
     left = wanted - Int(choices.has(item))
-    constraints_are_reduced(choices, first + 1, end, wanted)
-    joining_is_exact(
-      item,
-      with_choices(choices, first + 1, end, wanted),
-      with_choices(choices, first + 1, end, left),
-      set,
-    )
     if set.size > 0 and set[0] == item {
       constraints_are_exact(choices, first + 1, end, left, set[1..])
     } else {
@@ -139,11 +128,7 @@ pub proof fn nodes_are_chain(list: [Node], bottom: Int, top: Int) {
   claim list[top].item == list[bottom].item - (top - bottom)
   claim family(list, top) == with_any(list[top].item, list[bottom].item, family(list, bottom))
 
-  unfold with_any(list[top].item, list[bottom].item, family(list, bottom))
-  if bottom < top {
-    nodes_are_chain(list, bottom, top - 1)
-    node_is_split(list, top)
-  }
+  if bottom < top { nodes_are_chain(list, bottom, top - 1) }
 }
 
 pub proof fn chains_join(first: Int, middle: Int, end: Int, below: Family) {
@@ -162,11 +147,7 @@ pub proof fn gaps_are_free(choices: [u32], first: Int, middle: Int, end: Int, wa
   claim with_choices(choices, first, end, wanted)
     == with_any(first, middle, with_choices(choices, middle, end, wanted))
 
-  if first < middle {
-    gaps_are_free(choices, first + 1, middle, end, wanted)
-    unfold with_choices(choices, first, end, wanted)
-    unfold with_choices(choices, middle, end, wanted)
-  }
+  if first < middle { gaps_are_free(choices, first + 1, middle, end, wanted) }
 }
 
 pub proof fn narrowing_skips_chain(choices: [u32], first: Int, end: Int, below: Family) {
@@ -175,8 +156,6 @@ pub proof fn narrowing_skips_chain(choices: [u32], first: Int, end: Int, below: 
   claim with_any(first, end, below).narrowed(choices, 1)
     == with_any(first, end, below.narrowed(choices, 1))
 
-  unfold with_any(first, end, below)
-  unfold with_any(first, end, below.narrowed(choices, 1))
   if first < end { narrowing_skips_chain(choices, first + 1, end, below) }
 }
 
@@ -188,7 +167,6 @@ pub proof fn narrowing_is_reduced(family: Family, choices: [u32], wanted: Int) {
     family.narrowed(choices, wanted) == if wanted == 0 { family } else { :empty }
   }
 
-  unfold family.narrowed(choices, wanted)
   if family is :split(item, low, high) {
     narrowing_is_reduced(low, choices, wanted)
     narrowing_is_reduced(high, choices, wanted - Int(choices.has(item)))
@@ -200,7 +178,6 @@ pub proof fn narrowing_is_exact(family: Family, choices: [u32], wanted: Int, set
   claim family.narrowed(choices, wanted).has(set)
     == (family.has(set) and chosen(set, choices) == wanted)
 
-  unfold family.narrowed(choices, wanted)
   if wanted >= 0 and family is :split(item, low, high) {
     left = wanted - Int(choices.has(item))
     narrowing_is_reduced(low, choices, wanted)
@@ -290,12 +267,7 @@ proof fn within_joins(head: [u32], tail: [u32], first: Int, item: Int, end: Int)
   claim is_within(head + tail, first, end)
     == (is_within(head, first, end) and is_within(tail, item, end))
 
-  if head.size > 0 {
-    within_joins(head[1..], tail, head[0] + 1, item, end)
-    prove (head + tail)[1..] == head[1..] + tail
-  } else {
-    prove head + tail == tail
-  }
+  if head.size > 0 { within_joins(head[1..], tail, head[0] + 1, item, end) }
 }
 
 pub proof fn constraints_are_covers(choices: [u32], end: Int) {
@@ -328,8 +300,7 @@ pub proof fn covers_intersect(a: Family, b: Family) {
   claim combined(false, a, b).is_cover()
 
   prove every crossing: Crossing { combined(false, a, b).allows(crossing) } by {
-    prove a.allows(crossing) by { unfold a.is_cover() }
-    prove b.allows(crossing) by { unfold b.is_cover() }
+    // The intersection has each of the four sets exactly when both covers do.
     combining_is_exact(false, a, b, crossing.heads.0 + crossing.tails.0)
     combining_is_exact(false, a, b, crossing.heads.0 + crossing.tails.1)
     combining_is_exact(false, a, b, crossing.heads.1 + crossing.tails.0)
@@ -361,10 +332,7 @@ proof fn paths_lead_to_parts(family: Family, piece: Family, first: Int, tail: [u
       paths_lead_to_parts(low, piece, item + 1, tail)
     } else {
       paths_lead_to_parts(high, piece, item + 1, tail)
-      prove (family.path_to(piece) + tail)[1..] == high.path_to(piece) + tail
     }
-  } else {
-    prove family.path_to(piece) + tail == tail
   }
 }
 
@@ -384,6 +352,8 @@ pub proof fn cover_parts_are_apart(cover: Family, a: Family, b: Family, set: [u3
     paths_lead_to_parts(cover, b, 0, [])
     sets_differ(a, b)
     other = difference(a, b)
+
+    // Whichever of them has that set, so does the other.
     if b.has(other) {
       shares_all(cover, a, b, set, other)
     } else {
@@ -404,12 +374,10 @@ pub proof fn inner_parts_are_apart(inner: Family, a: Family, b: Family, set: [u3
   require a.first_item() == b.first_item(), a.has(set), b.has(set)
   claim a == b
 
-  unfold inner.is_in_cover()
   prove every cover: Family {
     if cover.is_reduced() and cover.is_cover() and cover.has_part(inner) { a == b }
   } by {
     cover.has_parts_of(inner, a)
-    cover.has_parts_of(inner, b)
     cover_parts_are_apart(cover, a, b, set)
   }
 }
@@ -451,15 +419,9 @@ pub proof fn constraints_have_parts(choices: [u32], first: Int, end: Int) {
     constraints_have_parts(choices, first - 1, end)
     (one, zero) =
       (with_choices(choices, first - 1, end, 1), with_choices(choices, first - 1, end, 0))
-    unfold with_choices(choices, first - 1, end, 1)
-    unfold with_choices(choices, first - 1, end, 0)
     whole.has_parts_of(one, with_choices(choices, first, end, 1))
     if whole.has_part(zero) {
       whole.has_parts_of(zero, with_choices(choices, first, end, 0))
-    }
-
-    if one.has_part(with_choices(choices, first, end, 0)) {
-      whole.has_parts_of(one, with_choices(choices, first, end, 0))
     }
   }
 }

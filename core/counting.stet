@@ -58,24 +58,6 @@ spec fn rest(sums: [Sum], carries: [Bool], at: Int) -> Int {
     + Int(carries[at - 1])
 }
 
-proof fn rest_ignores_later(
-  sums: [Sum],
-  carries: [Bool],
-  other_sums: [Sum],
-  other_carries: [Bool],
-  at: Int,
-) {
-  require at <= min(min(sums.size, carries.size), min(other_sums.size, other_carries.size))
-  require every i in 0..at { sums[i] == other_sums[i] and carries[i] == other_carries[i] }
-  decreases at
-  claim rest(sums, carries, at) == rest(other_sums, other_carries, at)
-
-  if at > 0 {
-    rest_ignores_later(sums, carries, other_sums, other_carries, min(sums[at - 1].low, at - 1))
-    rest_ignores_later(sums, carries, other_sums, other_carries, min(sums[at - 1].high, at - 1))
-  }
-}
-
 proof fn no_rest_before_a_carry(sums: [Sum], carries: [Bool], at: Int) {
   require at <= carries.size, every i in 0..at { not carries[i] }
   decreases at
@@ -96,10 +78,7 @@ proof fn one_more_digit(limbs: [u64], digit: u64, top: Int) {
   claim number(limbs + [digit], top) == number(limbs, digit + (1 << 64) * top)
   claim number(limbs, 0) == big.limbs_value(limbs)
 
-  if limbs.size > 0 {
-    one_more_digit(limbs[1..], digit, top)
-    prove (limbs + [digit])[1..] == limbs[1..] + [digit]
-  }
+  if limbs.size > 0 { one_more_digit(limbs[1..], digit, top) }
 }
 
 fn Tally.new() -> Tally {
@@ -121,13 +100,6 @@ inline fn Tally.add(edit self, low: u32, high: u32) {
   }
 
   @digits.push(digit)
-  prove every at in -old @digits.size..old @sums.size + 1 {
-    rest(@sums, @carries, at) == rest(old @sums, old @carries, at)
-  } by {
-    rest_ignores_later(@sums, @carries, old @sums, old @carries, at)
-  }
-
-  proof unfold rest(@sums, @carries, @sums.size)
 }
 
 // Returns the last count.
@@ -139,7 +111,6 @@ fn Tally.finish(edit self) -> big.Nat {
 
   // The counts before the first carry have no more digits.
   while @carries.find(true) is some(start) {
-    invariant @carries.size == @sums.size and @digits.size == old @digits.size
     invariant whole == number(limbs, rest(@sums, @carries, @sums.size))
 
     spec before = @carries
@@ -149,7 +120,6 @@ fn Tally.finish(edit self) -> big.Nat {
 
     @digits[..start + 1].fill(0)
     for at in start..@sums.size {
-      invariant @carries.size == @sums.size and @digits.size == old @digits.size
       invariant every later in at..@sums.size { @carries[later] == before[later] }
       invariant every done in 0..at + 1 {
         rest(@sums, before, done) == @digits[done] + (1 << 64) * rest(@sums, @carries, done)
@@ -159,23 +129,13 @@ fn Tally.finish(edit self) -> big.Nat {
       (digit, carry) = add_digits(@digits[@sums[at].low], @digits[@sums[at].high], @carries[at])
       @digits[at + 1] = digit
       @carries[at] = carry
-      prove every done in 0..at + 1 {
-        rest(@sums, @carries, done) == rest(@sums, so_far, done)
-      } by {
-        rest_ignores_later(@sums, @carries, @sums, so_far, done)
-      }
-
-      proof {
-        unfold rest(@sums, before, at + 1)
-        unfold rest(@sums, @carries, at + 1)
-      }
+      prove every done in 0..at + 1 { rest(@sums, @carries, done) == rest(@sums, so_far, done) }
     }
 
     proof one_more_digit(limbs, @digits[@sums.size], rest(@sums, @carries, @sums.size))
     limbs.push(@digits[@sums.size])
   }
 
-  proof no_rest_before_a_carry(@sums, @carries, @sums.size)
   proof one_more_digit(limbs, 0, 0)
   big.Nat.from_limbs(limbs)
 }
@@ -201,14 +161,12 @@ simd fn scan(list: NodeList, root: NodeId) -> Tally {
   spec reached = under
   counted = under.without_adders(list)
 
+  // So each node's count is at the position of the last counted one that isn't after it.
   prove if is_ready { shares_counts(all, reached, counted) }
 
   var tally = Tally.new()
   tally.digits.reserve(counted.size)
-  proof if is_ready {
-    counted.moves_together(0, 1)
-    counted.moves_together(0, terminal_count)
-  }
+  proof if is_ready { counted.moves_together(0, 1) }
 
   for group in 0..counted.groups.size {
     invariant if is_ready {
@@ -247,7 +205,6 @@ simd fn scan(list: NodeList, root: NodeId) -> Tally {
       reach.none_is_above(all, [root], root, id)
     }
 
-    counted.skips_gaps(root + 1, counted.groups.size * group_size)
     position_has_count(all, reached, counted, root)
   }
 
@@ -275,10 +232,7 @@ proof fn position_has_count(list: [Node], reached: Reached, counted: Reached, id
 
   if counted.is_live(id) {
     counted.moves_together(id, id + 1)
-    prove counted.old_id(counted.new_id(id)) == id
   } else {
-    counted.skips_gaps(id, id + 1)
-    node_is_split(list, id)
     position_has_count(list, reached, counted, id - 1)
   }
 }

@@ -219,16 +219,12 @@ proof fn Draft.advances(
     if goal.wants(id, wants_one) {
       @has_same_answer(before, goal, id, wants_one) and @is_answered(goal, id, wants_one, @end)
     }
-  } by {
-    @keeps_answer(before, progress, state, id, wants_one)
   }
 
   prove every id in 0..progress.none_end {
     if goal.wants(id, wants_none) {
       @has_same_answer(before, goal, id, wants_none) and @is_answered(goal, id, wants_none, @end)
     }
-  } by {
-    @keeps_answer(before, progress, state, id, wants_none)
   }
 }
 
@@ -236,28 +232,6 @@ spec fn Draft.has_same_answer(self, before: Draft, goal: Goal, id: Int, state: u
   @answers.answer(state, id) == before.answers.answer(state, id)
     and low_answer(@answers, goal, id, state) == low_answer(before.answers, goal, id, state)
     and high_answer(@answers, goal, id, state) == high_answer(before.answers, goal, id, state)
-}
-
-proof fn Draft.keeps_answer(
-  self,
-  before: Draft,
-  progress: Progress,
-  changed: u8,
-  id: Int,
-  state: u8,
-) {
-  require progress.goal.is_valid(),
-    progress.one_end <= progress.none_end,
-    @keeps(before, progress, changed),
-    before.end <= @end
-  require changed == wants_one or changed == wants_none
-  require progress.goal.wants(id, state),
-    id < progress.end_of(state),
-    before.is_answered(progress.goal, id, state, before.end)
-  claim @has_same_answer(before, progress.goal, id, state)
-    and @is_answered(progress.goal, id, state, @end)
-
-  prove can_follow(progress.goal.list, id, progress.goal.list[id])
 }
 
 // Passes over nodes that aren't wanted.
@@ -271,25 +245,6 @@ proof fn Draft.skips(self, before: Draft, stored: NodeTable, goal: Goal, start: 
   claim @has_answered(stored, Progress.at(goal, end))
 
   @advances(before, stored, Progress.at(goal, start), wants_none, end)
-  @advances(self, stored, Progress.at(goal, start).to(wants_none, end), wants_one, end)
-}
-
-// If a node's children are answered, their answers are nodes that exist.
-proof fn Draft.knows_children(self, stored: NodeTable, progress: Progress, id: Int, state: u8) {
-  spec goal = progress.goal
-
-  require @has_answered(stored, progress),
-    goal.wants(id, state),
-    state == wants_none or id < progress.none_end
-  require every earlier in progress.end_of(state)..id {
-    if goal.wants(earlier, state) { goal.item(earlier) == goal.item(id) }
-  }
-
-  claim 0 <= low_answer(@answers, goal, id, state) < @id_at(@end)
-    and 0 <= high_answer(@answers, goal, id, state) < @id_at(@end)
-
-  unfold @has_answered(stored, progress)
-  prove can_follow(goal.list, id, goal.list[id])
 }
 
 // Every wanted node is answered, and the list has been cut to its end.
@@ -321,10 +276,8 @@ proof fn Draft.answer_is_right(self, stored: NodeTable, progress: Progress, id: 
   claim family(all, answer)
     == family(goal.list, id).narrowed(goal.choices.items, choice_count(state))
 
-  unfold @has_answered(stored, progress)
   node_is_split(goal.list, id)
   prove extends(all, goal.list)
-  prove family(all, id) == family(goal.list, id)
   if goal.wants(id, state) {
     node = goal.list[id]
     high_state = goal.high_state(id, state)
@@ -334,16 +287,12 @@ proof fn Draft.answer_is_right(self, stored: NodeTable, progress: Progress, id: 
     @source.has_parts_of(family(goal.list, id), family(goal.list, node.high))
     @answer_is_right(stored, progress, node.low, state)
     if high_state != 0 { @answer_is_right(stored, progress, node.high, high_state) }
-    unfold family(goal.list, id).narrowed(goal.choices.items, choice_count(state))
-    unfold family(goal.list, node.high).narrowed(goal.choices.items, -1)
     if high_answer(@answers, goal, id, state) != 0 {
       prove all[answer].earliest_id() <= answer by {
         if answer >= @first_id {
           prove @is_after_children(answer - @first_id + terminal_count)
         }
       }
-
-      unfold family(all, answer)
     }
   } else {
     families.narrowing_is_reduced(family(goal.list, id), goal.choices.items, choice_count(state))
@@ -399,14 +348,11 @@ proof fn Draft.node_is_right(self, stored: NodeTable, progress: Progress, at: In
     == family(goal.list, id).narrowed(goal.choices.items, choice_count(state))
 
   prove @is_origin(goal, at, id, state)
-      and @is_after_children(at)
-      and @is_listed(stored, at)
-      and @is_answered(goal, id, state, @end) by {
-    unfold @has_answered(stored, progress)
-  }
+    and @is_after_children(at)
+    and @is_listed(stored, at)
+    and @is_answered(goal, id, state, @end)
 
   node = goal.list[id]
-  made = all[@id_at(at)]
   goal.starts_at_root(id)
   goal.wants_children(id, state)
   node_is_split(goal.list, id)
@@ -416,9 +362,6 @@ proof fn Draft.node_is_right(self, stored: NodeTable, progress: Progress, at: In
   @answer_is_right(stored, progress, node.low, state)
   @answer_is_right(stored, progress, node.high, goal.high_state(id, state))
   families.narrowing_is_reduced(family(goal.list, id), goal.choices.items, choice_count(state))
-  unfold family(all, @id_at(at))
-  unfold family(all, made.low)
-  unfold family(all, made.high)
 }
 
 // A drafted answer is the root's, or a child of a later one.
@@ -435,7 +378,6 @@ proof fn Draft.answer_is_used(self, stored: NodeTable, progress: Progress, id: I
 
   claim answer == @answers.answer(wants_one, goal.root) or has_parent_before(all, answer, all.size)
 
-  unfold goal.wants(id, state)
   prove every parent in id + 1..goal.root + 1 {
     every from: u8 {
       if goal.wants(parent, from) and goal.leads(parent, from, id, state) {
@@ -443,7 +385,7 @@ proof fn Draft.answer_is_used(self, stored: NodeTable, progress: Progress, id: I
       }
     }
   } by {
-    prove @is_answered(goal, parent, from, @end) by { unfold @has_answered(stored, progress) }
+    prove @is_answered(goal, parent, from, @end)
     above = @answers.answer(from, parent)
     if high_answer(@answers, goal, parent, from) == 0 {
       @answer_is_used(stored, progress, parent, from)
@@ -503,7 +445,6 @@ proof fn Draft.made_is_part(self, stored: NodeTable, progress: Progress, at: Int
   claim @source.narrowed(goal.choices.items, 1).has_part(family(@after(goal.list), @id_at(at)))
 
   (id, state) = @origin(progress, at)
-  prove @is_answered(goal, id, state, @end) by { unfold @has_answered(stored, progress) }
   goal.starts_at_root(id)
   @answer_is_right(stored, progress, id, state)
   wanted_is_part(goal, id, state)
@@ -521,7 +462,6 @@ proof fn wanted_is_part(goal: Goal, id: Int, state: u8) {
 
   claim whole.has_part(target(goal, id, state))
 
-  unfold goal.wants(id, state)
   prove every parent in id + 1..goal.root + 1 {
     every from: u8 {
       if goal.wants(parent, from) and goal.leads(parent, from, id, state) {
@@ -529,9 +469,6 @@ proof fn wanted_is_part(goal: Goal, id: Int, state: u8) {
       }
     }
   } by {
-    node_is_split(goal.list, parent)
-    unfold family(goal.list, parent).narrowed(goal.choices.items, choice_count(from))
-    prove target(goal, parent, from).has_part(target(goal, id, state))
     wanted_is_part(goal, parent, from)
     whole.has_parts_of(target(goal, parent, from), target(goal, id, state))
   }
@@ -561,18 +498,11 @@ proof fn Draft.is_finished(self, stored: NodeTable, progress: Progress) {
   prove every id in 0..all.size {
     if @adds(id) { family(all, @root).has_part(family(all, id)) }
   } by {
-    unfold @has_answered(stored, progress)
     @made_is_part(stored, progress, @at_id(id))
-  }
-
-  prove @is_sound(goal.list)
-  prove every at in terminal_count..@end { @is_listed(stored, at) } by {
-    @node_is_right(stored, progress, at)
   }
 
   prove every id in @first_id..all.size { id == @root or has_parent_before(all, id, all.size) } by {
     at = id - @first_id + terminal_count
-    @node_is_right(stored, progress, at)
     @answer_is_used(stored, progress, @origin(progress, at).0, @origin(progress, at).1)
   }
 
@@ -599,13 +529,6 @@ proof fn Draft.needs_no_nodes(self, stored: NodeTable, goal: Goal) {
     @source == family(goal.list, goal.root)
   claim @is_result(stored, goal)
 
-  unfold goal.wants(goal.root, wants_one)
   node_is_split(goal.list, goal.root)
   families.narrowing_is_reduced(@source, goal.choices.items, 1)
-  prove @after(goal.list) == goal.list
-}
-
-proof fn Draft.ignores_answers(self, before: Draft, stored: NodeTable, goal: Goal) {
-  require before.is_result(stored, goal), identical(self, Draft { ..before, answers: @answers })
-  claim @is_result(stored, goal)
 }

@@ -74,10 +74,7 @@ pub proof fn Draft.lists_families(self, list: [Node]) {
   }
 
   claim @families(list)[@size()] == family(@after(list), @root)
-  claim every id in 0..@first_id { family(@after(list), id) == family(list, id) } by {
-    families.later_nodes_change_nothing(@after(list), list[..@first_id], id)
-    families.later_nodes_change_nothing(list, list[..@first_id], id)
-  }
+  claim every id in 0..@first_id { family(@after(list), id) == family(list, id) }
 }
 
 // Its nodes could be stored as they are: they're all new and different, and under the last one.
@@ -130,12 +127,10 @@ pub proof fn Draft.is_all_new(self, stored: NodeTable, goal: Goal) {
 
   claim @is_batch(goal.list)
 
-  unfold @is_result(stored, goal)
   all = @after(goal.list)
   prove every b in terminal_count..all.size {
     every a in terminal_count..b { all[a] != all[b] }
   } by {
-    unfold are_distinct(goal.list)
     if b >= @first_id { prove @is_listed(stored, b - @first_id + terminal_count) }
   }
 }
@@ -158,8 +153,6 @@ pub proof fn Draft.empty_is_sound(self, list: [Node]) {
 pub proof fn Draft.ignores_later_nodes(self, after: [Node], before: [Node]) {
   require @is_sound(before), extends(after, before)
   claim @is_sound(after) and @families(after) == @families(before)
-
-  prove @after(after) == @after(before)
 }
 
 // The id that a stored or drafted node has after a sweep.
@@ -235,7 +228,6 @@ proof fn Draft.keeps_node(
   claim every child in [all[id].low, all[id].high] { child >= @first_id or live.is_live(child) }
 
   unfold @is_sound(before)
-  @lists_families(before)
   live.fits(id)
 }
 
@@ -258,18 +250,10 @@ proof fn Draft.keeps_family(
 
   @keeps_node(live, before, after, moved, id)
   if id < @first_id {
-    @lists_families(before)
-    moved.lists_families(after)
     live.keeps_family(before, after, id)
   } else {
-    live.moves_together(0, terminal_count)
-    prove can_follow(all, id, all[id])
-    @keeps_node(live, before, after, moved, all[id].low)
-    @keeps_node(live, before, after, moved, all[id].high)
     @keeps_family(live, before, after, moved, all[id].low)
     @keeps_family(live, before, after, moved, all[id].high)
-    unfold family(all, id)
-    unfold family(moved.after(after), @new_id(live, id))
   }
 }
 
@@ -347,15 +331,10 @@ pub proof fn Draft.stays_batch(self, live: Reached, before: [Node], after: [Node
     has_parent_before(moved_all, id, moved_all.size)
   } by {
     prove has_parent_before(all, id + shift, all.size)
-    prove every parent in id + shift + 1..all.size {
-      @moves_node(live, all[parent], moved_all[parent - shift])
-    }
   }
 }
 
 pub proof fn Draft.has_no_empty_highs(self, list: [Node]) {
   require @is_sound(list)
-  claim every at in terminal_count..@nodes.end() { @nodes.all()[at].high != nodes.empty } by {
-    prove can_follow(@after(list), @first_id + at - terminal_count, @nodes.all()[at])
-  }
+  claim every at in terminal_count..@nodes.end() { @nodes.all()[at].high != nodes.empty }
 }

@@ -100,9 +100,6 @@ pub proof fn Goal.wants_children(self, id: Int, state: u8) {
   claim @item(@list[id].high) > @choices.last
     or @high_state(id, state) == 0
     or @wants(@list[id].high, @high_state(id, state))
-
-  unfold @wants(@list[id].low, state)
-  unfold @wants(@list[id].high, @high_state(id, state))
 }
 
 proof fn Goal.passes_states(self, id: Int, mark: u8) {
@@ -111,9 +108,6 @@ proof fn Goal.passes_states(self, id: Int, mark: u8) {
   claim @item(@list[id].low) > @choices.last or includes(@states(@list[id].low), mark)
   claim @item(@list[id].high) > @choices.last
     or includes(@states(@list[id].high), high_states(mark, @is_choice(id)))
-
-  if @wants(id, wants_one) { @wants_children(id, wants_one) }
-  if @wants(id, wants_none) { @wants_children(id, wants_none) }
 }
 
 // Each wanted node is a part of the root's family.
@@ -124,15 +118,12 @@ pub proof fn Goal.starts_at_root(self, id: Int) {
     @wants(@root, wants_one) and family(@list, @root).has_part(family(@list, id))
   }
 
-  unfold @wants(id, wants_one)
-  unfold @wants(id, wants_none)
   prove every parent in id + 1..@root + 1 {
     if @states(parent) != 0 and (@list[parent].low == id or @list[parent].high == id) {
       @wants(@root, wants_one) and family(@list, @root).has_part(family(@list, id))
     }
   } by {
     @starts_at_root(parent)
-    node_is_split(@list, parent)
     family(@list, @root).has_parts_of(family(@list, parent), family(@list, id))
   }
 }
@@ -148,9 +139,6 @@ proof fn Goal.wants_one_early(self, whole_from: Int, early_from: Int, id: Int) {
   prove every parent in id + 1..@root + 1 { @states(parent) == wants_one } by {
     @wants_one_early(whole_from, early_from, parent)
   }
-
-  unfold @wants(id, wants_one)
-  unfold @wants(id, wants_none)
 }
 
 // Once every mark has been passed on, no wanted state is missing.
@@ -167,7 +155,4 @@ proof fn Goal.needs_all_marks(self, marks: [u8], id: Int) {
   prove every parent in id + 1..@root + 1 { marks[parent] == @states(parent) } by {
     @needs_all_marks(marks, parent)
   }
-
-  unfold @wants(id, wants_one)
-  unfold @wants(id, wants_none)
 }

@@ -255,7 +255,6 @@ pub simd fn NodeList.start_of_items_before(self, item: u32, start: Size, end: Si
 
   var at = end
   while at > start {
-    invariant min(start, end) <= at <= end
     invariant every id in at..min(end, @end()) { @all()[id].item < item }
 
     if at % group_size == 0 and at - group_size >= start and @is_narrow() {

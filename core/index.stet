@@ -96,13 +96,11 @@ pub inline fn Index.find(self, list: NodeList, node: Node) -> NodeId? {
   prove every id in @ids {
     if @is_sound(list.all()) { id <= @id_mask and ((node_tag | id) ^ node_tag) == id }
   } by {
-    unfold @is_sound(list.all())
     tags_come_off(code, @id_mask, id)
   }
 
   var at = first_slot(code, @slots.size)
   while @slots[at] != 0 {
-    invariant 0 <= at < @slots.size
     invariant every id in @ids {
       if @is_sound(list.all()) and list.all()[id] == node { leads_to(@slots, at, node_tag | id) }
     }
@@ -118,8 +116,6 @@ pub inline fn Index.find(self, list: NodeList, node: Node) -> NodeId? {
 pub inline fn Index.add(edit self, list: NodeList, id: NodeId) {
   claim @ids == old @ids + [id]
   claim if (old self).is_sound(list.all()) and id >= terminal_count { @is_sound(list.all()) }
-
-  proof unfold @is_sound(list.all())
 
   if @unplaced is some(node) { @place(node, @ids[@ids.size - 1]) }
 
@@ -145,11 +141,7 @@ fn Index.rebuild(edit self, list: NodeList) {
   claim if are_nodes { @is_sound(list.all()) }
 
   var size = @slots.size
-  while @ids.size * 2 > size {
-    invariant size > 0 and (size & (size - 1)) == 0
-
-    size *= 2
-  }
+  while @ids.size * 2 > size { size *= 2 }
 
   while @id_mask < list.end() - 1 { @id_mask = (@id_mask << 1) | 1 }
 
@@ -158,7 +150,6 @@ fn Index.rebuild(edit self, list: NodeList) {
   @slots.clear()
   @slots.grow_to(size, 0)
   for at in 0..@ids.size {
-    invariant @slots.size == size
     invariant every id in @ids[..at] {
       id < list.end()
         and @earliest_ids.has(list.all()[id].earliest_id())

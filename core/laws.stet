@@ -39,11 +39,8 @@ pub proof fn families_differ(list: [Node], a: Int, b: Int) {
   claim a == b
 
   if a >= terminal_count and b >= terminal_count {
-    node_is_split(list, a)
-    node_is_split(list, b)
     families_differ(list, list[a].low, list[b].low)
     families_differ(list, list[a].high, list[b].high)
-    unfold are_distinct(list)
   }
 }
 
@@ -71,16 +68,12 @@ pub proof fn splits_on(family: Family, item: u32, set: [u32]) {
     } else {
       family.lacking(item).has(set)
     }
-
-  if family.has(set) { sets_are_in_order(family, set) }
 }
 
 pub proof fn joining_is_exact(item: u32, low: Family, high: Family, set: [u32]) {
   require low.is_reduced(), item < low.first_item()
   claim joined(item, low, high).has(set)
     == if set.size > 0 and set[0] == item { high.has(set[1..]) } else { low.has(set) }
-
-  if low.has(set) { sets_are_in_order(low, set) }
 }
 
 pub proof fn combining_is_reduced(is_union: Bool, a: Family, b: Family) {
@@ -91,8 +84,6 @@ pub proof fn combining_is_reduced(is_union: Bool, a: Family, b: Family) {
   claim combined(is_union, a, b) == combined(is_union, b, a)
   claim if a == b { combined(is_union, a, b) == a }
 
-  unfold combined(is_union, a, b)
-  unfold combined(is_union, b, a)
   item = min(a.first_item(), b.first_item())
   if item != no_item {
     combining_is_reduced(is_union, a.lacking(item), b.lacking(item))
@@ -107,7 +98,6 @@ pub proof fn combining_is_exact(is_union: Bool, a: Family, b: Family, set: [u32]
   claim combined(is_union, a, b).has(set)
     == if is_union { a.has(set) or b.has(set) } else { a.has(set) and b.has(set) }
 
-  unfold combined(is_union, a, b)
   item = min(a.first_item(), b.first_item())
   if item != no_item and a is not :empty and b is not :empty {
     low = combined(is_union, a.lacking(item), b.lacking(item))
@@ -141,7 +131,6 @@ pub proof fn sets_differ(a: Family, b: Family) {
   decreases a.depth() + b.depth()
   claim a.has(difference(a, b)) != b.has(difference(a, b))
 
-  unfold difference(a, b)
   item = min(a.first_item(), b.first_item())
   set = difference(a, b)
   if item != no_item {
@@ -155,7 +144,6 @@ pub proof fn sets_differ(a: Family, b: Family) {
       )
     } else {
       sets_differ(a.having(item), b.having(item))
-      prove set[1..] == difference(a.having(item), b.having(item))
     }
   }
 }
@@ -169,7 +157,6 @@ pub proof fn counting_is_exact(family: Family, set: [u32]) {
   if family is :split(item, low, high) {
     counting_is_exact(low, set)
     counting_is_exact(high, set[min(set.size, 1)..])
-    joining_is_exact(item, low, high, set)
     if low.has(set) { sets_are_in_order(low, set) }
     count_with_item(high.sets(), item, set)
   }
@@ -198,7 +185,6 @@ pub proof fn node_is_stored(list: [Node], node: Node) {
   prove every id in terminal_count..list.size {
     (family(list, id) == wanted) == (list[id] == node)
   } by {
-    node_is_split(list, id)
     if family(list, id) == wanted {
       families_differ(list, list[id].low, node.low)
       families_differ(list, list[id].high, node.high)
@@ -224,9 +210,7 @@ pub proof fn combining_divides(is_union: Bool, a: Family, b: Family) {
     == combined(is_union, a.lacking(item), b.lacking(item))
   claim combined(is_union, a, b).having(item) == combined(is_union, a.having(item), b.having(item))
 
-  unfold combined(is_union, a, b)
   combining_is_reduced(is_union, a.lacking(item), b.lacking(item))
-  combining_is_reduced(is_union, a.having(item), b.having(item))
 }
 
 pub proof fn only_has_tails(set: [u32], start: Int) {
@@ -234,10 +218,5 @@ pub proof fn only_has_tails(set: [u32], start: Int) {
   decreases start
   claim only(set).has_part(only(set[start..]))
 
-  if start == 0 {
-    prove set[start..] == set
-  } else {
-    only_has_tails(set[1..], start - 1)
-    prove set[1..][start - 1..] == set[start..]
-  }
+  if start > 0 { only_has_tails(set[1..], start - 1) }
 }

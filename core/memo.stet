@@ -70,8 +70,6 @@ pub proof fn Entry.stays_right(self, live: Reached, before: [Node], after: [Node
   claim moved.is_right(after)
 
   live.keeps_family(before, after, @question.first)
-  live.keeps_family(before, after, @question.second)
-  live.keeps_family(before, after, @answer)
 }
 
 pub proof fn unused_is_right(list: [Node]) {
@@ -172,12 +170,7 @@ pub simd fn Memo.renumber(edit self, live: Reached) {
   }
 
   var moving = List<Entry>()
-  for at, edit entry in @entries {
-    invariant @entries.size == old @entries.size
-    invariant every slot in 0..@entries.size {
-      @entries[slot] == if slot < at { unused } else { (old @entries)[slot] }
-    }
-
+  for edit entry in @entries {
     invariant every moved in moving {
       any source in old @entries { source != unused and source.becomes(live, moved) }
     }
@@ -228,8 +221,6 @@ fn Memo.settle(edit self, moving: [Entry]) {
 
   @passed.clear()
   for entry in moving {
-    invariant every placed in @entries { moving.has(placed) or (old @entries).has(placed) }
-
     if entry == unused { continue }
 
     var at = @slot_of(entry.question)

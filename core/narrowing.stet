@@ -136,10 +136,7 @@ simd fn Draft.answer_groups(
     spec before = self
     if @nodes.end() <= @end + 2 * group_size { @nodes.grow_by(3 * group_size) }
     if first != copied_end { copied_from = first }
-    proof if is_ready {
-      prove next <= first and every id in next..first { goal.states(id) == 0 }
-      @skips(before, stored, goal, next, first)
-    }
+    proof if is_ready { @skips(before, stored, goal, next, first) }
 
     // Before the first choice, the nodes above those that were copied are simply copied too.
     is_early = first >= found.early_from and marked_in(marks, group) == u64.max_value()
@@ -169,9 +166,7 @@ simd fn Draft.answer_groups(
     @is_finished(stored, Progress.at(goal, next))
   }
 
-  spec finished = self
   @clear_answers(found, proof_only(goal))
-  proof if is_ready { @ignores_answers(finished, stored, goal) }
 }
 
 inline fn Draft.clear_answers(edit self, found: Wanted, goal: ProofOnly<Goal>) {
@@ -181,7 +176,6 @@ inline fn Draft.clear_answers(edit self, found: Wanted, goal: ProofOnly<Goal>) {
   claim if is_ready { @answers.is_clear() }
 
   for done, group in found.groups {
-    invariant @answers.base == old @answers.base
     invariant if is_ready { are_only_wanted(@answers, goal) }
     invariant every id in 0..beyond_ids {
       if is_ready and found.groups[..done].has(id / group_size) {
@@ -231,18 +225,13 @@ inline fn Draft.copy_group(
 
   first = group * group_size
   first_answer = u32(@next_id())
-  proof if is_ready {
-    @has_basics(stored, Progress.at(goal, start))
-    nodes.narrow_nodes_are_small(stored.nodes)
-  }
+  proof if is_ready { @has_basics(stored, Progress.at(goal, start)) }
 
   block = stored.nodes.shifted(group, Int(first_answer) - first)
   prove every id in start..start + group_size {
     if is_ready {
       nodes.is_shifted(goal.list[id], first_answer - first, block.node(id - start))
     }
-  } by {
-    prove nodes.can_shift(goal.list[id], first_answer - first)
   }
 
   @nodes.set_block(@end, block)
@@ -252,15 +241,12 @@ inline fn Draft.copy_group(
   proof if is_ready {
     end = start + group_size
     prove @has_copied(copied_from, end)
-    prove every id in start..end { @is_answered(goal, id, wants_one, @end) } by {
-      prove @nodes.all()[old @end + id - start] == block.node(id - start)
-    }
+    prove every id in start..end { @is_answered(goal, id, wants_one, @end) }
 
     prove every at in old @end..@end {
       @is_made(goal, at, wants_one, end) and @is_listed(stored, at) and @is_after_children(at)
     } by {
       id = start + at - old @end
-      prove @nodes.all()[at] == block.node(id - start)
       prove goal.wants(id, wants_one)
         and @answers.answer(wants_one, id) == @id_at(at)
         and high_answer(@answers, goal, id, wants_one) != 0
@@ -395,7 +381,6 @@ inline fn Draft.answer_lanes(
     @has_answered(stored, progress.to(state, until)) and start_alike(@answers, old @answers, first)
   }
 
-  proof if is_ready { @has_basics(stored, progress) }
   if lanes.bits != 0 and @has_narrow_room() {
     end = @draft_quickly(stored, lanes, state, progress, until)
     if @accept(stored, end) {
@@ -420,13 +405,8 @@ inline fn Draft.answer_lanes(
     }
 
     id = take_lane(lanes.group, edit rest)
-    proof if is_ready { @advances(self, stored, progress.to(state, next), state, id) }
     @answer(stored, id, state, lanes.is_choice, proof_only(progress.to(state, id)))
     spec next = id + 1
-  }
-
-  proof if is_ready {
-    @advances(self, stored, progress.to(state, next), state, until)
   }
 }
 
@@ -469,10 +449,7 @@ inline fn Draft.draft_quickly(
     highs = @answers.get_row(if is_choice { wants_none } else { state }, old_highs, lanes.bits)
   }
 
-  proof if is_ready {
-    @has_basics(stored, progress)
-    nodes.narrow_nodes_are_small(stored.nodes)
-  }
+  proof if is_ready { nodes.narrow_nodes_are_small(stored.nodes) }
 
   prove every lane in 0..group_size {
     if is_ready and has_bit(lanes.bits, lane) {
@@ -484,8 +461,6 @@ inline fn Draft.draft_quickly(
         and max(lows[lane], highs[lane]) < @next_id()
         and nodes.is_small(Node { item: lanes.item, low: lows[lane], high: highs[lane] })
     }
-  } by {
-    @knows_children(stored, progress, start + lane, state)
   }
 
   var row: Row = [0; group_size]
@@ -512,12 +487,6 @@ inline fn Draft.draft_quickly(
     invariant @end <= end <= @end + next and 0 <= next <= group_size
     invariant every lane in 0..group_size {
       has_bit(rest, lane) == (has_bit(new, lane) and lane >= next)
-    }
-
-    invariant if is_ready {
-      @nodes.is_narrow()
-        and end <= @nodes.end()
-        and every at in 0..@end { @nodes.all()[at] == (old @nodes).all()[at] }
     }
 
     invariant every lane in 0..group_size {
@@ -574,11 +543,6 @@ inline fn Draft.accept(edit self, stored: NodeTable, end: Size) -> Bool {
   doubtful_before = @doubtful.size
   if @nodes.has_node_below(@end, end, @first_id) {
     for at in @end..end {
-      invariant (old @doubtful).is_prefix_of(@doubtful)
-      invariant every done in @end..at {
-        if is_ready { @is_listed(stored, done) }
-      }
-
       node = @nodes.narrow_at(at)
       if node.earliest_id() > @first_id { continue }
       if stored.find_indexed(node) is not none {
@@ -612,10 +576,7 @@ inline fn Draft.answer(
     @has_answered(stored, progress.to(state, id + 1)) and start_alike(@answers, old @answers, id)
   }
 
-  proof if is_ready {
-    @has_basics(stored, progress)
-    @knows_children(stored, progress, id, state)
-  }
+  proof if is_ready { @has_basics(stored, progress) }
 
   before = stored.nodes.at(id)
   node = @answers.node_for(before, state, is_choice)
@@ -631,7 +592,6 @@ inline fn Draft.answer(
   proof if is_ready {
     prove node.low == low_answer(@answers, goal, id, state)
       and node.high == high_answer(@answers, goal, id, state)
-    prove @is_answered(goal, id, state, @end)
     @advances(old self, stored, progress, state, id + 1)
   }
 }
@@ -692,21 +652,12 @@ pub simd fn Draft.renumber(edit self, live: Reached) {
     first = group * group_size
     if group > 0 and @nodes.has_children_from(group, @first_id) {
       block = @nodes.shifted(group, -Int(shift))
-      prove every at in first..first + group_size {
-        if is_ready {
-          (old self).moves_node(live, before[at], block.node(at - first))
-        }
-      } by {
-        prove @nodes.all()[at] == before[at] and nodes.is_small(before[at])
-        prove nodes.can_shift(before[at], -shift)
-      }
 
       @nodes.set_block(first, block)
       continue
     }
 
     for at in max(first, terminal_count)..min(first + group_size, @nodes.end()) {
-      invariant @nodes.end() == before.size and @nodes.is_narrow() == (old @nodes).is_narrow()
       invariant if is_ready { (old self).has_moved(live, @nodes.all(), at) }
 
       Node { item, low, high } = @nodes.at(at)

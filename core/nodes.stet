@@ -111,15 +111,11 @@ pub spec fn lower_of(node: Node) -> u64 {
 pub proof fn lower_bits_are_kept(list: NodeList, id: Int) {
   require 0 <= id < list.end()
   claim list.lower[id] == lower_of(list.all()[id])
-
-  prove lower_bits(unpacked(list.lower[id], list.upper.get(id) else 0)) == list.lower[id] by bits
 }
 
 pub proof fn narrow_nodes_are_small(list: NodeList) {
   claim if list.is_narrow() {
     every node in list.all() { is_small(node) }
-  } by {
-    unfold list.all()
   }
 }
 
@@ -170,8 +166,6 @@ pub simd fn NodeList.runs(self) -> List<Run> {
 
   var runs = List<Run>(), start = terminal_count
   while start < @end() {
-    invariant terminal_count <= start <= @end() and are_runs(@all(), runs, start)
-
     item = @at(start).item
     var end = start + 1
     if @is_narrow() {
@@ -242,9 +236,7 @@ pub inline fn NodeList.set(edit self, id: Int, node: Node) {
 pub inline fn NodeList.put(edit self, id: Int, node: Node) {
   claim 0 <= id < @end() and @all() == (old @all()).with_item_at(id, node)
 
-  proof packing_is_exact(node)
   if upper_bits(node) != 0 { @upper.grow_to(@lower.size, 0) }
-  prove @all() == old @all()
   @set(id, node)
 }
 
@@ -252,8 +244,6 @@ pub inline fn NodeList.put(edit self, id: Int, node: Node) {
 pub inline fn NodeList.narrow_set(edit self, id: Int, node: Node) {
   claim @end() == old @end() and @upper == old @upper and 0 <= id < @end()
   claim if is_small(node) and @is_narrow() { @all() == (old @all()).with_item_at(id, node) }
-
-  proof packing_is_exact(node)
 
   @lower[id] = lower_bits(node)
 }

@@ -21,9 +21,7 @@ spec fn ones_below(bits: u64, lane: Int) -> Int {
 
 proof fn one_more_lane(bits: u64, lane: Int) {
   require 0 <= lane < 64
-  claim ones_below(bits, lane + 1) == ones_below(bits, lane) + Int(has_bit(bits, lane)) by {
-    cases lane
-  }
+  claim ones_below(bits, lane + 1) == ones_below(bits, lane) + Int(has_bit(bits, lane))
 }
 
 proof fn count_in_group(groups: [u64], group: Int, lane: Int) {
@@ -65,11 +63,7 @@ pub proof fn Reached.fits(self, id: Int) {
   claim @new_id(id) + Int(@is_live(id)) <= @size
   claim if id >= @groups.size * group_size { @new_id(id) == @size }
 
-  if id < @groups.size * group_size {
-    counts_rise(@groups, id, @groups.size * group_size)
-  } else {
-    counts_rise(@groups, @groups.size * group_size, id)
-  }
+  if id < @groups.size * group_size { counts_rise(@groups, id, @groups.size * group_size) }
 }
 
 // Ids that have no gap among them all move by the same distance.
@@ -116,16 +110,9 @@ pub proof fn Reached.keeps_family(self, before: [Node], after: [Node], id: Int) 
   decreases id
   claim family(after, @new_id(id)) == family(before, id)
 
-  @moves_together(0, 1)
-  @moves_together(0, terminal_count)
   if id >= terminal_count {
     @keeps_family(before, after, before[id].low)
     @keeps_family(before, after, before[id].high)
-    @keeps_order(terminal_count, id)
-    @keeps_order(before[id].low, id)
-    @keeps_order(before[id].high, id)
-    unfold family(after, @new_id(id))
-    unfold family(before, id)
   }
 }
 
@@ -175,14 +162,12 @@ pub proof fn under_is_part(list: [Node], roots: [NodeId], id: Int) {
   decreases list.size - id
   claim any root in roots { family(list, root).has_part(family(list, id)) }
 
-  unfold is_under(list, roots, id)
   prove every parent in id + 1..list.size {
     if has_child(list[parent], id) and is_under(list, roots, parent) {
       any root in roots { family(list, root).has_part(family(list, id)) }
     }
   } by {
     under_is_part(list, roots, parent)
-    families.node_is_split(list, parent)
     prove every root in roots {
       if family(list, root).has_part(family(list, parent)) {
         family(list, root).has_part(family(list, id))
@@ -204,7 +189,6 @@ pub proof fn Reached.has_parts(self, list: [Node], root: Int, id: Int) {
   decreases root
   claim @is_live(id)
 
-  families.node_is_split(list, root)
   if family(list, root) == family(list, id) {
     families.families_differ(list, root, id)
   } else if family(list, list[root].low).has_part(family(list, id)) {

@@ -41,7 +41,6 @@ pub proof fn none_is_above(list: [Node], roots: [NodeId], highest: Int, id: Int)
   decreases list.size - id
   claim not is_under(list, roots, id)
 
-  unfold is_under(list, roots, id)
   prove every parent in id + 1..list.size { not is_under(list, roots, parent) } by {
     none_is_above(list, roots, highest, parent)
   }
@@ -174,7 +173,6 @@ pub fn Settled.extend(edit self, list: NodeList, first_gap: Size, edit marks: Ma
   if start == end { return }
 
   for group in start / group_size..end / group_size {
-    invariant marks.size == old marks.size
     invariant if is_ready {
       every id in 0..marks.size {
         if marks[id] != 0 {
@@ -215,12 +213,6 @@ inline fn mark_children(list: NodeList, group: Size, lanes: u64, edit marks: [u8
 
   var rest = lanes
   while rest != 0 {
-    invariant every id in 0..marks.size {
-      if marks[id] != (old marks)[id] {
-        marks[id] != 0 and is_child_of_lane(list.all(), first, lanes, id)
-      }
-    }
-
     invariant every lane in 0..group_size {
       if has_bit(rest, lane) {
         has_bit(lanes, lane)
@@ -295,26 +287,11 @@ inline fn close_group(
   // Following the links finds all the children of these.
   only_linked = if links == 0 { 0 } else { list.lanes_that_only_add(group) & ~1 }
   while waiting != 0 {
-    invariant every id in 0..marks.size {
-      if (old marks)[id] != 0 { marks[id] != 0 }
-    }
-
     invariant every lane in 0..group_size {
       has_bit(waiting, lane) == (marks[first + lane] != 0 and not has_bit(done, lane))
     }
 
     invariant if is_ready { marks_only_under(all, roots, marks) }
-    invariant if is_ready {
-      every id in first + group_size..marks.size { marks[id] == (old marks)[id] }
-    }
-
-    invariant if is_ready {
-      every lane in 0..group_size {
-        if has_bit(done, lane) {
-          is_under(all, roots, first + lane) and is_followed(all, marks, first, done, first + lane)
-        }
-      }
-    }
 
     found = with_linked(waiting, links)
     prove every lane in 0..group_size {
@@ -363,7 +340,6 @@ proof fn linked_lanes_are_under(list: [Node], roots: [NodeId], first: Size, foun
 
   if not is_under(list, roots, first + lane) {
     linked_lanes_are_under(list, roots, first, found, lane + 1)
-    children_are_under(list, roots, first + lane + 1)
   }
 }
 
@@ -406,20 +382,15 @@ pub simd fn Reached.new(
   end = Int(roots.max() else 0) + 1
   cover_ids(edit marks, end)
   marks[..terminal_count].fill(1)
-  for at, root in roots {
+  for root in roots {
     invariant marks.size >= end.round_up(group_size) and marks[0] != 0 and marks[1] != 0
-    invariant every earlier in roots[..at] { is_marked(marks, earlier) }
     invariant if is_ready { marks_only_under(all, roots, marks) }
-    invariant if is_ready {
-      every id in max(end, terminal_count)..marks.size { marks[id] == 0 }
-    }
 
     marks[root] = 1
   }
 
   var groups = List.filled(end.ceil_div(group_size), u64(0))
   for group in reverse 0..groups.size {
-    invariant groups.size == end.ceil_div(group_size) and marks.size >= groups.size * group_size
     invariant every root in roots { is_found(groups, marks, group, root) }
     invariant is_found(groups, marks, group, 0) and is_found(groups, marks, group, 1)
     invariant if is_ready { marks_only_under(all, roots, marks) }
@@ -479,9 +450,6 @@ proof fn settled_nodes_are_under(settled: Settled, list: [Node], roots: [NodeId]
   prove every parent in id + 1..settled.end() { is_under(list, roots, parent) } by {
     settled_nodes_are_under(settled, list, roots, parent)
   }
-
-  unfold settled.describes(list)
-  unfold is_under(list, roots, id)
 }
 
 proof fn closed_sets_have_all_under(live: Reached, list: [Node], roots: [NodeId], id: Int) {
@@ -491,7 +459,6 @@ proof fn closed_sets_have_all_under(live: Reached, list: [Node], roots: [NodeId]
   decreases list.size - id
   claim live.is_live(id)
 
-  unfold is_under(list, roots, id)
   prove every parent in id + 1..list.size {
     if is_under(list, roots, parent) { live.is_live(parent) }
   } by {
@@ -508,7 +475,6 @@ pub inline fn Reached.without_adders(take self, list: NodeList) -> Reached {
 
   var groups = take @groups
   for group, edit lanes in groups {
-    invariant groups.size == old @groups.size
     invariant every id in 0..groups.size * group_size {
       has_id(groups, id)
         == (has_id(old @groups, id) and (id >= group * group_size or not only_adds(list.all(), id)))
@@ -561,8 +527,6 @@ pub inline fn Reached.rank(self, id: NodeId) -> NodeId {
 // Does the same for an id that may be beyond the last group.
 pub fn Reached.size_before(self, id: Size) -> Size {
   claim result == @new_id(id)
-
-  proof if id >= @groups.size * group_size { counts_rise(@groups, @groups.size * group_size, id) }
 
   if id < @groups.size * group_size { @rank(NodeId(id)) } else { @size }
 }

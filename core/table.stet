@@ -105,8 +105,6 @@ pub inline fn NodeTable.find_indexed(self, node: Node) -> NodeId? {
 
   claim if result is none { not @is_after_child(node) }
 
-  proof unfold @is_sound()
-
   if @is_after_child(node) { NodeId(node.earliest_id()) } else { @index.find(@nodes, node) }
 }
 
@@ -127,7 +125,6 @@ fn NodeTable.catch_up(edit self, item: u32, earliest: Int) -> Bool {
   var found_any = false
   while @backlog.take_run(item, earliest, proof_only(@nodes.end())) is some(run) {
     invariant if is_ready { @is_sound() }
-    invariant found_any or @index.ids == old @index.ids
 
     @index_run(run)
     found_any = true
@@ -145,13 +142,6 @@ fn NodeTable.index_run(edit self, run: Run) {
   }
 
   for id in run.start..run.end {
-    invariant if is_ready { @index.is_sound(@nodes.all()) }
-    invariant every earlier in old @index.ids { @index.ids.has(earlier) }
-    invariant every done in run.start..min(id, 1 << 32) {
-      done < @nodes.end()
-        and (@nodes.all()[done].earliest_id() == done or @index.ids.has(u32(done)))
-    }
-
     if id != @nodes.at(id).earliest_id() { @index.add(@nodes, NodeId(id)) }
   }
 }
@@ -179,8 +169,6 @@ proof fn NodeTable.can_grow(self, list: [Node]) {
   claim every id in terminal_count..@nodes.end() { @can_find(id) }
 
   unfold @is_sound()
-  @index.ignores_later_nodes(list, @nodes.all())
-  @backlog.ignores_later_nodes(@nodes.end(), list.size)
 }
 
 // Stores a node that has the newest one as a child. That has no parent yet, so this node is new.
@@ -221,7 +209,6 @@ pub simd fn NodeTable.backlog_lacks(self, batch: NodeList, doubtful: [u32]) -> B
     item = batch.at(doubtful[next]).item
     var earliest = @nodes.end()
     while next < doubtful.size and batch.at(doubtful[next]).item == item {
-      invariant first <= next <= doubtful.size and earliest >= 0
       invariant every at in doubtful[first..next] {
         at < batch.end()
           and batch.all()[at].item == item
@@ -299,7 +286,6 @@ pub fn NodeTable.add_all(edit self, batch: NodeList) {
 
   offset = @size()
   @nodes.extend(batch)
-  proof if is_ready { (old self).can_grow(all) }
   if @size() > offset {
     @batch = (NodeId(offset + terminal_count), NodeId(@nodes.end() - 1))
   }
@@ -313,7 +299,6 @@ pub fn NodeTable.add_all(edit self, batch: NodeList) {
       every id in terminal_count..end { @can_find(id) }
     }
 
-    proof if is_ready { @backlog.ignores_later_nodes(end, run.end + offset) }
     moved = Run { item: run.item, start: run.start + offset, end: run.end + offset }
     if run.end - run.start < min_waiting_run { @index_run(moved) } else { @backlog.add(moved) }
   }
@@ -400,7 +385,7 @@ simd fn close_gaps(edit list: NodeList, live: Reached) {
   claim if is_ready { live.moves(before, list.all()) }
 
   first_gap = live.first_gap()
-  prove every id in 0..first_gap + 1 { live.new_id(id) == id } by { live.moves_together(0, id) }
+  prove every id in 0..first_gap + 1 { live.new_id(id) == id }
   proof nodes.narrow_nodes_are_small(list)
 
   // The nodes from `solid_from` on all move by the same distance, as there's no gap among them.
@@ -440,7 +425,6 @@ simd fn close_gaps(edit list: NodeList, live: Reached) {
     var lanes = live.lanes_from(group, first_gap)
     spec var next = max(first, first_gap)
     while lanes != 0 {
-      invariant list.end() == before.size and list.is_narrow() == (old list).is_narrow()
       invariant first <= next <= first + group_size and end == live.new_id(next)
       invariant every id in first..first + group_size {
         has_bit(lanes, id - first) == (id >= next and live.is_live(id))
@@ -459,7 +443,6 @@ simd fn close_gaps(edit list: NodeList, live: Reached) {
     proof live.skips_gaps(next, first + group_size)
   }
 
-  proof live.fits(live.groups.size * group_size)
   prove if is_ready { live.size <= before.size } by {
     prove live.old_id(live.size - 1) < before.size
   }
@@ -491,7 +474,6 @@ proof fn stays_whole(live: Reached, before: [Node], after: [Node], first: Int, l
     live.is_live(last)
   claim is_whole(after, live.new_id(first), live.new_id(last))
 
-  live.moves_together(0, terminal_count)
   prove every id in first..last + 1 { live.is_live(id) } by {
     whole_is_live(live, before, first, last, id)
   }

@@ -36,13 +36,7 @@ pub fn Choices.new(items: [u32]) -> Choices {
 
   last = items[items.size - 1]
   var flags = List.filled(last + 1 - items[0], false)
-  for done, item in items {
-    invariant flags.size == last + 1 - items[0]
-    invariant every earlier in items[..done] { items[0] <= earlier <= last }
-    invariant every at, flag in flags { flag == items[..done].has(u32(items[0] + at)) }
-
-    flags[item - items[0]] = true
-  }
+  for item in items { flags[item - items[0]] = true }
 
   Choices { first: items[0], last, flags, items: proof_only(items) }
 }
@@ -123,10 +117,6 @@ pub simd fn mark(
 
   var lowest = u32(early_from), group = Int(root / group_size)
   while group >= lowest / group_size {
-    invariant marks.size > root
-      and wanted.early_from == early_from
-      and -1 <= group <= root / group_size
-      and lowest <= early_from
     invariant if is_ready {
       goal.allows(marks) and every id in 0..min(lowest, marks.size) { marks[id] == 0 }
     }
