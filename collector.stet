@@ -250,10 +250,7 @@ fn Pool.sweep(edit self, live: Reached) {
   claim if is_ready { @has_only_swept(before) and @list().size == live.size }
   claim if is_ready and before.is_valid() { @has_no_dead_nodes() }
 
-  proof if is_ready {
-    live.counts_live(earlier)
-    live.moves_together(0, 1)
-  }
+  proof if is_ready { live.counts_live(earlier) }
 
   if @census_of(live).dead == 0 { return }
 
@@ -278,26 +275,6 @@ fn Pool.sweep(edit self, live: Reached) {
   @work.sweeps += 1
 
   proof if is_ready {
-    live.keeps_form(earlier, list)
-    before.held.stays_sound(live, earlier, list, @held)
-    prove every id in 0..earlier.size {
-      if live.is_live(id) {
-        live.new_id(id) < list.size and family(list, live.new_id(id)) == family(earlier, id)
-      }
-    } by {
-      live.keeps_family(earlier, list, id)
-    }
-
-    prove every id in 0..earlier.size {
-      if before.is_held(id) { live.is_live(id) and @is_held(live.new_id(id)) }
-    } by {
-      unfold before.is_needed(id)
-    }
-
-    prove every id in before.unfinished + before.draft.revived { live.is_live(id) } by {
-      unfold before.is_needed(id)
-    }
-
     memo_stays_right(live, earlier, list, before.memo.entries, purged, renumbered)
     prove are_right(@memo.entries, list) by {
       unfold are_right(renumbered, list)
@@ -305,38 +282,6 @@ fn Pool.sweep(edit self, live: Reached) {
     }
 
     outcomes_stay_right(live, earlier, list, before.outcomes, @outcomes)
-    prove every id in 0..earlier.size {
-      if before.draft.source.has_part(family(earlier, id)) { before.is_held(id) }
-    } by {
-      parts_are_held(before.held_families(), before.draft.source, family(earlier, id))
-    }
-
-    before.draft.stays_sound(live, earlier, list, @draft)
-    if before.draft.is_batch(earlier) { before.draft.stays_batch(live, earlier, list, @draft) }
-    prove @free_tail.is_right(list) by { unfold with_any(no_item, @free_tail.end, :unit) }
-    prove @draft.has_clear_answers() and is_part_of_any(@draft.source, @held_families())
-    prove @settled.describes(list) and are_clear(@marks)
-    prove every at, id in @unfinished { id < list.size } by {
-      prove live.is_live(before.unfinished[at])
-    }
-
-    prove every at, step in @stem { @is_held(step.obvious) } by {
-      prove before.is_held(before.stem[at].obvious)
-    }
-
-    prove every at, split in @splits { @holds_split(split) } by {
-      prove before.holds_split(before.splits[at])
-    }
-
-    prove @is_sound()
-    prove @unfinished_view() == before.unfinished_view()
-    prove @stem_view() == before.stem_view()
-    prove every at, split in before.splits { @splits[at].view(list) == split.view(earlier) }
-
-    prove every id in 0..list.size {
-      is_stored(earlier, family(list, id)) and (@is_held(id) or not before.is_valid())
-    } by {
-      prove family(earlier, live.old_id(id)) == family(list, id)
-    }
+    @has_swept(before, live)
   }
 }

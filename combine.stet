@@ -25,10 +25,7 @@ data Split {
 }
 
 fn Split.renumbered(self, live: Reached) -> Split {
-  claim result.item == @item and result.has_low == @has_low
-  claim result.question.first == live.new_id(@question.first)
-    and result.question.second == live.new_id(@question.second)
-  claim result.highs.0 == live.new_id(@highs.0) and result.highs.1 == live.new_id(@highs.1)
+  claim @becomes(live, result)
 
   Split {
     ..self,

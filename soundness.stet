@@ -359,3 +359,99 @@ proof fn outcomes_stay_right(
     })
   }
 }
+
+// Each id that the pool keeps, outside its tables of nodes and results, has followed its node.
+spec fn Pool.has_renumbered(self, before: Pool, live: Reached) -> Bool {
+  before.held.becomes(live, @held)
+    and before.draft.becomes(live, @draft)
+    and @unfinished.size == before.unfinished.size
+    and @stem.size == before.stem.size
+    and @splits.size == before.splits.size
+    and (every at, id in before.unfinished { @unfinished[at] == live.new_id(id) })
+    and (every at, step in before.stem {
+      @stem[at].obvious == live.new_id(step.obvious)
+        and StemStep { ..@stem[at], obvious: step.obvious } == step
+    })
+    and (every at, split in before.splits { split.becomes(live, @splits[at]) })
+    and @free_tail.end == before.free_tail.end
+    and @free_tail.top
+      == if live.is_live(before.free_tail.top) { live.new_id(before.free_tail.top) } else { 1 }
+}
+
+spec fn Split.becomes(self, live: Reached, moved: Split) -> Bool {
+  moved.item == @item
+    and moved.has_low == @has_low
+    and moved.question.first == live.new_id(@question.first)
+    and moved.question.second == live.new_id(@question.second)
+    and moved.highs.0 == live.new_id(@highs.0)
+    and moved.highs.1 == live.new_id(@highs.1)
+}
+
+// Once each of its parts has been swept, the whole pool is sound again.
+proof fn Pool.has_swept(self, before: Pool, live: Reached) {
+  spec earlier = before.list()
+  spec list = @list()
+
+  require before.is_sound(), before.is_marked_by(live), before.keeps_roots(live)
+  require @stored.is_sound(), live.moves(earlier, list), @has_renumbered(before, live)
+  require are_right(@memo.entries, list), are_all_right(@outcomes, list)
+  require @settled.describes(list), are_clear(@marks), @draft.has_clear_answers()
+  require @held.ledger() == before.held.ledger(), @work.sweeps > before.work.sweeps
+
+  claim @has_only_swept(before)
+  claim if before.is_valid() { @has_no_dead_nodes() }
+
+  live.moves_together(0, 1)
+  live.keeps_form(earlier, list)
+  before.held.stays_sound(live, earlier, list, @held)
+  prove every id in 0..earlier.size {
+    if live.is_live(id) {
+      live.new_id(id) < list.size and family(list, live.new_id(id)) == family(earlier, id)
+    }
+  } by {
+    live.keeps_family(earlier, list, id)
+  }
+
+  prove every id in 0..earlier.size {
+    if before.is_held(id) { live.is_live(id) and @is_held(live.new_id(id)) }
+  } by {
+    unfold before.is_needed(id)
+  }
+
+  prove every id in before.unfinished + before.draft.revived { live.is_live(id) } by {
+    unfold before.is_needed(id)
+  }
+
+  prove every id in 0..earlier.size {
+    if before.draft.source.has_part(family(earlier, id)) { before.is_held(id) }
+  } by {
+    parts_are_held(before.held_families(), before.draft.source, family(earlier, id))
+  }
+
+  before.draft.stays_sound(live, earlier, list, @draft)
+  if before.draft.is_batch(earlier) { before.draft.stays_batch(live, earlier, list, @draft) }
+  prove @free_tail.is_right(list) by { unfold with_any(no_item, @free_tail.end, :unit) }
+  prove @draft.has_clear_answers() and is_part_of_any(@draft.source, @held_families())
+  prove every at, id in @unfinished { id < list.size } by {
+    prove live.is_live(before.unfinished[at])
+  }
+
+  prove every at, step in @stem { @is_held(step.obvious) } by {
+    prove before.is_held(before.stem[at].obvious)
+  }
+
+  prove every at, split in @splits { @holds_split(split) } by {
+    prove before.holds_split(before.splits[at])
+  }
+
+  prove @is_sound()
+  prove @unfinished_view() == before.unfinished_view()
+  prove @stem_view() == before.stem_view()
+  prove every at, split in before.splits { @splits[at].view(list) == split.view(earlier) }
+
+  prove every id in 0..list.size {
+    is_stored(earlier, family(list, id)) and (@is_held(id) or not before.is_valid())
+  } by {
+    prove family(earlier, live.old_id(id)) == family(list, id)
+  }
+}
