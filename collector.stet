@@ -160,6 +160,9 @@ fn Pool.make_room(edit self, count: Int) fails Full {
   claim if is_ready and fails { @has_given_up(before) }
   claim if is_ready and succeeds { @has_only_swept(before) }
 
+  // It keeps the dead nodes unless they're in the way, or reclaiming them is worth it.
+  claim if is_ready and @work.sweeps > before.work.sweeps { before.is_worth_sweeping(count) }
+
   if @stored.size() + count <= @limit { return }
 
   live = @live_nodes()
@@ -176,6 +179,13 @@ fn Pool.make_room(edit self, count: Int) fails Full {
       @has_only_swept(before) and @stored.size() - dead == before.needed_count() and dead >= 0
     }
 
+    invariant if is_ready {
+      before.limit <= @limit
+        and before.stored.size() + count > before.limit
+        and (before.is_worth_sweeping(count)
+          or (@work.sweeps == before.work.sweeps and @stored.size() == before.stored.size()))
+    }
+
     invariant if is_ready and dead > 0 {
       @is_marked_by(live) and live.size - nodes.terminal_count == before.needed_count()
     }
@@ -189,6 +199,12 @@ fn Pool.make_room(edit self, count: Int) fails Full {
       :full => @give_up()
     }
   }
+}
+
+// The new nodes would pass the capacity, or they'd pass the limit and half of the pool is dead.
+spec fn Pool.is_worth_sweeping(self, count: Int) -> Bool {
+  end = @stored.size() + count
+  end > @capacity or (end > @limit and 2 * @needed_count() <= @stored.size())
 }
 
 spec fn Pool.has_only_swept(self, before: Pool) -> Bool {
