@@ -61,6 +61,10 @@ live nodes is slow. Give it about twice what's live.
   of 12 bytes. The default is 2^24, and a value below the capacity is raised to it. An operation that
   meets far more pairs of nodes than that can take exponential time.
 
+Each call's own result is kept apart from that table, until a sweep takes one of its diagrams. So a
+job that you release and do again computes nothing. Those results don't count toward `max_results`,
+and there are at most about two for each node that the pool has held at once.
+
 Memory is taken as the pool fills. A node needs 9 bytes, or 13 once the pool has had an item above
 65,534 or 2^24 nodes at a time. One that has to be in the hash table needs 12 to 20 more, but in
 tilings and listed sets few do. The table of results usually has at most two entries for each node,
@@ -105,22 +109,60 @@ pool's capacity.
 | 18 | 20,000,000 | 54 million | 7 | 1.3 s | 360 MB |
 
 ## What's proved, and what's tested
-These are proved:
-- Given the numbers of live and dead nodes, the pool decides that it's full only when live ones take
-  all of it. Short of its capacity, it decides to sweep only if at least half are dead, and
-  otherwise puts off the next decision to at most four times what's live (or one node, if none is).
-- Given the live nodes, a purge forgets every remembered result that names any other node, and keeps
-  the rest.
-- Two results have the same key only if they're for the same operation on the same operands.
-- Adding two digits of a count loses no carry.
-- Unpacking a node's packed bits gives the same node.
+These are proved, for a new pool and after any sequence of calls. They cover the fast paths, ids of
+any size, and a sweep at any point in an operation.
+- **Equal families have equal handles.** Two live diagrams either have the same handle, or one has a
+  set that the other lacks.
+- **Answers are exact.** `union`, `intersection`, `single_set`, `exactly_one` and `branch` return
+  just the sets that the table above says. `has` is right about each set, and `count` is the number
+  of sets, however large.
+- **Collection changes nothing that's live.** No call changes the sets of a diagram that's still
+  held, and so none changes its count.
+- **A remembered result never names a recycled node.** Each names three stored nodes, and is the
+  right answer for the families that those stand for now.
+- **`Full` is only reported when it's true.** The live diagrams and the answer would need more nodes
+  than the capacity. No dead node is left, and every handle has the holds that it had. The pool
+  never stores more nodes than its capacity.
+- **Dead nodes linger.** Without a sweep, no node is dropped, and nor is the result of a union or an
+  intersection that made a node. Asking that again computes nothing and makes no node.
+- **Making room only sweeps** if the new nodes would pass the capacity, or if they'd pass the
+  current limit and at least half of the pool is dead.
+- **A released handle stays dead.** Each call that returns a diagram adds one hold to it, `release`
+  takes one away, and no other handle's holds change.
+- `census` counts the live and dead nodes exactly, and `collect` leaves no dead one.
 
-Finding the live nodes is only tested, and so are moving them and renumbering the results that a
-purge kept, the node table, the handles, the operations and their fast paths, the rest of counting,
-and the code that acts on those decisions. The main tests compare small, crowded pools with a plain
-model. After each step they check every handle, count and remembered result, and that a call fails
-exactly when its result can't fit. Others compare larger diagrams with a textbook version of the
-package, force a sweep at each point in an operation, and compare tiling counts with the published
-ones.
+The proofs stop here, and these are only tested:
+- **That a valid call finishes, and doesn't panic.** The claims are about calls that return or fail
+  with `Full`. Many indexes and conversions are checked at run time, so a slip there would panic.
+- **That a sweep keeps the results whose nodes are live.** That's proved of the table of calls'
+  results and of the memo's purge, each by itself, but not of a whole sweep.
+- **How much else is reused.** The results inside an operation can push each other out, and so can
+  those of calls that make no node. Tests repeat whole jobs, and expect them to compute nothing.
+- **Where the limit starts, and that the pool sweeps before it's full.** `policy.decide` is proved to
+  raise the limit to at most four times what's live (or one node, if none is), but not the pool to
+  take that limit.
+- **Time, memory, `max_results` and the totals in `work`.**
 
-Released handles, a branch's order, and the range of items are checked at run time.
+The proofs rely on the claims of the standard library, `big`, `bitset` and `sorted`. Released
+handles, a branch's order and the range of items are checked at run time. A handle from another pool
+isn't always detected.
+
+The main tests compare small, crowded pools with a plain model. After each step they check every
+handle, count, stored node and remembered result, and that a call fails exactly when its result
+can't fit. Others compare larger diagrams with a textbook version of the package, force a sweep at
+each point in an operation, compare handles in pools whose ids pass 2^24, and compare tiling counts
+with the published ones.
+
+### Reading the proofs
+The public claims are in zdd.stet, in words that rules.stet and core/families.stet define. Most say
+`if is_valid`, which `Pool.new` establishes and every call keeps. A helper's claims say `if is_ready`,
+which is what it needs from its callers. `stet doc FILE --code` prints a file without its proofs, and
+these files have nothing else:
+
+| Files | What they say |
+|-|-|
+| rules.stet | What the public claims mean, and the rules that compare two handles |
+| soundness.stet, stacks.stet, room.stet | What's true of a pool, of an operation's stacks, and of a refusal |
+| core/families.stet, core/laws.stet, core/constraints.stet | What a diagram means, with no ids, and why covers can be narrowed quickly |
+| core/ranks.stet | What a sweep does to ids |
+| core/goals.stet, core/drafting.stet, core/drafts.stet | What narrowing's two passes find, and what its result means |

@@ -2,7 +2,8 @@
 //
 // Nodes have no reference counts. A node is live if it can be reached from a held diagram or from
 // the running call's unfinished result, and that's only worked out when space runs low. Until then
-// a dead node stays in the table and in the memo, so reviving a whole diagram costs one lookup.
+// a dead node stays in the table and in the remembered results, so reviving a whole diagram costs
+// one lookup.
 
 part of zdd
 

@@ -111,7 +111,7 @@ pub type Pool {
 //
 // The table of remembered results grows as it's needed, up to `max_results` of 12 bytes each. It
 // may always grow as large as the capacity, since with less even a simple operation can take
-// exponential time.
+// exponential time. The results of whole calls are kept apart from it.
 pub fn Pool.new(capacity: Capacity, sweep_from: Size? = none, max_results: Size = 1 << 24) -> Pool {
   claim result.is_valid() and result.capacity == capacity
 
