@@ -299,6 +299,12 @@ fn Pool.sweep(edit self, live: Reached) {
     }
 
     outcomes_stay_right(live, earlier, list, before.outcomes, @outcomes)
+
+    // Taking the stacks one at a time makes the search much shorter.
+    prove every at, id in before.unfinished { @unfinished[at] == live.new_id(id) }
+    prove every at, step in before.stem { step.becomes(live, @stem[at]) }
+    prove every at, split in before.splits { split.becomes(live, @splits[at]) }
+    prove before.held.becomes(live, @held) and before.draft.becomes(live, @draft)
     @has_swept(before, live)
   }
 }

@@ -368,14 +368,17 @@ spec fn Pool.has_renumbered(self, before: Pool, live: Reached) -> Bool {
     and @stem.size == before.stem.size
     and @splits.size == before.splits.size
     and (every at, id in before.unfinished { @unfinished[at] == live.new_id(id) })
-    and (every at, step in before.stem {
-      @stem[at].obvious == live.new_id(step.obvious)
-        and StemStep { ..@stem[at], obvious: step.obvious } == step
-    })
+    and (every at, step in before.stem { step.becomes(live, @stem[at]) })
     and (every at, split in before.splits { split.becomes(live, @splits[at]) })
     and @free_tail.end == before.free_tail.end
     and @free_tail.top
       == if live.is_live(before.free_tail.top) { live.new_id(before.free_tail.top) } else { 1 }
+}
+
+spec fn StemStep.becomes(self, live: Reached, moved: StemStep) -> Bool {
+  moved.item == @item
+    and moved.is_high_obvious == @is_high_obvious
+    and moved.obvious == live.new_id(@obvious)
 }
 
 spec fn Split.becomes(self, live: Reached, moved: Split) -> Bool {
