@@ -292,6 +292,7 @@ fn Pool.sweep(edit self, live: Reached) {
   @work.sweeps += 1
 
   proof if is_ready {
+    // Each result that the purge kept has followed its three nodes, so it names no recycled one.
     memo_stays_right(live, earlier, list, before.memo.entries, purged, renumbered)
     prove are_right(@memo.entries, list) by {
       unfold are_right(renumbered, list)

@@ -394,7 +394,6 @@ inline fn Pool.join(edit self, split: Split, low: NodeId, high: NodeId) -> NodeI
 
   node = Node { item: split.item, low, high }
   Question { first, second } = split.question
-  proof if is_ready and second < @list().size { node_is_split(@list(), second) }
   if @stored.nodes.at(first) == node { return first }
   if @stored.nodes.at(second) == node { return second }
   @make(split.item, low, high)

@@ -76,10 +76,6 @@ proof fn Pool.is_step_toward(self, before: Pool, piece: Family, wanted: Family) 
 proof fn Pool.has_only_held(self, answer: Family) {
   require @is_valid()
   claim if @overflows_with(answer) { @has_no_room_for(answer) }
-
-  if @overflows_with(answer) {
-    stay_too_large(@wholes_with(answer), @held_families() + [answer], @capacity)
-  }
 }
 
 // The families of the needed nodes before `end`.

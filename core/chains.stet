@@ -117,7 +117,6 @@ pub simd fn NodeList.push_free_chain(edit self, count: Size) {
 
   var lower = lower_bits(Node { item: item -% 1, low: last, high: last })
   for n in 0..count {
-    invariant @end() == old @end() + n and (old @all()).is_prefix_of(@all()) and @is_narrow()
     invariant @all()[@end() - 1].item == item - n
     invariant n == count
       or lower

@@ -120,7 +120,6 @@ fn Tally.finish(edit self) -> big.Nat {
 
     @digits[..start + 1].fill(0)
     for at in start..@sums.size {
-      invariant every later in at..@sums.size { @carries[later] == before[later] }
       invariant every done in 0..at + 1 {
         rest(@sums, before, done) == @digits[done] + (1 << 64) * rest(@sums, @carries, done)
       }
@@ -187,7 +186,6 @@ simd fn scan(list: NodeList, root: NodeId) -> Tally {
       node = list.at(id)
       proof if is_ready {
         counted.skips_gaps(next, id)
-        counted.moves_together(id, id + 1)
         node_is_split(all, id)
         position_has_count(all, reached, counted, node.low)
         position_has_count(all, reached, counted, node.high)

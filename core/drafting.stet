@@ -213,8 +213,6 @@ proof fn Draft.advances(
 
   claim @has_answered(stored, progress.to(state, end))
 
-  unfold before.has_answered(stored, progress)
-  unfold @has_answered(stored, progress.to(state, end))
   prove every id in 0..progress.one_end {
     if goal.wants(id, wants_one) {
       @has_same_answer(before, goal, id, wants_one) and @is_answered(goal, id, wants_one, @end)
@@ -282,7 +280,6 @@ proof fn Draft.answer_is_right(self, stored: NodeTable, progress: Progress, id: 
     node = goal.list[id]
     high_state = goal.high_state(id, state)
     prove can_follow(goal.list, id, node) and @is_answered(goal, id, state, @end)
-    goal.wants_children(id, state)
     @source.has_parts_of(family(goal.list, id), family(goal.list, node.low))
     @source.has_parts_of(family(goal.list, id), family(goal.list, node.high))
     @answer_is_right(stored, progress, node.low, state)
@@ -386,11 +383,8 @@ proof fn Draft.answer_is_used(self, stored: NodeTable, progress: Progress, id: I
     }
   } by {
     prove @is_answered(goal, parent, from, @end)
-    above = @answers.answer(from, parent)
     if high_answer(@answers, goal, parent, from) == 0 {
       @answer_is_used(stored, progress, parent, from)
-    } else {
-      prove reach.has_child(all[above], answer) and can_follow(all, above, all[above])
     }
   }
 }

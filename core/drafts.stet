@@ -228,7 +228,6 @@ proof fn Draft.keeps_node(
   claim every child in [all[id].low, all[id].high] { child >= @first_id or live.is_live(child) }
 
   unfold @is_sound(before)
-  live.fits(id)
 }
 
 proof fn Draft.keeps_family(

@@ -228,11 +228,6 @@ inline fn Draft.copy_group(
   proof if is_ready { @has_basics(stored, Progress.at(goal, start)) }
 
   block = stored.nodes.shifted(group, Int(first_answer) - first)
-  prove every id in start..start + group_size {
-    if is_ready {
-      nodes.is_shifted(goal.list[id], first_answer - first, block.node(id - start))
-    }
-  }
 
   @nodes.set_block(@end, block)
   @answers.set_consecutive(group, first_answer)
@@ -245,11 +240,6 @@ inline fn Draft.copy_group(
 
     prove every at in old @end..@end {
       @is_made(goal, at, wants_one, end) and @is_listed(stored, at) and @is_after_children(at)
-    } by {
-      id = start + at - old @end
-      prove goal.wants(id, wants_one)
-        and @answers.answer(wants_one, id) == @id_at(at)
-        and high_answer(@answers, goal, id, wants_one) != 0
     }
 
     (old self).advances(old self, stored, Progress.at(goal, start), wants_none, end)
@@ -449,8 +439,6 @@ inline fn Draft.draft_quickly(
     highs = @answers.get_row(if is_choice { wants_none } else { state }, old_highs, lanes.bits)
   }
 
-  proof if is_ready { nodes.narrow_nodes_are_small(stored.nodes) }
-
   prove every lane in 0..group_size {
     if is_ready and has_bit(lanes.bits, lane) {
       id = start + lane
@@ -513,11 +501,8 @@ inline fn Draft.draft_quickly(
 
   @answers.set_row(state, lanes.group, lanes.bits, row)
   proof if is_ready {
-    prove @answers.has_place(start) by {
-      prove goal.wants(start + masks.first_set_bit(lanes.bits), state)
-    }
+    prove @answers.has_place(start)
 
-    prove @keeps(old self, progress, state)
     prove every lane in 0..group_size {
       if has_bit(lanes.bits, lane) {
         @answers.answer(state, start + lane) == row[lane]

@@ -200,7 +200,6 @@ pub simd fn NodeTable.backlog_lacks(self, batch: NodeList, doubtful: [u32]) -> B
 
   var waiting = List<Run>(), reads_left = max_reads_per_node * batch.end(), next = 0
   while next < doubtful.size {
-    invariant 0 <= next <= doubtful.size
     invariant every at in doubtful[..next] {
       at < batch.end() and (not @is_sound() or @is_among(waiting, batch.all()[at]))
     }
