@@ -2,40 +2,92 @@
 // the same calls in two pools, and compares their times.
 
 import random
-import zdd { Item, Pool }
+import zdd { Diagram, Item, Pool }
 
 const item_count = 40
 
 // The larger pool has 100 times the nodes, so time for each of them is far beyond this.
 const max_slowdown = 8
 
-// Checks new sets against new constraints. Each set ends with the pool's oldest node.
-fn time_checks(padding: zdd.ItemCount) -> Duration {
-  var pool = Pool.new(100_000_000), rng = random.new(1), best = 1h
-  _ = pool.single_set([item_count - 1])
-  _ = pool.exactly_one([0], padding)
+// These are all the calls but `census` and `collect`, which are meant to visit the whole pool.
+type Call =
+  | single_set
+  | exactly_one
+  | branch
+  | union
+  | intersection
+  | intersection_with_new_constraint
+  | count
+  | has
+  | retain_and_release
 
-  // The best of many short rounds leaves out the growth of lists, and the machine's other work.
+// Its families are small, and are on both sides of the padding.
+type Trial { pool: Pool, rng: random.Rng = random.new(1), families: List<Diagram> = [] }
+
+fn Trial.new(padding: zdd.ItemCount) -> Trial {
+  var trial = Trial { pool: Pool.new(100_000_000) }
+  trial.add_families()
+  _ = trial.pool.exactly_one([0], padding)
+  trial.add_families()
+  trial
+}
+
+fn Trial.add_families(edit self) {
+  for _ in 0..200 {
+    (a, b) = (@any_items(4), @any_items(4))
+    (first, second) = (@pool.single_set(a), @pool.single_set(b))
+    @families.push(@pool.union(first, second))
+  }
+}
+
+// Every list has the last item, so that new diagrams share an old node. The first is left for
+// `branch`.
+fn Trial.any_items(edit self, count: Size) -> List<Item> {
+  List.filled_by(count, _ => Item(1 + @rng.below(item_count - 1))) + [item_count - 1]
+}
+
+fn Trial.any_family(edit self) -> Diagram { @families[@rng.below(@families.size)] }
+
+fn Trial.run(edit self, call: Call) {
+  (a, b, items) = (@any_family(), @any_family(), @any_items(8))
+  match call {
+    :single_set => _ = @pool.single_set(items)
+    :exactly_one => _ = @pool.exactly_one(items, item_count)
+    :branch => _ = @pool.branch(0, a, b)
+    :union => _ = @pool.union(a, b)
+    :intersection => _ = @pool.intersection(a, b)
+    :intersection_with_new_constraint => {
+      constraint = @pool.exactly_one(items, item_count)
+      _ = @pool.intersection(a, constraint)
+    }
+    :count => if @pool.count(a).is_zero() { panic("each family has a set") }
+    :has => if @pool.has(a, items) { panic("no family has a set that large") }
+    :retain_and_release => @pool.release(@pool.retain(a))
+  }
+}
+
+// The best of many short rounds leaves out the growth of lists, and the machine's other work.
+fn Trial.time(edit self, call: Call) -> Duration {
+  var best = 1h
   for _ in 0..20 {
     start = Clock.monotonic()
-    for _ in 0..50 {
-      set = pool.single_set(any_items(edit rng, 4))
-      constraint = pool.exactly_one(any_items(edit rng, 8), item_count)
-      _ = pool.intersection(set, constraint)
-    }
-
+    for _ in 0..300 { @run(call) }
     best = min(best, Clock.monotonic() - start)
   }
 
   best
 }
 
-fn any_items(edit rng: random.Rng, count: Size) -> List<Item> {
-  List.filled_by(count, _ => Item(rng.below(item_count))) + [item_count - 1]
-}
-
 fn main() -> u8 {
-  (small, large) = (time_checks(200_000), time_checks(20_000_000))
-  Console.print("{small} in the small pool, and {large} in the large one")
-  u8(large > small * max_slowdown)
+  var small = Trial(200_000), large = Trial(20_000_000), is_any_slow = false
+  for call in Call.all {
+    (usual, padded) = (small.time(call), large.time(call))
+    is_slow = padded > usual * max_slowdown
+    Console.print(
+      "{call}: {usual}, and then {padded}{if is_slow { ", which is too slow" } else { "" }}"
+    )
+    if is_slow { is_any_slow = true }
+  }
+
+  u8(is_any_slow)
 }
