@@ -83,14 +83,39 @@ spec fn Goal.is_marked(self, marks: [u8], id: Int, states: u8) -> Bool {
 
 spec fn Goal.is_child_of_lane(self, first: Int, lanes: u64, id: Int) -> Bool {
   any parent in first..first + group_size {
-    has_bit(lanes, parent - first) and id < parent and @item(id) > @item(parent)
+    has_bit(lanes, parent - first)
+      and is_parent(@list, parent, id)
+      and id < parent
+      and @item(id) > @item(parent)
   }
+}
+
+spec fn is_parent(list: [Node], parent: Int, id: Int) -> Bool {
+  list.get(parent) is some(node) and has_child(node, id)
+}
+
+spec fn has_parent_in(list: [Node], start: Int, end: Int, id: Int) -> Bool {
+  any parent in start..end { is_parent(list, parent, id) }
+}
+
+spec fn is_child_of_group(list: [Node], group: Int, id: Int) -> Bool {
+  has_parent_in(list, group * group_size, (group + 1) * group_size, id)
 }
 
 // The marks from `start` until `end` may have gained states, and the others are as they were.
 spec fn only_grow(marks: [u8], before: [u8], start: Int, end: Int) -> Bool {
   marks.size == before.size and every id, mark in marks {
     if start <= id < end { includes(mark, before[id]) } else { mark == before[id] }
+  }
+}
+
+// These groups' nodes and their children have no marks, and no other has gained one.
+spec fn are_unmarked(list: [Node], groups: [Size], marks: [u8], before: [u8]) -> Bool {
+  marks.size == before.size and every id, mark in marks {
+    mark == 0
+      or (mark == before[id]
+        and (id >= list.size or not groups.has(id / group_size))
+        and every group in groups { not is_child_of_group(list, group, id) })
   }
 }
 

@@ -5,7 +5,7 @@ import ./nodes {
   Node, NodeId, NodeList, group_size, highest_lane, is_well_formed, lanes_above, min_vector_lanes,
   no_item, take_lane, terminal_count,
 }
-import ./reach { Marks, are_clear, cover_ids, marked_in }
+import ./reach { Marks, are_clear, cover_ids, has_child, marked_in }
 import ./table { is_whole }
 
 part goals
@@ -131,6 +131,12 @@ pub simd fn mark(
       }
     }
 
+    invariant every id in 0..early_from {
+      if is_ready and marks[id] != 0 {
+        any listed in wanted.groups { is_child_of_group(goal.list, listed, id) }
+      }
+    }
+
     invariant every at, listed in wanted.groups {
       listed > group and every earlier in 0..at { wanted.groups[earlier] > listed }
     }
@@ -156,7 +162,7 @@ pub simd fn mark(
       wanted.groups.push(group)
       wanted.node_count += marked_in(marks, group).count_ones()
     } else if root / group_size - group > free_groups + groups_per_node * wanted.node_count {
-      marks[lowest..root + 1].fill(0)
+      unmark(list, wanted.groups, edit marks)
       return none
     }
 
@@ -170,6 +176,29 @@ pub simd fn mark(
   }
 
   wanted
+}
+
+// Clears the marks of these groups' nodes, and of their children. Those can be as far apart as the
+// pool is large, so clearing everything between them would be slow.
+fn unmark(list: NodeList, groups: [Size], edit marks: [u8]) {
+  claim are_unmarked(list.all(), groups, marks, old marks)
+
+  for done, group in groups {
+    invariant are_unmarked(list.all(), groups[..done], marks, old marks)
+
+    first = group * group_size
+    for id in first..min(first + group_size, list.end()) {
+      invariant are_unmarked(list.all(), groups[..done], marks, old marks)
+      invariant every at, mark in marks {
+        if first <= at < id or has_parent_in(list.all(), first, id, at) { mark == 0 }
+      }
+
+      node = list.at(id)
+      marks[id] = 0
+      marks[node.low] = 0
+      marks[node.high] = 0
+    }
+  }
 }
 
 // Passes a group's marks on to their children, and returns the lowest id that it marked. While it
@@ -192,8 +221,16 @@ inline fn mark_children(
     every id in first..first + group_size { goal.has_passed(marks, id) }
   }
 
+  claim every id in 0..marks.size {
+    if is_ready and marks[id] != (old marks)[id] { is_child_of_group(goal.list, group, id) }
+  }
+
   var lowest = u32.max_value(), done: u64 = 0
   loop {
+    invariant every id in 0..marks.size {
+      if is_ready and marks[id] != (old marks)[id] { is_child_of_group(goal.list, group, id) }
+    }
+
     invariant if is_ready {
       goal.allows(marks) and only_grow(marks, old marks, lowest, first + group_size)
     }
@@ -295,8 +332,16 @@ inline fn mark_singly(
     every id in first..last + 1 { goal.has_passed(marks, id) }
   }
 
+  claim every id in 0..marks.size {
+    if is_ready and marks[id] != (old marks)[id] { has_parent_in(goal.list, first, last + 1, id) }
+  }
+
   var lowest = u32.max_value()
   for id in reverse first..last + 1 {
+    invariant every at in 0..marks.size {
+      if is_ready and marks[at] != (old marks)[at] { has_parent_in(goal.list, first, last + 1, at) }
+    }
+
     invariant if is_ready {
       goal.allows(marks) and only_grow(marks, old marks, lowest, last)
     }
