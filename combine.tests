@@ -36,6 +36,15 @@ test "a low max_results doesn't stall an operation whose results fit the pool" {
   expect pool.memo.entries.size <= pool.capacity
 }
 
+// The answer and its operands fit in either pool, and the memo may be as large as the pool.
+test "one node less of capacity doesn't stall an operation" {
+  var pool = Pool.new(each(1 << 16, (1 << 16) - 1), max_results: 0)
+  a = balanced_sets(edit pool, 2, 29, 60)
+  b = balanced_sets(edit pool, 2, 51, 60)
+  _ = pool.intersection(a, b)
+  expect pool.work.results_computed <= 2 * (60 * 29 * 51)
+}
+
 test "the memo keeps to its limit when an operation would like more" {
   var pool = Pool.new(1000, max_results: 3000)
   a = balanced_sets(edit pool, 2, 7, 60)
