@@ -53,6 +53,24 @@ test "the memo keeps to its limit when an operation would like more" {
   expect pool.work.results_computed > 3000 and pool.memo.entries.size == 2048
 }
 
+// The operands below have fewer than 500 nodes, and more than 800 pairs of them meet.
+type TightCapacity = Int where 500 <= it <= 800
+type FewResults = Int where 0 <= it <= 800
+
+test "a hard operation gets all the room for results that the options allow, and no more" (
+  capacity: TightCapacity,
+  max_results: FewResults,
+) {
+  var pool = Pool.new(capacity, max_results: max_results)
+  a = balanced_sets(edit pool, 2, 3, 60)
+  b = balanced_sets(edit pool, 2, 5, 61)
+  expect pool.intersection(a, b) == empty
+
+  entries = pool.memo.entries
+  expect entries.size == max(capacity, max_results)
+  expect entries.count(entry => entry != memo.unused) > entries.size / 2
+}
+
 test "sweeps give back the memory that one hard operation needed" {
   var pool = Pool.new(7000)
   a = balanced_sets(edit pool, 2, 53, 60)

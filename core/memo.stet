@@ -191,6 +191,10 @@ pub simd fn Memo.renumber(edit self, live: Reached) {
 pub inline fn Memo.expect_results(edit self, count: Int) {
   claim has_nothing_new(@entries, old @entries)
 
+  // Only its limit keeps it from growing, and it never passes that.
+  claim @entries.size >= min(count, @max_size) or @entries.size >= 2 * old @entries.size
+  claim @entries.size <= max(@max_size, old @entries.size)
+
   size = @entries.size
   if count > size and size * 2 <= @max_size { @resize(size * 2) }
 }
