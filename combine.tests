@@ -50,7 +50,7 @@ test "the memo keeps to its limit when an operation would like more" {
   a = balanced_sets(edit pool, 2, 7, 60)
   b = balanced_sets(edit pool, 2, 9, 61)
   expect pool.intersection(a, b) == empty
-  expect pool.work.results_computed > 3000 and pool.memo.entries.size == 2048
+  expect pool.work.results_computed > 3000 and pool.memo.entries.size == 3000
 }
 
 // The operands below have fewer than 500 nodes, and more than 800 pairs of them meet.

@@ -88,7 +88,7 @@ const min_size = 64
 // How many slots a result that has to move may try.
 const max_probes = 16
 
-// A new result always takes its question's own slot. The number of slots is a power of two.
+// A new result always takes its question's own slot.
 pub type Memo {
   pub readonly entries: List<Entry>,
 
@@ -187,7 +187,8 @@ pub simd fn Memo.renumber(edit self, live: Reached) {
   @newest_operand = NodeId(live.size_before(@newest_operand + 1) - 1)
 }
 
-// Grows a step if it's too small for this many results, and has room to. That loses none.
+// Grows a step if it's too small for this many results, and has room to. A last step that's
+// less than a doubling may lose some.
 pub inline fn Memo.expect_results(edit self, count: Int) {
   claim has_nothing_new(@entries, old @entries)
 
@@ -196,7 +197,7 @@ pub inline fn Memo.expect_results(edit self, count: Int) {
   claim @entries.size <= max(@max_size, old @entries.size)
 
   size = @entries.size
-  if count > size and size * 2 <= @max_size { @resize(size * 2) }
+  if size < min(count, @max_size) { @resize(min(size * 2, @max_size)) }
 }
 
 // Shrinks a step if it's far too large for this many results, which may lose some. Otherwise one
@@ -205,7 +206,7 @@ pub fn Memo.shrink_toward(edit self, count: Int) {
   claim has_nothing_new(@entries, old @entries)
 
   size = @entries.size
-  if size > max(4 * count, min_size) { @resize(size / 2) }
+  if size > max(4 * count, min_size) { @resize(max(size / 2, min_size)) }
 }
 
 fn Memo.resize(edit self, size: Size) {
@@ -238,9 +239,12 @@ fn Memo.settle(edit self, moving: [Entry]) {
   }
 }
 
-fn Memo.slot_after(self, at: Int) -> Int { (at + 1) & (@entries.size - 1) }
+fn Memo.slot_after(self, at: Int) -> Int {
+  if at + 1 < @entries.size { at + 1 } else { 0 }
+}
 
+// Scales the hash to the number of slots, which needn't be a power of two.
 fn Memo.slot_of(self, question: Question) -> Int {
   code = mix((u64(question.first) << 32) | u64(question.second))
-  Int(code >> 31) & (@entries.size - 1)
+  Int(code.mul_high(u64(@entries.size)))
 }

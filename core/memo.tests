@@ -25,7 +25,7 @@ test "growing loses no result" {
 test "it stays between its smallest and largest sizes" {
   var memo = Memo.new(1000)
   for _ in 0..20 { memo.expect_results(1_000_000) }
-  expect memo.entries.size == 512
+  expect memo.entries.size == 1000
   for _ in 0..20 { memo.shrink_toward(0) }
   expect memo.entries.size == 64
 }
