@@ -50,6 +50,28 @@ test "a job that's released and done again computes nothing, whatever was done i
   expect pool.work == Work { ..before, results_reused: pool.work.results_reused }
 }
 
+// Returns the family whose sets are `[item]` and `[end]`.
+fn pair(edit pool: Pool, item: Item, end: Item) -> Diagram {
+  (one, other) = (pool.single_set([item]), pool.single_set([end]))
+  pool.union(one, other)
+}
+
+test "a call's result is kept even if an earlier operation had worked it out on its way" {
+  var pool = Pool.new(1_000_000, sweep_from: 1_000_000)
+  (a, b) = (pair(edit pool, 1, 2), pair(edit pool, 1, 3))
+  (wider_a, wider_b) = (pool.branch(0, a, a), pool.branch(0, b, b))
+  pool.release(pool.union(wider_a, wider_b))
+  pool.release(pool.union(a, b))
+
+  // These take the slots of the results that were found on the way.
+  (lower, upper) = (pool.exactly_one([5], 3000), pool.exactly_one([2999], 3000))
+  pool.release(pool.union(lower, upper))
+
+  before = pool.work
+  _ = pool.union(a, b)
+  expect pool.work.results_computed == before.results_computed
+}
+
 test "a sweep loses no call's result whose diagrams are all live" {
   var pool = Pool.new(100_000), unions = List<Diagram>()
   pool.release(pool.single_set([7, 8, 9]))
