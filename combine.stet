@@ -45,6 +45,11 @@ inline fn Pool.combine(edit self, operation: Operation, a: Diagram, b: Diagram) 
     succeeds and @work.has_only_reused(before.work)
   }
 
+  // However it found its result, it keeps that, unless it made no node and too many are kept.
+  claim if is_ready and succeeds and before.can_split(before.held.node(a), before.held.node(b)) {
+    @remembers(operation, a, b) or @outcomes.answers.size >= max(@stored.size(), min_outcomes)
+  }
+
   claim if is_ready and succeeds and @work.nodes_made > before.work.nodes_made {
     @remembers(operation, a, b)
   }
