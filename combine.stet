@@ -66,14 +66,14 @@ inline fn Pool.combine(edit self, operation: Operation, a: Diagram, b: Diagram) 
     @finds_family(b)
   }
 
-  known = @obvious_answer(operation, left, right) else @recall(operation, left, right)
-  if known is some(answer) { return @hold(answer, facts) }
+  if @obvious_answer(operation, left, right) is some(answer) { return @hold(answer, facts) }
 
   proof if is_ready { before.has_only_held(wanted) }
   made_before = @work.nodes_made
-  narrowed = if operation is :intersection { @narrow_either(a, b) } else { none }
+  known = @recall(operation, left, right)
+  quick = known else if operation is :intersection { @narrow_either(a, b) } else { none }
   proof if is_ready { @is_step_toward(before, wanted, wanted) }
-  answer = narrowed else @follow_stem(operation, left, right)
+  answer = quick else @follow_stem(operation, left, right)
 
   // A sweep may have moved the operands.
   question = Question(operation, @held.node_of(a), @held.node_of(b))
@@ -91,7 +91,7 @@ inline fn Pool.combine(edit self, operation: Operation, a: Diagram, b: Diagram) 
   if @work.nodes_made > made_before or @outcomes.answers.size < max(@stored.size(), min_outcomes) {
     @outcomes.remember(question, answer)
     prove if is_ready { are_all_right(@outcomes, @list()) }
-  } else {
+  } else if known is none {
     @remember(question, answer)
   }
 
