@@ -184,8 +184,6 @@ fn unmark(list: NodeList, groups: [Size], edit marks: [u8]) {
   claim are_unmarked(list.all(), groups, marks, old marks)
 
   for done, group in groups {
-    invariant are_unmarked(list.all(), groups[..done], marks, old marks)
-
     first = group * group_size
     for id in first..min(first + group_size, list.end()) {
       invariant are_unmarked(list.all(), groups[..done], marks, old marks)
@@ -338,10 +336,6 @@ inline fn mark_singly(
 
   var lowest = u32.max_value()
   for id in reverse first..last + 1 {
-    invariant every at in 0..marks.size {
-      if is_ready and marks[at] != (old marks)[at] { has_parent_in(goal.list, first, last + 1, at) }
-    }
-
     invariant if is_ready {
       goal.allows(marks) and only_grow(marks, old marks, lowest, last)
     }
