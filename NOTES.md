@@ -6,6 +6,16 @@
   nodes are dead, or if there's no free node left.
 - **Is the unfinished result of a call that didn't fit dead?** Here it is, so it's swept before the
   pool is reported full. A retry has to work it out again.
+- **Should a handle from another pool be refused?** Here it often isn't, and gives the count of some
+  other family. The first handles of any two pools are even `==`. Telling pools apart would take a
+  random number, which every caller would have to grant, or a name passed to `Pool.new`.
+- **What should an operation do when it outgrows `max_results`?** Here it keeps to that memory and
+  recomputes, which can look like a hang. With the default, an intersection of two 48,000-node
+  diagrams that meets 53 million pairs hadn't ended after 200 s, and it takes 9 s with a higher
+  limit. It could instead fail, or have no limit by default and risk running out of memory.
+- **May a nearly full pool be slow?** Here it sweeps as often as it has to, since it mustn't report
+  full while a node is dead. In a pool of a million nodes, 20,000 small intersections take 24 s with
+  100 nodes to spare, and 0.2 s with 10,000. Reference counts would avoid that, but slow every call.
 
 ## Rules that must always hold
 1. Two live diagrams for the same family have the same handle, and different families never do.
@@ -23,7 +33,7 @@
 - Items run from 0 to 2^32 - 2, and the capacity does too, since both are stored in 32 bits.
 - A list of items may be in any order, and repeats count once.
 - A call's own result is kept until a sweep takes one of its three diagrams. If the call made no
-  node, that's only so while fewer such results are kept than there are nodes (or than 64).
+  node, that's only so while fewer calls' results are kept in all than there are nodes (or than 64).
 - Any other result can be forgotten though its nodes are live, when a newer one takes its slot, or
   when a sweep or a change of the table's size leaves it with 16 taken slots in a row.
 - Every union and intersection remembers its own result. It also remembers those of the smaller

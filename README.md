@@ -46,7 +46,9 @@ fn main() {
 - **Compare live diagrams with `==`.** They're equal exactly when their families are.
 - **A call fails with `Full` if its result can't fit beside the live diagrams.** Those are unharmed
   and still held, so you can release some and try again.
-- **Use a handle only with its own pool.** One from another pool isn't always detected.
+- **Use a handle only with its own pool.** Pools number their handles alike, so one from another
+  pool can silently stand for a different family, and `==` between pools means nothing. That
+  includes a new pool in the same variable, and two copies of a pool once they differ.
 
 ## When it sweeps
 Dead nodes are left alone until a quarter of the capacity is in use. At that point the pool sweeps if
@@ -59,11 +61,14 @@ live nodes is slow. Give it about twice what's live.
   recomputation.
 - `max_results` limits the table of remembered results, which grows as it's needed from 64 entries
   of 12 bytes. The default is 2^24, and a value below the capacity is raised to it. An operation that
-  meets far more pairs of nodes than that can take exponential time.
+  meets more than about twice that many pairs of nodes can take exponential time, with no warning.
+  Two diagrams of 50,000 nodes can be enough, so raise it if an operation stalls.
 
 Each call's own result is kept apart from that table, until a sweep takes one of its diagrams. So a
-job that you release and do again computes nothing. Those results don't count toward `max_results`,
-and there are at most about two for each node that the pool has held at once.
+job that you release and do again before a sweep computes nothing. The exception is a call that
+makes no node, whose result can be forgotten if the pool already keeps as many results as it has
+nodes. The kept results don't count toward `max_results`, and there are at most about two for each
+node that the pool has held at once.
 
 Memory is taken as the pool fills. A node needs 9 bytes, or 13 once the pool has had an item above
 65,534 or 2^24 nodes at a time. One that has to be in the hash table needs 12 to 20 more, but in
@@ -124,9 +129,10 @@ any size, and a sweep at any point in an operation.
   than the capacity. No dead node is left, and every handle has the holds that it had. The pool
   never stores more nodes than its capacity.
 - **Dead nodes linger.** Without a sweep, no node is dropped, and nor is the result of a union or an
-  intersection that made a node. Asking that again computes nothing and makes no node.
-- **Making room only sweeps** if the new nodes would pass the capacity, or if they'd pass the
-  current limit and at least half of the pool is dead.
+  intersection, with the exception under "When it sweeps". Asking again computes nothing and makes
+  no node.
+- **Making room only sweeps** if the new nodes would pass the capacity, or if they'd pass the pool's
+  current limit and at least half of the stored nodes are dead.
 - **A released handle stays dead.** Each call that returns a diagram adds one hold to it, `release`
   takes one away, and no other handle's holds change.
 - `census` counts the live and dead nodes exactly, and `collect` leaves no dead one.
@@ -137,21 +143,22 @@ The proofs stop here, and these are only tested:
 - **That a sweep keeps the results whose nodes are live.** That's proved of the table of calls'
   results and of the memo's purge, each by itself, but not of a whole sweep.
 - **How much else is reused.** The results inside an operation can push each other out, and so can
-  those of calls that make no node. Tests repeat whole jobs, and expect them to compute nothing.
-- **Where the limit starts, and that the pool sweeps before it's full.** `policy.decide` is proved to
+  those of calls that weren't kept. Tests repeat whole jobs, and expect them to compute nothing.
+- **When else it sweeps, and where its limit is.** No claim says that only making room, `Full` and
+  `collect` start a sweep, or that the pool sweeps before it's full. `policy.decide` is proved to
   raise the limit to at most four times what's live (or one node, if none is), but not the pool to
   take that limit.
 - **Time, memory, `max_results` and the totals in `work`.**
 
 The proofs rely on the claims of the standard library, `big`, `bitset` and `sorted`. Released
-handles, a branch's order and the range of items are checked at run time. A handle from another pool
-isn't always detected.
+handles, a branch's order and the range of items are checked at run time. Nothing is proved of a
+handle from another pool.
 
 The main tests compare small, crowded pools with a plain model. After each step they check every
 handle, count, stored node and remembered result, and that a call fails exactly when its result
 can't fit. Others compare larger diagrams with a textbook version of the package, force a sweep at
-each point in an operation, compare handles in pools whose ids pass 2^24, and compare tiling counts
-with the published ones.
+each point in an operation, compare handles in pools whose ids pass 2^24, time small calls in a
+large pool, and compare tiling counts with the published ones.
 
 ### Reading the proofs
 The public claims are in zdd.stet, in words that rules.stet and core/families.stet define. Most say
