@@ -74,6 +74,44 @@ test "a misuse panics, and doesn't give a wrong answer" {
   expect tasks.isolated(() => commit(misuse)) fails tasks.StopReport { reason: :panic, .. }
 }
 
+test "another pool's handle isn't live, and doesn't equal this pool's" {
+  var small = Pool.new(1000), large = Pool.new(2000)
+  a = small.exactly_one([0, 1], 5)
+  b = large.single_set([3])
+  expect a != b and not large.is_live(a) and not small.is_live(b)
+  expect small.count(a).to_u64() == 16 and large.count(b).to_u64() == 1
+}
+
+type Use = count | has | retain | release | union | intersection | branch
+
+// The calls that take one diagram are given `foreign`, and the others `partner` too.
+fn Use.apply(self, take pool: Pool, foreign: Diagram, partner: Diagram, is_first: Bool) {
+  (a, b) = if is_first { (foreign, partner) } else { (partner, foreign) }
+  match self {
+    :count => _ = pool.count(foreign)
+    :has => _ = pool.has(foreign, [3])
+    :retain => _ = pool.retain(foreign)
+    :release => pool.release(foreign)
+    :union => _ = pool.union(a, b)
+    :intersection => _ = pool.intersection(a, b)
+    :branch => _ = pool.branch(0, a, b)
+  }
+}
+
+fn panics(call: fn() fails Full) -> Bool {
+  tasks.isolated(call) catch tasks.StopReport { reason: :panic, .. } { return true }
+  false
+}
+
+test "each call panics on another pool's handle, in either place" {
+  sim.allow_panics(1)
+  var small = Pool.new(1000), large = Pool.new(2000)
+  foreign = small.exactly_one([0, 1], 5)
+  own = large.single_set([3])
+  (use, partner, is_first) = (each(Use.all), each(own, empty, unit), each(true, false))
+  expect panics(() => use.apply(large, foreign, partner, is_first))
+}
+
 // Returns every set of the items from `first` up to, but not including, `end`.
 fn all_subsets(edit pool: Pool, first: Item, end: Item) -> Diagram {
   var family = unit
