@@ -52,6 +52,13 @@ pub proof fn handles_tell_families_apart(pool: Pool, a: Diagram, b: Diagram) {
   }
 }
 
+// Take a handle that one pool has given out, whether or not it's been released since. A pool of
+// another capacity or name never has it live, so it's equal to none of that pool's handles.
+pub proof fn pools_share_only_terminals(one: Pool, other: Pool, diagram: Diagram) {
+  require one.capacity != other.capacity or one.name != other.name
+  claim (one.is_live(diagram) and other.is_live(diagram)) == (diagram == empty or diagram == unit)
+}
+
 // The list that `count` measures has each of the diagram's sets once, and nothing else.
 pub proof fn sets_are_listed_once(pool: Pool, diagram: Diagram, set: [u32]) {
   require pool.is_valid()

@@ -31,6 +31,9 @@ pub type ItemCount = Int where 0 <= it <= no_item
 // A number of nodes, which is limited by their 32-bit ids.
 pub type Capacity = Int where 0 <= it <= (1 << 32) - nodes.terminal_count
 
+// Tells a pool from others of the same capacity.
+pub type Name = Int where 0 <= it < 1 << 32
+
 // A handle to a family of sets. Two live handles from one pool are equal exactly when their
 // families are. Use a handle only with the pool that it came from.
 pub type Diagram = holds.Diagram
@@ -64,6 +67,7 @@ pub data Census { live: Int, dead: Int }
 
 pub type Pool {
   pub readonly capacity: Capacity,
+  pub readonly name: Name,
   pub readonly work: Work = Work {},
 
   // When this many nodes are stored, adding one more takes a sweep or a higher limit.
@@ -93,6 +97,7 @@ pub type Pool {
 }
   // It never stores more nodes than its capacity.
   claim @stored.size() <= @limit <= @capacity
+  claim every pub method { @capacity == old @capacity and @name == old @name }
   // No call changes the sets of a diagram that's still live, or brings a released handle back.
   claim every pub method {
     if (old self).is_valid() {
@@ -112,11 +117,17 @@ pub type Pool {
 // The table of remembered results grows as it's needed, up to `max_results` of 12 bytes each. It
 // may always grow as large as the capacity, since with less even a simple operation can take
 // exponential time. The results of whole calls are kept apart from it.
-pub fn Pool.new(capacity: Capacity, sweep_from: Size? = none, max_results: Size = 1 << 24) -> Pool {
-  claim result.is_valid() and result.capacity == capacity
+pub fn Pool.new(
+  capacity: Capacity,
+  sweep_from: Size? = none,
+  max_results: Size = 1 << 24,
+  name: Name = 0,
+) -> Pool {
+  claim result.is_valid() and result.capacity == capacity and result.name == name
 
   pool = Pool {
     capacity,
+    name,
     limit: min(sweep_from else (capacity / 4), capacity),
     memo: Memo.new(max(max_results, capacity)),
   }
@@ -220,6 +231,7 @@ pub fn Pool.exactly_one(edit self, choices: [Item], item_count: ItemCount) -> Di
 pub fn Pool.branch(edit self, item: Item, absent: Diagram, present: Diagram) -> Diagram fails Full {
   spec is_ready = (old self).is_valid()
   spec answer = joined(u32(item), (old self).family_of(absent), (old self).family_of(present))
+  claim (old self).is_live(absent) and (old self).is_live(present)
   claim if is_ready and fails { (old self).has_no_room_for(answer) }
   claim if is_ready and succeeds { @has_one_more_hold(old self, result) }
   claim every set: List<u32> {
@@ -263,6 +275,7 @@ pub fn Pool.branch(edit self, item: Item, absent: Diagram, present: Diagram) -> 
 pub fn Pool.union(edit self, a: Diagram, b: Diagram) -> Diagram fails Full {
   spec is_ready = (old self).is_valid()
   spec answer = result_of(:union, (old self).family_of(a), (old self).family_of(b))
+  claim (old self).is_live(a) and (old self).is_live(b)
   claim if is_ready and fails { (old self).has_no_room_for(answer) }
   claim if is_ready and succeeds { @has_one_more_hold(old self, result) }
   claim every set: List<u32> {
@@ -280,6 +293,7 @@ pub fn Pool.union(edit self, a: Diagram, b: Diagram) -> Diagram fails Full {
 pub fn Pool.intersection(edit self, a: Diagram, b: Diagram) -> Diagram fails Full {
   spec is_ready = (old self).is_valid()
   spec answer = result_of(:intersection, (old self).family_of(a), (old self).family_of(b))
+  claim (old self).is_live(a) and (old self).is_live(b)
   claim if is_ready and fails { (old self).has_no_room_for(answer) }
   claim if is_ready and succeeds { @has_one_more_hold(old self, result) }
   claim every set: List<u32> {
@@ -295,6 +309,7 @@ pub fn Pool.intersection(edit self, a: Diagram, b: Diagram) -> Diagram fails Ful
 
 // Returns how many sets the family has, exactly.
 pub fn Pool.count(self, diagram: Diagram) -> big.Nat {
+  claim @is_live(diagram)
   claim if @is_valid() { result.value() == @sets(diagram).size }
 
   proof if @is_valid() {
@@ -307,6 +322,7 @@ pub fn Pool.count(self, diagram: Diagram) -> big.Nat {
 
 // Says whether the family has the set of these items. They may be in any order, and may repeat.
 pub fn Pool.has(self, diagram: Diagram, items: [Item]) -> Bool {
+  claim @is_live(diagram)
   claim if @is_valid() { result == @has_set(diagram, distinct_in_order(items)) }
 
   var at = @held.node_of(diagram)
@@ -350,6 +366,7 @@ pub fn Pool.has(self, diagram: Diagram, items: [Item]) -> Bool {
 
 // Takes one more hold on a live diagram, for a second owner, and returns the same handle.
 pub fn Pool.retain(edit self, diagram: Diagram) -> Diagram {
+  claim (old self).is_live(diagram)
   claim if (old self).is_valid() { result == diagram and @has_one_more_hold(old self, diagram) }
 
   @hold(@held.node_of(diagram), @facts_of(diagram))
@@ -358,7 +375,7 @@ pub fn Pool.retain(edit self, diagram: Diagram) -> Diagram {
 // Gives back one hold. After the last one, the handle is never live again, but its nodes linger,
 // and a later call can revive them.
 pub fn Pool.release(edit self, diagram: Diagram) {
-  claim @has_one_less_hold(old self, diagram)
+  claim (old self).is_live(diagram) and @has_one_less_hold(old self, diagram)
   claim if (old self).holds_on(diagram) == 1 { @was_released(diagram) } else { @is_live(diagram) }
 
   @held.remove(diagram, proof_only(@list()))

@@ -82,6 +82,27 @@ test "another pool's handle isn't live, and doesn't equal this pool's" {
   expect small.count(a).to_u64() == 16 and large.count(b).to_u64() == 1
 }
 
+test "pools are told apart by their whole capacity and their whole name" {
+  (first, second) = each(
+    ((1000, 0), (1000, 4_294_967_295)),
+    ((1000, 2000), (2000, 1000)),
+    ((1000, 0), (1000, 1 << 31)),
+    ((1000, 0), (1000 + (1 << 31), 0)),
+  )
+  var one = Pool.new(first.0, name: first.1), other = Pool.new(second.0, name: second.1)
+  (a, b) = (one.single_set([3]), other.single_set([3]))
+  expect a != b and not one.is_live(b) and not other.is_live(a)
+  expect one.is_live(a) and other.is_live(b)
+}
+
+test "a result that's empty or unit belongs to every pool" {
+  var one = Pool.new(1000, name: 1), other = Pool.new(2000, name: 2)
+  (a, b) = (one.single_set([1]), one.single_set([2]))
+  (no_sets, one_set) = (one.intersection(a, b), one.single_set([]))
+  expect no_sets == empty and one_set == unit
+  expect other.count(no_sets).is_zero() and other.count(one_set).to_u64() == 1
+}
+
 type Use = count | has | retain | release | union | intersection | branch
 
 // The calls that take one diagram are given `foreign`, and the others `partner` too.
