@@ -6,9 +6,6 @@
   nodes are dead, or if there's no free node left.
 - **Is the unfinished result of a call that didn't fit dead?** Here it is, so it's swept before the
   pool is reported full. A retry has to work it out again.
-- **Should a handle from another pool be refused?** Here it often isn't, and gives the count of some
-  other family. The first handles of any two pools are even `==`. Telling pools apart would take a
-  random number, which every caller would have to grant, or a name passed to `Pool.new`.
 - **What should an operation do when it outgrows `max_results`?** Here it keeps to that memory and
   recomputes, which can look like a hang. With the default, an intersection of two 48,000-node
   diagrams that meets 53 million pairs hadn't ended after 200 s, and it takes 9 s with a higher
@@ -26,6 +23,8 @@
    can't fit beside the live diagrams. It never stores more nodes than its capacity.
 6. Until a dead node is swept, a remembered result can revive it without working it out again.
 7. A handle that has been released never stands for some other family.
+8. A handle from a pool of another capacity or name never stands for a family in this one, unless
+   it's `zdd.empty` or `zdd.unit`.
 
 ## Other rules
 - A family that's revived after its last release gets a new handle. The old one stays dead.

@@ -46,9 +46,11 @@ fn main() {
 - **Compare live diagrams with `==`.** They're equal exactly when their families are.
 - **A call fails with `Full` if its result can't fit beside the live diagrams.** Those are unharmed
   and still held, so you can release some and try again.
-- **Use a handle only with its own pool.** Pools number their handles alike, so one from another
-  pool can silently stand for a different family, and `==` between pools means nothing. That
-  includes a new pool in the same variable, and two copies of a pool once they differ.
+- **Pools that differ in capacity or in name refuse each other's handles,** as they do released ones,
+  and those handles are never `==`. Only `zdd.empty` and `zdd.unit` belong to every pool.
+- **Give pools of the same capacity different names,** as in `Pool.new(1000, name: 1)`. A name is
+  from 0 to 2^32 - 1, and is 0 by default. Pools that are alike in both aren't told apart, and nor
+  are copies of a pool, so there one's handle can silently stand for a different family in the other.
 
 ## When it sweeps
 Dead nodes are left alone until a quarter of the capacity is in use. At that point the pool sweeps if
@@ -56,7 +58,7 @@ at least half of its nodes are dead, and otherwise keeps them and doubles the po
 it sweeps however few are dead. A sweep takes time for the whole pool, so one that's nearly full of
 live nodes is slow. Give it about twice what's live.
 
-`Pool.new` has two options:
+`Pool.new` has two options besides `name`:
 - `sweep_from` replaces that quarter. Pass 0 for the smallest pool, or the capacity for the least
   recomputation.
 - `max_results` limits the table of remembered results, which grows as it's needed from 64 entries
@@ -135,6 +137,9 @@ any size, and a sweep at any point in an operation.
   current limit and at least half of the stored nodes are dead.
 - **A released handle stays dead.** Each call that returns a diagram adds one hold to it, `release`
   takes one away, and no other handle's holds change.
+- **Another pool's handle is refused.** Pools that differ in capacity or in name have no live handle
+  in common, but for `zdd.empty` and `zdd.unit`. Apart from `is_live`, no call that's given a handle
+  returns or reports `Full` unless that handle is live in its pool.
 - `census` counts the live and dead nodes exactly, and `collect` leaves no dead one.
 
 The proofs stop here, and these are only tested:
@@ -150,9 +155,8 @@ The proofs stop here, and these are only tested:
   take that limit.
 - **Time, memory, `max_results` and the totals in `work`.**
 
-The proofs rely on the claims of the standard library, `big`, `bitset` and `sorted`. Released
-handles, a branch's order and the range of items are checked at run time. Nothing is proved of a
-handle from another pool.
+The proofs rely on the claims of the standard library, `big`, `bitset` and `sorted`. Whether a
+handle is live, a branch's order and the range of items are checked at run time, on every call.
 
 The main tests compare small, crowded pools with a plain model. After each step they check every
 handle, count, stored node and remembered result, and that a call fails exactly when its result

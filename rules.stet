@@ -52,8 +52,8 @@ pub proof fn handles_tell_families_apart(pool: Pool, a: Diagram, b: Diagram) {
   }
 }
 
-// Take a handle that one pool has given out, whether or not it's been released since. A pool of
-// another capacity or name never has it live, so it's equal to none of that pool's handles.
+// Pools that differ in capacity or in name never have the same handle live, apart from these two.
+// That's so whatever each has done, so it covers a handle that the first has released since.
 pub proof fn pools_share_only_terminals(one: Pool, other: Pool, diagram: Diagram) {
   require one.capacity != other.capacity or one.name != other.name
   claim (one.is_live(diagram) and other.is_live(diagram)) == (diagram == empty or diagram == unit)

@@ -11,7 +11,7 @@ import ./core/counting
 import ./core/families {
   Family, combined, extends, family, is_stored, joined, node_is_split, with_any, with_choices,
 }
-import ./core/holds { Constraint, Facts, Holds, Ledger }
+import ./core/holds { Constraint, Facts, Holds, Ledger, Origin }
 import ./core/memo { Memo, Operation, Question }
 import ./core/narrowing { Draft }
 import ./core/nodes { Node, NodeId, no_item }
@@ -35,7 +35,7 @@ pub type Capacity = Int where 0 <= it <= (1 << 32) - nodes.terminal_count
 pub type Name = Int where 0 <= it < 1 << 32
 
 // A handle to a family of sets. Two live handles from one pool are equal exactly when their
-// families are. Use a handle only with the pool that it came from.
+// families are. It's never live in a pool of another capacity or name than the one it came from.
 pub type Diagram = holds.Diagram
 
 // The family with no sets. It's live in every pool, and needn't be released.
@@ -74,7 +74,7 @@ pub type Pool {
   limit: Size,
 
   stored: NodeTable = NodeTable.new(),
-  held: Holds = Holds.new(),
+  held: Holds,
   memo: Memo,
   outcomes: Outcomes = Outcomes.new(),
   settled: Settled = Settled.new(),
@@ -97,6 +97,8 @@ pub type Pool {
 }
   // It never stores more nodes than its capacity.
   claim @stored.size() <= @limit <= @capacity
+  // Its handles carry its capacity and its name, which never change.
+  claim @held.origin.capacity == @capacity and @held.origin.name == @name
   claim every pub method { @capacity == old @capacity and @name == old @name }
   // No call changes the sets of a diagram that's still live, or brings a released handle back.
   claim every pub method {
@@ -117,6 +119,8 @@ pub type Pool {
 // The table of remembered results grows as it's needed, up to `max_results` of 12 bytes each. It
 // may always grow as large as the capacity, since with less even a simple operation can take
 // exponential time. The results of whole calls are kept apart from it.
+//
+// Pools refuse each other's handles if they differ in capacity or in `name`.
 pub fn Pool.new(
   capacity: Capacity,
   sweep_from: Size? = none,
@@ -129,6 +133,7 @@ pub fn Pool.new(
     capacity,
     name,
     limit: min(sweep_from else (capacity / 4), capacity),
+    held: Holds.new(Origin { capacity: u32(capacity), name: u32(name) }),
     memo: Memo.new(max(max_results, capacity)),
   }
 

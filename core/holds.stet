@@ -4,16 +4,25 @@ import ./families { Family, extends, family, with_choices }
 import ./nodes { Node, NodeId, is_well_formed, no_item, terminal_count }
 import ./reach { Reached }
 
+// Says which pool a handle is from.
+pub data Origin { capacity: u32, name: u32 }
+
 // A handle names a slot and not a node, since a sweep moves nodes. A slot gets a new serial number
 // each time that it's used, so a handle that was released can't be mistaken for a later one.
-pub type Diagram { slot: u32, serial: Int }
-  claim if @slot < terminal_count { @serial == 0 } else { @serial > 0 }
+pub type Diagram { slot: u32, serial: Int, origin: Origin }
+  claim if @slot < terminal_count {
+    @serial == 0 and @origin == terminal_origin
+  } else {
+    @serial > 0
+  }
 
 pub Diagram is Equal
 
-// The terminals are always live, so they have no Hold. Their ids are their slots.
-pub const empty = Diagram { slot: nodes.empty, serial: 0 }
-pub const unit = Diagram { slot: nodes.unit, serial: 0 }
+// The terminals are always live, in every pool, so they have no Hold. Their ids are their slots.
+pub const empty = Diagram { slot: nodes.empty, serial: 0, origin: terminal_origin }
+pub const unit = Diagram { slot: nodes.unit, serial: 0, origin: terminal_origin }
+
+const terminal_origin = Origin { capacity: 0, name: 0 }
 
 // What's known about a family from the calls that returned it.
 pub data Facts {
@@ -55,6 +64,8 @@ type Hold { node: NodeId, serial: Int, count: Int, facts: Facts, constraint: Con
 const vacant = Hold { node: nodes.empty, serial: 0, count: 0, facts: terminal_facts }
 
 pub type Holds {
+  pub readonly origin: Origin,
+
   // The first of these is for the slot after the terminals'.
   slots: List<Hold> = [],
 
@@ -83,10 +94,11 @@ pub type Holds {
   }
 
 // What a caller knows of its handles. A sweep changes none of it.
-pub spec data Ledger { serials: [Int], counts: [Int], last_serial: Int }
+pub spec data Ledger { origin: Origin, serials: [Int], counts: [Int], last_serial: Int }
 
 pub spec fn Holds.ledger(self) -> Ledger {
   Ledger {
+    origin: @origin,
     serials: @slots.map(hold => hold.serial),
     counts: @slots.map(hold => hold.count),
     last_serial: @last_serial,
@@ -94,7 +106,8 @@ pub spec fn Holds.ledger(self) -> Ledger {
 }
 
 pub spec fn Ledger.is_live(self, diagram: Diagram) -> Bool {
-  diagram.slot < terminal_count or @serials.get(diagram.slot - terminal_count) == diagram.serial
+  diagram.slot < terminal_count
+    or (diagram.origin == @origin and @serials.get(diagram.slot - terminal_count) == diagram.serial)
 }
 
 // How many holds the handle has. The terminals need none.
@@ -215,10 +228,10 @@ pub proof fn Holds.stays_sound(self, live: Reached, before: [Node], after: [Node
   }
 }
 
-pub fn Holds.new() -> Holds {
-  claim every list: List<Node> { result.is_sound(list) }
+pub fn Holds.new(origin: Origin) -> Holds {
+  claim result.origin == origin and every list: List<Node> { result.is_sound(list) }
 
-  Holds {}
+  Holds { origin }
 }
 
 pub fn Holds.add(edit self, node: NodeId, facts: Facts, list: ProofOnly<[Node]>) -> Diagram {
@@ -236,13 +249,15 @@ pub fn Holds.add(edit self, node: NodeId, facts: Facts, list: ProofOnly<[Node]>)
     @is_sound(list)
   }
 
-  if node < terminal_count { return Diagram { slot: node, serial: 0 } }
+  if node < terminal_count {
+    return Diagram { slot: node, serial: 0, origin: terminal_origin }
+  }
 
   slot = @slot_by_node.get(node) else return @add_first(node, facts)
   edit hold = @slots[slot - terminal_count]
   hold.count += 1
   hold.facts = hold.facts.with_more(facts)
-  Diagram { slot, serial: hold.serial }
+  Diagram { slot, serial: hold.serial, origin: @origin }
 }
 
 fn Holds.add_first(edit self, node: NodeId, facts: Facts) -> Diagram {
@@ -253,7 +268,7 @@ fn Holds.add_first(edit self, node: NodeId, facts: Facts) -> Diagram {
   @last_serial += 1
   @slots[slot - terminal_count] = Hold { node, serial: @last_serial, count: 1, facts }
   @slot_by_node[node] = slot
-  Diagram { slot, serial: @last_serial }
+  Diagram { slot, serial: @last_serial, origin: @origin }
 }
 
 pub fn Holds.remove(edit self, diagram: Diagram, list: ProofOnly<[Node]>) {
@@ -286,7 +301,8 @@ pub fn Holds.has(self, diagram: Diagram) -> Bool {
   claim result == @ledger().is_live(diagram)
 
   diagram.slot < terminal_count
-    or @slots.get(diagram.slot - terminal_count)?.serial == diagram.serial
+    or (diagram.origin == @origin
+      and @slots.get(diagram.slot - terminal_count)?.serial == diagram.serial)
 }
 
 pub fn Holds.roots(self) -> List<NodeId> {
