@@ -15,6 +15,9 @@ pub spec fn Pool.holds_on(self, diagram: Diagram) -> Int { @held.ledger().holds_
 // The handle isn't live, and its serial number can't be given out again.
 pub spec fn Pool.was_released(self, diagram: Diagram) -> Bool { @held.ledger().is_retired(diagram) }
 
+// The table of results may grow to this many entries, if an operation needs them.
+pub spec fn Pool.may_remember(self, count: Int) -> Bool { count <= @memo.max_size }
+
 pub spec fn Pool.has_same_holds(self, before: Pool) -> Bool {
   @held.ledger() == before.held.ledger()
 }

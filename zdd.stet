@@ -100,6 +100,7 @@ pub type Pool {
   // Its handles carry its capacity and its name, which never change.
   claim @held.origin.capacity == @capacity and @held.origin.name == @name
   claim every pub method { @capacity == old @capacity and @name == old @name }
+  claim every pub method { @memo.max_size == old @memo.max_size }
   // No call changes the sets of a diagram that's still live, or brings a released handle back.
   claim every pub method {
     if (old self).is_valid() {
@@ -124,17 +125,23 @@ pub type Pool {
 pub fn Pool.new(
   capacity: Capacity,
   sweep_from: Size? = none,
-  max_results: Size = 1 << 24,
+  max_results: Size? = none,
   name: Name = 0,
 ) -> Pool {
   claim result.is_valid() and result.capacity == capacity and result.name == name
+
+  // Only a limit that the caller chose can make an operation short of room for its results.
+  claim every count: Size {
+    result.may_remember(count)
+      == if max_results is some(most) { count <= max(most, capacity) } else { true }
+  }
 
   pool = Pool {
     capacity,
     name,
     limit: min(sweep_from else (capacity / 4), capacity),
     held: Holds.new(Origin { capacity: u32(capacity), name: u32(name) }),
-    memo: Memo.new(max(max_results, capacity)),
+    memo: Memo.new(max(max_results else (1 << 24), capacity)),
   }
 
   proof {

@@ -102,7 +102,7 @@ pub type Memo {
   // No question has a larger id, so one about a newer node needs no search.
   newest_operand: NodeId = nodes.empty,
 
-  max_size: Size,
+  pub readonly max_size: Size,
 }
 
 pub fn Memo.new(max_size: Size) -> Memo {
