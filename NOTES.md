@@ -6,10 +6,6 @@
   nodes are dead, or if there's no free node left.
 - **Is the unfinished result of a call that didn't fit dead?** Here it is, so it's swept before the
   pool is reported full. A retry has to work it out again.
-- **What should an operation do when it outgrows `max_results`?** Here it keeps to that memory and
-  recomputes, which can look like a hang. With the default, an intersection of two 48,000-node
-  diagrams that meets 53 million pairs hadn't ended after 200 s, and it takes 9 s with a higher
-  limit. It could instead fail, or have no limit by default and risk running out of memory.
 - **May a nearly full pool be slow?** Here it sweeps as often as it has to, since it mustn't report
   full while a node is dead. In a pool of a million nodes, 20,000 small intersections take 24 s with
   100 nodes to spare, and 0.2 s with 10,000. Reference counts would avoid that, but slow every call.

@@ -62,9 +62,16 @@ live nodes is slow. Give it about twice what's live.
 - `sweep_from` replaces that quarter. Pass 0 for the smallest pool, or the capacity for the least
   recomputation.
 - `max_results` limits the table of remembered results, which grows as it's needed from 64 entries
-  of 12 bytes. The default is 2^24, and a value below the capacity is raised to it. An operation that
-  meets more than about twice that many pairs of nodes can take exponential time, with no warning.
-  Two diagrams of 50,000 nodes can be enough, so raise it if an operation stalls.
+  of 12 bytes. A value below the capacity is raised to it.
+
+By default that table has no limit, so **the capacity doesn't bound a pool's memory.** An operation
+can take up to 36 bytes for each pair of nodes that it meets, and that can approach the product of
+its diagrams' sizes. Two diagrams of 50,000 nodes that need 43 million results take 6 s and 1.2 GB.
+Afterward each sweep halves the table, until it has at most four entries for each node.
+
+Set `max_results` if running out of memory would be worse than waiting, as when the machine is shared
+or the diagrams come from someone else. An operation that meets more than about twice that many
+pairs can then take exponential time, with no warning.
 
 Each call's own result is kept apart from that table, until a sweep takes one of its diagrams. So a
 job that you release and do again before a sweep computes nothing. The exception is a call that
@@ -140,6 +147,8 @@ any size, and a sweep at any point in an operation.
 - **Another pool's handle is refused.** Pools that differ in capacity or in name have no live handle
   in common, but for `zdd.empty` and `zdd.unit`. Apart from `is_live`, no call that's given a handle
   returns or reports `Full` unless that handle is live in its pool.
+- **The table of results has no limit but the caller's,** which is `max_results` or the capacity,
+  whichever is larger. No call changes it.
 - `census` counts the live and dead nodes exactly, and `collect` leaves no dead one.
 
 The proofs stop here, and these are only tested:
@@ -153,7 +162,7 @@ The proofs stop here, and these are only tested:
   `collect` start a sweep, or that the pool sweeps before it's full. `policy.decide` is proved to
   raise the limit to at most four times what's live (or one node, if none is), but not the pool to
   take that limit.
-- **Time, memory, `max_results` and the totals in `work`.**
+- **Time, memory, how large the table of results gets within its limit, and the totals in `work`.**
 
 The proofs rely on the claims of the standard library, `big`, `bitset` and `sorted`. Whether a
 handle is live, a branch's order and the range of items are checked at run time, on every call.

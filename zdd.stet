@@ -117,9 +117,9 @@ pub type Pool {
 // Dead nodes are left alone until `sweep_from` nodes are stored, which by default is a quarter of
 // the capacity. Pass 0 to keep the pool smallest, or the capacity to recompute least.
 //
-// The table of remembered results grows as it's needed, up to `max_results` of 12 bytes each. It
-// may always grow as large as the capacity, since with less even a simple operation can take
-// exponential time. The results of whole calls are kept apart from it.
+// The table of remembered results grows as it's needed, by 12 bytes for each. It has no limit but
+// `max_results`, if that's given, and an operation that outgrows it can take exponential time. So
+// it may always grow as large as the capacity. The results of whole calls are kept apart from it.
 //
 // Pools refuse each other's handles if they differ in capacity or in `name`.
 pub fn Pool.new(
@@ -141,7 +141,7 @@ pub fn Pool.new(
     name,
     limit: min(sweep_from else (capacity / 4), capacity),
     held: Holds.new(Origin { capacity: u32(capacity), name: u32(name) }),
-    memo: Memo.new(max(max_results else (1 << 24), capacity)),
+    memo: Memo.new(max(max_results else Size.largest(), capacity)),
   }
 
   proof {

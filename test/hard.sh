@@ -1,5 +1,5 @@
 #!/bin/sh
-# Runs an intersection with 53 million results, which takes about 7 s and 1.2 GB if it's optimized.
+# Runs an intersection with 43 million results, which takes about 6 s and 1.2 GB if it's optimized.
 set -e
 
 work=$(mktemp -d)

@@ -1,4 +1,4 @@
-// Intersects two diagrams of about 50,000 nodes that meet in 53 million pairs, with the default
+// Intersects two diagrams of about 50,000 nodes that need 43 million results, with the default
 // options. If the table of results can't hold most of those, it takes exponential time.
 
 import zdd { Diagram, Item, Pool }
