@@ -32,5 +32,7 @@
 - Any other result can be forgotten though its nodes are live, when a newer one takes its slot, or
   when a sweep or a change of the table's size leaves it with 16 taken slots in a row.
 - Every union and intersection remembers its own result. It also remembers those of the smaller
-  questions on its way, except where it can't meet one twice: in a new `exactly_one` family's first
-  intersection, and before the operation first forks (for up to 256 steps).
+  questions on its way, except before it first forks (for up to 256 steps), and in an intersection
+  with an `exactly_one` family.
+- An `exactly_one` family's intersections do remember the smaller results once two of them have made
+  at most one node for every 8 results. Those later ones add to that count, and a sweep halves it.

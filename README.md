@@ -86,9 +86,10 @@ unless one operation needs more. Holds, counts and an operation's scratch space 
 proportion to the nodes that are stored.
 
 ## What's fast
-- **Exact covers.** Intersect each `exactly_one` family just after you make it. Its first
-  intersection is two passes over the other diagram, with no table of results. It's fastest if that
-  diagram was itself made only by intersecting such families.
+- **Exact covers.** An intersection with an `exactly_one` family, new or held, is two passes over the
+  other diagram, with no table of results. It's fastest if that diagram was itself made only by
+  intersecting such families. If one family's intersections keep making few new nodes, it goes over
+  to the table, so that it only pays for what differs between them.
 - **Adding a set.** A union with a `single_set` follows one path, and remembers only its own result.
 
 Other operations look up each pair of nodes in the table of results, and on large diagrams they

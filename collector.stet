@@ -277,6 +277,7 @@ fn Pool.sweep(edit self, live: Reached) {
   spec renumbered = @memo.entries
   @memo.shrink_toward(@stored.nodes.end())
   @outcomes.sweep(live)
+  @reuse.sweep(live)
   @stored.sweep(live)
   spec list = @list()
   first_gap = live.first_gap()

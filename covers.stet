@@ -203,7 +203,7 @@ fn Pool.make_free_chain(edit self, first: Int, end: Int, below: NodeId) -> NodeI
   top
 }
 
-// Returns the intersection, if one operand is a new constraint and the other can be narrowed by it.
+// Returns the intersection, if one operand is a constraint and the other is worth narrowing by it.
 fn Pool.narrow_either(edit self, a: Diagram, b: Diagram) -> NodeId? fails Full {
   spec before = old self
   spec is_ready = before.is_valid()
@@ -220,11 +220,27 @@ fn Pool.narrow_either(edit self, a: Diagram, b: Diagram) -> NodeId? fails Full {
     families.combining_is_reduced(false, @family_of(a), @family_of(b))
   }
 
-  if @held.take_constraint(b, proof_only(@list())) is some(constraint) {
-    return @narrow(a, constraint)
+  @narrow_by(a, b) else @narrow_by(b, a)
+}
+
+fn Pool.narrow_by(edit self, diagram: Diagram, other: Diagram) -> NodeId? fails Full {
+  spec before = old self
+  spec is_ready = before.is_valid()
+  spec wanted = combined(false, before.family_of(diagram), before.family_of(other))
+  claim if is_ready and fails { @has_given_up(before) and before.overflows_with(wanted) }
+  claim if is_ready and succeeds {
+    @is_back(before)
+      and if result is some(id) { @is_node_for(id, wanted) } else { @list() == before.list() }
   }
 
-  @narrow(b, try @held.take_constraint(a, proof_only(@list())))
+  constraint = try @held.constraint_of(other, proof_only(@list()))
+  (computed, made) = (@work.results_computed, @work.nodes_made)
+  favors_memo = @reuse.favors_memo(@held.node_of(other))
+  answer = if favors_memo { none } else { @narrow(diagram, constraint) }
+
+  // A sweep may have moved the constraint.
+  @reuse.record(@held.node_of(other), @work.results_computed - computed, @work.nodes_made - made)
+  answer
 }
 
 fn Pool.narrow(edit self, diagram: Diagram, constraint: Constraint) -> NodeId? fails Full {

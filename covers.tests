@@ -41,12 +41,49 @@ fn pairs_cover(edit pool: Pool, cells: [Item]) -> Diagram {
   so_far
 }
 
-// The sweep takes the old constraints, so the second route's are new.
 test "a cover that's reached by another route has the same handle" {
   var pool = Pool.new(10_000)
   first = pairs_cover(edit pool, [0, 1, 2, 3, 4, 5])
-  pool.collect()
+  if each(true, false) { pool.collect() }
   expect pairs_cover(edit pool, each([5, 4, 3, 2, 1, 0], [0, 1, 2, 3, 4, 5], [2, 5, 0, 4, 1, 3]))
     == first
   expect pool.count(first).to_u64() == 64 and pool.census().live == 127
+}
+
+// Narrowing would go through the whole family at each step, but only one of its paths is new.
+test "a constraint that keeps meeting nearly the same family only pays for the difference" {
+  var pool = Pool.new(1_000_000, sweep_from: each(0, 1_000_000))
+  var family = empty, last = empty, expected = 0
+  is_held = each(true, false)
+  _ = if is_held { pool.exactly_one([18, 19], 20) } else { empty }
+  for n in 0..3000 {
+    bits = n * 611_953 % (1 << 20)
+    one = pool.single_set(List.filled_by(20, at => Item(at)).filter(at => ((bits >> at) & 1) == 1))
+    larger = pool.union(family, one)
+    constraint = pool.exactly_one([18, 19], 20)
+    narrowed = pool.intersection(larger, constraint)
+    for diagram in [one, family, constraint, last] { pool.release(diagram) }
+    (family, last) = (larger, narrowed)
+    expected += Int((bits >> 18) is 1 | 2)
+  }
+
+  expect pool.count(last).to_u64() == u64(expected)
+  expect pool.work.results_computed <= 3000 * 100
+}
+
+test "a constraint that was left to the memo goes back to narrowing once it's seldom used" {
+  var pool = Pool.new(1000)
+  constraint = pool.exactly_one([1, 5], 12)
+  for item in 6..12 {
+    set = pool.single_set([1, item])
+    expect pool.intersection(set, constraint) == set
+  }
+
+  expect pool.reuse.favors_memo(pool.held.node_of(constraint))
+  for item in 100..103 {
+    pool.release(pool.single_set([item]))
+    pool.collect()
+  }
+
+  expect not pool.reuse.favors_memo(pool.held.node_of(constraint))
 }

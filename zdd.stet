@@ -18,6 +18,7 @@ import ./core/nodes { Node, NodeId, no_item }
 import ./core/outcomes { Outcomes }
 import ./core/policy
 import ./core/reach { Marks, Reached, Settled, are_clear, is_part_of_any }
+import ./core/reuse { Reuse }
 import ./core/table { NodeTable }
 import ./core/wanted { Choices, Goal }
 
@@ -77,6 +78,7 @@ pub type Pool {
   held: Holds,
   memo: Memo,
   outcomes: Outcomes = Outcomes.new(),
+  reuse: Reuse = Reuse.new(),
   settled: Settled = Settled.new(),
 
   // The parts of the running call's result that don't have a parent yet. A sweep keeps them.
@@ -223,18 +225,12 @@ pub fn Pool.exactly_one(edit self, choices: [Item], item_count: ItemCount) -> Di
     families.constraints_are_exact(constraint.choices, 0, item_count, 1, set)
   }
 
-  made_before = @work.nodes_made
   proof if is_ready { @has_only_held(answer) }
   root = @make_constraint(constraint)
   diagram = @hold(root, Facts { item_end: item_count, is_cover: true })
 
   proof if is_ready { @finds_family(diagram) }
-
-  // No remembered result names a new constraint, so its first intersection needn't look for any.
-  if @work.nodes_made > made_before {
-    @held.set_constraint(diagram, constraint, proof_only(@list()))
-  }
-
+  @held.set_constraint(diagram, constraint, proof_only(@list()))
   diagram
 }
 

@@ -343,16 +343,14 @@ pub fn Holds.set_constraint(
   @slots[diagram.slot - terminal_count].constraint = constraint
 }
 
-// Returns a live diagram's constraint, but only once.
-pub fn Holds.take_constraint(edit self, diagram: Diagram, list: ProofOnly<[Node]>) -> Constraint? {
-  claim @ledger() == (old self).ledger() and @families(list) == (old self).families(list)
-  claim if (old self).is_sound(list) { @is_sound(list) }
-  claim if (old self).is_sound(list) and result is some(constraint) {
+// Returns the constraint that a live diagram is known to be.
+pub fn Holds.constraint_of(self, diagram: Diagram, list: ProofOnly<[Node]>) -> Constraint? {
+  claim if @is_sound(list) and result is some(constraint) {
     constraint.describes(family_among(@families(list), diagram))
   }
 
   if diagram.slot < terminal_count { return none }
-  @slots[diagram.slot - terminal_count].constraint.take()
+  @slots[diagram.slot - terminal_count].constraint
 }
 
 // Follows the held nodes to where a sweep has moved them.
