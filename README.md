@@ -53,13 +53,13 @@ fn main() {
   are copies of a pool, so there one's handle can silently stand for a different family in the other.
 
 ## When it sweeps
-Dead nodes are left alone until a quarter of the capacity is in use. At that point the pool sweeps if
-at least half of its nodes are dead, and otherwise keeps them and doubles the point. At its capacity,
-it sweeps however few are dead. A sweep takes time for the whole pool, so one that's nearly full of
-live nodes is slow. Give it about twice what's live.
+Dead nodes are left alone until the pool stores a quarter of its capacity, or three million nodes if
+that's less. At that point it sweeps if at least half of its nodes are dead, and otherwise keeps them
+and doubles the point. At its capacity, it sweeps however few are dead. A sweep takes time for the
+whole pool, so one that's nearly full of live nodes is slow. Give it about twice what's live.
 
 `Pool.new` has two options besides `name`:
-- `sweep_from` replaces that quarter. Pass 0 for the smallest pool, or the capacity for the least
+- `sweep_from` replaces that first point. Pass 0 for the smallest pool, or the capacity for the least
   recomputation.
 - `max_results` limits the table of remembered results, which grows as it's needed from 64 entries
   of 12 bytes. A value below the capacity is raised to it.

@@ -117,7 +117,8 @@ pub type Pool {
 // Makes a pool that never stores more than `capacity` nodes. It takes memory only as it fills.
 //
 // Dead nodes are left alone until `sweep_from` nodes are stored, which by default is a quarter of
-// the capacity. Pass 0 to keep the pool smallest, or the capacity to recompute least.
+// the capacity, or three million if that's less. Pass 0 to keep the pool smallest, or the capacity
+// to recompute least.
 //
 // The table of remembered results grows as it's needed, by 12 bytes for each. It has no limit but
 // `max_results`, if that's given, and an operation that outgrows it can take exponential time. So
@@ -141,7 +142,7 @@ pub fn Pool.new(
   pool = Pool {
     capacity,
     name,
-    limit: min(sweep_from else (capacity / 4), capacity),
+    limit: min(sweep_from else policy.first_limit(capacity), capacity),
     held: Holds.new(Origin { capacity: u32(capacity), name: u32(name) }),
     memo: Memo.new(max(max_results else Size.largest(), capacity)),
   }

@@ -6,6 +6,13 @@
 
 pub type Decision = sweep | raise_limit(Size) | full
 
+// Dead nodes aren't free to keep. A related job has to look for each of its nodes among them, which
+// takes far longer than making it. So a generous capacity doesn't keep more than this many.
+const max_first_limit = 3_000_000
+
+// The limit of a new pool, unless its caller chooses one.
+pub fn first_limit(capacity: Size) -> Size { min(capacity / 4, max_first_limit) }
+
 pub fn decide(live: Size, dead: Size, capacity: Size) -> Decision {
   require live + dead <= capacity
 
