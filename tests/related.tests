@@ -97,3 +97,16 @@ test "more dead nodes linger if the caller asks for that" {
   _ = pool.single_set([0])
   expect pool.work.sweeps == 0
 }
+
+// The second job's diagrams have new tops, but their bottoms are the first job's.
+test "a job computes little more after a related one, even if other nodes lie between them" {
+  habits = Habits { holds_families: each(true, false), holds_results: true, is_roomy: true }
+  first = Job { order: each(Order.all), left_out: none, forbidden: none }
+  second = Job { ..first, order: each(Order.all) }
+  var alone = Editor(habits), after_first = Editor(habits)
+  _ = after_first.run(first)
+  _ = after_first.pool.exactly_one([0], 150_000)
+  (count, computed) = after_first.run(second)
+  (new_count, new_computed) = alone.run(second)
+  expect count == new_count and computed <= new_computed * 3 / 2
+}
