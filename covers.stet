@@ -294,9 +294,10 @@ fn Pool.narrow(edit self, diagram: Diagram, constraint: Constraint) -> NodeId? f
     prove source.is_in_cover() or not facts.is_cover
   }
 
-  if not @draft.narrow(@stored, below, choices, edit @marks) { return none }
+  if not @draft.narrow(@stored, below, choices, edit @marks, edit @spare_groups) { return none }
 
   @work.results_computed += @draft.result_count
+  @spare_groups += @draft.result_count
 
   // A cover's nodes with one item share no set, so no two of them can give the same answer.
   is_all_new = facts.is_cover and @stored.backlog_lacks(@draft.nodes, @draft.doubtful)

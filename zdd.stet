@@ -91,6 +91,11 @@ pub type Pool {
   // The result of the running call, if it's intersecting a family with a constraint.
   draft: Draft = Draft.new(),
 
+  // A large family can have a few new nodes far above the rest, and until narrowing has crossed
+  // that gap, it looks small. Each result that narrowing computes pays for crossing one group of
+  // ids, so the families that really are small can't lose more time than that saved.
+  spare_groups: Size = 0,
+
   // The bottom of the last constraint. It's forgotten if it's swept.
   free_tail: FreeTail = FreeTail {},
 

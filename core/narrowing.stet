@@ -61,6 +61,7 @@ pub fn Draft.narrow(
   root: NodeId,
   choices: Choices,
   edit marks: Marks,
+  edit spare_groups: Size,
 ) -> Bool {
   spec all = stored.nodes.all()
   spec goal = Goal { list: all, root, choices }
@@ -71,7 +72,8 @@ pub fn Draft.narrow(
   claim if is_ready and result { @is_result(stored, goal) and @has_clear_answers() }
 
   list = stored.nodes
-  found = wanted.mark(list, root, stored.whole_from(root), choices, edit marks) else return false
+  found = wanted.mark(list, root, stored.whole_from(root), choices, edit marks, edit spare_groups)
+    else return false
   if list.end() + 2 * found.node_count >= u32.max_value() {
     marks.fill(0)
     return false

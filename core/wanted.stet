@@ -15,7 +15,7 @@ pub const wants_one: u8 = 1
 pub const wants_none: u8 = 2
 
 // If the nodes are too far apart, the pass would spend its time on the gaps. So it may cover this
-// many groups of ids, and some more for each node that it finds.
+// many groups of ids, and some more for each node that it finds. Any beyond those are spare ones.
 const free_groups = 1024
 const groups_per_node = 8
 
@@ -78,13 +78,14 @@ pub spec fn Wanted.describes(self, goal: Goal) -> Bool {
 }
 
 // Marks the nodes under `root`, or gives up and leaves no marks. The nodes from `whole_from` up to
-// the root have to be all under it.
+// the root have to be all under it. It takes the spare groups that it covers from `spare_groups`.
 pub simd fn mark(
   list: NodeList,
   root: NodeId,
   whole_from: NodeId,
   choices: Choices,
   edit marks: Marks,
+  edit spare_groups: Size,
 ) -> Wanted? {
   spec goal = Goal { list: list.all(), root, choices }
   spec is_ready = goal.is_valid() and are_clear(old marks) and is_whole(goal.list, whole_from, root)
@@ -162,8 +163,12 @@ pub simd fn mark(
       wanted.groups.push(group)
       wanted.node_count += marked_in(marks, group).count_ones()
     } else if root / group_size - group > free_groups + groups_per_node * wanted.node_count {
-      unmark(list, wanted.groups, edit marks)
-      return none
+      if spare_groups == 0 {
+        unmark(list, wanted.groups, edit marks)
+        return none
+      }
+
+      spare_groups -= 1
     }
 
     group -= 1
