@@ -1,14 +1,7 @@
 # Notes
 
 ## Open questions about the spec
-- **When does reclaiming beat keeping?** The spec gives no measure. Here, dead nodes are left alone
-  until a quarter of the pool is in use. From then on they're swept if at least half of the stored
-  nodes are dead, or if there's no free node left.
-- **Is the unfinished result of a call that didn't fit dead?** Here it is, so it's swept before the
-  pool is reported full. A retry has to work it out again.
-- **May a nearly full pool be slow?** Here it sweeps as often as it has to, since it mustn't report
-  full while a node is dead. In a pool of a million nodes, 20,000 small intersections take 24 s with
-  100 nodes to spare, and 0.2 s with 10,000. Reference counts would avoid that, but slow every call.
+None.
 
 ## Rules that must always hold
 1. Two live diagrams for the same family have the same handle, and different families never do.
@@ -23,6 +16,15 @@
    it's `zdd.empty` or `zdd.unit`.
 
 ## Other rules
+- By default, dead nodes are left alone until the pool stores a quarter of its capacity, or three
+  million nodes if that's less. From then on they're swept if at least half of the stored nodes are
+  dead, or if there's no free node left.
+- The unfinished result of a call that didn't fit is dead, so it's swept before the pool is reported
+  full. A retry has to work it out again.
+- A nearly full pool may be slow. It sweeps as often as it has to, since it mustn't report full while
+  a node is dead.
+- With the default options, two related jobs should take at most three times as long in one pool as
+  in two. README.md says where they don't.
 - A family that's revived after its last release gets a new handle. The old one stays dead.
 - `zdd.empty` and `zdd.unit` take no room and are always live. Releasing them does nothing.
 - Items run from 0 to 2^32 - 2, and the capacity does too, since both are stored in 32 bits.
@@ -34,5 +36,6 @@
 - Every union and intersection remembers its own result. It also remembers those of the smaller
   questions on its way, except before it first forks (for up to 256 steps), and in an intersection
   with an `exactly_one` family.
-- An `exactly_one` family's intersections do remember the smaller results once two of them have made
-  at most one node for every 8 results. Those later ones add to that count, and a sweep halves it.
+- An `exactly_one` family's intersections do remember the smaller results while its count of repeats
+  is 2 or more. One is a repeat if it makes at most one node for every 8 results, or if it remembers
+  them. Each sweep halves the count.

@@ -60,7 +60,7 @@ whole pool, so one that's nearly full of live nodes is slow. Give it about twice
 
 `Pool.new` has two options besides `name`:
 - `sweep_from` replaces that first point. Pass 0 for the smallest pool, or the capacity for the least
-  recomputation.
+  recomputation. A high one can slow a later job, as "Related jobs in one pool" shows.
 - `max_results` limits the table of remembered results, which grows as it's needed from 64 entries
   of 12 bytes. A value below the capacity is raised to it.
 
@@ -108,6 +108,27 @@ bench/main.stet times an editor's batch of counts, and some other jobs that you 
 | Dominoes on 14 by 14, from the first cell | 1,000,000 | 0.09 s | 24 MB |
 | The union of 200,000 sets of 18 items from 200 | 6,000,000 | 0.24 s | 75 MB |
 
+### Related jobs in one pool
+A job that's done again in another order, or with a small change, usually takes about as long as in
+a new pool. These are pairs of domino counts, with a capacity of 200,000,000 and the default options
+unless they say otherwise. The change is to leave the first domino out of its cells' choices.
+
+| Board | First job | Second job | In one pool | In two |
+|-|-|-|-:|-:|
+| 14 by 14 | From the last cell | From the first | 0.12 s | 0.12 s |
+| 14 by 14 | From the first cell | With the change | 0.17 s | 0.18 s |
+| 14 by 14, capacity 3,000,000, families held | From the last cell | From the first | 0.13 s | 0.13 s |
+| 14 by 14 | From the first cell | From the last | 0.31 s | 0.12 s |
+| 16 by 16, first result held | From the last cell | With each row reversed | 0.91 s | 0.28 s |
+| 10 by 10 | From the last cell | From the first | 0.035 s | 0.005 s |
+| 10 rows by 12 | From the first cell | With the change | 0.44 s | 0.04 s |
+| 14 by 14, `sweep_from` at the capacity | From the first cell | With the change | 18 s | 0.64 s |
+
+**A slowdown remains where the second job needs many nodes that are still stored,** since finding a
+node takes far longer than making one. That happens if the first job's result is still held, or if
+its dead nodes haven't been swept: the jobs are too small to reach three million nodes, or
+`sweep_from` is high. Calling `collect()` between the jobs clears the dead ones.
+
 ## The demo
 demo/main.stet counts the domino tilings of a square board (OEIS A004003), given its side and the
 pool's capacity.
@@ -148,8 +169,8 @@ any size, and a sweep at any point in an operation.
 - **Another pool's handle is refused.** Pools that differ in capacity or in name have no live handle
   in common, but for `zdd.empty` and `zdd.unit`. Apart from `is_live`, no call that's given a handle
   returns or reports `Full` unless that handle is live in its pool.
-- **The table of results has no limit but the caller's,** which is `max_results` or the capacity,
-  whichever is larger. No call changes it.
+- **A pool sets no limit on its table of results** unless it's given `max_results`. Then the limit is
+  that or the capacity, whichever is larger. No call changes it.
 - `census` counts the live and dead nodes exactly, and `collect` leaves no dead one.
 
 The proofs stop here, and these are only tested:
@@ -163,7 +184,7 @@ The proofs stop here, and these are only tested:
   `collect` start a sweep, or that the pool sweeps before it's full. `policy.decide` is proved to
   raise the limit to at most four times what's live (or one node, if none is), but not the pool to
   take that limit.
-- **Time, memory, how large the table of results gets within its limit, and the totals in `work`.**
+- **Time, memory, how the table of results grows and shrinks, and the totals in `work`.**
 
 The proofs rely on the claims of the standard library, `big`, `bitset` and `sorted`. Whether a
 handle is live, a branch's order and the range of items are checked at run time, on every call.
@@ -172,7 +193,8 @@ The main tests compare small, crowded pools with a plain model. After each step 
 handle, count, stored node and remembered result, and that a call fails exactly when its result
 can't fit. Others compare larger diagrams with a textbook version of the package, force a sweep at
 each point in an operation, compare handles in pools whose ids pass 2^24, time small calls in a
-large pool, and compare tiling counts with the published ones.
+large pool, compare related jobs in one pool and in two, run an operation with 43 million results,
+and compare tiling counts with the published ones.
 
 ### Reading the proofs
 The public claims are in zdd.stet, in words that rules.stet and core/families.stet define. Most say

@@ -107,6 +107,7 @@ pub type Pool {
   // Its handles carry its capacity and its name, which never change.
   claim @held.origin.capacity == @capacity and @held.origin.name == @name
   claim every pub method { @capacity == old @capacity and @name == old @name }
+  // No call changes the limit on its table of results.
   claim every pub method { @memo.max_size == old @memo.max_size }
   // No call changes the sets of a diagram that's still live, or brings a released handle back.
   claim every pub method {
