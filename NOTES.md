@@ -5,7 +5,7 @@ None.
 
 ## Rules that must always hold
 1. Two live diagrams for the same family have the same handle, and different families never do.
-2. A union, an intersection or a count is exact, however large it is.
+2. A union, an intersection, a difference, a count or a count by size is exact, however large it is.
 3. Collection never changes a live diagram or its count, even partway through an operation.
 4. A remembered result never names a recycled node.
 5. The pool is reported full only after all dead nodes have been reclaimed, and only if the answer
@@ -14,6 +14,11 @@ None.
 7. A handle that has been released never stands for some other family.
 8. A handle from a pool of another capacity or name never stands for a family in this one, unless
    it's `zdd.empty` or `zdd.unit`.
+9. The positions from 0 to one less than the count give each of a family's sets exactly once, in
+   dictionary order, and each set's position leads back to it. How the family was built, and what has
+   been swept, make no difference.
+10. Counts by size and the lookups only read. They make no node, take no hold and start no sweep.
+11. A call refuses a handle that isn't live, even where the answer wouldn't depend on it.
 
 ## Other rules
 - By default, dead nodes are left alone until the pool stores a quarter of its capacity, or three
@@ -33,9 +38,12 @@ None.
   node, that's only so while fewer calls' results are kept in all than there are nodes (or than 64).
 - Any other result can be forgotten though its nodes are live, when a newer one takes its slot, or
   when a sweep or a change of the table's size leaves it with 16 taken slots in a row.
-- Every union and intersection remembers its own result. It also remembers those of the smaller
-  questions on its way, except before it first forks (for up to 256 steps), and in an intersection
-  with an `exactly_one` family.
+- Every union, intersection and difference remembers its own result. It also remembers those of the
+  smaller questions on its way, except before it first forks (for up to 256 steps), and in an
+  intersection with an `exactly_one` family.
+- The three operations share one table of results, so `max_results` limits them all together.
 - An `exactly_one` family's intersections do remember the smaller results while its count of repeats
   is 2 or more. One is a repeat if it makes at most one node for every 8 results, or if it remembers
   them. Each sweep halves the count.
+- A lookup never steps through the earlier sets, and one call for many sets doesn't cost a whole count
+  for each, even in a family where a set has to be picked from very many first items.
