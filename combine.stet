@@ -38,7 +38,7 @@ inline fn Pool.combine(edit self, operation: Operation, a: Diagram, b: Diagram) 
     fails Full {
   spec before = old self
   spec is_ready = before.is_valid()
-  spec wanted = result_of(operation, before.family_of(a), before.family_of(b))
+  spec wanted = combined(operation, before.family_of(a), before.family_of(b))
   claim if is_ready and fails { @has_given_up(before) and before.has_no_room_for(wanted) }
   claim if is_ready and succeeds { @has_given(before, result, wanted) }
   claim if is_ready and before.remembers(operation, a, b) {
@@ -108,17 +108,15 @@ fn facts_of_result(
     and operands.1.is_reduced()
     and a.describe(operands.0)
     and b.describe(operands.1)
-  claim if is_ready {
-    result.describe(result_of(operation, operands.0, operands.1))
-  }
+  claim if is_ready { result.describe(combined(operation, operands.0, operands.1)) }
 
   proof if is_ready {
     (first, second) = operands
     end = max(a.item_end, b.item_end)
     first.ends_before_later(a.item_end, end)
     second.ends_before_later(b.item_end, end)
-    families.combining_keeps_ends(true, first, second, end)
-    families.combining_is_reduced(false, first, second)
+    families.combining_keeps_ends(:union, first, second, end)
+    families.combining_is_reduced(:intersection, first, second)
     if a.is_cover and b.is_cover { families.covers_intersect(first, second) }
   }
 
@@ -417,7 +415,7 @@ inline fn Pool.obvious_answer(self, operation: Operation, a: NodeId, b: NodeId) 
 
   proof if @is_sound() and max(a, b) < @list().size {
     @can_swap(operation, a, b)
-    unfold combined(operation is :union, @family_at(a), @family_at(b))
+    unfold combined(operation, @family_at(a), @family_at(b))
   }
 
   if a == b { return a }
@@ -458,7 +456,7 @@ inline fn Pool.halves(self, a: NodeId, b: NodeId, operation: ProofOnly<Operation
     @holds_children(b)
     node_is_split(@list(), a)
     node_is_split(@list(), b)
-    families.combining_divides(operation is :union, @family_at(a), @family_at(b))
+    families.combining_divides(operation, @family_at(a), @family_at(b))
   }
 
   (left, right) = (@stored.nodes.at(a), @stored.nodes.at(b))

@@ -207,7 +207,7 @@ fn Pool.make_free_chain(edit self, first: Int, end: Int, below: NodeId) -> NodeI
 fn Pool.narrow_either(edit self, a: Diagram, b: Diagram) -> NodeId? fails Full {
   spec before = old self
   spec is_ready = before.is_valid()
-  spec wanted = combined(false, before.family_of(a), before.family_of(b))
+  spec wanted = combined(:intersection, before.family_of(a), before.family_of(b))
   claim if is_ready and fails { @has_given_up(before) and before.overflows_with(wanted) }
   claim if is_ready and succeeds {
     @is_back(before)
@@ -217,7 +217,7 @@ fn Pool.narrow_either(edit self, a: Diagram, b: Diagram) -> NodeId? fails Full {
   proof if is_ready {
     @finds_family(a)
     @finds_family(b)
-    families.combining_is_reduced(false, @family_of(a), @family_of(b))
+    families.combining_is_reduced(:intersection, @family_of(a), @family_of(b))
   }
 
   @narrow_by(a, b) else @narrow_by(b, a)
@@ -226,7 +226,7 @@ fn Pool.narrow_either(edit self, a: Diagram, b: Diagram) -> NodeId? fails Full {
 fn Pool.narrow_by(edit self, diagram: Diagram, other: Diagram) -> NodeId? fails Full {
   spec before = old self
   spec is_ready = before.is_valid()
-  spec wanted = combined(false, before.family_of(diagram), before.family_of(other))
+  spec wanted = combined(:intersection, before.family_of(diagram), before.family_of(other))
   claim if is_ready and fails { @has_given_up(before) and before.overflows_with(wanted) }
   claim if is_ready and succeeds {
     @is_back(before)
@@ -248,7 +248,7 @@ fn Pool.narrow(edit self, diagram: Diagram, constraint: Constraint) -> NodeId? f
   spec is_ready = before.is_valid() and constraint.is_valid()
   spec whole = before.family_of(diagram)
   spec wanted =
-    combined(false, whole, with_choices(constraint.choices, 0, constraint.item_count, 1))
+    combined(:intersection, whole, with_choices(constraint.choices, 0, constraint.item_count, 1))
   claim if is_ready and fails { @has_given_up(before) and before.overflows_with(wanted) }
   claim if is_ready and succeeds {
     @is_back(before)

@@ -40,7 +40,7 @@ pub spec fn Pool.respects(self, before: Pool) -> Bool {
 
 // Two live diagrams have the same handle, or else one has a set that the other lacks.
 pub proof fn handles_tell_families_apart(pool: Pool, a: Diagram, b: Diagram) {
-  spec set = families.difference(pool.family_of(a), pool.family_of(b))
+  spec set = families.distinguishing_set(pool.family_of(a), pool.family_of(b))
 
   require pool.is_valid(), pool.is_live(a), pool.is_live(b)
 
@@ -79,15 +79,11 @@ pub proof fn terminals_are_fixed(pool: Pool, set: [u32]) {
 proof fn Pool.combines_exactly(self, operation: Operation, a: Diagram, b: Diagram) {
   require @is_valid()
   claim every set: List<u32> {
-    result_of(operation, @family_of(a), @family_of(b)).has(set)
-      == if operation is :union {
-        @has_set(a, set) or @has_set(b, set)
-      } else {
-        @has_set(a, set) and @has_set(b, set)
-      }
+    combined(operation, @family_of(a), @family_of(b)).has(set)
+      == operation.keeps(@has_set(a, set), @has_set(b, set))
   } by {
     @finds_family(a)
     @finds_family(b)
-    families.combining_is_exact(operation is :union, @family_of(a), @family_of(b), set)
+    families.combining_is_exact(operation, @family_of(a), @family_of(b), set)
   }
 }

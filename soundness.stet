@@ -88,7 +88,7 @@ pub spec fn Pool.is_valid(self) -> Bool {
 spec data StepView { item: u32, obvious: Family, is_high_obvious: Bool }
 
 spec data SplitView {
-  is_union: Bool,
+  operation: Operation,
   operands: (Family, Family),
   item: u32,
   highs: (Family, Family),
@@ -101,7 +101,7 @@ spec fn StemStep.view(self, list: [Node]) -> StepView {
 
 spec fn Split.view(self, list: [Node]) -> SplitView {
   SplitView {
-    is_union: @question.first < @question.second,
+    operation: @question.operation(),
     operands: (family(list, @question.first), family(list, @question.second)),
     item: @item,
     highs: (family(list, @highs.0), family(list, @highs.1)),

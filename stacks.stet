@@ -2,12 +2,8 @@
 
 part of zdd
 
-spec fn result_of(operation: Operation, a: Family, b: Family) -> Family {
-  combined(operation is :union, a, b)
-}
-
 spec fn Pool.result_at(self, operation: Operation, a: NodeId, b: NodeId) -> Family {
-  result_of(operation, @family_at(a), @family_at(b))
+  combined(operation, @family_at(a), @family_at(b))
 }
 
 // The result of this call on two live diagrams is among those that are kept until a sweep.
@@ -47,7 +43,7 @@ spec fn leads_up_to(stem: [StepView], answer: Family, wanted: Family) -> Bool {
 }
 
 spec fn SplitView.result(self, operation: Operation) -> Family {
-  result_of(operation, @operands.0, @operands.1)
+  combined(operation, @operands.0, @operands.1)
 }
 
 // Says if this is the answer that the top split is waiting for, and so on down to the wanted one.
@@ -66,9 +62,9 @@ spec fn awaits(
   split = splits.last() else return lows.size == 0 and answer == wanted
   whole = split.result(operation)
   below = splits[..splits.size - 1]
-  split.is_union == (operation is :union)
+  split.operation == operation
     and whole.is_divided_by(split.item)
-    and result_of(operation, split.highs.0, split.highs.1) == whole.having(split.item)
+    and combined(operation, split.highs.0, split.highs.1) == whole.having(split.item)
     and if split.has_low {
       answer == whole.having(split.item)
         and lows.size > 0
@@ -90,7 +86,7 @@ proof fn Pool.can_swap(self, operation: Operation, a: NodeId, b: NodeId) {
 
   node_is_split(@list(), a)
   node_is_split(@list(), b)
-  families.combining_is_reduced(operation is :union, @family_at(a), @family_at(b))
+  families.combining_is_reduced(operation, @family_at(a), @family_at(b))
 }
 
 proof fn Pool.answers_question(self, operation: Operation, a: NodeId, b: NodeId, answer: NodeId) {

@@ -9,10 +9,11 @@ import big
 import sorted/numbers
 import ./core/counting
 import ./core/families {
-  Family, combined, extends, family, is_stored, joined, node_is_split, with_any, with_choices,
+  Family, Operation, combined, extends, family, is_stored, joined, node_is_split, with_any,
+  with_choices,
 }
 import ./core/holds { Constraint, Facts, Holds, Ledger, Origin }
-import ./core/memo { Memo, Operation, Question }
+import ./core/memo { Memo, Question }
 import ./core/narrowing { Draft }
 import ./core/nodes { Node, NodeId, no_item }
 import ./core/outcomes { Outcomes }
@@ -289,7 +290,7 @@ pub fn Pool.branch(edit self, item: Item, absent: Diagram, present: Diagram) -> 
 // Returns the sets that are in either family.
 pub fn Pool.union(edit self, a: Diagram, b: Diagram) -> Diagram fails Full {
   spec is_ready = (old self).is_valid()
-  spec answer = result_of(:union, (old self).family_of(a), (old self).family_of(b))
+  spec answer = combined(:union, (old self).family_of(a), (old self).family_of(b))
   claim (old self).is_live(a) and (old self).is_live(b)
   claim if is_ready and fails { (old self).has_no_room_for(answer) }
   claim if is_ready and succeeds { @has_one_more_hold(old self, result) }
@@ -307,7 +308,7 @@ pub fn Pool.union(edit self, a: Diagram, b: Diagram) -> Diagram fails Full {
 // Returns the sets that are in both families.
 pub fn Pool.intersection(edit self, a: Diagram, b: Diagram) -> Diagram fails Full {
   spec is_ready = (old self).is_valid()
-  spec answer = result_of(:intersection, (old self).family_of(a), (old self).family_of(b))
+  spec answer = combined(:intersection, (old self).family_of(a), (old self).family_of(b))
   claim (old self).is_live(a) and (old self).is_live(b)
   claim if is_ready and fails { (old self).has_no_room_for(answer) }
   claim if is_ready and succeeds { @has_one_more_hold(old self, result) }

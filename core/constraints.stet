@@ -64,15 +64,15 @@ pub proof fn Family.ends_before_later(self, end: Int, later: Int) {
   claim @ends_before(later)
 }
 
-pub proof fn combining_keeps_ends(is_union: Bool, a: Family, b: Family, end: Int) {
-  require a.ends_before(end), not is_union or b.ends_before(end)
+pub proof fn combining_keeps_ends(operation: Operation, a: Family, b: Family, end: Int) {
+  require a.ends_before(end), operation is not :union or b.ends_before(end)
   decreases a.depth() + b.depth()
-  claim combined(is_union, a, b).ends_before(end)
+  claim combined(operation, a, b).ends_before(end)
 
   item = min(a.first_item(), b.first_item())
   if item != no_item {
-    combining_keeps_ends(is_union, a.lacking(item), b.lacking(item), end)
-    combining_keeps_ends(is_union, a.having(item), b.having(item), end)
+    combining_keeps_ends(operation, a.lacking(item), b.lacking(item), end)
+    combining_keeps_ends(operation, a.having(item), b.having(item), end)
   }
 }
 
@@ -209,18 +209,19 @@ proof fn sets_are_within(family: Family, set: [u32], first: Int, end: Int) {
 // Narrowing is an intersection, if the constraint has all of the family's items.
 pub proof fn narrowing_intersects(family: Family, choices: [u32], end: Int) {
   require family.is_reduced(), family.ends_before(end), end <= no_item
-  claim family.narrowed(choices, 1) == combined(false, family, with_choices(choices, 0, end, 1))
+  claim family.narrowed(choices, 1)
+    == combined(:intersection, family, with_choices(choices, 0, end, 1))
 
   constraint = with_choices(choices, 0, end, 1)
-  (fast, plain) = (family.narrowed(choices, 1), combined(false, family, constraint))
+  (fast, plain) = (family.narrowed(choices, 1), combined(:intersection, family, constraint))
   if fast != plain {
     constraints_are_reduced(choices, 0, end, 1)
     narrowing_is_reduced(family, choices, 1)
-    combining_is_reduced(false, family, constraint)
+    combining_is_reduced(:intersection, family, constraint)
     sets_differ(fast, plain)
-    set = difference(fast, plain)
+    set = distinguishing_set(fast, plain)
     narrowing_is_exact(family, choices, 1, set)
-    combining_is_exact(false, family, constraint, set)
+    combining_is_exact(:intersection, family, constraint, set)
     constraints_are_exact(choices, 0, end, 1, set)
     if family.has(set) { sets_are_within(family, set, 0, end) }
   }
@@ -297,14 +298,14 @@ proof fn joined_set_is_exact(choices: [u32], end: Int, head: [u32], item: Int, t
 
 pub proof fn covers_intersect(a: Family, b: Family) {
   require a.is_reduced(), b.is_reduced(), a.is_cover(), b.is_cover()
-  claim combined(false, a, b).is_cover()
+  claim combined(:intersection, a, b).is_cover()
 
-  prove every crossing: Crossing { combined(false, a, b).allows(crossing) } by {
+  prove every crossing: Crossing { combined(:intersection, a, b).allows(crossing) } by {
     // The intersection has each of the four sets exactly when both covers do.
-    combining_is_exact(false, a, b, crossing.heads.0 + crossing.tails.0)
-    combining_is_exact(false, a, b, crossing.heads.0 + crossing.tails.1)
-    combining_is_exact(false, a, b, crossing.heads.1 + crossing.tails.0)
-    combining_is_exact(false, a, b, crossing.heads.1 + crossing.tails.1)
+    combining_is_exact(:intersection, a, b, crossing.heads.0 + crossing.tails.0)
+    combining_is_exact(:intersection, a, b, crossing.heads.0 + crossing.tails.1)
+    combining_is_exact(:intersection, a, b, crossing.heads.1 + crossing.tails.0)
+    combining_is_exact(:intersection, a, b, crossing.heads.1 + crossing.tails.1)
   }
 }
 
@@ -351,7 +352,7 @@ pub proof fn cover_parts_are_apart(cover: Family, a: Family, b: Family, set: [u3
     paths_lead_to_parts(cover, a, 0, [])
     paths_lead_to_parts(cover, b, 0, [])
     sets_differ(a, b)
-    other = difference(a, b)
+    other = distinguishing_set(a, b)
 
     // Whichever of them has that set, so does the other.
     if b.has(other) {

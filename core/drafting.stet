@@ -405,7 +405,7 @@ proof fn Draft.nodes_differ(self, stored: NodeTable, progress: Progress, a: Int,
     node_is_split(all, @id_at(a))
     node_is_split(all, @id_at(b))
     families.sets_differ(family(all, @id_at(a)), :empty)
-    set = families.difference(family(all, @id_at(a)), :empty)
+    set = families.distinguishing_set(family(all, @id_at(a)), :empty)
     (a_id, a_state) = @origin(progress, a)
     (b_id, b_state) = @origin(progress, b)
     node_is_split(goal.list, a_id)

@@ -1,4 +1,4 @@
-// Says what a diagram means. All of this is for proofs, and none of it runs.
+// Says what a diagram means. Apart from Operation, all of this is for proofs, and none of it runs.
 //
 // A set is the list of its items in increasing order. A Family is a diagram with nothing shared and
 // no ids, so a sweep has to leave it exactly as it was.
@@ -75,21 +75,34 @@ spec fn Family.depth(self) -> Int {
   if self is :split(_, low, high) { 1 + max(low.depth(), high.depth()) } else { 0 }
 }
 
-// The union or the intersection, by the textbook's recursion.
-pub spec fn combined(is_union: Bool, a: Family, b: Family) -> Family {
+pub type Operation = union | intersection
+
+// Says if the result has a set, given which of the operands do.
+pub spec fn Operation.keeps(self, is_in_first: Bool, is_in_second: Bool) -> Bool {
+  match self {
+    :union => is_in_first or is_in_second
+    :intersection => is_in_first and is_in_second
+  }
+}
+
+// The operation's result, by the textbook's recursion.
+pub spec fn combined(operation: Operation, a: Family, b: Family) -> Family {
   opaque
 
   decreases a.depth() + b.depth()
 
   if a is :empty or b is :empty {
-    return if not is_union { :empty } else if a is :empty { b } else { a }
+    return match operation {
+      :union => if a is :empty { b } else { a }
+      :intersection => :empty
+    }
   }
 
   item = min(a.first_item(), b.first_item())
   if item == no_item { return :unit }
 
-  low = combined(is_union, a.lacking(item), b.lacking(item))
-  joined(item, low, combined(is_union, a.having(item), b.having(item)))
+  low = combined(operation, a.lacking(item), b.lacking(item))
+  joined(item, low, combined(operation, a.having(item), b.having(item)))
 }
 
 // The family that a node stands for.

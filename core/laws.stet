@@ -76,63 +76,65 @@ pub proof fn joining_is_exact(item: u32, low: Family, high: Family, set: [u32]) 
     == if set.size > 0 and set[0] == item { high.has(set[1..]) } else { low.has(set) }
 }
 
-pub proof fn combining_is_reduced(is_union: Bool, a: Family, b: Family) {
+pub proof fn combining_is_reduced(operation: Operation, a: Family, b: Family) {
   require a.is_reduced(), b.is_reduced()
   decreases a.depth() + b.depth()
-  claim combined(is_union, a, b).is_reduced()
-  claim combined(is_union, a, b).first_item() >= min(a.first_item(), b.first_item())
-  claim combined(is_union, a, b) == combined(is_union, b, a)
-  claim if a == b { combined(is_union, a, b) == a }
+  claim combined(operation, a, b).is_reduced()
+  claim combined(operation, a, b).first_item() >= min(a.first_item(), b.first_item())
+  claim combined(operation, a, b) == combined(operation, b, a)
+  claim if a == b { combined(operation, a, b) == a }
 
   item = min(a.first_item(), b.first_item())
   if item != no_item {
-    combining_is_reduced(is_union, a.lacking(item), b.lacking(item))
-    combining_is_reduced(is_union, a.having(item), b.having(item))
+    combining_is_reduced(operation, a.lacking(item), b.lacking(item))
+    combining_is_reduced(operation, a.having(item), b.having(item))
   }
 }
 
 // A union has the sets of either family, and an intersection those of both.
-pub proof fn combining_is_exact(is_union: Bool, a: Family, b: Family, set: [u32]) {
+pub proof fn combining_is_exact(operation: Operation, a: Family, b: Family, set: [u32]) {
   require a.is_reduced(), b.is_reduced()
   decreases a.depth() + b.depth()
-  claim combined(is_union, a, b).has(set)
-    == if is_union { a.has(set) or b.has(set) } else { a.has(set) and b.has(set) }
+  claim combined(operation, a, b).has(set) == operation.keeps(a.has(set), b.has(set))
 
   item = min(a.first_item(), b.first_item())
   if item != no_item and a is not :empty and b is not :empty {
-    low = combined(is_union, a.lacking(item), b.lacking(item))
-    combining_is_reduced(is_union, a.lacking(item), b.lacking(item))
-    joining_is_exact(item, low, combined(is_union, a.having(item), b.having(item)), set)
+    low = combined(operation, a.lacking(item), b.lacking(item))
+    combining_is_reduced(operation, a.lacking(item), b.lacking(item))
+    joining_is_exact(item, low, combined(operation, a.having(item), b.having(item)), set)
     splits_on(a, item, set)
     splits_on(b, item, set)
     if set.size > 0 and set[0] == item {
-      combining_is_exact(is_union, a.having(item), b.having(item), set[1..])
+      combining_is_exact(operation, a.having(item), b.having(item), set[1..])
     } else {
-      combining_is_exact(is_union, a.lacking(item), b.lacking(item), set)
+      combining_is_exact(operation, a.lacking(item), b.lacking(item), set)
     }
   }
 }
 
 // Returns a set that only one of two different families has.
-pub spec fn difference(a: Family, b: Family) -> [u32] {
+pub spec fn distinguishing_set(a: Family, b: Family) -> [u32] {
   opaque
 
   decreases a.depth() + b.depth()
 
   item = min(a.first_item(), b.first_item())
   if item == no_item { return [] }
-  if a.lacking(item) != b.lacking(item) { return difference(a.lacking(item), b.lacking(item)) }
-  [item] + difference(a.having(item), b.having(item))
+  if a.lacking(item) != b.lacking(item) {
+    return distinguishing_set(a.lacking(item), b.lacking(item))
+  }
+
+  [item] + distinguishing_set(a.having(item), b.having(item))
 }
 
 // So two families with the same sets are equal.
 pub proof fn sets_differ(a: Family, b: Family) {
   require a.is_reduced(), b.is_reduced(), a != b
   decreases a.depth() + b.depth()
-  claim a.has(difference(a, b)) != b.has(difference(a, b))
+  claim a.has(distinguishing_set(a, b)) != b.has(distinguishing_set(a, b))
 
   item = min(a.first_item(), b.first_item())
-  set = difference(a, b)
+  set = distinguishing_set(a, b)
   if item != no_item {
     splits_on(a, item, set)
     splits_on(b, item, set)
@@ -200,17 +202,18 @@ pub spec fn Family.is_divided_by(self, item: u32) -> Bool {
 }
 
 // Each half of a union or an intersection is that of its operands' halves.
-pub proof fn combining_divides(is_union: Bool, a: Family, b: Family) {
+pub proof fn combining_divides(operation: Operation, a: Family, b: Family) {
   spec item = min(a.first_item(), b.first_item())
 
   require a.is_reduced(), b.is_reduced(), a is not :empty, b is not :empty, item < no_item
 
-  claim combined(is_union, a, b).is_divided_by(item)
-  claim combined(is_union, a, b).lacking(item)
-    == combined(is_union, a.lacking(item), b.lacking(item))
-  claim combined(is_union, a, b).having(item) == combined(is_union, a.having(item), b.having(item))
+  claim combined(operation, a, b).is_divided_by(item)
+  claim combined(operation, a, b).lacking(item)
+    == combined(operation, a.lacking(item), b.lacking(item))
+  claim combined(operation, a, b).having(item)
+    == combined(operation, a.having(item), b.having(item))
 
-  combining_is_reduced(is_union, a.lacking(item), b.lacking(item))
+  combining_is_reduced(operation, a.lacking(item), b.lacking(item))
 }
 
 pub proof fn only_has_tails(set: [u32], start: Int) {

@@ -2,12 +2,10 @@
 // newer one may take its slot.
 
 import bitset { BitSet }
-import ./families { combined, extends, family }
+import ./families { Operation, combined, extends, family }
 import ./hashing { mix }
 import ./nodes { Node, NodeId, is_well_formed }
 import ./reach { Reached }
-
-pub type Operation = union | intersection
 
 // Both operations are commutative, so the order of the operands is free to say which one is meant.
 // A union has the smaller id first, and an intersection has the larger.
@@ -19,6 +17,10 @@ pub fn Question.new(operation: Operation, a: NodeId, b: NodeId) -> Question {
     :union => Question { first: min(a, b), second: max(a, b) }
     :intersection => Question { first: max(a, b), second: min(a, b) }
   }
+}
+
+pub spec fn Question.operation(self) -> Operation {
+  if @first < @second { :union } else { :intersection }
 }
 
 // A sweep keeps the nodes in order, so the operation stays the same.
@@ -48,7 +50,8 @@ pub spec fn Entry.is_right(self, list: [Node]) -> Bool {
 
   Question { first, second } = @question
   max(max(first, second), @answer) < list.size
-    and family(list, @answer) == combined(first < second, family(list, first), family(list, second))
+    and family(list, @answer)
+      == combined(@question.operation(), family(list, first), family(list, second))
 }
 
 // Says if `after` is this result, with the ids that its nodes have after a sweep.
