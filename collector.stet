@@ -272,9 +272,9 @@ fn Pool.sweep(edit self, live: Reached) {
   if @census_of(live).dead == 0 { return }
 
   @memo.purge(live)
-  spec purged = @memo.entries
+  spec purged = @memo.entries.all()
   @memo.renumber(live)
-  spec renumbered = @memo.entries
+  spec renumbered = @memo.entries.all()
   @memo.shrink_toward(@stored.nodes.end())
   @outcomes.sweep(live)
   @reuse.sweep(live)
@@ -294,8 +294,8 @@ fn Pool.sweep(edit self, live: Reached) {
 
   proof if is_ready {
     // Each result that the purge kept has followed its three nodes, so it names no recycled one.
-    memo_stays_right(live, earlier, list, before.memo.entries, purged, renumbered)
-    prove are_right(@memo.entries, list) by {
+    memo_stays_right(live, earlier, list, before.memo.entries.all(), purged, renumbered)
+    prove are_right(@memo.entries.all(), list) by {
       unfold are_right(renumbered, list)
       memo.unused_is_right(list)
     }

@@ -49,6 +49,7 @@ type Step =
   | branch(ModelItem, u8, u8)
   | union(u8, u8)
   | intersection(u8, u8)
+  | difference(u8, u8)
   | retain(u8)
   | release(u8)
   | collect
@@ -84,6 +85,10 @@ fn Trial.run(edit self, step: Step) {
     :intersection(i, j) => {
       (a, b) = (@pick(i), @pick(j))
       @build(a.family & b.family, (edit pool) => pool.intersection(a.diagram, b.diagram))
+    }
+    :difference(i, j) => {
+      (a, b) = (@pick(i), @pick(j))
+      @build(a.family & ~b.family, (edit pool) => pool.difference(a.diagram, b.diagram))
     }
     :retain(i) => {
       a = @pick(i)
@@ -145,11 +150,12 @@ fn Trial.check_insides(self) {
   }
 
   outcomes = @pool.outcomes.answers.map((question, answer) => memo.Entry { question, answer })
-  for entry in @pool.memo.entries + outcomes {
+  for entry in @pool.memo_entries() + outcomes {
     if entry == memo.unused { continue }
-    Question { first, second } = entry.question
+    Question { first, second, is_difference } = entry.question
     (a, b) = (@family_at(first), @family_at(second))
-    expect @family_at(entry.answer) == if first < second { a | b } else { a & b }
+    expect @family_at(entry.answer)
+      == if is_difference { a & ~b } else if first < second { a | b } else { a & b }
   }
 }
 
@@ -233,13 +239,14 @@ fn random_step(edit rng: random.Rng, held_count: Int) -> Step {
   (i, j) = (u8(rng.below(256)), u8(rng.below(256)))
   if rng.below(16) + 10 < held_count { return :release(i) }
 
-  match rng.below(40) {
+  match rng.below(48) {
     0..=6 => :single_set(rng.below(64))
     7..=9 => :exactly_one(rng.below(64))
     10..=12 => :branch(rng.below(6), i, j)
     13..=30 => :union(i, j)
     31..=37 => :intersection(i, j)
-    38 => :retain(i)
+    38..=45 => :difference(i, j)
+    46 => :retain(i)
     else => :collect
   }
 }
@@ -278,7 +285,11 @@ fn dense_family(edit rng: random.Rng) -> ModelFamily {
 test "a sweep may interrupt an operation at any of its new nodes, in a pool that just fits" {
   var rng = random.new(u64(each(0..20)))
   (a, b) = (dense_family(edit rng), dense_family(edit rng))
-  (step, answer) = each((Step.union(2, 3), a | b), (Step.intersection(2, 3), a & b))
+  (step, answer) = each(
+    (Step.union(2, 3), a | b),
+    (Step.intersection(2, 3), a & b),
+    (Step.difference(2, 3), a & ~b),
+  )
   capacity = nodes_needed([a, b, answer])
   for free in 0..capacity - nodes_needed([a, b]) {
     var trial = Trial { pool: Pool.new(capacity, sweep_from: capacity) }
@@ -342,9 +353,10 @@ test "narrowing keeps each node unique, and the facts about each family true" (s
     choices = List.filled_by(1 + rng.below(4), _ => Item(rng.below(end)))
     constraint = pool.exactly_one(choices, end) catch _ { break }
     family = earlier[if rng.below(4) == 0 { rng.below(earlier.size) } else { earlier.size - 1 }]
-    next = match rng.below(10) {
+    next = match rng.below(11) {
       0 => pool.union(family, constraint)
       1 => pool.intersection(family, earlier[rng.below(earlier.size)])
+      2 => pool.difference(family, constraint)
       else => pool.intersection(family, constraint)
     } catch _ {
       break

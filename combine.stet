@@ -1,5 +1,5 @@
-// Works out unions and intersections. It keeps its own stack, since a diagram can be as deep as the
-// pool is large.
+// Works out unions, intersections and differences. It keeps its own stack, since a diagram can be
+// as deep as the pool is large.
 
 part of zdd
 
@@ -16,7 +16,7 @@ data StemStep { item: u32, obvious: NodeId, is_high_obvious: Bool }
 
 // A question that has been split on its first item. The half without that item is answered first.
 data Split {
-  question: Question,
+  operands: (NodeId, NodeId),
   item: u32,
   highs: (NodeId, NodeId),
 
@@ -29,7 +29,7 @@ fn Split.renumbered(self, live: Reached) -> Split {
 
   Split {
     ..self,
-    question: @question.renumbered(live),
+    operands: (live.rank(@operands.0), live.rank(@operands.1)),
     highs: (live.rank(@highs.0), live.rank(@highs.1)),
   }
 }
@@ -116,6 +116,7 @@ fn facts_of_result(
     first.ends_before_later(a.item_end, end)
     second.ends_before_later(b.item_end, end)
     families.combining_keeps_ends(:union, first, second, end)
+    families.combining_keeps_ends(:difference, first, second, a.item_end)
     families.combining_is_reduced(:intersection, first, second)
     if a.is_cover and b.is_cover { families.covers_intersect(first, second) }
   }
@@ -126,6 +127,7 @@ fn facts_of_result(
       item_end: min(a.item_end, b.item_end),
       is_cover: a.is_cover and b.is_cover,
     }
+    :difference => Facts { item_end: a.item_end }
   }
 }
 
@@ -273,12 +275,14 @@ inline fn Pool.work_out(edit self, operation: Operation, a: NodeId, b: NodeId) -
 
       // A sweep may have renumbered the split since it was read.
       finished = @splits.pop() else panic("the split is still on the stack")
+      question = Question(operation, finished.operands.0, finished.operands.1)
       proof if is_ready {
         prove finished.view(@list()) == top and @splits_view() == views[..views.size - 1]
-        prove memo.Entry { question: finished.question, answer }.is_right(@list())
+        @answers_question(operation, finished.operands.0, finished.operands.1, answer)
+        prove memo.Entry { question, answer }.is_right(@list())
       }
 
-      @remember(finished.question, answer)
+      @remember(question, answer)
     } else {
       @set_aside(answer)
       @splits[@splits.size - 1].has_low = true
@@ -337,13 +341,14 @@ inline fn Pool.descend(
     @work.results_computed += 1
     spec views = @splits_view()
     Halves { item, lows, highs } = @halves(left, right, proof_only(operation))
-    @splits.push(Split { question: Question(operation, left, right), item, highs, has_low: false })
+    @splits.push(Split { operands: (left, right), item, highs, has_low: false })
     proof if is_ready {
-      @can_swap(operation, left, right)
       prove @splits_view()[..views.size] == views
         and @splits_view()[views.size].result(operation) == @result_at(operation, left, right)
     }
 
+    // This loads while the first half is worked out.
+    @memo.prefetch(Question(operation, highs.0, highs.1))
     (left, right) = lows
   }
 }
@@ -367,7 +372,7 @@ inline fn Pool.recall(edit self, operation: Operation, a: NodeId, b: NodeId) -> 
 // The memo grows with the pool, but only if there are results to fill it.
 inline fn Pool.remember(edit self, question: Question, answer: NodeId) {
   claim if (old self).is_sound() and memo.Entry { question, answer }.is_right(@list()) {
-    are_right(@memo.entries, @list())
+    are_right(@memo.entries.all(), @list())
   }
 
   @expect_results(min(@stored.size(), 2 * @memo.arrivals))
@@ -375,7 +380,7 @@ inline fn Pool.remember(edit self, question: Question, answer: NodeId) {
 }
 
 inline fn Pool.expect_results(edit self, count: Int) {
-  claim if (old self).is_sound() { are_right(@memo.entries, @list()) }
+  claim if (old self).is_sound() { are_right(@memo.entries.all(), @list()) }
 
   @memo.expect_results(count)
 }
@@ -396,7 +401,7 @@ inline fn Pool.join(edit self, split: Split, low: NodeId, high: NodeId) -> NodeI
   }
 
   node = Node { item: split.item, low, high }
-  Question { first, second } = split.question
+  (first, second) = split.operands
   if @stored.nodes.at(first) == node { return first }
   if @stored.nodes.at(second) == node { return second }
   @make(split.item, low, high)
@@ -404,7 +409,7 @@ inline fn Pool.join(edit self, split: Split, low: NodeId, high: NodeId) -> NodeI
 
 inline fn Pool.obvious_answer(self, operation: Operation, a: NodeId, b: NodeId) -> NodeId? {
   claim if result is some(answer) {
-    answer == a or answer == b
+    answer == a or answer == b or answer == nodes.empty
   } else {
     a != b and min(a, b) != nodes.empty
   }
@@ -418,12 +423,16 @@ inline fn Pool.obvious_answer(self, operation: Operation, a: NodeId, b: NodeId) 
     unfold combined(operation, @family_at(a), @family_at(b))
   }
 
-  if a == b { return a }
+  if a == b {
+    return if operation is :difference { nodes.empty } else { a }
+  }
+
   if min(a, b) != nodes.empty { return none }
 
   match operation {
     :union => max(a, b)
     :intersection => nodes.empty
+    :difference => a
   }
 }
 

@@ -27,13 +27,21 @@ test "an operation with far more results than nodes doesn't keep recomputing the
   expect pool.work.results_computed <= 8 * (60 * 53 * 59)
 }
 
+test "a difference with far more results than nodes doesn't keep recomputing them" {
+  var pool = Pool.new(7000)
+  a = balanced_sets(edit pool, 2, 53, 60)
+  b = balanced_sets(edit pool, 2, 59, 61)
+  expect pool.difference(a, b) == a and pool.difference(b, a) == b
+  expect pool.work.results_computed <= 2 * 8 * (60 * 53 * 59)
+}
+
 test "a low max_results doesn't stall an operation whose results fit the pool" {
   max_results = each(0, 64, 300)
   var pool = Pool.new(2000, max_results: max_results)
   a = balanced_sets(edit pool, 2, 3, 60)
   b = balanced_sets(edit pool, 2, 5, 60)
   expect pool.intersection(a, b) == balanced_sets(edit pool, 2, 15, 60)
-  expect pool.memo.entries.size <= pool.capacity
+  expect pool.memo.entries.size() <= pool.capacity
 }
 
 // The answer and its operands fit in either pool, and the memo may be as large as the pool.
@@ -50,7 +58,8 @@ test "the memo keeps to its limit when an operation would like more" {
   a = balanced_sets(edit pool, 2, 7, 60)
   b = balanced_sets(edit pool, 2, 9, 61)
   expect pool.intersection(a, b) == empty
-  expect pool.work.results_computed > 3000 and pool.memo.entries.size == 3000
+  expect pool.work.results_computed > 3000 and pool.memo.entries.size() == 3000
+  expect pool.difference(a, b) == a and pool.memo.entries.size() == 3000
 }
 
 // The operands below have fewer than 500 nodes, and more than 800 pairs of them meet.
@@ -66,7 +75,7 @@ test "a hard operation gets all the room for results that the options allow, and
   b = balanced_sets(edit pool, 2, 5, 61)
   expect pool.intersection(a, b) == empty
 
-  entries = pool.memo.entries
+  entries = pool.memo_entries()
   expect entries.size == max(capacity, max_results)
   expect entries.count(entry => entry != memo.unused) > entries.size / 2
 }
@@ -76,14 +85,14 @@ test "sweeps give back the memory that one hard operation needed" {
   a = balanced_sets(edit pool, 2, 53, 60)
   b = balanced_sets(edit pool, 2, 59, 61)
   _ = pool.intersection(a, b)
-  expect pool.memo.entries.size > 4 * 7000
+  expect pool.memo.entries.size() > 4 * 7000
 
   for item in 100..110 {
     pool.release(pool.single_set([item]))
     pool.collect()
   }
 
-  expect pool.memo.entries.size <= 4 * 7000
+  expect pool.memo.entries.size() <= 4 * 7000
 }
 
 test "an operation on long chains reuses the work of the last one" {
@@ -108,7 +117,7 @@ test "calls that make no node don't fill the memory with their results" {
     }
   }
 
-  expect pool.outcomes.answers.size == 100 and pool.memo.entries.size <= 200
+  expect pool.outcomes.answers.size == 100 and pool.memo.entries.size() <= 200
 
   // They don't keep out a result that could revive a node, and the latest is still remembered.
   pool.release(pool.union(sets[0], sets[1]))

@@ -55,7 +55,7 @@ spec fn Pool.is_sound(self) -> Bool {
   list = @list()
   @stored.is_sound()
     and @held.is_sound(list)
-    and are_right(@memo.entries, list)
+    and are_right(@memo.entries.all(), list)
     and are_all_right(@outcomes, list)
     and @settled.describes(list)
     and are_clear(@marks)
@@ -69,8 +69,8 @@ spec fn Pool.is_sound(self) -> Bool {
 }
 
 spec fn Pool.holds_split(self, split: Split) -> Bool {
-  @is_held(split.question.first)
-    and @is_held(split.question.second)
+  @is_held(split.operands.0)
+    and @is_held(split.operands.1)
     and @is_held(split.highs.0)
     and @is_held(split.highs.1)
 }
@@ -88,7 +88,6 @@ pub spec fn Pool.is_valid(self) -> Bool {
 spec data StepView { item: u32, obvious: Family, is_high_obvious: Bool }
 
 spec data SplitView {
-  operation: Operation,
   operands: (Family, Family),
   item: u32,
   highs: (Family, Family),
@@ -101,8 +100,7 @@ spec fn StemStep.view(self, list: [Node]) -> StepView {
 
 spec fn Split.view(self, list: [Node]) -> SplitView {
   SplitView {
-    operation: @question.operation(),
-    operands: (family(list, @question.first), family(list, @question.second)),
+    operands: (family(list, @operands.0), family(list, @operands.1)),
     item: @item,
     highs: (family(list, @highs.0), family(list, @highs.1)),
     has_low: @has_low,
@@ -220,7 +218,7 @@ proof fn Pool.has_grown(self, before: Pool) {
   @held.ignores_later_nodes(list, earlier)
   @settled.ignores_later_nodes(earlier, list)
   @draft.ignores_later_nodes(list, earlier)
-  prove every entry in @memo.entries { entry.is_right(list) }
+  prove every entry in @memo.entries.all() { entry.is_right(list) }
 
   prove every question, answer in @outcomes.answers {
     memo.Entry { question, answer }.is_right(list)
@@ -384,8 +382,8 @@ spec fn StemStep.becomes(self, live: Reached, moved: StemStep) -> Bool {
 spec fn Split.becomes(self, live: Reached, moved: Split) -> Bool {
   moved.item == @item
     and moved.has_low == @has_low
-    and moved.question.first == live.new_id(@question.first)
-    and moved.question.second == live.new_id(@question.second)
+    and moved.operands.0 == live.new_id(@operands.0)
+    and moved.operands.1 == live.new_id(@operands.1)
     and moved.highs.0 == live.new_id(@highs.0)
     and moved.highs.1 == live.new_id(@highs.1)
 }
@@ -397,7 +395,7 @@ proof fn Pool.has_swept(self, before: Pool, live: Reached) {
 
   require before.is_sound(), before.is_marked_by(live), before.keeps_roots(live)
   require @stored.is_sound(), live.moves(earlier, list), @has_renumbered(before, live)
-  require are_right(@memo.entries, list), are_all_right(@outcomes, list)
+  require are_right(@memo.entries.all(), list), are_all_right(@outcomes, list)
   require @settled.describes(list), are_clear(@marks), @draft.has_clear_answers()
   require @held.ledger() == before.held.ledger(), @work.sweeps > before.work.sweeps
 

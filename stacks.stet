@@ -1,4 +1,4 @@
-// Says what the stacks of a union or an intersection stand for. It's all for proofs.
+// Says what the stacks of a union, an intersection or a difference stand for. It's all for proofs.
 
 part of zdd
 
@@ -62,8 +62,7 @@ spec fn awaits(
   split = splits.last() else return lows.size == 0 and answer == wanted
   whole = split.result(operation)
   below = splits[..splits.size - 1]
-  split.operation == operation
-    and whole.is_divided_by(split.item)
+  whole.is_divided_by(split.item)
     and combined(operation, split.highs.0, split.highs.1) == whole.having(split.item)
     and if split.has_low {
       answer == whole.having(split.item)
@@ -81,8 +80,10 @@ spec fn Pool.awaits(self, operation: Operation, answer: Family, wanted: Family) 
 
 proof fn Pool.can_swap(self, operation: Operation, a: NodeId, b: NodeId) {
   require @is_sound(), max(a, b) < @list().size
-  claim @result_at(operation, a, b) == @result_at(operation, b, a)
-  claim if a == b { @result_at(operation, a, b) == @family_at(a) }
+  claim operation is :difference or @result_at(operation, a, b) == @result_at(operation, b, a)
+  claim if a == b {
+    @result_at(operation, a, b) == if operation is :difference { :empty } else { @family_at(a) }
+  }
 
   node_is_split(@list(), a)
   node_is_split(@list(), b)
@@ -90,11 +91,12 @@ proof fn Pool.can_swap(self, operation: Operation, a: NodeId, b: NodeId) {
 }
 
 proof fn Pool.answers_question(self, operation: Operation, a: NodeId, b: NodeId, answer: NodeId) {
-  require @is_sound(), max(a, b) < @list().size, a != b
+  require @is_sound(), max(a, b) < @list().size
   claim memo.Entry { question: Question(operation, a, b), answer }.is_right(@list())
     == @is_node_for(answer, @result_at(operation, a, b))
 
   @can_swap(operation, a, b)
+  @can_swap(:intersection, a, b)
 }
 
 proof fn Pool.holds_children(self, id: NodeId) {

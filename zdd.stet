@@ -323,6 +323,24 @@ pub fn Pool.intersection(edit self, a: Diagram, b: Diagram) -> Diagram fails Ful
   @combine(:intersection, a, b)
 }
 
+// Returns the sets of `a` that aren't in `b`.
+pub fn Pool.difference(edit self, a: Diagram, b: Diagram) -> Diagram fails Full {
+  spec is_ready = (old self).is_valid()
+  spec answer = combined(:difference, (old self).family_of(a), (old self).family_of(b))
+  claim (old self).is_live(a) and (old self).is_live(b)
+  claim if is_ready and fails { (old self).has_no_room_for(answer) }
+  claim if is_ready and succeeds { @has_one_more_hold(old self, result) }
+  claim every set: List<u32> {
+    if is_ready and succeeds {
+      @has_set(result, set) == ((old self).has_set(a, set) and not (old self).has_set(b, set))
+    }
+  }
+
+  proof if is_ready { @combines_exactly(:difference, a, b) }
+
+  @combine(:difference, a, b)
+}
+
 // Returns how many sets the family has, exactly.
 pub fn Pool.count(self, diagram: Diagram) -> big.Nat {
   claim @is_live(diagram)

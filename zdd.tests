@@ -2,6 +2,10 @@ import big
 import sim
 import tasks
 
+fn Pool.memo_entries(self) -> List<memo.Entry> {
+  List.filled_by(@memo.entries.size(), at => @memo.entries.at(at))
+}
+
 test "a set's items may be in any order, and may repeat" {
   var pool = Pool.new(10)
   family = pool.single_set([7, 2, 7, 4])
@@ -103,7 +107,7 @@ test "a result that's empty or unit belongs to every pool" {
   expect other.count(no_sets).is_zero() and other.count(one_set).to_u64() == 1
 }
 
-type Use = count | has | retain | release | union | intersection | branch
+type Use = count | has | retain | release | union | intersection | difference | branch
 
 // The calls that take one diagram are given `foreign`, and the others `partner` too.
 fn Use.apply(self, take pool: Pool, foreign: Diagram, partner: Diagram, is_first: Bool) {
@@ -115,6 +119,7 @@ fn Use.apply(self, take pool: Pool, foreign: Diagram, partner: Diagram, is_first
     :release => pool.release(foreign)
     :union => _ = pool.union(a, b)
     :intersection => _ = pool.intersection(a, b)
+    :difference => _ = pool.difference(a, b)
     :branch => _ = pool.branch(0, a, b)
   }
 }
@@ -200,6 +205,18 @@ test "a union has the sets of either family, and an intersection those of both" 
   expect pool.union(a, empty) == a and pool.intersection(empty, a) == empty
 }
 
+test "a difference has the sets of the first family that aren't in the second" {
+  var pool = Pool.new(100)
+  a = family_of(edit pool, [[], [1], [1, 2], [3]])
+  b = family_of(edit pool, [[2], [1, 2], [3], [1, 3]])
+  expect pool.difference(a, b) == family_of(edit pool, [[], [1]])
+  expect pool.difference(b, a) == family_of(edit pool, [[2], [1, 3]])
+  expect pool.difference(unit, a) == empty and pool.difference(unit, b) == unit
+  expect pool.difference(a, unit) == family_of(edit pool, [[1], [1, 2], [3]])
+  expect pool.difference(a, empty) == a and pool.difference(empty, a) == empty
+  expect pool.difference(a, a) == empty and pool.difference(unit, unit) == empty
+}
+
 test "exactly_one leaves the other items free" {
   var pool = Pool.new(100)
   expect pool.exactly_one([2, 0, 2], 3) == family_of(edit pool, [[0], [2], [0, 1], [1, 2]])
@@ -215,6 +232,9 @@ test "huge families are combined without visiting their sets" {
   either = pool.union(a, b)
   one = big.Nat.from_u64(1)
   expect pool.count(either).add(one.shl(100)) == one.shl(201)
+
+  only_a = pool.difference(a, b)
+  expect pool.count(only_a).add(one.shl(100)) == one.shl(200)
 }
 
 test "a diagram can be deeper than the call stack" {
@@ -224,6 +244,7 @@ test "a diagram can be deeper than the call stack" {
   b = pool.single_set(List.filled_by(depth + 1, n => Item(n)))
   either = pool.union(a, b)
   expect pool.count(either).to_u64() == 2 and pool.intersection(either, b) == b
+  expect pool.difference(either, b) == a
 }
 
 test "a remembered result revives a dead diagram, until it's swept" {

@@ -75,13 +75,14 @@ spec fn Family.depth(self) -> Int {
   if self is :split(_, low, high) { 1 + max(low.depth(), high.depth()) } else { 0 }
 }
 
-pub type Operation = union | intersection
+pub type Operation = union | intersection | difference
 
 // Says if the result has a set, given which of the operands do.
 pub spec fn Operation.keeps(self, is_in_first: Bool, is_in_second: Bool) -> Bool {
   match self {
     :union => is_in_first or is_in_second
     :intersection => is_in_first and is_in_second
+    :difference => is_in_first and not is_in_second
   }
 }
 
@@ -95,11 +96,14 @@ pub spec fn combined(operation: Operation, a: Family, b: Family) -> Family {
     return match operation {
       :union => if a is :empty { b } else { a }
       :intersection => :empty
+      :difference => a
     }
   }
 
   item = min(a.first_item(), b.first_item())
-  if item == no_item { return :unit }
+  if item == no_item {
+    return if operation is :difference { :empty } else { :unit }
+  }
 
   low = combined(operation, a.lacking(item), b.lacking(item))
   joined(item, low, combined(operation, a.having(item), b.having(item)))

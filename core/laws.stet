@@ -81,8 +81,10 @@ pub proof fn combining_is_reduced(operation: Operation, a: Family, b: Family) {
   decreases a.depth() + b.depth()
   claim combined(operation, a, b).is_reduced()
   claim combined(operation, a, b).first_item() >= min(a.first_item(), b.first_item())
-  claim combined(operation, a, b) == combined(operation, b, a)
-  claim if a == b { combined(operation, a, b) == a }
+  claim operation is :difference or combined(operation, a, b) == combined(operation, b, a)
+  claim if a == b {
+    combined(operation, a, b) == if operation is :difference { :empty } else { a }
+  }
 
   item = min(a.first_item(), b.first_item())
   if item != no_item {
@@ -91,7 +93,8 @@ pub proof fn combining_is_reduced(operation: Operation, a: Family, b: Family) {
   }
 }
 
-// A union has the sets of either family, and an intersection those of both.
+// A union has the sets of either family, an intersection those of both, and a difference those of
+// just the first.
 pub proof fn combining_is_exact(operation: Operation, a: Family, b: Family, set: [u32]) {
   require a.is_reduced(), b.is_reduced()
   decreases a.depth() + b.depth()
@@ -201,7 +204,7 @@ pub spec fn Family.is_divided_by(self, item: u32) -> Bool {
     and self == joined(item, @lacking(item), @having(item))
 }
 
-// Each half of a union or an intersection is that of its operands' halves.
+// Each half of an operation's result is that of its operands' halves.
 pub proof fn combining_divides(operation: Operation, a: Family, b: Family) {
   spec item = min(a.first_item(), b.first_item())
 

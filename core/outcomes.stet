@@ -76,6 +76,7 @@ spec fn has_moved(
   live: Reached,
 ) -> Bool {
   moved = Question {
+    ..question,
     first: u32(live.new_id(question.first)),
     second: u32(live.new_id(question.second)),
   }

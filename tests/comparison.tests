@@ -4,13 +4,14 @@ import random
 import zdd { Diagram, Item, Pool }
 import ./textbook { Textbook }
 
-// The numbers in `branch`, `union` and `intersection` are positions among the held diagrams.
+// The numbers in `branch` and the three operations are positions among the held diagrams.
 type Call =
   | single_set(List<Item>)
   | exactly_one(List<Item>, Int)
   | branch(Item, Int, Int)
   | union(Int, Int)
   | intersection(Int, Int)
+  | difference(Int, Int)
 
 data Held { diagram: Diagram, family: Int }
 
@@ -31,6 +32,7 @@ fn Twins.textbook_answer(edit self, call: Call) -> Int {
     :branch(item, i, j) => @textbook.branch(item, @held[i].family, @held[j].family)
     :union(i, j) => @textbook.combine(true, @held[i].family, @held[j].family)
     :intersection(i, j) => @textbook.combine(false, @held[i].family, @held[j].family)
+    :difference(i, j) => @textbook.difference(@held[i].family, @held[j].family)
   }
 }
 
@@ -41,6 +43,7 @@ fn Twins.pool_answer(edit self, call: Call) -> Diagram {
     :branch(item, i, j) => @pool.branch(item, @held[i].diagram, @held[j].diagram)
     :union(i, j) => @pool.union(@held[i].diagram, @held[j].diagram)
     :intersection(i, j) => @pool.intersection(@held[i].diagram, @held[j].diagram)
+    :difference(i, j) => @pool.difference(@held[i].diagram, @held[j].diagram)
   }
 }
 
@@ -88,7 +91,7 @@ fn Twins.any_step(edit self, item_count: Int) {
   (i, j) = (@rng.below(@held.size), @rng.below(@held.size))
   if @held.size > 7 { return @release(i) }
 
-  match @rng.below(20) {
+  match @rng.below(23) {
     0..=9 => {
       choices = @any_items(1 + @rng.below(5), @rng.below(item_count / 2), item_count)
       if @call(:exactly_one(choices, item_count + Int(@rng.below(20) == 0))) {
@@ -102,6 +105,7 @@ fn Twins.any_step(edit self, item_count: Int) {
       first = min(@textbook.first_item(@held[i].family), @textbook.first_item(@held[j].family))
       if first > 0 { _ = @call(:branch(@rng.below(min(first, item_count)), i, j)) }
     }
+    19..=21 => _ = @call(:difference(i, j))
     else => if i == j { @pool.collect() } else { @release(@held.size - 1) }
   }
 }

@@ -11,6 +11,7 @@ pub type Textbook {
   nodes: List<Node> = [terminal, terminal],
   ids: Map<Node, Int> = Map(),
   results: Map<(Bool, Int, Int), Int> = Map(),
+  differences: Map<(Int, Int), Int> = Map(),
 }
 
 pub fn Textbook.new() -> Textbook { Textbook {} }
@@ -62,6 +63,21 @@ pub fn Textbook.combine(edit self, is_union: Bool, a: Int, b: Int) -> Int {
   high = @combine(is_union, a_high, b_high)
   family = @branch(item, low, high)
   @results[(is_union, a, b)] = family
+  family
+}
+
+pub fn Textbook.difference(edit self, a: Int, b: Int) -> Int {
+  if a == 0 or a == b { return 0 }
+  if b == 0 { return a }
+  if @differences.get((a, b)) is some(known) { return known }
+
+  item = min(@nodes[a].item, @nodes[b].item)
+  (a_low, a_high) = @halves(a, item)
+  (b_low, b_high) = @halves(b, item)
+  low = @difference(a_low, b_low)
+  high = @difference(a_high, b_high)
+  family = @branch(item, low, high)
+  @differences[(a, b)] = family
   family
 }
 

@@ -17,6 +17,7 @@ type Call =
   | union
   | intersection
   | intersection_with_new_constraint
+  | difference
   | count
   | has
   | retain_and_release
@@ -60,6 +61,7 @@ fn Trial.run(edit self, call: Call) {
       constraint = @pool.exactly_one(items, item_count)
       _ = @pool.intersection(a, constraint)
     }
+    :difference => _ = @pool.difference(a, b)
     :count => if @pool.count(a).is_zero() { panic("each family has a set") }
     :has => if @pool.has(a, items) { panic("no family has a set that large") }
     :retain_and_release => @pool.release(@pool.retain(a))

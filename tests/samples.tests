@@ -1,0 +1,67 @@
+// The families that the tests of differences, sizes and numbered sets share.
+
+import zdd { Diagram, Item, Pool }
+import ./comparison { domino_covers }
+
+pub const sets_of_a: List<List<Item>> = [[], [0], [0, 1, 2], [0, 2], [1]]
+pub const sets_of_b: List<List<Item>> = [[0], [1], [1, 2]]
+
+// Returns the family of these sets, and holds nothing else.
+pub fn family_of(edit pool: Pool, sets: [List<Item>]) -> Diagram {
+  var family = zdd.empty
+  for items in sets {
+    one = pool.single_set(items)
+    larger = pool.union(family, one)
+    pool.release(one)
+    pool.release(family)
+    family = larger
+  }
+
+  family
+}
+
+// Returns every set of these items, which have to be in order.
+pub fn all_subsets(edit pool: Pool, items: [Item]) -> Diagram {
+  var family = zdd.unit
+  for item in reverse items {
+    larger = pool.branch(item, family, family)
+    pool.release(family)
+    family = larger
+  }
+
+  family
+}
+
+// Returns the family of {0, 1, 2} and {0, 1, 3}, and that of just {0, 1, 2}. They take 7 nodes, and
+// no other is made.
+pub fn seven_nodes(edit pool: Pool) -> (Diagram, Diagram) {
+  three = pool.branch(3, zdd.empty, zdd.unit)
+  two_or_three = pool.branch(2, three, zdd.unit)
+  after_zero = pool.branch(1, zdd.empty, two_or_three)
+  both = pool.branch(0, zdd.empty, after_zero)
+  for diagram in [three, two_or_three, after_zero] { pool.release(diagram) }
+  (both, pool.single_set([0, 1, 2]))
+}
+
+// Returns the sets that have exactly one of each cell's places, and holds nothing else.
+pub fn exact_covers(edit pool: Pool, place_count: Int, covers: [List<Item>]) -> Diagram {
+  var so_far = pool.exactly_one(covers[covers.size - 1], place_count)
+  for places in reverse covers[..covers.size - 1] {
+    covered = pool.exactly_one(places, place_count)
+    narrowed = pool.intersection(so_far, covered)
+    pool.release(so_far)
+    pool.release(covered)
+    so_far = narrowed
+  }
+
+  so_far
+}
+
+// Returns the domino tilings of a 4 by 4 board, and what's built in their place if domino 0 is left
+// out of its cells' choices.
+pub fn right_and_wrong(edit pool: Pool) -> (Diagram, Diagram) {
+  (place_count, covers) = domino_covers(4, 4)
+  mistaken = covers.map(places => places.filter(place => place != 0))
+  right = exact_covers(edit pool, place_count, covers)
+  (right, exact_covers(edit pool, place_count, mistaken))
+}
