@@ -1,5 +1,6 @@
 // Compares small, crowded pools with a plain model, and inspects their insides after every step.
 
+import big
 import random
 
 // The model has six items. A set is a number with a bit for each item, and a family is a number
@@ -122,6 +123,17 @@ fn Trial.build(edit self, family: ModelFamily, call: fn(edit Pool) -> Diagram fa
   @held.push(Held { diagram, family })
 }
 
+fn sets_of(family: ModelFamily) -> List<List<Item>> {
+  List.filled_by(64, set => ModelSet(set)).filter(set => ((family >> set) & 1) == 1).map(items_of)
+}
+
+fn Pool.check_sizes(self, held: Held) {
+  sets = sets_of(held.family)
+  expected = List.filled_by(7, size => (size, sets.count(set => set.size == size)))
+  expect @counts_by_size(held.diagram).map(each => (Int(each.size), each.count))
+    == expected.filter(((_, n)) => n > 0).map(((size, n)) => (size, big.Nat.from_u64(u64(n))))
+}
+
 fn Trial.release(edit self, at: Int) {
   if at < 2 { return }
 
@@ -135,6 +147,9 @@ fn Trial.check_diagrams(self) {
     expect @pool.count(one.diagram).to_u64() == u64(one.family.count_ones())
     expect @held.all(other => (other.diagram == one.diagram) == (other.family == one.family))
   }
+
+  // The diagram that's read changes as the steps go by, so most have been through sweeps.
+  @pool.check_sizes(@held[@pool.work.nodes_made % @held.size])
 
   expect not @released.any(diagram => @pool.is_live(diagram))
   census = @pool.census()
@@ -279,6 +294,13 @@ fn crowd(edit pool: Pool, free: Int) {
 
 fn dense_family(edit rng: random.Rng) -> ModelFamily {
   (u64(rng.below(1 << 32)) << 32) | u64(rng.below(1 << 32))
+}
+
+// A small diagram is found by a search if it's after many other nodes, and otherwise by a pass.
+test "any family is read rightly, wherever it is in the pool" (family: ModelFamily, is_late: Bool) {
+  var pool = Pool.new(10_000)
+  if is_late { _ = pool.exactly_one([100], 5000) }
+  pool.check_sizes(Held { diagram: diagram_of(edit pool, family), family })
 }
 
 // In dense families, a finished half often waits for the other half to get its nodes.

@@ -9,6 +9,11 @@ pub spec fn Pool.has_set(self, diagram: Diagram, set: [u32]) -> Bool {
 
 pub spec fn Pool.sets(self, diagram: Diagram) -> [[u32]] { @family_of(diagram).sets() }
 
+// How many of the diagram's sets have this many items.
+pub spec fn Pool.count_of_size(self, diagram: Diagram, size: Int) -> Int {
+  @sets(diagram).count(set => set.size == size)
+}
+
 // How many holds a handle has. The terminals need none.
 pub spec fn Pool.holds_on(self, diagram: Diagram) -> Int { @held.ledger().holds_on(diagram) }
 

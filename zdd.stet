@@ -8,6 +8,7 @@ pub module
 import big
 import sorted/numbers
 import ./core/counting
+import ./core/excerpt { Excerpt }
 import ./core/families {
   Family, Operation, combined, extends, family, is_stored, joined, node_is_split, with_any,
   with_choices,
@@ -20,6 +21,7 @@ import ./core/outcomes { Outcomes }
 import ./core/policy
 import ./core/reach { Marks, Reached, Settled, are_clear, is_part_of_any }
 import ./core/reuse { Reuse }
+import ./core/sizes
 import ./core/table { NodeTable }
 import ./core/wanted { Choices, Goal }
 
@@ -63,6 +65,9 @@ pub data Work {
   results_reused: Int = 0,
   sweeps: Int = 0,
 }
+
+// A `size`, and the `count` of a family's sets that have that many items.
+pub type SizeCount = sizes.SizeCount
 
 // The nodes that a pool stores. Live ones are part of a live diagram, and dead ones aren't.
 pub data Census { live: Int, dead: Int }
@@ -354,6 +359,42 @@ pub fn Pool.count(self, diagram: Diagram) -> big.Nat {
   counting.count(@stored.nodes, @held.node_of(diagram))
 }
 
+// Returns each size that the family's sets have, smallest first, with the exact number of those
+// sets.
+pub fn Pool.counts_by_size(self, diagram: Diagram) -> List<SizeCount> {
+  claim @is_live(diagram)
+  claim if @is_valid() {
+    every at, each in result {
+      each.count.value() == @count_of_size(diagram, each.size)
+        and each.count.value() > 0
+        and every earlier in 0..at { result[earlier].size < each.size }
+    }
+  }
+
+  claim every size: Int {
+    if @is_valid() and @count_of_size(diagram, size) > 0 {
+      any each in result { each.size == size }
+    }
+  }
+
+  counts = sizes.count_by_size(@excerpt(diagram))
+  proof if @is_valid() {
+    prove every each in counts { each.count.value() == @count_of_size(diagram, each.size) } by {
+      sizes.counts_are_exact(counts, @family_of(diagram), each.size)
+    }
+
+    prove every size: Int {
+      if @count_of_size(diagram, size) > 0 {
+        any each in counts { each.size == size }
+      }
+    } by {
+      sizes.counts_are_exact(counts, @family_of(diagram), size)
+    }
+  }
+
+  counts
+}
+
 // Says whether the family has the set of these items. They may be in any order, and may repeat.
 pub fn Pool.has(self, diagram: Diagram, items: [Item]) -> Bool {
   claim @is_live(diagram)
@@ -466,6 +507,15 @@ inline fn Pool.facts_of(self, diagram: Diagram) -> Facts {
   claim if @is_sound() { result.describe(@family_of(diagram)) }
 
   @held.facts_of(diagram, proof_only(@list()))
+}
+
+fn Pool.excerpt(self, diagram: Diagram) -> Excerpt {
+  claim @is_live(diagram)
+  claim if @is_valid() { result.is_sound() and result.whole() == @family_of(diagram) }
+
+  proof if @is_valid() { @finds_family(diagram) }
+
+  Excerpt(@stored.nodes, @held.node_of(diagram))
 }
 
 fn distinct_in_order(items: [Item]) -> List<u32> {

@@ -107,13 +107,23 @@ test "a result that's empty or unit belongs to every pool" {
   expect other.count(no_sets).is_zero() and other.count(one_set).to_u64() == 1
 }
 
-type Use = count | has | retain | release | union | intersection | difference | branch
+type Use =
+  | count
+  | counts_by_size
+  | has
+  | retain
+  | release
+  | union
+  | intersection
+  | difference
+  | branch
 
 // The calls that take one diagram are given `foreign`, and the others `partner` too.
 fn Use.apply(self, take pool: Pool, foreign: Diagram, partner: Diagram, is_first: Bool) {
   (a, b) = if is_first { (foreign, partner) } else { (partner, foreign) }
   match self {
     :count => _ = pool.count(foreign)
+    :counts_by_size => _ = pool.counts_by_size(foreign)
     :has => _ = pool.has(foreign, [3])
     :retain => _ = pool.retain(foreign)
     :release => pool.release(foreign)
@@ -136,6 +146,16 @@ test "each call panics on another pool's handle, in either place" {
   own = large.single_set([3])
   (use, partner, is_first) = (each(Use.all), each(own, empty, unit), each(true, false))
   expect panics(() => use.apply(large, foreign, partner, is_first))
+}
+
+test "each call panics on a released handle, even if that's both of its operands" {
+  sim.allow_panics(1)
+  var pool = Pool.new(1000)
+  own = pool.single_set([3])
+  released = family_of(edit pool, [[1], [2], [2, 3]])
+  pool.release(released)
+  (use, partner, is_first) = (each(Use.all), each(own, released, empty, unit), each(true, false))
+  expect panics(() => use.apply(pool, released, partner, is_first))
 }
 
 // Returns every set of the items from `first` up to, but not including, `end`.

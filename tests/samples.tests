@@ -65,3 +65,8 @@ pub fn right_and_wrong(edit pool: Pool) -> (Diagram, Diagram) {
   right = exact_covers(edit pool, place_count, covers)
   (right, exact_covers(edit pool, place_count, mistaken))
 }
+
+// The second set of `deep_family`, which has 200,000 items.
+pub fn deep_set() -> List<Item> { List.filled_by(199_999, n => Item(n)) + [4_294_967_294] }
+
+pub fn deep_family(edit pool: Pool) -> Diagram { family_of(edit pool, [[], deep_set()]) }

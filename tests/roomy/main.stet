@@ -19,6 +19,7 @@ type Call =
   | intersection_with_new_constraint
   | difference
   | count
+  | counts_by_size
   | has
   | retain_and_release
 
@@ -63,6 +64,7 @@ fn Trial.run(edit self, call: Call) {
     }
     :difference => _ = @pool.difference(a, b)
     :count => if @pool.count(a).is_zero() { panic("each family has a set") }
+    :counts_by_size => if @pool.counts_by_size(a).is_empty() { panic("each family has a size") }
     :has => if @pool.has(a, items) { panic("no family has a set that large") }
     :retain_and_release => @pool.release(@pool.retain(a))
   }
