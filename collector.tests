@@ -134,6 +134,13 @@ fn Pool.check_sizes(self, held: Held) {
     == expected.filter(((_, n)) => n > 0).map(((size, n)) => (size, big.Nat.from_u64(u64(n))))
 }
 
+// Lists compare in dictionary order.
+fn Pool.check_positions(self, held: Held) {
+  sets = sets_of(held.family).sorted()
+  positions = List.filled_by(sets.size + 2, n => big.Nat.from_u64(u64(n)))
+  expect @sets_at(held.diagram, positions) == sets.map(set => some(set)) + [none, none]
+}
+
 fn Trial.release(edit self, at: Int) {
   if at < 2 { return }
 
@@ -149,7 +156,9 @@ fn Trial.check_diagrams(self) {
   }
 
   // The diagram that's read changes as the steps go by, so most have been through sweeps.
-  @pool.check_sizes(@held[@pool.work.nodes_made % @held.size])
+  chosen = @held[@pool.work.nodes_made % @held.size]
+  @pool.check_sizes(chosen)
+  @pool.check_positions(chosen)
 
   expect not @released.any(diagram => @pool.is_live(diagram))
   census = @pool.census()
@@ -300,7 +309,9 @@ fn dense_family(edit rng: random.Rng) -> ModelFamily {
 test "any family is read rightly, wherever it is in the pool" (family: ModelFamily, is_late: Bool) {
   var pool = Pool.new(10_000)
   if is_late { _ = pool.exactly_one([100], 5000) }
-  pool.check_sizes(Held { diagram: diagram_of(edit pool, family), family })
+  held = Held { diagram: diagram_of(edit pool, family), family }
+  pool.check_sizes(held)
+  pool.check_positions(held)
 }
 
 // In dense families, a finished half often waits for the other half to get its nodes.

@@ -14,6 +14,17 @@ pub spec fn Pool.count_of_size(self, diagram: Diagram, size: Int) -> Int {
   @sets(diagram).count(set => set.size == size)
 }
 
+// How many of the diagram's sets come before this one in dictionary order.
+pub spec fn Pool.position(self, diagram: Diagram, set: [u32]) -> Int {
+  @sets(diagram).count(other => families.comes_before(other, set))
+}
+
+// These items, in this order, are the diagram's set at this position.
+pub spec fn Pool.has_at(self, diagram: Diagram, position: Int, items: [Item]) -> Bool {
+  @has_set(diagram, numbering.as_set(items))
+    and @position(diagram, numbering.as_set(items)) == position
+}
+
 // How many holds a handle has. The terminals need none.
 pub spec fn Pool.holds_on(self, diagram: Diagram) -> Int { @held.ledger().holds_on(diagram) }
 
@@ -74,6 +85,32 @@ pub proof fn sets_are_listed_once(pool: Pool, diagram: Diagram, set: [u32]) {
 
   pool.finds_family(diagram)
   families.counting_is_exact(pool.family_of(diagram), set)
+}
+
+// Each of a diagram's sets has a position of its own below the count, and they're in dictionary
+// order. That only depends on the sets, and not on the nodes that stand for them.
+pub proof fn positions_are_in_order(pool: Pool, diagram: Diagram, a: [u32], b: [u32]) {
+  require pool.is_valid(), pool.has_set(diagram, a), pool.has_set(diagram, b)
+  claim pool.position(diagram, a) < pool.sets(diagram).size
+  claim (pool.position(diagram, a) == pool.position(diagram, b)) == (a == b)
+  claim (pool.position(diagram, a) < pool.position(diagram, b)) == families.comes_before(a, b)
+
+  pool.finds_family(diagram)
+  pool.family_of(diagram).counts_around(a)
+  families.counting_is_exact(pool.family_of(diagram), a)
+  families.counting_is_exact(pool.family_of(diagram), b)
+  families.order_is_total(a, b)
+  if families.comes_before(a, b) { families.positions_rise(pool.sets(diagram), a, b) }
+  if families.comes_before(b, a) { families.positions_rise(pool.sets(diagram), b, a) }
+}
+
+// A set that a diagram has lists its items smallest first, each once.
+pub proof fn items_are_in_order(pool: Pool, diagram: Diagram, set: [u32]) {
+  require pool.is_valid(), pool.has_set(diagram, set)
+  claim every at in 1..set.size { set[at - 1] < set[at] }
+
+  pool.finds_family(diagram)
+  families.sets_are_in_order(pool.family_of(diagram), set)
 }
 
 pub proof fn terminals_are_fixed(pool: Pool, set: [u32]) {

@@ -17,6 +17,7 @@ import ./core/holds { Constraint, Facts, Holds, Ledger, Origin }
 import ./core/memo { Memo, Question }
 import ./core/narrowing { Draft }
 import ./core/nodes { Node, NodeId, no_item }
+import ./core/numbering { Numbering }
 import ./core/outcomes { Outcomes }
 import ./core/policy
 import ./core/reach { Marks, Reached, Settled, are_clear, is_part_of_any }
@@ -28,7 +29,7 @@ import ./core/wanted { Choices, Goal }
 part collector, combine, covers, room, rules, soundness, stacks
 
 // A member of a set. A diagram asks about its smallest item first.
-pub type Item = Int where 0 <= it < no_item
+pub type Item = nodes.Item
 
 pub type ItemCount = Int where 0 <= it <= no_item
 
@@ -439,6 +440,25 @@ pub fn Pool.has(self, diagram: Diagram, items: [Item]) -> Bool {
   at == nodes.unit
 }
 
+// Returns the set at each position, in the order asked, or none for a position that's at or past
+// the count. Positions are in dictionary order from 0, and a set's items come smallest first.
+pub fn Pool.sets_at(self, diagram: Diagram, positions: [big.Nat]) -> List<List<Item>?> {
+  claim @is_live(diagram) and result.size == positions.size
+  claim if @is_valid() {
+    every at, position in positions {
+      (result[at] is none) == (position.value() >= @sets(diagram).size)
+        and (if result[at] is some(items) {
+          @has_at(diagram, position.value(), items)
+        } else {
+          true
+        })
+    }
+  }
+
+  numbered = @numbering(diagram)
+  positions.map(position => numbered.set_at(position))
+}
+
 // Takes one more hold on a live diagram, for a second owner, and returns the same handle.
 pub fn Pool.retain(edit self, diagram: Diagram) -> Diagram {
   claim (old self).is_live(diagram)
@@ -516,6 +536,22 @@ fn Pool.excerpt(self, diagram: Diagram) -> Excerpt {
   proof if @is_valid() { @finds_family(diagram) }
 
   Excerpt(@stored.nodes, @held.node_of(diagram))
+}
+
+fn Pool.numbering(self, diagram: Diagram) -> Numbering {
+  claim @is_live(diagram)
+  claim if @is_valid() {
+    result.is_sound()
+      and result.whole() == @family_of(diagram)
+      and result.whole().count() == @sets(diagram).size
+  }
+
+  proof if @is_valid() {
+    @finds_family(diagram)
+    families.counting_is_exact(@family_of(diagram), [])
+  }
+
+  Numbering(@excerpt(diagram))
 }
 
 fn distinct_in_order(items: [Item]) -> List<u32> {

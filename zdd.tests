@@ -111,6 +111,7 @@ type Use =
   | count
   | counts_by_size
   | has
+  | sets_at
   | retain
   | release
   | union
@@ -125,6 +126,7 @@ fn Use.apply(self, take pool: Pool, foreign: Diagram, partner: Diagram, is_first
     :count => _ = pool.count(foreign)
     :counts_by_size => _ = pool.counts_by_size(foreign)
     :has => _ = pool.has(foreign, [3])
+    :sets_at => _ = pool.sets_at(foreign, [])
     :retain => _ = pool.retain(foreign)
     :release => pool.release(foreign)
     :union => _ = pool.union(a, b)

@@ -18,6 +18,8 @@ pub const terminal_count = 2
 // The terminals have this item, so that they come after every other node.
 pub const no_item: u32 = 0xffff_ffff
 
+pub type Item = Int where 0 <= it < no_item
+
 // The sets of `low`, together with the sets of `high` with `item` added to each. Every item in
 // those two is greater than `item`, and `high` isn't empty.
 pub data Node { item: u32, low: NodeId, high: NodeId }

@@ -57,4 +57,51 @@ fn count_pieces() {
   check("{total}" == "5270137993816086266962874395450234534887", "the total")
 }
 
-fn main() { count_pieces() }
+fn power_of_ten(n: Size) -> big.Nat { big.Nat.from_u64(10).pow(n) }
+
+fn are_rising(sets: [List<Item>]) -> Bool {
+  List.filled_by(sets.size, at => at == 0 or sets[at - 1] < sets[at]).all(is_later => is_later)
+}
+
+fn look_up_tilings() {
+  var pool = Pool.new(1_000_000)
+  all = tilings(edit pool, 14, false)
+
+  // A row has 27 places, except that the last has only the 13 across.
+  across = List.filled_by(98, n => Item(27 * (n / 7) + n % 7 * if n < 91 { 4 } else { 2 }))
+  down = List.filled_by(98, n => Item(54 * (n / 14) + min(2 * (n % 14) + 1, 26)))
+  last = big.Nat.parse_decimal("112202208776036177999999") else panic("it's a number")
+  found = pool.sets_at(all, [big.Nat.zero(), last, power_of_ten(23)])
+  check(found[0] == across and found[1] == down, "the first and last tilings")
+
+  middle = found[2] else panic("there are more than 10^23")
+  check(middle.size == 98 and middle[..8] == [1, 3, 5, 6, 11, 13, 14, 19], "the start at 10^23")
+  check(middle[95..] == [359, 361, 363], "the end at 10^23")
+
+  positions = List.filled_by(10_000, k => power_of_ten(19).mul(big.Nat.from_u64(u64(k))))
+  spots = timed("10,000 tilings", 2s, () => pool.sets_at(all, positions)).filter_map(set => set)
+  check(spots.size == 10_000 and are_rising(spots), "the order of the spot checks")
+  check(spots.all(set => pool.has(all, set)), "the spot checks")
+}
+
+// The diagram is one long chain, so a walk along it for each set would cost a whole count.
+fn look_up_single_items() {
+  count = 1_000_000
+  var pool = Pool.new(count), singles = zdd.empty
+  for item in reverse 0..count {
+    longer = pool.branch(item, singles, zdd.unit)
+    pool.release(singles)
+    singles = longer
+  }
+
+  items = List.filled_by(100_000, n => Item(n * 7919 % count))
+  positions = items.map(item => big.Nat.from_u64(u64(item)))
+  spots = timed("100,000 single items", 2s, () => pool.sets_at(singles, positions))
+  check(spots.filter_map(set => set).join([]) == items, "the single items")
+}
+
+fn main() {
+  count_pieces()
+  look_up_tilings()
+  look_up_single_items()
+}

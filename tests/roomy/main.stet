@@ -1,6 +1,7 @@
 // A call on small diagrams shouldn't take longer because the pool has many other nodes. This makes
 // the same calls in two pools, and compares their times.
 
+import big
 import random
 import zdd { Diagram, Item, Pool }
 
@@ -21,6 +22,7 @@ type Call =
   | count
   | counts_by_size
   | has
+  | sets_at
   | retain_and_release
 
 // Its families are small, and are on both sides of the padding.
@@ -66,6 +68,7 @@ fn Trial.run(edit self, call: Call) {
     :count => if @pool.count(a).is_zero() { panic("each family has a set") }
     :counts_by_size => if @pool.counts_by_size(a).is_empty() { panic("each family has a size") }
     :has => if @pool.has(a, items) { panic("no family has a set that large") }
+    :sets_at => if @pool.sets_at(a, [big.Nat.zero()])[0] is none { panic("each family has a set") }
     :retain_and_release => @pool.release(@pool.retain(a))
   }
 }

@@ -1,0 +1,281 @@
+// Finds a family's sets by their positions in dictionary order.
+//
+// A set is reached by a *path*, which lists the nodes whose items it has. It's found by how many
+// sets come *after* it, since that number stays the same along a chain of low children.
+
+import big
+import ./excerpt { Excerpt }
+import ./families { Family, family, node_is_split }
+import ./nodes { Item, Node, NodeId, terminal_count }
+
+// What's known of one node's family.
+data Summary {
+  has_empty_set: Bool,
+  nonempty_count: big.Nat,
+
+  // A node on its chain of low children, and how many steps down that is. These are the jumps of a
+  // skew binary list, so a search of the chain takes a logarithmic number of them.
+  shortcut: NodeId,
+  span: u32,
+}
+
+spec fn Summary.describes(self, list: [Node], id: Int) -> Bool {
+  @has_empty_set == family(list, id).has_empty_set()
+    and @nonempty_count.value() == family(list, id).nonempty_count()
+    and @shortcut <= id
+    and family(list, id).leads_to(family(list, @shortcut))
+}
+
+pub type Numbering { excerpt: Excerpt, summaries: List<Summary> }
+
+pub spec fn Numbering.is_sound(self) -> Bool {
+  @excerpt.is_sound()
+    and @summaries.size == @excerpt.nodes.size
+    and every id, summary in @summaries { summary.describes(@excerpt.nodes, id) }
+}
+
+pub spec fn Numbering.whole(self) -> Family { @excerpt.whole() }
+
+spec fn Numbering.family_at(self, id: Int) -> Family { family(@excerpt.nodes, id) }
+
+pub spec fn as_set(items: [Item]) -> [u32] { items.map(item => u32(item)) }
+
+// These items are in order, and are the family's set at this position.
+pub spec fn is_at(numbered: Family, position: Int, items: [Item]) -> Bool {
+  numbered.has(as_set(items)) and numbered.position(as_set(items)) == position
+}
+
+pub fn Numbering.new(take excerpt: Excerpt) -> Numbering {
+  claim if excerpt.is_sound() { result.is_sound() and result.whole() == excerpt.whole() }
+
+  var summaries: List<Summary> = [
+    Summary {
+      has_empty_set: false,
+      nonempty_count: big.Nat.zero(),
+      shortcut: nodes.empty,
+      span: 0,
+    },
+    Summary { has_empty_set: true, nonempty_count: big.Nat.zero(), shortcut: nodes.unit, span: 0 },
+  ]
+
+  list = excerpt.nodes
+  summaries.reserve(list.size)
+  for id in terminal_count..list.size {
+    invariant summaries.size == id
+    invariant if excerpt.is_sound() {
+      every done, summary in summaries { summary.describes(list, done) }
+    }
+
+    node = list[id]
+    low = summaries[node.low]
+    further = summaries[low.shortcut]
+    proof if excerpt.is_sound() {
+      node_is_split(list, id)
+      family(list, node.low)
+        .leads_further(family(list, low.shortcut), family(list, further.shortcut))
+    }
+
+    (shortcut, span) = if low.span == further.span {
+      (further.shortcut, 1 + low.span + further.span)
+    } else {
+      (node.low, u32(1))
+    }
+
+    nonempty_count = summaries[node.high].count_plus(low.nonempty_count)
+    summaries.push(Summary { has_empty_set: low.has_empty_set, nonempty_count, shortcut, span })
+  }
+
+  Numbering { excerpt, summaries }
+}
+
+// Returns the number of its sets, with the empty one, added to `other`.
+fn Summary.count_plus(self, other: big.Nat) -> big.Nat {
+  claim result.value() == @nonempty_count.value() + Int(@has_empty_set) + other.value()
+
+  sum = @nonempty_count.add(other)
+  if @has_empty_set { sum.add(big.Nat.from_u64(1)) } else { sum }
+}
+
+pub fn Numbering.set_at(self, position: big.Nat) -> List<Item>? {
+  claim if @is_sound() {
+    if result is some(items) {
+      position.value() < @whole().count() and is_at(@whole(), position.value(), items)
+    } else {
+      position.value() >= @whole().count()
+    }
+  }
+
+  @items_on(try @path_to(position))
+}
+
+// Given how many sets are on one side of a set, returns how many are on the other.
+fn Numbering.on_other_side(self, count: big.Nat) -> big.Nat? {
+  claim if @is_sound() {
+    if result is some(others) {
+      others.value() + 1 + count.value() == @whole().count()
+    } else {
+      count.value() >= @whole().count()
+    }
+  }
+
+  total = @summaries[@excerpt.root].count_plus(big.Nat.zero())
+  total.checked_sub(count.add(big.Nat.from_u64(1)))
+}
+
+// Says if the node's family has more than this many sets that aren't empty.
+inline fn Numbering.has_more(self, id: NodeId, count: big.Nat) -> Bool {
+  claim id < @summaries.size
+  claim if @is_sound() { result == (@family_at(id).nonempty_count() > count.value()) }
+
+  @summaries[id].nonempty_count.compare(count) > 0
+}
+
+fn Numbering.path_to(self, position: big.Nat) -> List<NodeId>? {
+  claim if @is_sound() {
+    if result is some(path) {
+      position.value() < @whole().count()
+        and @is_set(path)
+        and @position_on(path) == position.value()
+    } else {
+      position.value() >= @whole().count()
+    }
+  }
+
+  var after = try @on_other_side(position)
+  spec goal = after.value()
+  var path = List<NodeId>(), at = @excerpt.root
+  while @has_more(at, after) {
+    invariant if @is_sound() {
+      @is_path(path)
+        and at == @end_of(path)
+        and at < @excerpt.nodes.size
+        and after.value() < @family_at(at).count()
+        and @passed(path) + after.value() == goal
+    }
+
+    at = @last_with_more(at, after)
+    node = @excerpt.nodes[at]
+    proof if @is_sound() {
+      node_is_split(@excerpt.nodes, at)
+      @extends_path(path, at)
+    }
+
+    path.push(at)
+    after =
+      after.checked_sub(@summaries[node.low].nonempty_count) else panic("the low child has no more")
+    at = node.high
+  }
+
+  path
+}
+
+// Returns the last node on a chain of low children that `has_more`. The first one has to.
+fn Numbering.last_with_more(self, first: NodeId, count: big.Nat) -> NodeId {
+  spec is_ready = @is_sound() and @family_at(first).nonempty_count() > count.value()
+  claim if is_ready {
+    terminal_count <= result < @excerpt.nodes.size
+      and @family_at(first).leads_to(@family_at(result))
+      and @family_at(result).nonempty_count() > count.value()
+      and @family_at(@excerpt.nodes[result].low).nonempty_count() <= count.value()
+  }
+
+  var at = first
+  while @has_more(@excerpt.nodes[at].low, count) {
+    invariant if is_ready {
+      @family_at(first).leads_to(@family_at(at)) and @family_at(at).nonempty_count() > count.value()
+    }
+
+    shortcut = @summaries[at].shortcut
+    next = if @has_more(shortcut, count) { shortcut } else { @excerpt.nodes[at].low }
+    proof if is_ready {
+      node_is_split(@excerpt.nodes, at)
+      @family_at(first).leads_further(@family_at(at), @family_at(next))
+    }
+
+    at = next
+  }
+
+  at
+}
+
+fn Numbering.items_on(self, path: [NodeId]) -> List<Item> {
+  claim if @is_sound() and @is_set(path) { is_at(@whole(), @position_on(path), result) }
+
+  items = path.map(id => Item(@excerpt.nodes[id].item))
+  proof if @is_sound() and @is_set(path) {
+    prove as_set(items) == @set_on(path) + []
+    @family_at(@end_of(path)).starts_with_empty_set([])
+    @follows_path(path, [])
+    node_is_split(@excerpt.nodes, @excerpt.root)
+    @whole().counts_around(as_set(items))
+  }
+
+  items
+}
+
+spec fn Numbering.node(self, id: Int) -> Node {
+  @excerpt.nodes.get(id) else Node { item: nodes.no_item, low: 0, high: 0 }
+}
+
+// The node for whatever can follow a path's items.
+spec fn Numbering.end_of(self, path: [NodeId]) -> NodeId {
+  if path.last() is some(id) { @node(id).high } else { @excerpt.root }
+}
+
+// Each node is on the chain of low children from where the earlier ones end.
+spec fn Numbering.is_path(self, path: [NodeId]) -> Bool {
+  id = path.last() else return true
+  earlier = path[..path.size - 1]
+  terminal_count <= id < @excerpt.nodes.size
+    and @family_at(@end_of(earlier)).leads_to(@family_at(id))
+    and @is_path(earlier)
+}
+
+spec fn Numbering.set_on(self, path: [NodeId]) -> [u32] { path.map(id => @node(id).item) }
+
+// How many sets come after all those that begin with the path's items.
+spec fn Numbering.passed(self, path: [NodeId]) -> Int {
+  claim result >= 0
+
+  id = path.last() else return 0
+  @passed(path[..path.size - 1]) + @family_at(@node(id).low).nonempty_count()
+}
+
+// The path's items are a set of the family, with no more added.
+spec fn Numbering.is_set(self, path: [NodeId]) -> Bool {
+  @is_path(path) and @family_at(@end_of(path)).has_empty_set()
+}
+
+// That set's position, from how many come after it.
+spec fn Numbering.position_on(self, path: [NodeId]) -> Int {
+  @whole().count() - 1 - @passed(path) - @family_at(@end_of(path)).nonempty_count()
+}
+
+proof fn Numbering.extends_path(self, path: [NodeId], id: NodeId) {
+  require @is_path(path), terminal_count <= id < @excerpt.nodes.size
+  require @family_at(@end_of(path)).leads_to(@family_at(id))
+  claim @is_path(path + [id]) and @end_of(path + [id]) == @node(id).high
+  claim @passed(path + [id]) == @passed(path) + @family_at(@node(id).low).nonempty_count()
+
+  prove (path + [id])[..path.size] == path
+}
+
+proof fn Numbering.follows_path(self, path: [NodeId], rest: [u32]) {
+  require @excerpt.is_sound(), @is_path(path)
+  decreases path.size
+  claim @whole().has(@set_on(path) + rest) == @family_at(@end_of(path)).has(rest)
+  claim @whole().count_after(@set_on(path) + rest)
+    == @passed(path) + @family_at(@end_of(path)).count_after(rest)
+
+  if path.last() is some(id) {
+    earlier = path[..path.size - 1]
+    longer = [@node(id).item] + rest
+    prove @set_on(path) + rest == @set_on(earlier) + longer and longer[1..] == rest
+    @follows_path(earlier, longer)
+    node_is_split(@excerpt.nodes, id)
+    node_is_split(@excerpt.nodes, @end_of(earlier))
+    @family_at(@end_of(earlier)).keeps_later_sets(@family_at(id), longer)
+  } else {
+    prove @set_on(path) + rest == rest
+  }
+}
