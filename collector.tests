@@ -139,6 +139,10 @@ fn Pool.check_positions(self, held: Held) {
   sets = sets_of(held.family).sorted()
   positions = List.filled_by(sets.size + 2, n => big.Nat.from_u64(u64(n)))
   expect @sets_at(held.diagram, positions) == sets.map(set => some(set)) + [none, none]
+  for set in 0..64 {
+    expect @position_of(held.diagram, items_of(set))
+      == sets.find(items_of(set)).map(at => positions[at])
+  }
 }
 
 fn Trial.release(edit self, at: Int) {

@@ -113,6 +113,16 @@ pub proof fn items_are_in_order(pool: Pool, diagram: Diagram, set: [u32]) {
   families.sets_are_in_order(pool.family_of(diagram), set)
 }
 
+// Each set that a lookup returns leads back to the position that it was found at.
+pub proof fn positions_lead_back(pool: Pool, diagram: Diagram, position: big.Nat, items: [Item]) {
+  require pool.is_valid(), pool.has_at(diagram, position.value(), items)
+  claim if pool.position_of(diagram, items) returns answer {
+    answer is some(found) and found.value() == position.value()
+  }
+
+  items_are_in_order(pool, diagram, numbering.as_set(items))
+}
+
 pub proof fn terminals_are_fixed(pool: Pool, set: [u32]) {
   claim pool.is_live(empty) and not pool.has_set(empty, set)
   claim pool.is_live(unit) and pool.has_set(unit, set) == (set.size == 0)

@@ -459,6 +459,18 @@ pub fn Pool.sets_at(self, diagram: Diagram, positions: [big.Nat]) -> List<List<I
   positions.map(position => numbered.set_at(position))
 }
 
+// Returns the position of the set of these items, or none if the family lacks it. They may be in
+// any order, and may repeat.
+pub fn Pool.position_of(self, diagram: Diagram, items: [Item]) -> big.Nat? {
+  spec set = distinct_in_order(items)
+  claim @is_live(diagram)
+  claim if @is_valid() { (result is not none) == @has_set(diagram, set) }
+  claim if @is_valid() and result is some(position) { position.value() == @position(diagram, set) }
+
+  if not @has(diagram, items) { return none }
+  @numbering(diagram).position_of(distinct_in_order(items))
+}
+
 // Takes one more hold on a live diagram, for a second owner, and returns the same handle.
 pub fn Pool.retain(edit self, diagram: Diagram) -> Diagram {
   claim (old self).is_live(diagram)
@@ -560,8 +572,16 @@ fn distinct_in_order(items: [Item]) -> List<u32> {
     item < no_item and every earlier in 0..at { result[earlier] < item }
   }
 
+  claim if every at in 1..items.size { items[at - 1] < items[at] } {
+    result == numbering.as_set(items)
+  }
+
   var ordered = items.map(item => u32(item))
   numbers.sort_u32s(edit ordered)
   ordered.dedup()
+  proof if every at in 1..items.size { items[at - 1] < items[at] } {
+    same_members_sorted(ordered, numbering.as_set(items), (a, b) => a < b)
+  }
+
   ordered
 }

@@ -112,6 +112,7 @@ type Use =
   | counts_by_size
   | has
   | sets_at
+  | position_of
   | retain
   | release
   | union
@@ -127,6 +128,7 @@ fn Use.apply(self, take pool: Pool, foreign: Diagram, partner: Diagram, is_first
     :counts_by_size => _ = pool.counts_by_size(foreign)
     :has => _ = pool.has(foreign, [3])
     :sets_at => _ = pool.sets_at(foreign, [])
+    :position_of => _ = pool.position_of(foreign, [99])
     :retain => _ = pool.retain(foreign)
     :release => pool.release(foreign)
     :union => _ = pool.union(a, b)

@@ -108,6 +108,50 @@ pub fn Numbering.set_at(self, position: big.Nat) -> List<Item>? {
   @items_on(try @path_to(position))
 }
 
+// The family has to have the set.
+pub fn Numbering.position_of(self, set: [u32]) -> big.Nat {
+  spec is_ready = @is_sound() and @whole().has(set)
+  claim if is_ready { result.value() == @whole().position(set) }
+
+  var at = @excerpt.root, after = big.Nat.zero()
+  for done, item in set {
+    invariant if is_ready { @is_partway(set, done, at, after.value()) }
+
+    while @excerpt.nodes[at].item < item {
+      invariant if is_ready { @is_partway(set, done, at, after.value()) }
+
+      proof if is_ready { node_is_split(@excerpt.nodes, at) }
+      at = @excerpt.nodes[at].low
+    }
+
+    proof if is_ready {
+      node_is_split(@excerpt.nodes, at)
+      families.sets_are_in_order(@family_at(at), set[done..])
+      prove set[done..][1..] == set[done + 1..]
+    }
+
+    node = @excerpt.nodes[at]
+    after = after.add(@summaries[node.low].nonempty_count)
+    at = node.high
+  }
+
+  proof if is_ready {
+    @family_at(at).starts_with_empty_set(set[set.size..])
+    node_is_split(@excerpt.nodes, @excerpt.root)
+    @whole().counts_around(set)
+  }
+
+  @on_other_side(after.add(@summaries[at].nonempty_count)) else panic("the family has the set")
+}
+
+// The node has the rest of the set, and the first items have passed this many later sets.
+spec fn Numbering.is_partway(self, set: [u32], done: Int, id: NodeId, passed: Int) -> Bool {
+  0 <= done <= set.size
+    and id < @excerpt.nodes.size
+    and @family_at(id).has(set[done..])
+    and passed + @family_at(id).count_after(set[done..]) == @whole().count_after(set)
+}
+
 // Given how many sets are on one side of a set, returns how many are on the other.
 fn Numbering.on_other_side(self, count: big.Nat) -> big.Nat? {
   claim if @is_sound() {

@@ -16,12 +16,21 @@ test "positions are answered in the order asked, and the empty set isn't taken f
   expect pool.sets_at(a, []).is_empty() and pool.sets_at(zdd.empty, [nat(0)]) == [none]
 }
 
+test "a set's position is found from its items, in any order and with repeats" {
+  var pool = Pool.new(1000)
+  a = family_of(edit pool, sets_of_a)
+  expect pool.position_of(a, [2, 0, 2]) == nat(3) and pool.position_of(a, []) == nat(0)
+  expect pool.position_of(a, [0, 1]) is none and pool.position_of(zdd.empty, []) is none
+}
+
 test "positions can be as large as counts" {
   var pool = Pool.new(200)
   all = all_subsets(edit pool, first_items(200))
   last = power_of_two(200).checked_sub(nat(1)) else panic("it isn't 0")
   expected: List<List<Item>?> = [some(first_items(200)), some([199]), none, none]
   expect pool.sets_at(all, [nat(200), last, power_of_two(200), power_of_two(999)]) == expected
+  expect pool.position_of(all, [199]) == last
+    and pool.position_of(all, first_items(200)) == nat(200)
 }
 
 test "each set is found on a chain of any length" {

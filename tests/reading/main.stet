@@ -77,6 +77,8 @@ fn look_up_tilings() {
   middle = found[2] else panic("there are more than 10^23")
   check(middle.size == 98 and middle[..8] == [1, 3, 5, 6, 11, 13, 14, 19], "the start at 10^23")
   check(middle[95..] == [359, 361, 363], "the end at 10^23")
+  check(pool.position_of(all, middle) == power_of_ten(23), "the position of that tiling")
+  check(pool.position_of(all, down) == last, "the position of the last tiling")
 
   positions = List.filled_by(10_000, k => power_of_ten(19).mul(big.Nat.from_u64(u64(k))))
   spots = timed("10,000 tilings", 2s, () => pool.sets_at(all, positions)).filter_map(set => set)

@@ -23,6 +23,7 @@ type Call =
   | counts_by_size
   | has
   | sets_at
+  | position_of
   | retain_and_release
 
 // Its families are small, and are on both sides of the padding.
@@ -69,6 +70,10 @@ fn Trial.run(edit self, call: Call) {
     :counts_by_size => if @pool.counts_by_size(a).is_empty() { panic("each family has a size") }
     :has => if @pool.has(a, items) { panic("no family has a set that large") }
     :sets_at => if @pool.sets_at(a, [big.Nat.zero()])[0] is none { panic("each family has a set") }
+    :position_of => {
+      one = @pool.single_set(items)
+      if @pool.position_of(one, items) is none { panic("it has that set") }
+    }
     :retain_and_release => @pool.release(@pool.retain(a))
   }
 }
