@@ -139,6 +139,11 @@ fn Pool.check_positions(self, held: Held) {
   sets = sets_of(held.family).sorted()
   positions = List.filled_by(sets.size + 2, n => big.Nat.from_u64(u64(n)))
   expect @sets_at(held.diagram, positions) == sets.map(set => some(set)) + [none, none]
+  expect @sets_from(held.diagram, big.Nat.zero(), 100) == sets
+  for at, position in positions {
+    expect @sets_from(held.diagram, position, 3) == sets[min(at, sets.size)..].first_items(3)
+  }
+
   for set in 0..64 {
     expect @position_of(held.diagram, items_of(set))
       == sets.find(items_of(set)).map(at => positions[at])

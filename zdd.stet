@@ -440,8 +440,24 @@ pub fn Pool.has(self, diagram: Diagram, items: [Item]) -> Bool {
   at == nodes.unit
 }
 
+// Lists the family's sets in dictionary order, from this position until the limit or the family's
+// end. The first is at position 0, and a set's items come smallest first.
+pub fn Pool.sets_from(self, diagram: Diagram, position: big.Nat, limit: Int) -> List<List<Item>> {
+  require limit >= 0
+  claim @is_live(diagram)
+  claim if @is_valid() {
+    result.size == min(limit, max(@sets(diagram).size - position.value(), 0))
+  }
+
+  claim if @is_valid() {
+    every at, items in result { @has_at(diagram, position.value() + at, items) }
+  }
+
+  @numbering(diagram).sets_from(position, limit)
+}
+
 // Returns the set at each position, in the order asked, or none for a position that's at or past
-// the count. Positions are in dictionary order from 0, and a set's items come smallest first.
+// the count. The positions are those of `sets_from`.
 pub fn Pool.sets_at(self, diagram: Diagram, positions: [big.Nat]) -> List<List<Item>?> {
   claim @is_live(diagram) and result.size == positions.size
   claim if @is_valid() {

@@ -56,7 +56,13 @@ test "a full pool says how large it is" {
   expect "{Full { capacity: 9 }}" == "the pool is full: it needs a capacity of more than 9 nodes"
 }
 
-type Misuse = read_released | release_twice | retain_released | branch_out_of_order | stray_choice
+type Misuse =
+  | negative_limit
+  | read_released
+  | release_twice
+  | retain_released
+  | branch_out_of_order
+  | stray_choice
 
 fn commit(misuse: Misuse) {
   var pool = Pool.new(10)
@@ -64,6 +70,7 @@ fn commit(misuse: Misuse) {
   released = pool.single_set([4])
   pool.release(released)
   match misuse {
+    :negative_limit => _ = pool.sets_from(kept, big.Nat.zero(), -1)
     :read_released => _ = pool.has(released, [4])
     :release_twice => pool.release(released)
     :retain_released => _ = pool.retain(released)
@@ -111,6 +118,7 @@ type Use =
   | count
   | counts_by_size
   | has
+  | sets_from
   | sets_at
   | position_of
   | retain
@@ -127,6 +135,7 @@ fn Use.apply(self, take pool: Pool, foreign: Diagram, partner: Diagram, is_first
     :count => _ = pool.count(foreign)
     :counts_by_size => _ = pool.counts_by_size(foreign)
     :has => _ = pool.has(foreign, [3])
+    :sets_from => _ = pool.sets_from(foreign, big.Nat.zero(), 0)
     :sets_at => _ = pool.sets_at(foreign, [])
     :position_of => _ = pool.position_of(foreign, [99])
     :retain => _ = pool.retain(foreign)

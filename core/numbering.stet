@@ -108,6 +108,75 @@ pub fn Numbering.set_at(self, position: big.Nat) -> List<Item>? {
   @items_on(try @path_to(position))
 }
 
+pub fn Numbering.sets_from(self, position: big.Nat, limit: Int) -> List<List<Item>> {
+  spec first = position.value()
+  claim if @is_sound() {
+    result.size == max(min(limit, @whole().count() - first), 0)
+      and every at, items in result { is_at(@whole(), first + at, items) }
+  }
+
+  var sets = List<List<Item>>()
+  var path = @path_to(position) else return sets
+  while sets.size < limit {
+    invariant sets.size <= max(limit, 0)
+    invariant if @is_sound() {
+      @is_set(path)
+        and @position_on(path) == first + sets.size
+        and every at, items in sets { is_at(@whole(), first + at, items) }
+    }
+
+    sets.push(@items_on(path))
+    if not @advance(edit path) { break }
+  }
+
+  sets
+}
+
+// Moves a path on to the next set, or returns false if there's none. It only takes time for the
+// items that it drops and adds.
+fn Numbering.advance(self, edit path: List<NodeId>) -> Bool {
+  spec is_ready = @is_sound() and @is_set(old path)
+  spec next = @position_on(old path) + 1
+  claim if is_ready { result == (next < @whole().count()) }
+  claim if is_ready and result { @is_set(path) and @position_on(path) == next }
+
+  // The next set adds to this one if it can. Otherwise it goes on without this one's last item.
+  var at = path.last().map(id => @excerpt.nodes[id].high) else @excerpt.root
+  while at < terminal_count {
+    invariant if is_ready { @resumes(path, at, next) }
+
+    dropped = path.pop() else return false
+    proof if is_ready {
+      node_is_split(@excerpt.nodes, dropped)
+      @family_at(@end_of(path)).leads_further(@family_at(dropped), @family_at(@node(dropped).low))
+    }
+
+    at = @excerpt.nodes[dropped].low
+  }
+
+  loop {
+    invariant if is_ready { at >= terminal_count and @resumes(path, at, next) }
+
+    proof if is_ready {
+      node_is_split(@excerpt.nodes, at)
+      @extends_path(path, at)
+    }
+
+    path.push(at)
+    at = @excerpt.nodes[at].high
+    if @summaries[at].has_empty_set { return true }
+  }
+}
+
+// From this position on, the sets are the node's nonempty ones after the path's items, and then
+// those that the path has passed.
+spec fn Numbering.resumes(self, path: [NodeId], id: NodeId, position: Int) -> Bool {
+  @is_path(path)
+    and id < @excerpt.nodes.size
+    and @family_at(@end_of(path)).leads_to(@family_at(id))
+    and position + @family_at(id).nonempty_count() + @passed(path) == @whole().count()
+}
+
 // The family has to have the set.
 pub fn Numbering.position_of(self, set: [u32]) -> big.Nat {
   spec is_ready = @is_sound() and @whole().has(set)

@@ -1,12 +1,62 @@
 import big
-import zdd { Item, Pool }
-import ./samples { all_subsets, family_of, sets_of_a }
+import zdd { Census, Item, Pool }
+import ./samples {
+  all_subsets, deep_family, deep_set, family_of, right_and_wrong, sets_of_a, sets_of_b, seven_nodes,
+}
 
 fn nat(n: u64) -> big.Nat { big.Nat.from_u64(n) }
 
 fn power_of_two(n: Size) -> big.Nat { nat(1).shl(n) }
 
 fn first_items(count: Size) -> List<Item> { List.filled_by(count, n => Item(n)) }
+
+test "sets are listed in dictionary order, until the limit or the family's end" {
+  var pool = Pool.new(1000)
+  a = family_of(edit pool, each(sets_of_a, sets_of_a.reversed()))
+  expect pool.sets_from(a, nat(0), Int.max_value()) == sets_of_a
+  expect pool.sets_from(a, nat(3), 1_000_000_000_000) == sets_of_a[3..]
+  expect pool.sets_from(a, nat(1), 2) == sets_of_a[1..3]
+  expect pool.sets_from(a, nat(5), 9).is_empty() and pool.sets_from(a, nat(0), 0).is_empty()
+  expect pool.sets_from(zdd.empty, nat(0), 9).is_empty()
+  expect pool.sets_from(zdd.unit, nat(0), 9) == sets_of_a[..1]
+}
+
+test "a difference lists the sets that one family has and another lacks" {
+  var pool = Pool.new(1000)
+  (a, b) = (family_of(edit pool, sets_of_a), family_of(edit pool, sets_of_b))
+  only_a = pool.difference(a, b)
+  expect "{pool.sets_from(only_a, nat(0), 9)}" == "[[], [0, 1, 2], [0, 2]]"
+}
+
+test "the first tiling of each difference shows where two equal counts disagree" {
+  var pool = Pool.new(10_000)
+  (right, wrong) = right_and_wrong(edit pool)
+  (missing, extra) = (pool.difference(right, wrong), pool.difference(wrong, right))
+  expect "{pool.sets_from(missing, nat(0), 1)}" == "[[0, 4, 7, 11, 14, 18, 21, 23]]"
+  expect "{pool.sets_from(extra, nat(0), 1)}" == "[[0, 1, 2, 6, 9, 14, 18, 21, 23]]"
+}
+
+test "the lookups only read, so they work in a pool with no room" {
+  var pool = Pool.new(7)
+  (c, _) = seven_nodes(edit pool)
+  before = pool.work
+  expect "{pool.sets_from(c, nat(0), 9)}" == "[[0, 1, 2], [0, 1, 3]]"
+  expect pool.sets_at(c, [nat(1)])[0] == pool.sets_from(c, nat(1), 1)[0]
+  expect pool.position_of(c, [0, 1, 3]) == nat(1)
+  expect pool.work == before and pool.census() == Census { live: 7, dead: 0 }
+
+  pool.release(c)
+  expect not pool.is_live(c)
+}
+
+test "a set can be longer than the call stack is deep, and have the largest item" {
+  var pool = Pool.new(400_000)
+  deep = deep_family(edit pool)
+  listed = pool.sets_from(deep, nat(0), 9)
+  expect listed.size == 2 and listed[0].is_empty() and listed[1] == deep_set()
+  expect pool.position_of(deep, listed[1]) == nat(1)
+  expect pool.sets_at(deep, [nat(1)])[0] == listed[1]
+}
 
 test "positions are answered in the order asked, and the empty set isn't taken for none" {
   var pool = Pool.new(1000)
@@ -29,6 +79,7 @@ test "positions can be as large as counts" {
   last = power_of_two(200).checked_sub(nat(1)) else panic("it isn't 0")
   expected: List<List<Item>?> = [some(first_items(200)), some([199]), none, none]
   expect pool.sets_at(all, [nat(200), last, power_of_two(200), power_of_two(999)]) == expected
+  expect "{pool.sets_from(all, power_of_two(199), 3)}" == "[[0, 199], [1], [1, 2]]"
   expect pool.position_of(all, [199]) == last
     and pool.position_of(all, first_items(200)) == nat(200)
 }

@@ -80,6 +80,12 @@ fn look_up_tilings() {
   check(pool.position_of(all, middle) == power_of_ten(23), "the position of that tiling")
   check(pool.position_of(all, down) == last, "the position of the last tiling")
 
+  listed =
+    timed("100,000 tilings in a row", 2s, () => pool.sets_from(all, power_of_ten(23), 100_000))
+  check(listed.size == 100_000 and listed[0] == middle and are_rising(listed), "the listing")
+  end = power_of_ten(23).add(big.Nat.from_u64(99_999))
+  check(pool.position_of(all, listed[99_999]) == end, "the end of the listing")
+
   positions = List.filled_by(10_000, k => power_of_ten(19).mul(big.Nat.from_u64(u64(k))))
   spots = timed("10,000 tilings", 2s, () => pool.sets_at(all, positions)).filter_map(set => set)
   check(spots.size == 10_000 and are_rising(spots), "the order of the spot checks")
@@ -100,6 +106,9 @@ fn look_up_single_items() {
   positions = items.map(item => big.Nat.from_u64(u64(item)))
   spots = timed("100,000 single items", 2s, () => pool.sets_at(singles, positions))
   check(spots.filter_map(set => set).join([]) == items, "the single items")
+
+  listed = timed("all single items", 2s, () => pool.sets_from(singles, big.Nat.zero(), count))
+  check(listed.join([]) == List.filled_by(count, n => Item(n)), "the listing of single items")
 }
 
 fn main() {

@@ -22,6 +22,7 @@ type Call =
   | count
   | counts_by_size
   | has
+  | sets_from
   | sets_at
   | position_of
   | retain_and_release
@@ -69,6 +70,9 @@ fn Trial.run(edit self, call: Call) {
     :count => if @pool.count(a).is_zero() { panic("each family has a set") }
     :counts_by_size => if @pool.counts_by_size(a).is_empty() { panic("each family has a size") }
     :has => if @pool.has(a, items) { panic("no family has a set that large") }
+    :sets_from => if @pool.sets_from(a, big.Nat.zero(), 9).is_empty() {
+      panic("each family has a set")
+    }
     :sets_at => if @pool.sets_at(a, [big.Nat.zero()])[0] is none { panic("each family has a set") }
     :position_of => {
       one = @pool.single_set(items)
