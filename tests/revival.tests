@@ -3,6 +3,7 @@
 import random
 import zdd { Diagram, Item, Pool, Work }
 import ./comparison { domino_covers }
+import ./samples { exact_covers }
 
 type Job = from_first_cell | from_last_cell | listed_sets
 
@@ -48,6 +49,30 @@ test "a job that's released and done again computes nothing, whatever was done i
   before = pool.work
   expect pool.count(job.run(edit pool)) == count
   expect pool.work == Work { ..before, results_reused: pool.work.results_reused }
+}
+
+test "differences that are released and done again compute nothing" {
+  var pool = Pool.new(1_000_000, sweep_from: 1_000_000)
+  (place_count, covers) = domino_covers(4, 6)
+  tilings = exact_covers(edit pool, place_count, covers)
+  before = take_away_each(edit pool, tilings, place_count)
+  after = take_away_each(edit pool, tilings, place_count)
+  expect after == Work { ..before, results_reused: after.results_reused }
+}
+
+// Takes away the tilings that use each fifth domino in turn, and returns the pool's work so far.
+fn take_away_each(edit pool: Pool, tilings: Diagram, place_count: Int) -> Work {
+  var left = pool.retain(tilings)
+  for place in 0..place_count by 5 {
+    using = pool.exactly_one([place], place_count)
+    fewer = pool.difference(left, using)
+    pool.release(left)
+    pool.release(using)
+    left = fewer
+  }
+
+  pool.release(left)
+  pool.work
 }
 
 // Returns the family whose sets are `[item]` and `[end]`.

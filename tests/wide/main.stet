@@ -1,5 +1,6 @@
 // A node is packed another way once ids pass 2^24. This makes the same calls on a small pool and on
-// one that passes that id partway through, and compares their handles, counts and live nodes.
+// one that passes that id partway through, and compares their handles, counts, sets and live
+// nodes.
 
 import random
 import zdd { Diagram, Item, Pool }
@@ -71,6 +72,7 @@ fn Job.run(self, edit pool: Pool, is_backward: Bool, edit held: List<Diagram>) {
   held.push(so_far)
   if self is not :tilings {
     held.push(pool.intersection(so_far, pool.exactly_one([3, 9, 20], 31)))
+    held.push(pool.difference(so_far, pool.exactly_one([3, 9, 20], 31)))
   }
 }
 
@@ -85,6 +87,11 @@ fn compare(small: Subject, wide: Subject, padding_size: Int, moment: Str) {
   for at, diagram in small.held {
     if small.pool.count(diagram) != wide.pool.count(wide.held[at]) {
       panic("count {at} differs {moment}")
+    }
+
+    middle = small.pool.count(diagram).shr(1)
+    if small.pool.sets_from(diagram, middle, 3) != wide.pool.sets_from(wide.held[at], middle, 3) {
+      panic("the sets of {at} differ {moment}")
     }
 
     if small.held.find(diagram) != wide.held.find(wide.held[at]) {
