@@ -15,8 +15,8 @@ None.
 8. A handle from a pool of another capacity or name never stands for a family in this one, unless
    it's `zdd.empty` or `zdd.unit`.
 9. The positions from 0 to one less than the count give each of a family's sets exactly once, in
-   dictionary order, and each set's position leads back to it. How the family was built, and what has
-   been swept, make no difference.
+   dictionary order, and each set's position leads back to it. How the family was built, and what
+   has been swept, make no difference.
 10. Counts by size and the lookups only read. They make no node, take no hold and start no sweep.
 11. A call refuses a handle that isn't live, even where the answer wouldn't depend on it.
 
@@ -45,5 +45,5 @@ None.
 - An `exactly_one` family's intersections do remember the smaller results while its count of repeats
   is 2 or more. One is a repeat if it makes at most one node for every 8 results, or if it remembers
   them. Each sweep halves the count.
-- A lookup never steps through the earlier sets, and one call for many sets doesn't cost a whole count
-  for each, even in a family where a set has to be picked from very many first items.
+- A lookup never steps through the earlier sets, and one call for many sets doesn't cost a whole
+  count for each, even in a family where a set has to be picked from very many first items.

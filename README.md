@@ -1,8 +1,8 @@
 # zdd
 Zero-suppressed decision diagrams in a fixed pool of nodes. A diagram stores a huge family of sets,
-such as all the tilings of a board, and this package takes their unions and intersections and counts
-them exactly. Nodes that you've released linger, so that a remembered result can revive them. When
-space runs low they're swept, even partway through an operation.
+such as all the tilings of a board. This package takes their unions, intersections and differences,
+counts them exactly, and shows their sets. Nodes that you've released linger, so that a remembered
+result can revive them. When space runs low they're swept, even partway through an operation.
 
 Add it to a program with `stet add PATH/TO/THIS/FOLDER local/zdd`.
 
@@ -35,8 +35,13 @@ fn main() {
 | `exactly_one(choices, n)` | Returns the sets of the items below n that have exactly one of the choices. |
 | `branch(item, absent, present)` | Returns the sets of `absent`, and those of `present` with the item added. The item has to be less than all of theirs. |
 | `union(a, b)`, `intersection(a, b)` | Combine two families. |
+| `difference(a, b)` | Returns the sets of a that aren't in b. |
 | `count(a)` | Returns the number of sets, as a `big.Nat`. |
+| `counts_by_size(a)` | Lists each `size` that some set has, smallest first, with the `count` of those sets. |
 | `has(a, items)` | Says whether the family has that set. |
+| `sets_from(a, position, limit)` | Lists the sets from that position on, until the limit or the family's end. |
+| `sets_at(a, positions)` | Returns the set at each position, or `none` for one that's at or past the count. |
+| `position_of(a, items)` | Returns that set's position, or `none` if the family lacks it. |
 | `retain(a)`, `release(a)`, `is_live(a)` | Take another hold, give one back, or ask whether there is one. |
 | `collect()` | Sweeps now. You never have to. |
 | `census()`, `work` | The live and dead nodes, and totals of nodes made, results and sweeps. |
@@ -52,6 +57,61 @@ fn main() {
   from 0 to 2^32 - 1, and is 0 by default. Pools that are alike in both aren't told apart, and nor
   are copies of a pool, so there one's handle can silently stand for a different family in the other.
 
+## Where two counts disagree
+A difference has the tilings that one family has and another lacks, even if their counts are equal.
+
+```stet
+import big
+import local/zdd { Diagram, Item, Pool }
+
+fn tilings(edit pool: Pool, pieces_on_cells: [List<Item>]) -> Diagram {
+  var so_far = pool.exactly_one(pieces_on_cells[0], 5)
+  for pieces in pieces_on_cells[1..] {
+    covered = pool.exactly_one(pieces, 5)
+    narrowed = pool.intersection(so_far, covered)
+    pool.release(so_far)
+    pool.release(covered)
+    so_far = narrowed
+  }
+
+  so_far
+}
+
+// This is the strip above. A contributor forgot that domino 3 covers the middle cell.
+fn main() {
+  var pool = Pool.new(1000)
+  ours = tilings(edit pool, [[0, 1], [1, 2, 3], [3, 4]])
+  theirs = tilings(edit pool, [[0, 1], [1, 2], [3, 4]])
+  missing = pool.difference(ours, theirs)
+  for tiling in pool.sets_from(missing, big.Nat.zero(), 10) {
+    Console.print("they lack {tiling}")  // This prints "they lack [0, 3]".
+  }
+}
+```
+
+- **Sets are numbered in dictionary order,** from 0. Write each one's items smallest first. At the
+  first place where two sets differ, the one that has ended comes first, or else the one with the
+  smaller item: {}, {0}, {0, 1, 2}, {0, 2}, {1}.
+- **A position is a `big.Nat`,** like a count, and a limit is any Int from 0 up. A set comes back as
+  a `List<zdd.Item>`, smallest first, which `has`, `position_of` and `single_set` accept.
+- **Counts by size and the three lookups only read,** so they work in a pool with no room left.
+- **Ask for many sets in one call.** Each lookup first counts the sets under every node of its
+  diagram. After that, a listed set takes time for its items. A set that's asked for by its position
+  takes a binary search and a subtraction for each item.
+- **A lookup keeps those counts until it returns,** outside the pool's capacity. That's about 70
+  bytes for each node, and more if the counts are long. In the family of all sets of the items below
+  200,000, it's 2.5 GB.
+- **Counts by size take time for each size at each node.** So they're quadratic in a deep diagram
+  with as many sizes as nodes: 50,000 sets that each add an item to the last take 9 s.
+
+| Family | Call | Time |
+|-|-|-:|
+| Dominoes and single squares on 12 by 12 | `counts_by_size` | 0.6 s |
+| Dominoes on 14 by 14 | `sets_from`, for 100,000 sets | 0.04 s |
+| Dominoes on 14 by 14 | `sets_at`, for 10,000 positions | 0.08 s |
+| Dominoes on 14 by 14 | `position_of` | 0.01 s |
+| Dominoes on 18 by 18 | Any lookup of one set | 0.4 to 0.8 s |
+
 ## When it sweeps
 Dead nodes are left alone until the pool stores a quarter of its capacity, or three million nodes if
 that's less. At that point it sweeps if at least half of its nodes are dead, and otherwise keeps them
@@ -62,7 +122,8 @@ whole pool, so one that's nearly full of live nodes is slow. Give it about twice
 - `sweep_from` replaces that first point. Pass 0 for the smallest pool, or the capacity for the least
   recomputation. A high one can slow a later job, as "Related jobs in one pool" shows.
 - `max_results` limits the table of remembered results, which grows as it's needed from 64 entries
-  of 12 bytes. A value below the capacity is raised to it.
+  of 12 bytes. Unions, intersections and differences share it, and differences add a bit to each
+  entry. A value below the capacity is raised to it.
 
 By default that table has no limit, so **the capacity doesn't bound a pool's memory.** An operation
 can take up to 36 bytes for each pair of nodes that it meets, and that can approach the product of
@@ -149,9 +210,18 @@ These are proved, for a new pool and after any sequence of calls. They cover the
 any size, and a sweep at any point in an operation.
 - **Equal families have equal handles.** Two live diagrams either have the same handle, or one has a
   set that the other lacks.
-- **Answers are exact.** `union`, `intersection`, `single_set`, `exactly_one` and `branch` return
-  just the sets that the table above says. `has` is right about each set, and `count` is the number
-  of sets, however large.
+- **Answers are exact.** `union`, `intersection`, `difference`, `single_set`, `exactly_one` and
+  `branch` return just the sets that the table of calls says. `has` is right about each set, and
+  `count` is the number of sets, however large.
+- **Counts by size are exact.** They list just the sizes that some set has, smallest first, each
+  with the number of those sets.
+- **Each set has one position,** which is the number of the family's sets before it in dictionary
+  order. So it doesn't depend on how the family was built, or on sweeps. Different sets have
+  different positions, all below the count.
+- **The lookups are exact.** `sets_at` gives the set at each position that's below the count, and
+  `none` for the others. `sets_from` lists the sets at consecutive positions, and stops just at the
+  limit or the count. `position_of` is `none` just for a set that the family lacks, and leads each
+  set that those two return back to its position. Their items come smallest first.
 - **Collection changes nothing that's live.** No call changes the sets of a diagram that's still
   held, and so none changes its count.
 - **A remembered result never names a recycled node.** Each names three stored nodes, and is the
@@ -159,9 +229,9 @@ any size, and a sweep at any point in an operation.
 - **`Full` is only reported when it's true.** The live diagrams and the answer would need more nodes
   than the capacity. No dead node is left, and every handle has the holds that it had. The pool
   never stores more nodes than its capacity.
-- **Dead nodes linger.** Without a sweep, no node is dropped, and nor is the result of a union or an
-  intersection, with the exception under "When it sweeps". Asking again computes nothing and makes
-  no node.
+- **Dead nodes linger.** Without a sweep, no node is dropped, and nor is the result of a union, an
+  intersection or a difference, with the exception under "When it sweeps". Asking again computes
+  nothing and makes no node.
 - **Making room only sweeps** if the new nodes would pass the capacity, or if they'd pass the pool's
   current limit and at least half of the stored nodes are dead.
 - **A released handle stays dead.** Each call that returns a diagram adds one hold to it, `release`
@@ -172,6 +242,9 @@ any size, and a sweep at any point in an operation.
 - **A pool sets no limit on its table of results** unless it's given `max_results`. Then the limit is
   that or the capacity, whichever is larger. No call changes it.
 - `census` counts the live and dead nodes exactly, and `collect` leaves no dead one.
+
+Counts by size and the lookups can't make a node, take a hold or start a sweep, since the compiler
+only lets them read the pool.
 
 The proofs stop here, and these are only tested:
 - **That a valid call finishes, and doesn't panic.** The claims are about calls that return or fail
@@ -184,28 +257,33 @@ The proofs stop here, and these are only tested:
   `collect` start a sweep, or that the pool sweeps before it's full. `policy.decide` is proved to
   raise the limit to at most four times what's live (or one node, if none is), but not the pool to
   take that limit.
-- **Time, memory, how the table of results grows and shrinks, and the totals in `work`.**
+- **Time, memory, how the table of results grows and shrinks, and the totals in `work`.** That
+  includes that a lookup doesn't step through the earlier sets, or take a count for each one.
 
 The proofs rely on the claims of the standard library, `big`, `bitset` and `sorted`. Whether a
-handle is live, a branch's order and the range of items are checked at run time, on every call.
+handle is live, a branch's order, the range of items and the sign of a limit are checked at run
+time, on every call.
 
 The main tests compare small, crowded pools with a plain model. After each step they check every
 handle, count, stored node and remembered result, and that a call fails exactly when its result
-can't fit. Others compare larger diagrams with a textbook version of the package, force a sweep at
-each point in an operation, compare handles in pools whose ids pass 2^24, time small calls in a
-large pool, compare related jobs in one pool and in two, run an operation with 43 million results,
-and compare tiling counts with the published ones.
+can't fit. They also read one diagram's sizes, sets and positions. Others compare larger diagrams
+with a textbook version of the package, force a sweep at each point in an operation, compare handles
+in pools whose ids pass 2^24, time small calls in a large pool, compare related jobs in one pool and
+in two, run an operation with 43 million results, time the lookups in large families, run the
+examples above, and compare tiling counts with the published ones.
 
 ### Reading the proofs
-The public claims are in zdd.stet, in words that rules.stet and core/families.stet define. Most say
-`if is_valid`, which `Pool.new` establishes and every call keeps. A helper's claims say `if is_ready`,
-which is what it needs from its callers. `stet doc FILE --code` prints a file without its proofs, and
-these files have nothing else:
+The public claims are in zdd.stet, in words that rules.stet and core/families.stet define, along
+with `comes_before` in core/order.stet and `as_set` in core/numbering.stet. Most say `if is_valid`,
+which `Pool.new` establishes and every call keeps. A helper's claims say `if is_ready`, which is
+what it needs from its callers. `stet doc FILE --code` prints a file without its proofs, and these
+files have nothing else:
 
 | Files | What they say |
 |-|-|
 | rules.stet | What the public claims mean, and the rules that compare two handles |
 | soundness.stet, stacks.stet, room.stet | What's true of a pool, of an operation's stacks, and of a refusal |
 | core/families.stet, core/laws.stet, core/constraints.stet | What a diagram means, with no ids, and why covers can be narrowed quickly |
+| core/order.stet | What dictionary order is, and where a family's sets come in it |
 | core/ranks.stet | What a sweep does to ids |
 | core/goals.stet, core/drafting.stet, core/drafts.stet | What narrowing's two passes find, and what its result means |
