@@ -99,6 +99,8 @@ pub proof fn positions_are_in_order(pool: Pool, diagram: Diagram, a: [u32], b: [
   pool.family_of(diagram).counts_around(a)
   families.counting_is_exact(pool.family_of(diagram), a)
   families.counting_is_exact(pool.family_of(diagram), b)
+
+  // Whichever set comes first has the smaller position.
   families.order_is_total(a, b)
   if families.comes_before(a, b) { families.positions_rise(pool.sets(diagram), a, b) }
   if families.comes_before(b, a) { families.positions_rise(pool.sets(diagram), b, a) }

@@ -40,12 +40,6 @@ fn scan(list: NodeList, root: NodeId) -> Excerpt {
   for id in 0..Int(root) + 1 {
     invariant copied.size == under.new_id(id) and under.has_moved(all, copied, id)
 
-    proof if under.is_live(id) {
-      under.moves_together(id, id + 1)
-    } else {
-      under.skips_gaps(id, id + 1)
-    }
-
     if under.has(NodeId(id)) { copied.push(under.renumbered(list.at(id))) }
   }
 

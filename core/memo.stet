@@ -160,7 +160,6 @@ pub fn Memo.purge(edit self, live: Reached) {
   }
 
   for at in 0..@entries.size() {
-    invariant @entries.size() == old @entries.size()
     invariant every other, before in old @entries.all() {
       @entries.all()[other] == if other >= at or names_only(before, live) { before } else { unused }
     }
@@ -188,7 +187,6 @@ pub simd fn Memo.renumber(edit self, live: Reached) {
 
   var moving = EntryList.new(0)
   for at in 0..@entries.size() {
-    invariant @entries.size() == old @entries.size()
     invariant every other, before in old @entries.all() {
       @entries.all()[other] == if other >= at { before } else { unused }
     }

@@ -118,7 +118,6 @@ pub fn Numbering.sets_from(self, position: big.Nat, limit: Int) -> List<List<Ite
   var sets = List<List<Item>>()
   var path = @path_to(position) else return sets
   while sets.size < limit {
-    invariant sets.size <= max(limit, 0)
     invariant if @is_sound() {
       @is_set(path)
         and @position_on(path) == first + sets.size
@@ -196,7 +195,6 @@ pub fn Numbering.position_of(self, set: [u32]) -> big.Nat {
     proof if is_ready {
       node_is_split(@excerpt.nodes, at)
       families.sets_are_in_order(@family_at(at), set[done..])
-      prove set[done..][1..] == set[done + 1..]
     }
 
     node = @excerpt.nodes[at]
@@ -205,7 +203,6 @@ pub fn Numbering.position_of(self, set: [u32]) -> big.Nat {
   }
 
   proof if is_ready {
-    @family_at(at).starts_with_empty_set(set[set.size..])
     node_is_split(@excerpt.nodes, @excerpt.root)
     @whole().counts_around(set)
   }
@@ -301,7 +298,6 @@ fn Numbering.last_with_more(self, first: NodeId, count: big.Nat) -> NodeId {
     shortcut = @summaries[at].shortcut
     next = if @has_more(shortcut, count) { shortcut } else { @excerpt.nodes[at].low }
     proof if is_ready {
-      node_is_split(@excerpt.nodes, at)
       @family_at(first).leads_further(@family_at(at), @family_at(next))
     }
 
@@ -316,7 +312,6 @@ fn Numbering.items_on(self, path: [NodeId]) -> List<Item> {
 
   items = path.map(id => Item(@excerpt.nodes[id].item))
   proof if @is_sound() and @is_set(path) {
-    prove as_set(items) == @set_on(path) + []
     @family_at(@end_of(path)).starts_with_empty_set([])
     @follows_path(path, [])
     node_is_split(@excerpt.nodes, @excerpt.root)
@@ -369,8 +364,6 @@ proof fn Numbering.extends_path(self, path: [NodeId], id: NodeId) {
   require @family_at(@end_of(path)).leads_to(@family_at(id))
   claim @is_path(path + [id]) and @end_of(path + [id]) == @node(id).high
   claim @passed(path + [id]) == @passed(path) + @family_at(@node(id).low).nonempty_count()
-
-  prove (path + [id])[..path.size] == path
 }
 
 proof fn Numbering.follows_path(self, path: [NodeId], rest: [u32]) {
@@ -388,7 +381,5 @@ proof fn Numbering.follows_path(self, path: [NodeId], rest: [u32]) {
     node_is_split(@excerpt.nodes, id)
     node_is_split(@excerpt.nodes, @end_of(earlier))
     @family_at(@end_of(earlier)).keeps_later_sets(@family_at(id), longer)
-  } else {
-    prove @set_on(path) + rest == rest
   }
 }

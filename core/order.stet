@@ -76,10 +76,7 @@ proof fn positions_with_item(sets: [[u32]], item: u32, set: [u32]) {
       sets.size
     }
 
-  if sets.size > 0 {
-    positions_with_item(sets[..sets.size - 1], item, set)
-    prove ([item] + sets[sets.size - 1])[1..] == sets[sets.size - 1]
-  }
+  if sets.size > 0 { positions_with_item(sets[..sets.size - 1], item, set) }
 }
 
 // Only the empty set comes before a set that starts below all of a family's items.
@@ -98,10 +95,7 @@ pub proof fn Family.counts_around(self, set: [u32]) {
   require @is_reduced(), @has(set)
   claim @position(set) + 1 + @count_after(set) == @count()
 
-  if set.size == 0 {
-    @follows_earlier_set(set)
-    @starts_with_empty_set(set)
-  } else if self is :split(item, low, high) {
+  if set.size > 0 and self is :split(item, low, high) {
     positions_with_item(high.sets(), item, set)
     if set[0] == item {
       high.counts_around(set[1..])
@@ -136,6 +130,5 @@ pub proof fn positions_rise(sets: [[u32]], a: [u32], b: [u32]) {
   if sets.size > 0 {
     positions_rise(sets[..sets.size - 1], a, b)
     order_is_transitive(sets[sets.size - 1], a, b)
-    order_is_total(sets[sets.size - 1], a)
   }
 }

@@ -133,26 +133,7 @@ proof fn sizes_are_counted(counted: Family, size: Int) {
   if counted is :split(item, low, high) {
     sizes_are_counted(low, size)
     sizes_are_counted(high, size - 1)
-    one_item_more(high.sets(), item, size)
   }
-}
-
-proof fn one_item_more(sets: [[u32]], item: u32, size: Int) {
-  claim sets.map(set => [item] + set).count(set => set.size == size)
-    == sets.count(set => set.size == size - 1)
-
-  if sets.size > 0 { one_item_more(sets[..sets.size - 1], item, size) }
-}
-
-proof fn total_is_listed(counts: [SizeCount], size: Int) {
-  require are_tidy(counts)
-  claim every each in counts {
-    if each.size == size { each.count.value() == total(counts, size) }
-  }
-
-  claim total(counts, size) == 0 or any each in counts { each.size == size }
-
-  if counts.size > 0 { total_is_listed(counts[..counts.size - 1], size) }
 }
 
 // Each size that the family's sets have is listed, with the number of those sets.
@@ -168,5 +149,4 @@ pub proof fn counts_are_exact(counts: [SizeCount], described: Family, size: Int)
   claim wanted == 0 or any each in counts { each.size == size }
 
   sizes_are_counted(described, size)
-  total_is_listed(counts, size)
 }
