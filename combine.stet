@@ -409,7 +409,7 @@ inline fn Pool.join(edit self, split: Split, low: NodeId, high: NodeId) -> NodeI
 
 inline fn Pool.obvious_answer(self, operation: Operation, a: NodeId, b: NodeId) -> NodeId? {
   claim if result is some(answer) {
-    answer == a or answer == b or answer == nodes.empty
+    answer == a or answer == b or (operation is :difference and answer == nodes.empty)
   } else {
     a != b and min(a, b) != nodes.empty
   }
