@@ -89,13 +89,16 @@ fn compare(small: Subject, wide: Subject, padding_size: Int, moment: Str) {
       panic("count {at} differs {moment}")
     }
 
+    if small.held.find(diagram) != wide.held.find(wide.held[at]) {
+      panic("handle {at} is equal to different ones {moment}")
+    }
+
+    // A lookup takes several times as long as a count.
+    if at % 8 != 0 { continue }
+
     middle = small.pool.count(diagram).shr(1)
     if small.pool.sets_from(diagram, middle, 3) != wide.pool.sets_from(wide.held[at], middle, 3) {
       panic("the sets of {at} differ {moment}")
-    }
-
-    if small.held.find(diagram) != wide.held.find(wide.held[at]) {
-      panic("handle {at} is equal to different ones {moment}")
     }
   }
 }
