@@ -19,6 +19,8 @@ None.
    has been swept, make no difference.
 10. Counts by size and the lookups only read. They make no node, take no hold and start no sweep.
 11. A call refuses a handle that isn't live, even where the answer wouldn't depend on it.
+12. A family that's made from a list has every set in the list and no other. The order of the sets
+    or of their items, and any repeats, make no difference to its handle or to whether it fits.
 
 ## Other rules
 - By default, dead nodes are left alone until the pool stores a quarter of its capacity, or three
@@ -34,6 +36,8 @@ None.
 - `zdd.empty` and `zdd.unit` take no room and are always live. Releasing them does nothing.
 - Items run from 0 to 2^32 - 2, and the capacity does too, since both are stored in 32 bits.
 - A list of items may be in any order, and repeats count once.
+- Making a family from a list takes room only for that family's own nodes, as rule 5 asks. So it can
+  fit where a loop of unions wouldn't. On a long list it should be no slower than that loop.
 - A call's own result is kept until a sweep takes one of its three diagrams. If the call made no
   node, that's only so while fewer calls' results are kept in all than there are nodes (or than 64).
 - Any other result can be forgotten though its nodes are live, when a newer one takes its slot, or
