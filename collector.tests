@@ -46,6 +46,7 @@ fn nodes_needed(families: [ModelFamily]) -> Int {
 // A u8 picks one of the diagrams that are held.
 type Step =
   | single_set(ModelSet)
+  | from_sets(List<ModelSet>)
   | exactly_one(ModelSet)
   | branch(ModelItem, u8, u8)
   | union(u8, u8)
@@ -69,6 +70,11 @@ fn Trial.pick(self, n: u8) -> Held { @held[Int(n) % @held.size] }
 fn Trial.run(edit self, step: Step) {
   match step {
     :single_set(set) => @build(u64(1) << set, (edit pool) => pool.single_set(items_of(set)))
+    :from_sets(sets) => {
+      var family: ModelFamily = 0
+      for set in sets { family |= u64(1) << set }
+      @build(family, (edit pool) => pool.from_sets(sets.map(items_of)))
+    }
     :exactly_one(choices) =>
       @build(exactly_one_of(choices), (edit pool) => pool.exactly_one(items_of(choices), 6))
     :branch(item, i, j) => {
@@ -272,7 +278,7 @@ fn random_step(edit rng: random.Rng, held_count: Int) -> Step {
   (i, j) = (u8(rng.below(256)), u8(rng.below(256)))
   if rng.below(16) + 10 < held_count { return :release(i) }
 
-  match rng.below(48) {
+  match rng.below(51) {
     0..=6 => :single_set(rng.below(64))
     7..=9 => :exactly_one(rng.below(64))
     10..=12 => :branch(rng.below(6), i, j)
@@ -280,6 +286,7 @@ fn random_step(edit rng: random.Rng, held_count: Int) -> Step {
     31..=37 => :intersection(i, j)
     38..=45 => :difference(i, j)
     46 => :retain(i)
+    47..=49 => :from_sets(List.filled_by(rng.below(9), _ => ModelSet(rng.below(64))))
     else => :collect
   }
 }
@@ -343,6 +350,20 @@ test "a sweep may interrupt an operation at any of its new nodes, in a pool that
     sweeps = trial.pool.work.sweeps
     trial.run(step)
     expect trial.refusals == 0 and trial.pool.work.sweeps == sweeps + 1
+  }
+}
+
+test "a sweep may interrupt from_sets at any of its nodes, in a pool that just fits" {
+  var rng = random.new(u64(each(0..20)))
+  family = dense_family(edit rng)
+  var sets = List.filled_by(64, set => ModelSet(set)).filter(set => ((family >> set) & 1) == 1)
+  rng.shuffle(edit sets)
+  capacity = nodes_needed([family])
+  for free in 0..capacity {
+    var trial = Trial { pool: Pool.new(capacity, sweep_from: capacity) }
+    crowd(edit trial.pool, free)
+    trial.run(:from_sets(sets))
+    expect trial.refusals == 0 and trial.pool.work.sweeps == 1
   }
 }
 

@@ -23,10 +23,11 @@ import ./core/policy
 import ./core/reach { Marks, Reached, Settled, are_clear, is_part_of_any }
 import ./core/reuse { Reuse }
 import ./core/sizes
+import ./core/spans { Fork, Span }
 import ./core/table { NodeTable }
 import ./core/wanted { Choices, Goal }
 
-part collector, combine, covers, room, rules, soundness, stacks
+part collector, combine, covers, lists, room, rules, soundness, stacks
 
 // A member of a set. A diagram asks about its smallest item first.
 pub type Item = nodes.Item
@@ -205,6 +206,14 @@ pub fn Pool.single_set(edit self, items: [Item]) -> Diagram fails Full {
   }
 
   @hold(root, Facts { item_end: ordered.last().map(item => Int(item) + 1) else 0 })
+}
+
+// Returns the family with just these sets. They may be in any order and may repeat, and so may each
+// one's items. It accepts what `sets_from` returns, and takes room only for the family's own nodes.
+pub fn Pool.from_sets(edit self, sets: [List<Item>]) -> Diagram fails Full {
+  ordered = sorted_sets(sets)
+  root = @make_listed(ordered)
+  @hold(root, Facts { item_end: item_end_of(ordered) })
 }
 
 // Returns the sets of the items below `item_count` that have exactly one of `choices`. Those have

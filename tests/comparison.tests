@@ -7,6 +7,7 @@ import ./textbook { Textbook }
 // The numbers in `branch` and the three operations are positions among the held diagrams.
 type Call =
   | single_set(List<Item>)
+  | from_sets(List<List<Item>>)
   | exactly_one(List<Item>, Int)
   | branch(Item, Int, Int)
   | union(Int, Int)
@@ -28,6 +29,7 @@ type Twins {
 fn Twins.textbook_answer(edit self, call: Call) -> Int {
   match call {
     :single_set(items) => @textbook.single_set(items.map(item => Int(item)))
+    :from_sets(sets) => @textbook.from_sets(sets.map(items => items.map(item => Int(item))))
     :exactly_one(choices, n) => @textbook.exactly_one(choices.map(item => Int(item)), n)
     :branch(item, i, j) => @textbook.branch(item, @held[i].family, @held[j].family)
     :union(i, j) => @textbook.combine(true, @held[i].family, @held[j].family)
@@ -39,6 +41,7 @@ fn Twins.textbook_answer(edit self, call: Call) -> Int {
 fn Twins.pool_answer(edit self, call: Call) -> Diagram {
   match call {
     :single_set(items) => @pool.single_set(items)
+    :from_sets(sets) => @pool.from_sets(sets)
     :exactly_one(choices, n) => @pool.exactly_one(choices, n)
     :branch(item, i, j) => @pool.branch(item, @held[i].diagram, @held[j].diagram)
     :union(i, j) => @pool.union(@held[i].diagram, @held[j].diagram)
@@ -91,7 +94,7 @@ fn Twins.any_step(edit self, item_count: Int) {
   (i, j) = (@rng.below(@held.size), @rng.below(@held.size))
   if @held.size > 7 { return @release(i) }
 
-  match @rng.below(23) {
+  match @rng.below(25) {
     0..=9 => {
       choices = @any_items(1 + @rng.below(5), @rng.below(item_count / 2), item_count)
       if @call(:exactly_one(choices, item_count + Int(@rng.below(20) == 0))) {
@@ -106,6 +109,11 @@ fn Twins.any_step(edit self, item_count: Int) {
       if first > 0 { _ = @call(:branch(@rng.below(min(first, item_count)), i, j)) }
     }
     19..=21 => _ = @call(:difference(i, j))
+    22..=23 => {
+      var sets = List<List<Item>>()
+      for _ in 0..@rng.below(40) { sets.push(@any_items(@rng.below(8), 0, item_count)) }
+      _ = @call(:from_sets(sets))
+    }
     else => if i == j { @pool.collect() } else { @release(@held.size - 1) }
   }
 }

@@ -34,6 +34,12 @@ pub fn Textbook.single_set(edit self, items: [Int]) -> Int {
   family
 }
 
+pub fn Textbook.from_sets(edit self, sets: [List<Int>]) -> Int {
+  var family = 0
+  for items in sets { family = @combine(true, family, @single_set(items)) }
+  family
+}
+
 pub fn Textbook.exactly_one(edit self, choices: [Int], item_count: Int) -> Int {
   var with_one = 0, with_none = 1
   for item in reverse 0..item_count {

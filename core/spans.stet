@@ -1,0 +1,31 @@
+// Reads a list of sets that's in dictionary order as a tree. The sets that begin with the same
+// items are together there, and so are those among them that have the same item next.
+
+// The sets from `start` until `end`, which all begin with the same `depth` items.
+pub data Span { start: Size, end: Size, depth: Size }
+
+// A span, divided by the largest item that any of its sets has next.
+pub data Fork { item: u32, lacking: Span, having: Span }
+
+// Returns the set's item after its first `depth`. A set that has ended comes before any other.
+pub inline fn next_item(set: [u32], depth: Size) -> Int {
+  if depth < set.size { Int(set[depth]) } else { -1 }
+}
+
+// Says if one of the span's sets has no more items.
+pub inline fn Span.has_ended_set(self, sets: [List<u32>]) -> Bool {
+  @start < @end and sets[@start].size == @depth
+}
+
+// Returns none if none of the span's sets has another item.
+pub inline fn Span.fork(self, sets: [List<u32>]) -> Fork? {
+  if @start == @end { return none }
+
+  item = try sets[@end - 1].get(@depth)
+  middle = @start + sets[@start..@end - 1].partition_point(set => next_item(set, @depth) < item)
+  Fork {
+    item,
+    lacking: Span { ..self, end: middle },
+    having: Span { start: middle, end: @end, depth: @depth + 1 },
+  }
+}
