@@ -9,7 +9,7 @@ part of zdd
 // Returns the sets in dictionary order, each with its items in order.
 fn sorted_sets(lists: [List<Item>]) -> List<List<u32>> {
   var sets = lists.map(items => distinct_in_order(items))
-  sets.sort()
+  sorting.sort_sets(edit sets)
   sets
 }
 

@@ -23,6 +23,7 @@ import ./core/policy
 import ./core/reach { Marks, Reached, Settled, are_clear, is_part_of_any }
 import ./core/reuse { Reuse }
 import ./core/sizes
+import ./core/sorting
 import ./core/spans { Fork, Span }
 import ./core/table { NodeTable }
 import ./core/wanted { Choices, Goal }
