@@ -6,11 +6,29 @@
 
 part of zdd
 
-// Returns the sets in dictionary order, each with its items in order.
+// A repeat of a short set costs far less to drop than to sort. A long one costs little either way,
+// beside reading it, and then looking for repeats would slow the lists that have none.
+const max_short_size = 256
+
+// Returns the sets in dictionary order, each with its items in order. Some may still repeat.
 fn sorted_sets(lists: [List<Item>]) -> List<List<u32>> {
-  var sets = lists.map(items => distinct_in_order(items))
+  var sets = List<List<u32>>(), short = Set<List<u32>>()
+  for items in lists {
+    set = if is_rising(items) { items.map(item => u32(item)) } else { distinct_in_order(items) }
+    if set.size <= max_short_size { short.put(set) } else { sets.push(set) }
+  }
+
+  sets.append(short.into_list())
   sorting.sort_sets(edit sets)
   sets
+}
+
+fn is_rising(items: [Item]) -> Bool {
+  for at in 1..items.size {
+    if items[at - 1] >= items[at] { return false }
+  }
+
+  true
 }
 
 // Returns the node for these sets, which have to be in dictionary order.
@@ -24,13 +42,26 @@ fn Pool.make_listed(edit self, sets: [List<u32>]) -> NodeId fails Full {
       @set_aside(made)
       forks.push(fork)
       span = fork.having
-      made = chain_end(span, sets)
+      if span.end - span.start == 1 {
+        // Most nodes are usually for the end of just one set, and those needn't use the stack.
+        made = @make_only(sets[span.start][span.depth..])
+        span = Span { ..span, end: span.start }
+      } else {
+        made = chain_end(span, sets)
+      }
     } else {
       fork = forks.pop() else return made
       span = fork.lacking
       made = @make(fork.item, @take_unfinished(), made)
     }
   }
+}
+
+// Returns the node for the family of just this set, whose items have to be in order.
+fn Pool.make_only(edit self, set: [u32]) -> NodeId fails Full {
+  var root = nodes.unit
+  for item in reverse set { root = @make(item, nodes.empty, root) }
+  root
 }
 
 // Returns the terminal that's reached by leaving out every item that the span's sets have next.

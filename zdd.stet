@@ -181,27 +181,8 @@ pub fn Pool.single_set(edit self, items: [Item]) -> Diagram fails Full {
   }
 
   ordered = distinct_in_order(items)
-  var root = nodes.unit
-  for left, item in reverse ordered {
-    invariant if is_ready {
-      @is_back(old self) and @is_node_for(root, families.only(ordered[left..]))
-    }
-
-    invariant if is_ready and ordered.size > 0 {
-      @family_at(root).ends_before(ordered[ordered.size - 1] + 1)
-    }
-
-    prove ordered[left..][1..] == ordered[left + 1..]
-    proof if is_ready {
-      families.only_has_tails(ordered, left)
-      @is_step_toward(old self, families.only(ordered[left..]), answer)
-      (old self).has_only_held(answer)
-    }
-
-    root = @make(item, nodes.empty, root)
-  }
-
-  prove ordered[0..] == ordered
+  proof if is_ready { @has_only_held(answer) }
+  root = @make_only(ordered)
   prove every set: List<u32> { families.only(ordered).has(set) == (set == ordered) } by {
     families.only_has_one(ordered, set)
   }

@@ -23,6 +23,9 @@ pub inline fn Span.fork(self, sets: [List<u32>]) -> Fork? {
 
   item = try sets[@end - 1].get(@depth)
   middle = @start + sets[@start..@end - 1].partition_point(set => next_item(set, @depth) < item)
+
+  // The sets are read from the last to the first, and are far apart in memory.
+  if middle >= 2 { sets[middle - 2].prefetch(@depth) }
   Fork {
     item,
     lacking: Span { ..self, end: middle },

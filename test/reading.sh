@@ -1,5 +1,5 @@
 #!/bin/sh
-# Times the calls that read large families, which needs an optimized build.
+# Times the calls that read large families or take a listing back, which needs an optimized build.
 set -e
 
 work=$(mktemp -d)

@@ -69,6 +69,15 @@ test "listed sets can begin with more of the same items than the call stack is d
   expect listing(pool, family) == sets
 }
 
+// Repeats of short sets are dropped before the sort, and those of long ones aren't.
+test "a repeated set counts once, whatever its size" {
+  var pool = Pool.new(capacity)
+  set = List.filled_by(each(1, 255, 256, 257, 1000), n => Item(n))
+  sets = [copy set[1..], copy set, set + [5000]]
+  family = pool.from_sets(sets + sets.map(items => items.reversed()) + sets)
+  expect pool.count(family).to_u64() == 3 and family == family_of(edit pool, sets)
+}
+
 test "a list that can't fit reports the pool full, and leaves nothing behind" {
   var pool = Pool.new(2)
   expect pool.from_sets([[0], [1], [2]]) fails Full { capacity: 2 }

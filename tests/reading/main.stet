@@ -1,6 +1,7 @@
-// Times the calls that read large families, and checks their answers.
+// Times the calls that read large families or take a listing back, and checks their answers.
 
 import big
+import random
 import zdd { Diagram, Item, Pool }
 
 // Each place for a piece is an item. They're numbered by their first cells, row by row, and then in
@@ -111,8 +112,90 @@ fn look_up_single_items() {
   check(listed.join([]) == List.filled_by(count, n => Item(n)), "the listing of single items")
 }
 
+fn by_unions(edit pool: Pool, sets: [List<Item>]) -> Diagram {
+  var family = zdd.empty
+  for items in sets {
+    one = pool.single_set(items)
+    larger = pool.union(family, one)
+    pool.release(one)
+    pool.release(family)
+    family = larger
+  }
+
+  family
+}
+
+// Returns the best of several times, each in a new pool, for `from_sets` and then for the loop that
+// it replaces. They take turns, so that a busy machine slows both.
+fn race(job: Str, sets: [List<Item>]) -> (Duration, Duration) {
+  var for_call = 1h, for_loop = 1h
+  for round in 0..5 {
+    var pool = Pool.new(30_000_000)
+    start = Clock.monotonic()
+    _ = pool.from_sets(sets)
+    for_call = min(for_call, Clock.monotonic() - start)
+
+    pool = Pool.new(30_000_000)
+    restart = Clock.monotonic()
+    family = by_unions(edit pool, sets)
+    for_loop = min(for_loop, Clock.monotonic() - restart)
+    if round == 0 {
+      check(pool.from_sets(sets) == family, "the handle for {job}")
+    }
+  }
+
+  Console.print("{job}: {for_call}, and {for_loop} by unions")
+  (for_call, for_loop)
+}
+
+fn outrun_unions(job: Str, sets: [List<Item>]) {
+  (for_call, for_loop) = race(job, sets)
+  check(for_call <= for_loop, "the time for {job}")
+}
+
+fn take_tilings_back() {
+  var pool = Pool.new(3_000_000), other = Pool.new(3_000_000, name: 1), rng = random.new(1)
+  all = tilings(edit pool, 14, false)
+  var listed = pool.sets_from(all, power_of_ten(23), 100_000)
+  family = other.from_sets(listed)
+  check(other.count(family).to_u64() == 100_000, "the count in another pool")
+  check(other.sets_from(family, big.Nat.zero(), 200_000) == listed, "the sets in another pool")
+
+  outrun_unions("a listing of 100,000 tilings", listed)
+  rng.shuffle(edit listed)
+  outrun_unions("those tilings, shuffled", listed)
+  outrun_unions("200,000 repeats of 36", List.filled_by(200_000, _ => copy listed[rng.below(36)]))
+}
+
+fn random_sets(count: Size, size: Size, item_count: Int) -> List<List<Item>> {
+  var rng = random.new(1)
+  List.filled_by(count, _ => List.filled_by(size, _ => Item(rng.below(item_count))))
+}
+
+fn take_other_lists() {
+  outrun_unions("200,000 sets of 18 items from 200", random_sets(200_000, 18, 200))
+  outrun_unions("a million pairs from 10 items", random_sets(1_000_000, 2, 10))
+
+  // Nearly all the time goes on nodes that both have to make, so noise can outweigh the lead.
+  items = List.filled_by(2000, n => Item(n))
+  var rng = random.new(1)
+  halves = List.filled_by(10_000, _ => items.filter(_ => rng.below(2) == 0))
+  (for_call, for_loop) = race("10,000 random halves of 2000 items", halves)
+  check(for_call < for_loop * 2, "the time for long sets that share little")
+
+  // The loop would take quadratic time here, since each set goes at the end of one long chain.
+  singles = List.filled_by(1_000_000, n => [Item(n)].list())
+  var pool = Pool.new(singles.size)
+  start = Clock.monotonic()
+  family = pool.from_sets(singles)
+  check(Clock.monotonic() - start < 5s, "the time for a million single items")
+  check(pool.count(family).to_u64() == 1_000_000, "the count of single items")
+}
+
 fn main() {
   count_pieces()
   look_up_tilings()
   look_up_single_items()
+  take_tilings_back()
+  take_other_lists()
 }
