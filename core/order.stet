@@ -10,6 +10,35 @@ pub spec fn comes_before(a: [u32], b: [u32]) -> Bool {
   b.size > 0 and (a.size == 0 or a[0] < b[0] or (a[0] == b[0] and comes_before(a[1..], b[1..])))
 }
 
+// No set comes before an earlier one, though it may repeat.
+pub spec fn are_sorted(sets: [List<u32>]) -> Bool {
+  opaque
+  every later in 0..sets.size {
+    every earlier in 0..later { not comes_before(sets[later], sets[earlier]) }
+  }
+}
+
+// Both sets have at least this many items, and those are the same.
+pub spec fn begin_alike(a: [u32], b: [u32], depth: Int) -> Bool {
+  0 <= depth <= min(a.size, b.size) and every at in 0..depth { a[at] == b[at] }
+}
+
+// The set's item after its first `depth`, or -1 if it has ended.
+pub spec fn item_after(set: [u32], depth: Int) -> Int {
+  if 0 <= depth < set.size { Int(set[depth]) } else { -1 }
+}
+
+// Sets that begin alike are ordered by their next items, unless they have the same one.
+pub proof fn next_items_decide(a: [u32], b: [u32], depth: Int) {
+  require begin_alike(a, b, depth)
+  decreases depth
+  claim if item_after(a, depth) != item_after(b, depth) or a.size == depth {
+    comes_before(a, b) == (item_after(a, depth) < item_after(b, depth))
+  }
+
+  if depth > 0 { next_items_decide(a[1..], b[1..], depth - 1) }
+}
+
 // How many of the family's sets come before this one.
 pub spec fn Family.position(self, set: [u32]) -> Int {
   @sets().count(other => comes_before(other, set))

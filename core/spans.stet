@@ -1,14 +1,32 @@
 // Reads a list of sets that's in dictionary order as a tree. The sets that begin with the same
 // items are together there, and so are those among them that have the same item next.
 
+import ./families { begin_alike, item_after }
+
 // The sets from `start` until `end`, which all begin with the same `depth` items.
 pub data Span { start: Size, end: Size, depth: Size }
+
+pub spec fn Span.is_in(self, sets: [List<u32>]) -> Bool {
+  @start <= @end <= sets.size
+    and every at in @start..@end { begin_alike(sets[@start], sets[at], @depth) }
+}
+
+// Its sets are in the order of their next items.
+pub spec fn Span.is_rising(self, sets: [List<u32>]) -> Bool {
+  @end <= sets.size and every later in @start..@end {
+    every earlier in @start..later {
+      item_after(sets[earlier], @depth) <= item_after(sets[later], @depth)
+    }
+  }
+}
 
 // A span, divided by the largest item that any of its sets has next.
 pub data Fork { item: u32, lacking: Span, having: Span }
 
 // Returns the set's item after its first `depth`. A set that has ended comes before any other.
 pub inline fn next_item(set: [u32], depth: Size) -> Int {
+  claim result == item_after(set, depth)
+
   if depth < set.size { Int(set[depth]) } else { -1 }
 }
 
