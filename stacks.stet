@@ -1,4 +1,4 @@
-// Says what the stacks of a union, an intersection or a difference stand for. It's all for proofs.
+// Says what the stacks of a running call stand for. It's all for proofs.
 
 part of zdd
 
@@ -107,4 +107,29 @@ proof fn Pool.holds_children(self, id: NodeId) {
     parts_are_held(@held_families(), @family_at(id), @family_at(@list()[id].low))
     parts_are_held(@held_families(), @family_at(id), @family_at(@list()[id].high))
   }
+}
+
+// Only `unfinished` is in use, as when a family is made from a list.
+spec fn Pool.is_listing(self, before: Pool) -> Bool {
+  @keeps_handles(before) and @draft.is_empty() and @stem.size == 0 and @splits.size == 0
+}
+
+// Says if this is the family of what's left of the sets that have the top fork's item, and so on
+// down to the wanted one. `lows` are what had been made at each fork.
+spec fn completes(
+  sets: [[u32]],
+  forks: [Fork],
+  lows: [Family],
+  high: Family,
+  wanted: Family,
+) -> Bool {
+  opaque
+
+  decreases forks.size
+
+  fork = forks.last() else return lows.size == 0 and high == wanted
+  low = lows.last() else return false
+  whole = fork.lacking.onto(sets, :split(fork.item, low, high))
+  fork.lacking.is_in(sets)
+    and completes(sets, forks[..forks.size - 1], lows[..lows.size - 1], whole, wanted)
 }

@@ -181,8 +181,10 @@ pub fn Pool.single_set(edit self, items: [Item]) -> Diagram fails Full {
   }
 
   ordered = distinct_in_order(items)
+  proof spans.only_is_reduced(ordered)
   proof if is_ready { @has_only_held(answer) }
   root = @make_only(ordered)
+  proof spans.only_ends_before(ordered, ordered.last().map(item => Int(item) + 1) else 0)
   prove every set: List<u32> { families.only(ordered).has(set) == (set == ordered) } by {
     families.only_has_one(ordered, set)
   }
@@ -193,9 +195,34 @@ pub fn Pool.single_set(edit self, items: [Item]) -> Diagram fails Full {
 // Returns the family with just these sets. They may be in any order and may repeat, and so may each
 // one's items. It accepts what `sets_from` returns, and takes room only for the family's own nodes.
 pub fn Pool.from_sets(edit self, sets: [List<Item>]) -> Diagram fails Full {
+  spec is_ready = (old self).is_valid()
+  spec answer = spans.listed(as_sets(sets))
+  claim if is_ready and fails { (old self).has_no_room_for(answer) }
+  claim if is_ready and succeeds { @has_one_more_hold(old self, result) }
+  claim every set: List<u32> {
+    if is_ready and succeeds {
+      @has_set(result, set) == any items in sets { distinct_in_order(items) == set }
+    }
+  }
+
   ordered = sorted_sets(sets)
+  item_end = item_end_of(ordered)
+  proof {
+    prove every set in as_sets(sets) { spans.is_set(set) }
+    Span { start: 0, end: ordered.size, depth: 0 }.has_all(ordered, as_sets(sets))
+    spans.listing_is_exact(as_sets(sets), [])
+    spans.listing_keeps_ends(as_sets(sets), item_end)
+  }
+
+  prove every set: List<u32> {
+    answer.has(set) == any items in sets { distinct_in_order(items) == set }
+  } by {
+    spans.listing_is_exact(as_sets(sets), set)
+  }
+
+  proof if is_ready { @has_only_held(answer) }
   root = @make_listed(ordered)
-  @hold(root, Facts { item_end: item_end_of(ordered) })
+  @hold(root, Facts { item_end })
 }
 
 // Returns the sets of the items below `item_count` that have exactly one of `choices`. Those have

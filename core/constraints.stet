@@ -237,6 +237,11 @@ pub proof fn Family.has_parts_of(self, piece: Family, smaller: Family) {
   claim @has_part(smaller)
 }
 
+pub proof fn Family.has_reduced_parts(self, piece: Family) {
+  require @is_reduced(), @has_part(piece)
+  claim piece.is_reduced()
+}
+
 // Two beginnings and two endings for a set, on either side of an item.
 spec data Crossing { item: Int, heads: ([u32], [u32]), tails: ([u32], [u32]) }
 

@@ -11,11 +11,15 @@ pub spec fn comes_before(a: [u32], b: [u32]) -> Bool {
 }
 
 // No set comes before an earlier one, though it may repeat.
-pub spec fn are_sorted(sets: [List<u32>]) -> Bool {
+pub spec fn are_sorted(sets: [[u32]]) -> Bool {
   opaque
   every later in 0..sets.size {
     every earlier in 0..later { not comes_before(sets[later], sets[earlier]) }
   }
+}
+
+pub spec fn have_same_sets(a: [[u32]], b: [[u32]]) -> Bool {
+  (every set in a { b.has(set) }) and every set in b { a.has(set) }
 }
 
 // Both sets have at least this many items, and those are the same.

@@ -1,7 +1,7 @@
 // Puts sets in dictionary order, by one item at a time. Comparing whole sets would read the items
 // that they begin with over and over, and on millions of sets that's slower than a loop of unions.
 
-import ./families { are_sorted, begin_alike, comes_before, item_after }
+import ./families { are_sorted, begin_alike, comes_before, have_same_sets, item_after }
 import ./spans { Span, next_item }
 
 // How far ahead to look for items that all of a span's sets have. One late set can show that they
@@ -32,10 +32,6 @@ pub fn sort_sets(edit sets: [List<u32>]) {
   proof unfold is_sorted_but_for(sets, unsorted)
 }
 
-pub spec fn have_same_sets(a: [List<u32>], b: [List<u32>]) -> Bool {
-  (every set in a { b.has(set) }) and every set in b { a.has(set) }
-}
-
 // The spans are in order, and don't overlap.
 spec fn are_apart(spans: [Span]) -> Bool {
   every later, span in spans {
@@ -48,7 +44,7 @@ spec fn has_both(spans: [Span], earlier: Int, later: Int) -> Bool {
 }
 
 // Two sets can only be out of order if they're in the same span.
-spec fn is_sorted_but_for(sets: [List<u32>], spans: [Span]) -> Bool {
+spec fn is_sorted_but_for(sets: [[u32]], spans: [Span]) -> Bool {
   opaque
   are_apart(spans) and (every span in spans { span.is_in(sets) }) and every later in 0..sets.size {
     every earlier in 0..later {
@@ -87,7 +83,7 @@ inline fn sort_by_next_item(span: Span, edit sets: [List<u32>]) {
 }
 
 // Only the span's sets have moved, and they're still in it.
-spec fn is_reordered(before: [List<u32>], after: [List<u32>], span: Span) -> Bool {
+spec fn is_reordered(before: [[u32]], after: [[u32]], span: Span) -> Bool {
   span.end <= after.size and after.size == before.size and every at, set in after {
     if span.start <= at < span.end {
       any source in span.start..span.end { set == before[source] }
@@ -134,7 +130,7 @@ fn push_ties(span: Span, sets: [List<u32>], edit unsorted: List<Span>) {
 }
 
 // These are spans within this one, which has no other two sets before `end` with one next item.
-spec fn are_ties(ties: [Span], sets: [List<u32>], span: Span, end: Int) -> Bool {
+spec fn are_ties(ties: [Span], sets: [[u32]], span: Span, end: Int) -> Bool {
   are_apart(ties)
     and (every tie in ties {
       span.start <= tie.start and tie.end <= end and tie.is_in(sets)
@@ -148,7 +144,7 @@ spec fn are_ties(ties: [Span], sets: [List<u32>], span: Span, end: Int) -> Bool 
     }
 }
 
-proof fn takes_last_span(sets: [List<u32>], rest: [Span], span: Span) {
+proof fn takes_last_span(sets: [[u32]], rest: [Span], span: Span) {
   require is_sorted_but_for(sets, rest + [span])
   claim span.is_in(sets)
   claim if span.end - span.start < 2 { is_sorted_but_for(sets, rest) }
@@ -160,8 +156,8 @@ proof fn takes_last_span(sets: [List<u32>], rest: [Span], span: Span) {
 
 // Once a span is sorted by its next items, only its ties can be out of order.
 proof fn replaces_span(
-  before: [List<u32>],
-  sets: [List<u32>],
+  before: [[u32]],
+  sets: [[u32]],
   rest: [Span],
   span: Span,
   deeper: Span,

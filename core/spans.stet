@@ -1,18 +1,21 @@
 // Reads a list of sets that's in dictionary order as a tree. The sets that begin with the same
 // items are together there, and so are those among them that have the same item next.
 
-import ./families { begin_alike, item_after }
+import ./families { Family, are_sorted, begin_alike, combined, have_same_sets, item_after, only }
+import ./nodes { no_item }
+
+part listings
 
 // The sets from `start` until `end`, which all begin with the same `depth` items.
 pub data Span { start: Size, end: Size, depth: Size }
 
-pub spec fn Span.is_in(self, sets: [List<u32>]) -> Bool {
+pub spec fn Span.is_in(self, sets: [[u32]]) -> Bool {
   @start <= @end <= sets.size
     and every at in @start..@end { begin_alike(sets[@start], sets[at], @depth) }
 }
 
 // Its sets are in the order of their next items.
-pub spec fn Span.is_rising(self, sets: [List<u32>]) -> Bool {
+pub spec fn Span.is_rising(self, sets: [[u32]]) -> Bool {
   @end <= sets.size and every later in @start..@end {
     every earlier in @start..later {
       item_after(sets[earlier], @depth) <= item_after(sets[later], @depth)
@@ -36,11 +39,29 @@ pub inline fn Span.has_ended_set(self, sets: [List<u32>]) -> Bool {
 }
 
 // Returns none if none of the span's sets has another item.
-pub inline fn Span.fork(self, sets: [List<u32>]) -> Fork? {
+pub inline fn Span.fork(self, sets: [List<u32>], below: ProofOnly<Family>) -> Fork? {
+  spec is_ready = are_sorted(sets) and @is_in(sets)
+  claim if is_ready {
+    if result is some(fork) {
+      fork.lacking.is_in(sets)
+        and fork.having.is_in(sets)
+        and @onto(sets, below)
+          == fork.lacking.onto(sets, :split(fork.item, below, fork.having.rests(sets)))
+    } else {
+      @onto(sets, below) == below
+    }
+  }
+
+  proof unfold stacked(sets, @start, @end, @depth, below)
   if @start == @end { return none }
 
   item = try sets[@end - 1].get(@depth)
   middle = @start + sets[@start..@end - 1].partition_point(set => next_item(set, @depth) < item)
+  proof if is_ready {
+    @is_in_order(sets)
+    prove sets[@start..@end - 1].is_partitioned(set => item_after(set, @depth) < item)
+    prove middle == run_start(sets, @start, @end - 1, @depth, item)
+  }
 
   // The sets are read from the last to the first, and are far apart in memory.
   if middle >= 2 { sets[middle - 2].prefetch(@depth) }
