@@ -127,7 +127,6 @@ fn Pool.make_only(edit self, set: [u32]) -> NodeId fails Full {
       @keeps(before) and @is_node_for(root, families.only(set[left..]))
     }
 
-    prove set[left..][1..] == set[left + 1..]
     proof if is_ready {
       families.only_has_tails(set, left)
       wanted.has_reduced_parts(families.only(set[left..]))
@@ -137,7 +136,6 @@ fn Pool.make_only(edit self, set: [u32]) -> NodeId fails Full {
     root = @make(item, nodes.empty, root)
   }
 
-  prove set[0..] == set
   root
 }
 

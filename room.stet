@@ -192,14 +192,11 @@ proof fn forks_are_in(sets: [[u32]], forks: [Fork], lows: [Family], high: Family
   decreases forks.size
   claim wanted.has_part(high) and every low in lows { wanted.has_part(low) }
 
-  unfold completes(sets, forks, lows, high, wanted)
   if forks.last() is some(fork) and lows.last() is some(low) {
     piece = Family.split(fork.item, low, high)
     whole = fork.lacking.onto(sets, piece)
     forks_are_in(sets, forks[..forks.size - 1], lows[..lows.size - 1], whole, wanted)
     fork.lacking.keeps(sets, piece)
     wanted.has_parts_of(whole, piece)
-    wanted.has_parts_of(piece, low)
-    wanted.has_parts_of(piece, high)
   }
 }

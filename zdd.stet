@@ -208,7 +208,6 @@ pub fn Pool.from_sets(edit self, sets: [List<Item>]) -> Diagram fails Full {
   ordered = sorted_sets(sets)
   item_end = item_end_of(ordered)
   proof {
-    prove every set in as_sets(sets) { spans.is_set(set) }
     Span { start: 0, end: ordered.size, depth: 0 }.has_all(ordered, as_sets(sets))
     spans.listing_is_exact(as_sets(sets), [])
     spans.listing_keeps_ends(as_sets(sets), item_end)
@@ -216,8 +215,6 @@ pub fn Pool.from_sets(edit self, sets: [List<Item>]) -> Diagram fails Full {
 
   prove every set: List<u32> {
     answer.has(set) == any items in sets { distinct_in_order(items) == set }
-  } by {
-    spans.listing_is_exact(as_sets(sets), set)
   }
 
   proof if is_ready { @has_only_held(answer) }

@@ -63,7 +63,6 @@ proof fn stacking_keeps(sets: [[u32]], start: Int, end: Int, depth: Int, below: 
   decreases end
   claim stacked(sets, start, end, depth, below).has_part(below)
 
-  unfold stacked(sets, start, end, depth, below)
   if 0 <= start < end <= sets.size and 0 <= depth < sets[end - 1].size {
     item = sets[end - 1][depth]
     middle = run_start(sets, start, end - 1, depth, item)
@@ -77,22 +76,12 @@ pub proof fn Span.keeps(self, sets: [[u32]], below: Family) {
   claim @onto(sets, below).has_part(below)
   claim if @start == @end { @onto(sets, below) == below }
 
-  unfold stacked(sets, @start, @end, @depth, below)
   stacking_keeps(sets, @start, @end, @depth, below)
 }
 
 pub proof fn Span.is_in_order(self, sets: [[u32]]) {
   require are_sorted(sets), @is_in(sets)
   claim @is_rising(sets)
-
-  unfold are_sorted(sets)
-  prove every later in @start..@end {
-    every earlier in @start..later {
-      item_after(sets[earlier], @depth) <= item_after(sets[later], @depth)
-    }
-  } by {
-    families.next_items_decide(sets[later], sets[earlier], @depth)
-  }
 }
 
 pub proof fn Span.has_one_rest(self, sets: [[u32]]) {
@@ -101,11 +90,7 @@ pub proof fn Span.has_one_rest(self, sets: [[u32]]) {
   claim @rests(sets) == only(sets[@start][@depth..])
 
   set = sets[@start]
-  unfold stacked(sets, @start, @end, @depth, ending(set, @depth)) 2
-  if @depth < set.size {
-    Span { ..self, depth: @depth + 1 }.has_one_rest(sets)
-    prove set[@depth..][1..] == set[@depth + 1..]
-  }
+  if @depth < set.size { Span { ..self, depth: @depth + 1 }.has_one_rest(sets) }
 }
 
 // One of the span's sets ends with just these items.
@@ -134,23 +119,19 @@ proof fn Span.stacks_exactly(self, sets: [[u32]], below: Family, floor: Int, res
   claim (whole is :empty) == (below is :empty and (@start == @end or sets[@end - 1].size == @depth))
 
   @is_in_order(sets)
-  unfold stacked(sets, @start, @end, @depth, below)
   if @start < @end and @depth < sets[@end - 1].size {
     item = sets[@end - 1][@depth]
     middle = run_start(sets, @start, @end - 1, @depth, item)
     lacking = Span { ..self, end: middle }
     having = Span { start: middle, end: @end, depth: @depth + 1 }
-    prove having.is_in(sets) and having.is_between(sets, item, no_item)
     having.is_in_order(sets)
     after = rest[min(rest.size, 1)..]
     having.stacks_exactly(sets, ending(sets[middle], @depth + 1), item, after)
+
+    // The split has the sets with the item, and the smaller items go on top of it.
     prove having.rests(sets).has(after) == having.has_rest(sets, after)
     lacking.stacks_exactly(sets, :split(item, below, having.rests(sets)), floor, rest)
     if below.has(rest) { families.sets_are_in_order(below, rest) }
-    prove every at in middle..@end {
-      (sets[at][@depth..] == rest)
-        == (rest.size > 0 and rest[0] == item and sets[at][@depth + 1..] == after)
-    }
   }
 }
 
@@ -182,12 +163,8 @@ pub proof fn Span.has_all(self, sets: [[u32]], given: [[u32]]) {
   claim @rests(sets) == listed(given)
 
   witness = families.distinguishing_set(@rests(sets), listed(given))
-  @is_in_order(sets)
-  prove every set in sets { is_set(set) }
   below: Family = if sets.size > 0 { ending(sets[0], 0) } else { :empty }
-  prove @is_between(sets, -1, below.first_item())
   @stacks_exactly(sets, below, -1, witness)
-  prove every set in sets { set[0..] == set }
   listing_is_exact(given, witness)
   if @rests(sets) != listed(given) { families.sets_differ(@rests(sets), listed(given)) }
 }

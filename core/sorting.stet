@@ -8,12 +8,10 @@ import ./spans { Span, next_item }
 // have none, so with no limit a long set could be read again for each of its items.
 const max_skip = 32
 
-// Each set has to have its items in order.
 pub fn sort_sets(edit sets: [List<u32>]) {
   claim are_sorted(sets) and have_same_sets(sets, old sets)
 
   var unsorted: List<Span> = [Span { start: 0, end: sets.size, depth: 0 }]
-  prove is_sorted_but_for(sets, unsorted) by { unfold is_sorted_but_for(sets, unsorted) }
   while unsorted.pop() is some(span) {
     invariant is_sorted_but_for(sets, unsorted) and have_same_sets(sets, old sets)
 
@@ -26,10 +24,7 @@ pub fn sort_sets(edit sets: [List<u32>]) {
     sort_by_next_item(deeper, edit sets)
     push_ties(deeper, sets, edit unsorted)
     proof replaces_span(before, sets, rest, span, deeper, unsorted[rest.size..])
-    prove unsorted == rest + unsorted[rest.size..]
   }
-
-  proof unfold is_sorted_but_for(sets, unsorted)
 }
 
 // The spans are in order, and don't overlap.
@@ -113,7 +108,6 @@ fn push_ties(span: Span, sets: [List<u32>], edit unsorted: List<Span>) {
     item = next_item(sets[start], span.depth)
     var end = start + 1
     while end < span.end and next_item(sets[end], span.depth) == item {
-      invariant start < end <= span.end
       invariant every at in start..end { item_after(sets[at], span.depth) == item }
 
       end += 1
@@ -148,10 +142,6 @@ proof fn takes_last_span(sets: [[u32]], rest: [Span], span: Span) {
   require is_sorted_but_for(sets, rest + [span])
   claim span.is_in(sets)
   claim if span.end - span.start < 2 { is_sorted_but_for(sets, rest) }
-
-  unfold is_sorted_but_for(sets, rest + [span])
-  unfold is_sorted_but_for(sets, rest)
-  prove (rest + [span])[rest.size] == span
 }
 
 // Once a span is sorted by its next items, only its ties can be out of order.
@@ -168,23 +158,11 @@ proof fn replaces_span(
   require are_ties(ties, sets, deeper, span.end)
   claim is_sorted_but_for(sets, rest + ties)
 
-  unfold is_sorted_but_for(before, rest + [span])
-  unfold is_sorted_but_for(sets, rest + ties)
-  prove (rest + [span])[rest.size] == span
-  prove every other in rest { other.end <= span.start and other.is_in(sets) }
   prove every later in span.start..span.end {
     every earlier in span.start..later {
       has_both(ties, earlier, later) or not comes_before(sets[later], sets[earlier])
     }
   } by {
     families.next_items_decide(sets[later], sets[earlier], deeper.depth)
-  }
-
-  prove every later in 0..sets.size {
-    every earlier in 0..later {
-      if earlier < span.start or later >= span.end {
-        has_both(rest, earlier, later) or not comes_before(sets[later], sets[earlier])
-      }
-    }
   }
 }

@@ -52,14 +52,13 @@ pub inline fn Span.fork(self, sets: [List<u32>], below: ProofOnly<Family>) -> Fo
     }
   }
 
-  proof unfold stacked(sets, @start, @end, @depth, below)
   if @start == @end { return none }
 
   item = try sets[@end - 1].get(@depth)
   middle = @start + sets[@start..@end - 1].partition_point(set => next_item(set, @depth) < item)
   proof if is_ready {
+    // The sets are in order, so the search finds the start of those that have the item.
     @is_in_order(sets)
-    prove sets[@start..@end - 1].is_partitioned(set => item_after(set, @depth) < item)
     prove middle == run_start(sets, @start, @end - 1, @depth, item)
   }
 
