@@ -6,28 +6,26 @@
 
 part of zdd
 
-// A repeat of a short set costs far less to drop than to sort. A long one costs little either way,
-// beside reading it, and then looking for repeats would slow the lists that have none.
-const max_short_size = 256
-
-// Returns the sets in dictionary order, each with its items in order. Some may still repeat.
+// Returns the sets in dictionary order, each with its items in order. One may still be there twice.
 fn sorted_sets(lists: [List<Item>]) -> List<List<u32>> {
   claim families.are_sorted(result) and families.have_same_sets(result, as_sets(lists))
 
-  var sets = List<List<u32>>(), short = Set<List<u32>>()
+  // A repeat costs far less to drop than to sort, but hashing every set would slow a list that has
+  // none. So a set is only hashed if an earlier one had the same checksum.
+  var sets = List<List<u32>>(), checksums = Set<u32>(), suspects = Set<List<u32>>()
   for done, items in lists {
     invariant every earlier in lists[..done] {
-      sets.has(distinct_in_order(earlier)) or short.has(distinct_in_order(earlier))
+      sets.has(distinct_in_order(earlier)) or suspects.has(distinct_in_order(earlier))
     }
 
     invariant every set in sets { as_sets(lists).has(set) }
-    invariant every set in short { as_sets(lists).has(set) }
+    invariant every set in suspects { as_sets(lists).has(set) }
 
     set = if is_rising(items) { items.map(item => u32(item)) } else { distinct_in_order(items) }
-    if set.size <= max_short_size { short.put(set) } else { sets.push(set) }
+    if checksums.add(checksum(set)) { sets.push(set) } else { suspects.put(set) }
   }
 
-  sets.append(short.into_list())
+  sets.append(suspects.into_list())
   sorting.sort_sets(edit sets)
   sets
 }
@@ -42,6 +40,12 @@ fn is_rising(items: [Item]) -> Bool {
   }
 
   true
+}
+
+fn checksum(set: [u32]) -> u32 {
+  var sum: u32 = 0
+  for item in set { sum = sum +% item }
+  sum
 }
 
 // Returns the node for these sets, which have to be in dictionary order.

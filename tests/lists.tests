@@ -69,13 +69,19 @@ test "listed sets can begin with more of the same items than the call stack is d
   expect listing(pool, family) == sets
 }
 
-// Repeats of short sets are dropped before the sort, and those of long ones aren't.
 test "a repeated set counts once, whatever its size" {
   var pool = Pool.new(capacity)
   set = List.filled_by(each(1, 255, 256, 257, 1000), n => Item(n))
   sets = [copy set[1..], copy set, set + [5000]]
   family = pool.from_sets(sets + sets.map(items => items.reversed()) + sets)
   expect pool.count(family).to_u64() == 3 and family == family_of(edit pool, sets)
+}
+
+test "sets whose items add up to the same aren't taken for repeats" {
+  var pool = Pool.new(capacity)
+  sets: List<List<Item>> = [[], [0], [0, 1, 2], [0, 3], [1, 2], [2, 4_294_967_294], [3]]
+  family = pool.from_sets(sets + sets + sets)
+  expect listing(pool, family) == sets
 }
 
 test "a list that can't fit reports the pool full, and leaves nothing behind" {

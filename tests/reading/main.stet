@@ -176,7 +176,10 @@ fn take_other_lists() {
   outrun_unions("200,000 sets of 18 items from 200", random_sets(200_000, 18, 200))
   outrun_unions("a million pairs from 10 items", random_sets(1_000_000, 2, 10))
 
-  // Nearly all the time goes on nodes that both have to make, so noise can outweigh the lead.
+  long = random_sets(50, 1000, 1_000_000).map(set => Set.of(set).keys().sorted())
+  outrun_unions("20,000 repeats of long sets", List.filled_by(20_000, n => copy long[n % 50]))
+
+  // Nearly all the time goes on nodes that both have to make, so this is a tie but for noise.
   items = List.filled_by(2000, n => Item(n))
   var rng = random.new(1)
   halves = List.filled_by(10_000, _ => items.filter(_ => rng.below(2) == 0))
