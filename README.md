@@ -32,6 +32,7 @@ fn main() {
 | `Pool.new(capacity)` | Makes a pool that stores at most that many nodes. |
 | `zdd.empty`, `zdd.unit` | The family with no sets, and the one with just the empty set. |
 | `single_set(items)` | Returns the family with just that set. |
+| `from_sets(sets)` | Returns the family with just the sets in that list. |
 | `exactly_one(choices, n)` | Returns the sets of the items below n that have exactly one of the choices. |
 | `branch(item, absent, present)` | Returns the sets of `absent`, and those of `present` with the item added. The item has to be less than all of theirs. |
 | `union(a, b)`, `intersection(a, b)` | Combine two families. |
@@ -111,6 +112,28 @@ fn main() {
 | Dominoes on 14 by 14 | `sets_at`, for 10,000 positions | 0.08 s |
 | Dominoes on 14 by 14 | `position_of` | 0.01 s |
 | Dominoes on 18 by 18 | Any lookup of one set | 0.4 to 0.8 s |
+
+## A family from a list
+`pool.from_sets([[2, 0], [1], [], [0, 2, 2]])` is the family of {}, {0, 2} and {1}. Use it to compare
+a contributor's list of tilings with your own family.
+
+- **The sets may be in any order, and so may each one's items.** Repeats of either count once. It
+  accepts what `sets_from` returns, from this pool or another.
+- **A list with no sets gives `zdd.empty`,** and a list of just the empty set gives `zdd.unit`.
+- **It only needs room for the family's own nodes,** so it can fit where a loop of unions wouldn't.
+- **It keeps a sorted copy of the list until it returns,** outside the pool's capacity. That's 4
+  bytes for each item, and up to about 100 for each set. Its stack takes up to 60 more for each item
+  of the longest beginning that two sets share.
+
+It's often about twice as fast as that loop. If the sets are long and share little, both spend
+their time making the same nodes, and take about as long.
+
+| List | `from_sets` | A loop of unions |
+|-|-:|-:|
+| 100,000 domino tilings of 14 by 14, as `sets_from` lists them | 0.06 s | 0.15 s |
+| The same, shuffled | 0.10 s | 0.25 s |
+| 200,000 random sets of 18 items from 200 | 0.13 s | 0.25 s |
+| 10,000 random halves of 2000 items | 0.06 s | 0.06 s |
 
 ## When it sweeps
 Dead nodes are left alone until the pool stores a quarter of its capacity, or three million nodes if
@@ -213,6 +236,9 @@ any size, and a sweep at any point in an operation.
 - **Answers are exact.** `union`, `intersection`, `difference`, `single_set`, `exactly_one` and
   `branch` return just the sets that the table of calls says. `has` is right about each set, and
   `count` is the number of sets, however large.
+- **A family made from a list has every set in the list, and no other,** whatever their order and
+  repeats. So it has the same handle as that family built in any other way. The rules below about
+  holds and `Full` cover `from_sets` too.
 - **Counts by size are exact.** They list just the sizes that some set has, smallest first, each
   with the number of those sets.
 - **Each set has one position,** which is the number of the family's sets before it in dictionary
@@ -258,7 +284,8 @@ The proofs stop here, and these are only tested:
   raise the limit to at most four times what's live (or one node, if none is), but not the pool to
   take that limit.
 - **Time, memory, how the table of results grows and shrinks, and the totals in `work`.** That
-  includes that a lookup doesn't step through the earlier sets, or take a count for each one.
+  includes that a lookup doesn't step through the earlier sets, or take a count for each one, and
+  that `from_sets` keeps up with a loop of unions on a long list.
 
 The proofs rely on the claims of the standard library, `big`, `bitset` and `sorted`. Whether a
 handle is live, a branch's order, the range of items and the sign of a limit are checked at run
@@ -269,15 +296,16 @@ handle, count, stored node and remembered result, and that a call fails exactly 
 can't fit. They also read one diagram's sizes, sets and positions. Others compare larger diagrams
 with a textbook version of the package, force a sweep at each point in an operation, compare handles
 in pools whose ids pass 2^24, time small calls in a large pool, compare related jobs in one pool and
-in two, run an operation with 43 million results, time the lookups in large families, run the
-examples above, and compare tiling counts with the published ones.
+in two, run an operation with 43 million results, time the lookups in large families, time
+`from_sets` against a loop of unions, run the two programs above, and compare tiling counts with the
+published ones.
 
 ### Reading the proofs
 The public claims are in zdd.stet, in words that rules.stet and core/families.stet define, along
-with `comes_before` in core/order.stet and `as_set` in core/numbering.stet. Most say `if is_valid`,
-which `Pool.new` establishes and every call keeps. A helper's claims say `if is_ready`, which is
-what it needs from its callers. `stet doc FILE --code` prints a file without its proofs, and these
-files have nothing else:
+with `comes_before` in core/order.stet, `as_set` in core/numbering.stet, `listed` in
+core/listings.stet and `as_sets` in lists.stet. Most say `if is_valid`, which `Pool.new` establishes
+and every call keeps. A helper's claims say `if is_ready`, which is what it needs from its callers.
+`stet doc FILE --code` prints a file without its proofs, and these files have nothing else:
 
 | Files | What they say |
 |-|-|
@@ -285,5 +313,6 @@ files have nothing else:
 | soundness.stet, stacks.stet, room.stet | What's true of a pool, of an operation's stacks, and of a refusal |
 | core/families.stet, core/laws.stet, core/constraints.stet | What a diagram means, with no ids, and why covers can be narrowed quickly |
 | core/order.stet | What dictionary order is, and where a family's sets come in it |
+| core/listings.stet | What family a list of sets stands for, and why making it from the sorted list gives that |
 | core/ranks.stet | What a sweep does to ids |
 | core/goals.stet, core/drafting.stet, core/drafts.stet | What narrowing's two passes find, and what its result means |
