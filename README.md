@@ -255,18 +255,20 @@ any size, and a sweep at any point in an operation.
 - **`Full` is only reported when it's true.** The live diagrams and the answer would need more nodes
   than the capacity. No dead node is left, and every handle has the holds that it had. The pool
   never stores more nodes than its capacity.
-- **Dead nodes linger.** Without a sweep, no node is dropped, and nor is the result of a union, an
-  intersection or a difference, with the exception under "When it sweeps". Asking again computes
-  nothing and makes no node.
-- **Making room only sweeps** if the new nodes would pass the capacity, or if they'd pass the pool's
-  current limit and at least half of the stored nodes are dead.
+- **Dead nodes linger.** No node is dropped until a sweep. Nor is the result of a call to `union`,
+  `intersection` or `difference`, unless that call made no node and many results are kept already.
+  Asking for a kept result adds nothing to the nodes made or the results computed in `work`.
+- **Making room for new nodes only sweeps** if they'd pass the capacity, or if they'd pass the point
+  under "When it sweeps" and at least half of the stored nodes are dead.
 - **A released handle stays dead.** Each call that returns a diagram adds one hold to it, `release`
   takes one away, and no other handle's holds change.
 - **Another pool's handle is refused.** Pools that differ in capacity or in name have no live handle
   in common, but for `zdd.empty` and `zdd.unit`. Apart from `is_live`, no call that's given a handle
-  returns or reports `Full` unless that handle is live in its pool.
+  returns or reports `Full` unless that handle is live in its pool. Two pools with the same capacity
+  and name have no such protection.
 - **A pool sets no limit on its table of results** unless it's given `max_results`. Then the limit is
-  that or the capacity, whichever is larger. No call changes it.
+  that or the capacity, whichever is larger, and no call changes it. That the pool keeps the table
+  within that limit is only tested.
 - `census` counts the live and dead nodes exactly, and `collect` leaves no dead one.
 
 Counts by size and the lookups can't make a node, take a hold or start a sweep, since the compiler
@@ -275,14 +277,14 @@ only lets them read the pool.
 The proofs stop here, and these are only tested:
 - **That a valid call finishes, and doesn't panic.** The claims are about calls that return or fail
   with `Full`. Many indexes and conversions are checked at run time, so a slip there would panic.
-- **That a sweep keeps the results whose nodes are live.** That's proved of the table of calls'
-  results and of the memo's purge, each by itself, but not of a whole sweep.
+- **That a sweep keeps the results whose nodes are live.** That's proved of the steps that drop
+  results, but not of a whole sweep. Losing a result would cost time, but not change an answer.
 - **How much else is reused.** The results inside an operation can push each other out, and so can
   those of calls that weren't kept. Tests repeat whole jobs, and expect them to compute nothing.
-- **When else it sweeps, and where its limit is.** No claim says that only making room, `Full` and
-  `collect` start a sweep, or that the pool sweeps before it's full. `policy.decide` is proved to
-  raise the limit to at most four times what's live (or one node, if none is), but not the pool to
-  take that limit.
+- **The rest of "When it sweeps".** It isn't proved that only making room, `Full` and `collect` start
+  a sweep, or that the pool sweeps before it's full. The rule for raising the point where it sweeps
+  is proved to give at most four times what's live (or one node, if none is). That the pool follows
+  that rule is only tested.
 - **Time, memory, how the table of results grows and shrinks, and the totals in `work`.** That
   includes that a lookup doesn't step through the earlier sets, or take a count for each one, and
   that `from_sets` keeps up with a loop of unions on a long list.
