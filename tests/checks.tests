@@ -2,6 +2,7 @@
 // `exactly_one` family.
 
 import big
+import random
 import zdd { Diagram, Item, Pool }
 
 fn listing(pool: Pool, family: Diagram) -> List<List<Item>> {
@@ -17,4 +18,102 @@ test "a set with an item at or past a rule's item count isn't in the rule" {
   expect "{listing(pool, passed)}" == "[[0], [0, 4], [1, 3]]"
   expect "{listing(pool, failed)}" == "[[], [0, 1], [0, 5], [1, 2, 9], [2], [7]]"
   expect pool.count(pool.difference(rule, family)).to_u64() == 13
+}
+
+type Check = family_and_rule | rule_and_family | family_minus_rule
+
+fn Check.run(self, edit pool: Pool, family: Diagram, rule: Diagram) -> Diagram {
+  match self {
+    :family_and_rule => pool.intersection(family, rule)
+    :rule_and_family => pool.intersection(rule, family)
+    :family_minus_rule => pool.difference(family, rule)
+  }
+}
+
+// In a woven family most nodes have several parents. A small rule is a family too.
+type Shape = listed | woven | small_rule
+
+// Something that happened to the family or the rule before the check.
+type Event = stray_set_added | stray_set_came_and_went | unrelated_load | earlier_checks | sweep
+
+type Trial { pool: Pool, rng: random.Rng, item_count: Int, choices: List<Item> = [] }
+
+fn Trial.any_items(edit self, count: Size) -> List<Item> {
+  List.filled_by(count, _ => Item(@rng.below(@item_count)))
+}
+
+fn Trial.any_set(edit self) -> List<Item> {
+  @any_items(@rng.below(6))
+    + List.filled_by(@rng.below(3), _ => @choices[@rng.below(@choices.size)])
+}
+
+fn Trial.any_family(edit self, shape: Shape) -> Diagram {
+  match shape {
+    :listed => @pool.from_sets(List.filled_by(1 + @rng.below(40), _ => @any_set()))
+    :woven => {
+      var family = zdd.unit, shorter = zdd.unit
+      for item in reverse Set.of(@any_items(8) + @any_set()).keys().sorted() {
+        (family, shorter) = (@pool.branch(item, family, shorter), family)
+      }
+
+      family
+    }
+    :small_rule => @pool.exactly_one([@rng.below(6), @rng.below(6)], 6)
+  }
+}
+
+// Returns the family as it is afterward.
+fn Trial.undergo(edit self, event: Event, family: Diagram, rule: Diagram) -> Diagram {
+  match event {
+    :stray_set_added | :stray_set_came_and_went => {
+      stray = @pool.single_set(@any_set() + [@item_count + @rng.below(3) * 1_000_000])
+      larger = @pool.union(family, stray)
+      return if event is :stray_set_added { larger } else { @pool.difference(larger, stray) }
+    }
+    :unrelated_load => {
+      _ = @pool.exactly_one([0], 100_000 + @rng.below(9))
+      return @pool.union(family, @pool.single_set(@any_set()))
+    }
+    :earlier_checks => for _ in 0..4 {
+      one = @pool.single_set(@any_set())
+      @pool.release(Check.all[@rng.below(3)].run(edit @pool, one, rule))
+      @pool.release(one)
+    }
+    :sweep => @pool.collect()
+  }
+
+  family
+}
+
+fn Trial.is_in_rule(self, set: [Item]) -> Bool {
+  set.all(item => item < @item_count) and set.count(item => @choices.has(item)) == 1
+}
+
+fn node_count(sets: [List<Item>]) -> Int {
+  var pool = Pool.new(100_000)
+  _ = pool.from_sets(sets)
+  pool.census().live
+}
+
+test "a check is exact, and computes only a few results for each of the family's nodes" (
+  check: Check,
+  shape: Shape,
+  history: [Event?; 4],
+  seed: u64,
+) {
+  set_time_limit(120s)
+  var rng = random.new(seed)
+  item_count = 10 + rng.below(3000)
+  var trial = Trial { pool: Pool.new(10_000_000), rng, item_count }
+  trial.choices = trial.any_items(1 << trial.rng.below(11))
+  rule = trial.pool.exactly_one(trial.choices, item_count)
+  var family = trial.any_family(shape)
+  for event in history.filter_map(event => event) { family = trial.undergo(event, family, rule) }
+
+  before = trial.pool.work.results_computed
+  answer = check.run(edit trial.pool, family, rule)
+  sets = listing(trial.pool, family)
+  expect listing(trial.pool, answer)
+    == sets.filter(set => trial.is_in_rule(set) != (check is :family_minus_rule))
+  expect trial.pool.work.results_computed - before <= 4 * node_count(sets)
 }
