@@ -3,6 +3,7 @@
 
 import big
 import random
+import sim
 import zdd { Diagram, Item, Pool }
 
 fn listing(pool: Pool, family: Diagram) -> List<List<Item>> {
@@ -116,4 +117,24 @@ test "a check is exact, and computes only a few results for each of the family's
   expect listing(trial.pool, answer)
     == sets.filter(set => trial.is_in_rule(set) != (check is :family_minus_rule))
   expect trial.pool.work.results_computed - before <= 4 * node_count(sets)
+}
+
+test "a small check takes no memory for a rule's choices, however many or far apart they are" {
+  var pool = Pool.new(10_000_000)
+  one = pool.single_set([0, 1])
+  choices: List<Item> = each([0, 199_999], List.filled_by(100_000, n => Item(2 * n)))
+  (rule, check) = (pool.exactly_one(choices, 200_000), each(Check.all))
+  expect sim.bytes_allocated(() => { _ = check.run(edit pool, one, rule) }) < 20_000
+}
+
+test "a small check takes no memory for what lies between its nodes, even after a large check" {
+  var pool = Pool.new(10_000_000)
+  (rule, below) = (pool.exactly_one([0, 2], 3), pool.single_set([1, 2]))
+  (large, long_rule) = (pool.exactly_one([0], 200_000), pool.exactly_one([199_999], 200_000))
+  _ = pool.intersection(large, long_rule)
+  (family, check) = (pool.branch(0, below, zdd.unit), each(Check.all))
+
+  // This gives each node the byte that a sweep or a check marks it in.
+  pool.collect()
+  expect sim.bytes_allocated(() => { _ = check.run(edit pool, family, rule) }) < 20_000
 }
