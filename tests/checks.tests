@@ -138,3 +138,27 @@ test "a small check takes no memory for what lies between its nodes, even after 
   pool.collect()
   expect sim.bytes_allocated(() => { _ = check.run(edit pool, family, rule) }) < 20_000
 }
+
+test "a small check takes far less than a byte for each item of its rule, or node of its pool" {
+  set_time_limit(120s)
+  item_count = 3_000_000
+  var trial = Trial { pool: Pool.new(100_000_000), rng: random.new(1), item_count }
+  trial.choices = trial.any_items(each(2, 50, 400_000))
+
+  // Each family that's made from these has the rule and a large check's answer among its nodes.
+  early = Shape.all.map(shape => trial.any_family(shape))
+  rule = trial.pool.exactly_one(trial.choices, item_count)
+  _ = trial.pool.intersection(rule, trial.pool.exactly_one([item_count / 2], item_count))
+
+  // This leaves the list of nodes with room to spare, so that no check happens to grow it.
+  trial.pool.release(trial.pool.exactly_one([0], 2 * item_count))
+  trial.pool.collect()
+  for _ in 0..60 {
+    var family = trial.any_family(Shape.all[trial.rng.below(3)])
+    if early.get(trial.rng.below(6)) is some(other) { family = trial.pool.union(family, other) }
+    if trial.rng.below(4) == 0 { family = trial.undergo(:stray_set_added, family, rule) }
+
+    check = Check.all[trial.rng.below(3)]
+    expect sim.bytes_allocated(() => { _ = check.run(edit trial.pool, family, rule) }) < 1_000_000
+  }
+}
