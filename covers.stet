@@ -7,19 +7,17 @@ part of zdd
 // A free chain on `unit`, which is every set of the items from its top's until `end`.
 data FreeTail { top: NodeId = nodes.unit, end: ItemCount = 0 }
 
-fn Pool.make_constraint(edit self, constraint: Constraint) -> NodeId fails Full {
+fn Pool.make_constraint(edit self, choices: [u32], item_count: Int) -> NodeId fails Full {
   spec before = old self
-  spec is_ready = before.is_sound() and constraint.is_valid()
-  spec wanted = with_choices(constraint.choices, 0, constraint.item_count, 1)
+  spec is_ready = before.is_sound() and are_choices(choices, item_count)
+  spec wanted = with_choices(choices, 0, item_count, 1)
   claim if is_ready and fails { @has_given_up(before) and before.overflows_with(wanted) }
   claim if is_ready and succeeds { @keeps(before) and @is_node_for(result, wanted) }
-
-  Constraint { choices, item_count } = constraint
 
   // Of the sets of the items from `end` on, these are the ones with one choice and with none.
   var end = Int(choices[choices.size - 1]) + 1
   proof if is_ready {
-    passes_gap(constraint, end, item_count)
+    passes_gap(choices, item_count, end, item_count)
     unfold with_choices(choices, item_count, item_count, 0)
     unfold with_choices(choices, item_count, item_count, 1)
     @is_step_toward(before, with_choices(choices, end, item_count, 0), wanted)
@@ -36,7 +34,7 @@ fn Pool.make_constraint(edit self, constraint: Constraint) -> NodeId fails Full 
     }
 
     proof if is_ready {
-      passes_gap(constraint, choice + 1, end)
+      passes_gap(choices, item_count, choice + 1, end)
       families.constraints_have_parts(choices, choice, item_count)
       unfold with_choices(choices, choice, item_count, 1)
       unfold with_choices(choices, choice, item_count, 0)
@@ -80,16 +78,13 @@ fn Pool.make_constraint(edit self, constraint: Constraint) -> NodeId fails Full 
     end = choice
   }
 
-  proof if is_ready { passes_gap(constraint, 0, end) }
+  proof if is_ready { passes_gap(choices, item_count, 0, end) }
   @make_free_chain(0, end, with_one)
 }
 
 // The items between two choices add a free chain, whether one choice is still wanted or none.
-proof fn passes_gap(constraint: Constraint, first: Int, end: Int) {
-  spec choices = constraint.choices
-  spec count = constraint.item_count
-
-  require constraint.is_valid(),
+proof fn passes_gap(choices: [u32], count: Int, first: Int, end: Int) {
+  require are_choices(choices, count),
     0 <= first <= end <= count,
     every choice in choices { not first <= choice < end }
 
@@ -233,40 +228,42 @@ fn Pool.narrow_by(edit self, diagram: Diagram, other: Diagram) -> NodeId? fails 
       and if result is some(id) { @is_node_for(id, wanted) } else { @list() == before.list() }
   }
 
-  constraint = try @held.constraint_of(other, proof_only(@list()))
+  if @held.constraint_of(other, proof_only(@list())) is none { return none }
+
   (computed, made) = (@work.results_computed, @work.nodes_made)
   favors_memo = @reuse.favors_memo(@held.node_of(other))
-  answer = if favors_memo { none } else { @narrow(diagram, constraint) }
+  answer = if favors_memo { none } else { @narrow(diagram, other) }
 
   // A sweep may have moved the constraint.
   @reuse.record(@held.node_of(other), @work.results_computed - computed, @work.nodes_made - made)
   answer
 }
 
-fn Pool.narrow(edit self, diagram: Diagram, constraint: Constraint) -> NodeId? fails Full {
+fn Pool.narrow(edit self, diagram: Diagram, other: Diagram) -> NodeId? fails Full {
   spec before = old self
-  spec is_ready = before.is_valid() and constraint.is_valid()
+  spec is_ready = before.is_valid()
   spec whole = before.family_of(diagram)
-  spec wanted =
-    combined(:intersection, whole, with_choices(constraint.choices, 0, constraint.item_count, 1))
+  spec wanted = combined(:intersection, whole, before.family_of(other))
   claim if is_ready and fails { @has_given_up(before) and before.overflows_with(wanted) }
   claim if is_ready and succeeds {
     @is_back(before)
       and if result is some(id) { @is_node_for(id, wanted) } else { @list() == before.list() }
   }
 
+  // This is only read before the pool changes, so its choices aren't copied.
+  constraint = try @held.constraint_of(other, proof_only(@list()))
   facts = @facts_of(diagram)
   if facts.item_end > constraint.item_count { return none }
 
   // A free chain at the top, before the first choice, is simply put back on the result.
+  choices = constraint.choices
   root = @held.node_of(diagram)
   first_item = Int(@stored.nodes.at(root).item)
-  chain_size = @stored.nodes.free_chain_size(root, max(constraint.choices[0] - first_item, 0))
+  chain_size = @stored.nodes.free_chain_size(root, max(choices.first - first_item, 0))
   below = root - u32(chain_size)
-  choices = Choices(constraint.choices)
   spec goal = Goal { list: @list(), root: below, choices }
   spec source = @family_at(below)
-  spec narrowed = source.narrowed(constraint.choices, 1)
+  spec narrowed = source.narrowed(choices.items, 1)
   proof if is_ready {
     @finds_family(diagram)
     families.nodes_are_chain(@list(), below, root)
@@ -277,15 +274,10 @@ fn Pool.narrow(edit self, diagram: Diagram, constraint: Constraint) -> NodeId? f
 
     parts_are_held(@held_families(), whole, source)
     whole.ends_before_later(facts.item_end, constraint.item_count)
-    families.narrowing_intersects(whole, constraint.choices, constraint.item_count)
-    families.narrowing_is_reduced(source, constraint.choices, 1)
+    families.narrowing_intersects(whole, choices.items, constraint.item_count)
+    families.narrowing_is_reduced(source, choices.items, 1)
     if chain_size > 0 {
-      families.narrowing_skips_chain(
-        constraint.choices,
-        first_item,
-        first_item + chain_size,
-        source,
-      )
+      families.narrowing_skips_chain(choices.items, first_item, first_item + chain_size, source)
     } else {
       unfold with_any(first_item, first_item, narrowed)
     }

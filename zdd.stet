@@ -13,7 +13,7 @@ import ./core/families {
   Family, Operation, combined, extends, family, is_stored, joined, node_is_split, with_any,
   with_choices,
 }
-import ./core/holds { Constraint, Facts, Holds, Ledger, Origin }
+import ./core/holds { Constraint, Facts, Holds, Ledger, Origin, are_choices }
 import ./core/memo { Memo, Question }
 import ./core/narrowing { Draft }
 import ./core/nodes { Node, NodeId, no_item }
@@ -241,25 +241,29 @@ pub fn Pool.exactly_one(edit self, choices: [Item], item_count: ItemCount) -> Di
 
   if choices.is_empty() { return empty }
 
-  constraint = Constraint { choices: distinct_in_order(choices), item_count }
+  ordered = distinct_in_order(choices)
   proof {
-    families.constraints_are_reduced(constraint.choices, 0, item_count, 1)
-    families.constraints_are_covers(constraint.choices, item_count)
+    families.constraints_are_reduced(ordered, 0, item_count, 1)
+    families.constraints_are_covers(ordered, item_count)
   }
 
   prove every set: List<u32> {
     answer.has(set)
-      == (families.is_within(set, 0, item_count) and families.chosen(set, constraint.choices) == 1)
+      == (families.is_within(set, 0, item_count) and families.chosen(set, ordered) == 1)
   } by {
-    families.constraints_are_exact(constraint.choices, 0, item_count, 1, set)
+    families.constraints_are_exact(ordered, 0, item_count, 1, set)
   }
 
   proof if is_ready { @has_only_held(answer) }
-  root = @make_constraint(constraint)
+  root = @make_constraint(ordered, item_count)
   diagram = @hold(root, Facts { item_end: item_count, is_cover: true })
 
   proof if is_ready { @finds_family(diagram) }
-  @held.set_constraint(diagram, constraint, proof_only(@list()))
+  @held.set_constraint(
+    diagram,
+    Constraint { choices: Choices(ordered), item_count },
+    proof_only(@list()),
+  )
   diagram
 }
 

@@ -3,6 +3,7 @@
 import ./families { Family, extends, family, with_choices }
 import ./nodes { Node, NodeId, is_well_formed, no_item, terminal_count }
 import ./reach { Reached }
+import ./wanted { Choices }
 
 // Says which pool a handle is from.
 pub data Origin { capacity: u32, name: u32 }
@@ -45,18 +46,19 @@ fn Facts.with_more(self, other: Facts) -> Facts {
 
 const terminal_facts = Facts { item_end: 0 }
 
-// The sets of the items below `item_count` that have exactly one of the choices, which are in
-// order.
-pub data Constraint { choices: List<u32>, item_count: Int }
+// The sets of the items below `item_count` that have exactly one of the choices.
+pub data Constraint { choices: Choices, item_count: Int }
 
-pub spec fn Constraint.is_valid(self) -> Bool {
-  @choices.size > 0 and @item_count <= no_item and every at, choice in @choices {
-    choice < @item_count and every earlier in 0..at { @choices[earlier] < choice }
+// There's at least one, and they're in order and below the item count.
+pub spec fn are_choices(choices: [u32], item_count: Int) -> Bool {
+  choices.size > 0 and item_count <= no_item and every at, choice in choices {
+    choice < item_count and every earlier in 0..at { choices[earlier] < choice }
   }
 }
 
 pub spec fn Constraint.describes(self, described: Family) -> Bool {
-  @is_valid() and described == with_choices(@choices, 0, @item_count, 1)
+  are_choices(@choices.items, @item_count)
+    and described == with_choices(@choices.items, 0, @item_count, 1)
 }
 
 type Hold { node: NodeId, serial: Int, count: Int, facts: Facts, constraint: Constraint? = none }
@@ -344,7 +346,7 @@ pub fn Holds.set_constraint(
 }
 
 // Returns the constraint that a live diagram is known to be.
-pub fn Holds.constraint_of(self, diagram: Diagram, list: ProofOnly<[Node]>) -> Constraint? {
+pub fn Holds.constraint_of(self, diagram: Diagram, list: ProofOnly<[Node]>) -> read Constraint? {
   claim if @is_sound(list) and result is some(constraint) {
     constraint.describes(family_among(@families(list), diagram))
   }

@@ -26,13 +26,14 @@ pub type Choices {
   flags: List<Bool>,
   pub readonly items: ProofOnly<List<u32>>,
 }
+  claim @items.first() == @first and @items.last() == @last
   claim @first <= @last and every item in @items { @first <= item <= @last }
   claim @flags.size == @last + 1 - @first
     and every at, flag in @flags { flag == @items.has(u32(@first + at)) }
 
 // The items have to be in order.
 pub fn Choices.new(items: [u32]) -> Choices {
-  claim result.items == items and result.last == items[items.size - 1]
+  claim result.items == items
 
   last = items[items.size - 1]
   var flags = List.filled(last + 1 - items[0], false)
