@@ -286,7 +286,9 @@ fn Pool.narrow(edit self, diagram: Diagram, other: Diagram) -> NodeId? fails Ful
     prove source.is_in_cover() or not facts.is_cover
   }
 
-  if not @draft.narrow(@stored, below, choices, edit @marks, edit @spare_groups) { return none }
+  if not @draft.narrow(@stored, below, choices, facts.is_cover, edit @marks, edit @spare_groups) {
+    return none
+  }
 
   @work.results_computed += @draft.result_count
   @spare_groups += @draft.result_count

@@ -16,6 +16,16 @@ test "a family whose nodes are far apart is narrowed too" {
   expect pool.marks.all(mark => mark == 0)
 }
 
+test "a large family is narrowed, though its few newest nodes are far above the rest" {
+  var pool = Pool.new(10_000_000)
+  large = pool.exactly_one([1], 2000)
+  _ = pool.exactly_one([0], 500_000)
+  family = pool.union(large, pool.single_set([0]))
+  before = pool.memo.arrivals
+  passed = pool.intersection(family, pool.exactly_one([1999], 2000))
+  expect pool.memo.arrivals == before and pool.count(passed).bit_length() == 1999
+}
+
 test "a remembered result revives a dead intersection with a constraint" {
   var pool = Pool.new(1000)
   (a, b) = (pool.exactly_one([1, 5, 9], 12), pool.exactly_one([2, 5, 7], 12))

@@ -100,9 +100,9 @@ pub type Pool {
   // The result of the running call, if it's intersecting a family with a constraint.
   draft: Draft = Draft.new(),
 
-  // A large family can have a few new nodes far above the rest, and until narrowing has crossed
-  // that gap, it looks small. Each result that narrowing computes pays for crossing one group of
-  // ids, so the families that really are small can't lose more time than that saved.
+  // Narrowing an exact cover is worth crossing a long gap among its nodes, since making the answer
+  // any other way would index the backlog. Each result that narrowing computes pays for crossing
+  // one group of ids, so small covers can't lose more time than that saved.
   spare_groups: Size = 0,
 
   // The bottom of the last constraint. It's forgotten if it's swept.

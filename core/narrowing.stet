@@ -60,6 +60,7 @@ pub fn Draft.narrow(
   stored: NodeTable,
   root: NodeId,
   choices: Choices,
+  is_cover: Bool,
   edit marks: Marks,
   edit spare_groups: Size,
 ) -> Bool {
@@ -72,8 +73,15 @@ pub fn Draft.narrow(
   claim if is_ready and result { @is_result(stored, goal) and @has_clear_answers() }
 
   list = stored.nodes
-  found = wanted.mark(list, root, stored.whole_from(root), choices, edit marks, edit spare_groups)
-    else return false
+  found = wanted.mark(
+    list,
+    root,
+    stored.whole_from(root),
+    choices,
+    is_cover,
+    edit marks,
+    edit spare_groups,
+  ) else return false
   if list.end() + 2 * found.node_count >= u32.max_value() {
     marks.fill(0)
     return false
