@@ -21,6 +21,8 @@ None.
 11. A call refuses a handle that isn't live, even where the answer wouldn't depend on it.
 12. A family that's made from a list has every set in the list and no other. The order of the sets
     or of their items, and any repeats, make no difference to its handle or to whether it fits.
+13. A *check* intersects a family with a *rule*, which is an `exactly_one` family, or subtracts the
+    rule from it. It never costs the size of the family times the size of the rule.
 
 ## Other rules
 - By default, dead nodes are left alone until the pool stores a quarter of its capacity, or three
@@ -42,12 +44,14 @@ None.
   node, that's only so while fewer calls' results are kept in all than there are nodes (or than 64).
 - Any other result can be forgotten though its nodes are live, when a newer one takes its slot, or
   when a sweep or a change of the table's size leaves it with 16 taken slots in a row.
-- Every union, intersection and difference remembers its own result. It also remembers those of the
-  smaller questions on its way, except before it first forks (for up to 256 steps), and in an
-  intersection with an `exactly_one` family.
+- Every union, intersection and difference remembers its own result. One that isn't a check also
+  remembers those of the smaller questions on its way, except before it first forks (for up to 256
+  steps).
 - The three operations share one table of results, so `max_results` limits them all together.
-- An `exactly_one` family's intersections do remember the smaller results while its count of repeats
-  is 2 or more. One is a repeat if it makes at most one node for every 8 results, or if it remembers
+- A check remembers the smaller results if it's a difference, if the family may have an item past
+  the rule's, if its nodes are few and far apart, or while the rule's count of repeats is 2 or more.
+  An intersection is a repeat if it makes at most one node for every 8 results, or if it remembers
   them. Each sweep halves the count.
+- If both operands of an intersection are rules, it's a check of the one with fewer items.
 - A lookup never steps through the earlier sets, and one call for many sets doesn't cost a whole
   count for each, even in a family where a set has to be picked from very many first items.

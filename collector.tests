@@ -404,6 +404,35 @@ test "a sweep may interrupt an intersection with a constraint, in a pool that ju
   }
 }
 
+// Puts the model's items too far apart for a check to walk along a constraint between them.
+fn sparse_family(edit pool: Pool, family: ModelFamily) -> Diagram {
+  pool.from_sets(sets_of(family).map(set => set.map(item => Item(100 * item))))
+}
+
+// The last of those items is past the constraint's.
+test "a sweep may move a check's anchors at any of its new nodes, in a pool that just fits" {
+  var rng = random.new(u64(each(0..10)))
+  (family, choices) = (dense_family(edit rng), 1 + rng.below(31))
+  items = items_of(choices).map(item => Item(100 * item))
+  passing = exactly_one_of(choices) & ~sets_with[5]
+  subtracts = each(true, false)
+  answer = family & if subtracts { ~passing } else { passing }
+
+  var roomy = Pool.new(10_000)
+  _ = (sparse_family(edit roomy, family), roomy.exactly_one(items, 450))
+  for_operands = roomy.census().live
+  _ = sparse_family(edit roomy, answer)
+  capacity = roomy.census().live
+  for free in 0..capacity - for_operands {
+    var pool = Pool.new(capacity, sweep_from: capacity)
+    for n in 0..capacity - for_operands - free { pool.release(pool.single_set([1000 + n])) }
+    (a, b) = (sparse_family(edit pool, family), pool.exactly_one(items, 450))
+    checked = if subtracts { pool.difference(a, b) } else { pool.intersection(a, b) }
+    expect pool.work.sweeps == 1 and checked == sparse_family(edit pool, answer)
+    pool.check_nodes()
+  }
+}
+
 // A cover's new nodes are stored without being compared with each other, so a wrong `is_cover`
 // would store one twice. Some constraints here have fewer items, and some families aren't covers.
 test "narrowing keeps each node unique, and the facts about each family true" (seed: u64) {

@@ -20,6 +20,9 @@ data Split {
   item: u32,
   highs: (NodeId, NodeId),
 
+  // In a check, this is how many choices the second half's sets want.
+  high_wants: i8,
+
   // If this is true, the answer to the first half is in the pool's `unfinished`.
   has_low: Bool,
 }
@@ -73,7 +76,8 @@ inline fn Pool.combine(edit self, operation: Operation, a: Diagram, b: Diagram) 
   known = @recall(operation, left, right)
   quick = known else if operation is :intersection { @narrow_either(a, b) } else { none }
   proof if is_ready { @is_step_toward(before, wanted, wanted) }
-  answer = quick else @follow_stem(operation, left, right)
+  answer = quick else @check_or_follow_stem(operation, a, b)
+  prove if is_ready { @is_back(before) and @is_node_for(answer, wanted) }
 
   // A sweep may have moved the operands.
   question = Question(operation, @held.node_of(a), @held.node_of(b))
@@ -95,7 +99,10 @@ inline fn Pool.combine(edit self, operation: Operation, a: Diagram, b: Diagram) 
     @remember(question, answer)
   }
 
-  @hold(answer, facts)
+  prove if is_ready { @is_back(before) and @is_node_for(answer, wanted) }
+  diagram = @hold(answer, facts)
+  prove question == Question(operation, @held.node(a), @held.node(b))
+  diagram
 }
 
 fn facts_of_result(
@@ -219,14 +226,22 @@ inline fn Pool.descend_stem(edit self, operation: Operation, a: NodeId, b: NodeI
     @is_step_toward(before, rest, wanted)
   }
 
-  @work_out(operation, left, right)
+  @work_out(operation, left, right, none)
 }
 
 // Answers a question, and remembers each result on the way.
-inline fn Pool.work_out(edit self, operation: Operation, a: NodeId, b: NodeId) -> NodeId
-    fails Full {
+inline fn Pool.work_out(
+  edit self,
+  operation: Operation,
+  a: NodeId,
+  b: NodeId,
+  check: Check?,
+) -> NodeId fails Full {
   spec before = old self
-  spec is_ready = before.is_on_stem(before) and before.is_held(a) and before.is_held(b)
+  spec is_ready = before.is_on_stem(before)
+    and before.is_held(a)
+    and before.is_held(b)
+    and before.is_checking(check, operation, (before.family_at(a), before.family_at(b)), 1)
   spec wanted = before.result_at(operation, a, b)
   claim if is_ready and fails { @has_given_up(before) and before.overflows_with(wanted) }
   claim if is_ready and succeeds {
@@ -234,13 +249,15 @@ inline fn Pool.work_out(edit self, operation: Operation, a: NodeId, b: NodeId) -
   }
 
   computed_before = @work.results_computed
-  var answer = @descend(operation, a, b, proof_only(wanted))
+  var answer = @descend(operation, a, b, check, 1, proof_only(wanted))
   while @splits.last() is some(split) {
     invariant if is_ready {
       @is_working(before)
         and answer < @list().size
         and @awaits(operation, @family_at(answer), wanted)
     }
+
+    invariant if is_ready { @has_check_splits(check, operation) }
 
     spec views = @splits_view()
     spec lows = @unfinished_view()
@@ -300,7 +317,14 @@ inline fn Pool.work_out(edit self, operation: Operation, a: NodeId, b: NodeId) -
         )
       }
 
-      answer = @descend(operation, split.highs.0, split.highs.1, proof_only(wanted))
+      answer = @descend(
+        operation,
+        split.highs.0,
+        split.highs.1,
+        check,
+        split.high_wants,
+        proof_only(wanted),
+      )
     }
   }
 
@@ -315,6 +339,8 @@ inline fn Pool.descend(
   operation: Operation,
   a: NodeId,
   b: NodeId,
+  check: Check?,
+  wants: i8,
   wanted: ProofOnly<Family>,
 ) -> NodeId {
   spec before = old self
@@ -322,6 +348,9 @@ inline fn Pool.descend(
     and before.is_held(a)
     and before.is_held(b)
     and before.awaits(operation, before.result_at(operation, a, b), wanted)
+    and before.has_check_splits(check, operation)
+    and before.is_checking(check, operation, (before.family_at(a), before.family_at(b)), wants)
+  claim if is_ready { @has_check_splits(check, operation) }
   claim if is_ready {
     @is_working(before) and result < @list().size and @awaits(operation, @family_at(result), wanted)
   }
@@ -335,16 +364,36 @@ inline fn Pool.descend(
         and @awaits(operation, @result_at(operation, left, right), wanted)
     }
 
+    invariant if is_ready {
+      @has_check_splits(check, operation)
+        and @is_checking(check, operation, (@family_at(left), @family_at(right)), wants)
+    }
+
+    if check is some(running) {
+      right = @partner_of(running, left, right, wants, proof_only(operation))
+    }
+
     if @obvious_answer(operation, left, right) is some(answer) { return answer }
     if @recall(operation, left, right) is some(answer) { return answer }
 
     @work.results_computed += 1
     spec views = @splits_view()
-    Halves { item, lows, highs } = @halves(left, right, proof_only(operation))
-    @splits.push(Split { operands: (left, right), item, highs, has_low: false })
+    (Halves { item, lows, highs }, high_wants) = match check {
+      some(running) => @check_halves(running, left, right, wants, proof_only(operation))
+      none => (@halves(left, right, proof_only(operation)), wants)
+    }
+
+    @splits.push(Split { operands: (left, right), item, highs, high_wants, has_low: false })
     proof if is_ready {
       prove @splits_view()[..views.size] == views
         and @splits_view()[views.size].result(operation) == @result_at(operation, left, right)
+      unfold awaits(
+        operation,
+        @splits_view(),
+        @unfinished_view(),
+        @result_at(operation, lows.0, lows.1),
+        wanted,
+      )
     }
 
     // This loads while the first half is worked out.
@@ -442,22 +491,7 @@ data Halves { item: u32, lows: (NodeId, NodeId), highs: (NodeId, NodeId) }
 
 inline fn Pool.halves(self, a: NodeId, b: NodeId, operation: ProofOnly<Operation>) -> Halves {
   spec is_ready = @is_sound() and @can_split(a, b)
-  spec whole = @result_at(operation, a, b)
-  claim if is_ready {
-    @is_held(result.lows.0)
-      and @is_held(result.lows.1)
-      and @is_held(result.highs.0)
-      and @is_held(result.highs.1)
-  }
-
-  claim if is_ready { whole.is_divided_by(result.item) }
-  claim if is_ready {
-    @result_at(operation, result.lows.0, result.lows.1) == whole.lacking(result.item)
-  }
-
-  claim if is_ready {
-    @result_at(operation, result.highs.0, result.highs.1) == whole.having(result.item)
-  }
+  claim if is_ready { @are_halves(result, operation, @result_at(operation, a, b)) }
 
   proof if is_ready {
     // A sweep keeps the halves, since they're parts of the operands.

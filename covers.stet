@@ -7,12 +7,15 @@ part of zdd
 // A free chain on `unit`, which is every set of the items from its top's until `end`.
 data FreeTail { top: NodeId = nodes.unit, end: ItemCount = 0 }
 
-fn Pool.make_constraint(edit self, choices: [u32], item_count: Int) -> NodeId fails Full {
+// Returns its root, and the node for what may follow its first choice.
+fn Pool.make_constraint(edit self, choices: [u32], item_count: Int) -> (NodeId, NodeId) fails Full {
   spec before = old self
   spec is_ready = before.is_sound() and are_choices(choices, item_count)
   spec wanted = with_choices(choices, 0, item_count, 1)
   claim if is_ready and fails { @has_given_up(before) and before.overflows_with(wanted) }
-  claim if is_ready and succeeds { @keeps(before) and @is_node_for(result, wanted) }
+  claim if is_ready and succeeds {
+    @keeps(before) and @is_node_for(result.0, wanted) and @is_node_for(result.1, wanted.wanting(0))
+  }
 
   // Of the sets of the items from `end` on, these are the ones with one choice and with none.
   var end = Int(choices[choices.size - 1]) + 1
@@ -78,8 +81,18 @@ fn Pool.make_constraint(edit self, choices: [u32], item_count: Int) -> NodeId fa
     end = choice
   }
 
-  proof if is_ready { passes_gap(choices, item_count, 0, end) }
-  @make_free_chain(0, end, with_one)
+  proof if is_ready {
+    passes_gap(choices, item_count, 0, end)
+    families.constraints_fork(choices, 0, item_count)
+    prove @is_node_for(with_none, wanted.wanting(0)) by {
+      unfold with_choices(choices, end, item_count, 0)
+    }
+  }
+
+  @set_aside(with_none)
+  proof if is_ready { @is_step_toward(before, wanted, wanted) }
+  root = @make_free_chain(0, end, with_one)
+  (root, @take_unfinished())
 }
 
 // The items between two choices add a free chain, whether one choice is still wanted or none.

@@ -78,6 +78,35 @@ spec fn Pool.awaits(self, operation: Operation, answer: Family, wanted: Family) 
   awaits(operation, @splits_view(), @unfinished_view(), answer, wanted)
 }
 
+// They're parts of held diagrams, and their results are this family's halves.
+spec fn Pool.are_halves(self, halves: Halves, operation: Operation, whole: Family) -> Bool {
+  Halves { item, lows, highs } = halves
+  @is_held(lows.0)
+    and @is_held(lows.1)
+    and @is_held(highs.0)
+    and @is_held(highs.1)
+    and whole.is_divided_by(item)
+    and @result_at(operation, lows.0, lows.1) == whole.lacking(item)
+    and @result_at(operation, highs.0, highs.1) == whole.having(item)
+}
+
+// If the operation is a check, these operands are a part of it.
+spec fn Pool.is_checking(
+  self,
+  check: Check?,
+  operation: Operation,
+  operands: (Family, Family),
+  wants: Int,
+) -> Bool {
+  running = check else return true
+  running.asks(self, operation, operands, wants)
+}
+
+// So is the second half of each split.
+spec fn Pool.has_check_splits(self, check: Check?, operation: Operation) -> Bool {
+  every view in @splits_view() { @is_checking(check, operation, view.highs, view.high_wants) }
+}
+
 proof fn Pool.can_swap(self, operation: Operation, a: NodeId, b: NodeId) {
   require @is_sound(), max(a, b) < @list().size
   claim operation is :difference or @result_at(operation, a, b) == @result_at(operation, b, a)

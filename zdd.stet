@@ -10,10 +10,10 @@ import sorted/numbers
 import ./core/counting
 import ./core/excerpt { Excerpt }
 import ./core/families {
-  Family, Operation, combined, extends, family, is_stored, joined, node_is_split, with_any,
-  with_choices,
+  Family, Operation, are_choices, combined, extends, family, is_stored, joined, node_is_split,
+  with_any, with_choices,
 }
-import ./core/holds { Constraint, Facts, Holds, Ledger, Origin, are_choices }
+import ./core/holds { Constraint, Facts, Holds, Ledger, Origin }
 import ./core/memo { Memo, Question }
 import ./core/narrowing { Draft }
 import ./core/nodes { Node, NodeId, no_item }
@@ -28,7 +28,7 @@ import ./core/spans { Fork, Span }
 import ./core/table { NodeTable }
 import ./core/wanted { Choices, Goal }
 
-part collector, combine, covers, lists, room, rules, soundness, stacks
+part checks, collector, combine, covers, lists, room, rules, soundness, stacks
 
 // A member of a set. A diagram asks about its smallest item first.
 pub type Item = nodes.Item
@@ -245,6 +245,7 @@ pub fn Pool.exactly_one(edit self, choices: [Item], item_count: ItemCount) -> Di
   proof {
     families.constraints_are_reduced(ordered, 0, item_count, 1)
     families.constraints_are_covers(ordered, item_count)
+    families.constraints_fork(ordered, 0, item_count)
   }
 
   prove every set: List<u32> {
@@ -255,13 +256,14 @@ pub fn Pool.exactly_one(edit self, choices: [Item], item_count: ItemCount) -> Di
   }
 
   proof if is_ready { @has_only_held(answer) }
-  root = @make_constraint(ordered, item_count)
+  (root, after_choice) = @make_constraint(ordered, item_count)
   diagram = @hold(root, Facts { item_end: item_count, is_cover: true })
 
   proof if is_ready { @finds_family(diagram) }
   @held.set_constraint(
     diagram,
     Constraint { choices: Choices(ordered), item_count },
+    after_choice,
     proof_only(@list()),
   )
   diagram

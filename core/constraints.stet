@@ -3,6 +3,13 @@
 
 part of families
 
+// There's at least one, and they're in order and below the item count.
+pub spec fn are_choices(choices: [u32], item_count: Int) -> Bool {
+  choices.size > 0 and item_count <= no_item and every at, choice in choices {
+    choice < item_count and every earlier in 0..at { choices[earlier] < choice }
+  }
+}
+
 // How many of the set's items are choices.
 pub spec fn chosen(set: [u32], choices: [u32]) -> Int { set.count(item => choices.has(item)) }
 

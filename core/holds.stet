@@ -1,7 +1,7 @@
 // Tracks the diagrams that the caller holds, and issues their handles.
 
-import ./families { Family, extends, family, with_choices }
-import ./nodes { Node, NodeId, is_well_formed, no_item, terminal_count }
+import ./families { Family, are_choices, are_distinct, extends, family, with_choices }
+import ./nodes { Node, NodeId, is_well_formed, terminal_count }
 import ./reach { Reached }
 import ./wanted { Choices }
 
@@ -49,19 +49,21 @@ const terminal_facts = Facts { item_end: 0 }
 // The sets of the items below `item_count` that have exactly one of the choices.
 pub data Constraint { choices: Choices, item_count: Int }
 
-// There's at least one, and they're in order and below the item count.
-pub spec fn are_choices(choices: [u32], item_count: Int) -> Bool {
-  choices.size > 0 and item_count <= no_item and every at, choice in choices {
-    choice < item_count and every earlier in 0..at { choices[earlier] < choice }
-  }
-}
-
 pub spec fn Constraint.describes(self, described: Family) -> Bool {
   are_choices(@choices.items, @item_count)
     and described == with_choices(@choices.items, 0, @item_count, 1)
 }
 
-type Hold { node: NodeId, serial: Int, count: Int, facts: Facts, constraint: Constraint? = none }
+type Hold {
+  node: NodeId,
+  serial: Int,
+  count: Int,
+  facts: Facts,
+  constraint: Constraint? = none,
+
+  // If it's a constraint, this is the high child of the node for its first choice.
+  after_choice: NodeId = nodes.empty,
+}
 
 const vacant = Hold { node: nodes.empty, serial: 0, count: 0, facts: terminal_facts }
 
@@ -78,7 +80,7 @@ pub type Holds {
   claim @last_serial >= 0
   claim every at, hold in @slots {
     if hold.serial == 0 {
-      hold.node == nodes.empty and hold.count == 0
+      hold.node == nodes.empty and hold.after_choice == nodes.empty and hold.count == 0
     } else {
       0 < hold.serial <= @last_serial
         and hold.count > 0
@@ -153,12 +155,14 @@ pub spec fn Holds.is_sound(self, list: [Node]) -> Bool {
 }
 
 spec fn Hold.is_sound(self, list: [Node]) -> Bool {
-  @node < list.size
+  max(@node, @after_choice) < list.size
     and @facts.describe(family(list, @node))
     and (if @constraint is some(constraint) {
       constraint.describes(family(list, @node))
+        and family(list, @after_choice) == family(list, @node).wanting(0)
+        and family(list, @node).has_part(family(list, @after_choice))
     } else {
-      true
+      @after_choice == nodes.empty
     })
 }
 
@@ -206,14 +210,21 @@ pub proof fn Holds.ignores_later_nodes(self, after: [Node], before: [Node]) {
 }
 
 pub spec fn Holds.becomes(self, live: Reached, after: Holds) -> Bool {
-  after.slots.size == @slots.size and every at, hold in @slots {
-    moved = after.slots[at]
-    moved.node == live.new_id(hold.node) and identical(Hold { ..moved, node: hold.node }, hold)
-  }
+  after.slots.size == @slots.size
+    and every at, hold in @slots { hold.becomes(live, after.slots[at]) }
+}
+
+spec fn Hold.becomes(self, live: Reached, moved: Hold) -> Bool {
+  moved.node == live.new_id(@node)
+    and moved.after_choice == live.new_id(@after_choice)
+    and identical(Hold { ..moved, node: @node, after_choice: @after_choice }, self)
 }
 
 pub proof fn Holds.stays_sound(self, live: Reached, before: [Node], after: [Node], moved: Holds) {
-  require is_well_formed(before), live.is_closed(before), live.moves(before, after)
+  require is_well_formed(before),
+    are_distinct(before),
+    live.is_closed(before),
+    live.moves(before, after)
   require @is_sound(before),
     @becomes(live, moved),
     every node: NodeId {
@@ -227,6 +238,14 @@ pub proof fn Holds.stays_sound(self, live: Reached, before: [Node], after: [Node
       and family(after, moved.slots[at].node) == family(before, hold.node)
   } by {
     live.keeps_family(before, after, hold.node)
+  }
+
+  prove every at, hold in @slots {
+    moved.slots[at].after_choice < after.size
+      and family(after, moved.slots[at].after_choice) == family(before, hold.after_choice)
+  } by {
+    if hold.constraint is not none { live.has_parts(before, hold.node, hold.after_choice) }
+    live.keeps_family(before, after, hold.after_choice)
   }
 }
 
@@ -335,14 +354,23 @@ pub fn Holds.set_constraint(
   edit self,
   diagram: Diagram,
   take constraint: Constraint,
+  after_choice: NodeId,
   list: ProofOnly<[Node]>,
 ) {
+  spec whole = family(list, old @node(diagram))
   claim @ledger() == (old self).ledger() and @families(list) == (old self).families(list)
-  claim if (old self).is_sound(list) and constraint.describes(family(list, @node(diagram))) {
+  claim if (old self).is_sound(list)
+      and constraint.describes(whole)
+      and after_choice < list.size
+      and family(list, after_choice) == whole.wanting(0)
+      and whole.has_part(whole.wanting(0)) {
     @is_sound(list)
   }
 
-  @slots[diagram.slot - terminal_count].constraint = constraint
+  edit hold = @slots[diagram.slot - terminal_count]
+  if hold.serial == 0 { panic("the constraint is held") }
+  hold.constraint = constraint
+  hold.after_choice = after_choice
 }
 
 // Returns the constraint that a live diagram is known to be.
@@ -353,6 +381,20 @@ pub fn Holds.constraint_of(self, diagram: Diagram, list: ProofOnly<[Node]>) -> r
 
   if diagram.slot < terminal_count { return none }
   @slots[diagram.slot - terminal_count].constraint
+}
+
+// Returns the node for what may follow a live constraint's first choice.
+pub fn Holds.after_choice(self, diagram: Diagram, list: ProofOnly<[Node]>) -> NodeId {
+  spec whole = family(list, @node(diagram))
+  claim if @is_sound(list) {
+    result < list.size
+      and family(list, result) == whole.wanting(0)
+      and whole.has_part(whole.wanting(0))
+  }
+
+  hold = @slots[diagram.slot - terminal_count]
+  if hold.constraint is none { panic("it's a constraint") }
+  hold.after_choice
 }
 
 // Follows the held nodes to where a sweep has moved them.
@@ -371,9 +413,11 @@ pub fn Holds.renumber(edit self, live: Reached) {
   for done, slot in slots {
     invariant @slots.size == old @slots.size
     invariant every at, before in old @slots {
-      identical(Hold { ..@slots[at], node: before.node }, before)
-        and @slots[at].node
-          == if roots[..done].has(before.node) { live.new_id(before.node) } else { before.node }
+      if roots[..done].has(before.node) {
+        before.becomes(live, @slots[at])
+      } else {
+        identical(@slots[at], before)
+      }
     }
 
     invariant every at in 0..done { @slot_by_node.get(u32(live.new_id(roots[at]))) == slots[at] }
@@ -383,6 +427,7 @@ pub fn Holds.renumber(edit self, live: Reached) {
 
     edit hold = @slots[slot - terminal_count]
     hold.node = live.rank(hold.node)
+    hold.after_choice = live.rank(hold.after_choice)
     @slot_by_node[hold.node] = slot
   }
 }

@@ -1,0 +1,207 @@
+// A *check* intersects a family with a constraint, or subtracts one from it. If it isn't narrowed,
+// it's worked out like other operations, but without a result for each of the constraint's nodes.
+//
+// A check keeps track of how many choices the rest of a set wants. So where the family skips many
+// items, it can put one of two *anchors* in place of the constraint's node, and go by the choices.
+// Otherwise it keeps to the real nodes, which other constraints and the family itself may share.
+// Either way, each of the family's nodes meets at most four of the constraint's.
+
+part of zdd
+
+// A check walks along the constraint for up to this many items, to catch up with the family.
+const max_walk = 64
+
+// All the family's items are less than `item_end`.
+data Check { constraint: Diagram, item_end: Int }
+
+// The operands' result is that of the first, with the part of the constraint that it wants.
+spec fn Check.asks(
+  self,
+  pool: Pool,
+  operation: Operation,
+  operands: (Family, Family),
+  wants: Int,
+) -> Bool {
+  asks(operation, pool.family_of(@constraint), @item_end, operands, wants)
+}
+
+spec fn asks(
+  operation: Operation,
+  constraint: Family,
+  item_end: Int,
+  operands: (Family, Family),
+  wants: Int,
+) -> Bool {
+  (checked, other) = operands
+  operation is not :union
+    and checked.ends_before(item_end)
+    and constraint.can_want(checked, wants)
+    and combined(operation, checked, other)
+      == combined(operation, checked, constraint.wanting(wants))
+}
+
+// Of two constraints in an intersection, the one with fewer items is taken as the family.
+inline fn Pool.check_or_follow_stem(
+  edit self,
+  operation: Operation,
+  a: Diagram,
+  b: Diagram,
+) -> NodeId fails Full {
+  spec before = old self
+  spec is_ready = before.is_valid() and before.can_split(before.held.node(a), before.held.node(b))
+  spec wanted = before.result_at(operation, before.held.node(a), before.held.node(b))
+  claim if is_ready and fails { @has_given_up(before) and before.overflows_with(wanted) }
+  claim if is_ready and succeeds { @is_back(before) and @is_node_for(result, wanted) }
+
+  is_swapped = operation is :intersection and @item_count_of(a) > @item_count_of(b)
+  (checked, constraint) = if is_swapped { (b, a) } else { (a, b) }
+  (left, right) = (@held.node_of(checked), @held.node_of(constraint))
+  proof if is_ready {
+    @can_swap(operation, left, right)
+    @finds_family(checked)
+    @finds_family(constraint)
+  }
+
+  if operation is :union or @item_count_of(constraint) == 0 {
+    return @follow_stem(operation, left, right)
+  }
+
+  @work_out(operation, left, right, Check { constraint, item_end: @facts_of(checked).item_end })
+}
+
+// Returns a constraint's item count, or 0 if the diagram isn't known to be one.
+inline fn Pool.item_count_of(self, diagram: Diagram) -> Int {
+  @held.constraint_of(diagram, proof_only(@list()))?.item_count else 0
+}
+
+inline fn Pool.constraint_in(self, check: Check) -> read Constraint {
+  claim if @is_sound() { result.describes(@family_of(check.constraint)) }
+
+  @held.constraint_of(check.constraint, proof_only(@list())) else panic("a check has a constraint")
+}
+
+inline fn Pool.anchor(self, check: Check, wants: i8) -> NodeId {
+  claim if @is_sound() {
+    @is_held(result) and @family_at(result) == @family_of(check.constraint).wanting(wants)
+  }
+
+  proof if @is_sound() { @finds_family(check.constraint) }
+  match wants {
+    1 => @held.node_of(check.constraint)
+    0 => @held.after_choice(check.constraint, proof_only(@list()))
+    else => nodes.empty
+  }
+}
+
+// Returns the node to pair with the family's node `a`, in place of `b`.
+inline fn Pool.partner_of(
+  self,
+  check: Check,
+  a: NodeId,
+  b: NodeId,
+  wants: i8,
+  operation: ProofOnly<Operation>,
+) -> NodeId {
+  spec is_ready = @is_sound()
+    and @is_held(a)
+    and @is_held(b)
+    and check.asks(self, operation, (@family_at(a), @family_at(b)), wants)
+  claim if is_ready {
+    @is_held(result) and @result_at(operation, a, result) == @result_at(operation, a, b)
+  }
+
+  claim if is_ready and a == nodes.unit { result < nodes.terminal_count }
+
+  if min(a, b) == nodes.empty { return b }
+
+  item = @stored.nodes.at(a).item
+  constraint = @constraint_in(check)
+  proof if is_ready { node_is_split(@list(), a) }
+  if item > constraint.choices.last
+      and (wants != 0 or a == nodes.unit or check.item_end <= constraint.item_count) {
+    proof if is_ready {
+      if check.item_end <= constraint.item_count {
+        @family_at(a).ends_before_later(check.item_end, constraint.item_count)
+      }
+
+      families.checking_ends(
+        operation,
+        @family_at(a),
+        constraint.choices.items,
+        constraint.item_count,
+        wants,
+      )
+    }
+
+    return if wants == 0 { a } else { nodes.empty }
+  }
+
+  if item - Int(@stored.nodes.at(b).item) > max_walk { return @anchor(check, wants) }
+
+  var at = b
+  while @stored.nodes.at(at).item < item {
+    invariant if is_ready {
+      @is_held(at) and @result_at(operation, a, at) == @result_at(operation, a, b)
+    }
+
+    proof if is_ready {
+      node_is_split(@list(), at)
+      @holds_children(at)
+      families.combining_passes(operation, @family_at(a), @family_at(at))
+    }
+
+    at = @stored.nodes.at(at).low
+  }
+
+  at
+}
+
+// Splits a check on its family's first item. It also returns what the sets with that item want.
+inline fn Pool.check_halves(
+  self,
+  check: Check,
+  a: NodeId,
+  b: NodeId,
+  wants: i8,
+  operation: ProofOnly<Operation>,
+) -> (Halves, i8) {
+  spec is_ready = @is_sound()
+    and @can_split(a, b)
+    and a != nodes.unit
+    and check.asks(self, operation, (@family_at(a), @family_at(b)), wants)
+  claim if is_ready {
+    @are_halves(result.0, operation, @result_at(operation, a, b))
+  }
+
+  claim if is_ready {
+    Halves { lows, highs, .. } = result.0
+    check.asks(self, operation, (@family_at(lows.0), @family_at(lows.1)), wants)
+      and check.asks(self, operation, (@family_at(highs.0), @family_at(highs.1)), result.1)
+  }
+
+  Node { item, low, high } = @stored.nodes.at(a)
+  constraint = @constraint_in(check)
+  is_choice = item <= constraint.choices.last and constraint.choices.has(item)
+  high_wants: i8 = if item < constraint.item_count { wants - i8(is_choice) } else { -1 }
+  proof if is_ready {
+    node_is_split(@list(), a)
+    @holds_children(a)
+    families.checking_divides(
+      operation,
+      @family_at(a),
+      constraint.choices.items,
+      constraint.item_count,
+      wants,
+    )
+  }
+
+  if @stored.nodes.at(b).item >= item { return (@halves(a, b, operation), high_wants) }
+
+  halves = Halves {
+    item,
+    lows: (low, @anchor(check, wants)),
+    highs: (high, @anchor(check, high_wants)),
+  }
+
+  (halves, high_wants)
+}
