@@ -51,7 +51,7 @@ None.
 - A check remembers the smaller results if it's a difference, if the family may have an item past
   the rule's, if its nodes are few and far apart, or while the rule's count of repeats is 2 or more.
   An intersection is a repeat if it makes at most one node for every 8 results, or if it remembers
-  them. Each sweep halves the count.
+  them. Each sweep halves the count. Where the family doesn't fork, it may remember only one in 16.
 - If both operands of an intersection are rules, it's a check of the one with fewer items.
 - A lookup never steps through the earlier sets, and one call for many sets doesn't cost a whole
   count for each, even in a family where a set has to be picked from very many first items.

@@ -11,6 +11,9 @@ part of zdd
 // A check walks along the constraint for up to this many items, to catch up with the family.
 const max_walk = 64
 
+// Along the end of a single set, a check remembers one result in this many.
+const max_run_steps = 16
+
 // All the family's items are less than `item_end`.
 data Check { constraint: Diagram, item_end: Int }
 
@@ -204,4 +207,14 @@ inline fn Pool.check_halves(
   }
 
   (halves, high_wants)
+}
+
+// Says if a check is at a node that only adds an item to the sets of the one before it, as most of
+// a list's nodes do. A few such steps are quicker to take again than to look up in the memo.
+inline fn Pool.is_in_run(self, check: Check?) -> Bool {
+  if check is none { return false }
+
+  id = @splits.last()?.operands.0 else return false
+  node = @stored.nodes.at(id)
+  id % max_run_steps != 0 and node.low == nodes.empty and node.earliest_id() == id
 }

@@ -229,7 +229,7 @@ inline fn Pool.descend_stem(edit self, operation: Operation, a: NodeId, b: NodeI
   @work_out(operation, left, right, none)
 }
 
-// Answers a question, and remembers each result on the way.
+// Answers a question, and remembers the results on the way.
 inline fn Pool.work_out(
   edit self,
   operation: Operation,
@@ -299,7 +299,7 @@ inline fn Pool.work_out(
         prove memo.Entry { question, answer }.is_right(@list())
       }
 
-      @remember(question, answer)
+      if not @is_in_run(check) { @remember(question, answer) }
     } else {
       @set_aside(answer)
       @splits[@splits.size - 1].has_low = true
@@ -374,7 +374,7 @@ inline fn Pool.descend(
     }
 
     if @obvious_answer(operation, left, right) is some(answer) { return answer }
-    if @recall(operation, left, right) is some(answer) { return answer }
+    if not @is_in_run(check) and @recall(operation, left, right) is some(answer) { return answer }
 
     @work.results_computed += 1
     spec views = @splits_view()
@@ -397,7 +397,7 @@ inline fn Pool.descend(
     }
 
     // This loads while the first half is worked out.
-    @memo.prefetch(Question(operation, highs.0, highs.1))
+    if not @is_in_run(check) { @memo.prefetch(Question(operation, highs.0, highs.1)) }
     (left, right) = lows
   }
 }
