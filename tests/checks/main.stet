@@ -1,5 +1,5 @@
 // Checks long lists against rules, and many short ones against a long rule. A rule is an
-// `exactly_one` family.
+// `exactly_one` family. It also lists the first sets of a long one.
 
 import big
 import random
@@ -67,6 +67,14 @@ fn after_short_lists(edit pool: Pool) {
   }
 }
 
+fn list_first_sets(edit pool: Pool) {
+  (rule, zero) = (pool.exactly_one([0, 1], 400_000), big.Nat.zero())
+  check("{pool.sets_from(rule, zero, 3)}" == "[[0], [0, 2], [0, 2, 3]]", "the first sets")
+
+  found = pool.sets_at(rule, [big.Nat.from_u64(3), zero]).filter_map(set => set)
+  check("{found}" == "[[0, 2, 3, 4], [0]]", "the sets at 3 and 0")
+}
+
 // Returns different domino tilings of a 14 by 14 board, by turning pairs of dominoes at random.
 // The 364 places are numbered by their first cells, with the one across before the one down.
 fn walk_among_tilings(count: Int) -> List<List<Item>> {
@@ -125,6 +133,7 @@ type Job =
   | bad_sets
   | small_sets
   | short_lists_first
+  | first_sets
   | intersection_after_each_tiling
   | difference_after_each_tiling
 
@@ -137,6 +146,7 @@ fn Job.run(self) {
     :bad_sets => find_bad_sets(edit pool)
     :small_sets => check_small_sets(edit pool)
     :short_lists_first => after_short_lists(edit pool)
+    :first_sets => list_first_sets(edit pool)
     :intersection_after_each_tiling => check_after_each_tiling(edit pool, false)
     :difference_after_each_tiling => check_after_each_tiling(edit pool, true)
   }
