@@ -1,5 +1,7 @@
 import big
-import zdd { Census, Item, Pool }
+import random
+import sim
+import zdd { Census, Diagram, Item, Pool }
 import ./samples {
   all_subsets, deep_family, deep_set, family_of, right_and_wrong, sets_of_a, sets_of_b, seven_nodes,
 }
@@ -92,4 +94,34 @@ test "each set is found on a chain of any length" {
   first = Int(bottom == zdd.unit)
   found = pool.sets_at(singles, List.filled_by(length, n => nat(u64(first + n))))
   expect found == List<List<Item>?>.filled_by(length, n => some([Item(n)]))
+}
+
+// Returns a family with a node for each item. Its children are among the last few to be made, so
+// its count has thousands of digits.
+fn deep_and_dense(edit pool: Pool, edit rng: random.Rng, depth: Size) -> Diagram {
+  var made: List<Diagram> = [zdd.unit]
+  reach = 1 + rng.below(4)
+  for item in reverse 0..depth {
+    recent = made.last_items(reach)
+    absent = if rng.below(8) == 0 { zdd.empty } else { recent[rng.below(recent.size)] }
+    made.push(pool.branch(item, absent, made[made.size - 1]))
+  }
+
+  made[depth]
+}
+
+test "finding sets takes memory for each node and each digit of a position, but not of the count" {
+  set_time_limit(120s)
+  var rng = random.new(u64(each(0..4))), pool = Pool.new(100_000)
+  (depth, bits) = (40_000, each(0, 6, 64, 300))
+  family = deep_and_dense(edit pool, edit rng, depth)
+  position = power_of_two(bits).add(nat(u64(rng.below(9))))
+  var listed = List<List<Item>>(), found = List<List<Item>?>()
+  most = depth * (300 + 2 * bits)
+  expect sim.bytes_allocated(() => { listed = pool.sets_from(family, position, 3) }) < most
+  expect sim.bytes_allocated(() => { found = pool.sets_at(family, [position, nat(0)]) }) < most
+
+  expect listed.size == 3 and found[0] == listed[0]
+  expect pool.position_of(family, listed[2]) == position.add(nat(2))
+  expect pool.position_of(family, try found[1]) == nat(0)
 }
