@@ -55,3 +55,5 @@ None.
 - If both operands of an intersection are rules, it's a check of the one with fewer items.
 - A lookup never steps through the earlier sets, and one call for many sets doesn't cost a whole
   count for each, even in a family where a set has to be picked from very many first items.
+- `sets_from` and `sets_at` keep about as many digits at each node as their largest position has, or
+  about 40 if that's more, however long the count is. `position_of` keeps exact counts.

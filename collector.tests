@@ -330,6 +330,17 @@ test "any family is read rightly, wherever it is in the pool" (family: ModelFami
   pool.check_positions(held)
 }
 
+// The pool's own caps are far above the model's counts.
+test "each set is found with the lowest cap that allows for it" (family: ModelFamily) {
+  var pool = Pool.new(100)
+  diagram = diagram_of(edit pool, family)
+  sets = sets_of(family).sorted()
+  for at in 0..=sets.size {
+    numbered = pool.numbering(diagram, big.Nat.from_u64(u64(at + 1)))
+    expect numbered.sets_from(big.Nat.from_u64(u64(at)), 2) == sets[at..].first_items(2)
+  }
+}
+
 // In dense families, a finished half often waits for the other half to get its nodes.
 test "a sweep may interrupt an operation at any of its new nodes, in a pool that just fits" {
   var rng = random.new(u64(each(0..20)))

@@ -474,7 +474,7 @@ pub fn Pool.sets_from(self, diagram: Diagram, position: big.Nat, limit: Int) -> 
     every at, items in result { @has_at(diagram, position.value() + at, items) }
   }
 
-  @numbering(diagram).sets_from(position, limit)
+  @numbering(diagram, numbering.cap_for([position])).sets_from(position, limit)
 }
 
 // Returns the set at each position, in the order asked, or none for a position that's at or past
@@ -492,7 +492,7 @@ pub fn Pool.sets_at(self, diagram: Diagram, positions: [big.Nat]) -> List<List<I
     }
   }
 
-  numbered = @numbering(diagram)
+  numbered = @numbering(diagram, numbering.cap_for(positions))
   positions.map(position => numbered.set_at(position))
 }
 
@@ -505,7 +505,7 @@ pub fn Pool.position_of(self, diagram: Diagram, items: [Item]) -> big.Nat? {
   claim if @is_valid() and result is some(position) { position.value() == @position(diagram, set) }
 
   if not @has(diagram, items) { return none }
-  @numbering(diagram).position_of(distinct_in_order(items))
+  @numbering(diagram, none).position_of(distinct_in_order(items))
 }
 
 // Takes one more hold on a live diagram, for a second owner, and returns the same handle.
@@ -587,8 +587,8 @@ fn Pool.excerpt(self, diagram: Diagram) -> Excerpt {
   Excerpt(@stored.nodes, @held.node_of(diagram))
 }
 
-fn Pool.numbering(self, diagram: Diagram) -> Numbering {
-  claim @is_live(diagram)
+fn Pool.numbering(self, diagram: Diagram, take cap: big.Nat?) -> Numbering {
+  claim @is_live(diagram) and result.cap == cap
   claim if @is_valid() {
     result.is_sound()
       and result.whole() == @family_of(diagram)
@@ -600,7 +600,7 @@ fn Pool.numbering(self, diagram: Diagram) -> Numbering {
     families.counting_is_exact(@family_of(diagram), [])
   }
 
-  Numbering(@excerpt(diagram))
+  Numbering(@excerpt(diagram), cap)
 }
 
 fn distinct_in_order(items: [Item]) -> List<u32> {

@@ -2,16 +2,22 @@
 //
 // A set is reached by a *path*, which lists the nodes whose items it has. It's found by how many
 // sets come *after* it, since that number stays the same along a chain of low children.
+//
+// Exact counts could each be as long as the diagram is deep. But to find the sets before some
+// position, it's enough to count that many for each first item. That gives each node a *weight*.
 
 import big
 import ./excerpt { Excerpt }
 import ./families { Family, family, node_is_split }
 import ./nodes { Item, Node, NodeId, terminal_count }
 
+// A lower cap would save little memory, and each item whose sets reach it takes longer to find.
+const min_cap_bits = 120
+
 // What's known of one node's family.
 data Summary {
   has_empty_set: Bool,
-  nonempty_count: big.Nat,
+  weight: big.Nat,
 
   // A node on its chain of low children, and how many steps down that is. These are the jumps of a
   // skew binary list, so a search of the chain takes a logarithmic number of them.
@@ -19,24 +25,55 @@ data Summary {
   span: u32,
 }
 
-spec fn Summary.describes(self, list: [Node], id: Int) -> Bool {
+spec fn Summary.describes(self, list: [Node], id: Int, cap: Int?) -> Bool {
   @has_empty_set == family(list, id).has_empty_set()
-    and @nonempty_count.value() == family(list, id).nonempty_count()
+    and @weight.value() == family(list, id).weight(cap)
     and @shortcut <= id
     and family(list, id).leads_to(family(list, @shortcut))
 }
 
-pub type Numbering { excerpt: Excerpt, summaries: List<Summary> }
+pub type Numbering {
+  excerpt: Excerpt,
+  summaries: List<Summary>,
+
+  // It only finds the positions below this. If there's none, each weight is an exact count.
+  pub readonly cap: big.Nat?,
+}
+
+pub spec fn value_of(cap: big.Nat?) -> Int? {
+  if cap is some(most) { some(most.value()) } else { none }
+}
+
+pub spec fn is_below(position: big.Nat, cap: big.Nat?) -> Bool {
+  most = cap else return true
+  position.value() < most.value()
+}
+
+// Returns a cap that's above all these positions.
+pub fn cap_for(positions: [big.Nat]) -> big.Nat {
+  claim every position in positions { position.value() < result.value() }
+
+  var cap = big.Nat.from_u64(1).shl(min_cap_bits)
+  for done, position in positions {
+    invariant every earlier in positions[..done] { earlier.value() < cap.value() }
+
+    if position.compare(cap) >= 0 { cap = position.add(big.Nat.from_u64(1)) }
+  }
+
+  cap
+}
 
 pub spec fn Numbering.is_sound(self) -> Bool {
   @excerpt.is_sound()
     and @summaries.size == @excerpt.nodes.size
-    and every id, summary in @summaries { summary.describes(@excerpt.nodes, id) }
+    and every id, summary in @summaries { summary.describes(@excerpt.nodes, id, value_of(@cap)) }
 }
 
 pub spec fn Numbering.whole(self) -> Family { @excerpt.whole() }
 
 spec fn Numbering.family_at(self, id: Int) -> Family { family(@excerpt.nodes, id) }
+
+spec fn Numbering.weight_at(self, id: Int) -> Int { @family_at(id).weight(value_of(@cap)) }
 
 pub spec fn as_set(items: [Item]) -> [u32] { items.map(item => u32(item)) }
 
@@ -45,17 +82,13 @@ pub spec fn is_at(numbered: Family, position: Int, items: [Item]) -> Bool {
   numbered.has(as_set(items)) and numbered.position(as_set(items)) == position
 }
 
-pub fn Numbering.new(take excerpt: Excerpt) -> Numbering {
+pub fn Numbering.new(take excerpt: Excerpt, take cap: big.Nat?) -> Numbering {
+  claim result.cap == cap
   claim if excerpt.is_sound() { result.is_sound() and result.whole() == excerpt.whole() }
 
   var summaries: List<Summary> = [
-    Summary {
-      has_empty_set: false,
-      nonempty_count: big.Nat.zero(),
-      shortcut: nodes.empty,
-      span: 0,
-    },
-    Summary { has_empty_set: true, nonempty_count: big.Nat.zero(), shortcut: nodes.unit, span: 0 },
+    Summary { has_empty_set: false, weight: big.Nat.zero(), shortcut: nodes.empty, span: 0 },
+    Summary { has_empty_set: true, weight: big.Nat.zero(), shortcut: nodes.unit, span: 0 },
   ]
 
   list = excerpt.nodes
@@ -63,7 +96,7 @@ pub fn Numbering.new(take excerpt: Excerpt) -> Numbering {
   for id in terminal_count..list.size {
     invariant summaries.size == id
     invariant if excerpt.is_sound() {
-      every done, summary in summaries { summary.describes(list, done) }
+      every done, summary in summaries { summary.describes(list, done, value_of(cap)) }
     }
 
     node = list[id]
@@ -81,23 +114,29 @@ pub fn Numbering.new(take excerpt: Excerpt) -> Numbering {
       (node.low, u32(1))
     }
 
-    nonempty_count = summaries[node.high].count_plus(low.nonempty_count)
-    summaries.push(Summary { has_empty_set: low.has_empty_set, nonempty_count, shortcut, span })
+    high = summaries[node.high]
+    weight = if cap is some(most) and high.weight.compare(most) >= 0 {
+      most.add(low.weight)
+    } else {
+      high.weight_plus(low.weight)
+    }
+
+    summaries.push(Summary { has_empty_set: low.has_empty_set, weight, shortcut, span })
   }
 
-  Numbering { excerpt, summaries }
+  Numbering { excerpt, summaries, cap }
 }
 
-// Returns the number of its sets, with the empty one, added to `other`.
-fn Summary.count_plus(self, other: big.Nat) -> big.Nat {
-  claim result.value() == @nonempty_count.value() + Int(@has_empty_set) + other.value()
+// Returns its weight, with one more for the empty set, added to `other`.
+fn Summary.weight_plus(self, other: big.Nat) -> big.Nat {
+  claim result.value() == @weight.value() + Int(@has_empty_set) + other.value()
 
-  sum = @nonempty_count.add(other)
+  sum = @weight.add(other)
   if @has_empty_set { sum.add(big.Nat.from_u64(1)) } else { sum }
 }
 
 pub fn Numbering.set_at(self, position: big.Nat) -> List<Item>? {
-  claim if @is_sound() {
+  claim if @is_sound() and is_below(position, @cap) {
     if result is some(items) {
       position.value() < @whole().count() and is_at(@whole(), position.value(), items)
     } else {
@@ -110,7 +149,8 @@ pub fn Numbering.set_at(self, position: big.Nat) -> List<Item>? {
 
 pub fn Numbering.sets_from(self, position: big.Nat, limit: Int) -> List<List<Item>> {
   spec first = position.value()
-  claim if @is_sound() {
+  spec is_ready = @is_sound() and is_below(position, @cap)
+  claim if is_ready {
     result.size == max(min(limit, @whole().count() - first), 0)
       and every at, items in result { is_at(@whole(), first + at, items) }
   }
@@ -118,7 +158,7 @@ pub fn Numbering.sets_from(self, position: big.Nat, limit: Int) -> List<List<Ite
   var sets = List<List<Item>>()
   var path = @path_to(position) else return sets
   while sets.size < limit {
-    invariant if @is_sound() {
+    invariant if is_ready {
       @is_set(path)
         and @position_on(path) == first + sets.size
         and every at, items in sets { is_at(@whole(), first + at, items) }
@@ -176,9 +216,9 @@ spec fn Numbering.resumes(self, path: [NodeId], id: NodeId, position: Int) -> Bo
     and position + @family_at(id).nonempty_count() + @passed(path) == @whole().count()
 }
 
-// The family has to have the set.
+// The family has to have the set, and there can't be a cap.
 pub fn Numbering.position_of(self, set: [u32]) -> big.Nat {
-  spec is_ready = @is_sound() and @whole().has(set)
+  spec is_ready = @is_sound() and @cap is none and @whole().has(set)
   claim if is_ready { result.value() == @whole().position(set) }
 
   var at = @excerpt.root, after = big.Nat.zero()
@@ -198,7 +238,7 @@ pub fn Numbering.position_of(self, set: [u32]) -> big.Nat {
     }
 
     node = @excerpt.nodes[at]
-    after = after.add(@summaries[node.low].nonempty_count)
+    after = after.add(@summaries[node.low].weight)
     at = node.high
   }
 
@@ -207,7 +247,7 @@ pub fn Numbering.position_of(self, set: [u32]) -> big.Nat {
     @whole().counts_around(set)
   }
 
-  @on_other_side(after.add(@summaries[at].nonempty_count)) else panic("the family has the set")
+  @on_other_side(after.add(@summaries[at].weight)) else panic("the family has the set")
 }
 
 // The node has the rest of the set, and the first items have passed this many later sets.
@@ -218,30 +258,32 @@ spec fn Numbering.is_partway(self, set: [u32], done: Int, id: NodeId, passed: In
     and passed + @family_at(id).count_after(set[done..]) == @whole().count_after(set)
 }
 
-// Given how many sets are on one side of a set, returns how many are on the other.
+// Given the weight on one side of a set, returns that on the other.
 fn Numbering.on_other_side(self, count: big.Nat) -> big.Nat? {
+  spec all = @weight_at(@excerpt.root) + Int(@whole().has_empty_set())
   claim if @is_sound() {
     if result is some(others) {
-      others.value() + 1 + count.value() == @whole().count()
+      others.value() + 1 + count.value() == all
     } else {
-      count.value() >= @whole().count()
+      count.value() >= all
     }
   }
 
-  total = @summaries[@excerpt.root].count_plus(big.Nat.zero())
+  total = @summaries[@excerpt.root].weight_plus(big.Nat.zero())
   total.checked_sub(count.add(big.Nat.from_u64(1)))
 }
 
-// Says if the node's family has more than this many sets that aren't empty.
+// Says if the node has more weight than this.
 inline fn Numbering.has_more(self, id: NodeId, count: big.Nat) -> Bool {
   claim id < @summaries.size
-  claim if @is_sound() { result == (@family_at(id).nonempty_count() > count.value()) }
+  claim if @is_sound() { result == (@weight_at(id) > count.value()) }
 
-  @summaries[id].nonempty_count.compare(count) > 0
+  @summaries[id].weight.compare(count) > 0
 }
 
 fn Numbering.path_to(self, position: big.Nat) -> List<NodeId>? {
-  claim if @is_sound() {
+  spec is_ready = @is_sound() and is_below(position, @cap)
+  claim if is_ready {
     if result is some(path) {
       position.value() < @whole().count()
         and @is_set(path)
@@ -252,27 +294,35 @@ fn Numbering.path_to(self, position: big.Nat) -> List<NodeId>? {
   }
 
   var after = try @on_other_side(position)
-  spec goal = after.value()
   var path = List<NodeId>(), at = @excerpt.root
   while @has_more(at, after) {
-    invariant if @is_sound() {
+    invariant if is_ready {
       @is_path(path)
         and at == @end_of(path)
         and at < @excerpt.nodes.size
-        and after.value() < @family_at(at).count()
-        and @passed(path) + after.value() == goal
+        and after.value() < @weight_at(at) + Int(@family_at(at).has_empty_set())
+        and @weight_at(at) - after.value() <= position.value() + 1
+        and @position_on(path) + @weight_at(at) - after.value() == position.value()
     }
 
     at = @last_with_more(at, after)
     node = @excerpt.nodes[at]
-    proof if @is_sound() {
+    proof if is_ready {
       node_is_split(@excerpt.nodes, at)
       @extends_path(path, at)
+      @family_at(@end_of(path)).loses_weight(@family_at(at), value_of(@cap))
     }
 
+    // The high child's sets that were beyond the cap come after this one too.
     path.push(at)
-    after =
-      after.checked_sub(@summaries[node.low].nonempty_count) else panic("the low child has no more")
+    high = @summaries[node.high]
+    rest = if @cap is some(most) and high.weight.compare(most) >= 0 {
+      high.weight_plus(after).checked_sub(@summaries[at].weight)
+    } else {
+      after.checked_sub(@summaries[node.low].weight)
+    }
+
+    after = rest else panic("the low child has no more")
     at = node.high
   }
 
@@ -281,18 +331,18 @@ fn Numbering.path_to(self, position: big.Nat) -> List<NodeId>? {
 
 // Returns the last node on a chain of low children that `has_more`. The first one has to.
 fn Numbering.last_with_more(self, first: NodeId, count: big.Nat) -> NodeId {
-  spec is_ready = @is_sound() and @family_at(first).nonempty_count() > count.value()
+  spec is_ready = @is_sound() and @weight_at(first) > count.value()
   claim if is_ready {
     terminal_count <= result < @excerpt.nodes.size
       and @family_at(first).leads_to(@family_at(result))
-      and @family_at(result).nonempty_count() > count.value()
-      and @family_at(@excerpt.nodes[result].low).nonempty_count() <= count.value()
+      and @weight_at(result) > count.value()
+      and @weight_at(@excerpt.nodes[result].low) <= count.value()
   }
 
   var at = first
   while @has_more(@excerpt.nodes[at].low, count) {
     invariant if is_ready {
-      @family_at(first).leads_to(@family_at(at)) and @family_at(at).nonempty_count() > count.value()
+      @family_at(first).leads_to(@family_at(at)) and @weight_at(at) > count.value()
     }
 
     shortcut = @summaries[at].shortcut

@@ -62,6 +62,18 @@ pub spec fn Family.nonempty_count(self) -> Int {
   if self is :split(_, low, high) { low.nonempty_count() + high.count() } else { 0 }
 }
 
+pub spec fn capped(count: Int, cap: Int?) -> Int {
+  if cap is some(most) { min(count, max(most, 0)) } else { count }
+}
+
+// How many sets it has that aren't empty, but counting no more than the cap for each first item.
+pub spec fn Family.weight(self, cap: Int?) -> Int {
+  claim 0 <= result <= @nonempty_count() and capped(result, cap) == capped(@nonempty_count(), cap)
+
+  :split(_, low, high) = self else return 0
+  low.weight(cap) + capped(high.weight(cap) + Int(high.has_empty_set()), cap)
+}
+
 // How many of the family's sets come after this one, which it has to have.
 pub spec fn Family.count_after(self, set: [u32]) -> Int {
   claim result >= 0
@@ -83,6 +95,17 @@ pub spec fn Family.leads_to(self, later: Family) -> Bool {
 pub proof fn Family.leads_further(self, middle: Family, later: Family) {
   require @leads_to(middle), middle.leads_to(later)
   claim @leads_to(later)
+}
+
+// Leaving out first items takes as much weight as it takes sets, until that reaches the cap.
+pub proof fn Family.loses_weight(self, later: Family, cap: Int?) {
+  spec lost = @weight(cap) - later.weight(cap)
+
+  require @leads_to(later)
+
+  claim 0 <= lost and capped(lost, cap) == capped(@nonempty_count() - later.nonempty_count(), cap)
+
+  if self != later and self is :split(_, low, _) { low.loses_weight(later, cap) }
 }
 
 pub proof fn Family.starts_with_empty_set(self, set: [u32]) {

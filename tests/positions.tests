@@ -113,7 +113,7 @@ fn deep_and_dense(edit pool: Pool, edit rng: random.Rng, depth: Size) -> Diagram
 test "finding sets takes memory for each node and each digit of a position, but not of the count" {
   set_time_limit(120s)
   var rng = random.new(u64(each(0..4))), pool = Pool.new(100_000)
-  (depth, bits) = (40_000, each(0, 6, 64, 300))
+  (depth, bits) = (40_000, each(0, 6, 64, 120, 300))
   family = deep_and_dense(edit pool, edit rng, depth)
   position = power_of_two(bits).add(nat(u64(rng.below(9))))
   var listed = List<List<Item>>(), found = List<List<Item>?>()
