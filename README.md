@@ -99,9 +99,13 @@ fn main() {
 - **Ask for many sets in one call.** Each lookup first counts the sets under every node of its
   diagram. After that, a listed set takes time for its items. A set that's asked for by its position
   takes a binary search and a subtraction for each item.
-- **A lookup keeps those counts until it returns,** outside the pool's capacity. That's about 70
-  bytes for each node, and more if the counts are long. In the family of all sets of the items below
-  200,000, it's 2.5 GB.
+- **A lookup keeps those counts until it returns,** outside the pool's capacity. That's about 90
+  bytes for each node. `sets_from` and `sets_at` only count as far as their largest position, so a
+  long count costs them nothing: the first sets of a family of 400,000 nodes take 38 MB.
+- **Some lookups can still take memory that's quadratic in a deep diagram.** `position_of` keeps
+  exact counts, whichever set it's given. In the family of all sets of the items below 200,000,
+  that's 2.5 GB. `sets_from` and `sets_at` take as much if a position has about as many digits as
+  the count. `counts_by_size` can too, since its answer has a long count for each size.
 - **Counts by size take time for each size at each node.** So they're quadratic in a deep diagram
   with as many sizes as nodes: 50,000 sets that each add an item to the last take 9 s.
 
@@ -134,6 +138,31 @@ their time making the same nodes, and take about as long.
 | The same, shuffled | 0.10 s | 0.25 s |
 | 200,000 random sets of 18 items from 200 | 0.13 s | 0.25 s |
 | 10,000 random halves of 2000 items | 0.06 s | 0.06 s |
+
+## Checking a family against a rule
+A *rule* is a family that `exactly_one` returned, for as long as you hold it. Intersecting a family
+with it, in either order, gives the sets that obey it, and `difference(family, rule)` gives those
+that break it. A set with an item at or past the rule's item count breaks it.
+
+- **Those checks take time and memory in proportion to the family's own diagram,** apart from making
+  the rule and from any sweep. That's so whatever items the family has or once had, whatever else
+  is loaded, and however long the rule is or often it's been used. An intersection of two rules
+  goes by the one with fewer items.
+- **A check can also finish work that earlier calls put off,** as any call that makes nodes can. It
+  may grow one of the pool's tables, or index the nodes of an earlier exact cover. A small exact
+  cover may be passed over along with the nodes between its own. All that is bounded by what those
+  calls did.
+- **A union with a rule, and a rule minus a family, are ordinary operations.** They can cost the
+  size of the family times that of the rule.
+- **A held rule takes a byte for each item from its first choice to its last,** outside the pool's
+  capacity.
+
+| Family | Check | Time |
+|-|-|-:|
+| 4,000 placements of 307 rooks (1.2 million nodes) | Intersected with a column's rule | 0.01 s |
+| The same | Minus that rule, or intersected despite a stray item | 0.04 s |
+| 20,000 domino tilings of 14 by 14 (1.4 million nodes) | Intersected with each cell's rule | 1 s |
+| The same | Minus each cell's rule | 6 s |
 
 ## When it sweeps
 Dead nodes are left alone until the pool stores a quarter of its capacity, or three million nodes if
@@ -174,6 +203,9 @@ proportion to the nodes that are stored.
   other diagram, with no table of results. It's fastest if that diagram was itself made only by
   intersecting such families. If one family's intersections keep making few new nodes, it goes over
   to the table, so that it only pays for what differs between them.
+- **Other checks against a rule** use that table too, and are about five times slower than the two
+  passes. That's a difference, or an intersection with a family that may have an item past the
+  rule's, or whose few nodes are far apart in the pool.
 - **Adding a set.** A union with a `single_set` follows one path, and remembers only its own result.
 
 Other operations look up each pair of nodes in the table of results, and on large diagrams they
@@ -286,8 +318,9 @@ The proofs stop here, and these are only tested:
   is proved to give at most four times what's live (or one node, if none is). That the pool follows
   that rule is only tested.
 - **Time, memory, how the table of results grows and shrinks, and the totals in `work`.** That
-  includes that a lookup doesn't step through the earlier sets, or take a count for each one, and
-  that `from_sets` keeps up with a loop of unions on a long list.
+  includes that a check against a rule is in proportion to its family, that a lookup doesn't step
+  through the earlier sets, take a count for each one or keep more digits than it needs, and that
+  `from_sets` keeps up with a loop of unions on a long list.
 
 The proofs rely on the claims of the standard library, `big`, `bitset` and `sorted`. Whether a
 handle is live, a branch's order, the range of items and the sign of a limit are checked at run
@@ -299,8 +332,8 @@ can't fit. They also read one diagram's sizes, sets and positions. Others compar
 with a textbook version of the package, force a sweep at each point in an operation, compare handles
 in pools whose ids pass 2^24, time small calls in a large pool, compare related jobs in one pool and
 in two, run an operation with 43 million results, time the lookups in large families, time
-`from_sets` against a loop of unions, run the two programs above, and compare tiling counts with the
-published ones.
+`from_sets` against a loop of unions, limit the work and memory of checks and listings, run the two
+programs above, and compare tiling counts with the published ones.
 
 ### Reading the proofs
 The public claims are in zdd.stet, in words that rules.stet and core/families.stet define, along
@@ -314,6 +347,7 @@ and every call keeps. A helper's claims say `if is_ready`, which is what it need
 | rules.stet | What the public claims mean, and the rules that compare two handles |
 | soundness.stet, stacks.stet, room.stet | What's true of a pool, of an operation's stacks, and of a refusal |
 | core/families.stet, core/laws.stet, core/constraints.stet | What a diagram means, with no ids, and why covers can be narrowed quickly |
+| core/checking.stet | Why a check may go by a rule's choices, and leave out its nodes |
 | core/order.stet | What dictionary order is, and where a family's sets come in it |
 | core/listings.stet | What family a list of sets stands for, and why making it from the sorted list gives that |
 | core/ranks.stet | What a sweep does to ids |
