@@ -62,7 +62,6 @@ inline fn Pool.check_or_follow_stem(
   proof if is_ready {
     @can_swap(operation, left, right)
     @finds_family(checked)
-    @finds_family(constraint)
   }
 
   if operation is :union or @item_count_of(constraint) == 0 {
@@ -143,6 +142,7 @@ inline fn Pool.partner_of(
 
   var at = b
   while @stored.nodes.at(at).item < item {
+    // None of the family's sets has the items that are passed, so the result stays the same.
     invariant if is_ready {
       @is_held(at) and @result_at(operation, a, at) == @result_at(operation, a, b)
     }

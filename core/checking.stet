@@ -37,10 +37,7 @@ pub proof fn constraints_fork(choices: [u32], first: Int, end: Int) {
     constraints_fork(choices, first + 1, end)
   } else {
     constraints_are_exact(choices, first + 1, end, 0, [])
-    constraints_are_exact(choices, first + 1, end, 1, [])
   }
-
-  unfold with_choices(choices, first, end, 1)
 }
 
 // Unless it's a union, the second family's sets with an item before the first's make no difference.
@@ -64,11 +61,6 @@ proof fn checking_skips(
 
   if first < a.first_item() {
     checking_skips(operation, a, choices, first + 1, end, wanted)
-    unfold with_choices(choices, first, end, wanted)
-    unfold with_choices(choices, first + 1, end, wanted)
-    if with_choices(choices, first, end, wanted).first_item() == first {
-      combining_passes(operation, a, with_choices(choices, first, end, wanted))
-    }
   }
 }
 
@@ -92,7 +84,6 @@ proof fn checking_starts(
     == combined(operation, a, with_choices(choices, first, end, wanted))
 
   constraints_fork(choices, 0, end)
-  checking_skips(operation, a, choices, first, end, wanted)
   checking_skips(operation, a, choices, if wanted == 0 { choices[0] + 1 } else { 0 }, end, wanted)
 }
 
@@ -125,7 +116,8 @@ pub proof fn checking_divides(
   rest = with_choices(choices, item, end, wanted)
   constraints_are_reduced(choices, item, end, wanted)
   constraints_are_reduced(choices, item + 1, end, wanted)
-  unfold with_choices(choices, item, end, wanted)
+
+  // The constraint's halves on this item are what the family's halves want.
   prove rest.lacking(item) == with_choices(choices, item + 1, end, wanted)
   prove rest.having(item) == with_choices(choices, item + 1, end, left)
   if rest is not :empty { combining_divides(operation, a, rest) }
@@ -144,13 +136,10 @@ pub proof fn checking_ends(operation: Operation, a: Family, choices: [u32], end:
   claim combined(operation, a, constraint.wanting(wanted))
     == combined(operation, a, if wanted == 0 { a } else { :empty })
 
-  combining_is_reduced(operation, a, a)
   if a is :split(item, low, high) {
     checking_divides(operation, a, choices, end, wanted)
     checking_ends(operation, low, choices, end, wanted)
     checking_ends(operation, high, choices, end, wanted_after(item, choices, end, wanted))
-    combining_is_reduced(operation, low, low)
-    combining_is_reduced(operation, high, high)
   } else {
     checking_starts(operation, a, choices, no_item, end, wanted)
   }

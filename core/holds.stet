@@ -245,7 +245,6 @@ pub proof fn Holds.stays_sound(self, live: Reached, before: [Node], after: [Node
       and family(after, moved.slots[at].after_choice) == family(before, hold.after_choice)
   } by {
     if hold.constraint is not none { live.has_parts(before, hold.node, hold.after_choice) }
-    live.keeps_family(before, after, hold.after_choice)
   }
 }
 

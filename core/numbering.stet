@@ -54,9 +54,7 @@ pub fn cap_for(positions: [big.Nat]) -> big.Nat {
   claim every position in positions { position.value() < result.value() }
 
   var cap = big.Nat.from_u64(1).shl(min_cap_bits)
-  for done, position in positions {
-    invariant every earlier in positions[..done] { earlier.value() < cap.value() }
-
+  for position in positions {
     if position.compare(cap) >= 0 { cap = position.add(big.Nat.from_u64(1)) }
   }
 
