@@ -52,7 +52,9 @@ None.
   the rule's, if its nodes are few and far apart, or while the rule's count of repeats is 2 or more.
   An intersection is a repeat if it makes at most one node for every 8 results, or if it remembers
   them. Each sweep halves the count. Where the family doesn't fork, it may remember only one in 16.
-- If both operands of an intersection are rules, it's a check of the one with fewer items.
+- A check needn't go through the nodes that its family shares with the rule, or repeat what another
+  rule with the same end worked out. But it may do both below a point where the family skips more
+  than 64 items: as far as the last choice, or to the end if the family may have a stray item.
 - A lookup never steps through the earlier sets, and one call for many sets doesn't cost a whole
   count for each, even in a family where a set has to be picked from very many first items.
 - `sets_from` and `sets_at` keep about as many digits at each node as their largest position has, or

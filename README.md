@@ -148,10 +148,10 @@ that break it. A set with an item at or past the rule's item count breaks it.
   the rule and from any sweep. That's so whatever items the family has or once had, whatever else
   is loaded, and however long the rule is or often it's been used. An intersection of two rules
   goes by the one with fewer items.
-- **A check can also finish work that earlier calls put off,** as any call that makes nodes can. It
-  may grow one of the pool's tables, or index the nodes of an earlier exact cover. A small exact
-  cover may be passed over along with the nodes between its own. All that is bounded by what those
-  calls did.
+- **A check can also pay for earlier calls,** though never much more in all than those took. Like
+  any call that makes nodes, it may grow one of the pool's tables, or index an earlier exact cover.
+  If its family is itself an exact cover, of 128 nodes or more, it may also cross the unrelated nodes
+  between that family's own, with 8 bytes of scratch space for each.
 - **A union with a rule, and a rule minus a family, are ordinary operations.** They can cost the
   size of the family times that of the rule.
 - **A held rule takes a byte for each item from its first choice to its last,** outside the pool's

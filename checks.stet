@@ -17,7 +17,7 @@ const max_run_steps = 16
 // All the family's items are less than `item_end`.
 data Check { constraint: Diagram, item_end: Int }
 
-// The operands' result is that of the first, with the part of the constraint that it wants.
+// The second operand gives the same result as the part of the constraint that the first one wants.
 spec fn Check.asks(
   self,
   pool: Pool,
