@@ -206,7 +206,7 @@ fn Trial.family_at(self, id: NodeId) -> ModelFamily {
   branched(node.item, @family_at(node.low), @family_at(node.high))
 }
 
-// Checks what rule 1 rests on, for the dead nodes too, since any of them can be revived.
+// Checks that each family has one node, even among the dead ones, since any of them can be revived.
 fn Pool.check_nodes(self) {
   list = @stored.nodes
   expect @stored.size() <= @limit <= @capacity and @marks.all(mark => mark == 0)

@@ -1,4 +1,4 @@
-// Rule 6, for whole jobs. One lost result is enough to make a repeat slower than the first round.
+// Whole jobs are revived. One lost result is enough to make a repeat slower than the first round.
 
 import random
 import zdd { Diagram, Item, Pool, Work }
