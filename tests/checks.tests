@@ -4,7 +4,7 @@
 import big
 import random
 import sim
-import zdd { Diagram, Item, Pool }
+import zdd { Census, Diagram, Full, Item, Pool }
 
 fn listing(pool: Pool, family: Diagram) -> List<List<Item>> {
   pool.sets_from(family, big.Nat.zero(), Int.max_value())
@@ -161,4 +161,60 @@ test "a small check takes far less than a byte for each item of its rule, or nod
     check = Check.all[trial.rng.below(3)]
     expect sim.bytes_allocated(() => { _ = check.run(edit trial.pool, family, rule) }) < 1_000_000
   }
+}
+
+test "two rules with different item counts are intersected in either order, and subtracted" {
+  var pool = Pool.new(1000)
+  (short, long) = (pool.exactly_one([0, 1], 3), pool.exactly_one([1, 3], 5))
+  (a, b) = each((short, long), (long, short))
+  (both, only_short) = (pool.intersection(a, b), pool.difference(short, long))
+  expect "{listing(pool, both)}" == "[[1], [1, 2]]"
+  expect "{listing(pool, only_short)}" == "[[0], [0, 2]]"
+  expect pool.count(pool.difference(long, short)).to_u64() == 14
+}
+
+test "a rule's sets are subtracted alike, whether or not they're still known to be a rule" {
+  var pool = Pool.new(1000)
+  sets: List<List<Item>> = [[0], [0, 2], [1], [1, 2]]
+  rule = pool.exactly_one([0, 1], 3)
+  expect pool.from_sets(sets) == rule
+  pool.release(rule)
+  expect pool.is_live(rule)
+
+  family = pool.from_sets([[0, 2], [0, 1], [1, 3]])
+  failed = pool.difference(family, rule)
+  expect "{listing(pool, failed)}" == "[[0, 1], [1, 3]]"
+
+  pool.release(failed)
+  pool.release(rule)
+  pool.collect()
+  again = pool.difference(family, pool.from_sets(sets))
+  expect "{listing(pool, again)}" == "[[0, 1], [1, 3]]"
+}
+
+test "a family that skips more than 64 items at a time is checked" {
+  var pool = Pool.new(1000)
+  family = pool.from_sets([[0, 65, 131], [0, 66, 200], [64, 200, 299], [65, 200, 300], [130]])
+  rule = pool.exactly_one([0, 200], 300)
+  (passed, failed) = (pool.intersection(family, rule), pool.difference(family, rule))
+  expect "{listing(pool, passed)}" == "[[0, 65, 131], [64, 200, 299]]"
+  expect "{listing(pool, failed)}" == "[[0, 66, 200], [65, 200, 300], [130]]"
+}
+
+test "a check that doesn't fit leaves nothing behind, and the next may take the last node" {
+  var pool = Pool.new(8)
+  (rule, family) = (pool.exactly_one([0, 1], 3), pool.from_sets([[0, 1], [0, 2], [1, 2]]))
+  expect pool.census() == Census { live: 7, dead: 0 }
+  expect pool.difference(family, rule) fails Full { capacity: 8 }
+  expect pool.census() == Census { live: 7, dead: 0 }
+
+  passed = pool.intersection(family, rule)
+  expect "{listing(pool, passed)}" == "[[0, 2], [1, 2]]" and pool.census().live == 8
+}
+
+test "a rule among the most items is refused at once, unless it has no choices" {
+  var pool = Pool.new(1000)
+  expect pool.exactly_one([each(0, 4_294_967_294)], 4_294_967_295) fails Full { capacity: 1000 }
+  expect pool.census() == Census { live: 0, dead: 0 }
+  expect pool.exactly_one([], 4_294_967_295) == zdd.empty
 }

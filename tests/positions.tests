@@ -86,6 +86,17 @@ test "positions can be as large as counts" {
     and pool.position_of(all, first_items(200)) == nat(200)
 }
 
+test "sets are found on both sides of position 2^120, where a lookup starts to count further" {
+  var pool = Pool.new(1000)
+  all = all_subsets(edit pool, first_items(121))
+  (half, count) = (power_of_two(120), power_of_two(121))
+  (before_half, last) = (try half.checked_sub(nat(1)), try count.checked_sub(nat(1)))
+  expect "{pool.sets_from(all, before_half, 3)}" == "[[0, 119, 120], [0, 120], [1]]"
+
+  expected: List<List<Item>?> = [some([0, 120]), some([120]), none]
+  expect pool.sets_at(all, [half, last, count]) == expected
+}
+
 test "each set is found on a chain of any length" {
   (length, bottom) = (each(0..70), each(zdd.empty, zdd.unit))
   var pool = Pool.new(length), singles = bottom
