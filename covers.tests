@@ -1,3 +1,5 @@
+import ./tests/boards { Board }
+
 test "a constraint rules out the items beyond its own" {
   var pool = Pool.new(100)
   (within, beyond) = (pool.single_set([1, 2]), pool.single_set([1, 3]))
@@ -39,16 +41,8 @@ test "a remembered result revives a dead intersection with a constraint" {
 
 // Cell n is covered by the items n and n + 6, so the diagram is 64 nodes wide.
 fn pairs_cover(edit pool: Pool, cells: [Item]) -> Diagram {
-  var so_far = pool.exactly_one([12], 13)
-  for cell in cells {
-    covered = pool.exactly_one([cell, cell + 6], 13)
-    narrowed = pool.intersection(so_far, covered)
-    pool.release(so_far)
-    pool.release(covered)
-    so_far = narrowed
-  }
-
-  so_far
+  covers: List<List<Item>> = cells.map(cell => [cell, cell + 6])
+  Board { place_count: 13, covers: [[12]] + covers }.tilings(edit pool)
 }
 
 test "a cover that's reached by another route has the same handle" {

@@ -6,11 +6,7 @@
 
 import random
 import zdd { Capacity, Diagram, Item, Pool }
-
-// The cells of a piece, as rows and columns from the corner of the box around it.
-type Shape = List<(Int, Int)>
-
-const dominoes: List<Shape> = [[(0, 0), (0, 1)], [(0, 0), (1, 0)]]
+import /tests/boards { Board, Shape }
 
 const l_trominoes: List<Shape> = [
   [(0, 0), (0, 1), (1, 0)],
@@ -19,48 +15,10 @@ const l_trominoes: List<Shape> = [
   [(0, 1), (1, 0), (1, 1)],
 ]
 
-// Each place for a piece is an item, and they're numbered row by row.
-data Board {
-  place_count: Int,
-
-  // For each cell, row by row, the places that cover it.
-  covers: List<List<Item>>,
-}
-
-fn Board.new(rows: Int, columns: Int, shapes: [Shape]) -> Board {
-  var board = Board { place_count: 0, covers: List.filled(rows * columns, List<Item>()) }
-  for corner in 0..rows * columns {
-    for shape in shapes {
-      cells = shape.map(((down, across)) => (corner / columns + down, corner % columns + across))
-      if cells.any(((row, column)) => row >= rows or column >= columns) { continue }
-      for (row, column) in cells { board.covers[row * columns + column].push(board.place_count) }
-      board.place_count += 1
-    }
-  }
-
+fn shuffled(take board: Board) -> Board {
+  var rng = random.new(1)
+  rng.shuffle(edit board.covers)
   board
-}
-
-type Order = from_first | from_last | shuffled
-
-fn tilings(edit pool: Pool, board: Board, order: Order) -> Diagram {
-  var covers = board.covers, rng = random.new(1)
-  match order {
-    :from_first => {}
-    :from_last => covers.reverse()
-    :shuffled => rng.shuffle(edit covers)
-  }
-
-  var so_far = pool.exactly_one(covers[0], board.place_count)
-  for places in covers[1..] {
-    covered = pool.exactly_one(places, board.place_count)
-    narrowed = pool.intersection(so_far, covered)
-    pool.release(so_far)
-    pool.release(covered)
-    so_far = narrowed
-  }
-
-  so_far
 }
 
 // Returns the union of random sets, which each have `size` different ones of the items.
@@ -129,14 +87,14 @@ fn narrowed_sets(edit pool: Pool) -> Diagram {
 
 // Counts the tilings of a tiny board many times, each in a new pool.
 fn tiny_boards(edit pool: Pool) -> Diagram {
-  board = Board(2, 3, dominoes)
+  board = Board(2, 3).reversed()
   for _ in 0..100_000 {
     pool = Pool.new(pool.capacity)
-    all = tilings(edit pool, board, :from_last)
+    all = board.tilings(edit pool)
     if pool.count(all).to_u64() != 3 { panic("a 2 by 3 board has 3 tilings") }
   }
 
-  tilings(edit pool, board, :from_last)
+  board.tilings(edit pool)
 }
 
 // Does the work, releases its result, and does it again. The pool never sweeps.
@@ -169,21 +127,20 @@ table Job        | capacity: Capacity | is_in_batch: Bool {
 
 fn Job.build(self, edit pool: Pool) -> Diagram {
   match self {
-    :dominoes => tilings(edit pool, Board(16, 16, dominoes), :from_last)
-    :trominoes => tilings(edit pool, Board(15, 15, l_trominoes), :from_last)
-    :strip => tilings(edit pool, Board(800, 8, dominoes), :from_last)
-    :forward => tilings(edit pool, Board(14, 14, dominoes), :from_first)
+    :dominoes => Board(16, 16).reversed().tilings(edit pool)
+    :trominoes => Board(15, 15, l_trominoes).reversed().tilings(edit pool)
+    :strip => Board(800, 8).reversed().tilings(edit pool)
+    :forward => Board(14, 14).tilings(edit pool)
     :listed => listed_sets(edit pool, 200_000, 18, spaced_items(200, 1))
     :tiny => tiny_boards(edit pool)
-    :shuffled => tilings(edit pool, Board(12, 12, dominoes), :shuffled)
-    :crowded => tilings(edit pool, Board(14, 14, dominoes), :from_last)
+    :shuffled => shuffled(Board(12, 12)).tilings(edit pool)
+    :crowded => Board(14, 14).reversed().tilings(edit pool)
     :sparse => listed_sets(edit pool, 20_000, 18, spaced_items(4000, 1_000_000))
     :tangled => tangled_sets(edit pool)
     :narrowed => narrowed_sets(edit pool)
     :dominoes_twice =>
-      repeated(edit pool, (edit same) => tilings(edit same, Board(14, 14, dominoes), :from_last))
-    :forward_twice =>
-      repeated(edit pool, (edit same) => tilings(edit same, Board(14, 14, dominoes), :from_first))
+      repeated(edit pool, (edit same) => Board(14, 14).reversed().tilings(edit same))
+    :forward_twice => repeated(edit pool, (edit same) => Board(14, 14).tilings(edit same))
     :listed_twice =>
       repeated(edit pool, (edit same) => listed_sets(edit same, 20_000, 18, spaced_items(200, 1)))
   }

@@ -2,6 +2,7 @@
 
 import random
 import zdd { Diagram, Item, Pool }
+import ./boards { Board }
 import ./textbook { Textbook }
 
 // The numbers in `branch` and the three operations are positions among the held diagrams.
@@ -127,21 +128,6 @@ test "a pool agrees with the textbook version on generated calls" (seed: u64) {
   for _ in 0..40 { twins.any_step(item_count) }
 }
 
-// Returns the number of places for a domino, and those that cover each cell.
-pub fn domino_covers(rows: Int, columns: Int) -> (Int, List<List<Item>>) {
-  var covers = List.filled(rows * columns, List<Item>()), place = 0
-  for cell in 0..rows * columns {
-    for neighbor in [cell + 1, cell + columns] {
-      if neighbor >= covers.size or (neighbor == cell + 1 and neighbor % columns == 0) { continue }
-      covers[cell].push(place)
-      covers[neighbor].push(place)
-      place += 1
-    }
-  }
-
-  (place, covers)
-}
-
 type Order = forward | backward | shuffled
 
 // The second round meets what's left of the first, so many of its nodes are already stored.
@@ -150,7 +136,7 @@ test "a pool agrees with the textbook version on tilings, in any order of cells"
   (rows, columns) = each((6, 6), (14, 3))
   orders = each([Order.forward, :backward], [Order.backward, :backward], [Order.shuffled, :forward])
   var twins = Twins { pool: Pool.new(each(700, 3000, 1_000_000)), rng: random.new(7) }
-  (place_count, covers) = domino_covers(rows, columns)
+  Board { place_count, covers } = Board(rows, columns)
 
   // One large item changes how all the nodes are stored.
   expect twins.call(:single_set([each(9, 1 << 30)]))
@@ -177,7 +163,7 @@ test "a pool agrees with the textbook version on listed sets, with small items a
 test "a pool agrees with the textbook version on a wide board, from the first cell on" {
   set_time_limit(120s)
   var twins = Twins { pool: Pool.new(each(2500, 5000, 1_000_000)), rng: random.new(7) }
-  (place_count, covers) = domino_covers(5, 8)
+  Board { place_count, covers } = Board(5, 8)
   for at, places in covers {
     if twins.call(:exactly_one(places, place_count)) and at > 0 { twins.merge(false) }
   }

@@ -1,8 +1,6 @@
 import zdd { Census, Full, Item, Pool, Work }
-import ./comparison { domino_covers }
-import ./samples {
-  all_subsets, exact_covers, family_of, right_and_wrong, sets_of_a, sets_of_b, seven_nodes,
-}
+import ./boards { Board }
+import ./samples { all_subsets, family_of, right_and_wrong, sets_of_a, sets_of_b, seven_nodes }
 
 test "the four results on two families are all revived, and none is taken for another" {
   var pool = Pool.new(1000)
@@ -64,11 +62,10 @@ test "differences show a mistake that equal counts hide" {
 }
 
 // Returns the dominoes that cross one inner grid line.
-fn crossing(covers: [List<Item>], side: Int, line: Int, is_across: Bool) -> List<Item> {
+fn crossing(board: Board, side: Int, line: Int, is_across: Bool) -> List<Item> {
   List.filled_by(side, at => {
     cell = if is_across { line * side + at } else { at * side + line }
-    before = cell - if is_across { side } else { 1 }
-    covers[cell].first_where(place => covers[before].has(place)) else panic("they're neighbors")
+    board.place_on(cell, cell - if is_across { side } else { 1 })
   })
 }
 
@@ -76,12 +73,13 @@ test "taking away the tilings with a fault line leaves the fault-free ones" {
   set_time_limit(120s)
   (side, fault_free) = each((6, 0), (8, 25_506), (10, 1_759_280_998))
   var pool = Pool.new(2_000_000)
-  (place_count, covers) = domino_covers(side, side)
-  var left = exact_covers(edit pool, place_count, covers)
+  board = Board(side, side)
+  var left = board.reversed().tilings(edit pool)
   for line in 1..side {
     for is_across in [true, false] {
-      banned = crossing(covers, side, line, is_across)
-      allowed = List.filled_by(place_count, n => Item(n)).filter(place => not banned.has(place))
+      banned = crossing(board, side, line, is_across)
+      allowed =
+        List.filled_by(board.place_count, n => Item(n)).filter(place => not banned.has(place))
       uncrossed = all_subsets(edit pool, allowed)
       fewer = pool.difference(left, uncrossed)
       pool.release(left)

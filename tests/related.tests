@@ -1,7 +1,7 @@
 // What a pool did before may save a job some work, but mustn't add much to it.
 
 import zdd { Diagram, Item, Pool }
-import ./comparison { domino_covers }
+import ./boards { Board, intersect_and_release }
 
 type Order = from_first | from_last | snaking
 
@@ -18,7 +18,7 @@ const columns = 7
 type Editor { pool: Pool, habits: Habits, place_count: Int, covers: List<List<Item>> }
 
 fn Editor.new(habits: Habits) -> Editor {
-  (place_count, covers) = domino_covers(rows, columns)
+  Board { place_count, covers } = Board(rows, columns)
   var pool = Pool.new(if habits.is_roomy { 200_000_000 } else { 20_000 })
   if habits.holds_families {
     for places in covers { _ = pool.exactly_one(places, place_count) }
@@ -57,11 +57,7 @@ fn Editor.run(edit self, job: Job) -> (Text, Int) {
   var so_far = @allowed(job)
   for step in 0..rows * columns {
     places = @covers[job.order.cell(step)].filter(place => @place(job.left_out) != place)
-    covered = @pool.exactly_one(places, @place_count)
-    narrowed = @pool.intersection(so_far, covered)
-    @pool.release(so_far)
-    @pool.release(covered)
-    so_far = narrowed
+    so_far = intersect_and_release(edit @pool, so_far, @pool.exactly_one(places, @place_count))
   }
 
   count = "{@pool.count(so_far)}"

@@ -2,40 +2,20 @@
 
 import random
 import zdd { Diagram, Item, Pool, Work }
-import ./comparison { domino_covers }
-import ./samples { exact_covers }
+import ./boards { Board }
+import ./samples { family_of }
 
 type Job = from_first_cell | from_last_cell | listed_sets
 
 fn Job.run(self, edit pool: Pool) -> Diagram {
-  (place_count, covers) = domino_covers(6, 8)
-  cells = if self is :from_last_cell { covers.reversed() } else { covers }
-  var rng = random.new(1)
-  var so_far = if self is :listed_sets {
-    zdd.empty
-  } else {
-    pool.exactly_one(cells[0], place_count)
-  }
-
-  for step in 1..if self is :listed_sets { 1000 } else { cells.size } {
-    part = if self is :listed_sets {
-      pool.single_set(List.filled_by(8, _ => Item(rng.below(60))))
-    } else {
-      pool.exactly_one(cells[step], place_count)
+  match self {
+    :from_first_cell => Board(6, 8).tilings(edit pool)
+    :from_last_cell => Board(6, 8).reversed().tilings(edit pool)
+    :listed_sets => {
+      var rng = random.new(1)
+      family_of(edit pool, List.filled_by(999, _ => List.filled_by(8, _ => Item(rng.below(60)))))
     }
-
-    next = if self is :listed_sets {
-      pool.union(so_far, part)
-    } else {
-      pool.intersection(so_far, part)
-    }
-
-    pool.release(so_far)
-    pool.release(part)
-    so_far = next
   }
-
-  so_far
 }
 
 test "a job that's released and done again computes nothing, whatever was done in between" {
@@ -53,10 +33,10 @@ test "a job that's released and done again computes nothing, whatever was done i
 
 test "differences that are released and done again compute nothing" {
   var pool = Pool.new(1_000_000, sweep_from: 1_000_000)
-  (place_count, covers) = domino_covers(4, 6)
-  tilings = exact_covers(edit pool, place_count, covers)
-  before = take_away_each(edit pool, tilings, place_count)
-  after = take_away_each(edit pool, tilings, place_count)
+  board = Board(4, 6).reversed()
+  tilings = board.tilings(edit pool)
+  before = take_away_each(edit pool, tilings, board.place_count)
+  after = take_away_each(edit pool, tilings, board.place_count)
   expect after == Work { ..before, results_reused: after.results_reused }
 }
 

@@ -1,7 +1,7 @@
 // The families that the tests of differences, sizes and numbered sets share.
 
 import zdd { Diagram, Item, Pool }
-import ./comparison { domino_covers }
+import ./boards { Board }
 
 pub const sets_of_a: List<List<Item>> = [[], [0], [0, 1, 2], [0, 2], [1]]
 pub const sets_of_b: List<List<Item>> = [[0], [1], [1, 2]]
@@ -43,27 +43,12 @@ pub fn seven_nodes(edit pool: Pool) -> (Diagram, Diagram) {
   (both, pool.single_set([0, 1, 2]))
 }
 
-// Returns the sets that have exactly one of each cell's places, and holds nothing else.
-pub fn exact_covers(edit pool: Pool, place_count: Int, covers: [List<Item>]) -> Diagram {
-  var so_far = pool.exactly_one(covers[covers.size - 1], place_count)
-  for places in reverse covers[..covers.size - 1] {
-    covered = pool.exactly_one(places, place_count)
-    narrowed = pool.intersection(so_far, covered)
-    pool.release(so_far)
-    pool.release(covered)
-    so_far = narrowed
-  }
-
-  so_far
-}
-
 // Returns the domino tilings of a 4 by 4 board, and what's built in their place if domino 0 is left
 // out of its cells' choices.
 pub fn right_and_wrong(edit pool: Pool) -> (Diagram, Diagram) {
-  (place_count, covers) = domino_covers(4, 4)
-  mistaken = covers.map(places => places.filter(place => place != 0))
-  right = exact_covers(edit pool, place_count, covers)
-  (right, exact_covers(edit pool, place_count, mistaken))
+  board = Board(4, 4).reversed()
+  mistaken = board.covers.map(places => places.filter(place => place != 0))
+  (board.tilings(edit pool), Board { ..board, covers: mistaken }.tilings(edit pool))
 }
 
 // The second set of `deep_family`, which has 200,000 items.

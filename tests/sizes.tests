@@ -1,8 +1,6 @@
 import zdd { Diagram, Item, Pool }
-import ./comparison { domino_covers }
-import ./samples {
-  all_subsets, deep_family, exact_covers, family_of, right_and_wrong, sets_of_a, seven_nodes,
-}
+import ./boards { Board, dominoes, square }
+import ./samples { all_subsets, deep_family, family_of, right_and_wrong, sets_of_a, seven_nodes }
 
 fn sizes_of(pool: Pool, diagram: Diagram) -> Text {
   pool.counts_by_size(diagram).map(each => "{each.count} of {each.size}").join(", ")
@@ -31,9 +29,7 @@ test "sizes show a mistake that equal counts hide" {
 
 test "tilings with dominoes and single squares are counted by their number of pieces" {
   var pool = Pool.new(1_000_000)
-  (domino_count, covers) = domino_covers(4, 4)
-  with_squares = List.filled_by(16, cell => covers[cell] + [Item(domino_count + cell)])
-  tilings = exact_covers(edit pool, domino_count + 16, with_squares)
+  tilings = Board(4, 4, dominoes + [square]).reversed().tilings(edit pool)
   expect sizes_of(pool, tilings)
     == "36 of 8, 552 of 9, 2150 of 10, 3388 of 11, 2593 of 12, 1044 of 13, 224 of 14, 24 of 15, "
       + "1 of 16"

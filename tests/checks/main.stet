@@ -5,6 +5,7 @@ import big
 import random
 import tasks
 import zdd { Diagram, Item, Pool }
+import ../boards { Board }
 
 // Each job should take under a second. The limit leaves room for a slow or busy machine.
 const limits = tasks.Limits { cpu: :total(3s), memory: 300_000_000 }
@@ -75,8 +76,9 @@ fn list_first_sets(edit pool: Pool) {
   check("{found}" == "[[0, 2, 3, 4], [0]]", "the sets at 3 and 0")
 }
 
-// Returns different domino tilings of a 14 by 14 board, by turning pairs of dominoes at random.
-// The 364 places are numbered by their first cells, with the one across before the one down.
+const board = Board(14, 14)
+
+// Returns different domino tilings of that board, by turning pairs of dominoes at random.
 fn walk_among_tilings(count: Int) -> List<List<Item>> {
   var rng = random.new(1), partners = List.filled_by(196, cell => cell ^ 1)
   var tilings = Set<List<Item>>()
@@ -95,13 +97,9 @@ fn walk_among_tilings(count: Int) -> List<List<Item>> {
 }
 
 fn places_of(partners: [Int]) -> List<Item> {
-  var places = List<Item>(), place = 0
+  var places = List<Item>()
   for cell, partner in partners {
-    for neighbor in [cell + 1, cell + 14] {
-      if neighbor >= 196 or (neighbor == cell + 1 and neighbor % 14 == 0) { continue }
-      if partner == neighbor { places.push(place) }
-      place += 1
-    }
+    if cell < partner { places.push(board.place_on(cell, partner)) }
   }
 
   places
@@ -109,7 +107,7 @@ fn places_of(partners: [Int]) -> List<Item> {
 
 // Going through the whole family after each tiling would take billions of steps.
 fn check_after_each_tiling(edit pool: Pool, subtracts: Bool) {
-  last_cell = pool.exactly_one([350, 363], 364)
+  last_cell = pool.exactly_one(board.covers[195], board.place_count)
   var family = zdd.empty, answer = zdd.empty
   for tiling in walk_among_tilings(20_000) {
     one = pool.single_set(tiling)

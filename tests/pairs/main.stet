@@ -1,29 +1,12 @@
 // A job shouldn't be much slower because a related one was done in its pool before. This counts the
 // domino tilings of a 14 by 14 board twice, in one pool and in two, and compares the times.
 
-import zdd { Capacity, Diagram, Item, Pool, Work }
+import zdd { Capacity, Diagram, Pool, Work }
+import ../boards { Board, intersect_and_release }
 
-const side = 14
-const place_count = 2 * side * (side - 1)
+const board = Board(14, 14)
 const tilings = "112202208776036178000000"
 const max_slowdown = 3
-
-// For each cell, row by row, the places for a domino that cover it.
-const covers = domino_covers()
-
-fn domino_covers() -> List<List<Item>> {
-  var cells = List.filled(side * side, List<Item>()), place = 0
-  for cell in 0..cells.size {
-    for neighbor in [cell + 1, cell + side] {
-      if neighbor >= cells.size or (neighbor == cell + 1 and neighbor % side == 0) { continue }
-      cells[cell].push(place)
-      cells[neighbor].push(place)
-      place += 1
-    }
-  }
-
-  cells
-}
 
 // Leaving out domino 0 frees its item, which doubles the half of the tilings that don't use it.
 type Job = from_first | from_last | without_domino_0
@@ -40,8 +23,8 @@ type Editor { pool: Pool, families: List<Diagram> = [] }
 fn Editor.new(capacity: Capacity, holds_families: Bool) -> Editor {
   var editor = Editor { pool: Pool.new(capacity) }
   if holds_families {
-    for places in covers {
-      editor.families.push(editor.pool.exactly_one(places, place_count))
+    for places in board.covers {
+      editor.families.push(editor.pool.exactly_one(places, board.place_count))
     }
   }
 
@@ -51,19 +34,16 @@ fn Editor.new(capacity: Capacity, holds_families: Bool) -> Editor {
 fn Editor.family(edit self, job: Job, cell: Int) -> Diagram {
   if @families.get(cell) is some(held) { return @pool.retain(held) }
 
-  places = covers[cell].filter(place => place != 0 or job is not :without_domino_0)
-  @pool.exactly_one(places, place_count)
+  places = board.covers[cell].filter(place => place != 0 or job is not :without_domino_0)
+  @pool.exactly_one(places, board.place_count)
 }
 
 fn Editor.run(edit self, job: Job) {
-  cells = List.filled_by(covers.size, n => if job is :from_last { covers.size - 1 - n } else { n })
+  var cells = List.filled_by(board.covers.size, cell => cell)
+  if job is :from_last { cells.reverse() }
   var so_far = @family(job, cells[0])
   for cell in cells[1..] {
-    covered = @family(job, cell)
-    narrowed = @pool.intersection(so_far, covered)
-    @pool.release(so_far)
-    @pool.release(covered)
-    so_far = narrowed
+    so_far = intersect_and_release(edit @pool, so_far, @family(job, cell))
   }
 
   if "{@pool.count(so_far)}" != tilings { panic("the count is wrong") }

@@ -3,33 +3,7 @@
 import big
 import random
 import zdd { Diagram, Item, Pool }
-
-// Each place for a piece is an item. They're numbered by their first cells, row by row, and then in
-// the order of a domino across, a domino down and a single square.
-fn tilings(edit pool: Pool, side: Int, has_squares: Bool) -> Diagram {
-  var covers = List.filled(side * side, List<Item>()), place_count = 0
-  for cell in 0..covers.size {
-    var pieces = List<List<Int>>()
-    if cell % side < side - 1 { pieces.push([cell, cell + 1]) }
-    if cell / side < side - 1 { pieces.push([cell, cell + side]) }
-    if has_squares { pieces.push([cell]) }
-    for piece in pieces {
-      for covered in piece { covers[covered].push(place_count) }
-      place_count += 1
-    }
-  }
-
-  var so_far = pool.exactly_one(covers[covers.size - 1], place_count)
-  for places in reverse covers[..covers.size - 1] {
-    covered = pool.exactly_one(places, place_count)
-    narrowed = pool.intersection(so_far, covered)
-    pool.release(so_far)
-    pool.release(covered)
-    so_far = narrowed
-  }
-
-  so_far
-}
+import ../boards { Board, dominoes, square }
 
 fn check(is_right: Bool, subject: Str) {
   if not is_right { panic("wrong: {subject}") }
@@ -46,7 +20,7 @@ fn timed<T: Owned>(job: Str, limit: Duration, call: fn() -> T) -> T {
 
 fn count_pieces() {
   var pool = Pool.new(10_000_000)
-  all = tilings(edit pool, 12, true)
+  all = Board(12, 12, dominoes + [square]).reversed().tilings(edit pool)
   counts = timed("the sizes of 12 by 12", 5s, () => pool.counts_by_size(all))
   check(counts.map(each => Int(each.size)) == List.filled_by(73, n => 72 + n), "the sizes")
 
@@ -66,7 +40,7 @@ fn are_rising(sets: [List<Item>]) -> Bool {
 
 fn look_up_tilings() {
   var pool = Pool.new(1_000_000)
-  all = tilings(edit pool, 14, false)
+  all = Board(14, 14).reversed().tilings(edit pool)
 
   // A row has 27 places, except that the last has only the 13 across.
   across = List.filled_by(98, n => Item(27 * (n / 7) + n % 7 * if n < 91 { 4 } else { 2 }))
@@ -155,7 +129,7 @@ fn outrun_unions(job: Str, sets: [List<Item>]) {
 
 fn take_tilings_back() {
   var pool = Pool.new(3_000_000), other = Pool.new(3_000_000, name: 1), rng = random.new(1)
-  all = tilings(edit pool, 14, false)
+  all = Board(14, 14).reversed().tilings(edit pool)
   var listed = pool.sets_from(all, power_of_ten(23), 100_000)
   family = other.from_sets(listed)
   check(other.count(family).to_u64() == 100_000, "the count in another pool")

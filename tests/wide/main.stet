@@ -4,6 +4,7 @@
 
 import random
 import zdd { Diagram, Item, Pool }
+import ../boards { Board }
 
 const first_wide_id = 1 << 24
 
@@ -11,8 +12,7 @@ const first_wide_id = 1 << 24
 // fit in 16 bits, so only the ids make a node wide.
 const first_padding_item = 1000
 
-const side = 8
-const place_count = 2 * side * (side - 1)
+const board = Board(8, 8)
 
 // Stores exactly this many nodes, and returns the diagrams that hold them.
 fn pad(edit pool: Pool, count: Int) -> List<Diagram> {
@@ -26,20 +26,6 @@ fn pad(edit pool: Pool, count: Int) -> List<Diagram> {
   held
 }
 
-fn domino_covers() -> List<List<Item>> {
-  var covers = List.filled(side * side, List<Item>()), place = 0
-  for cell in 0..side * side {
-    for neighbor in [cell + 1, cell + side] {
-      if neighbor >= covers.size or (neighbor == cell + 1 and neighbor % side == 0) { continue }
-      covers[cell].push(place)
-      covers[neighbor].push(place)
-      place += 1
-    }
-  }
-
-  covers
-}
-
 // Each of these jobs adds every tenth of its results to `held`, and ends with the same family
 // whichever way it goes.
 type Job = tilings | listed_sets | mixed
@@ -47,16 +33,21 @@ type Job = tilings | listed_sets | mixed
 fn Job.run(self, edit pool: Pool, is_backward: Bool, edit held: List<Diagram>) {
   var rng = random.new(1)
   var parts = if self is :tilings {
-    domino_covers()
+    copy board.covers
   } else {
     List.filled_by(400, _ => List.filled_by(6, _ => Item(rng.below(30))))
   }
 
   if is_backward { parts.reverse() }
-  var so_far = if self is :tilings { pool.exactly_one(parts[0], place_count) } else { zdd.empty }
+  var so_far = if self is :tilings {
+    pool.exactly_one(parts[0], board.place_count)
+  } else {
+    zdd.empty
+  }
+
   for at, items in parts {
     next = match self {
-      :tilings => pool.intersection(so_far, pool.exactly_one(items, place_count))
+      :tilings => pool.intersection(so_far, pool.exactly_one(items, board.place_count))
       :listed_sets => pool.union(so_far, pool.single_set(items))
       :mixed => if at % 40 == 0 or at % 40 == 39 {
         pool.union(so_far, pool.exactly_one(items, 30))
