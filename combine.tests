@@ -1,36 +1,19 @@
-// Returns the sets of the items below 60 whose weights add up to a multiple of `modulus`, each with
-// the item `tag` added. The weights are the powers of `base`.
-fn balanced_sets(edit pool: Pool, base: Int, modulus: Int, tag: Item) -> Diagram {
-  var by_remainder = List.filled(modulus, empty), weight = 1
-  by_remainder[0] = pool.single_set([tag])
-  for item in reverse 0..60 {
-    below = replace(edit by_remainder, [])
-    for sum in 0..modulus {
-      by_remainder.push(pool.branch(item, below[sum], below[(sum + weight) % modulus]))
-    }
-
-    for diagram in below { pool.release(diagram) }
-    weight = weight * base % modulus
-  }
-
-  for diagram in by_remainder[1..] { pool.release(diagram) }
-  by_remainder[0]
-}
+import ./tests/helpers { multiples }
 
 // Their tags keep these families apart, which only shows at the bottom. So the intersection makes
 // no nodes, but meets most pairs of them at each item.
 test "an operation with far more results than nodes doesn't keep recomputing them" {
   var pool = Pool.new(7000)
-  a = balanced_sets(edit pool, 2, 53, 60)
-  b = balanced_sets(edit pool, 2, 59, 61)
+  a = multiples(edit pool, 53, 60)
+  b = multiples(edit pool, 59, 61)
   expect pool.intersection(a, b) == empty
   expect pool.work.results_computed <= 8 * (60 * 53 * 59)
 }
 
 test "a difference with far more results than nodes doesn't keep recomputing them" {
   var pool = Pool.new(7000)
-  a = balanced_sets(edit pool, 2, 53, 60)
-  b = balanced_sets(edit pool, 2, 59, 61)
+  a = multiples(edit pool, 53, 60)
+  b = multiples(edit pool, 59, 61)
   expect pool.difference(a, b) == a and pool.difference(b, a) == b
   expect pool.work.results_computed <= 2 * 8 * (60 * 53 * 59)
 }
@@ -38,25 +21,25 @@ test "a difference with far more results than nodes doesn't keep recomputing the
 test "a low max_results doesn't stall an operation whose results fit the pool" {
   max_results = each(0, 64, 300)
   var pool = Pool.new(2000, max_results: max_results)
-  a = balanced_sets(edit pool, 2, 3, 60)
-  b = balanced_sets(edit pool, 2, 5, 60)
-  expect pool.intersection(a, b) == balanced_sets(edit pool, 2, 15, 60)
+  a = multiples(edit pool, 3, 60)
+  b = multiples(edit pool, 5, 60)
+  expect pool.intersection(a, b) == multiples(edit pool, 15, 60)
   expect pool.memo.entries.size() <= pool.capacity
 }
 
 // The answer and its operands fit in either pool, and the memo may be as large as the pool.
 test "one node less of capacity doesn't stall an operation" {
   var pool = Pool.new(each(1 << 16, (1 << 16) - 1), max_results: 0)
-  a = balanced_sets(edit pool, 2, 29, 60)
-  b = balanced_sets(edit pool, 2, 51, 60)
+  a = multiples(edit pool, 29, 60)
+  b = multiples(edit pool, 51, 60)
   _ = pool.intersection(a, b)
   expect pool.work.results_computed <= 2 * (60 * 29 * 51)
 }
 
 test "the memo keeps to its limit when an operation would like more" {
   var pool = Pool.new(1000, max_results: 3000)
-  a = balanced_sets(edit pool, 2, 7, 60)
-  b = balanced_sets(edit pool, 2, 9, 61)
+  a = multiples(edit pool, 7, 60)
+  b = multiples(edit pool, 9, 61)
   expect pool.intersection(a, b) == empty
   expect pool.work.results_computed > 3000 and pool.memo.entries.size() == 3000
   expect pool.difference(a, b) == a and pool.memo.entries.size() == 3000
@@ -71,8 +54,8 @@ test "a hard operation gets all the room for results that the options allow, and
   max_results: FewResults,
 ) {
   var pool = Pool.new(capacity, max_results: max_results)
-  a = balanced_sets(edit pool, 2, 3, 60)
-  b = balanced_sets(edit pool, 2, 5, 61)
+  a = multiples(edit pool, 3, 60)
+  b = multiples(edit pool, 5, 61)
   expect pool.intersection(a, b) == empty
 
   entries = pool.memo_entries()
@@ -82,8 +65,8 @@ test "a hard operation gets all the room for results that the options allow, and
 
 test "sweeps give back the memory that one hard operation needed" {
   var pool = Pool.new(7000)
-  a = balanced_sets(edit pool, 2, 53, 60)
-  b = balanced_sets(edit pool, 2, 59, 61)
+  a = multiples(edit pool, 53, 60)
+  b = multiples(edit pool, 59, 61)
   _ = pool.intersection(a, b)
   expect pool.memo.entries.size() > 4 * 7000
 

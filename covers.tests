@@ -1,4 +1,5 @@
 import ./tests/boards { Board }
+import ./tests/helpers { items_from, with_set }
 
 test "a constraint rules out the items beyond its own" {
   var pool = Pool.new(100)
@@ -62,12 +63,12 @@ test "a constraint that keeps meeting nearly the same family only pays for the d
   _ = if is_held { pool.exactly_one([18, 19], 20) } else { empty }
   for n in 0..3000 {
     bits = n * 611_953 % (1 << 20)
-    one = pool.single_set(List.filled_by(20, at => Item(at)).filter(at => ((bits >> at) & 1) == 1))
-    larger = pool.union(family, one)
+    set = items_from(0, 20).filter(at => ((bits >> at) & 1) == 1)
+    family = with_set(edit pool, family, set)
     constraint = pool.exactly_one([18, 19], 20)
-    narrowed = pool.intersection(larger, constraint)
-    for diagram in [one, family, constraint, last] { pool.release(diagram) }
-    (family, last) = (larger, narrowed)
+    narrowed = pool.intersection(family, constraint)
+    for diagram in [constraint, last] { pool.release(diagram) }
+    last = narrowed
     expected += Int((bits >> 18) is 1 | 2)
   }
 

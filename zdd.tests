@@ -1,6 +1,7 @@
 import big
 import sim
 import tasks
+import ./tests/helpers { all_subsets, by_unions, items_from }
 
 fn Pool.memo_entries(self) -> List<memo.Entry> {
   List.filled_by(@memo.entries.size(), at => @memo.entries.at(at))
@@ -165,22 +166,10 @@ test "each call panics on a released handle, even if that's both of its operands
   sim.allow_panics(1)
   var pool = Pool.new(1000)
   own = pool.single_set([3])
-  released = family_of(edit pool, [[1], [2], [2, 3]])
+  released = by_unions(edit pool, [[1], [2], [2, 3]])
   pool.release(released)
   (use, partner, is_first) = (each(Use.all), each(own, released, empty, unit), each(true, false))
   expect panics(() => use.apply(pool, released, partner, is_first))
-}
-
-// Returns every set of the items from `first` up to, but not including, `end`.
-fn all_subsets(edit pool: Pool, first: Item, end: Item) -> Diagram {
-  var family = unit
-  for item in reverse first..end {
-    larger = pool.branch(item, family, family)
-    pool.release(family)
-    family = larger
-  }
-
-  family
 }
 
 test "the terminals have no sets and one set" {
@@ -191,7 +180,7 @@ test "the terminals have no sets and one set" {
 test "n items have 2^n subsets, on both sides of each digit's limit" {
   n = each(1, 31, 32, 33, 63, 64, 65, 127, 128, 129, 1000)
   var pool = Pool.new(n)
-  family = all_subsets(edit pool, 0, n)
+  family = all_subsets(edit pool, items_from(0, n))
   expect pool.count(family) == big.Nat.from_u64(1).shl(n)
 }
 
@@ -199,7 +188,7 @@ test "a small diagram is counted in a pool of many other nodes" {
   var pool = Pool.new(400_000)
   _ = pool.exactly_one([0], 300_000)
   n = each(3, 130)
-  family = all_subsets(edit pool, 0, n)
+  family = all_subsets(edit pool, items_from(0, n))
   expect pool.count(family) == big.Nat.from_u64(1).shl(n)
 }
 
@@ -212,55 +201,41 @@ test "the sets with no two neighboring items are counted by the Fibonacci number
   expect "{pool.count(family)}" == "222232244629420445529739893461909967206666939096499764990979600"
 }
 
-// Returns the family of these sets, and holds nothing else.
-fn family_of(edit pool: Pool, sets: [List<Item>]) -> Diagram {
-  var family = empty
-  for items in sets {
-    one = pool.single_set(items)
-    larger = pool.union(family, one)
-    pool.release(one)
-    pool.release(family)
-    family = larger
-  }
-
-  family
-}
-
 test "a union has the sets of either family, and an intersection those of both" {
   var pool = Pool.new(100)
-  a = family_of(edit pool, [[], [1], [1, 2], [3]])
-  b = family_of(edit pool, [[2], [1, 2], [3], [1, 3]])
+  a = by_unions(edit pool, [[], [1], [1, 2], [3]])
+  b = by_unions(edit pool, [[2], [1, 2], [3], [1, 3]])
   either = pool.union(a, b)
-  expect either == family_of(edit pool, [[1, 3], [3], [2], [1, 2], [1], []])
+  expect either == by_unions(edit pool, [[1, 3], [3], [2], [1, 2], [1], []])
   expect pool.count(either).to_u64() == 6
-  expect pool.intersection(a, b) == family_of(edit pool, [[3], [1, 2]])
+  expect pool.intersection(a, b) == by_unions(edit pool, [[3], [1, 2]])
   expect pool.intersection(a, unit) == unit and pool.intersection(b, unit) == empty
   expect pool.union(a, empty) == a and pool.intersection(empty, a) == empty
 }
 
 test "a difference has the sets of the first family that aren't in the second" {
   var pool = Pool.new(100)
-  a = family_of(edit pool, [[], [1], [1, 2], [3]])
-  b = family_of(edit pool, [[2], [1, 2], [3], [1, 3]])
-  expect pool.difference(a, b) == family_of(edit pool, [[], [1]])
-  expect pool.difference(b, a) == family_of(edit pool, [[2], [1, 3]])
+  a = by_unions(edit pool, [[], [1], [1, 2], [3]])
+  b = by_unions(edit pool, [[2], [1, 2], [3], [1, 3]])
+  expect pool.difference(a, b) == by_unions(edit pool, [[], [1]])
+  expect pool.difference(b, a) == by_unions(edit pool, [[2], [1, 3]])
   expect pool.difference(unit, a) == empty and pool.difference(unit, b) == unit
-  expect pool.difference(a, unit) == family_of(edit pool, [[1], [1, 2], [3]])
+  expect pool.difference(a, unit) == by_unions(edit pool, [[1], [1, 2], [3]])
   expect pool.difference(a, empty) == a and pool.difference(empty, a) == empty
   expect pool.difference(a, a) == empty and pool.difference(unit, unit) == empty
 }
 
 test "exactly_one leaves the other items free" {
   var pool = Pool.new(100)
-  expect pool.exactly_one([2, 0, 2], 3) == family_of(edit pool, [[0], [2], [0, 1], [1, 2]])
+  expect pool.exactly_one([2, 0, 2], 3) == by_unions(edit pool, [[0], [2], [0, 1], [1, 2]])
   expect pool.exactly_one([], 3) == empty
 }
 
 test "huge families are combined without visiting their sets" {
   var pool = Pool.new(1000)
-  a = all_subsets(edit pool, 0, 200)
-  b = all_subsets(edit pool, 100, 300)
-  expect pool.intersection(a, b) == all_subsets(edit pool, 100, 200)
+  a = all_subsets(edit pool, items_from(0, 200))
+  b = all_subsets(edit pool, items_from(100, 300))
+  expect pool.intersection(a, b) == all_subsets(edit pool, items_from(100, 200))
 
   either = pool.union(a, b)
   one = big.Nat.from_u64(1)
@@ -282,8 +257,8 @@ test "a diagram can be deeper than the call stack" {
 
 test "a remembered result revives a dead diagram, until it's swept" {
   var pool = Pool.new(1000)
-  a = all_subsets(edit pool, 0, 20)
-  b = all_subsets(edit pool, 10, 30)
+  a = all_subsets(edit pool, items_from(0, 20))
+  b = all_subsets(edit pool, items_from(10, 30))
   either = pool.union(a, b)
   count = pool.count(either)
   with_union = pool.census()
@@ -305,8 +280,8 @@ test "a remembered result revives a dead diagram, until it's swept" {
 
 test "a sweep keeps the results that name only live nodes" {
   var pool = Pool.new(1000)
-  a = all_subsets(edit pool, 0, 20)
-  b = all_subsets(edit pool, 10, 30)
+  a = all_subsets(edit pool, items_from(0, 20))
+  b = all_subsets(edit pool, items_from(10, 30))
   either = pool.union(a, b)
   pool.release(pool.single_set([99]))
   pool.collect()
@@ -333,9 +308,9 @@ test "a recycled node doesn't inherit a result or a handle" {
 test "a sweep at any point in an operation leaves its answer exact" {
   free = each(0..10)
   var pool = Pool.new(50, sweep_from: 50)
-  a = all_subsets(edit pool, 0, 20)
-  b = all_subsets(edit pool, 10, 30)
-  pool.release(all_subsets(edit pool, 100, 110 - free))
+  a = all_subsets(edit pool, items_from(0, 20))
+  b = all_subsets(edit pool, items_from(10, 30))
+  pool.release(all_subsets(edit pool, items_from(100, 110 - free)))
   expect pool.census() == Census { live: 40, dead: 10 - free }
 
   either = pool.union(a, b)
@@ -345,10 +320,10 @@ test "a sweep at any point in an operation leaves its answer exact" {
 
 test "a full pool has no dead nodes, and works again once there's room" {
   var pool = Pool.new(50)
-  a = all_subsets(edit pool, 0, 20)
-  b = all_subsets(edit pool, 10, 30)
+  a = all_subsets(edit pool, items_from(0, 20))
+  b = all_subsets(edit pool, items_from(10, 30))
   in_the_way = pool.single_set([99])
-  pool.release(all_subsets(edit pool, 100, 105))
+  pool.release(all_subsets(edit pool, items_from(100, 105)))
 
   expect pool.union(a, b) fails Full { capacity: 50 }
   expect pool.census() == Census { live: 41, dead: 0 }
@@ -369,8 +344,8 @@ test "dead nodes are left alone until a quarter of the pool is in use" {
 
 test "a few dead nodes aren't worth a sweep while the pool can grow" {
   var pool = Pool.new(400)
-  pool.release(all_subsets(edit pool, 1000, 1049))
-  _ = all_subsets(edit pool, 0, 351)
+  pool.release(all_subsets(edit pool, items_from(1000, 1049)))
+  _ = all_subsets(edit pool, items_from(0, 351))
   expect pool.work.sweeps == 0 and pool.census() == Census { live: 351, dead: 49 }
   _ = pool.single_set([999])
   expect pool.work.sweeps == 1 and pool.census() == Census { live: 352, dead: 0 }
@@ -378,7 +353,7 @@ test "a few dead nodes aren't worth a sweep while the pool can grow" {
 
 test "a stream of garbage neither fills the pool nor keeps it sweeping" {
   var pool = Pool.new(1_000_000, sweep_from: 0)
-  _ = all_subsets(edit pool, 0, 100)
+  _ = all_subsets(edit pool, items_from(0, 100))
   for item in 1000..11_000 { pool.release(pool.single_set([item])) }
   expect pool.stored.nodes.end() <= 400 and pool.work.sweeps <= 10_000 / 100
 }

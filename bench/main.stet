@@ -7,6 +7,7 @@
 import random
 import zdd { Capacity, Diagram, Item, Pool }
 import /tests/boards { Board, Shape }
+import /tests/helpers { balanced_sets, with_set }
 
 const l_trominoes: List<Shape> = [
   [(0, 0), (0, 1), (1, 0)],
@@ -26,11 +27,7 @@ fn listed_sets(edit pool: Pool, count: Int, size: Int, take items: List<Item>) -
   var rng = random.new(u64(count)), so_far = zdd.empty
   for _ in 0..count {
     for at in 0..size { items.swap(at, at + rng.below(items.size - at)) }
-    one = pool.single_set(items[..size])
-    larger = pool.union(so_far, one)
-    pool.release(so_far)
-    pool.release(one)
-    so_far = larger
+    so_far = with_set(edit pool, so_far, items[..size])
   }
 
   so_far
@@ -39,29 +36,17 @@ fn listed_sets(edit pool: Pool, count: Int, size: Int, take items: List<Item>) -
 fn spaced_items(count: Int, gap: Int) -> List<Item> { List.filled_by(count, n => Item(n * gap)) }
 
 // Returns the sets of the items below 100 whose random weights add up to a multiple of `modulus`.
-fn balanced_sets(edit pool: Pool, modulus: Int) -> Diagram {
-  var by_remainder = List.filled(modulus, zdd.empty), rng = random.new(u64(modulus))
-  by_remainder[0] = zdd.unit
-  for item in reverse 0..100 {
-    below = by_remainder.take()
-    weight = rng.below(modulus)
-    for sum in 0..modulus {
-      by_remainder.push(pool.branch(item, below[sum], below[(sum + weight) % modulus]))
-    }
-
-    for diagram in below { pool.release(diagram) }
-  }
-
-  for diagram in by_remainder[1..] { pool.release(diagram) }
-  by_remainder[0]
+fn weighed_sets(edit pool: Pool, modulus: Int) -> Diagram {
+  var rng = random.new(u64(modulus))
+  balanced_sets(edit pool, modulus, List.filled_by(100, _ => rng.below(modulus)).reversed(), [])
 }
 
 // Combines wide diagrams that have nothing to do with tilings.
 fn tangled_sets(edit pool: Pool) -> Diagram {
-  var so_far = balanced_sets(edit pool, 101)
+  var so_far = weighed_sets(edit pool, 101)
   for modulus in 102..112 {
-    other = balanced_sets(edit pool, modulus)
-    third = balanced_sets(edit pool, 4)
+    other = weighed_sets(edit pool, modulus)
+    third = weighed_sets(edit pool, 4)
     either = pool.union(so_far, other)
     narrowed = pool.intersection(either, third)
     for diagram in [so_far, third, either, narrowed] { pool.release(diagram) }

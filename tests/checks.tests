@@ -1,14 +1,10 @@
 // To *check* a family is to intersect it with a rule, or to subtract the rule from it. A rule is an
 // `exactly_one` family.
 
-import big
 import random
 import sim
 import zdd { Census, Diagram, Full, Item, Pool }
-
-fn listing(pool: Pool, family: Diagram) -> List<List<Item>> {
-  pool.sets_from(family, big.Nat.zero(), Int.max_value())
-}
+import ./helpers { listing }
 
 test "a set with an item at or past a rule's item count isn't in the rule" {
   var pool = Pool.new(20_000_000)

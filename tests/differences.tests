@@ -1,10 +1,11 @@
 import zdd { Census, Full, Item, Pool, Work }
 import ./boards { Board }
-import ./samples { all_subsets, family_of, right_and_wrong, sets_of_a, sets_of_b, seven_nodes }
+import ./helpers { all_subsets, by_unions, items_from }
+import ./samples { right_and_wrong, sets_of_a, sets_of_b, seven_nodes }
 
 test "the four results on two families are all revived, and none is taken for another" {
   var pool = Pool.new(1000)
-  (a, b) = (family_of(edit pool, sets_of_a), family_of(edit pool, sets_of_b))
+  (a, b) = (by_unions(edit pool, sets_of_a), by_unions(edit pool, sets_of_b))
   (only_a, only_b) = (pool.difference(a, b), pool.difference(b, a))
   (either, both) = (pool.union(a, b), pool.intersection(a, b))
   expect only_b == pool.single_set([1, 2])
@@ -14,17 +15,17 @@ test "the four results on two families are all revived, and none is taken for an
   before = pool.work
   again = [pool.intersection(a, b), pool.union(a, b), pool.difference(b, a), pool.difference(a, b)]
   expect pool.work == Work { ..before, results_reused: before.results_reused + 4 }
-  expect again[0] == family_of(edit pool, [[0], [1]])
-  expect again[1] == family_of(edit pool, sets_of_a + sets_of_b)
-  expect again[2] == family_of(edit pool, [[1, 2]])
-  expect again[3] == family_of(edit pool, [[], [0, 1, 2], [0, 2]])
+  expect again[0] == by_unions(edit pool, [[0], [1]])
+  expect again[1] == by_unions(edit pool, sets_of_a + sets_of_b)
+  expect again[2] == by_unions(edit pool, [[1, 2]])
+  expect again[3] == by_unions(edit pool, [[], [0, 1, 2], [0, 2]])
   expect pool.difference(a, a) == zdd.empty
 }
 
 test "a sweep that moves a difference's diagrams keeps its result" {
   var pool = Pool.new(1000)
   pool.release(pool.single_set([7, 8, 9]))
-  (a, b) = (family_of(edit pool, sets_of_a), family_of(edit pool, sets_of_b))
+  (a, b) = (by_unions(edit pool, sets_of_a), by_unions(edit pool, sets_of_b))
   (only_a, only_b) = (pool.difference(a, b), pool.difference(b, a))
   pool.collect()
 
@@ -78,8 +79,7 @@ test "taking away the tilings with a fault line leaves the fault-free ones" {
   for line in 1..side {
     for is_across in [true, false] {
       banned = crossing(board, side, line, is_across)
-      allowed =
-        List.filled_by(board.place_count, n => Item(n)).filter(place => not banned.has(place))
+      allowed = items_from(0, board.place_count).filter(place => not banned.has(place))
       uncrossed = all_subsets(edit pool, allowed)
       fewer = pool.difference(left, uncrossed)
       pool.release(left)

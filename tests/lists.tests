@@ -1,12 +1,8 @@
-import big
-import zdd { Census, Diagram, Full, Item, Pool }
-import ./samples { all_subsets, deep_set, family_of, right_and_wrong, sets_of_a }
+import zdd { Census, Full, Item, Pool }
+import ./helpers { all_subsets, by_unions, items_from, listing }
+import ./samples { deep_set, right_and_wrong, sets_of_a }
 
 const capacity = 3_000_000
-
-fn listing(pool: Pool, family: Diagram) -> List<List<Item>> {
-  pool.sets_from(family, big.Nat.zero(), Int.max_value())
-}
 
 test "a list's sets and their items may be in any order, and may repeat" {
   var pool = Pool.new(capacity)
@@ -74,7 +70,7 @@ test "a repeated set counts once, whatever its size" {
   set = List.filled_by(each(1, 255, 256, 257, 1000), n => Item(n))
   sets = [copy set[1..], copy set, set + [5000]]
   family = pool.from_sets(sets + sets.map(items => items.reversed()) + sets)
-  expect pool.count(family).to_u64() == 3 and family == family_of(edit pool, sets)
+  expect pool.count(family).to_u64() == 3 and family == by_unions(edit pool, sets)
 }
 
 test "sets whose items add up to the same aren't taken for repeats" {
@@ -95,11 +91,11 @@ test "a list that can't fit reports the pool full, and leaves nothing behind" {
 
 test "a list fits wherever its family does, though a loop of unions wouldn't" {
   var roomy = Pool.new(capacity)
-  subsets = all_subsets(edit roomy, List.filled_by(10, n => Item(n)))
+  subsets = all_subsets(edit roomy, items_from(0, 10))
   (sets, needed) = each((sets_of_a, 5), (listing(roomy, subsets), 10))
 
   var pool = Pool.new(needed)
-  expect family_of(edit pool, sets) fails Full { .. }
+  expect by_unions(edit pool, sets) fails Full { .. }
 
   pool = Pool.new(needed)
   family = pool.from_sets(sets)
@@ -111,10 +107,10 @@ test "a listed family's largest item isn't overlooked by a constraint" {
   var pool = Pool.new(100)
   family = pool.from_sets([[1, 2], [0, 5], [0, 3]])
   constraint = pool.exactly_one([0, 1], 5)
-  expect pool.intersection(family, constraint) == family_of(edit pool, [[0, 3], [1, 2]])
+  expect pool.intersection(family, constraint) == by_unions(edit pool, [[0, 3], [1, 2]])
 }
 
 test "any list gives the same handle as a loop of unions" (sets: List<List<Item>>) {
   var pool = Pool.new(capacity)
-  expect pool.from_sets(sets) == family_of(edit pool, sets)
+  expect pool.from_sets(sets) == by_unions(edit pool, sets)
 }

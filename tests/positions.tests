@@ -2,19 +2,16 @@ import big
 import random
 import sim
 import zdd { Census, Diagram, Item, Pool }
-import ./samples {
-  all_subsets, deep_family, deep_set, family_of, right_and_wrong, sets_of_a, sets_of_b, seven_nodes,
-}
+import ./helpers { all_subsets, by_unions, items_from }
+import ./samples { deep_family, deep_set, right_and_wrong, sets_of_a, sets_of_b, seven_nodes }
 
 fn nat(n: u64) -> big.Nat { big.Nat.from_u64(n) }
 
 fn power_of_two(n: Size) -> big.Nat { nat(1).shl(n) }
 
-fn first_items(count: Size) -> List<Item> { List.filled_by(count, n => Item(n)) }
-
 test "sets are listed in dictionary order, until the limit or the family's end" {
   var pool = Pool.new(1000)
-  a = family_of(edit pool, each(sets_of_a, sets_of_a.reversed()))
+  a = by_unions(edit pool, each(sets_of_a, sets_of_a.reversed()))
   expect pool.sets_from(a, nat(0), Int.max_value()) == sets_of_a
   expect pool.sets_from(a, nat(3), 1_000_000_000_000) == sets_of_a[3..]
   expect pool.sets_from(a, nat(1), 2) == sets_of_a[1..3]
@@ -25,7 +22,7 @@ test "sets are listed in dictionary order, until the limit or the family's end" 
 
 test "a difference lists the sets that one family has and another lacks" {
   var pool = Pool.new(1000)
-  (a, b) = (family_of(edit pool, sets_of_a), family_of(edit pool, sets_of_b))
+  (a, b) = (by_unions(edit pool, sets_of_a), by_unions(edit pool, sets_of_b))
   only_a = pool.difference(a, b)
   expect "{pool.sets_from(only_a, nat(0), 9)}" == "[[], [0, 1, 2], [0, 2]]"
 }
@@ -62,7 +59,7 @@ test "a set can be longer than the call stack is deep, and have the largest item
 
 test "positions are answered in the order asked, and the empty set isn't taken for none" {
   var pool = Pool.new(1000)
-  a = family_of(edit pool, sets_of_a)
+  a = by_unions(edit pool, sets_of_a)
   expected: List<List<Item>?> = [some([1]), some([]), none, some([1])]
   expect pool.sets_at(a, [nat(4), nat(0), nat(5), nat(4)]) == expected
   expect pool.sets_at(a, []).is_empty() and pool.sets_at(zdd.empty, [nat(0)]) == [none]
@@ -70,25 +67,25 @@ test "positions are answered in the order asked, and the empty set isn't taken f
 
 test "a set's position is found from its items, in any order and with repeats" {
   var pool = Pool.new(1000)
-  a = family_of(edit pool, sets_of_a)
+  a = by_unions(edit pool, sets_of_a)
   expect pool.position_of(a, [2, 0, 2]) == nat(3) and pool.position_of(a, []) == nat(0)
   expect pool.position_of(a, [0, 1]) is none and pool.position_of(zdd.empty, []) is none
 }
 
 test "positions can be as large as counts" {
   var pool = Pool.new(200)
-  all = all_subsets(edit pool, first_items(200))
+  all = all_subsets(edit pool, items_from(0, 200))
   last = power_of_two(200).checked_sub(nat(1)) else panic("it isn't 0")
-  expected: List<List<Item>?> = [some(first_items(200)), some([199]), none, none]
+  expected: List<List<Item>?> = [some(items_from(0, 200)), some([199]), none, none]
   expect pool.sets_at(all, [nat(200), last, power_of_two(200), power_of_two(999)]) == expected
   expect "{pool.sets_from(all, power_of_two(199), 3)}" == "[[0, 199], [1], [1, 2]]"
   expect pool.position_of(all, [199]) == last
-    and pool.position_of(all, first_items(200)) == nat(200)
+    and pool.position_of(all, items_from(0, 200)) == nat(200)
 }
 
 test "sets are found on both sides of position 2^120, where a lookup starts to count further" {
   var pool = Pool.new(1000)
-  all = all_subsets(edit pool, first_items(121))
+  all = all_subsets(edit pool, items_from(0, 121))
   (half, count) = (power_of_two(120), power_of_two(121))
   (before_half, last) = (try half.checked_sub(nat(1)), try count.checked_sub(nat(1)))
   expect "{pool.sets_from(all, before_half, 3)}" == "[[0, 119, 120], [0, 120], [1]]"

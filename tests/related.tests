@@ -2,6 +2,7 @@
 
 import zdd { Diagram, Item, Pool }
 import ./boards { Board, intersect_and_release }
+import ./helpers { all_subsets, items_from }
 
 type Order = from_first | from_last | snaking
 
@@ -40,15 +41,7 @@ fn Editor.place(self, pick: u8?) -> Int? { pick.map(n => Int(n) % @place_count) 
 
 // Returns every set of the places that aren't forbidden.
 fn Editor.allowed(edit self, job: Job) -> Diagram {
-  var family = zdd.unit
-  for place in reverse 0..@place_count {
-    if @place(job.forbidden) == place { continue }
-    larger = @pool.branch(place, family, family)
-    @pool.release(family)
-    family = larger
-  }
-
-  family
+  all_subsets(edit @pool, items_from(0, @place_count).filter(at => @place(job.forbidden) != at))
 }
 
 // Returns the job's count, and how many results it computed.

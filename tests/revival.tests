@@ -3,7 +3,7 @@
 import random
 import zdd { Diagram, Item, Pool, Work }
 import ./boards { Board }
-import ./samples { family_of }
+import ./helpers { by_unions }
 
 type Job = from_first_cell | from_last_cell | listed_sets
 
@@ -13,7 +13,7 @@ fn Job.run(self, edit pool: Pool) -> Diagram {
     :from_last_cell => Board(6, 8).reversed().tilings(edit pool)
     :listed_sets => {
       var rng = random.new(1)
-      family_of(edit pool, List.filled_by(999, _ => List.filled_by(8, _ => Item(rng.below(60)))))
+      by_unions(edit pool, List.filled_by(999, _ => List.filled_by(8, _ => Item(rng.below(60)))))
     }
   }
 }

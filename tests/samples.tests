@@ -1,36 +1,11 @@
-// The families that the tests of differences, sizes and numbered sets share.
+// The small families that several files of tests share.
 
 import zdd { Diagram, Item, Pool }
 import ./boards { Board }
+import ./helpers { by_unions, items_from }
 
 pub const sets_of_a: List<List<Item>> = [[], [0], [0, 1, 2], [0, 2], [1]]
 pub const sets_of_b: List<List<Item>> = [[0], [1], [1, 2]]
-
-// Returns the family of these sets, and holds nothing else.
-pub fn family_of(edit pool: Pool, sets: [List<Item>]) -> Diagram {
-  var family = zdd.empty
-  for items in sets {
-    one = pool.single_set(items)
-    larger = pool.union(family, one)
-    pool.release(one)
-    pool.release(family)
-    family = larger
-  }
-
-  family
-}
-
-// Returns every set of these items, which have to be in order.
-pub fn all_subsets(edit pool: Pool, items: [Item]) -> Diagram {
-  var family = zdd.unit
-  for item in reverse items {
-    larger = pool.branch(item, family, family)
-    pool.release(family)
-    family = larger
-  }
-
-  family
-}
 
 // Returns the family of {0, 1, 2} and {0, 1, 3}, and that of just {0, 1, 2}. They take 7 nodes, and
 // no other is made.
@@ -52,6 +27,6 @@ pub fn right_and_wrong(edit pool: Pool) -> (Diagram, Diagram) {
 }
 
 // The second set of `deep_family`, which has 200,000 items.
-pub fn deep_set() -> List<Item> { List.filled_by(199_999, n => Item(n)) + [4_294_967_294] }
+pub fn deep_set() -> List<Item> { items_from(0, 199_999) + [4_294_967_294] }
 
-pub fn deep_family(edit pool: Pool) -> Diagram { family_of(edit pool, [[], deep_set()]) }
+pub fn deep_family(edit pool: Pool) -> Diagram { by_unions(edit pool, [[], deep_set()]) }

@@ -1,6 +1,7 @@
-import zdd { Diagram, Item, Pool }
+import zdd { Diagram, Pool }
 import ./boards { Board, dominoes, square }
-import ./samples { all_subsets, deep_family, family_of, right_and_wrong, sets_of_a, seven_nodes }
+import ./helpers { all_subsets, by_unions, items_from }
+import ./samples { deep_family, right_and_wrong, sets_of_a, seven_nodes }
 
 fn sizes_of(pool: Pool, diagram: Diagram) -> Text {
   pool.counts_by_size(diagram).map(each => "{each.count} of {each.size}").join(", ")
@@ -8,8 +9,8 @@ fn sizes_of(pool: Pool, diagram: Diagram) -> Text {
 
 test "sizes come smallest first, and one that has no set is left out" {
   var pool = Pool.new(1000)
-  a = family_of(edit pool, sets_of_a)
-  gapped = family_of(edit pool, [[0, 1, 2, 3], [9], [2, 4, 6, 8]])
+  a = by_unions(edit pool, sets_of_a)
+  gapped = by_unions(edit pool, [[0, 1, 2, 3], [9], [2, 4, 6, 8]])
   expect sizes_of(pool, a) == "1 of 0, 2 of 1, 1 of 2, 1 of 3"
   expect sizes_of(pool, gapped) == "1 of 1, 2 of 4"
   expect sizes_of(pool, zdd.unit) == "1 of 0" and pool.counts_by_size(zdd.empty).is_empty()
@@ -37,7 +38,7 @@ test "tilings with dominoes and single squares are counted by their number of pi
 
 test "the sizes of all subsets are the binomial coefficients, however large" {
   var pool = Pool.new(200)
-  all = all_subsets(edit pool, List.filled_by(200, n => Item(n)))
+  all = all_subsets(edit pool, items_from(0, 200))
   counts = pool.counts_by_size(all)
   expect counts.size == 201 and "{counts[1].count}" == "200" and "{counts[200].count}" == "1"
   expect "{counts[100].count}" == "90548514656103281165404177077484163874504589675413336841320"

@@ -6,13 +6,10 @@ import random
 import tasks
 import zdd { Diagram, Item, Pool }
 import ../boards { Board }
+import ../helpers { confirm, with_set }
 
 // Each job should take under a second. The limit leaves room for a slow or busy machine.
 const limits = tasks.Limits { cpu: :total(3s), memory: 300_000_000 }
-
-fn check(is_right: Bool, subject: Str) {
-  if not is_right { panic("wrong: {subject}") }
-}
 
 // Each has a rook in every row and every column, and they all differ.
 fn placements(side: Int, count: Size, slope: Int) -> List<List<Item>> {
@@ -31,21 +28,21 @@ fn after_unrelated_list(edit pool: Pool) {
   pool.release(pool.from_sets(placements(307, 4000, 100)))
   rest = pool.difference(listed, pool.single_set(sets[0]))
   passed = pool.intersection(rest, first_column(edit pool, 307))
-  check(passed == rest and pool.count(passed).to_u64() == 3999, "the rest of the list")
+  confirm(passed == rest and pool.count(passed).to_u64() == 3999, "the rest of the list")
 }
 
 fn with_stray_item(edit pool: Pool, is_taken_out: Bool) {
   var listed = pool.from_sets(placements(307, 4000, 1) + [[94_249]])
   if is_taken_out { listed = pool.difference(listed, pool.single_set([94_249])) }
   passed = pool.intersection(listed, first_column(edit pool, 307))
-  check(pool.count(passed).to_u64() == 4000, "the count without the stray set")
+  confirm(pool.count(passed).to_u64() == 4000, "the count without the stray set")
 }
 
 fn find_bad_sets(edit pool: Pool) {
   bad: List<List<Item>> = [[0, 307], [1]]
   listed = pool.from_sets(placements(307, 4000, 1) + bad)
   failed = pool.difference(listed, first_column(edit pool, 307))
-  check(pool.sets_from(failed, big.Nat.zero(), 9) == bad, "the bad sets")
+  confirm(pool.sets_from(failed, big.Nat.zero(), 9) == bad, "the bad sets")
 }
 
 fn check_small_sets(edit pool: Pool) {
@@ -53,7 +50,7 @@ fn check_small_sets(edit pool: Pool) {
   for k in 0..20_000 {
     one = pool.single_set([0, 2 + 7919 * k % 199_998, 2 + 104_729 * k % 199_998])
     passed = pool.intersection(one, rule)
-    check(pool.count(passed).to_u64() == 1, "the count of a small set")
+    confirm(pool.count(passed).to_u64() == 1, "the count of a small set")
     pool.release(one)
     pool.release(passed)
   }
@@ -63,17 +60,17 @@ fn after_short_lists(edit pool: Pool) {
   for (count, slope) in [(10, 20), (10, 40), (3000, 1)] {
     (listed, rule) = (pool.from_sets(placements(101, count, slope)), first_column(edit pool, 101))
     passed = pool.intersection(listed, rule)
-    check(pool.count(passed).to_u64() == u64(count), "the count of a list")
+    confirm(pool.count(passed).to_u64() == u64(count), "the count of a list")
     for diagram in [listed, rule, passed] { pool.release(diagram) }
   }
 }
 
 fn list_first_sets(edit pool: Pool) {
   (rule, zero) = (pool.exactly_one([0, 1], 400_000), big.Nat.zero())
-  check("{pool.sets_from(rule, zero, 3)}" == "[[0], [0, 2], [0, 2, 3]]", "the first sets")
+  confirm("{pool.sets_from(rule, zero, 3)}" == "[[0], [0, 2], [0, 2, 3]]", "the first sets")
 
   found = pool.sets_at(rule, [big.Nat.from_u64(3), zero]).filter_map(set => set)
-  check("{found}" == "[[0, 2, 3, 4], [0]]", "the sets at 3 and 0")
+  confirm("{found}" == "[[0, 2, 3, 4], [0]]", "the sets at 3 and 0")
 }
 
 const board = Board(14, 14)
@@ -110,10 +107,8 @@ fn check_after_each_tiling(edit pool: Pool, subtracts: Bool) {
   last_cell = pool.exactly_one(board.covers[195], board.place_count)
   var family = zdd.empty, answer = zdd.empty
   for tiling in walk_among_tilings(20_000) {
-    one = pool.single_set(tiling)
-    larger = pool.union(family, one)
-    for diagram in [one, family, answer] { pool.release(diagram) }
-    family = larger
+    family = with_set(edit pool, family, tiling)
+    pool.release(answer)
     answer = if subtracts {
       pool.difference(family, last_cell)
     } else {
@@ -121,7 +116,7 @@ fn check_after_each_tiling(edit pool: Pool, subtracts: Bool) {
     }
   }
 
-  check(pool.count(answer).to_u64() == if subtracts { 0 } else { 20_000 }, "the last count")
+  confirm(pool.count(answer).to_u64() == if subtracts { 0 } else { 20_000 }, "the last count")
 }
 
 type Job =
@@ -149,7 +144,7 @@ fn Job.run(self) {
     :difference_after_each_tiling => check_after_each_tiling(edit pool, true)
   }
 
-  check(pool.work.results_computed <= 10_000_000, "the results computed")
+  confirm(pool.work.results_computed <= 10_000_000, "the results computed")
 }
 
 fn main() -> u8 {

@@ -2,19 +2,16 @@
 
 import big
 import random
-import zdd { Diagram, Item, Pool }
+import zdd { Item, Pool }
 import ../boards { Board, dominoes, square }
-
-fn check(is_right: Bool, subject: Str) {
-  if not is_right { panic("wrong: {subject}") }
-}
+import ../helpers { by_unions, confirm, items_from }
 
 fn timed<T: Owned>(job: Str, limit: Duration, call: fn() -> T) -> T {
   start = Clock.monotonic()
   answer = call()
   taken = Clock.monotonic() - start
   Console.print("{job}: {taken}")
-  check(taken < limit, "the time for {job}")
+  confirm(taken < limit, "the time for {job}")
   answer
 }
 
@@ -22,14 +19,14 @@ fn count_pieces() {
   var pool = Pool.new(10_000_000)
   all = Board(12, 12, dominoes + [square]).reversed().tilings(edit pool)
   counts = timed("the sizes of 12 by 12", 5s, () => pool.counts_by_size(all))
-  check(counts.map(each => Int(each.size)) == List.filled_by(73, n => 72 + n), "the sizes")
+  confirm(counts.map(each => Int(each.size)) == List.filled_by(73, n => 72 + n), "the sizes")
 
   ends = (counts[..2] + counts[70..]).map(each => "{each.count}").join(" ")
-  check(ends == "53060477521960000 27072526755869119104 33992 264 1", "the first and last counts")
+  confirm(ends == "53060477521960000 27072526755869119104 33992 264 1", "the first and last counts")
 
   var total = big.Nat.zero()
   for each in counts { total = total.add(each.count) }
-  check("{total}" == "5270137993816086266962874395450234534887", "the total")
+  confirm("{total}" == "5270137993816086266962874395450234534887", "the total")
 }
 
 fn power_of_ten(n: Size) -> big.Nat { big.Nat.from_u64(10).pow(n) }
@@ -47,24 +44,24 @@ fn look_up_tilings() {
   down = List.filled_by(98, n => Item(54 * (n / 14) + min(2 * (n % 14) + 1, 26)))
   last = big.Nat.parse_decimal("112202208776036177999999") else panic("it's a number")
   found = pool.sets_at(all, [big.Nat.zero(), last, power_of_ten(23)])
-  check(found[0] == across and found[1] == down, "the first and last tilings")
+  confirm(found[0] == across and found[1] == down, "the first and last tilings")
 
   middle = found[2] else panic("there are more than 10^23")
-  check(middle.size == 98 and middle[..8] == [1, 3, 5, 6, 11, 13, 14, 19], "the start at 10^23")
-  check(middle[95..] == [359, 361, 363], "the end at 10^23")
-  check(pool.position_of(all, middle) == power_of_ten(23), "the position of that tiling")
-  check(pool.position_of(all, down) == last, "the position of the last tiling")
+  confirm(middle.size == 98 and middle[..8] == [1, 3, 5, 6, 11, 13, 14, 19], "the start at 10^23")
+  confirm(middle[95..] == [359, 361, 363], "the end at 10^23")
+  confirm(pool.position_of(all, middle) == power_of_ten(23), "the position of that tiling")
+  confirm(pool.position_of(all, down) == last, "the position of the last tiling")
 
   listed =
     timed("100,000 tilings in a row", 2s, () => pool.sets_from(all, power_of_ten(23), 100_000))
-  check(listed.size == 100_000 and listed[0] == middle and are_rising(listed), "the listing")
+  confirm(listed.size == 100_000 and listed[0] == middle and are_rising(listed), "the listing")
   end = power_of_ten(23).add(big.Nat.from_u64(99_999))
-  check(pool.position_of(all, listed[99_999]) == end, "the end of the listing")
+  confirm(pool.position_of(all, listed[99_999]) == end, "the end of the listing")
 
   positions = List.filled_by(10_000, k => power_of_ten(19).mul(big.Nat.from_u64(u64(k))))
   spots = timed("10,000 tilings", 2s, () => pool.sets_at(all, positions)).filter_map(set => set)
-  check(spots.size == 10_000 and are_rising(spots), "the order of the spot checks")
-  check(spots.all(set => pool.has(all, set)), "the spot checks")
+  confirm(spots.size == 10_000 and are_rising(spots), "the order of the spot checks")
+  confirm(spots.all(set => pool.has(all, set)), "the spot checks")
 }
 
 // The diagram is one long chain, so a walk along it for each set would cost a whole count.
@@ -80,23 +77,10 @@ fn look_up_single_items() {
   items = List.filled_by(100_000, n => Item(n * 7919 % count))
   positions = items.map(item => big.Nat.from_u64(u64(item)))
   spots = timed("100,000 single items", 2s, () => pool.sets_at(singles, positions))
-  check(spots.filter_map(set => set).join([]) == items, "the single items")
+  confirm(spots.filter_map(set => set).join([]) == items, "the single items")
 
   listed = timed("all single items", 2s, () => pool.sets_from(singles, big.Nat.zero(), count))
-  check(listed.join([]) == List.filled_by(count, n => Item(n)), "the listing of single items")
-}
-
-fn by_unions(edit pool: Pool, sets: [List<Item>]) -> Diagram {
-  var family = zdd.empty
-  for items in sets {
-    one = pool.single_set(items)
-    larger = pool.union(family, one)
-    pool.release(one)
-    pool.release(family)
-    family = larger
-  }
-
-  family
+  confirm(listed.join([]) == items_from(0, count), "the listing of single items")
 }
 
 // Returns the best of several times, each in a new pool, for `from_sets` and then for the loop that
@@ -114,7 +98,7 @@ fn race(job: Str, sets: [List<Item>]) -> (Duration, Duration) {
     family = by_unions(edit pool, sets)
     for_loop = min(for_loop, Clock.monotonic() - restart)
     if round == 0 {
-      check(pool.from_sets(sets) == family, "the handle for {job}")
+      confirm(pool.from_sets(sets) == family, "the handle for {job}")
     }
   }
 
@@ -124,7 +108,7 @@ fn race(job: Str, sets: [List<Item>]) -> (Duration, Duration) {
 
 fn outrun_unions(job: Str, sets: [List<Item>]) {
   (for_call, for_loop) = race(job, sets)
-  check(for_call <= for_loop, "the time for {job}")
+  confirm(for_call <= for_loop, "the time for {job}")
 }
 
 fn take_tilings_back() {
@@ -132,8 +116,8 @@ fn take_tilings_back() {
   all = Board(14, 14).reversed().tilings(edit pool)
   var listed = pool.sets_from(all, power_of_ten(23), 100_000)
   family = other.from_sets(listed)
-  check(other.count(family).to_u64() == 100_000, "the count in another pool")
-  check(other.sets_from(family, big.Nat.zero(), 200_000) == listed, "the sets in another pool")
+  confirm(other.count(family).to_u64() == 100_000, "the count in another pool")
+  confirm(other.sets_from(family, big.Nat.zero(), 200_000) == listed, "the sets in another pool")
 
   outrun_unions("a listing of 100,000 tilings", listed)
   rng.shuffle(edit listed)
@@ -154,19 +138,19 @@ fn take_other_lists() {
   outrun_unions("20,000 repeats of long sets", List.filled_by(20_000, n => copy long[n % 50]))
 
   // Nearly all the time goes on nodes that both have to make, so this is a tie but for noise.
-  items = List.filled_by(2000, n => Item(n))
+  items = items_from(0, 2000)
   var rng = random.new(1)
   halves = List.filled_by(10_000, _ => items.filter(_ => rng.below(2) == 0))
   (for_call, for_loop) = race("10,000 random halves of 2000 items", halves)
-  check(for_call < for_loop * 2, "the time for long sets that share little")
+  confirm(for_call < for_loop * 2, "the time for long sets that share little")
 
   // The loop would take quadratic time here, since each set goes at the end of one long chain.
   singles = List.filled_by(1_000_000, n => [Item(n)].list())
   var pool = Pool.new(singles.size)
   start = Clock.monotonic()
   family = pool.from_sets(singles)
-  check(Clock.monotonic() - start < 5s, "the time for a million single items")
-  check(pool.count(family).to_u64() == 1_000_000, "the count of single items")
+  confirm(Clock.monotonic() - start < 5s, "the time for a million single items")
+  confirm(pool.count(family).to_u64() == 1_000_000, "the count of single items")
 }
 
 fn main() {
