@@ -336,7 +336,7 @@ in two, run an operation with 43 million results, time the lookups in large fami
 programs above, and compare tiling counts with the published ones.
 
 ### Reading the proofs
-The public claims are in zdd.stet, in words that rules.stet and core/families.stet define, along
+The public claims are in zdd.stet, in words that promises.stet and core/families.stet define, along
 with `comes_before` in core/order.stet, `as_set` in core/numbering.stet, `listed` in
 core/listings.stet and `as_sets` in lists.stet. Most say `if is_valid`, which `Pool.new` establishes
 and every call keeps. A helper's claims say `if is_ready`, which is what it needs from its callers.
@@ -344,9 +344,9 @@ and every call keeps. A helper's claims say `if is_ready`, which is what it need
 
 | Files | What they say |
 |-|-|
-| rules.stet | What the public claims mean, and the rules that compare two handles |
+| promises.stet | What the public claims mean, and the promises that compare two handles |
 | soundness.stet, stacks.stet, room.stet | What's true of a pool, of an operation's stacks, and of a refusal |
-| core/families.stet, core/laws.stet, core/constraints.stet | What a diagram means, with no ids, and why covers can be narrowed quickly |
+| core/families.stet, core/laws.stet, core/choosing.stet | What a diagram means, with no ids, and why covers can be narrowed quickly |
 | core/checking.stet | Why a check may go by a rule's choices, and leave out its nodes |
 | core/order.stet | What dictionary order is, and where a family's sets come in it |
 | core/listings.stet | What family a list of sets stands for, and why making it from the sorted list gives that |

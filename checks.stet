@@ -1,23 +1,23 @@
-// A *check* intersects a family with a constraint, or subtracts one from it. If it isn't narrowed,
-// it's worked out like other operations, but without a result for each of the constraint's nodes.
+// A *check* intersects a family with a rule, or subtracts one from it. If it isn't narrowed, it's
+// worked out like other operations, but without a result for each of the rule's nodes.
 //
 // A check keeps track of how many choices the rest of a set wants. So where the family skips many
-// items, it can put one of two *anchors* in place of the constraint's node, and go by the choices.
-// Otherwise it keeps to the real nodes, which other constraints and the family itself may share.
-// Either way, each of the family's nodes meets at most four of the constraint's.
+// items, it can put one of two *anchors* in place of the rule's node, and go by the choices.
+// Otherwise it keeps to the real nodes, which other rules and the family itself may share. Either
+// way, each of the family's nodes meets at most four of the rule's.
 
 part of zdd
 
-// A check walks along the constraint for up to this many items, to catch up with the family.
+// A check walks along the rule for up to this many items, to catch up with the family.
 const max_walk = 64
 
 // Along the end of a single set, a check remembers one result in this many.
 const max_run_steps = 16
 
 // All the family's items are less than `item_end`.
-data Check { constraint: Diagram, item_end: Int }
+data Check { rule: Diagram, item_end: Int }
 
-// The second operand gives the same result as the part of the constraint that the first one wants.
+// The second operand gives the same result as the part of the rule that the first one wants.
 spec fn Check.asks(
   self,
   pool: Pool,
@@ -25,12 +25,12 @@ spec fn Check.asks(
   operands: (Family, Family),
   wants: Int,
 ) -> Bool {
-  asks(operation, pool.family_of(@constraint), @item_end, operands, wants)
+  asks(operation, pool.family_of(@rule), @item_end, operands, wants)
 }
 
 spec fn asks(
   operation: Operation,
-  constraint: Family,
+  rule: Family,
   item_end: Int,
   operands: (Family, Family),
   wants: Int,
@@ -38,12 +38,11 @@ spec fn asks(
   (checked, other) = operands
   operation is not :union
     and checked.ends_before(item_end)
-    and constraint.can_want(checked, wants)
-    and combined(operation, checked, other)
-      == combined(operation, checked, constraint.wanting(wants))
+    and rule.can_want(checked, wants)
+    and combined(operation, checked, other) == combined(operation, checked, rule.wanting(wants))
 }
 
-// Of two constraints in an intersection, the one with fewer items is taken as the family.
+// Of two rules in an intersection, the one with fewer items is taken as the family.
 inline fn Pool.check_or_follow_stem(
   edit self,
   operation: Operation,
@@ -57,40 +56,40 @@ inline fn Pool.check_or_follow_stem(
   claim if is_ready and succeeds { @is_back(before) and @is_node_for(result, wanted) }
 
   is_swapped = operation is :intersection and @item_count_of(a) > @item_count_of(b)
-  (checked, constraint) = if is_swapped { (b, a) } else { (a, b) }
-  (left, right) = (@held.node_of(checked), @held.node_of(constraint))
+  (checked, rule) = if is_swapped { (b, a) } else { (a, b) }
+  (left, right) = (@held.node_of(checked), @held.node_of(rule))
   proof if is_ready {
     @can_swap(operation, left, right)
     @finds_family(checked)
   }
 
-  if operation is :union or @item_count_of(constraint) == 0 {
+  if operation is :union or @item_count_of(rule) == 0 {
     return @follow_stem(operation, left, right)
   }
 
-  @work_out(operation, left, right, Check { constraint, item_end: @facts_of(checked).item_end })
+  @work_out(operation, left, right, Check { rule, item_end: @facts_of(checked).item_end })
 }
 
-// Returns a constraint's item count, or 0 if the diagram isn't known to be one.
+// Returns a rule's item count, or 0 if the diagram isn't known to be one.
 inline fn Pool.item_count_of(self, diagram: Diagram) -> Int {
-  @held.constraint_of(diagram, proof_only(@list()))?.item_count else 0
+  @held.rule_of(diagram, proof_only(@list()))?.item_count else 0
 }
 
-inline fn Pool.constraint_in(self, check: Check) -> read Constraint {
-  claim if @is_sound() { result.describes(@family_of(check.constraint)) }
+inline fn Pool.rule_in(self, check: Check) -> read Rule {
+  claim if @is_sound() { result.describes(@family_of(check.rule)) }
 
-  @held.constraint_of(check.constraint, proof_only(@list())) else panic("a check has a constraint")
+  @held.rule_of(check.rule, proof_only(@list())) else panic("a check has a rule")
 }
 
 inline fn Pool.anchor(self, check: Check, wants: i8) -> NodeId {
   claim if @is_sound() {
-    @is_held(result) and @family_at(result) == @family_of(check.constraint).wanting(wants)
+    @is_held(result) and @family_at(result) == @family_of(check.rule).wanting(wants)
   }
 
-  proof if @is_sound() { @finds_family(check.constraint) }
+  proof if @is_sound() { @finds_family(check.rule) }
   match wants {
-    1 => @held.node_of(check.constraint)
-    0 => @held.after_choice(check.constraint, proof_only(@list()))
+    1 => @held.node_of(check.rule)
+    0 => @held.after_choice(check.rule, proof_only(@list()))
     else => nodes.empty
   }
 }
@@ -117,22 +116,16 @@ inline fn Pool.partner_of(
   if min(a, b) == nodes.empty { return b }
 
   item = @stored.nodes.at(a).item
-  constraint = @constraint_in(check)
+  rule = @rule_in(check)
   proof if is_ready { node_is_split(@list(), a) }
-  if item > constraint.choices.last
-      and (wants != 0 or a == nodes.unit or check.item_end <= constraint.item_count) {
+  if item > rule.choices.last
+      and (wants != 0 or a == nodes.unit or check.item_end <= rule.item_count) {
     proof if is_ready {
-      if check.item_end <= constraint.item_count {
-        @family_at(a).ends_before_later(check.item_end, constraint.item_count)
+      if check.item_end <= rule.item_count {
+        @family_at(a).ends_before_later(check.item_end, rule.item_count)
       }
 
-      families.checking_ends(
-        operation,
-        @family_at(a),
-        constraint.choices.items,
-        constraint.item_count,
-        wants,
-      )
+      families.checking_ends(operation, @family_at(a), rule.choices.items, rule.item_count, wants)
     }
 
     return if wants == 0 { a } else { nodes.empty }
@@ -183,19 +176,13 @@ inline fn Pool.check_halves(
   }
 
   Node { item, low, high } = @stored.nodes.at(a)
-  constraint = @constraint_in(check)
-  is_choice = item <= constraint.choices.last and constraint.choices.has(item)
-  high_wants: i8 = if item < constraint.item_count { wants - i8(is_choice) } else { -1 }
+  rule = @rule_in(check)
+  is_choice = item <= rule.choices.last and rule.choices.has(item)
+  high_wants: i8 = if item < rule.item_count { wants - i8(is_choice) } else { -1 }
   proof if is_ready {
     node_is_split(@list(), a)
     @holds_children(a)
-    families.checking_divides(
-      operation,
-      @family_at(a),
-      constraint.choices.items,
-      constraint.item_count,
-      wants,
-    )
+    families.checking_divides(operation, @family_at(a), rule.choices.items, rule.item_count, wants)
   }
 
   if @stored.nodes.at(b).item >= item { return (@halves(a, b, operation), high_wants) }

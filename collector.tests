@@ -390,7 +390,7 @@ test "a sweep may interrupt exactly_one at any of its nodes, in a pool that just
 }
 
 // The family is either any at all, or an exact cover, whose result is stored another way.
-test "a sweep may interrupt an intersection with a constraint, in a pool that just fits" {
+test "a sweep may interrupt an intersection with a rule, in a pool that just fits" {
   var rng = random.new(u64(each(0..20)))
   (earlier, choices) = (1 + rng.below(63), 1 + rng.below(63))
   is_cover = each(false, true)
@@ -415,12 +415,12 @@ test "a sweep may interrupt an intersection with a constraint, in a pool that ju
   }
 }
 
-// Puts the model's items too far apart for a check to walk along a constraint between them.
+// Puts the model's items too far apart for a check to walk along a rule between them.
 fn sparse_family(edit pool: Pool, family: ModelFamily) -> Diagram {
   pool.from_sets(sets_of(family).map(set => set.map(item => Item(100 * item))))
 }
 
-// The last of those items is past the constraint's.
+// The last of those items is past the rule's.
 test "a sweep may move a check's anchors at any of its new nodes, in a pool that just fits" {
   var rng = random.new(u64(each(0..10)))
   (family, choices) = (dense_family(edit rng), 1 + rng.below(31))
@@ -445,7 +445,7 @@ test "a sweep may move a check's anchors at any of its new nodes, in a pool that
 }
 
 // A cover's new nodes are stored without being compared with each other, so a wrong `is_cover`
-// would store one twice. Some constraints here have fewer items, and some families aren't covers.
+// would store one twice. Some rules here have fewer items, and some families aren't covers.
 test "narrowing keeps each node unique, and the facts about each family true" (seed: u64) {
   set_time_limit(120s)
   var rng = random.new(seed), pool = Pool.new(4000, sweep_from: 50 << rng.below(7))
@@ -454,21 +454,21 @@ test "narrowing keeps each node unique, and the facts about each family true" (s
   for _ in 0..12 {
     end = item_count - if rng.below(6) == 0 { rng.below(4) } else { 0 }
     choices = List.filled_by(1 + rng.below(4), _ => Item(rng.below(end)))
-    constraint = pool.exactly_one(choices, end) catch _ { break }
+    rule = pool.exactly_one(choices, end) catch _ { break }
     family = earlier[if rng.below(4) == 0 { rng.below(earlier.size) } else { earlier.size - 1 }]
     next = match rng.below(11) {
-      0 => pool.union(family, constraint)
+      0 => pool.union(family, rule)
       1 => pool.intersection(family, earlier[rng.below(earlier.size)])
-      2 => pool.difference(family, constraint)
-      else => pool.intersection(family, constraint)
+      2 => pool.difference(family, rule)
+      else => pool.intersection(family, rule)
     } catch _ {
       break
     }
 
     pool.check_nodes()
-    pool.check_facts(constraint)
+    pool.check_facts(rule)
     pool.check_facts(next)
-    pool.release(constraint)
+    pool.release(rule)
     if next != empty { earlier.push(next) }
     if earlier.size > 3 { pool.release(earlier.remove(0)) }
   }

@@ -1,6 +1,6 @@
-// Builds the constraints of exact covers, and intersects families with them. Most of a constraint's
-// nodes are in *free chains*, whose items a set may have or not, so both of a node's children are
-// the next one down.
+// Builds rules, which are the `exactly_one` families, and intersects families with them. Most of a
+// rule's nodes are in *free chains*, whose items a set may have or not, so both of a node's
+// children are the next one down.
 
 part of zdd
 
@@ -8,7 +8,7 @@ part of zdd
 data FreeTail { top: NodeId = nodes.unit, end: ItemCount = 0 }
 
 // Returns its root, and the node for what may follow its first choice.
-fn Pool.make_constraint(edit self, choices: [u32], item_count: Int) -> (NodeId, NodeId) fails Full {
+fn Pool.make_rule(edit self, choices: [u32], item_count: Int) -> (NodeId, NodeId) fails Full {
   spec before = old self
   spec is_ready = before.is_sound() and are_choices(choices, item_count)
   spec wanted = with_choices(choices, 0, item_count, 1)
@@ -38,7 +38,7 @@ fn Pool.make_constraint(edit self, choices: [u32], item_count: Int) -> (NodeId, 
 
     proof if is_ready {
       passes_gap(choices, item_count, choice + 1, end)
-      families.constraints_have_parts(choices, choice, item_count)
+      families.rules_have_parts(choices, choice, item_count)
       unfold with_choices(choices, choice, item_count, 1)
       unfold with_choices(choices, choice, item_count, 0)
       unfold with_choices(choices, choice + 1, item_count, -1)
@@ -83,7 +83,7 @@ fn Pool.make_constraint(edit self, choices: [u32], item_count: Int) -> (NodeId, 
 
   proof if is_ready {
     passes_gap(choices, item_count, 0, end)
-    families.constraints_fork(choices, 0, item_count)
+    families.rules_fork(choices, 0, item_count)
     prove @is_node_for(with_none, wanted.wanting(0)) by {
       unfold with_choices(choices, end, item_count, 0)
     }
@@ -115,11 +115,11 @@ proof fn passes_gap(choices: [u32], count: Int, first: Int, end: Int) {
         or is_in(with_choices(choices, item, count, 0), with_choices(choices, 0, count, 1)))
   }
 
-  families.constraints_have_parts(choices, first, count)
+  families.rules_have_parts(choices, first, count)
 }
 
-// Returns every set of the items from `first` until `end`. One constraint's tail is usually close
-// to the next one's, so it starts from the last tail if it can.
+// Returns every set of the items from `first` until `end`. One rule's tail is usually close to the
+// next one's, so it starts from the last tail if it can.
 fn Pool.make_free_tail(edit self, first: ItemCount, end: ItemCount) -> NodeId fails Full {
   spec before = old self
   spec is_ready = before.is_sound() and first <= end
@@ -211,7 +211,7 @@ fn Pool.make_free_chain(edit self, first: Int, end: Int, below: NodeId) -> NodeI
   top
 }
 
-// Returns the intersection, if one operand is a constraint and the other is worth narrowing by it.
+// Returns the intersection, if one operand is a rule and the other is worth narrowing by it.
 fn Pool.narrow_either(edit self, a: Diagram, b: Diagram) -> NodeId? fails Full {
   spec before = old self
   spec is_ready = before.is_valid()
@@ -241,13 +241,13 @@ fn Pool.narrow_by(edit self, diagram: Diagram, other: Diagram) -> NodeId? fails 
       and if result is some(id) { @is_node_for(id, wanted) } else { @list() == before.list() }
   }
 
-  if @held.constraint_of(other, proof_only(@list())) is none { return none }
+  if @held.rule_of(other, proof_only(@list())) is none { return none }
 
   (computed, made) = (@work.results_computed, @work.nodes_made)
   favors_memo = @reuse.favors_memo(@held.node_of(other))
   answer = if favors_memo { none } else { @narrow(diagram, other) }
 
-  // A sweep may have moved the constraint.
+  // A sweep may have moved the rule.
   @reuse.record(@held.node_of(other), @work.results_computed - computed, @work.nodes_made - made)
   answer
 }
@@ -264,12 +264,12 @@ fn Pool.narrow(edit self, diagram: Diagram, other: Diagram) -> NodeId? fails Ful
   }
 
   // This is only read before the pool changes, so its choices aren't copied.
-  constraint = try @held.constraint_of(other, proof_only(@list()))
+  rule = try @held.rule_of(other, proof_only(@list()))
   facts = @facts_of(diagram)
-  if facts.item_end > constraint.item_count { return none }
+  if facts.item_end > rule.item_count { return none }
 
   // A free chain at the top, before the first choice, is simply put back on the result.
-  choices = constraint.choices
+  choices = rule.choices
   root = @held.node_of(diagram)
   first_item = Int(@stored.nodes.at(root).item)
   chain_size = @stored.nodes.free_chain_size(root, max(choices.first - first_item, 0))
@@ -286,8 +286,8 @@ fn Pool.narrow(edit self, diagram: Diagram, other: Diagram) -> NodeId? fails Ful
     }
 
     parts_are_held(@held_families(), whole, source)
-    whole.ends_before_later(facts.item_end, constraint.item_count)
-    families.narrowing_intersects(whole, choices.items, constraint.item_count)
+    whole.ends_before_later(facts.item_end, rule.item_count)
+    families.narrowing_intersects(whole, choices.items, rule.item_count)
     families.narrowing_is_reduced(source, choices.items, 1)
     if chain_size > 0 {
       families.narrowing_skips_chain(choices.items, first_item, first_item + chain_size, source)

@@ -1,7 +1,7 @@
 import ./tests/boards { Board }
 import ./tests/helpers { items_from, with_set }
 
-test "a constraint rules out the items beyond its own" {
+test "a rule leaves out the items beyond its own" {
   var pool = Pool.new(100)
   (within, beyond) = (pool.single_set([1, 2]), pool.single_set([1, 3]))
   family = pool.union(within, beyond)
@@ -29,7 +29,7 @@ test "a large family is narrowed, though its few newest nodes are far above the 
   expect pool.memo.arrivals == before and pool.count(passed).bit_length() == 1999
 }
 
-test "a remembered result revives a dead intersection with a constraint" {
+test "a remembered result revives a dead intersection with a rule" {
   var pool = Pool.new(1000)
   (a, b) = (pool.exactly_one([1, 5, 9], 12), pool.exactly_one([2, 5, 7], 12))
   pool.release(pool.intersection(a, b))
@@ -56,7 +56,7 @@ test "a cover that's reached by another route has the same handle" {
 }
 
 // Narrowing would go through the whole family at each step, but only one of its paths is new.
-test "a constraint that keeps meeting nearly the same family only pays for the difference" {
+test "a rule that keeps meeting nearly the same family only pays for the difference" {
   var pool = Pool.new(1_000_000, sweep_from: each(0, 1_000_000))
   var family = empty, last = empty, expected = 0
   is_held = each(true, false)
@@ -65,9 +65,9 @@ test "a constraint that keeps meeting nearly the same family only pays for the d
     bits = n * 611_953 % (1 << 20)
     set = items_from(0, 20).filter(at => ((bits >> at) & 1) == 1)
     family = with_set(edit pool, family, set)
-    constraint = pool.exactly_one([18, 19], 20)
-    narrowed = pool.intersection(family, constraint)
-    for diagram in [constraint, last] { pool.release(diagram) }
+    rule = pool.exactly_one([18, 19], 20)
+    narrowed = pool.intersection(family, rule)
+    for diagram in [rule, last] { pool.release(diagram) }
     last = narrowed
     expected += Int((bits >> 18) is 1 | 2)
   }
@@ -76,19 +76,19 @@ test "a constraint that keeps meeting nearly the same family only pays for the d
   expect pool.work.results_computed <= 3000 * 100
 }
 
-test "a constraint that was left to the memo goes back to narrowing once it's seldom used" {
+test "a rule that was left to the memo goes back to narrowing once it's seldom used" {
   var pool = Pool.new(1000)
-  constraint = pool.exactly_one([1, 5], 12)
+  rule = pool.exactly_one([1, 5], 12)
   for item in 6..12 {
     set = pool.single_set([1, item])
-    expect pool.intersection(set, constraint) == set
+    expect pool.intersection(set, rule) == set
   }
 
-  expect pool.reuse.favors_memo(pool.held.node_of(constraint))
+  expect pool.reuse.favors_memo(pool.held.node_of(rule))
   for item in 100..103 {
     pool.release(pool.single_set([item]))
     pool.collect()
   }
 
-  expect not pool.reuse.favors_memo(pool.held.node_of(constraint))
+  expect not pool.reuse.favors_memo(pool.held.node_of(rule))
 }

@@ -13,7 +13,7 @@ import ./core/families {
   Family, Operation, are_choices, combined, extends, family, is_stored, joined, node_is_split,
   with_any, with_choices,
 }
-import ./core/holds { Constraint, Facts, Holds, Ledger, Origin }
+import ./core/holds { Rule, Facts, Holds, Ledger, Origin }
 import ./core/memo { Memo, Question }
 import ./core/narrowing { Draft }
 import ./core/nodes { Node, NodeId, no_item }
@@ -28,7 +28,7 @@ import ./core/spans { Fork, Span }
 import ./core/table { NodeTable }
 import ./core/wanted { Choices, Goal }
 
-part checks, collector, combine, covers, lists, room, rules, soundness, stacks
+part checks, collector, combine, covers, lists, promises, room, soundness, stacks
 
 // A member of a set. A diagram asks about its smallest item first.
 pub type Item = nodes.Item
@@ -97,7 +97,7 @@ pub type Pool {
   stem: List<StemStep> = [],
   splits: List<Split> = [],
 
-  // The result of the running call, if it's intersecting a family with a constraint.
+  // The result of the running call, if it's intersecting a family with a rule.
   draft: Draft = Draft.new(),
 
   // Narrowing an exact cover is worth crossing a long gap among its nodes, since making the answer
@@ -105,7 +105,7 @@ pub type Pool {
   // one group of ids, so small covers can't lose more time than that saved.
   spare_groups: Size = 0,
 
-  // The bottom of the last constraint. It's forgotten if it's swept.
+  // The bottom of the last rule. It's forgotten if it's swept.
   free_tail: FreeTail = FreeTail {},
 
   // This is scratch space.
@@ -223,8 +223,8 @@ pub fn Pool.from_sets(edit self, sets: [List<Item>]) -> Diagram fails Full {
 }
 
 // Returns the sets of the items below `item_count` that have exactly one of `choices`. Those have
-// to be below it too, and may be in any order or repeat. Intersect such families to get exact
-// covers.
+// to be below it too, and may be in any order or repeat. Such a family is a *rule*. Intersect rules
+// to get exact covers.
 pub fn Pool.exactly_one(edit self, choices: [Item], item_count: ItemCount) -> Diagram fails Full {
   require choices.all(item => item < item_count)
   spec is_ready = (old self).is_valid()
@@ -243,26 +243,26 @@ pub fn Pool.exactly_one(edit self, choices: [Item], item_count: ItemCount) -> Di
 
   ordered = distinct_in_order(choices)
   proof {
-    families.constraints_are_reduced(ordered, 0, item_count, 1)
-    families.constraints_are_covers(ordered, item_count)
-    families.constraints_fork(ordered, 0, item_count)
+    families.rules_are_reduced(ordered, 0, item_count, 1)
+    families.rules_are_covers(ordered, item_count)
+    families.rules_fork(ordered, 0, item_count)
   }
 
   prove every set: List<u32> {
     answer.has(set)
       == (families.is_within(set, 0, item_count) and families.chosen(set, ordered) == 1)
   } by {
-    families.constraints_are_exact(ordered, 0, item_count, 1, set)
+    families.rules_are_exact(ordered, 0, item_count, 1, set)
   }
 
   proof if is_ready { @has_only_held(answer) }
-  (root, after_choice) = @make_constraint(ordered, item_count)
+  (root, after_choice) = @make_rule(ordered, item_count)
   diagram = @hold(root, Facts { item_end: item_count, is_cover: true })
 
   proof if is_ready { @finds_family(diagram) }
-  @held.set_constraint(
+  @held.set_rule(
     diagram,
-    Constraint { choices: Choices(ordered), item_count },
+    Rule { choices: Choices(ordered), item_count },
     after_choice,
     proof_only(@list()),
   )

@@ -62,9 +62,9 @@ fn narrowed_sets(edit pool: Pool) -> Diagram {
   var rng = random.new(1), items = spaced_items(30, 1)
   for _ in 0..200 {
     rng.shuffle(edit items)
-    constraint = pool.exactly_one(items[..4], 30)
-    pool.release(pool.intersection(listed, constraint))
-    pool.release(constraint)
+    rule = pool.exactly_one(items[..4], 30)
+    pool.release(pool.intersection(listed, rule))
+    pool.release(rule)
   }
 
   listed

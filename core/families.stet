@@ -5,7 +5,7 @@
 
 import ./nodes { Node, can_follow, is_well_formed, no_item, terminal_count }
 
-part laws, constraints, checking, order
+part laws, choosing, checking, order
 
 // A split has the sets of its first family, and those of its second with the item added.
 pub spec type Family = empty | unit | split(u32, Family, Family)

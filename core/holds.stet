@@ -30,8 +30,8 @@ pub data Facts {
   // All its items are less than this.
   item_end: Int,
 
-  // It's an intersection of exactly-one constraints. In such a family, the end of a set decides
-  // which constraints its beginning has to meet. So two nodes with the same item share no set.
+  // It's an intersection of rules. In such a family, the end of a set decides which rules its
+  // beginning has to meet. So two nodes with the same item share no set.
   is_cover: Bool = false,
 }
 
@@ -47,9 +47,9 @@ fn Facts.with_more(self, other: Facts) -> Facts {
 const terminal_facts = Facts { item_end: 0 }
 
 // The sets of the items below `item_count` that have exactly one of the choices.
-pub data Constraint { choices: Choices, item_count: Int }
+pub data Rule { choices: Choices, item_count: Int }
 
-pub spec fn Constraint.describes(self, described: Family) -> Bool {
+pub spec fn Rule.describes(self, described: Family) -> Bool {
   are_choices(@choices.items, @item_count)
     and described == with_choices(@choices.items, 0, @item_count, 1)
 }
@@ -59,9 +59,9 @@ type Hold {
   serial: Int,
   count: Int,
   facts: Facts,
-  constraint: Constraint? = none,
+  rule: Rule? = none,
 
-  // If it's a constraint, this is the high child of the node for its first choice.
+  // If it's a rule, this is the high child of the node for its first choice.
   after_choice: NodeId = nodes.empty,
 }
 
@@ -157,8 +157,8 @@ pub spec fn Holds.is_sound(self, list: [Node]) -> Bool {
 spec fn Hold.is_sound(self, list: [Node]) -> Bool {
   max(@node, @after_choice) < list.size
     and @facts.describe(family(list, @node))
-    and (if @constraint is some(constraint) {
-      constraint.describes(family(list, @node))
+    and (if @rule is some(rule) {
+      rule.describes(family(list, @node))
         and family(list, @after_choice) == family(list, @node).wanting(0)
         and family(list, @node).has_part(family(list, @after_choice))
     } else {
@@ -244,7 +244,7 @@ pub proof fn Holds.stays_sound(self, live: Reached, before: [Node], after: [Node
     moved.slots[at].after_choice < after.size
       and family(after, moved.slots[at].after_choice) == family(before, hold.after_choice)
   } by {
-    if hold.constraint is not none { live.has_parts(before, hold.node, hold.after_choice) }
+    if hold.rule is not none { live.has_parts(before, hold.node, hold.after_choice) }
   }
 }
 
@@ -348,18 +348,18 @@ pub fn Holds.facts_of(self, diagram: Diagram, list: ProofOnly<[Node]>) -> Facts 
   @slots[diagram.slot - terminal_count].facts
 }
 
-// Records that a live diagram, which isn't a terminal, is this constraint.
-pub fn Holds.set_constraint(
+// Records that a live diagram, which isn't a terminal, is this rule.
+pub fn Holds.set_rule(
   edit self,
   diagram: Diagram,
-  take constraint: Constraint,
+  take rule: Rule,
   after_choice: NodeId,
   list: ProofOnly<[Node]>,
 ) {
   spec whole = family(list, old @node(diagram))
   claim @ledger() == (old self).ledger() and @families(list) == (old self).families(list)
   claim if (old self).is_sound(list)
-      and constraint.describes(whole)
+      and rule.describes(whole)
       and after_choice < list.size
       and family(list, after_choice) == whole.wanting(0)
       and whole.has_part(whole.wanting(0)) {
@@ -367,22 +367,22 @@ pub fn Holds.set_constraint(
   }
 
   edit hold = @slots[diagram.slot - terminal_count]
-  if hold.serial == 0 { panic("the constraint is held") }
-  hold.constraint = constraint
+  if hold.serial == 0 { panic("the rule is held") }
+  hold.rule = rule
   hold.after_choice = after_choice
 }
 
-// Returns the constraint that a live diagram is known to be.
-pub fn Holds.constraint_of(self, diagram: Diagram, list: ProofOnly<[Node]>) -> read Constraint? {
-  claim if @is_sound(list) and result is some(constraint) {
-    constraint.describes(family_among(@families(list), diagram))
+// Returns the rule that a live diagram is known to be.
+pub fn Holds.rule_of(self, diagram: Diagram, list: ProofOnly<[Node]>) -> read Rule? {
+  claim if @is_sound(list) and result is some(rule) {
+    rule.describes(family_among(@families(list), diagram))
   }
 
   if diagram.slot < terminal_count { return none }
-  @slots[diagram.slot - terminal_count].constraint
+  @slots[diagram.slot - terminal_count].rule
 }
 
-// Returns the node for what may follow a live constraint's first choice.
+// Returns the node for what may follow a live rule's first choice.
 pub fn Holds.after_choice(self, diagram: Diagram, list: ProofOnly<[Node]>) -> NodeId {
   spec whole = family(list, @node(diagram))
   claim if @is_sound(list) {
@@ -392,7 +392,7 @@ pub fn Holds.after_choice(self, diagram: Diagram, list: ProofOnly<[Node]>) -> No
   }
 
   hold = @slots[diagram.slot - terminal_count]
-  if hold.constraint is none { panic("it's a constraint") }
+  if hold.rule is none { panic("it's a rule") }
   hold.after_choice
 }
 

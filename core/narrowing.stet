@@ -1,8 +1,8 @@
-// Intersects a family with an exactly-one constraint, without a stack or a table of results.
+// Intersects a family with a rule, without a stack or a table of results.
 //
-// A node of the family can only meet the constraint in two states: the rest of a set has to have
-// one choice, or it has to have none. So a pass down the list marks the states that each node is
-// wanted in, and a pass back up works out its answers. Below the last choice they're obvious.
+// A node of the family can only meet the rule in two states: the rest of a set has to have one
+// choice, or it has to have none. So a pass down the list marks the states that each node is wanted
+// in, and a pass back up works out its answers. Below the last choice they're obvious.
 
 import masks
 import ./answers { Answers, beyond_ids, blank }

@@ -20,7 +20,7 @@ pub const wants_none: u8 = 2
 const free_groups = 1024
 const groups_per_node = 8
 
-// The choices of a constraint, which has at least one.
+// The choices of a rule, which has at least one.
 pub type Choices {
   pub readonly first: u32,
   pub readonly last: u32,

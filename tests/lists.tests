@@ -102,12 +102,12 @@ test "a list fits wherever its family does, though a loop of unions wouldn't" {
   expect listing(pool, family) == sets and pool.from_sets(sets.reversed()) == family
 }
 
-// An intersection with a constraint takes a shortcut, unless the family has items beyond it.
-test "a listed family's largest item isn't overlooked by a constraint" {
+// An intersection with a rule takes a shortcut, unless the family has items beyond it.
+test "a listed family's largest item isn't overlooked by a rule" {
   var pool = Pool.new(100)
   family = pool.from_sets([[1, 2], [0, 5], [0, 3]])
-  constraint = pool.exactly_one([0, 1], 5)
-  expect pool.intersection(family, constraint) == by_unions(edit pool, [[0, 3], [1, 2]])
+  rule = pool.exactly_one([0, 1], 5)
+  expect pool.intersection(family, rule) == by_unions(edit pool, [[0, 3], [1, 2]])
 }
 
 test "any list gives the same handle as a loop of unions" (sets: List<List<Item>>) {

@@ -17,7 +17,7 @@ type Call =
   | branch
   | union
   | intersection
-  | intersection_with_new_constraint
+  | intersection_with_new_rule
   | difference
   | count
   | counts_by_size
@@ -62,9 +62,9 @@ fn Trial.run(edit self, call: Call) {
     :branch => _ = @pool.branch(0, a, b)
     :union => _ = @pool.union(a, b)
     :intersection => _ = @pool.intersection(a, b)
-    :intersection_with_new_constraint => {
-      constraint = @pool.exactly_one(items, item_count)
-      _ = @pool.intersection(a, constraint)
+    :intersection_with_new_rule => {
+      rule = @pool.exactly_one(items, item_count)
+      _ = @pool.intersection(a, rule)
     }
     :difference => _ = @pool.difference(a, b)
     :count => if @pool.count(a).is_zero() { panic("each family has a set") }

@@ -1,5 +1,5 @@
-// The words that the pool's public claims use, and the rules that span more than one call. It's all
-// for proofs. A set is the list of its items, in increasing order.
+// The words that the pool's public claims use, and the promises that span more than one call. It's
+// all for proofs. A set is the list of its items, in increasing order.
 
 part of zdd
 

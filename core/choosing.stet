@@ -1,5 +1,5 @@
-// Says what an exactly-one constraint is, what narrowing a family by one gives, and why the nodes
-// of an exact cover can be narrowed without comparing the answers.
+// Says what a rule is, what narrowing a family by one gives, and why the nodes of an exact cover
+// can be narrowed without comparing the answers.
 
 part of families
 
@@ -83,19 +83,19 @@ pub proof fn combining_keeps_ends(operation: Operation, a: Family, b: Family, en
   }
 }
 
-pub proof fn constraints_are_reduced(choices: [u32], first: Int, end: Int, wanted: Int) {
+pub proof fn rules_are_reduced(choices: [u32], first: Int, end: Int, wanted: Int) {
   decreases end - first
   claim with_choices(choices, first, end, wanted).is_reduced()
   claim with_choices(choices, first, end, wanted).first_item() >= min(first, no_item)
   claim with_choices(choices, first, end, wanted).ends_before(end)
 
   if first < end {
-    constraints_are_reduced(choices, first + 1, end, wanted)
-    constraints_are_reduced(choices, first + 1, end, wanted - 1)
+    rules_are_reduced(choices, first + 1, end, wanted)
+    rules_are_reduced(choices, first + 1, end, wanted - 1)
   }
 }
 
-pub proof fn constraints_are_exact(choices: [u32], first: Int, end: Int, wanted: Int, set: [u32]) {
+pub proof fn rules_are_exact(choices: [u32], first: Int, end: Int, wanted: Int, set: [u32]) {
   require 0 <= first, end <= no_item
   decreases end - first
   claim with_choices(choices, first, end, wanted).has(set)
@@ -105,9 +105,9 @@ pub proof fn constraints_are_exact(choices: [u32], first: Int, end: Int, wanted:
     item = u32(first)
     left = wanted - Int(choices.has(item))
     if set.size > 0 and set[0] == item {
-      constraints_are_exact(choices, first + 1, end, left, set[1..])
+      rules_are_exact(choices, first + 1, end, left, set[1..])
     } else {
-      constraints_are_exact(choices, first + 1, end, wanted, set)
+      rules_are_exact(choices, first + 1, end, wanted, set)
     }
   }
 }
@@ -146,7 +146,7 @@ pub proof fn chains_join(first: Int, middle: Int, end: Int, below: Family) {
   if first < middle { chains_join(first + 1, middle, end, below) }
 }
 
-// Between two choices, a constraint is a free chain, and narrowing leaves one as it is.
+// Between two choices, a rule is a free chain, and narrowing leaves one as it is.
 pub proof fn gaps_are_free(choices: [u32], first: Int, middle: Int, end: Int, wanted: Int) {
   require 0 <= first <= middle <= end <= no_item,
     every choice in choices { not first <= choice < middle }
@@ -213,23 +213,23 @@ proof fn sets_are_within(family: Family, set: [u32], first: Int, end: Int) {
   }
 }
 
-// Narrowing is an intersection, if the constraint has all of the family's items.
+// Narrowing is an intersection, if the rule has all of the family's items.
 pub proof fn narrowing_intersects(family: Family, choices: [u32], end: Int) {
   require family.is_reduced(), family.ends_before(end), end <= no_item
   claim family.narrowed(choices, 1)
     == combined(:intersection, family, with_choices(choices, 0, end, 1))
 
-  constraint = with_choices(choices, 0, end, 1)
-  (fast, plain) = (family.narrowed(choices, 1), combined(:intersection, family, constraint))
+  rule = with_choices(choices, 0, end, 1)
+  (fast, plain) = (family.narrowed(choices, 1), combined(:intersection, family, rule))
   if fast != plain {
-    constraints_are_reduced(choices, 0, end, 1)
+    rules_are_reduced(choices, 0, end, 1)
     narrowing_is_reduced(family, choices, 1)
-    combining_is_reduced(:intersection, family, constraint)
+    combining_is_reduced(:intersection, family, rule)
     sets_differ(fast, plain)
     set = distinguishing_set(fast, plain)
     narrowing_is_exact(family, choices, 1, set)
-    combining_is_exact(:intersection, family, constraint, set)
-    constraints_are_exact(choices, 0, end, 1, set)
+    combining_is_exact(:intersection, family, rule, set)
+    rules_are_exact(choices, 0, end, 1, set)
     if family.has(set) { sets_are_within(family, set, 0, end) }
   }
 }
@@ -283,7 +283,7 @@ proof fn within_joins(head: [u32], tail: [u32], first: Int, item: Int, end: Int)
   if head.size > 0 { within_joins(head[1..], tail, head[0] + 1, item, end) }
 }
 
-pub proof fn constraints_are_covers(choices: [u32], end: Int) {
+pub proof fn rules_are_covers(choices: [u32], end: Int) {
   require end <= no_item
   claim with_choices(choices, 0, end, 1).is_cover()
 
@@ -304,7 +304,7 @@ proof fn joined_set_is_exact(choices: [u32], end: Int, head: [u32], item: Int, t
       and is_within(tail, item, end)
       and chosen(head, choices) + chosen(tail, choices) == 1)
 
-  constraints_are_exact(choices, 0, end, 1, head + tail)
+  rules_are_exact(choices, 0, end, 1, head + tail)
   within_joins(head, tail, 0, item, end)
 }
 
@@ -416,7 +416,7 @@ proof fn shares_all(cover: Family, a: Family, b: Family, set: [u32], other: [u32
   prove cover.allows(crossing) by { unfold cover.is_cover() }
 }
 
-pub proof fn constraints_have_parts(choices: [u32], first: Int, end: Int) {
+pub proof fn rules_have_parts(choices: [u32], first: Int, end: Int) {
   spec whole = with_choices(choices, 0, end, 1)
 
   require 0 <= first <= end <= no_item
@@ -429,7 +429,7 @@ pub proof fn constraints_have_parts(choices: [u32], first: Int, end: Int) {
   }
 
   if first > 0 {
-    constraints_have_parts(choices, first - 1, end)
+    rules_have_parts(choices, first - 1, end)
     (one, zero) =
       (with_choices(choices, first - 1, end, 1), with_choices(choices, first - 1, end, 0))
     whole.has_parts_of(one, with_choices(choices, first, end, 1))
