@@ -295,8 +295,8 @@ fn Pool.sweep(edit self, live: Reached) {
   proof if is_ready {
     // Each result that the purge kept has followed its three nodes, so it names no recycled one.
     memo_stays_right(live, earlier, list, before.memo.entries.all(), purged, renumbered)
-    prove are_right(@memo.entries.all(), list) by {
-      unfold are_right(renumbered, list)
+    prove is_memo_right(@memo.entries.all(), list) by {
+      unfold is_memo_right(renumbered, list)
       memo.unused_is_right(list)
     }
 

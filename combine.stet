@@ -94,7 +94,7 @@ inline fn Pool.combine(edit self, operation: Operation, a: Diagram, b: Diagram) 
   // Calls that make no node could go on for ever, so only so many of those are kept for certain.
   if @work.nodes_made > made_before or @outcomes.answers.size < max(@stored.size(), min_outcomes) {
     @outcomes.remember(question, answer)
-    prove if is_ready { are_all_right(@outcomes, @list()) }
+    prove if is_ready { are_outcomes_right(@outcomes, @list()) }
   } else if known is none {
     @remember(question, answer)
   }
@@ -421,7 +421,7 @@ inline fn Pool.recall(edit self, operation: Operation, a: NodeId, b: NodeId) -> 
 // The memo grows with the pool, but only if there are results to fill it.
 inline fn Pool.remember(edit self, question: Question, answer: NodeId) {
   claim if (old self).is_sound() and memo.Entry { question, answer }.is_right(@list()) {
-    are_right(@memo.entries.all(), @list())
+    is_memo_right(@memo.entries.all(), @list())
   }
 
   @expect_results(min(@stored.size(), 2 * @memo.arrivals))
@@ -429,7 +429,7 @@ inline fn Pool.remember(edit self, question: Question, answer: NodeId) {
 }
 
 inline fn Pool.expect_results(edit self, count: Int) {
-  claim if (old self).is_sound() { are_right(@memo.entries.all(), @list()) }
+  claim if (old self).is_sound() { is_memo_right(@memo.entries.all(), @list()) }
 
   @memo.expect_results(count)
 }

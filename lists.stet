@@ -63,7 +63,7 @@ fn Pool.make_listed(edit self, sets: [List<u32>]) -> NodeId fails Full {
   proof unfold completes(sets, forks, @unfinished_view(), wanted, wanted)
   loop {
     invariant if is_ready {
-      @is_listing(before)
+      @uses_only_unfinished(before)
         and made < @list().size
         and span.is_in(sets)
         and completes(sets, forks, @unfinished_view(), span.onto(sets, @family_at(made)), wanted)
@@ -121,7 +121,7 @@ fn Pool.make_listed(edit self, sets: [List<u32>]) -> NodeId fails Full {
 fn Pool.make_only(edit self, set: [u32]) -> NodeId fails Full {
   spec before = old self
   spec wanted = families.only(set)
-  spec is_ready = before.is_listing(before) and wanted.is_reduced()
+  spec is_ready = before.uses_only_unfinished(before) and wanted.is_reduced()
   claim if is_ready and fails { @has_given_up(before) and before.overflows_with(wanted) }
   claim if is_ready and succeeds { @keeps(before) and @is_node_for(result, wanted) }
 

@@ -34,12 +34,12 @@ pub spec fn Pool.has_no_dead_nodes(self) -> Bool {
   every id in 0..@list().size { @is_held(id) }
 }
 
-spec fn are_right(entries: [memo.Entry], list: [Node]) -> Bool {
+spec fn is_memo_right(entries: [memo.Entry], list: [Node]) -> Bool {
   opaque
   every entry in entries { entry.is_right(list) }
 }
 
-spec fn are_all_right(outcomes: Outcomes, list: [Node]) -> Bool {
+spec fn are_outcomes_right(outcomes: Outcomes, list: [Node]) -> Bool {
   opaque
   every question, answer in outcomes.answers { memo.Entry { question, answer }.is_right(list) }
 }
@@ -55,8 +55,8 @@ spec fn Pool.is_sound(self) -> Bool {
   list = @list()
   @stored.is_sound()
     and @held.is_sound(list)
-    and are_right(@memo.entries.all(), list)
-    and are_all_right(@outcomes, list)
+    and is_memo_right(@memo.entries.all(), list)
+    and are_outcomes_right(@outcomes, list)
     and @settled.describes(list)
     and are_clear(@marks)
     and @free_tail.is_right(list)
@@ -311,7 +311,7 @@ proof fn memo_stays_right(
     live.is_closed(before),
     live.moves(before, after),
     after.size > 0,
-    are_right(entries, before)
+    is_memo_right(entries, before)
   require every entry in purged {
     entry == memo.unused or (entries.has(entry) and memo.names_only(entry, live))
   }
@@ -321,7 +321,7 @@ proof fn memo_stays_right(
       or any source in purged { source != memo.unused and source.becomes(live, entry) }
   }
 
-  claim are_right(renumbered, after)
+  claim is_memo_right(renumbered, after)
 
   prove every entry in renumbered {
     every source in purged {
@@ -342,9 +342,9 @@ proof fn outcomes_stay_right(
   require nodes.is_well_formed(before),
     live.is_closed(before),
     live.moves(before, after),
-    are_all_right(known, before)
+    are_outcomes_right(known, before)
   require outcomes.has_only_moved(kept.answers, known.answers, live)
-  claim are_all_right(kept, after)
+  claim are_outcomes_right(kept, after)
 
   prove every moved, moved_answer in kept.answers {
     every question, answer in known.answers {
@@ -398,7 +398,7 @@ proof fn Pool.has_swept(self, before: Pool, live: Reached) {
 
   require before.is_sound(), before.is_marked_by(live), before.keeps_roots(live)
   require @stored.is_sound(), live.moves(earlier, list), @has_renumbered(before, live)
-  require are_right(@memo.entries.all(), list), are_all_right(@outcomes, list)
+  require is_memo_right(@memo.entries.all(), list), are_outcomes_right(@outcomes, list)
   require @settled.describes(list), are_clear(@marks), @draft.has_clear_answers()
   require @held.ledger() == before.held.ledger(), @work.sweeps > before.work.sweeps
 

@@ -139,7 +139,7 @@ proof fn Pool.holds_children(self, id: NodeId) {
 }
 
 // Only `unfinished` is in use, as when a family is made from a list.
-spec fn Pool.is_listing(self, before: Pool) -> Bool {
+spec fn Pool.uses_only_unfinished(self, before: Pool) -> Bool {
   @keeps_handles(before) and @draft.is_empty() and @stem.size == 0 and @splits.size == 0
 }
 

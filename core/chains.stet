@@ -27,7 +27,7 @@ pub simd fn NodeList.free_chain_size(self, top: NodeId, max_count: Size) -> Size
   }
 
   node = @at(top)
-  if top < terminal_count or not @is_narrow() { return 0 }
+  if top < terminal_count or not @is_compact() { return 0 }
   if node.low != node.high or node.earliest_id() != top { return 0 }
 
   // Blocks are tested whole, since the compiler can do that with vectors.
@@ -81,7 +81,7 @@ proof fn step_goes_down(below: u64, above: u64) {
 }
 
 proof fn NodeList.steps_are_chain(self, bottom: Int, top: Int, id: Int) {
-  require @is_narrow(),
+  require @is_compact(),
     is_well_formed(@all()),
     @steps_up(bottom, top),
     terminal_count <= bottom < id <= top
@@ -105,7 +105,7 @@ pub simd fn NodeList.push_free_chain(edit self, count: Size) {
 
   last = u32(@end() - 1)
   item = @at(last).item
-  if not @is_narrow() or @end() + count > id_mask or item == no_item {
+  if not @is_compact() or @end() + count > id_mask or item == no_item {
     for n in 0..u32(count) {
       invariant @end() == old @end() + n and (old @all()).is_prefix_of(@all())
 

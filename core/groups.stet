@@ -60,9 +60,9 @@ pub inline fn NodeList.prefetch_group(self, group: Int) {
   for line in 0..group_size / 8 { @lower.prefetch(group * group_size + line * 8) }
 }
 
-// Says if the group is complete and narrow, which lets it be handled with vectors.
+// Says if the group is complete and compact, which lets it be handled with vectors.
 pub inline fn NodeList.is_plain(self, group: Size) -> Bool {
-  @is_narrow() and (group + 1) * group_size <= @end()
+  @is_compact() and (group + 1) * group_size <= @end()
 }
 
 // Returns the low and the high children in a plain group.
@@ -70,7 +70,7 @@ pub inline fn NodeList.children_in(self, group: Size) -> (Row, Row) {
   claim (group + 1) * group_size <= @end()
   claim every lane in 0..group_size {
     node = @all()[group * group_size + lane]
-    if @is_narrow() { result.0[lane] == node.low and result.1[lane] == node.high }
+    if @is_compact() { result.0[lane] == node.low and result.1[lane] == node.high }
   }
 
   words = @lower.chunk(group, group_size)
@@ -84,7 +84,7 @@ pub inline fn NodeList.children_in(self, group: Size) -> (Row, Row) {
 pub inline fn NodeList.lanes_with_item(self, group: Size, item: u32) -> u64 {
   claim (group + 1) * group_size <= @end()
   claim every lane in 0..group_size {
-    if @is_narrow() and item != no_item {
+    if @is_compact() and item != no_item {
       has_bit(result, lane) == (@all()[group * group_size + lane].item == item)
     }
   }
@@ -160,7 +160,7 @@ pub inline fn NodeList.has_children_from(self, group: Size, floor: Size) -> Bool
   lowest >= floor - 1
 }
 
-// A group of narrow nodes, on its way from one place to another.
+// A group of compact nodes, on its way from one place to another.
 pub type Block { words: [u64; group_size] }
 
 pub spec fn Block.node(self, lane: Int) -> Node {
@@ -178,7 +178,7 @@ spec fn shifted_word(word: u64, shift: Int) -> u64 {
   word +% if (word & id_mask) == 0 { for_high } else { for_high +% u64.wrap(shift) }
 }
 
-// Says if the node's children are still narrow ids once they've moved this far.
+// Says if the node's children are still compact ids once they've moved this far.
 pub spec fn can_shift(node: Node, shift: Int) -> Bool {
   -id_mask <= shift <= id_mask
     and 0 <= node.high + shift <= id_mask
@@ -202,7 +202,7 @@ pub inline fn NodeList.shifted(self, group: Size, shift: Int) -> Block {
   claim (group + 1) * group_size <= @end()
   claim every lane in 0..group_size {
     node = @all()[group * group_size + lane]
-    if @is_narrow() and can_shift(node, shift) { is_shifted(node, shift, result.node(lane)) }
+    if @is_compact() and can_shift(node, shift) { is_shifted(node, shift, result.node(lane)) }
   } by {
     shifting_is_exact(@lower[group * group_size + lane], shift)
   }
@@ -219,11 +219,11 @@ pub inline fn NodeList.shifted(self, group: Size, shift: Int) -> Block {
   block
 }
 
-// Replaces the nodes from `start` on. The list has to be narrow.
+// Replaces the nodes from `start` on. The list has to be compact.
 pub inline fn NodeList.set_block(edit self, start: Size, block: Block) {
-  claim @end() == old @end() and @is_narrow() == old @is_narrow() and start + group_size <= @end()
+  claim @end() == old @end() and @is_compact() == old @is_compact() and start + group_size <= @end()
   claim every id in 0..@end() {
-    if @is_narrow() {
+    if @is_compact() {
       @all()[id]
         == if start <= id < start + group_size { block.node(id - start) } else { (old @all())[id] }
     }
@@ -232,11 +232,12 @@ pub inline fn NodeList.set_block(edit self, start: Size, block: Block) {
   @lower[start..start + group_size].copy_from(block.words)
 }
 
-// Says if a node from `start` until `end` has both its children below `floor`. It has to be narrow.
+// Says if a node from `start` until `end` has both its children below `floor`. It has to be
+// compact.
 pub inline fn NodeList.has_node_below(self, start: Size, end: Size, floor: Size) -> Bool {
   claim end <= @end()
   claim every id in start..end {
-    if @is_narrow() and not result { @all()[id].earliest_id() > floor }
+    if @is_compact() and not result { @all()[id].earliest_id() > floor }
   }
 
   var lowest = u32.max_value()
@@ -257,7 +258,7 @@ pub simd fn NodeList.start_of_items_before(self, item: u32, start: Size, end: Si
   while at > start {
     invariant every id in at..min(end, @end()) { @all()[id].item < item }
 
-    if at % group_size == 0 and at - group_size >= start and @is_narrow() {
+    if at % group_size == 0 and at - group_size >= start and @is_compact() {
       var latest: u32 = 0
       for lower in @lower[at - group_size..at] { latest = max(latest, unpacked(lower, 0).item) }
       if latest < item {

@@ -17,7 +17,7 @@ pub spec fn is_set(set: [u32]) -> Bool {
 }
 
 // Where the sets just before `end` that have this item next begin.
-spec fn run_start(sets: [[u32]], start: Int, end: Int, depth: Int, item: u32) -> Int {
+spec fn first_with_item(sets: [[u32]], start: Int, end: Int, depth: Int, item: u32) -> Int {
   decreases end
   claim if 0 <= start <= end <= sets.size {
     start <= result <= end
@@ -26,7 +26,7 @@ spec fn run_start(sets: [[u32]], start: Int, end: Int, depth: Int, item: u32) ->
   }
 
   if 0 <= start < end <= sets.size and item_after(sets[end - 1], depth) == item {
-    run_start(sets, start, end - 1, depth, item)
+    first_with_item(sets, start, end - 1, depth, item)
   } else {
     end
   }
@@ -45,7 +45,7 @@ spec fn stacked(sets: [[u32]], start: Int, end: Int, depth: Int, below: Family) 
   if not (0 <= start < end <= sets.size and 0 <= depth < sets[end - 1].size) { return below }
 
   item = sets[end - 1][depth]
-  middle = run_start(sets, start, end - 1, depth, item)
+  middle = first_with_item(sets, start, end - 1, depth, item)
   having = stacked(sets, middle, end, depth + 1, ending(sets[middle], depth + 1))
   stacked(sets, start, middle, depth, :split(item, below, having))
 }
@@ -65,7 +65,7 @@ proof fn stacking_keeps(sets: [[u32]], start: Int, end: Int, depth: Int, below: 
 
   if 0 <= start < end <= sets.size and 0 <= depth < sets[end - 1].size {
     item = sets[end - 1][depth]
-    middle = run_start(sets, start, end - 1, depth, item)
+    middle = first_with_item(sets, start, end - 1, depth, item)
     having = stacked(sets, middle, end, depth + 1, ending(sets[middle], depth + 1))
     stacking_keeps(sets, start, middle, depth, :split(item, below, having))
     stacked(sets, start, end, depth, below).has_parts_of(:split(item, below, having), below)
@@ -121,7 +121,7 @@ proof fn Span.stacks_exactly(self, sets: [[u32]], below: Family, floor: Int, res
   @is_in_order(sets)
   if @start < @end and @depth < sets[@end - 1].size {
     item = sets[@end - 1][@depth]
-    middle = run_start(sets, @start, @end - 1, @depth, item)
+    middle = first_with_item(sets, @start, @end - 1, @depth, item)
     lacking = Span { ..self, end: middle }
     having = Span { start: middle, end: @end, depth: @depth + 1 }
     having.is_in_order(sets)

@@ -152,7 +152,7 @@ simd fn Draft.answer_groups(
     is_early = first >= found.early_from and marked_in(marks, group) == u64.max_value()
     first_answer = NodeId(@next_id())
     prove if is_ready { @has_copied(copied_from, first) }
-    if is_early and @has_narrow_room() and stored.nodes.has_children_from(group, copied_from) {
+    if is_early and @has_compact_room() and stored.nodes.has_children_from(group, copied_from) {
       @copy_group(stored, group, proof_only(goal), proof_only(copied_from))
       copied_end = first + group_size
     } else {
@@ -204,8 +204,8 @@ inline fn Draft.clear_answers(edit self, found: Wanted, goal: ProofOnly<Goal>) {
 inline fn Draft.next_id(self) -> Int { @first_id + @end - terminal_count }
 
 // Says if a whole group of nodes could be drafted with no upper bits.
-inline fn Draft.has_narrow_room(self) -> Bool {
-  @nodes.is_narrow() and @next_id() + group_size <= nodes.max_narrow_id
+inline fn Draft.has_compact_room(self) -> Bool {
+  @nodes.is_compact() and @next_id() + group_size <= nodes.max_compact_id
 }
 
 inline fn Draft.copy_group(
@@ -218,7 +218,7 @@ inline fn Draft.copy_group(
   spec start = group * group_size
   spec is_ready = (old self).has_answered(stored, Progress.at(goal, start))
     and (old self).has_copied(copied_from, start)
-    and (old self).has_narrow_room()
+    and (old self).has_compact_room()
     and stored.nodes.is_plain(group)
     and every id in start..start + group_size {
       node = stored.nodes.all()[id]
@@ -290,7 +290,7 @@ inline fn Draft.answer_group(
 
   var waiting = with_one | with_none
   spec var next = first
-  while waiting != 0 and stored.nodes.is_plain(group) and @nodes.is_narrow() {
+  while waiting != 0 and stored.nodes.is_plain(group) and @nodes.is_compact() {
     invariant if is_ready { are_waiting(waiting, goal, first, next) }
     invariant if is_ready {
       @has_answered(stored, Progress.at(goal, next)) and start_alike(@answers, old @answers, first)
@@ -376,12 +376,12 @@ inline fn Draft.answer_lanes(
   spec first = lanes.group * group_size
   spec is_ready = (old self).has_answered(stored, progress)
     and lanes.are_next(progress, state, until)
-    and stored.nodes.is_narrow()
+    and stored.nodes.is_compact()
   claim if is_ready {
     @has_answered(stored, progress.to(state, until)) and start_alike(@answers, old @answers, first)
   }
 
-  if lanes.bits != 0 and @has_narrow_room() {
+  if lanes.bits != 0 and @has_compact_room() {
     end = @draft_quickly(stored, lanes, state, progress, until)
     if @accept(stored, end) {
       proof if is_ready { @advances(old self, stored, progress, state, until) }
@@ -424,11 +424,11 @@ inline fn Draft.draft_quickly(
   spec start = lanes.group * group_size
   spec is_ready = (old self).has_answered(stored, progress)
     and lanes.are_next(progress, state, until)
-    and stored.nodes.is_narrow()
-    and (old self).has_narrow_room()
+    and stored.nodes.is_compact()
+    and (old self).has_compact_room()
     and lanes.bits != 0
   claim if is_ready {
-    @nodes.is_narrow() and @end <= result <= @nodes.end() and @id_at(result) <= 1 << 32
+    @nodes.is_compact() and @end <= result <= @nodes.end() and @id_at(result) <= 1 << 32
   }
 
   claim if is_ready { @keeps(old self, progress, state) }
@@ -503,7 +503,7 @@ inline fn Draft.draft_quickly(
     }
 
     lane = take_lane(0, edit rest)
-    @nodes.narrow_set(end, Node { item: lanes.item, low: lows[lane], high: highs[lane] })
+    @nodes.compact_set(end, Node { item: lanes.item, low: lows[lane], high: highs[lane] })
     row[lane] = end + id_offset
     end += 1
     spec next = lane + 1
@@ -529,7 +529,7 @@ inline fn Draft.draft_quickly(
 
 // Keeps the nodes up to `end`, unless one of them is found to be stored.
 inline fn Draft.accept(edit self, stored: NodeTable, end: Size) -> Bool {
-  spec is_ready = stored.is_sound() and (old @nodes).is_narrow()
+  spec is_ready = stored.is_sound() and (old @nodes).is_compact()
   claim (old @doubtful).is_prefix_of(@doubtful) and @end == if result { end } else { old @end }
   claim every at in old @end..end {
     if is_ready and result { @is_listed(stored, at) }
@@ -538,7 +538,7 @@ inline fn Draft.accept(edit self, stored: NodeTable, end: Size) -> Bool {
   doubtful_before = @doubtful.size
   if @nodes.has_node_below(@end, end, @first_id) {
     for at in @end..end {
-      node = @nodes.narrow_at(at)
+      node = @nodes.compact_at(at)
       if node.earliest_id() > @first_id { continue }
       if stored.find_indexed(node) is not none {
         @doubtful.truncate(doubtful_before)
@@ -639,9 +639,9 @@ pub simd fn Draft.renumber(edit self, live: Reached) {
   claim if is_ready { (old self).becomes(live, self) }
 
   shift = u32(max(@first_id - live.size, 0))
-  proof nodes.narrow_nodes_are_small(@nodes)
+  proof nodes.compact_nodes_are_small(@nodes)
   for group in 0..@nodes.end().ceil_div(group_size) {
-    invariant @nodes.end() == before.size and @nodes.is_narrow() == (old @nodes).is_narrow()
+    invariant @nodes.end() == before.size and @nodes.is_compact() == (old @nodes).is_compact()
     invariant if is_ready { (old self).has_moved(live, @nodes.all(), group * group_size) }
 
     first = group * group_size

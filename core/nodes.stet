@@ -37,7 +37,7 @@ const terminal = Node { item: no_item, low: empty, high: empty }
 const id_bits = 24
 const id_mask = (1 << id_bits) - 1
 
-pub const max_narrow_id = id_mask
+pub const max_compact_id = id_mask
 
 // Packs the low 24 bits of each child and the low 16 of the item. The item is stored plus one, so
 // that the terminals' has no upper bits.
@@ -68,7 +68,7 @@ pub proof fn packing_is_exact(node: Node) {
       and node.high < 1 << 24) by bits
 }
 
-// The list is *narrow* until some node has upper bits. From then on `upper` is as long as `lower`.
+// The list is *compact* until some node has upper bits. From then on `upper` is as long as `lower`.
 pub type NodeList { pub readonly lower: List<u64>, upper: List<u32> }
   claim @lower.size >= terminal_count
   claim @upper.is_empty() or @upper.size == @lower.size
@@ -115,8 +115,8 @@ pub proof fn lower_bits_are_kept(list: NodeList, id: Int) {
   claim list.lower[id] == lower_of(list.all()[id])
 }
 
-pub proof fn narrow_nodes_are_small(list: NodeList) {
-  claim if list.is_narrow() {
+pub proof fn compact_nodes_are_small(list: NodeList) {
+  claim if list.is_compact() {
     every node in list.all() { is_small(node) }
   }
 }
@@ -130,18 +130,18 @@ pub fn NodeList.new() -> NodeList {
 // The id that the next node will get.
 pub inline fn NodeList.end(self) -> Size { @lower.size }
 
-pub inline fn NodeList.is_narrow(self) -> Bool { @upper.is_empty() }
+pub inline fn NodeList.is_compact(self) -> Bool { @upper.is_empty() }
 
 pub inline fn NodeList.at(self, id: Int) -> Node {
   claim 0 <= id < @end() and result == @all()[id]
 
-  if @is_narrow() { @narrow_at(id) } else { unpacked(@lower[id], @upper[id]) }
+  if @is_compact() { @compact_at(id) } else { unpacked(@lower[id], @upper[id]) }
 }
 
-// This saves a test in a hot loop. The list has to be narrow.
-pub inline fn NodeList.narrow_at(self, id: Int) -> Node {
+// This saves a test in a hot loop. The list has to be compact.
+pub inline fn NodeList.compact_at(self, id: Int) -> Node {
   claim 0 <= id < @end()
-  claim if @is_narrow() { result == @all()[id] }
+  claim if @is_compact() { result == @all()[id] }
 
   unpacked(@lower[id], 0)
 }
@@ -170,7 +170,7 @@ pub simd fn NodeList.runs(self) -> List<Run> {
   while start < @end() {
     item = @at(start).item
     var end = start + 1
-    if @is_narrow() {
+    if @is_compact() {
       end += @lower[end..].find_where(lower => unpacked(lower, 0).item != item) else (@end() - end)
     } else {
       while end < @end() and @at(end).item == item {
@@ -191,7 +191,7 @@ pub simd fn NodeList.runs(self) -> List<Run> {
 pub fn NodeList.extend(edit self, other: NodeList) {
   claim @all() == old @all() + other.all()[terminal_count..]
 
-  if @is_narrow() and other.is_narrow() {
+  if @is_compact() and other.is_compact() {
     @lower.extend(other.lower[terminal_count..])
   } else {
     for id in terminal_count..other.end() {
@@ -207,7 +207,7 @@ pub inline fn NodeList.push(edit self, node: Node) {
 
   proof packing_is_exact(node)
 
-  if upper_bits(node) != 0 or not @is_narrow() {
+  if upper_bits(node) != 0 or not @is_compact() {
     @upper.grow_to(@lower.size, 0)
     @upper.push(upper_bits(node))
   }
@@ -219,19 +219,19 @@ pub inline fn NodeList.push(edit self, node: Node) {
 pub fn NodeList.grow_by(edit self, count: Size) {
   claim (old @all()).is_prefix_of(@all())
 
-  if not @is_narrow() { @upper.grow_by(count, 0) }
+  if not @is_compact() { @upper.grow_by(count, 0) }
   @lower.grow_by(count, 0)
 }
 
 // Replaces a node. It may only have upper bits if the list already does.
 pub inline fn NodeList.set(edit self, id: Int, node: Node) {
-  claim @end() == old @end() and @is_narrow() == old @is_narrow() and 0 <= id < @end()
-  claim if is_small(node) or not @is_narrow() { @all() == (old @all()).with_item_at(id, node) }
+  claim @end() == old @end() and @is_compact() == old @is_compact() and 0 <= id < @end()
+  claim if is_small(node) or not @is_compact() { @all() == (old @all()).with_item_at(id, node) }
 
   proof packing_is_exact(node)
 
   @lower[id] = lower_bits(node)
-  if not @is_narrow() { @upper[id] = upper_bits(node) }
+  if not @is_compact() { @upper[id] = upper_bits(node) }
 }
 
 // Replaces a node with any other.
@@ -242,10 +242,10 @@ pub inline fn NodeList.put(edit self, id: Int, node: Node) {
   @set(id, node)
 }
 
-// This saves a test in a hot loop. The list has to be narrow.
-pub inline fn NodeList.narrow_set(edit self, id: Int, node: Node) {
+// This saves a test in a hot loop. The list has to be compact.
+pub inline fn NodeList.compact_set(edit self, id: Int, node: Node) {
   claim @end() == old @end() and @upper == old @upper and 0 <= id < @end()
-  claim if is_small(node) and @is_narrow() { @all() == (old @all()).with_item_at(id, node) }
+  claim if is_small(node) and @is_compact() { @all() == (old @all()).with_item_at(id, node) }
 
   @lower[id] = lower_bits(node)
 }

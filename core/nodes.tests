@@ -1,8 +1,8 @@
 test "a list gives back its nodes, before and after one needs upper bits" (
-  narrow: List<(u8, u16, u16)>,
+  compact: List<(u8, u16, u16)>,
   any: List<Node>,
 ) {
-  wanted = narrow.map(((item, low, high)) => Node { item, low, high }) + any
+  wanted = compact.map(((item, low, high)) => Node { item, low, high }) + any
   var list = NodeList.new()
   for node in wanted { list.push(node) }
   expect list.at(empty) == terminal and list.at(unit) == terminal

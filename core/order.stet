@@ -1,6 +1,6 @@
 // Says what dictionary order is, and where each of a family's sets comes in it.
 //
-// A split's sets come in three runs: the empty set if it has that, then those with its item, and
+// A split's sets come in three parts: the empty set if it has that, then those with its item, and
 // then the other sets of its first family.
 
 part of families

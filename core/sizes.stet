@@ -27,7 +27,7 @@ pub fn count_by_size(excerpt: Excerpt) -> List<SizeCount> {
   known[nodes.empty] = []
   known[nodes.unit] = [SizeCount { size: 0, count: big.Nat.from_u64(1) }]
   for id in order {
-    invariant if excerpt.is_sound() { are_right(known, list) }
+    invariant if excerpt.is_sound() { are_counts_right(known, list) }
 
     node = list[id]
     lacking = known[node.low] else panic("a child has a later item")
@@ -44,7 +44,7 @@ pub fn count_by_size(excerpt: Excerpt) -> List<SizeCount> {
 
     known[id] = counts
     for child in [node.low, node.high] {
-      invariant if excerpt.is_sound() { are_right(known, list) }
+      invariant if excerpt.is_sound() { are_counts_right(known, list) }
 
       parents_left[child] -= 1
       if parents_left[child] == 0 { known[child] = none }
@@ -111,7 +111,7 @@ pub spec fn describe(counts: [SizeCount], described: Family) -> Bool {
 }
 
 // The counts that are known are those of their nodes.
-spec fn are_right(known: [List<SizeCount>?], list: [Node]) -> Bool {
+spec fn are_counts_right(known: [List<SizeCount>?], list: [Node]) -> Bool {
   every id, slot in known {
     if slot is some(counts) { describe(counts, family(list, id)) }
   }

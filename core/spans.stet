@@ -59,7 +59,7 @@ pub inline fn Span.fork(self, sets: [List<u32>], below: ProofOnly<Family>) -> Fo
   proof if is_ready {
     // The sets are in order, so the search finds the start of those that have the item.
     @is_in_order(sets)
-    prove middle == run_start(sets, @start, @end - 1, @depth, item)
+    prove middle == first_with_item(sets, @start, @end - 1, @depth, item)
   }
 
   // The sets are read from the last to the first, and are far apart in memory.

@@ -385,14 +385,14 @@ simd fn close_gaps(edit list: NodeList, live: Reached) {
 
   first_gap = live.first_gap()
   prove every id in 0..first_gap + 1 { live.new_id(id) == id }
-  proof nodes.narrow_nodes_are_small(list)
+  proof nodes.compact_nodes_are_small(list)
 
   // The nodes from `solid_from` on all move by the same distance, as there's no gap among them.
   var end = first_gap, solid_from = first_gap
   for group in first_gap / group_size..live.groups.size {
     spec done = max(group * group_size, first_gap)
 
-    invariant list.end() == before.size and list.is_narrow() == (old list).is_narrow()
+    invariant list.end() == before.size and list.is_compact() == (old list).is_compact()
     invariant end == live.new_id(done) and every id in solid_from..done { live.is_live(id) }
     invariant if is_ready { is_moving(live, before, list.all(), done) }
 

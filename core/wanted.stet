@@ -320,7 +320,7 @@ inline fn mark_children(
       has_bit(waiting, id - first) == (marks[id] != 0 and not has_bit(done, id - first))
     }
 
-    prove list.is_narrow() and (not is_ready or item != no_item)
+    prove list.is_compact() and (not is_ready or item != no_item)
     prove every id in first..first + group_size {
       if is_ready and has_bit(lanes, id - first) {
         has_bit(waiting, id - first)
@@ -429,7 +429,7 @@ inline fn mark_lanes(
   spec first = group * group_size
   spec is_ready = goal.is_for(list.all(), goal.choices)
     and goal.allows(old marks)
-    and list.is_narrow()
+    and list.is_compact()
     and last_choice == goal.choices.last
     and every id in first..first + group_size {
       if has_bit(lanes, id - first) {
@@ -471,14 +471,14 @@ inline fn mark_lanes(
     }
 
     id = take_lane(group, edit rest)
-    node = list.narrow_at(id)
+    node = list.compact_at(id)
     states = marks[id]
     proof if is_ready { goal.passes_states(id, states) }
 
     // A child that needs no mark is replaced by the node itself, which saves a branch. So the
     // node's own mark is put back afterward.
-    low = if list.narrow_at(node.low).item <= last_choice { node.low } else { id }
-    high = if list.narrow_at(node.high).item <= last_choice { node.high } else { id }
+    low = if list.compact_at(node.low).item <= last_choice { node.low } else { id }
+    high = if list.compact_at(node.high).item <= last_choice { node.high } else { id }
     add_states(edit marks, low, states)
     add_states(edit marks, high, high_states(states, is_choice))
     marks[id] = states
