@@ -23,7 +23,7 @@ spec fn Check.asks(
   pool: Pool,
   operation: Operation,
   operands: (Family, Family),
-  wants: Int,
+  wants: Wants,
 ) -> Bool {
   asks(operation, pool.family_of(@rule), @item_end, operands, wants)
 }
@@ -33,13 +33,14 @@ spec fn asks(
   rule: Family,
   item_end: Int,
   operands: (Family, Family),
-  wants: Int,
+  wants: Wants,
 ) -> Bool {
   (checked, other) = operands
   operation is not :union
     and checked.ends_before(item_end)
-    and rule.can_want(checked, wants)
-    and combined(operation, checked, other) == combined(operation, checked, rule.wanting(wants))
+    and rule.can_want(checked, wants.count)
+    and combined(operation, checked, other)
+      == combined(operation, checked, rule.wanting(wants.count))
 }
 
 // Of two rules in an intersection, the one with fewer items is taken as the family.
@@ -81,16 +82,16 @@ inline fn Pool.rule_in(self, check: Check) -> read Rule {
   @held.rule_of(check.rule, proof_only(@list())) else panic("a check has a rule")
 }
 
-inline fn Pool.anchor(self, check: Check, wants: i8) -> NodeId {
+inline fn Pool.anchor(self, check: Check, wants: Wants) -> NodeId {
   claim if @is_sound() {
-    @is_held(result) and @family_at(result) == @family_of(check.rule).wanting(wants)
+    @is_held(result) and @family_at(result) == @family_of(check.rule).wanting(wants.count)
   }
 
   proof if @is_sound() { @finds_family(check.rule) }
   match wants {
-    1 => @held.node_of(check.rule)
-    0 => @held.after_choice(check.rule, proof_only(@list()))
-    else => nodes.empty
+    :one => @held.node_of(check.rule)
+    :zero => @held.after_choice(check.rule, proof_only(@list()))
+    :impossible => nodes.empty
   }
 }
 
@@ -100,7 +101,7 @@ inline fn Pool.partner_of(
   check: Check,
   a: NodeId,
   b: NodeId,
-  wants: i8,
+  wants: Wants,
   operation: ProofOnly<Operation>,
 ) -> NodeId {
   spec is_ready = @is_sound()
@@ -119,16 +120,22 @@ inline fn Pool.partner_of(
   rule = @rule_in(check)
   proof if is_ready { node_is_split(@list(), a) }
   if item > rule.choices.last
-      and (wants != 0 or a == nodes.unit or check.item_end <= rule.item_count) {
+      and (wants is not :zero or a == nodes.unit or check.item_end <= rule.item_count) {
     proof if is_ready {
       if check.item_end <= rule.item_count {
         @family_at(a).ends_before_later(check.item_end, rule.item_count)
       }
 
-      families.checking_ends(operation, @family_at(a), rule.choices.items, rule.item_count, wants)
+      families.checking_ends(
+        operation,
+        @family_at(a),
+        rule.choices.items,
+        rule.item_count,
+        wants.count,
+      )
     }
 
-    return if wants == 0 { a } else { nodes.empty }
+    return if wants is :zero { a } else { nodes.empty }
   }
 
   if item - Int(@stored.nodes.at(b).item) > max_walk { return @anchor(check, wants) }
@@ -158,9 +165,9 @@ inline fn Pool.check_halves(
   check: Check,
   a: NodeId,
   b: NodeId,
-  wants: i8,
+  wants: Wants,
   operation: ProofOnly<Operation>,
-) -> (Halves, i8) {
+) -> (Halves, Wants) {
   spec is_ready = @is_sound()
     and @can_split(a, b)
     and a != nodes.unit
@@ -178,11 +185,17 @@ inline fn Pool.check_halves(
   Node { item, low, high } = @stored.nodes.at(a)
   rule = @rule_in(check)
   is_choice = item <= rule.choices.last and rule.choices.has(item)
-  high_wants: i8 = if item < rule.item_count { wants - i8(is_choice) } else { -1 }
+  high_wants = if item < rule.item_count { wants.after(is_choice) } else { :impossible }
   proof if is_ready {
     node_is_split(@list(), a)
     @holds_children(a)
-    families.checking_divides(operation, @family_at(a), rule.choices.items, rule.item_count, wants)
+    families.checking_divides(
+      operation,
+      @family_at(a),
+      rule.choices.items,
+      rule.item_count,
+      wants.count,
+    )
   }
 
   if @stored.nodes.at(b).item >= item { return (@halves(a, b, operation), high_wants) }

@@ -20,8 +20,8 @@ data Split {
   item: u32,
   highs: (NodeId, NodeId),
 
-  // In a check, this is how many choices the second half's sets want.
-  high_wants: i8,
+  // In a check, this is what the second half's sets want.
+  high_wants: Wants,
 
   // If this is true, the answer to the first half is in the pool's `unfinished`.
   has_low: Bool,
@@ -241,7 +241,7 @@ inline fn Pool.work_out(
   spec is_ready = before.is_on_stem(before)
     and before.is_held(a)
     and before.is_held(b)
-    and before.is_checking(check, operation, (before.family_at(a), before.family_at(b)), 1)
+    and before.is_checking(check, operation, (before.family_at(a), before.family_at(b)), :one)
   spec wanted = before.result_at(operation, a, b)
   claim if is_ready and fails { @has_given_up(before) and before.overflows_with(wanted) }
   claim if is_ready and succeeds {
@@ -249,7 +249,7 @@ inline fn Pool.work_out(
   }
 
   computed_before = @work.results_computed
-  var answer = @descend(operation, a, b, check, 1, proof_only(wanted))
+  var answer = @descend(operation, a, b, check, :one, proof_only(wanted))
   while @splits.last() is some(split) {
     invariant if is_ready {
       @is_working(before)
@@ -340,7 +340,7 @@ inline fn Pool.descend(
   a: NodeId,
   b: NodeId,
   check: Check?,
-  wants: i8,
+  wants: Wants,
   wanted: ProofOnly<Family>,
 ) -> NodeId {
   spec before = old self

@@ -91,7 +91,7 @@ spec data SplitView {
   operands: (Family, Family),
   item: u32,
   highs: (Family, Family),
-  high_wants: i8,
+  high_wants: Wants,
   has_low: Bool,
 }
 

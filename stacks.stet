@@ -96,7 +96,7 @@ spec fn Pool.is_checking(
   check: Check?,
   operation: Operation,
   operands: (Family, Family),
-  wants: Int,
+  wants: Wants,
 ) -> Bool {
   running = check else return true
   running.asks(self, operation, operands, wants)

@@ -22,11 +22,12 @@ import ./core/outcomes { Outcomes }
 import ./core/policy
 import ./core/reach { Marks, Reached, Settled, are_clear, is_part_of_any }
 import ./core/reuse { Reuse }
+import ./core/rules { Choices, Wants }
 import ./core/sizes
 import ./core/sorting
 import ./core/spans { Fork, Span }
 import ./core/table { NodeTable }
-import ./core/wanted { Choices, Goal }
+import ./core/wanted { Goal }
 
 part checks, collector, combine, covers, lists, promises, room, soundness, stacks
 

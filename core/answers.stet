@@ -2,7 +2,7 @@
 
 import masks
 import ./nodes { Node, NodeId, Row, group_size, take_lane }
-import ./wanted { wants_none, wants_one }
+import ./rules { Wants }
 
 // They're stored so that 0 is right for a node below the last choice, which has no sets with one
 // and keeps all with none. The lists are for the ids after `base`.
@@ -20,19 +20,19 @@ pub type Answers {
 pub const beyond_ids = 1 << 58
 
 // A node's answer until it's given another.
-pub spec fn blank(state: u8, id: Int) -> Int {
-  if state == wants_one { 0 } else { id }
+pub spec fn blank(wants: Wants, id: Int) -> Int {
+  if wants is :one { 0 } else { id }
 }
 
-pub spec fn Answers.answer(self, state: u8, id: Int) -> Int {
+pub spec fn Answers.answer(self, wants: Wants, id: Int) -> Int {
   opaque
 
   claim if 0 <= id < 1 << 32 { 0 <= result < 1 << 32 }
 
-  stored = (if state == wants_one { @with_one } else { @with_none }).get(max(id - @base, 0)) else 0
+  stored = (if wants is :one { @with_one } else { @with_none }).get(max(id - @base, 0)) else 0
   if stored == 0 {
-    blank(state, id)
-  } else if state == wants_one {
+    blank(wants, id)
+  } else if wants is :one {
     stored
   } else {
     stored ^ u32.wrap(id)
@@ -45,9 +45,7 @@ pub spec fn Answers.is_clear(self) -> Bool {
 }
 
 pub spec fn Answers.is_blank(self) -> Bool {
-  every id in 0..beyond_ids {
-    @answer(wants_one, id) == 0 and @answer(wants_none, id) == id
-  }
+  every id in 0..beyond_ids { @answer(:one, id) == 0 and @answer(:zero, id) == id }
 }
 
 pub proof fn Answers.blank_is_clear(self) {
@@ -56,26 +54,31 @@ pub proof fn Answers.blank_is_clear(self) {
   prove every at, stored in @with_one {
     if @is_blank() { stored == 0 }
   } by {
-    prove @answer(wants_one, @base + at) == 0
+    prove @answer(:one, @base + at) == 0
   }
 
   prove every at, stored in @with_none {
     if @is_blank() { stored == 0 }
   } by {
-    prove @answer(wants_none, @base + at) == @base + at
+    prove @answer(:zero, @base + at) == @base + at
   }
 }
 
 // Says if no earlier id shares this one's position.
 pub spec fn Answers.has_place(self, id: Int) -> Bool { id > @base or @base == 0 }
 
-// The only answers that have changed are in this state, from `start` until `end`.
-pub spec fn Answers.differ_within(self, before: Answers, state: u8, start: Int, end: Int) -> Bool {
+// The only answers that have changed are for these wants, from `start` until `end`.
+pub spec fn Answers.differ_within(
+  self,
+  before: Answers,
+  wants: Wants,
+  start: Int,
+  end: Int,
+) -> Bool {
   every id in 0..beyond_ids {
-    ((state == wants_one and start <= id < end)
-        or @answer(wants_one, id) == before.answer(wants_one, id))
-      and ((state != wants_one and start <= id < end)
-        or @answer(wants_none, id) == before.answer(wants_none, id))
+    ((wants is :one and start <= id < end) or @answer(:one, id) == before.answer(:one, id))
+      and ((wants is not :one and start <= id < end)
+        or @answer(:zero, id) == before.answer(:zero, id))
   }
 }
 
@@ -96,28 +99,28 @@ pub fn Answers.cover(edit self, first_group: Size, last_group: Size) {
   @with_none.grow_to(size, 0)
 }
 
-pub inline fn Answers.get(self, state: u8, id: NodeId) -> NodeId {
-  claim result == @answer(state, id)
+pub inline fn Answers.get(self, wants: Wants, id: NodeId) -> NodeId {
+  claim result == @answer(wants, id)
 
   at = max(id - @base, 0)
-  if state == wants_one { @with_one[at] } else { @with_none[at] ^ id }
+  if wants is :one { @with_one[at] } else { @with_none[at] ^ id }
 }
 
-pub inline fn Answers.set(edit self, state: u8, id: NodeId, answer: NodeId) {
-  claim @answer(state, id) == answer
-  claim if @has_place(id) { @differ_within(old self, state, id, id + 1) }
+pub inline fn Answers.set(edit self, wants: Wants, id: NodeId, answer: NodeId) {
+  claim @answer(wants, id) == answer
+  claim if @has_place(id) { @differ_within(old self, wants, id, id + 1) }
 
   at = id - @base
-  if state == wants_one { @with_one[at] = answer } else { @with_none[at] = answer ^ id }
+  if wants is :one { @with_one[at] = answer } else { @with_none[at] = answer ^ id }
 }
 
 // Returns the answers for these lanes of a row of ids. The other lanes are junk.
-pub inline fn Answers.get_row(self, state: u8, ids: Row, lanes: u64) -> Row {
+pub inline fn Answers.get_row(self, wants: Wants, ids: Row, lanes: u64) -> Row {
   claim every lane in 0..group_size {
-    if has_bit(lanes, lane) { result[lane] == @answer(state, ids[lane]) }
+    if has_bit(lanes, lane) { result[lane] == @answer(wants, ids[lane]) }
   }
 
-  table: [NodeId] = if state == wants_one { @with_one } else { @with_none }
+  table: [NodeId] = if wants is :one { @with_one } else { @with_none }
   base = u32(@base)
   var row: Row = [0; group_size]
   for lane in 0..group_size { row[lane] = max(ids[lane], base) - base }
@@ -136,23 +139,23 @@ pub inline fn Answers.get_row(self, state: u8, ids: Row, lanes: u64) -> Row {
     row[lane] = table[row[lane]]
   }
 
-  if state != wants_one {
+  if wants is not :one {
     for lane in 0..group_size { row[lane] ^= ids[lane] }
   }
 
   row
 }
 
-pub inline fn Answers.set_row(edit self, state: u8, group: Size, lanes: u64, row: Row) {
+pub inline fn Answers.set_row(edit self, wants: Wants, group: Size, lanes: u64, row: Row) {
   spec start = group * group_size
-  claim if @has_place(start) { @differ_within(old self, state, start, start + group_size) }
+  claim if @has_place(start) { @differ_within(old self, wants, start, start + group_size) }
   claim every id in start..start + group_size {
-    @answer(state, id)
-      == if has_bit(lanes, id - start) { row[id - start] } else { (old self).answer(state, id) }
+    @answer(wants, id)
+      == if has_bit(lanes, id - start) { row[id - start] } else { (old self).answer(wants, id) }
   }
 
   first = NodeId(group * group_size)
-  edit table = if state == wants_one { @with_one } else { @with_none }
+  edit table = if wants is :one { @with_one } else { @with_none }
   edit places = table[first - @base..][..group_size]
   spec before = places
   for lane in 0..group_size {
@@ -160,40 +163,36 @@ pub inline fn Answers.set_row(edit self, state: u8, group: Size, lanes: u64, row
       places[at]
         == if at >= lane or not has_bit(lanes, at) {
           before[at]
-        } else if state == wants_one {
+        } else if wants is :one {
           row[at]
         } else {
           row[at] ^ u32.wrap(start + at)
         }
     }
 
-    stored = if state == wants_one { row[lane] } else { row[lane] ^ (first + u32(lane)) }
+    stored = if wants is :one { row[lane] } else { row[lane] ^ (first + u32(lane)) }
     places[lane] = if ((lanes >> lane) & 1) == 1 { stored } else { places[lane] }
   }
 }
 
-// Sets a group's answers for `wants_one` to the ids from `first_answer` on.
+// Sets a group's answers with one choice to the ids from `first_answer` on.
 pub inline fn Answers.set_consecutive(edit self, group: Size, first_answer: NodeId) {
   require first_answer <= u32.max_value() - group_size
   spec start = group * group_size
-  claim if @has_place(start) {
-    @differ_within(old self, wants_one, start, start + group_size)
-  }
+  claim if @has_place(start) { @differ_within(old self, :one, start, start + group_size) }
 
-  claim every id in start..start + group_size {
-    @answer(wants_one, id) == first_answer + id - start
-  }
+  claim every id in start..start + group_size { @answer(:one, id) == first_answer + id - start }
 
   for lane, edit answer in @with_one[group * group_size - @base..][..group_size] {
     answer = first_answer + u32(lane)
   }
 }
 
-// Says if a group's answers for `wants_one` are the ids from `first_answer` on.
+// Says if a group's answers with one choice are the ids from `first_answer` on.
 pub inline fn Answers.are_consecutive(self, group: Size, first_answer: NodeId) -> Bool {
   spec start = group * group_size
   claim every id in start..start + group_size {
-    if result { @answer(wants_one, id) == first_answer + id - start }
+    if result { @answer(:one, id) == first_answer + id - start }
   }
 
   answers = @with_one[group * group_size - @base..][..group_size]
@@ -201,24 +200,24 @@ pub inline fn Answers.are_consecutive(self, group: Size, first_answer: NodeId) -
   first_answer <= u32.max_value() - group_size and matching == u64.max_value()
 }
 
-pub inline fn Answers.clear(edit self, state: u8, group: Size) {
+pub inline fn Answers.clear(edit self, wants: Wants, group: Size) {
   spec start = group * group_size
-  claim if @has_place(start) { @differ_within(old self, state, start, start + group_size) }
-  claim every id in start..start + group_size { @answer(state, id) == blank(state, id) }
+  claim if @has_place(start) { @differ_within(old self, wants, start, start + group_size) }
+  claim every id in start..start + group_size { @answer(wants, id) == blank(wants, id) }
 
-  edit table = if state == wants_one { @with_one } else { @with_none }
+  edit table = if wants is :one { @with_one } else { @with_none }
   table[group * group_size - @base..][..group_size].fill(0)
 }
 
 // Returns the node with its children's answers, whose high child may then be empty.
-pub inline fn Answers.node_for(self, node: Node, state: u8, is_choice: Bool) -> Node {
+pub inline fn Answers.node_for(self, node: Node, wants: Wants, is_choice: Bool) -> Node {
   high = if not is_choice {
-    @get(state, node.high)
-  } else if state == wants_one {
-    @get(wants_none, node.high)
+    @get(wants, node.high)
+  } else if wants is :one {
+    @get(:zero, node.high)
   } else {
     nodes.empty
   }
 
-  Node { item: node.item, low: @get(state, node.low), high }
+  Node { item: node.item, low: @get(wants, node.low), high }
 }

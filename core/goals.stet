@@ -1,4 +1,4 @@
-// Says which states each node is wanted in, whatever order they're found in. It's all for proofs.
+// Says what's wanted of each node, whatever order that's found in. It's all for proofs.
 
 part of wanted
 
@@ -20,12 +20,10 @@ pub spec fn Goal.item(self, id: Int) -> u32 { @list.get(id)?.item else no_item }
 
 pub spec fn Goal.is_choice(self, id: Int) -> Bool { @choices.items.has(@item(id)) }
 
-// The state that's wanted of a node's high child, or 0 if none is.
-pub spec fn Goal.high_state(self, id: Int, state: u8) -> u8 {
-  if not @is_choice(id) { state } else if state == wants_one { wants_none } else { 0 }
-}
+// What's wanted of a node's high child.
+pub spec fn Goal.high_wants(self, id: Int, wants: Wants) -> Wants { wants.after(@is_choice(id)) }
 
-pub spec fn Goal.wants(self, id: Int, state: u8) -> Bool {
+pub spec fn Goal.is_wanted(self, id: Int, wants: Wants) -> Bool {
   opaque
 
   decreases @root - id
@@ -33,40 +31,40 @@ pub spec fn Goal.wants(self, id: Int, state: u8) -> Bool {
     terminal_count <= id <= @root < @list.size and @item(id) <= @choices.last
   }
 
-  claim if result { state == wants_one or state == wants_none }
+  claim if result { wants is not :impossible }
 
   terminal_count <= id <= @root < @list.size
     and @item(id) <= @choices.last
-    and (state == wants_one or state == wants_none)
-    and ((id == @root and state == wants_one) or any parent in id + 1..@root + 1 {
-      (@wants(parent, wants_one) and @leads(parent, wants_one, id, state))
-        or (@wants(parent, wants_none) and @leads(parent, wants_none, id, state))
+    and wants is not :impossible
+    and ((id == @root and wants is :one) or any parent in id + 1..@root + 1 {
+      (@is_wanted(parent, :one) and @leads(parent, :one, id, wants))
+        or (@is_wanted(parent, :zero) and @leads(parent, :zero, id, wants))
     })
 }
 
-// Says if a node's answer in one state is made from this child's answer in the other.
-pub spec fn Goal.leads(self, id: Int, state: u8, child: Int, child_state: u8) -> Bool {
+// Says if this answer of a node is made from that answer of its child.
+pub spec fn Goal.leads(self, id: Int, wants: Wants, child: Int, child_wants: Wants) -> Bool {
   @list.get(id) is some(node)
-    and ((node.low == child and child_state == state)
-      or (node.high == child and child_state == @high_state(id, state)))
+    and ((node.low == child and child_wants == wants)
+      or (node.high == child and child_wants == @high_wants(id, wants)))
 }
 
 // The mark that a node should get.
-pub spec fn Goal.states(self, id: Int) -> u8 {
-  if @wants(id, wants_one) {
-    if @wants(id, wants_none) { wants_one + wants_none } else { wants_one }
+pub spec fn Goal.mark_of(self, id: Int) -> u8 {
+  if @is_wanted(id, :one) {
+    if @is_wanted(id, :zero) { Wants.one.bit + Wants.zero.bit } else { Wants.one.bit }
   } else {
-    if @wants(id, wants_none) { wants_none } else { 0 }
+    if @is_wanted(id, :zero) { Wants.zero.bit } else { 0 }
   }
 }
 
-spec fn includes(states: u8, others: u8) -> Bool {
-  others == 0 or others == states or (states == 3 and others < 3)
+spec fn includes(mark: u8, others: u8) -> Bool {
+  others == 0 or others == mark or (mark == 3 and others < 3)
 }
 
 // No node has a mark that it shouldn't.
 spec fn Goal.allows(self, marks: [u8]) -> Bool {
-  every id, mark in marks { includes(@states(id), mark) }
+  every id, mark in marks { includes(@mark_of(id), mark) }
 }
 
 // The node's children have the marks that its own calls for.
@@ -74,11 +72,11 @@ spec fn Goal.has_passed(self, marks: [u8], id: Int) -> Bool {
   mark = marks.get(id) else 0
   node = @list.get(id) else return mark == 0
   @is_marked(marks, node.low, mark)
-    and @is_marked(marks, node.high, high_states(mark, @is_choice(id)))
+    and @is_marked(marks, node.high, high_mark(mark, @is_choice(id)))
 }
 
-spec fn Goal.is_marked(self, marks: [u8], id: Int, states: u8) -> Bool {
-  @item(id) > @choices.last or includes(marks.get(id) else 0, states)
+spec fn Goal.is_marked(self, marks: [u8], id: Int, bits: u8) -> Bool {
+  @item(id) > @choices.last or includes(marks.get(id) else 0, bits)
 }
 
 spec fn Goal.is_child_of_lane(self, first: Int, lanes: u64, id: Int) -> Bool {
@@ -102,7 +100,7 @@ spec fn is_child_of_group(list: [Node], group: Int, id: Int) -> Bool {
   has_parent_in(list, group * group_size, (group + 1) * group_size, id)
 }
 
-// The marks from `start` until `end` may have gained states, and the others are as they were.
+// The marks from `start` until `end` may have gained bits, and the others are as they were.
 spec fn only_grow(marks: [u8], before: [u8], start: Int, end: Int) -> Bool {
   marks.size == before.size and every id, mark in marks {
     if start <= id < end { includes(mark, before[id]) } else { mark == before[id] }
@@ -119,33 +117,33 @@ spec fn are_unmarked(list: [Node], groups: [Size], marks: [u8], before: [u8]) ->
   }
 }
 
-pub proof fn Goal.wants_children(self, id: Int, state: u8) {
-  require @is_valid(), @wants(id, state)
-  claim @item(@list[id].low) > @choices.last or @wants(@list[id].low, state)
+pub proof fn Goal.wants_children(self, id: Int, wants: Wants) {
+  require @is_valid(), @is_wanted(id, wants)
+  claim @item(@list[id].low) > @choices.last or @is_wanted(@list[id].low, wants)
   claim @item(@list[id].high) > @choices.last
-    or @high_state(id, state) == 0
-    or @wants(@list[id].high, @high_state(id, state))
+    or @high_wants(id, wants) is :impossible
+    or @is_wanted(@list[id].high, @high_wants(id, wants))
 }
 
-proof fn Goal.passes_states(self, id: Int, mark: u8) {
-  require @is_valid(), mark != 0, includes(@states(id), mark)
+proof fn Goal.passes_mark(self, id: Int, mark: u8) {
+  require @is_valid(), mark != 0, includes(@mark_of(id), mark)
   claim terminal_count <= id < @list.size
-  claim @item(@list[id].low) > @choices.last or includes(@states(@list[id].low), mark)
+  claim @item(@list[id].low) > @choices.last or includes(@mark_of(@list[id].low), mark)
   claim @item(@list[id].high) > @choices.last
-    or includes(@states(@list[id].high), high_states(mark, @is_choice(id)))
+    or includes(@mark_of(@list[id].high), high_mark(mark, @is_choice(id)))
 }
 
 // Each wanted node is a part of the root's family.
 pub proof fn Goal.starts_at_root(self, id: Int) {
   require @is_valid()
   decreases @root - id
-  claim if @states(id) != 0 {
-    @wants(@root, wants_one) and family(@list, @root).has_part(family(@list, id))
+  claim if @mark_of(id) != 0 {
+    @is_wanted(@root, :one) and family(@list, @root).has_part(family(@list, id))
   }
 
   prove every parent in id + 1..@root + 1 {
-    if @states(parent) != 0 and (@list[parent].low == id or @list[parent].high == id) {
-      @wants(@root, wants_one) and family(@list, @root).has_part(family(@list, id))
+    if @mark_of(parent) != 0 and (@list[parent].low == id or @list[parent].high == id) {
+      @is_wanted(@root, :one) and family(@list, @root).has_part(family(@list, id))
     }
   } by {
     @starts_at_root(parent)
@@ -159,25 +157,25 @@ proof fn Goal.wants_one_early(self, whole_from: Int, early_from: Int, id: Int) {
   require early_from == @root
     or every early in early_from..@root + 1 { @item(early) < @choices.first }
   decreases @root - id
-  claim @states(id) == wants_one
+  claim @mark_of(id) == Wants.one.bit
 
-  prove every parent in id + 1..@root + 1 { @states(parent) == wants_one } by {
+  prove every parent in id + 1..@root + 1 { @mark_of(parent) == Wants.one.bit } by {
     @wants_one_early(whole_from, early_from, parent)
   }
 }
 
-// Once every mark has been passed on, no wanted state is missing.
+// Once every mark has been passed on, no bit is missing.
 proof fn Goal.needs_all_marks(self, marks: [u8], id: Int) {
   require @is_valid(),
     @allows(marks),
     @root < marks.size,
-    marks[@root] == wants_one,
+    marks[@root] == Wants.one.bit,
     0 <= id < marks.size
   require every marked, mark in marks { mark == 0 or @has_passed(marks, marked) }
   decreases marks.size - id
-  claim marks[id] == @states(id)
+  claim marks[id] == @mark_of(id)
 
-  prove every parent in id + 1..@root + 1 { marks[parent] == @states(parent) } by {
+  prove every parent in id + 1..@root + 1 { marks[parent] == @mark_of(parent) } by {
     @needs_all_marks(marks, parent)
   }
 }

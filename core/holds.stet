@@ -3,7 +3,7 @@
 import ./families { Family, are_choices, are_distinct, extends, family, with_choices }
 import ./nodes { Node, NodeId, is_well_formed, terminal_count }
 import ./reach { Reached }
-import ./wanted { Choices }
+import ./rules { Choices }
 
 // Says which pool a handle is from.
 pub data Origin { capacity: u32, name: u32 }

@@ -1,8 +1,8 @@
 // Intersects a family with a rule, without a stack or a table of results.
 //
-// A node of the family can only meet the rule in two states: the rest of a set has to have one
-// choice, or it has to have none. So a pass down the list marks the states that each node is wanted
-// in, and a pass back up works out its answers. Below the last choice they're obvious.
+// Only two things can be wanted of a node of the family: the rest of a set has to have one choice,
+// or it has to have none. So a pass down the list marks what's wanted of each node, and a pass back
+// up works out its answers. Below the last choice they're obvious.
 
 import masks
 import ./answers { Answers, beyond_ids, blank }
@@ -12,8 +12,9 @@ import ./nodes {
   min_vector_lanes, take_lane, terminal_count,
 }
 import ./reach { Marks, Reached, are_clear, has_parent_before, marked_in }
+import ./rules { Choices, Wants }
 import ./table { NodeTable, is_whole }
-import ./wanted { Choices, Goal, Wanted, wants_none, wants_one }
+import ./wanted { Goal, Wanted }
 
 part drafting, drafts
 
@@ -33,7 +34,7 @@ pub type Draft {
   // The positions of its nodes whose children are both stored. Only those could be in the backlog.
   pub readonly doubtful: List<u32> = [],
 
-  // How many pairs of a node and a state were answered.
+  // How many answers were worked out, which is one for each bit of each mark.
   pub readonly result_count: Int = 0,
 
   // While it's being written, the list is longer than this.
@@ -116,7 +117,7 @@ simd fn Draft.answer_groups(
     and choices.items == goal.choices.items
     and old @source == family(goal.list, goal.root)
     and (every group in found.groups { (old @answers).has_place(group * group_size) })
-    and every id, mark in old marks { mark == goal.states(id) }
+    and every id, mark in old marks { mark == goal.mark_of(id) }
   claim if is_ready {
     @is_result(stored, goal) and @answers.is_clear() and are_clear(marks)
   }
@@ -131,7 +132,7 @@ simd fn Draft.answer_groups(
     invariant if is_ready { @has_answered(stored, Progress.at(goal, next)) }
     invariant if is_ready {
       every id, mark in marks {
-        mark == if id < next { 0 } else { goal.states(id) }
+        mark == if id < next { 0 } else { goal.mark_of(id) }
       }
     }
 
@@ -170,7 +171,7 @@ simd fn Draft.answer_groups(
 
   spec answered = self
   @nodes.truncate(@end)
-  @root = @answers.get(wants_one, root)
+  @root = @answers.get(:one, root)
   proof if is_ready {
     @skips(answered, stored, goal, next, next)
     @is_finished(stored, Progress.at(goal, next))
@@ -189,12 +190,12 @@ inline fn Draft.clear_answers(edit self, found: Wanted, goal: ProofOnly<Goal>) {
     invariant if is_ready { are_only_wanted(@answers, goal) }
     invariant every id in 0..beyond_ids {
       if is_ready and found.groups[..done].has(id / group_size) {
-        @answers.answer(wants_one, id) == 0 and @answers.answer(wants_none, id) == id
+        @answers.answer(:one, id) == 0 and @answers.answer(:zero, id) == id
       }
     }
 
-    @answers.clear(wants_one, group)
-    if group * group_size < found.early_from { @answers.clear(wants_none, group) }
+    @answers.clear(:one, group)
+    if group * group_size < found.early_from { @answers.clear(:zero, group) }
   }
 
   proof @answers.blank_is_clear()
@@ -222,7 +223,7 @@ inline fn Draft.copy_group(
     and stored.nodes.is_plain(group)
     and every id in start..start + group_size {
       node = stored.nodes.all()[id]
-      goal.states(id) == wants_one
+      goal.mark_of(id) == Wants.one.bit
         and not goal.is_choice(id)
         and (node.low == nodes.empty or node.low >= copied_from)
         and node.high >= copied_from
@@ -246,14 +247,14 @@ inline fn Draft.copy_group(
   proof if is_ready {
     end = start + group_size
     prove @has_copied(copied_from, end)
-    prove every id in start..end { @is_answered(goal, id, wants_one, @end) }
+    prove every id in start..end { @is_answered(goal, id, :one, @end) }
 
     prove every at in old @end..@end {
-      @is_made(goal, at, wants_one, end) and @is_listed(stored, at) and @is_after_children(at)
+      @is_made(goal, at, :one, end) and @is_listed(stored, at) and @is_after_children(at)
     }
 
-    (old self).advances(old self, stored, Progress.at(goal, start), wants_none, end)
-    @advances(old self, stored, Progress.at(goal, start).to(wants_none, end), wants_one, end)
+    (old self).advances(old self, stored, Progress.at(goal, start), :zero, end)
+    @advances(old self, stored, Progress.at(goal, start).to(:zero, end), :one, end)
   }
 }
 
@@ -270,21 +271,21 @@ inline fn Draft.answer_group(
   spec first = group * group_size
   spec is_ready = (old self).has_answered(stored, Progress.at(goal, first))
     and choices.items == goal.choices.items
-    and every id in first..min(first + group_size, marks.size) { marks[id] == goal.states(id) }
+    and every id in first..min(first + group_size, marks.size) { marks[id] == goal.mark_of(id) }
   claim if is_ready {
     @has_answered(stored, Progress.at(goal, first + group_size))
       and start_alike(@answers, old @answers, first)
   }
 
   bytes = marks.chunk(group, group_size)
-  with_one = masks.bitmask_x64(lane => (bytes[lane] & wants_one) != 0)
-  with_none = masks.bitmask_x64(lane => (bytes[lane] & wants_none) != 0)
+  with_one = masks.bitmask_x64(lane => (bytes[lane] & Wants.one.bit) != 0)
+  with_none = masks.bitmask_x64(lane => (bytes[lane] & Wants.zero.bit) != 0)
   @result_count += with_one.count_ones() + with_none.count_ones()
   proof if is_ready { @skips(old self, stored, goal, first, first) }
   prove every id in first..first + group_size {
     if is_ready {
-      has_bit(with_one, id - first) == goal.wants(id, wants_one)
-        and has_bit(with_none, id - first) == goal.wants(id, wants_none)
+      has_bit(with_one, id - first) == goal.is_wanted(id, :one)
+        and has_bit(with_none, id - first) == goal.is_wanted(id, :zero)
     }
   }
 
@@ -306,7 +307,7 @@ inline fn Draft.answer_group(
     prove if is_ready { item != nodes.no_item and next <= end }
     prove every id in first..first + group_size {
       if is_ready {
-        has_bit(same, id - first) == (next <= id < end and goal.states(id) != 0)
+        has_bit(same, id - first) == (next <= id < end and goal.mark_of(id) != 0)
           and (not has_bit(same, id - first) or goal.item(id) == item)
       }
     }
@@ -316,18 +317,12 @@ inline fn Draft.answer_group(
     none_lanes = Lanes { group, bits: same & with_none, item, is_choice }
     one_lanes = Lanes { group, bits: same & with_one, item, is_choice }
     prove if is_ready {
-      none_lanes.are_next(progress, wants_none, end)
-        and one_lanes.are_next(progress.to(wants_none, end), wants_one, end)
+      none_lanes.are_next(progress, :zero, end)
+        and one_lanes.are_next(progress.to(:zero, end), :one, end)
     }
 
-    @answer_lanes(stored, none_lanes, wants_none, proof_only(progress), proof_only(end))
-    @answer_lanes(
-      stored,
-      one_lanes,
-      wants_one,
-      proof_only(progress.to(wants_none, end)),
-      proof_only(end),
-    )
+    @answer_lanes(stored, none_lanes, :zero, proof_only(progress), proof_only(end))
+    @answer_lanes(stored, one_lanes, :one, proof_only(progress.to(:zero, end)), proof_only(end))
     spec next = end
   }
 
@@ -341,17 +336,17 @@ inline fn Draft.answer_group(
     is_choice = choices.has(stored.nodes.at(id).item)
     spec progress = Progress.at(goal, id)
     proof if is_ready { @skips(self, stored, goal, next, id) }
-    if (marks[id] & wants_none) != 0 {
-      @answer(stored, id, wants_none, is_choice, proof_only(progress))
+    if (marks[id] & Wants.zero.bit) != 0 {
+      @answer(stored, id, :zero, is_choice, proof_only(progress))
     } else {
-      proof if is_ready { @advances(self, stored, progress, wants_none, id + 1) }
+      proof if is_ready { @advances(self, stored, progress, :zero, id + 1) }
     }
 
-    if (marks[id] & wants_one) != 0 {
-      @answer(stored, id, wants_one, is_choice, proof_only(progress.to(wants_none, id + 1)))
+    if (marks[id] & Wants.one.bit) != 0 {
+      @answer(stored, id, :one, is_choice, proof_only(progress.to(:zero, id + 1)))
     } else {
       proof if is_ready {
-        @advances(self, stored, progress.to(wants_none, id + 1), wants_one, id + 1)
+        @advances(self, stored, progress.to(:zero, id + 1), :one, id + 1)
       }
     }
 
@@ -369,43 +364,43 @@ inline fn Draft.answer_lanes(
   edit self,
   stored: NodeTable,
   lanes: Lanes,
-  state: u8,
+  wants: Wants,
   progress: ProofOnly<Progress>,
   until: ProofOnly<Int>,
 ) {
   spec first = lanes.group * group_size
   spec is_ready = (old self).has_answered(stored, progress)
-    and lanes.are_next(progress, state, until)
+    and lanes.are_next(progress, wants, until)
     and stored.nodes.is_compact()
   claim if is_ready {
-    @has_answered(stored, progress.to(state, until)) and start_alike(@answers, old @answers, first)
+    @has_answered(stored, progress.to(wants, until)) and start_alike(@answers, old @answers, first)
   }
 
   if lanes.bits != 0 and @has_compact_room() {
-    end = @draft_quickly(stored, lanes, state, progress, until)
+    end = @draft_quickly(stored, lanes, wants, progress, until)
     if @accept(stored, end) {
-      proof if is_ready { @advances(old self, stored, progress, state, until) }
+      proof if is_ready { @advances(old self, stored, progress, wants, until) }
       return
     }
 
     proof if is_ready {
-      @advances(old self, stored, progress, state, progress.end_of(state))
+      @advances(old self, stored, progress, wants, progress.end_of(wants))
     }
   }
 
   var rest = lanes.bits
-  spec var next = progress.end_of(state)
+  spec var next = progress.end_of(wants)
   while rest != 0 {
     invariant if is_ready {
-      Lanes { ..lanes, bits: rest }.are_next(progress.to(state, next), state, until)
+      Lanes { ..lanes, bits: rest }.are_next(progress.to(wants, next), wants, until)
     }
 
     invariant if is_ready {
-      @has_answered(stored, progress.to(state, next)) and start_alike(@answers, old @answers, first)
+      @has_answered(stored, progress.to(wants, next)) and start_alike(@answers, old @answers, first)
     }
 
     id = take_lane(lanes.group, edit rest)
-    @answer(stored, id, state, lanes.is_choice, proof_only(progress.to(state, id)))
+    @answer(stored, id, wants, lanes.is_choice, proof_only(progress.to(wants, id)))
     spec next = id + 1
   }
 }
@@ -416,14 +411,14 @@ inline fn Draft.draft_quickly(
   edit self,
   stored: NodeTable,
   lanes: Lanes,
-  state: u8,
+  wants: Wants,
   progress: ProofOnly<Progress>,
   until: ProofOnly<Int>,
 ) -> Size {
   spec goal = progress.goal
   spec start = lanes.group * group_size
   spec is_ready = (old self).has_answered(stored, progress)
-    and lanes.are_next(progress, state, until)
+    and lanes.are_next(progress, wants, until)
     and stored.nodes.is_compact()
     and (old self).has_compact_room()
     and lanes.bits != 0
@@ -431,31 +426,31 @@ inline fn Draft.draft_quickly(
     @nodes.is_compact() and @end <= result <= @nodes.end() and @id_at(result) <= 1 << 32
   }
 
-  claim if is_ready { @keeps(old self, progress, state) }
-  claim every id in progress.end_of(state)..until {
-    if is_ready and goal.wants(id, state) { @is_answered(goal, id, state, result) }
+  claim if is_ready { @keeps(old self, progress, wants) }
+  claim every id in progress.end_of(wants)..until {
+    if is_ready and goal.is_wanted(id, wants) { @is_answered(goal, id, wants, result) }
   }
 
   claim every at in @end..result {
-    if is_ready { @is_made(goal, at, state, until) and @is_after_children(at) }
+    if is_ready { @is_made(goal, at, wants, until) and @is_after_children(at) }
   }
 
   is_choice = lanes.is_choice
   first = NodeId(lanes.group * group_size)
   (old_lows, old_highs) = stored.nodes.children_in(lanes.group)
-  lows = @answers.get_row(state, old_lows, lanes.bits)
+  lows = @answers.get_row(wants, old_lows, lanes.bits)
   var highs: Row = [nodes.empty; group_size]
-  if not is_choice or state == wants_one {
-    highs = @answers.get_row(if is_choice { wants_none } else { state }, old_highs, lanes.bits)
+  if not is_choice or wants is :one {
+    highs = @answers.get_row(if is_choice { :zero } else { wants }, old_highs, lanes.bits)
   }
 
   prove every lane in 0..group_size {
     if is_ready and has_bit(lanes.bits, lane) {
       id = start + lane
-      goal.wants(id, state)
+      goal.is_wanted(id, wants)
         and goal.list[id] == Node { item: lanes.item, low: old_lows[lane], high: old_highs[lane] }
-        and lows[lane] == low_answer(@answers, goal, id, state)
-        and highs[lane] == high_answer(@answers, goal, id, state)
+        and lows[lane] == low_answer(@answers, goal, id, wants)
+        and highs[lane] == high_answer(@answers, goal, id, wants)
         and max(lows[lane], highs[lane]) < @next_id()
         and nodes.is_small(Node { item: lanes.item, low: lows[lane], high: highs[lane] })
     }
@@ -509,15 +504,15 @@ inline fn Draft.draft_quickly(
     spec next = lane + 1
   }
 
-  @answers.set_row(state, lanes.group, lanes.bits, row)
+  @answers.set_row(wants, lanes.group, lanes.bits, row)
   proof if is_ready {
     prove @answers.has_place(start)
 
     prove every lane in 0..group_size {
       if has_bit(lanes.bits, lane) {
-        @answers.answer(state, start + lane) == row[lane]
-          and lows[lane] == low_answer(@answers, goal, start + lane, state)
-          and highs[lane] == high_answer(@answers, goal, start + lane, state)
+        @answers.answer(wants, start + lane) == row[lane]
+          and lows[lane] == low_answer(@answers, goal, start + lane, wants)
+          and highs[lane] == high_answer(@answers, goal, start + lane, wants)
       }
     } by {
       prove can_follow(goal.list, start + lane, goal.list[start + lane])
@@ -557,24 +552,24 @@ inline fn Draft.answer(
   edit self,
   stored: NodeTable,
   id: NodeId,
-  state: u8,
+  wants: Wants,
   is_choice: Bool,
   progress: ProofOnly<Progress>,
 ) {
   spec goal = progress.goal
   spec is_ready = (old self).has_answered(stored, progress)
-    and goal.wants(id, state)
+    and goal.is_wanted(id, wants)
     and is_choice == goal.is_choice(id)
-    and progress.end_of(state) == id
-    and progress.can_go_to(state, id + 1)
+    and progress.end_of(wants) == id
+    and progress.can_go_to(wants, id + 1)
   claim if is_ready {
-    @has_answered(stored, progress.to(state, id + 1)) and start_alike(@answers, old @answers, id)
+    @has_answered(stored, progress.to(wants, id + 1)) and start_alike(@answers, old @answers, id)
   }
 
   proof if is_ready { @has_basics(stored, progress) }
 
   before = stored.nodes.at(id)
-  node = @answers.node_for(before, state, is_choice)
+  node = @answers.node_for(before, wants, is_choice)
   answer = if node.high == nodes.empty {
     node.low
   } else if node == before {
@@ -583,11 +578,11 @@ inline fn Draft.answer(
     @make(stored, node)
   }
 
-  @answers.set(state, id, answer)
+  @answers.set(wants, id, answer)
   proof if is_ready {
-    prove node.low == low_answer(@answers, goal, id, state)
-      and node.high == high_answer(@answers, goal, id, state)
-    @advances(old self, stored, progress, state, id + 1)
+    prove node.low == low_answer(@answers, goal, id, wants)
+      and node.high == high_answer(@answers, goal, id, wants)
+    @advances(old self, stored, progress, wants, id + 1)
   }
 }
 

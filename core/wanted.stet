@@ -1,4 +1,5 @@
-// The first pass of narrowing, which finds the states that each node of a family is wanted in.
+// The first pass of narrowing, which finds what's wanted of each node of a family. A node's *mark*
+// has a bit for each thing that is.
 
 import ./families { Family, family, node_is_split }
 import ./nodes {
@@ -6,48 +7,16 @@ import ./nodes {
   no_item, take_lane, terminal_count,
 }
 import ./reach { Marks, are_clear, cover_ids, has_child, marked_in }
+import ./rules { Choices, Wants }
 import ./table { is_whole }
 
 part goals
-
-// These are the bits of a node's mark. They say how many choices the rest of a set has to have.
-pub const wants_one: u8 = 1
-pub const wants_none: u8 = 2
 
 // If the nodes are too far apart, the pass would spend its time on the gaps. So it may cover this
 // many groups of ids, and some more for each node that the family is known to have. Any beyond
 // those are spare ones.
 const free_groups = 1024
 const groups_per_node = 8
-
-// The choices of a rule, which has at least one.
-pub type Choices {
-  pub readonly first: u32,
-  pub readonly last: u32,
-  flags: List<Bool>,
-  pub readonly items: ProofOnly<List<u32>>,
-}
-  claim @items.first() == @first and @items.last() == @last
-  claim @first <= @last and every item in @items { @first <= item <= @last }
-  claim @flags.size == @last + 1 - @first
-    and every at, flag in @flags { flag == @items.has(u32(@first + at)) }
-
-// The items have to be in order.
-pub fn Choices.new(items: [u32]) -> Choices {
-  claim result.items == items
-
-  last = items[items.size - 1]
-  var flags = List.filled(last + 1 - items[0], false)
-  for item in items { flags[item - items[0]] = true }
-
-  Choices { first: items[0], last, flags, items: proof_only(items) }
-}
-
-pub inline fn Choices.has(self, item: u32) -> Bool {
-  claim result == @items.has(item)
-
-  item >= @first and @flags[item - @first]
-}
 
 // The nodes that were marked, which are those under the root that aren't below the last choice.
 pub data Wanted {
@@ -65,15 +34,15 @@ pub spec fn Wanted.describes(self, goal: Goal) -> Bool {
   (every at, group in @groups {
     every earlier in 0..at { @groups[earlier] > group }
   })
-    and (if goal.states(goal.root) == 0 {
+    and (if goal.mark_of(goal.root) == 0 {
       @groups.size == 0
     } else {
       @groups.first() == goal.root / group_size
     })
     and every id in 0..goal.list.size {
-      if goal.states(id) != 0 {
+      if goal.mark_of(id) != 0 {
         @groups.has(id / group_size)
-          and (id < @early_from or goal.states(id) == wants_one)
+          and (id < @early_from or goal.mark_of(id) == Wants.one.bit)
           and (id < @early_from or @early_from == goal.root or not goal.is_choice(id))
       }
     }
@@ -94,7 +63,7 @@ pub fn mark(
   spec is_ready = goal.is_valid() and are_clear(old marks) and is_whole(goal.list, whole_from, root)
   claim if is_ready and result is none { are_clear(marks) }
   claim if is_ready and result is some(found) {
-    found.describes(goal) and every id, mark in marks { mark == goal.states(id) }
+    found.describes(goal) and every id, mark in marks { mark == goal.mark_of(id) }
   }
 
   // A large family can have a few new nodes far above the rest, and looks small to a pass until
@@ -139,13 +108,13 @@ simd fn pass_down(
   spec is_ready = goal.is_valid() and are_clear(old marks) and is_whole(goal.list, whole_from, root)
   claim if is_ready and result is none { are_clear(marks) }
   claim if is_ready and result is some(found) {
-    found.describes(goal) and every id, mark in marks { mark == goal.states(id) }
+    found.describes(goal) and every id, mark in marks { mark == goal.mark_of(id) }
   }
 
   var wanted = Wanted {}
   if list.at(root).item > choices.last {
     prove every id in 0..max(marks.size, list.end()) {
-      if is_ready { goal.states(id) == 0 }
+      if is_ready { goal.mark_of(id) == 0 }
     } by {
       goal.starts_at_root(id)
     }
@@ -153,13 +122,13 @@ simd fn pass_down(
     return wanted
   }
 
-  // Before the first choice there's only one state, so those nodes needn't be followed.
+  // Before the first choice every set still wants one, so those nodes needn't be followed.
   cover_ids(edit marks, root + 1)
   early_from = min(list.start_of_items_before(choices.first, whole_from, root + 1), root)
   wanted.early_from = early_from
-  marks[early_from..root + 1].fill(wants_one)
+  marks[early_from..root + 1].fill(Wants.one.bit)
   prove every id in early_from..root + 1 {
-    if is_ready { goal.states(id) == wants_one }
+    if is_ready { goal.mark_of(id) == Wants.one.bit }
   } by {
     goal.wants_one_early(whole_from, early_from, id)
   }
@@ -171,7 +140,7 @@ simd fn pass_down(
     }
 
     invariant if is_ready {
-      every id in early_from..root + 1 { marks[id] == wants_one }
+      every id in early_from..root + 1 { marks[id] == Wants.one.bit }
     }
 
     invariant every id in (group + 1) * group_size..marks.size {
@@ -224,7 +193,7 @@ simd fn pass_down(
   }
 
   prove every id in 0..marks.size {
-    if is_ready { marks[id] == goal.states(id) }
+    if is_ready { marks[id] == goal.mark_of(id) }
   } by {
     goal.needs_all_marks(marks, id)
   }
@@ -341,30 +310,30 @@ inline fn mark_children(
   }
 }
 
-// A set that takes a choice has had its one.
-inline fn high_states(states: u8, is_choice: Bool) -> u8 {
-  claim if states <= 3 {
-    result
-      == if not is_choice { states } else if includes(states, wants_one) { wants_none } else { 0 }
+// Does what `Wants.after` does, to both bits of a mark at once.
+inline fn high_mark(mark: u8, is_choice: Bool) -> u8 {
+  spec after_choice = if includes(mark, Wants.one.bit) { Wants.zero.bit } else { 0 }
+  claim if mark <= 3 {
+    result == if is_choice { after_choice } else { mark }
   }
 
-  if is_choice { (states & wants_one) * wants_none } else { states }
+  if is_choice { (mark & Wants.one.bit) * Wants.zero.bit } else { mark }
 }
 
-inline fn add_states(edit marks: [u8], id: NodeId, states: u8) {
+inline fn add_to_mark(edit marks: [u8], id: NodeId, bits: u8) {
   claim id < marks.size and every other, mark in marks { other == id or mark == (old marks)[other] }
-  claim if max((old marks)[id], states) <= 3 {
+  claim if max((old marks)[id], bits) <= 3 {
     marks[id]
-      == if includes((old marks)[id], states) {
+      == if includes((old marks)[id], bits) {
         (old marks)[id]
       } else if (old marks)[id] == 0 {
-        states
+        bits
       } else {
         3
       }
   }
 
-  marks[id] |= states
+  marks[id] |= bits
 }
 
 inline fn mark_singly(
@@ -398,18 +367,18 @@ inline fn mark_singly(
       every done in id..last + 1 { goal.has_passed(marks, done) }
     }
 
-    states = marks[id]
-    if states == 0 { continue }
+    mark = marks[id]
+    if mark == 0 { continue }
 
-    proof if is_ready { goal.passes_states(id, states) }
+    proof if is_ready { goal.passes_mark(id, mark) }
     Node { item, low, high } = list.at(id)
     if list.at(low).item <= choices.last {
-      add_states(edit marks, low, states)
+      add_to_mark(edit marks, low, mark)
       lowest = min(lowest, low)
     }
 
     if list.at(high).item <= choices.last {
-      add_states(edit marks, high, high_states(states, choices.has(item)))
+      add_to_mark(edit marks, high, high_mark(mark, choices.has(item)))
       lowest = min(lowest, high)
     }
   }
@@ -472,16 +441,16 @@ inline fn mark_lanes(
 
     id = take_lane(group, edit rest)
     node = list.compact_at(id)
-    states = marks[id]
-    proof if is_ready { goal.passes_states(id, states) }
+    mark = marks[id]
+    proof if is_ready { goal.passes_mark(id, mark) }
 
     // A child that needs no mark is replaced by the node itself, which saves a branch. So the
     // node's own mark is put back afterward.
     low = if list.compact_at(node.low).item <= last_choice { node.low } else { id }
     high = if list.compact_at(node.high).item <= last_choice { node.high } else { id }
-    add_states(edit marks, low, states)
-    add_states(edit marks, high, high_states(states, is_choice))
-    marks[id] = states
+    add_to_mark(edit marks, low, mark)
+    add_to_mark(edit marks, high, high_mark(mark, is_choice))
+    marks[id] = mark
     lowest = min(lowest, min(low, high))
   }
 
