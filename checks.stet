@@ -77,7 +77,7 @@ inline fn Pool.item_count_of(self, diagram: Diagram) -> Int {
 }
 
 inline fn Pool.rule_in(self, check: Check) -> read Rule {
-  claim if @is_sound() { result.describes(@family_of(check.rule)) }
+  claim if @is_sound() { result.describes(@list(), @family_of(check.rule)) }
 
   @held.rule_of(check.rule, proof_only(@list())) else panic("a check has a rule")
 }
@@ -90,7 +90,7 @@ inline fn Pool.anchor(self, check: Check, wants: Wants) -> NodeId {
   proof if @is_sound() { @finds_family(check.rule) }
   match wants {
     :one => @held.node_of(check.rule)
-    :zero => @held.after_choice(check.rule, proof_only(@list()))
+    :zero => @rule_in(check).after_choice
     :impossible => nodes.empty
   }
 }

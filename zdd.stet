@@ -13,7 +13,7 @@ import ./core/families {
   Family, Operation, are_choices, combined, extends, family, is_stored, joined, node_is_split,
   with_any, with_choices,
 }
-import ./core/holds { Rule, Facts, Holds, Ledger, Origin }
+import ./core/holds { Facts, Holds, Ledger, Origin }
 import ./core/memo { Memo, Question }
 import ./core/narrowing { Draft }
 import ./core/nodes { Node, NodeId, no_item }
@@ -22,7 +22,7 @@ import ./core/outcomes { Outcomes }
 import ./core/policy
 import ./core/reach { Marks, Reached, Settled, are_clear, is_part_of_any }
 import ./core/reuse { Reuse }
-import ./core/rules { Choices, Wants }
+import ./core/rules { Choices, Rule, Wants }
 import ./core/sizes
 import ./core/sorting
 import ./core/spans { Fork, Span }
@@ -261,12 +261,8 @@ pub fn Pool.exactly_one(edit self, choices: [Item], item_count: ItemCount) -> Di
   diagram = @hold(root, Facts { item_end: item_count, is_cover: true })
 
   proof if is_ready { @finds_family(diagram) }
-  @held.set_rule(
-    diagram,
-    Rule { choices: Choices(ordered), item_count },
-    after_choice,
-    proof_only(@list()),
-  )
+  rule = Rule { choices: Choices(ordered), item_count, after_choice }
+  @held.set_rule(diagram, rule, proof_only(@list()))
   diagram
 }
 

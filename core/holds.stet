@@ -1,9 +1,9 @@
 // Tracks the diagrams that the caller holds, and issues their handles.
 
-import ./families { Family, are_choices, are_distinct, extends, family, with_choices }
+import ./families { Family, are_distinct, extends, family }
 import ./nodes { Node, NodeId, is_well_formed, terminal_count }
 import ./reach { Reached }
-import ./rules { Choices }
+import ./rules { Rule }
 
 // Says which pool a handle is from.
 pub data Origin { capacity: u32, name: u32 }
@@ -46,24 +46,7 @@ fn Facts.with_more(self, other: Facts) -> Facts {
 
 const terminal_facts = Facts { item_end: 0 }
 
-// The sets of the items below `item_count` that have exactly one of the choices.
-pub data Rule { choices: Choices, item_count: Int }
-
-pub spec fn Rule.describes(self, described: Family) -> Bool {
-  are_choices(@choices.items, @item_count)
-    and described == with_choices(@choices.items, 0, @item_count, 1)
-}
-
-type Hold {
-  node: NodeId,
-  serial: Int,
-  count: Int,
-  facts: Facts,
-  rule: Rule? = none,
-
-  // If it's a rule, this is the high child of the node for its first choice.
-  after_choice: NodeId = nodes.empty,
-}
+type Hold { node: NodeId, serial: Int, count: Int, facts: Facts, rule: Rule? = none }
 
 const vacant = Hold { node: nodes.empty, serial: 0, count: 0, facts: terminal_facts }
 
@@ -80,7 +63,7 @@ pub type Holds {
   claim @last_serial >= 0
   claim every at, hold in @slots {
     if hold.serial == 0 {
-      hold.node == nodes.empty and hold.after_choice == nodes.empty and hold.count == 0
+      hold.node == nodes.empty and hold.rule is none and hold.count == 0
     } else {
       0 < hold.serial <= @last_serial
         and hold.count > 0
@@ -155,15 +138,9 @@ pub spec fn Holds.is_sound(self, list: [Node]) -> Bool {
 }
 
 spec fn Hold.is_sound(self, list: [Node]) -> Bool {
-  max(@node, @after_choice) < list.size
+  @node < list.size
     and @facts.describe(family(list, @node))
-    and (if @rule is some(rule) {
-      rule.describes(family(list, @node))
-        and family(list, @after_choice) == family(list, @node).wanting(0)
-        and family(list, @node).has_part(family(list, @after_choice))
-    } else {
-      @after_choice == nodes.empty
-    })
+    and (if @rule is some(rule) { rule.describes(list, family(list, @node)) } else { true })
 }
 
 // The family that each slot holds.
@@ -216,8 +193,12 @@ pub spec fn Holds.becomes(self, live: Reached, after: Holds) -> Bool {
 
 spec fn Hold.becomes(self, live: Reached, moved: Hold) -> Bool {
   moved.node == live.new_id(@node)
-    and moved.after_choice == live.new_id(@after_choice)
-    and identical(Hold { ..moved, node: @node, after_choice: @after_choice }, self)
+    and identical(Hold { ..moved, node: @node, rule: @rule }, self)
+    and (if @rule is some(rule) {
+      moved.rule is some(after) and rule.becomes(live, after)
+    } else {
+      moved.rule is none
+    })
 }
 
 pub proof fn Holds.stays_sound(self, live: Reached, before: [Node], after: [Node], moved: Holds) {
@@ -241,10 +222,15 @@ pub proof fn Holds.stays_sound(self, live: Reached, before: [Node], after: [Node
   }
 
   prove every at, hold in @slots {
-    moved.slots[at].after_choice < after.size
-      and family(after, moved.slots[at].after_choice) == family(before, hold.after_choice)
+    if hold.rule is some(rule) {
+      moved.slots[at].rule is some(moved_rule)
+        and moved_rule.describes(after, family(before, hold.node))
+    }
   } by {
-    if hold.rule is not none { live.has_parts(before, hold.node, hold.after_choice) }
+    if hold.rule is some(kept) {
+      live.has_parts(before, hold.node, kept.after_choice)
+      live.keeps_family(before, after, kept.after_choice)
+    }
   }
 }
 
@@ -349,51 +335,25 @@ pub fn Holds.facts_of(self, diagram: Diagram, list: ProofOnly<[Node]>) -> Facts 
 }
 
 // Records that a live diagram, which isn't a terminal, is this rule.
-pub fn Holds.set_rule(
-  edit self,
-  diagram: Diagram,
-  take rule: Rule,
-  after_choice: NodeId,
-  list: ProofOnly<[Node]>,
-) {
-  spec whole = family(list, old @node(diagram))
+pub fn Holds.set_rule(edit self, diagram: Diagram, take rule: Rule, list: ProofOnly<[Node]>) {
   claim @ledger() == (old self).ledger() and @families(list) == (old self).families(list)
-  claim if (old self).is_sound(list)
-      and rule.describes(whole)
-      and after_choice < list.size
-      and family(list, after_choice) == whole.wanting(0)
-      and whole.has_part(whole.wanting(0)) {
+  claim if (old self).is_sound(list) and rule.describes(list, family(list, old @node(diagram))) {
     @is_sound(list)
   }
 
   edit hold = @slots[diagram.slot - terminal_count]
   if hold.serial == 0 { panic("the rule is held") }
   hold.rule = rule
-  hold.after_choice = after_choice
 }
 
 // Returns the rule that a live diagram is known to be.
 pub fn Holds.rule_of(self, diagram: Diagram, list: ProofOnly<[Node]>) -> read Rule? {
   claim if @is_sound(list) and result is some(rule) {
-    rule.describes(family_among(@families(list), diagram))
+    rule.describes(list, family_among(@families(list), diagram))
   }
 
   if diagram.slot < terminal_count { return none }
   @slots[diagram.slot - terminal_count].rule
-}
-
-// Returns the node for what may follow a live rule's first choice.
-pub fn Holds.after_choice(self, diagram: Diagram, list: ProofOnly<[Node]>) -> NodeId {
-  spec whole = family(list, @node(diagram))
-  claim if @is_sound(list) {
-    result < list.size
-      and family(list, result) == whole.wanting(0)
-      and whole.has_part(whole.wanting(0))
-  }
-
-  hold = @slots[diagram.slot - terminal_count]
-  if hold.rule is none { panic("it's a rule") }
-  hold.after_choice
 }
 
 // Follows the held nodes to where a sweep has moved them.
@@ -426,7 +386,7 @@ pub fn Holds.renumber(edit self, live: Reached) {
 
     edit hold = @slots[slot - terminal_count]
     hold.node = live.rank(hold.node)
-    hold.after_choice = live.rank(hold.after_choice)
+    if edit hold.rule is some(rule) { rule.after_choice = live.rank(rule.after_choice) }
     @slot_by_node[hold.node] = slot
   }
 }

@@ -1,6 +1,32 @@
 // A *rule* is the sets of the items below some count that have exactly one of its *choices*. This
 // is how a set is followed through one, an item at a time.
 
+import ./families { Family, are_choices, family, with_choices }
+import ./nodes { Node, NodeId }
+import ./reach { Reached }
+
+// What's kept of a rule for as long as it's held.
+pub data Rule {
+  choices: Choices,
+  item_count: Int,
+
+  // The high child of the node for its first choice, which is whatever may follow that choice.
+  after_choice: NodeId,
+}
+
+pub spec fn Rule.describes(self, list: [Node], described: Family) -> Bool {
+  are_choices(@choices.items, @item_count)
+    and described == with_choices(@choices.items, 0, @item_count, 1)
+    and @after_choice < list.size
+    and family(list, @after_choice) == described.wanting(0)
+    and described.has_part(described.wanting(0))
+}
+
+pub spec fn Rule.becomes(self, live: Reached, moved: Rule) -> Bool {
+  moved.after_choice == live.new_id(@after_choice)
+    and identical(Rule { ..moved, after_choice: @after_choice }, self)
+}
+
 // The choices of a rule, which has at least one.
 pub type Choices {
   pub readonly first: u32,
