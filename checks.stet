@@ -1,5 +1,6 @@
 // A *check* intersects a family with a rule, or subtracts one from it. If it isn't narrowed, it's
-// worked out like other operations, but without a result for each of the rule's nodes.
+// worked out on the same stack of splits as other operations, but without a result for each of the
+// rule's nodes.
 //
 // A check keeps track of how many choices the rest of a set wants. So where the family skips many
 // items, it can put one of two *anchors* in place of the rule's node, and go by the choices.
@@ -11,8 +12,8 @@ part of zdd
 // A check walks along the rule for up to this many items, to catch up with the family.
 const max_walk = 64
 
-// Along the end of a single set, a check remembers one result in this many.
-const max_run_steps = 16
+// Along a chain of nodes that only add an item, a check remembers one result in this many.
+const adders_per_result = 16
 
 // All the family's items are less than `item_end`.
 data Check { rule: Diagram, item_end: Int }
@@ -68,7 +69,108 @@ inline fn Pool.check_or_follow_stem(
     return @follow_stem(operation, left, right)
   }
 
-  @work_out(operation, left, right, Check { rule, item_end: @facts_of(checked).item_end })
+  @run_check(operation, Check { rule, item_end: @facts_of(checked).item_end }, left)
+}
+
+// Checks the family under `root`. It has its own loop, since it keeps track of more than `work_out`
+// does, and remembers less.
+inline fn Pool.run_check(edit self, operation: Operation, check: Check, root: NodeId) -> NodeId
+    fails Full {
+  spec before = old self
+  spec wholes = (before.family_at(root), before.family_of(check.rule))
+  spec is_ready =
+    before.is_valid() and before.is_held(root) and check.asks(before, operation, wholes, :one)
+  spec wanted = combined(operation, wholes.0, wholes.1)
+  claim if is_ready and fails { @has_given_up(before) and before.overflows_with(wanted) }
+  claim if is_ready and succeeds { @is_back(before) and @is_node_for(result, wanted) }
+
+  // A check that didn't fit may have left some.
+  @high_wants.clear()
+  computed_before = @work.results_computed
+  roots = (root, @anchor(check, :one))
+  var answer = @descend_check(operation, check, roots, :one, proof_only(wanted))
+  while @splits.last() is some(split) {
+    invariant if is_ready {
+      @is_working(before) and @awaits_node(operation, answer, wanted)
+    }
+
+    invariant if is_ready { @has_check_splits(operation, check) }
+
+    if split.has_low {
+      proof if is_ready { @is_splitting_toward(before, operation, answer, wanted) }
+      entry = @close_split(operation, answer, computed_before, proof_only(wanted))
+      _ = @high_wants.pop()
+      if @uses_memo_under(@splits.last()) { @remember(entry.question, entry.answer) }
+      answer = entry.answer
+    } else {
+      highs = @turn_to_highs(answer, proof_only(operation), proof_only(wanted))
+      wants = @high_wants[@high_wants.size - 1]
+      answer = @descend_check(operation, check, highs, wants, proof_only(wanted))
+    }
+  }
+
+  proof unfold awaits(operation, @splits_view(), @unfinished_view(), @family_at(answer), wanted)
+  answer
+}
+
+// Splits a part of a check, and then its first half, and so on until one has a known answer, which
+// it returns. Leaving out an item doesn't change what a set wants, so they all want the same.
+inline fn Pool.descend_check(
+  edit self,
+  operation: Operation,
+  check: Check,
+  operands: (NodeId, NodeId),
+  wants: Wants,
+  wanted: ProofOnly<Family>,
+) -> NodeId {
+  spec before = old self
+  spec is_ready = before.is_working(before)
+    and before.awaits_result(operation, operands, wanted)
+    and before.is_checking(operation, check, operands, wants)
+  claim if is_ready {
+    @is_working(before) and @awaits_node(operation, result, wanted)
+  }
+
+  claim if is_ready { @has_check_splits(operation, check) }
+
+  // Only the first question needs this test, since a node that only adds an item has an empty first
+  // half.
+  var uses_memo = @uses_memo_under(@splits.last())
+  var left = operands.0, right = operands.1
+  loop {
+    invariant if is_ready {
+      @is_working(before) and @awaits_result(operation, (left, right), wanted)
+    }
+
+    invariant if is_ready { @is_checking(operation, check, (left, right), wants) }
+
+    right = @partner_of(check, left, right, wants, proof_only(operation))
+    if @obvious_answer(operation, left, right) is some(answer) { return answer }
+    if uses_memo and @recall(operation, left, right) is some(answer) { return answer }
+
+    (halves, high_wants) = @check_halves(check, left, right, wants, proof_only(operation))
+    @open_split((left, right), halves, proof_only(operation), wanted)
+    @high_wants.push(high_wants)
+
+    // This loads while the first half is worked out, if that has any sets.
+    if halves.lows.0 != nodes.empty {
+      @memo.prefetch(Question(operation, halves.highs.0, halves.highs.1))
+    }
+
+    (left, right) = halves.lows
+    uses_memo = true
+  }
+}
+
+// Says if a check looks up and remembers a question that's a half of this split. Its first question
+// has no parent.
+//
+// Along a chain of nodes that only add an item, a few steps are quicker to take again than to look
+// up. Such nodes have consecutive ids, so the multiples of a number are evenly spaced among them.
+// And unlike a count of steps, that picks the same nodes wherever a set joins the chain.
+inline fn Pool.uses_memo_under(self, parent: Split?) -> Bool {
+  id = parent?.operands.0 else return true
+  id % adders_per_result == 0 or not @stored.nodes.at(id).only_adds(id)
 }
 
 // Returns a rule's item count, or 0 if the diagram isn't known to be one.
@@ -207,14 +309,4 @@ inline fn Pool.check_halves(
   }
 
   (halves, high_wants)
-}
-
-// Says if a check is at a node that only adds an item to the sets of the one before it, as most of
-// a list's nodes do. A few such steps are quicker to take again than to look up in the memo.
-inline fn Pool.is_in_run(self, check: Check?) -> Bool {
-  if check is none { return false }
-
-  id = @splits.last()?.operands.0 else return false
-  node = @stored.nodes.at(id)
-  id % max_run_steps != 0 and node.low == nodes.empty and node.earliest_id() == id
 }

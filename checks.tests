@@ -23,11 +23,11 @@ test "a check remembers few results along a long set, but enough for the sets th
   rule = pool.exactly_one([0, 2999], 3000)
   long = List.filled_by(1600, n => Item(1000 + n))
   expect pool.difference(pool.single_set([0] + long), rule) == empty
-  expect pool.memo.arrivals <= 1600 / max_run_steps + 2
+  expect pool.memo.arrivals <= 1600 / adders_per_result + 2
 
   // Each of these has one item of its own, and then joins the long set at another point.
   family = pool.from_sets(List.filled_by(200, n => [0, Item(1 + n)] + long[7 * n..]))
   before = pool.work.results_computed
   expect pool.difference(family, rule) == empty
-  expect pool.work.results_computed - before <= 1600 + 200 * (max_run_steps + 1)
+  expect pool.work.results_computed - before <= 1600 + 200 * (adders_per_result + 1)
 }

@@ -20,9 +20,6 @@ data Split {
   item: u32,
   highs: (NodeId, NodeId),
 
-  // In a check, this is what the second half's sets want.
-  high_wants: Wants,
-
   // If this is true, the answer to the first half is in the pool's `unfinished`.
   has_low: Bool,
 }
@@ -226,22 +223,14 @@ inline fn Pool.descend_stem(edit self, operation: Operation, a: NodeId, b: NodeI
     @is_step_toward(before, rest, wanted)
   }
 
-  @work_out(operation, left, right, none)
+  @work_out(operation, left, right)
 }
 
 // Answers a question, and remembers the results on the way.
-inline fn Pool.work_out(
-  edit self,
-  operation: Operation,
-  a: NodeId,
-  b: NodeId,
-  check: Check?,
-) -> NodeId fails Full {
+inline fn Pool.work_out(edit self, operation: Operation, a: NodeId, b: NodeId) -> NodeId
+    fails Full {
   spec before = old self
-  spec is_ready = before.is_on_stem(before)
-    and before.is_held(a)
-    and before.is_held(b)
-    and before.is_checking(check, operation, (before.family_at(a), before.family_at(b)), :one)
+  spec is_ready = before.is_on_stem(before) and before.is_held(a) and before.is_held(b)
   spec wanted = before.result_at(operation, a, b)
   claim if is_ready and fails { @has_given_up(before) and before.overflows_with(wanted) }
   claim if is_ready and succeeds {
@@ -249,82 +238,20 @@ inline fn Pool.work_out(
   }
 
   computed_before = @work.results_computed
-  var answer = @descend(operation, a, b, check, :one, proof_only(wanted))
+  var answer = @descend(operation, (a, b), proof_only(wanted))
   while @splits.last() is some(split) {
     invariant if is_ready {
-      @is_working(before)
-        and answer < @list().size
-        and @awaits(operation, @family_at(answer), wanted)
-    }
-
-    invariant if is_ready { @has_check_splits(check, operation) }
-
-    spec views = @splits_view()
-    spec lows = @unfinished_view()
-    spec top = views[views.size - 1]
-    proof if is_ready {
-      unfold awaits(operation, views, lows, @family_at(answer), wanted)
+      @is_working(before) and @awaits_node(operation, answer, wanted)
     }
 
     if split.has_low {
-      low = @take_unfinished()
-      prove if is_ready {
-        @unfinished_view() == lows[..lows.size - 1] and @family_at(low) == lows[lows.size - 1]
-      }
-
-      proof if is_ready {
-        splits_are_in(
-          operation,
-          views[..views.size - 1],
-          @unfinished_view(),
-          top.result(operation),
-          wanted,
-        )
-        @is_step_toward(before, top.result(operation), wanted)
-      }
-
-      answer = @join(split, low, answer)
-      prove if is_ready { @is_node_for(answer, top.result(operation)) }
-
-      // An operation can have far more results than the pool has nodes. If they kept pushing each
-      // other out of the memo, it would take exponential time.
-      @expect_results(@work.results_computed - computed_before)
-
-      // A sweep may have renumbered the split since it was read.
-      finished = @splits.pop() else panic("the split is still on the stack")
-      question = Question(operation, finished.operands.0, finished.operands.1)
-      proof if is_ready {
-        prove finished.view(@list()) == top and @splits_view() == views[..views.size - 1]
-        @answers_question(operation, finished.operands.0, finished.operands.1, answer)
-        prove memo.Entry { question, answer }.is_right(@list())
-      }
-
-      if not @is_in_run(check) { @remember(question, answer) }
+      proof if is_ready { @is_splitting_toward(before, operation, answer, wanted) }
+      entry = @close_split(operation, answer, computed_before, proof_only(wanted))
+      @remember(entry.question, entry.answer)
+      answer = entry.answer
     } else {
-      @set_aside(answer)
-      @splits[@splits.size - 1].has_low = true
-      proof if is_ready {
-        prove @splits_view()
-          == views.with_item_at(views.size - 1, SplitView { ..top, has_low: true })
-        prove @splits_view()[..views.size - 1] == views[..views.size - 1]
-          and @unfinished_view()[..lows.size] == lows
-        unfold awaits(
-          operation,
-          @splits_view(),
-          @unfinished_view(),
-          @result_at(operation, split.highs.0, split.highs.1),
-          wanted,
-        )
-      }
-
-      answer = @descend(
-        operation,
-        split.highs.0,
-        split.highs.1,
-        check,
-        split.high_wants,
-        proof_only(wanted),
-      )
+      highs = @turn_to_highs(answer, proof_only(operation), proof_only(wanted))
+      answer = @descend(operation, highs, proof_only(wanted))
     }
   }
 
@@ -337,69 +264,175 @@ inline fn Pool.work_out(
 inline fn Pool.descend(
   edit self,
   operation: Operation,
-  a: NodeId,
-  b: NodeId,
-  check: Check?,
-  wants: Wants,
+  operands: (NodeId, NodeId),
   wanted: ProofOnly<Family>,
 ) -> NodeId {
   spec before = old self
-  spec is_ready = before.is_working(before)
-    and before.is_held(a)
-    and before.is_held(b)
-    and before.awaits(operation, before.result_at(operation, a, b), wanted)
-    and before.has_check_splits(check, operation)
-    and before.is_checking(check, operation, (before.family_at(a), before.family_at(b)), wants)
-  claim if is_ready { @has_check_splits(check, operation) }
+  spec is_ready = before.is_working(before) and before.awaits_result(operation, operands, wanted)
   claim if is_ready {
-    @is_working(before) and result < @list().size and @awaits(operation, @family_at(result), wanted)
+    @is_working(before) and @awaits_node(operation, result, wanted)
   }
 
-  var left = a, right = b
+  var left = operands.0, right = operands.1
   loop {
     invariant if is_ready {
-      @is_working(before)
-        and @is_held(left)
-        and @is_held(right)
-        and @awaits(operation, @result_at(operation, left, right), wanted)
-    }
-
-    invariant if is_ready {
-      @has_check_splits(check, operation)
-        and @is_checking(check, operation, (@family_at(left), @family_at(right)), wants)
-    }
-
-    if check is some(running) {
-      right = @partner_of(running, left, right, wants, proof_only(operation))
+      @is_working(before) and @awaits_result(operation, (left, right), wanted)
     }
 
     if @obvious_answer(operation, left, right) is some(answer) { return answer }
-    if not @is_in_run(check) and @recall(operation, left, right) is some(answer) { return answer }
+    if @recall(operation, left, right) is some(answer) { return answer }
 
-    @work.results_computed += 1
-    spec views = @splits_view()
-    (Halves { item, lows, highs }, high_wants) = match check {
-      some(running) => @check_halves(running, left, right, wants, proof_only(operation))
-      none => (@halves(left, right, proof_only(operation)), wants)
-    }
-
-    @splits.push(Split { operands: (left, right), item, highs, high_wants, has_low: false })
-    proof if is_ready {
-      prove @splits_view()[..views.size] == views
-        and @splits_view()[views.size].result(operation) == @result_at(operation, left, right)
-      unfold awaits(
-        operation,
-        @splits_view(),
-        @unfinished_view(),
-        @result_at(operation, lows.0, lows.1),
-        wanted,
-      )
-    }
+    halves = @halves(left, right, proof_only(operation))
+    @open_split((left, right), halves, proof_only(operation), wanted)
 
     // This loads while the first half is worked out.
-    if not @is_in_run(check) { @memo.prefetch(Question(operation, highs.0, highs.1)) }
-    (left, right) = lows
+    @memo.prefetch(Question(operation, halves.highs.0, halves.highs.1))
+    (left, right) = halves.lows
   }
+}
+
+// Puts a question on the stack, to wait for the answer to its first half. A check takes this step
+// and the next two as well.
+inline fn Pool.open_split(
+  edit self,
+  operands: (NodeId, NodeId),
+  halves: Halves,
+  operation: ProofOnly<Operation>,
+  wanted: ProofOnly<Family>,
+) {
+  spec before = old self
+  spec views = before.splits_view()
+  spec is_ready = before.is_working(before)
+    and before.awaits_result(operation, operands, wanted)
+    and before.are_halves(halves, operation, before.result_at(operation, operands.0, operands.1))
+  claim if is_ready {
+    @is_working(before) and @awaits_result(operation, halves.lows, wanted)
+  }
+
+  claim @splits_view().size == views.size + 1
+    and @splits_view()[..views.size] == views
+    and @splits_view()[views.size].highs == (@family_at(halves.highs.0), @family_at(halves.highs.1))
+
+  @work.results_computed += 1
+  @splits.push(Split { operands, item: halves.item, highs: halves.highs, has_low: false })
+  proof if is_ready {
+    prove @splits_view()[..views.size] == views
+      and @splits_view()[views.size].result(operation)
+        == @result_at(operation, operands.0, operands.1)
+    unfold awaits(
+      operation,
+      @splits_view(),
+      @unfinished_view(),
+      @result_at(operation, halves.lows.0, halves.lows.1),
+      wanted,
+    )
+  }
+}
+
+// Sets aside the answer to the top split's first half, and returns the operands of its second.
+inline fn Pool.turn_to_highs(
+  edit self,
+  low: NodeId,
+  operation: ProofOnly<Operation>,
+  wanted: ProofOnly<Family>,
+) -> (NodeId, NodeId) {
+  spec before = old self
+  spec views = before.splits_view()
+  spec lows = before.unfinished_view()
+  spec is_ready = before.is_working(before)
+    and before.awaits_node(operation, low, wanted)
+    and views.size > 0
+    and not views[views.size - 1].has_low
+  claim if is_ready {
+    @is_working(before) and @awaits_result(operation, result, wanted)
+  }
+
+  claim if is_ready {
+    top = views[views.size - 1]
+    @splits_view() == views.with_item_at(views.size - 1, SplitView { ..top, has_low: true })
+      and top.highs == (@family_at(result.0), @family_at(result.1))
+  }
+
+  proof if is_ready {
+    unfold awaits(operation, views, lows, @family_at(low), wanted)
+  }
+
+  @set_aside(low)
+  @splits[@splits.size - 1].has_low = true
+  highs = @splits[@splits.size - 1].highs
+  proof if is_ready {
+    prove @splits_view()[..views.size - 1] == views[..views.size - 1]
+      and @unfinished_view()[..lows.size] == lows
+    unfold awaits(
+      operation,
+      @splits_view(),
+      @unfinished_view(),
+      @result_at(operation, highs.0, highs.1),
+      wanted,
+    )
+  }
+
+  highs
+}
+
+// Takes the top split off the stack, given the answer to its second half, and returns its question
+// and answer. The pool had computed `computed_before` results when the first split was opened.
+inline fn Pool.close_split(
+  edit self,
+  operation: Operation,
+  high: NodeId,
+  computed_before: Int,
+  wanted: ProofOnly<Family>,
+) -> memo.Entry fails Full {
+  spec before = old self
+  spec views = before.splits_view()
+  spec lows = before.unfinished_view()
+  spec is_ready = before.is_working(before)
+    and before.awaits_node(operation, high, wanted)
+    and views.size > 0
+    and views[views.size - 1].has_low
+  claim if is_ready and fails { @has_given_up(before) and before.overflows_with(wanted) }
+  claim if is_ready and succeeds {
+    @is_working(before)
+      and @awaits_node(operation, result.answer, wanted)
+      and result.is_right(@list())
+      and @splits_view() == views[..views.size - 1]
+  }
+
+  split = @splits[@splits.size - 1]
+  spec top = views[views.size - 1]
+  proof if is_ready {
+    unfold awaits(operation, views, lows, @family_at(high), wanted)
+  }
+
+  low = @take_unfinished()
+  proof if is_ready {
+    prove @unfinished_view() == lows[..lows.size - 1] and @family_at(low) == lows[lows.size - 1]
+    splits_are_in(
+      operation,
+      views[..views.size - 1],
+      @unfinished_view(),
+      top.result(operation),
+      wanted,
+    )
+    @is_step_toward(before, top.result(operation), wanted)
+  }
+
+  answer = @join(split, low, high)
+  prove if is_ready { @is_node_for(answer, top.result(operation)) }
+
+  // An operation can have far more results than the pool has nodes. If they kept pushing each other
+  // out of the memo, it would take exponential time.
+  @expect_results(@work.results_computed - computed_before)
+
+  // A sweep may have renumbered the split since it was read.
+  finished = @splits.pop() else panic("the split is still on the stack")
+  proof if is_ready {
+    prove finished.view(@list()) == top and @splits_view() == views[..views.size - 1]
+    @answers_question(operation, finished.operands.0, finished.operands.1, answer)
+  }
+
+  memo.Entry { question: Question(operation, finished.operands.0, finished.operands.1), answer }
 }
 
 // The operands have to differ.

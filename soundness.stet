@@ -91,7 +91,6 @@ spec data SplitView {
   operands: (Family, Family),
   item: u32,
   highs: (Family, Family),
-  high_wants: Wants,
   has_low: Bool,
 }
 
@@ -104,7 +103,6 @@ spec fn Split.view(self, list: [Node]) -> SplitView {
     operands: (family(list, @operands.0), family(list, @operands.1)),
     item: @item,
     highs: (family(list, @highs.0), family(list, @highs.1)),
-    high_wants: @high_wants,
     has_low: @has_low,
   }
 }
@@ -383,7 +381,6 @@ spec fn StemStep.becomes(self, live: Reached, moved: StemStep) -> Bool {
 
 spec fn Split.becomes(self, live: Reached, moved: Split) -> Bool {
   moved.item == @item
-    and moved.high_wants == @high_wants
     and moved.has_low == @has_low
     and moved.operands.0 == live.new_id(@operands.0)
     and moved.operands.1 == live.new_id(@operands.1)

@@ -78,6 +78,22 @@ spec fn Pool.awaits(self, operation: Operation, answer: Family, wanted: Family) 
   awaits(operation, @splits_view(), @unfinished_view(), answer, wanted)
 }
 
+spec fn Pool.awaits_node(self, operation: Operation, answer: NodeId, wanted: Family) -> Bool {
+  answer < @list().size and @awaits(operation, @family_at(answer), wanted)
+}
+
+// They're parts of held diagrams, and the stack is waiting for their result.
+spec fn Pool.awaits_result(
+  self,
+  operation: Operation,
+  operands: (NodeId, NodeId),
+  wanted: Family,
+) -> Bool {
+  @is_held(operands.0)
+    and @is_held(operands.1)
+    and @awaits(operation, @result_at(operation, operands.0, operands.1), wanted)
+}
+
 // They're parts of held diagrams, and their results are this family's halves.
 spec fn Pool.are_halves(self, halves: Halves, operation: Operation, whole: Family) -> Bool {
   Halves { item, lows, highs } = halves
@@ -90,21 +106,38 @@ spec fn Pool.are_halves(self, halves: Halves, operation: Operation, whole: Famil
     and @result_at(operation, highs.0, highs.1) == whole.having(item)
 }
 
-// If the operation is a check, these operands are a part of it.
-spec fn Pool.is_checking(
-  self,
-  check: Check?,
-  operation: Operation,
-  operands: (Family, Family),
-  wants: Wants,
-) -> Bool {
-  running = check else return true
-  running.asks(self, operation, operands, wants)
+// The second half of each split is a part of the check, and its sets want what's listed for it.
+spec fn Pool.has_check_splits(self, operation: Operation, check: Check) -> Bool {
+  @high_wants.size == @splits.size and every at, view in @splits_view() {
+    check.asks(self, operation, view.highs, @high_wants[at])
+  }
 }
 
-// So is the second half of each split.
-spec fn Pool.has_check_splits(self, check: Check?, operation: Operation) -> Bool {
-  every view in @splits_view() { @is_checking(check, operation, view.highs, view.high_wants) }
+// So are these operands.
+spec fn Pool.is_checking(
+  self,
+  operation: Operation,
+  check: Check,
+  operands: (NodeId, NodeId),
+  wants: Wants,
+) -> Bool {
+  @has_check_splits(operation, check)
+    and check.asks(self, operation, (@family_at(operands.0), @family_at(operands.1)), wants)
+}
+
+// If the rest of the splits' work doesn't fit, nor did the whole.
+proof fn Pool.is_splitting_toward(
+  self,
+  before: Pool,
+  operation: Operation,
+  answer: NodeId,
+  wanted: Family,
+) {
+  require @is_working(before), @capacity == before.capacity, @awaits_node(operation, answer, wanted)
+  claim if @overflows_with(wanted) { before.overflows_with(wanted) }
+
+  splits_are_in(operation, @splits_view(), @unfinished_view(), @family_at(answer), wanted)
+  @is_step_toward(before, wanted, wanted)
 }
 
 proof fn Pool.can_swap(self, operation: Operation, a: NodeId, b: NodeId) {

@@ -98,6 +98,10 @@ pub type Pool {
   stem: List<StemStep> = [],
   splits: List<Split> = [],
 
+  // For each split of a running check, what the sets of its second half want. It's kept here so
+  // that a small check needn't allocate it.
+  high_wants: List<Wants> = [],
+
   // The result of the running call, if it's intersecting a family with a rule.
   draft: Draft = Draft.new(),
 

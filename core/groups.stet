@@ -109,7 +109,7 @@ pub inline fn NodeList.lanes_that_only_add(self, group: Size) -> u64 {
     has_bit(result, lane) == only_adds(@all(), group * group_size + lane)
   }
 
-  @lanes_where(group, (id, node) => (node.low == empty) & (node.high + 1 == id))
+  @lanes_where(group, (id, node) => node.only_adds(id))
 }
 
 pub spec fn only_adds(list: [Node], id: Int) -> Bool {

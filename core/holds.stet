@@ -222,14 +222,14 @@ pub proof fn Holds.stays_sound(self, live: Reached, before: [Node], after: [Node
   }
 
   prove every at, hold in @slots {
-    if hold.rule is some(rule) {
+    if hold.rule is not none {
       moved.slots[at].rule is some(moved_rule)
         and moved_rule.describes(after, family(before, hold.node))
     }
   } by {
-    if hold.rule is some(kept) {
-      live.has_parts(before, hold.node, kept.after_choice)
-      live.keeps_family(before, after, kept.after_choice)
+    if hold.rule is some(rule) {
+      live.has_parts(before, hold.node, rule.after_choice)
+      live.keeps_family(before, after, rule.after_choice)
     }
   }
 }

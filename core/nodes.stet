@@ -27,6 +27,10 @@ pub data Node { item: u32, low: NodeId, high: NodeId }
 // The id just after both of the node's children.
 pub inline fn Node.earliest_id(self) -> Int { Int(max(@low, @high)) + 1 }
 
+// Says if the node with this id only adds its item to the sets of the node before it, as most of a
+// list's nodes do. It has no branch, so that a group of nodes can be tested with vectors.
+pub inline fn Node.only_adds(self, id: NodeId) -> Bool { (@low == empty) & (@high + 1 == id) }
+
 // The nodes from `start` until `end`, which all have this item.
 pub data Run { item: u32, start: Size, end: Size }
 
