@@ -299,12 +299,11 @@ fn Pool.narrow(edit self, diagram: Diagram, other: Diagram) -> NodeId? fails Ful
     prove source.is_in_cover() or not facts.is_cover
   }
 
-  if not @draft.narrow(@stored, below, choices, facts.is_cover, edit @marks, edit @spare_groups) {
-    return none
-  }
+  @gap_budget.start(facts.is_cover)
+  if not @draft.narrow(@stored, below, choices, edit @marks, edit @gap_budget) { return none }
 
   @work.results_computed += @draft.result_count
-  @spare_groups += @draft.result_count
+  @gap_budget.earn(@draft.result_count)
 
   // A cover's nodes with one item share no set, so no two of them can give the same answer.
   is_all_new = facts.is_cover and @stored.backlog_lacks(@draft.nodes, @draft.doubtful)

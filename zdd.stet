@@ -13,6 +13,7 @@ import ./core/families {
   Family, Operation, are_choices, combined, extends, family, is_stored, joined, node_is_split,
   with_any, with_choices,
 }
+import ./core/gaps { GapBudget }
 import ./core/holds { Facts, Holds, Ledger, Origin }
 import ./core/memo { Memo, Question }
 import ./core/narrowing { Draft }
@@ -89,6 +90,7 @@ pub type Pool {
   memo: Memo,
   outcomes: Outcomes = Outcomes.new(),
   reuse: Reuse = Reuse.new(),
+  gap_budget: GapBudget = GapBudget.new(),
   settled: Settled = Settled.new(),
 
   // The parts of the running call's result that don't have a parent yet. A sweep keeps them.
@@ -104,11 +106,6 @@ pub type Pool {
 
   // The result of the running call, if it's intersecting a family with a rule.
   draft: Draft = Draft.new(),
-
-  // Narrowing an exact cover is worth crossing a long gap among its nodes, since making the answer
-  // any other way would index the backlog. Each result that narrowing computes pays for crossing
-  // one group of ids, so small covers can't lose more time than that saved.
-  spare_groups: Size = 0,
 
   // The bottom of the last rule. It's forgotten if it's swept.
   free_tail: FreeTail = FreeTail {},

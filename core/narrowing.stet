@@ -7,6 +7,7 @@
 import masks
 import ./answers { Answers, beyond_ids, blank }
 import ./families { Family, are_distinct, extends, family, node_is_split }
+import ./gaps { GapBudget }
 import ./nodes {
   Node, NodeId, NodeList, Row, can_follow, group_size, highest_lane, is_well_formed, lanes_below,
   min_vector_lanes, take_lane, terminal_count,
@@ -54,16 +55,15 @@ pub fn Draft.new() -> Draft {
 
 pub inline fn Draft.size(self) -> Int { @nodes.end() - terminal_count }
 
-// Drafts the sets under `root` that have exactly one of the choices. Returns false if it's the
-// wrong tool for this family.
+// Drafts the sets under `root` that have exactly one of the choices. Returns false if the family's
+// nodes are too far apart for the budget, or the draft might run out of ids.
 pub fn Draft.narrow(
   edit self,
   stored: NodeTable,
   root: NodeId,
   choices: Choices,
-  is_cover: Bool,
   edit marks: Marks,
-  edit spare_groups: Size,
+  edit budget: GapBudget,
 ) -> Bool {
   spec all = stored.nodes.all()
   spec goal = Goal { list: all, root, choices }
@@ -74,15 +74,8 @@ pub fn Draft.narrow(
   claim if is_ready and result { @is_result(stored, goal) and @has_clear_answers() }
 
   list = stored.nodes
-  found = wanted.mark(
-    list,
-    root,
-    stored.whole_from(root),
-    choices,
-    is_cover,
-    edit marks,
-    edit spare_groups,
-  ) else return false
+  found = wanted.mark(list, root, stored.whole_from(root), choices, edit marks, edit budget)
+    else return false
   if list.end() + 2 * found.node_count >= u32.max_value() {
     marks.fill(0)
     return false

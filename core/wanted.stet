@@ -2,6 +2,7 @@
 // has a bit for each thing that is.
 
 import ./families { Family, family, node_is_split }
+import ./gaps { GapBudget }
 import ./nodes {
   Node, NodeId, NodeList, group_size, highest_lane, is_well_formed, lanes_above, min_vector_lanes,
   no_item, take_lane, terminal_count,
@@ -11,12 +12,6 @@ import ./rules { Choices, Wants }
 import ./table { is_whole }
 
 part goals
-
-// If the nodes are too far apart, the pass would spend its time on the gaps. So it may cover this
-// many groups of ids, and some more for each node that the family is known to have. Any beyond
-// those are spare ones.
-const free_groups = 1024
-const groups_per_node = 8
 
 // The nodes that were marked, which are those under the root that aren't below the last choice.
 pub data Wanted {
@@ -48,61 +43,15 @@ pub spec fn Wanted.describes(self, goal: Goal) -> Bool {
     }
 }
 
-// Marks the nodes under `root`, or gives up and leaves no marks. The nodes from `whole_from` up to
-// the root have to be all under it. Only an exact cover that isn't tiny takes any `spare_groups`.
-pub fn mark(
+// Marks the nodes under `root`, or leaves no marks if they're too far apart for the budget. The
+// nodes from `whole_from` up to the root have to be all under it.
+pub simd fn mark(
   list: NodeList,
   root: NodeId,
   whole_from: NodeId,
   choices: Choices,
-  is_cover: Bool,
   edit marks: Marks,
-  edit spare_groups: Size,
-) -> Wanted? {
-  spec goal = Goal { list: list.all(), root, choices }
-  spec is_ready = goal.is_valid() and are_clear(old marks) and is_whole(goal.list, whole_from, root)
-  claim if is_ready and result is none { are_clear(marks) }
-  claim if is_ready and result is some(found) {
-    found.describes(goal) and every id, mark in marks { mark == goal.mark_of(id) }
-  }
-
-  // A large family can have a few new nodes far above the rest, and looks small to a pass until
-  // that gap is crossed. So it tries again while a search finds enough nodes to go twice as far.
-  var counted = 0, no_groups: Size = 0
-  loop {
-    invariant if is_ready { are_clear(marks) }
-
-    edit spare = if is_cover and counted > 0 { spare_groups } else { no_groups }
-    if pass_down(list, root, whole_from, choices, counted, edit marks, edit spare) is some(found) {
-      return found
-    }
-
-    enough = 2 * counted + free_groups / groups_per_node
-    counted = count_up_to(list, root, 2 * enough)
-    if counted < enough { return none }
-  }
-}
-
-// Counts the nodes under `root` by a search, which stops at the limit.
-fn count_up_to(list: NodeList, root: NodeId, limit: Int) -> Int {
-  var seen = Set<NodeId>(), waiting: List<NodeId> = [root]
-  while seen.size < limit and waiting.pop() is some(id) {
-    if id >= terminal_count and seen.add(id) { waiting.extend([list.at(id).low, list.at(id).high]) }
-  }
-
-  seen.size
-}
-
-// Makes one try at `mark`, for a family that has at least `counted` nodes. It takes the spare
-// groups that it covers from `spare_groups`.
-simd fn pass_down(
-  list: NodeList,
-  root: NodeId,
-  whole_from: NodeId,
-  choices: Choices,
-  counted: Int,
-  edit marks: Marks,
-  edit spare_groups: Size,
+  edit budget: GapBudget,
 ) -> Wanted? {
   spec goal = Goal { list: list.all(), root, choices }
   spec is_ready = goal.is_valid() and are_clear(old marks) and is_whole(goal.list, whole_from, root)
@@ -179,14 +128,9 @@ simd fn pass_down(
 
       wanted.groups.push(group)
       wanted.node_count += marked_in(marks, group).count_ones()
-    } else if root / group_size - group
-        > free_groups + groups_per_node * max(wanted.node_count, counted) {
-      if spare_groups == 0 {
-        unmark(list, wanted.groups, edit marks)
-        return none
-      }
-
-      spare_groups -= 1
+    } else if not budget.may_cross(list, root, root / group_size - group, wanted.node_count) {
+      unmark(list, wanted.groups, edit marks)
+      return none
     }
 
     group -= 1
