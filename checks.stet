@@ -44,50 +44,22 @@ spec fn asks(
       == combined(operation, checked, rule.wanting(wants.count))
 }
 
-// Of two rules in an intersection, the one with fewer items is taken as the family.
-inline fn Pool.check_or_follow_stem(
-  edit self,
-  operation: Operation,
-  a: Diagram,
-  b: Diagram,
-) -> NodeId fails Full {
-  spec before = old self
-  spec is_ready = before.is_valid() and before.can_split(before.held.node(a), before.held.node(b))
-  spec wanted = before.result_at(operation, before.held.node(a), before.held.node(b))
-  claim if is_ready and fails { @has_given_up(before) and before.overflows_with(wanted) }
-  claim if is_ready and succeeds { @is_back(before) and @is_node_for(result, wanted) }
-
-  is_swapped = operation is :intersection and @item_count_of(a) > @item_count_of(b)
-  (checked, rule) = if is_swapped { (b, a) } else { (a, b) }
-  (left, right) = (@held.node_of(checked), @held.node_of(rule))
-  proof if is_ready {
-    @can_swap(operation, left, right)
-    @finds_family(checked)
-  }
-
-  if operation is :union or @item_count_of(rule) == 0 {
-    return @follow_stem(operation, left, right)
-  }
-
-  @run_check(operation, Check { rule, item_end: @facts_of(checked).item_end }, left)
-}
-
-// Checks the family under `root`. It has its own loop, since it keeps track of more than `work_out`
-// does, and remembers less.
-inline fn Pool.run_check(edit self, operation: Operation, check: Check, root: NodeId) -> NodeId
+// It has its own loop, since it keeps track of more than `work_out` does, and remembers less.
+inline fn Pool.run_check(edit self, operation: Operation, family: Diagram, rule: Diagram) -> NodeId
     fails Full {
   spec before = old self
-  spec wholes = (before.family_at(root), before.family_of(check.rule))
-  spec is_ready =
-    before.is_valid() and before.is_held(root) and check.asks(before, operation, wholes, :one)
-  spec wanted = combined(operation, wholes.0, wholes.1)
+  spec is_ready = before.is_valid() and operation is not :union
+  spec wanted = combined(operation, before.family_of(family), before.family_of(rule))
   claim if is_ready and fails { @has_given_up(before) and before.overflows_with(wanted) }
   claim if is_ready and succeeds { @is_back(before) and @is_node_for(result, wanted) }
 
-  // A check that didn't fit may have left some.
+  check = Check { rule, item_end: @facts_of(family).item_end }
+  proof if is_ready { @finds_family(family) }
+
+  // A check that didn't fit may have left some of these.
   @high_wants.clear()
   computed_before = @work.results_computed
-  roots = (root, @anchor(check, :one))
+  roots = (@held.node_of(family), @anchor(check, :one))
   var answer = @descend_check(operation, check, roots, :one, proof_only(wanted))
   while @splits.last() is some(split) {
     invariant if is_ready {
@@ -171,11 +143,6 @@ inline fn Pool.descend_check(
 inline fn Pool.uses_memo_under(self, parent: Split?) -> Bool {
   id = parent?.operands.0 else return true
   id % adders_per_result == 0 or not @stored.nodes.at(id).only_adds(id)
-}
-
-// Returns a rule's item count, or 0 if the diagram isn't known to be one.
-inline fn Pool.item_count_of(self, diagram: Diagram) -> Int {
-  @held.rule_of(diagram, proof_only(@list()))?.item_count else 0
 }
 
 inline fn Pool.rule_in(self, check: Check) -> read Rule {

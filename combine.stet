@@ -1,5 +1,5 @@
-// Works out unions, intersections and differences. It keeps its own stack, since a diagram can be
-// as deep as the pool is large.
+// Works out unions, intersections and differences, unless routes.stet finds a quicker way. It keeps
+// its own stack, since a diagram can be as deep as the pool is large.
 
 part of zdd
 
@@ -71,9 +71,8 @@ inline fn Pool.combine(edit self, operation: Operation, a: Diagram, b: Diagram) 
   proof if is_ready { before.has_only_held(wanted) }
   made_before = @work.nodes_made
   known = @recall(operation, left, right)
-  quick = known else if operation is :intersection { @narrow_either(a, b) } else { none }
   proof if is_ready { @is_step_toward(before, wanted, wanted) }
-  answer = quick else @check_or_follow_stem(operation, a, b)
+  answer = known else @route(operation, a, b)
   prove if is_ready { @is_back(before) and @is_node_for(answer, wanted) }
 
   // A sweep may have moved the operands.

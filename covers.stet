@@ -211,51 +211,11 @@ fn Pool.make_free_chain(edit self, first: Int, end: Int, below: NodeId) -> NodeI
   top
 }
 
-// Returns the intersection, if one operand is a rule and the other is worth narrowing by it.
-fn Pool.narrow_either(edit self, a: Diagram, b: Diagram) -> NodeId? fails Full {
-  spec before = old self
-  spec is_ready = before.is_valid()
-  spec wanted = combined(:intersection, before.family_of(a), before.family_of(b))
-  claim if is_ready and fails { @has_given_up(before) and before.overflows_with(wanted) }
-  claim if is_ready and succeeds {
-    @is_back(before)
-      and if result is some(id) { @is_node_for(id, wanted) } else { @list() == before.list() }
-  }
-
-  proof if is_ready {
-    @finds_family(a)
-    @finds_family(b)
-    families.combining_is_reduced(:intersection, @family_of(a), @family_of(b))
-  }
-
-  @narrow_by(a, b) else @narrow_by(b, a)
-}
-
-fn Pool.narrow_by(edit self, diagram: Diagram, other: Diagram) -> NodeId? fails Full {
-  spec before = old self
-  spec is_ready = before.is_valid()
-  spec wanted = combined(:intersection, before.family_of(diagram), before.family_of(other))
-  claim if is_ready and fails { @has_given_up(before) and before.overflows_with(wanted) }
-  claim if is_ready and succeeds {
-    @is_back(before)
-      and if result is some(id) { @is_node_for(id, wanted) } else { @list() == before.list() }
-  }
-
-  if @held.rule_of(other, proof_only(@list())) is none { return none }
-
-  (computed, made) = (@work.results_computed, @work.nodes_made)
-  favors_memo = @reuse.favors_memo(@held.node_of(other))
-  answer = if favors_memo { none } else { @narrow(diagram, other) }
-
-  // A sweep may have moved the rule.
-  @reuse.record(@held.node_of(other), @work.results_computed - computed, @work.nodes_made - made)
-  answer
-}
-
+// Intersects a family with a rule that has all of its items. Returns none if the draft is given up.
 fn Pool.narrow(edit self, diagram: Diagram, other: Diagram) -> NodeId? fails Full {
   spec before = old self
-  spec is_ready = before.is_valid()
   spec whole = before.family_of(diagram)
+  spec is_ready = before.is_valid() and whole.ends_before(before.item_count_of(other) else 0)
   spec wanted = combined(:intersection, whole, before.family_of(other))
   claim if is_ready and fails { @has_given_up(before) and before.overflows_with(wanted) }
   claim if is_ready and succeeds {
@@ -264,9 +224,8 @@ fn Pool.narrow(edit self, diagram: Diagram, other: Diagram) -> NodeId? fails Ful
   }
 
   // This is only read before the pool changes, so its choices aren't copied.
-  rule = try @held.rule_of(other, proof_only(@list()))
+  rule = @held.rule_of(other, proof_only(@list())) else panic("it's a rule")
   facts = @facts_of(diagram)
-  if facts.item_end > rule.item_count { return none }
 
   // A free chain at the top, before the first choice, is simply put back on the result.
   choices = rule.choices
@@ -286,7 +245,6 @@ fn Pool.narrow(edit self, diagram: Diagram, other: Diagram) -> NodeId? fails Ful
     }
 
     parts_are_held(@held_families(), whole, source)
-    whole.ends_before_later(facts.item_end, rule.item_count)
     families.narrowing_intersects(whole, choices.items, rule.item_count)
     families.narrowing_is_reduced(source, choices.items, 1)
     if chain_size > 0 {

@@ -30,7 +30,7 @@ import ./core/spans { Fork, Span }
 import ./core/table { NodeTable }
 import ./core/wanted { Goal }
 
-part checks, collector, combine, covers, lists, promises, room, soundness, stacks
+part checks, collector, combine, covers, lists, promises, room, routes, soundness, stacks
 
 // A member of a set. A diagram asks about its smallest item first.
 pub type Item = nodes.Item
