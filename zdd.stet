@@ -503,7 +503,7 @@ pub fn Pool.position_of(self, diagram: Diagram, items: [Item]) -> big.Nat? {
   claim if @is_valid() and result is some(position) { position.value() == @position(diagram, set) }
 
   if not @has(diagram, items) { return none }
-  @numbering(diagram, none).position_of(distinct_in_order(items))
+  numbering.position_of(@excerpt(diagram), distinct_in_order(items))
 }
 
 // Takes one more hold on a live diagram, for a second owner, and returns the same handle.
@@ -585,7 +585,7 @@ fn Pool.excerpt(self, diagram: Diagram) -> Excerpt {
   Excerpt(@stored.nodes, @held.node_of(diagram))
 }
 
-fn Pool.numbering(self, diagram: Diagram, take cap: big.Nat?) -> Numbering {
+fn Pool.numbering(self, diagram: Diagram, take cap: big.Nat) -> Numbering {
   claim @is_live(diagram) and result.cap == cap
   claim if @is_valid() {
     result.is_sound()

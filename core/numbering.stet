@@ -113,7 +113,7 @@ pub fn Numbering.new(take excerpt: Excerpt, take cap: big.Nat?) -> Numbering {
     }
 
     high = summaries[node.high]
-    weight = if cap is some(most) and high.weight.compare(most) >= 0 {
+    weight = if high.cap_reached(cap) is some(most) {
       most.add(low.weight)
     } else {
       high.weight_plus(low.weight)
@@ -123,6 +123,12 @@ pub fn Numbering.new(take excerpt: Excerpt, take cap: big.Nat?) -> Numbering {
   }
 
   Numbering { excerpt, summaries, cap }
+}
+
+// Returns the cap if the node's weight reaches it. Its parents then count only that many of its
+// sets.
+inline fn Summary.cap_reached(self, cap: big.Nat?) -> read big.Nat? {
+  if cap is some(most) and @weight.compare(most) >= 0 { most } else { none }
 }
 
 // Returns its weight, with one more for the empty set, added to `other`.
@@ -214,38 +220,42 @@ spec fn Numbering.resumes(self, path: [NodeId], id: NodeId, position: Int) -> Bo
     and position + @family_at(id).nonempty_count() + @passed(path) == @whole().count()
 }
 
-// The family has to have the set, and there can't be a cap.
-pub fn Numbering.position_of(self, set: [u32]) -> big.Nat {
-  spec is_ready = @is_sound() and @cap is none and @whole().has(set)
-  claim if is_ready { result.value() == @whole().position(set) }
+// The family has to have the set. Any set could be past a cap, so this numbers the family without
+// one, and isn't a method that a Numbering with a cap would offer.
+pub fn position_of(take excerpt: Excerpt, set: [u32]) -> big.Nat {
+  spec whole = (old excerpt).whole()
+  spec is_ready = (old excerpt).is_sound() and whole.has(set)
+  claim if is_ready { result.value() == whole.position(set) }
 
-  var at = @excerpt.root, after = big.Nat.zero()
+  exact = Numbering(excerpt, none)
+  list = exact.excerpt.nodes
+  var at = exact.excerpt.root, after = big.Nat.zero()
   for done, item in set {
-    invariant if is_ready { @is_partway(set, done, at, after.value()) }
+    invariant if is_ready { exact.is_partway(set, done, at, after.value()) }
 
-    while @excerpt.nodes[at].item < item {
-      invariant if is_ready { @is_partway(set, done, at, after.value()) }
+    while list[at].item < item {
+      invariant if is_ready { exact.is_partway(set, done, at, after.value()) }
 
-      proof if is_ready { node_is_split(@excerpt.nodes, at) }
-      at = @excerpt.nodes[at].low
+      proof if is_ready { node_is_split(list, at) }
+      at = list[at].low
     }
 
     proof if is_ready {
-      node_is_split(@excerpt.nodes, at)
-      families.sets_are_in_order(@family_at(at), set[done..])
+      node_is_split(list, at)
+      families.sets_are_in_order(exact.family_at(at), set[done..])
     }
 
-    node = @excerpt.nodes[at]
-    after = after.add(@summaries[node.low].weight)
-    at = node.high
+    after = after.add(exact.summaries[list[at].low].weight)
+    at = list[at].high
   }
 
   proof if is_ready {
-    node_is_split(@excerpt.nodes, @excerpt.root)
-    @whole().counts_around(set)
+    node_is_split(list, exact.excerpt.root)
+    whole.counts_around(set)
   }
 
-  @on_other_side(after.add(@summaries[at].weight)) else panic("the family has the set")
+  after = after.add(exact.summaries[at].weight)
+  exact.weight_on_other_side(after) else panic("the family has the set")
 }
 
 // The node has the rest of the set, and the first items have passed this many later sets.
@@ -257,26 +267,26 @@ spec fn Numbering.is_partway(self, set: [u32], done: Int, id: NodeId, passed: In
 }
 
 // Given the weight on one side of a set, returns that on the other.
-fn Numbering.on_other_side(self, count: big.Nat) -> big.Nat? {
+fn Numbering.weight_on_other_side(self, weight: big.Nat) -> big.Nat? {
   spec all = @weight_at(@excerpt.root) + Int(@whole().has_empty_set())
   claim if @is_sound() {
     if result is some(others) {
-      others.value() + 1 + count.value() == all
+      others.value() + 1 + weight.value() == all
     } else {
-      count.value() >= all
+      weight.value() >= all
     }
   }
 
   total = @summaries[@excerpt.root].weight_plus(big.Nat.zero())
-  total.checked_sub(count.add(big.Nat.from_u64(1)))
+  total.checked_sub(weight.add(big.Nat.from_u64(1)))
 }
 
 // Says if the node has more weight than this.
-inline fn Numbering.has_more(self, id: NodeId, count: big.Nat) -> Bool {
+inline fn Numbering.is_heavier(self, id: NodeId, weight: big.Nat) -> Bool {
   claim id < @summaries.size
-  claim if @is_sound() { result == (@weight_at(id) > count.value()) }
+  claim if @is_sound() { result == (@weight_at(id) > weight.value()) }
 
-  @summaries[id].weight.compare(count) > 0
+  @summaries[id].weight.compare(weight) > 0
 }
 
 fn Numbering.path_to(self, position: big.Nat) -> List<NodeId>? {
@@ -291,9 +301,9 @@ fn Numbering.path_to(self, position: big.Nat) -> List<NodeId>? {
     }
   }
 
-  var after = try @on_other_side(position)
+  var after = try @weight_on_other_side(position)
   var path = List<NodeId>(), at = @excerpt.root
-  while @has_more(at, after) {
+  while @is_heavier(at, after) {
     invariant if is_ready {
       @is_path(path)
         and at == @end_of(path)
@@ -303,7 +313,7 @@ fn Numbering.path_to(self, position: big.Nat) -> List<NodeId>? {
         and @position_on(path) + @weight_at(at) - after.value() == position.value()
     }
 
-    at = @last_with_more(at, after)
+    at = @last_heavier(at, after)
     node = @excerpt.nodes[at]
     proof if is_ready {
       node_is_split(@excerpt.nodes, at)
@@ -314,37 +324,38 @@ fn Numbering.path_to(self, position: big.Nat) -> List<NodeId>? {
     // The high child's sets that were beyond the cap come after this one too.
     path.push(at)
     high = @summaries[node.high]
-    rest = if @cap is some(most) and high.weight.compare(most) >= 0 {
+    rest = if high.cap_reached(@cap) is not none {
       high.weight_plus(after).checked_sub(@summaries[at].weight)
     } else {
       after.checked_sub(@summaries[node.low].weight)
     }
 
-    after = rest else panic("the low child has no more")
+    after = rest else panic("the low child is no heavier")
     at = node.high
   }
 
   path
 }
 
-// Returns the last node on a chain of low children that `has_more`. The first one has to.
-fn Numbering.last_with_more(self, first: NodeId, count: big.Nat) -> NodeId {
-  spec is_ready = @is_sound() and @weight_at(first) > count.value()
+// Returns the last node on a chain of low children that has more weight than this. The first one
+// has to.
+fn Numbering.last_heavier(self, first: NodeId, weight: big.Nat) -> NodeId {
+  spec is_ready = @is_sound() and @weight_at(first) > weight.value()
   claim if is_ready {
     terminal_count <= result < @excerpt.nodes.size
       and @family_at(first).leads_to(@family_at(result))
-      and @weight_at(result) > count.value()
-      and @weight_at(@excerpt.nodes[result].low) <= count.value()
+      and @weight_at(result) > weight.value()
+      and @weight_at(@excerpt.nodes[result].low) <= weight.value()
   }
 
   var at = first
-  while @has_more(@excerpt.nodes[at].low, count) {
+  while @is_heavier(@excerpt.nodes[at].low, weight) {
     invariant if is_ready {
-      @family_at(first).leads_to(@family_at(at)) and @weight_at(at) > count.value()
+      @family_at(first).leads_to(@family_at(at)) and @weight_at(at) > weight.value()
     }
 
     shortcut = @summaries[at].shortcut
-    next = if @has_more(shortcut, count) { shortcut } else { @excerpt.nodes[at].low }
+    next = if @is_heavier(shortcut, weight) { shortcut } else { @excerpt.nodes[at].low }
     proof if is_ready {
       @family_at(first).leads_further(@family_at(at), @family_at(next))
     }
