@@ -1,12 +1,10 @@
 // Counts the sets in a family exactly.
 
 import big
+import ./excerpt { Excerpt }
 import ./families { family, node_is_split }
 import ./nodes { Node, NodeId, NodeList, group_size, is_well_formed, take_lane, terminal_count }
-import ./reach { Marks, Reached, Settled }
-
-// A pass down the list covers about this many ids in the time that a search takes for one node.
-const ids_per_searched_node = 1024
+import ./reach { Reached }
 
 pub fn count(list: NodeList, root: NodeId) -> big.Nat {
   claim if is_well_formed(list.all()) and root < list.end() {
@@ -15,7 +13,11 @@ pub fn count(list: NodeList, root: NodeId) -> big.Nat {
 
   if root < terminal_count { return big.Nat.from_u64(u64(root == nodes.unit)) }
 
-  var tally = search(list, root, root / ids_per_searched_node) else scan(list, root)
+  var tally = match excerpt.search(list, root, :counting) {
+    some(found) => tally_excerpt(found)
+    none => tally_by_pass(list, root)
+  }
+
   tally.finish()
 }
 
@@ -147,16 +149,35 @@ fn add_digits(a: u64, b: u64, carry: Bool) -> (u64, Bool) {
   (digit, (partial < a) | (digit < partial))
 }
 
-// Adds the nodes under `root` in the order of their ids. One that only adds an item to the sets of
-// the node before it has the same count, so it shares that one's position.
-simd fn scan(list: NodeList, root: NodeId) -> Tally {
+fn tally_excerpt(found: Excerpt) -> Tally {
+  claim if found.is_sound() {
+    result.value(result.digits.size - 1) == count_at(found.nodes, found.nodes.size - 1)
+  }
+
+  var tally = Tally.new()
+  tally.digits.reserve(found.nodes.size)
+  for id in terminal_count..found.nodes.size {
+    invariant tally.digits.size == id
+    invariant if found.is_sound() {
+      every done in 0..id { tally.value(done) == count_at(found.nodes, done) }
+    }
+
+    proof if found.is_sound() { node_is_split(found.nodes, id) }
+    tally.add(found.nodes[id].low, found.nodes[id].high)
+  }
+
+  tally
+}
+
+// Adds the nodes under `root` in the order of their ids. It reads them where they are, since an
+// excerpt of a large diagram would take more time and memory than the count. And one that only adds
+// an item to the sets of the node before it has the same count, so it shares that one's position.
+simd fn tally_by_pass(list: NodeList, root: NodeId) -> Tally {
   spec all = list.all()
   spec is_ready = is_well_formed(all) and terminal_count <= root < all.size
   claim if is_ready { result.value(result.digits.size - 1) == count_at(all, root) }
 
-  var marks: Marks = []
-  under = Reached(list, [root], Settled.new(), edit marks)
-  marks = []
+  under = Reached.under(list, root)
   spec reached = under
   counted = under.without_adders(list)
 
@@ -199,10 +220,7 @@ simd fn scan(list: NodeList, root: NodeId) -> Tally {
   }
 
   proof if is_ready {
-    prove every id in root + 1..counted.groups.size * group_size { not counted.is_live(id) } by {
-      reach.none_is_above(all, [root], root, id)
-    }
-
+    prove every id in root + 1..counted.groups.size * group_size { not counted.is_live(id) }
     position_has_count(all, reached, counted, root)
   }
 
@@ -233,56 +251,4 @@ proof fn position_has_count(list: [Node], reached: Reached, counted: Reached, id
   } else {
     position_has_count(list, reached, counted, id - 1)
   }
-}
-
-// Adds the nodes under `root`, each after its children, or gives up if there are too many.
-fn search(list: NodeList, root: NodeId, max_nodes: Int) -> Tally? {
-  spec all = list.all()
-  spec is_ready = is_well_formed(all) and terminal_count <= root < all.size
-  claim if is_ready and result is some(tally) {
-    tally.value(tally.digits.size - 1) == count_at(all, root)
-  }
-
-  if max_nodes == 0 { return none }
-
-  var tally = Tally.new()
-  var positions = Map<NodeId, u32>.of_pairs([(nodes.empty, nodes.empty), (nodes.unit, nodes.unit)])
-  var path: List<NodeId> = [root]
-  while path.last() is some(id) {
-    invariant path.size == 0 or path[0] == root
-    invariant positions.has(nodes.empty) and positions.has(nodes.unit)
-    invariant if is_ready {
-      every waiting in path { waiting >= terminal_count }
-    }
-
-    invariant if is_ready {
-      every known, at in positions {
-        at < tally.digits.size and tally.value(at) == count_at(all, known)
-      }
-    }
-
-    invariant if is_ready and path.size == 0 {
-      tally.value(tally.digits.size - 1) == count_at(all, root)
-    }
-
-    if positions.size + path.size > max_nodes { return none }
-
-    node = list.at(id)
-    low = positions.get(node.low) else {
-      path.push(node.low)
-      continue
-    }
-
-    high = positions.get(node.high) else {
-      path.push(node.high)
-      continue
-    }
-
-    proof if is_ready { node_is_split(all, id) }
-    positions[id] = u32(tally.digits.size)
-    tally.add(low, high)
-    _ = path.pop()
-  }
-
-  tally
 }

@@ -3,10 +3,16 @@
 
 import ./families { Family, extends, family, node_is_split }
 import ./nodes { Node, NodeId, NodeList, is_well_formed, terminal_count }
-import ./reach { Marks, Reached, Settled }
+import ./reach { Reached }
 
-// A pass along the list covers about this many ids in the time that a search takes for one node.
-const ids_per_searched_node = 64
+// A search takes time for each of a diagram's nodes, and a pass takes it for each id up to the
+// root. So a search gives way to a pass once it has found more than one node for this many ids. The
+// pass that copies has to test each id, but the one that counts skips a whole empty group at a
+// time, so that's worth turning to much sooner.
+pub table Pass | ids_per_searched_node: Int {
+  copying      | 64
+  counting     | 1024
+}
 
 // The terminals, and the nodes under one root. Their ids are their positions here.
 pub data Excerpt { nodes: List<Node>, root: NodeId }
@@ -24,17 +30,16 @@ pub fn Excerpt.new(list: NodeList, root: NodeId) -> Excerpt {
     return Excerpt { nodes: [list.at(nodes.empty), list.at(nodes.unit)], root }
   }
 
-  search(list, root, root / ids_per_searched_node) else scan(list, root)
+  search(list, root, :copying) else copy_by_pass(list, root)
 }
 
 // Copies the nodes in the order of their ids, as a sweep would.
-fn scan(list: NodeList, root: NodeId) -> Excerpt {
+fn copy_by_pass(list: NodeList, root: NodeId) -> Excerpt {
   spec all = list.all()
   spec is_ready = is_well_formed(all) and terminal_count <= root < all.size
   claim if is_ready { result.is_sound() and result.whole() == family(all, root) }
 
-  var marks: Marks = []
-  under = Reached(list, [root], Settled.new(), edit marks)
+  under = Reached.under(list, root)
   var copied = List<Node>()
   copied.reserve(under.size)
   for id in 0..Int(root) + 1 {
@@ -44,10 +49,6 @@ fn scan(list: NodeList, root: NodeId) -> Excerpt {
   }
 
   proof if is_ready {
-    prove every id in root + 1..all.size { not under.is_live(id) } by {
-      reach.none_is_above(all, [root], root, id)
-    }
-
     under.skips_gaps(root + 1, all.size)
     under.counts_live(all)
     under.keeps_form(all, copied)
@@ -57,19 +58,24 @@ fn scan(list: NodeList, root: NodeId) -> Excerpt {
   Excerpt { nodes: copied, root: under.rank(root) }
 }
 
-// Copies each node after its children, or gives up if there are too many.
-fn search(list: NodeList, root: NodeId, max_nodes: Int) -> Excerpt? {
+// Copies each node after its children, so the root is last. It gives up if the diagram has so many
+// nodes that this pass would be quicker.
+pub fn search(list: NodeList, root: NodeId, otherwise: Pass) -> Excerpt? {
   spec all = list.all()
   spec is_ready = is_well_formed(all) and terminal_count <= root < all.size
   claim if is_ready and result is some(excerpt) {
-    excerpt.is_sound() and excerpt.whole() == family(all, root)
+    excerpt.is_sound()
+      and excerpt.whole() == family(all, root)
+      and excerpt.root == excerpt.nodes.size - 1
   }
 
+  max_nodes = root / otherwise.ids_per_searched_node
+  if max_nodes == 0 { return none }
+
   var copied: List<Node> = [list.at(nodes.empty), list.at(nodes.unit)]
-  var new_ids = Map<NodeId, NodeId>.of_pairs([(nodes.empty, nodes.empty), (nodes.unit, nodes.unit)])
-  var path: List<NodeId> = [root]
+  var new_ids = Map<NodeId, NodeId>(), path: List<NodeId> = [root]
   while path.last() is some(id) {
-    invariant new_ids.has(nodes.empty) and new_ids.has(nodes.unit)
+    invariant path.size == 0 or path[0] == root
     invariant if is_ready {
       every waiting in path { waiting >= terminal_count }
     }
@@ -80,15 +86,19 @@ fn search(list: NodeList, root: NodeId, max_nodes: Int) -> Excerpt? {
       }
     }
 
-    if new_ids.size + path.size > max_nodes { return none }
+    invariant if is_ready and path.size == 0 {
+      family(copied, copied.size - 1) == family(all, root)
+    }
+
+    if copied.size + path.size > max_nodes { return none }
 
     node = list.at(id)
-    low = new_ids.get(node.low) else {
+    low = new_id_of(new_ids, node.low) else {
       path.push(node.low)
       continue
     }
 
-    high = new_ids.get(node.high) else {
+    high = new_id_of(new_ids, node.high) else {
       path.push(node.high)
       continue
     }
@@ -109,5 +119,10 @@ fn search(list: NodeList, root: NodeId, max_nodes: Int) -> Excerpt? {
     _ = path.pop()
   }
 
-  Excerpt { nodes: copied, root: new_ids[root] }
+  Excerpt { root: NodeId(copied.size - 1), nodes: copied }
+}
+
+// The terminals keep their ids, so they needn't be looked up.
+inline fn new_id_of(new_ids: Map<NodeId, NodeId>, id: NodeId) -> NodeId? {
+  if id < terminal_count { id } else { new_ids.get(id) }
 }

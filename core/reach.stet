@@ -36,7 +36,7 @@ pub spec fn is_under(list: [Node], roots: [NodeId], id: Int) -> Bool {
       })
 }
 
-pub proof fn none_is_above(list: [Node], roots: [NodeId], highest: Int, id: Int) {
+proof fn none_is_above(list: [Node], roots: [NodeId], highest: Int, id: Int) {
   require highest >= 1, id > highest, every root in roots { root <= highest }
   decreases list.size - id
   claim not is_under(list, roots, id)
@@ -434,6 +434,21 @@ pub simd fn Reached.new(
   }
 
   reached
+}
+
+// Finds the nodes under one root, for a call that only reads the pool, and so can't use its marks.
+pub fn Reached.under(list: NodeList, root: NodeId) -> Reached {
+  spec is_ready = is_well_formed(list.all()) and root < list.end()
+  claim result.is_live(root)
+  claim if is_ready { result.is_closed(list.all()) }
+  claim every id in max(root, 1) + 1..list.end() {
+    if is_ready { not result.is_live(id) }
+  } by {
+    none_is_above(list.all(), [root], max(root, 1), id)
+  }
+
+  var marks: Marks = []
+  Reached(list, [root], Settled.new(), edit marks)
 }
 
 // The groups from `done_from` on are finished, and the earlier ids only have marks.
