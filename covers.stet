@@ -215,7 +215,7 @@ fn Pool.make_free_chain(edit self, first: Int, end: Int, below: NodeId) -> NodeI
 fn Pool.narrow(edit self, diagram: Diagram, other: Diagram) -> NodeId? fails Full {
   spec before = old self
   spec whole = before.family_of(diagram)
-  spec is_ready = before.is_valid() and whole.ends_before(before.item_count_of(other) else 0)
+  spec is_ready = before.is_valid() and before.held.is_rule_over(other, whole)
   spec wanted = combined(:intersection, whole, before.family_of(other))
   claim if is_ready and fails { @has_given_up(before) and before.overflows_with(wanted) }
   claim if is_ready and succeeds {

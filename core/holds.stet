@@ -127,6 +127,11 @@ spec fn Holds.hold(self, diagram: Diagram) -> Hold {
   @slots.get(diagram.slot - terminal_count) else vacant
 }
 
+// The diagram is known to be a rule, which has all of this family's items.
+pub spec fn Holds.is_rule_over(self, diagram: Diagram, checked: Family) -> Bool {
+  @hold(diagram).rule is some(rule) and checked.ends_before(rule.item_count)
+}
+
 pub spec fn Holds.is_root(self, node: Int) -> Bool {
   0 <= node < 1 << 32 and @slot_by_node.has(u32(node))
 }

@@ -129,6 +129,13 @@ pub simd fn mark(
       wanted.groups.push(group)
       wanted.node_count += marked_in(marks, group).count_ones()
     } else if not budget.may_cross(list, root, root / group_size - group, wanted.node_count) {
+      // This group is empty, so the early nodes are all in the groups that were listed.
+      prove if is_ready { (group + 1) * group_size <= early_from } by {
+        prove if is_ready and early_from < (group + 1) * group_size {
+          marks[max(early_from, group * group_size)] != 0
+        }
+      }
+
       unmark(list, wanted.groups, edit marks)
       return none
     }
