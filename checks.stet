@@ -81,7 +81,6 @@ inline fn Pool.run_check(edit self, operation: Operation, family: Diagram, rule:
     }
   }
 
-  proof unfold awaits(operation, @splits_view(), @unfinished_view(), @family_at(answer), wanted)
   answer
 }
 

@@ -318,13 +318,6 @@ inline fn Pool.open_split(
     prove @splits_view()[..views.size] == views
       and @splits_view()[views.size].result(operation)
         == @result_at(operation, operands.0, operands.1)
-    unfold awaits(
-      operation,
-      @splits_view(),
-      @unfinished_view(),
-      @result_at(operation, halves.lows.0, halves.lows.1),
-      wanted,
-    )
   }
 }
 
@@ -350,10 +343,6 @@ inline fn Pool.turn_to_highs(
     top = views[views.size - 1]
     @splits_view() == views.with_item_at(views.size - 1, SplitView { ..top, has_low: true })
       and top.highs == (@family_at(result.0), @family_at(result.1))
-  }
-
-  proof if is_ready {
-    unfold awaits(operation, views, lows, @family_at(low), wanted)
   }
 
   @set_aside(low)

@@ -162,7 +162,6 @@ fn tally_excerpt(found: Excerpt) -> Tally {
       every done in 0..id { tally.value(done) == count_at(found.nodes, done) }
     }
 
-    proof if found.is_sound() { node_is_split(found.nodes, id) }
     tally.add(found.nodes[id].low, found.nodes[id].high)
   }
 

@@ -232,10 +232,7 @@ pub proof fn Holds.stays_sound(self, live: Reached, before: [Node], after: [Node
         and moved_rule.describes(after, family(before, hold.node))
     }
   } by {
-    if hold.rule is some(rule) {
-      live.has_parts(before, hold.node, rule.after_choice)
-      live.keeps_family(before, after, rule.after_choice)
-    }
+    if hold.rule is some(rule) { live.has_parts(before, hold.node, rule.after_choice) }
   }
 }
 
