@@ -290,8 +290,8 @@ inline fn Pool.descend(
   }
 }
 
-// Puts a question on the stack, to wait for the answer to its first half. A check takes this step
-// and the next two as well.
+// Puts a question on the stack, to wait for the answer to its first half. A check shares this
+// function, `turn_to_highs` and `close_split`.
 inline fn Pool.open_split(
   edit self,
   operands: (NodeId, NodeId),

@@ -45,6 +45,7 @@ inline fn Pool.route(edit self, operation: Operation, a: Diagram, b: Diagram) ->
 // - The family may have an item past the rule's, which narrowing wouldn't notice.
 // - The rule keeps meeting nearly the same family, so the memo would save more (core/reuse.stet).
 // - The family's nodes turn out to be too far apart in the pool (core/gaps.stet).
+// - The pool is so large that the draft might run out of ids.
 fn Pool.try_narrowing(edit self, family: Diagram, other: Diagram) -> NodeId? fails Full {
   spec before = old self
   spec is_ready = before.is_valid()

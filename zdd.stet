@@ -89,9 +89,11 @@ pub type Pool {
   held: Holds,
   memo: Memo,
   outcomes: Outcomes = Outcomes.new(),
+  settled: Settled = Settled.new(),
+
+  // These decide which intersections are narrowed, as routes.stet says.
   reuse: Reuse = Reuse.new(),
   gap_budget: GapBudget = GapBudget.new(),
-  settled: Settled = Settled.new(),
 
   // The parts of the running call's result that don't have a parent yet. A sweep keeps them.
   unfinished: List<NodeId> = [],

@@ -1,5 +1,5 @@
 // A *rule* is the sets of the items below some count that have exactly one of its *choices*. This
-// is how a set is followed through one, an item at a time.
+// module has what the pool keeps of one, and what checks and narrowing track as they follow a set.
 
 import ./families { Family, are_choices, family, with_choices }
 import ./nodes { Node, NodeId }
