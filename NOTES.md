@@ -29,16 +29,19 @@ None.
 - A family that's revived after its last release gets a new handle.
 - `zdd.empty` and `zdd.unit` take no room and are always live. Releasing them does nothing.
 - Items run from 0 to 2^32 - 2, and the capacity does too, since both are stored in 32 bits.
-- A list of items may be in any order, and repeats count once.
 - On a long list, `from_sets` should keep up with a loop of unions, except that on some lists it
-  takes about 1.5 times as long.
+  takes about 1.5 times as long. Its stack takes up to 60 bytes for each item of the longest
+  beginning that two sets share.
 - With the default options, two related jobs should take at most three times as long in one pool as
   in two, except where README.md says that they don't.
 - Every union, intersection and difference keeps its own result until a sweep takes one of its three
   diagrams. If the call made no node, that's only so while fewer calls' results are kept in all than
-  there are nodes (or than 64).
+  there are nodes (or than 64). These don't count toward `max_results`, and there are at most about
+  two for each node that the pool has held at once.
+- The three operations share one table for their other results. It grows from 64 entries of 12
+  bytes, and each sweep halves it until it has at most four entries for each node.
 - An operation that isn't a check also remembers the results of the smaller questions on its way,
-  except before it first forks (for up to 256 steps).
+  except before it first forks (for up to 256 steps). So adding a single set follows one path.
 - A check remembers those smaller results if it's a difference, if the family may have an item past
   the rule's, if its nodes are few and far apart, or while the rule's count of repeats is 2 or more.
   An intersection is a repeat if it makes at most one node for every 8 results, or if it remembers
@@ -46,10 +49,14 @@ None.
 - A result that isn't kept as a call's own can be forgotten though its nodes are live, when a newer
   one takes its slot, or when a sweep or a change of the table's size leaves it with 16 taken slots
   in a row.
+- An intersection of two rules costs no more than a check of the one with fewer items.
 - A check needn't go through the nodes that its family shares with the rule, or repeat what another
   rule with the same end worked out. But it may do both below a point where the family skips more
   than 64 items: as far as the last choice, or to the end if the family may have a stray item.
+- A node takes 9 bytes, or 13 once the pool has had an item above 65,534 or 2^24 nodes at a time.
+  One that has to be in the hash table takes 12 to 20 more.
 - A lookup never steps through the earlier sets, and one call for many sets doesn't cost a whole
-  count for each, even in a family where a set has to be picked from very many first items.
+  count for each. A listed set takes time for its items, and a set that's asked for by its position
+  takes a binary search and a subtraction for each item.
 - `sets_from` and `sets_at` keep about as many digits at each node as their largest position has, or
   about 40 if that's more.
